@@ -1,0 +1,77 @@
+// All that a hiker can replan. Boxes that have been mailed are kept apart from it, in book.stet.
+import ./days { Day, Weekday, weekday }
+
+pub const min_pace = 5
+pub const max_pace = 40
+pub const max_rest_days = 14
+
+// The trailhead isn't one of the trip's stops, and has an id that none of them can have.
+pub const trailhead_id = 0
+
+pub type Id = Int where it >= 1
+pub type Tenths = Decimal(1)
+pub type Miles = Tenths where 0 <= it <= 5_000, "Enter a mile from 0 to 5,000."
+pub type Pace = Int where min_pace <= it <= max_pace
+pub type RestDays = Int where 0 <= it <= max_rest_days
+pub type HoldDays = Int where 1 <= it <= 365, "Enter from 1 to 365 days."
+pub type TransitDays = Int where 1 <= it <= 60, "Enter from 1 to 60 days."
+pub type MarginDays = Int where 0 <= it <= 30, "Enter from 0 to 30 days."
+
+// `effort` is how long a mile takes, as a percentage of the usual time.
+pub table Terrain | label: Str | effort: Int {
+  gentle          | "Gentle"   | 85
+  rolling         | "Rolling"  | 100
+  steep           | "Steep"    | 125
+  snow            | "Snow"     | 160
+}
+
+pub table Supply | label: Str {
+  mail           | "Mail a box"
+  buy            | "Buy food here"
+  nothing        | "No resupply"
+}
+
+// `terrain` is that of the trail which leads here from the stop before.
+pub data Stop {
+  name: Text,
+  mile: Miles,
+  terrain: Terrain = :rolling,
+  supply: Supply = :mail,
+  has_shop: Bool = false,
+  address: Text = "",
+  closed_on: List<Weekday> = [],
+  hold_days: HoldDays = 30,
+  transit_days: TransitDays = 5,
+  rest_days: RestDays = 0,
+  is_skipped: Bool = false,
+  checked_in: Day? = none,
+}
+
+pub fn Stop.is_open(self, day: Int) -> Bool { not @closed_on.has(weekday(day)) }
+
+// `margin_days` is how long before the hiker a box should reach its stop.
+pub data Trip {
+  name: Text,
+  hiker: Text = "",
+  helper: Text = "",
+  trailhead: Text = "Trailhead",
+  starts: Day,
+  finish: Text = "Finish",
+  length: Miles,
+  last_terrain: Terrain = :rolling,
+  pace: Pace = 16,
+  margin_days: MarginDays = 4,
+  stops: Map<Id, Stop> = Map(),
+}
+
+// A hike that's been cut short leaves out the stops past its new finish.
+pub fn Trip.calls_at(self, stop: Stop) -> Bool { not stop.is_skipped and stop.mile < @length }
+
+// Returns every stop, even those that are skipped, in the order that the trail passes them.
+pub fn Trip.route(self) -> List<(Id, Stop)> {
+  claim every entry in result { @stops.get(entry.0) == entry.1 }
+  claim every id, stop in @stops { result.has((id, stop)) }
+  claim every at in 1..result.size { result[at - 1].1.mile <= result[at].1.mile }
+
+  @stops.map((id, stop) => (id, stop)).sorted_by(entry => entry.1.mile.units)
+}
