@@ -1,4 +1,5 @@
 // A small hike that the tests share, whose dates are easy to work out by hand.
+import ./pantry { Food, Menu }
 import ./trip { Id, Stop, Trip }
 
 // March 1, 2027.
@@ -7,6 +8,23 @@ pub const monday = 20_878
 pub const alder = 1
 pub const birch = 2
 pub const cedar = 3
+
+pub const oats = 11
+pub const wrap = 12
+pub const chili = 13
+pub const ramen = 14
+pub const bar = 15
+
+// A day has 2,500 calories with chili, and 2,300 with ramen.
+fn small_pantry() -> Map<Id, Food> {
+  var pantry = Map<Id, Food>()
+  pantry[oats] = Food { name: "Oats", meal: :breakfast, calories: 500, ounces: 4, bought: 20 }
+  pantry[wrap] = Food { name: "Wrap", meal: :lunch, calories: 600, ounces: 5, bought: 4 }
+  pantry[chili] = Food { name: "Chili", meal: :dinner, calories: 900, ounces: 6.5 }
+  pantry[ramen] = Food { name: "Ramen", meal: :dinner, calories: 700, ounces: 5 }
+  pantry[bar] = Food { name: "Bar", meal: :snack, calories: 250, ounces: 2 }
+  pantry
+}
 
 // At 10 miles a day from Monday, the hiker reaches Alder on Wednesday (+2), Birch on Friday (+4)
 // and Cedar on Tuesday (+8), and finishes on Thursday (+10).
@@ -21,5 +39,13 @@ pub fn small_trip() -> Trip {
     closed_on: [:saturday, :sunday],
   }
 
-  Trip { name: "Small Trail", starts: monday, length: 110, pace: 10, stops }
+  Trip {
+    name: "Small Trail",
+    starts: monday,
+    length: 110,
+    pace: 10,
+    stops,
+    menu: Menu { calories: 2_300, snacks: 2 },
+    pantry: small_pantry(),
+  }
 }

@@ -1,5 +1,6 @@
 // All that a hiker can replan. Boxes that have been mailed are kept apart from it, in book.stet.
 import ./days { Day, Weekday, weekday }
+import ./pantry { Food, Gear, Menu }
 
 pub const min_pace = 5
 pub const max_pace = 40
@@ -13,6 +14,7 @@ pub type Tenths = Decimal(1)
 pub type Miles = Tenths where 0 <= it <= 5_000, "Enter a mile from 0 to 5,000."
 pub type Pace = Int where min_pace <= it <= max_pace
 pub type RestDays = Int where 0 <= it <= max_rest_days
+pub type ExtraServings = Int where -999 <= it <= 999
 pub type HoldDays = Int where 1 <= it <= 365, "Enter from 1 to 365 days."
 pub type TransitDays = Int where 1 <= it <= 60, "Enter from 1 to 60 days."
 pub type MarginDays = Int where 0 <= it <= 30, "Enter from 0 to 30 days."
@@ -62,6 +64,11 @@ pub data Trip {
   pace: Pace = 16,
   margin_days: MarginDays = 4,
   stops: Map<Id, Stop> = Map(),
+  menu: Menu = Menu {},
+  pantry: Map<Id, Food> = Map(),
+  gear: Map<Id, Gear> = Map(),
+  // The servings that the hiker has added to a box or taken out of it, by its stop and the food.
+  extras: Map<(Int, Id), ExtraServings> = Map(),
 }
 
 // A hike that's been cut short leaves out the stops past its new finish.

@@ -1,0 +1,72 @@
+// What's in a box, and how an unsent one is packed.
+import ./pantry { Calories, Gear, Meal, Ounces }
+import ./trip { Id, Tenths, Trip }
+
+// A line has its own copy of the food's details, so that a mailed box outlasts changes to the
+// pantry.
+pub data FoodLine {
+  key id: Id,
+  name: Text,
+  meal: Meal,
+  calories: Calories,
+  ounces: Ounces,
+  servings: Count,
+}
+
+pub data GearLine { key id: Id, name: Text, ounces: Ounces }
+
+// `days` is how many days the food was packed for.
+pub data Contents { days: Count, food: List<FoodLine>, gear: List<GearLine> }
+
+// The limit is far beyond any hike's, and keeps a damaged backup from overflowing a total.
+pub type Count = Int where 0 <= it <= 100_000_000
+
+pub fn Contents.calories(self) -> Int { @food.sum(line => line.servings * line.calories) }
+
+pub fn Contents.ounces(self) -> Tenths {
+  Tenths.units(
+    @food.sum(line => line.servings * line.ounces.units) + @gear.sum(line => line.ounces.units)
+  )
+}
+
+pub fn Contents.servings_of(self, food: Int) -> Int {
+  @food.first_where(line => line.id == food)?.servings else 0
+}
+
+// Packs the daily menu for this many days, along with the hiker's own changes to this stop's box.
+pub fn pack(trip: Trip, stop: Int, days: Count, gear: [(Id, Gear)]) -> Contents {
+  claim result.days == days
+
+  var food = List<FoodLine>()
+  for meal in Meal.all {
+    food.extend(pack_meal(trip, stop, meal, days * trip.menu.servings(meal)))
+  }
+
+  Contents {
+    days,
+    food,
+    gear: gear.map(((id, item)) => GearLine { id, name: item.name, ounces: item.ounces }),
+  }
+}
+
+// A meal's foods take turns. Each box begins with a different one, so that the odd servings vary.
+// A food that gets no turn still has a line, so that the hiker can add some.
+fn pack_meal(trip: Trip, stop: Int, meal: Meal, total: Int) -> List<FoodLine> {
+  choices = trip.pantry.map((id, food) => (id, food)).filter(((_, food)) => food.meal == meal)
+  var lines = List<FoodLine>()
+  for at, (id, food) in choices {
+    turn = (at - stop).floor_mod(choices.size)
+    share = total / choices.size + (if turn < total % choices.size { 1 } else { 0 })
+    servings = max(0, share + (trip.extras.get((stop, id)) else 0))
+    lines.push(FoodLine {
+      id,
+      name: food.name,
+      meal,
+      calories: food.calories,
+      ounces: food.ounces,
+      servings,
+    })
+  }
+
+  lines
+}
