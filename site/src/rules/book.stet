@@ -1,0 +1,59 @@
+// All that's saved: the trip, which can be replanned at will, and the mailed boxes, which can't.
+import json { Json }
+import ./post { Parcel }
+import ./trip { Id, Trip }
+
+// `parcels` has each mailed box under the id of the stop that it went to.
+pub type Book {
+  pub readonly trip: Trip,
+  pub readonly parcels: Map<Id, Parcel> = Map(),
+  pub readonly next_id: Id = 1,
+}
+  // Nothing changes a mailed box, short of the hiker saying that it was never mailed.
+  claim every method except [take_back] {
+    every id, parcel in old @parcels { @parcels.get(id) == parcel }
+  }
+
+pub Book is Json
+
+pub fn Book.new(trip: Trip) -> Book { Book { trip } }
+
+pub fn Book.replan(edit self, take trip: Trip) {
+  claim identical(self, Book { ..old self, trip: old trip })
+
+  @trip = trip
+}
+
+// Returns an id for a stop, a food or a piece of gear. The count is outside the trip, so that Undo
+// can't hand the id of a mailed box's stop to another.
+pub fn Book.new_id(edit self) -> Id {
+  claim not @trip.stops.has(result) and not @parcels.has(result)
+  claim not @trip.pantry.has(result) and not @trip.gear.has(result)
+  claim result >= old @next_id and @next_id > result
+
+  while @is_in_use(@next_id) { @next_id += 1 }
+  @next_id += 1
+  @next_id - 1
+}
+
+fn Book.is_in_use(self, id: Id) -> Bool {
+  @trip.stops.has(id) or @parcels.has(id) or @trip.pantry.has(id) or @trip.gear.has(id)
+}
+
+// Returns false, and changes nothing, if this stop's box has been mailed already.
+pub fn Book.mail(edit self, stop: Id, parcel: Parcel) -> Bool {
+  claim result == not old @parcels.has(stop)
+  claim if result { @parcels.get(stop) == parcel } else { identical(self, old self) }
+
+  if @parcels.has(stop) { return false }
+  @parcels[stop] = parcel
+  true
+}
+
+// Makes a box unsent again, when it was marked as mailed by mistake.
+pub fn Book.take_back(edit self, stop: Id) {
+  claim not @parcels.has(stop)
+  claim every id, parcel in old @parcels { id == stop or @parcels.get(id) == parcel }
+
+  @parcels.swap_remove(stop)
+}

@@ -1,0 +1,32 @@
+import ./contents { pack }
+import ./examples { birch, monday, small_trip }
+import ./post { destination_of }
+
+fn parcel(days: u8) -> Parcel {
+  trip = small_trip()
+  Parcel {
+    to: destination_of(trip.stops[birch]),
+    mailed_on: monday,
+    contents: pack(trip, birch, days, []),
+  }
+}
+
+test "a box can't be mailed twice, unless it's taken back" {
+  var book = Book(small_trip())
+  expect book.mail(birch, parcel(4))
+  expect not book.mail(birch, parcel(6))
+  expect book.parcels[birch] == parcel(4)
+  book.take_back(birch)
+  expect book.mail(birch, parcel(6))
+}
+
+test "an id isn't given out again, even once its stop has gone" {
+  var book = Book(small_trip())
+  expect book.new_id() == 4
+  book.replan(small_trip())
+  expect book.new_id() == 5
+}
+
+test "a book reads back as it was saved" (book: Book) {
+  expect json.try_decode<Book>(json.encode(book)) == book
+}
