@@ -1,0 +1,109 @@
+// Decides where each trail day's food comes from.
+import ./itinerary { Itinerary, Visit }
+import ./post { Parcel, can_collect, collection_day, open_day }
+import ./trip { Id }
+
+// A top-up is a purchase for the days that a mailed box was meant to feed, but won't.
+pub type Source = unsent_box | mailed_box | purchase | top_up
+
+// The food for the days from `from` up to, but not including, `until`. The hiker gets it at
+// `pickup`. Those days follow the stop `after`, which is the same place unless it's a top-up.
+pub data Ration { source: Source, pickup: Visit, after: Int, key from: Int, until: Int }
+
+pub fn Ration.days(self) -> Int { @until - @from }
+
+pub fn Ration.feeds(self, day: Int) -> Bool { @from <= day < @until }
+
+// The hiker is never told to eat food that they won't have: it's picked up before its first day,
+// a mailed box is only counted on if it can be collected, and then for no more than it holds.
+spec fn is_in_hand(ration: Ration, parcels: Map<Id, Parcel>) -> Bool {
+  parcel = parcels.get(ration.pickup.id)
+  ration.pickup.arrives < ration.from < ration.until and match ration.source {
+    :mailed_box => parcel is some(box)
+      and can_collect(ration.pickup, box.mailed_on, ration.from - 1)
+      and ration.until - ration.from <= box.contents.days
+    :unsent_box => parcel is none and ration.pickup.stop.supply == :mail
+    :purchase => parcel is none and ration.pickup.stop.supply == :buy
+    :top_up => is_open_shop(ration.pickup)
+  }
+}
+
+// Each of these days draws on exactly one ration, and no other day draws on any.
+spec fn feed_once(rations: [Ration], from: Int, until: Int) -> Bool {
+  every day: Int {
+    rations.count(ration => ration.feeds(day)) == if from <= day < until { 1 } else { 0 }
+  }
+}
+
+// Returns the rations in the order that they're eaten.
+pub fn allot(itinerary: Itinerary, parcels: Map<Id, Parcel>) -> List<Ration> {
+  claim feed_once(result, itinerary.starts, itinerary.finishes + 1)
+  claim every ration in result {
+    itinerary.visits.has(ration.pickup) and is_in_hand(ration, parcels)
+  }
+
+  // Each resupply has to last until the next, so it's simplest to work back from the finish.
+  var rations = List<Ration>(), until = itinerary.finishes + 1
+  for at, visit in reverse itinerary.visits {
+    invariant feed_once(rations, until, itinerary.finishes + 1) and until <= itinerary.finishes + 1
+    invariant every ration in rations {
+      itinerary.visits.has(ration.pickup) and is_in_hand(ration, parcels)
+    }
+
+    invariant if at == 0 {
+      until == itinerary.starts
+    } else {
+      itinerary.visits[at - 1].last_day() + 1 < until
+    }
+
+    if not parcels.has(visit.id) and visit.stop.supply == :nothing { continue }
+    rations = stretch(visit, parcels, last_shop(itinerary, at), until) + rations
+    until = resupply_day(visit, parcels) + 1
+  }
+
+  rations
+}
+
+// If there's no day on which the hiker can resupply, the plan goes by their arrival, and flags it.
+fn resupply_day(visit: Visit, parcels: Map<Id, Parcel>) -> Int {
+  claim visit.arrives <= result <= visit.last_day()
+
+  if parcels.get(visit.id) is some(parcel)
+      and collection_day(visit, parcel.mailed_on) is some(day) {
+    return day
+  }
+
+  open_day(visit) else visit.arrives
+}
+
+// Returns the rations for the days from one resupply to the next.
+fn stretch(visit: Visit, parcels: Map<Id, Parcel>, shop: Visit, until: Int) -> List<Ration> {
+  proved require visit.last_day() + 1 < until
+  proved require parcels.has(visit.id) or visit.stop.supply != :nothing
+  proved require is_open_shop(shop) and shop.arrives <= visit.arrives
+  claim feed_once(result, resupply_day(visit, parcels) + 1, until)
+  claim every ration in result {
+    (ration.pickup == visit or ration.pickup == shop) and is_in_hand(ration, parcels)
+  }
+
+  from = resupply_day(visit, parcels) + 1
+  parcel = parcels.get(visit.id) else {
+    source: Source = if visit.stop.supply == :buy { :purchase } else { :unsent_box }
+    return [Ration { source, pickup: visit, after: visit.id, from, until }]
+  }
+
+  is_missed = collection_day(visit, parcel.mailed_on) is none
+  runs_out = if is_missed { from } else { min(until, from + parcel.contents.days) }
+  mailed = Ration { source: :mailed_box, pickup: visit, after: visit.id, from, until: runs_out }
+  top_up = Ration { source: :top_up, pickup: shop, after: visit.id, from: runs_out, until }
+  if runs_out == from { [top_up] } else if runs_out == until { [mailed] } else { [mailed, top_up] }
+}
+
+fn is_open_shop(visit: Visit) -> Bool {
+  (visit.stop.has_shop or visit.stop.supply == :buy) and open_day(visit) is not none
+}
+
+// Returns the last visit, up to the one at this position, at which food can be bought.
+fn last_shop(itinerary: Itinerary, position: Size) -> Visit {
+  itinerary.visits[..position + 1].last_where(is_open_shop) else panic("home counts as a shop")
+}

@@ -1,0 +1,71 @@
+import ./contents { pack }
+import ./examples { alder, birch, cedar, monday, small_trip }
+import ./post { destination_of }
+import ./trip { Trip }
+
+// The days are counted from 1, and both ends are included.
+fn shown(trip: Trip, parcels: Map<Id, Parcel> = Map()) -> List<Text> {
+  allot(Itinerary(trip), parcels).map(
+    ration => "{ration.from - monday + 1}-{ration.until - monday} {ration.source.name} {ration.pickup.stop.name}"
+  )
+}
+
+// A box for four days, which reaches Birch on the Monday that the hike starts.
+fn mailed_to_birch() -> Map<Id, Parcel> {
+  trip = small_trip()
+  var parcels = Map<Id, Parcel>()
+  parcels[birch] = Parcel {
+    to: destination_of(trip.stops[birch]),
+    mailed_on: monday - 5,
+    contents: pack(trip, birch, 4, []),
+  }
+
+  parcels
+}
+
+test "each box lasts until the hiker reaches the next" {
+  expect shown(small_trip()) == [
+    "1-3 unsent_box Trailhead",
+    "4-5 unsent_box Alder",
+    "6-9 unsent_box Birch",
+    "10-11 unsent_box Cedar",
+  ]
+}
+
+test "a stop with no resupply, or a skipped one, leaves its days to the one before" {
+  var trip = small_trip()
+  trip.stops[alder].supply = :buy
+  trip.stops[birch].supply = :nothing
+  trip.stops[cedar].is_skipped = true
+  expect shown(trip) == ["1-3 unsent_box Trailhead", "4-11 purchase Alder"]
+}
+
+test "a rest day eats from that stop's box, unless it's spent waiting for the stop to open" {
+  var trip = small_trip()
+  trip.stops[alder].rest_days = 1
+  trip.stops[birch].rest_days = 3
+  expect shown(trip)[1..3] == ["4-8 unsent_box Alder", "9-13 unsent_box Birch"]
+}
+
+test "the days that a mailed box can't stretch to are bought at the last shop" {
+  var trip = small_trip()
+  trip.stops[birch].rest_days = 2
+  expect shown(trip, mailed_to_birch())[2..4] == ["6-9 mailed_box Birch", "10-11 top_up Alder"]
+  trip.stops[birch].has_shop = true
+  expect shown(trip, mailed_to_birch())[3] == "10-11 top_up Birch"
+}
+
+test "a missed box feeds nobody, and nor does a shop that's closed" {
+  var trip = small_trip()
+  trip.stops[alder].rest_days = 1
+  trip.stops[birch].has_shop = true
+  expect shown(trip, mailed_to_birch())[2] == "7-10 top_up Alder"
+  trip.stops[alder].has_shop = false
+  expect shown(trip, mailed_to_birch())[2] == "7-10 top_up Trailhead"
+}
+
+test "a mailed box is used even if its stop is no longer meant to have one" {
+  var trip = small_trip()
+  trip.stops[birch].supply = :nothing
+  expect shown(trip, mailed_to_birch())[2] == "6-9 mailed_box Birch"
+}
