@@ -1,5 +1,7 @@
 // A small hike that the tests share, whose dates are easy to work out by hand.
+import ./book { Book }
 import ./pantry { Food, Menu }
+import ./plan { Plan }
 import ./trip { Id, Stop, Trip }
 
 // March 1, 2027.
@@ -48,4 +50,11 @@ pub fn small_trip() -> Trip {
     menu: Menu { calories: 2_300, snacks: 2 },
     pantry: small_pantry(),
   }
+}
+
+// Mails a stop's box as it stands, on the date that the plan gives.
+pub fn mail(edit book: Book, stop: Id) {
+  box = Plan(book).box_for(stop) else panic("this stop has no box")
+  :unsent(day) = box.status else panic("this box isn't waiting to be mailed")
+  _ = book.mail(stop, box.sealed(day))
 }

@@ -1,0 +1,115 @@
+// All that follows from a book. None of it is saved, so it can't fall behind a change.
+import ./book { Book }
+import ./contents { Contents, pack }
+import ./days { Day }
+import ./gear
+import ./itinerary { Itinerary, Visit }
+import ./post { Destination, Parcel, collection_day, destination_of, mailing_day }
+import ./rations { Ration, allot }
+import ./trip { Id, Miles, trailhead_id }
+
+// The first box is carried from home, and so is never mailed.
+pub type Status = carried | unsent(mail_on: Int) | mailed(on: Day)
+
+// A box has the id of its stop. `visit` is none if the hiker no longer goes there.
+pub data FoodBox { key id: Int, to: Destination, contents: Contents, status: Status, visit: Visit? }
+
+pub fn FoodBox.is_missed(self) -> Bool {
+  :mailed(on) = @status else return false
+  visit = @visit else return true
+  collection_day(visit, on) is none
+}
+
+// The boxes are in the order of the trail.
+pub type Plan {
+  pub readonly book: Book,
+  pub readonly itinerary: Itinerary,
+  pub readonly rations: List<Ration>,
+  pub readonly boxes: List<FoodBox>,
+}
+  // However the trip has been replanned, each mailed box is still there, just as it was mailed.
+  claim every id, _ in @book.parcels { @boxes.any(box => box.id == id) }
+  claim every box in @boxes {
+    if @book.parcels.get(box.id) is some(parcel) {
+      box.to == parcel.to
+        and box.contents == parcel.contents
+        and box.status == :mailed(parcel.mailed_on)
+    } else {
+      box.status is not :mailed(_)
+    }
+  }
+
+pub fn Plan.new(book: Book) -> Plan {
+  claim result.book == book
+
+  // Each ration that needs a box has one, which is packed for just that many days.
+  claim every ration in result.rations {
+    if ration.source == :unsent_box {
+      result.boxes.any(box => box.id == ration.pickup.id and box.contents.days == ration.days())
+    }
+  }
+
+  itinerary = Itinerary(book.trip)
+  rations = allot(itinerary, book.parcels)
+  unsent = rations
+    .filter(ration => ration.source == :unsent_box)
+    .map(ration => unsent_box(book, itinerary, ration))
+  mailed = book.parcels.map((id, parcel) => mailed_box(itinerary, id, parcel))
+  boxes = (unsent + mailed).sorted_by(box => mile_of(book, box.id).units)
+  Plan { book, itinerary, rations, boxes }
+}
+
+fn unsent_box(book: Book, itinerary: Itinerary, ration: Ration) -> FoodBox {
+  visit = ration.pickup
+  FoodBox {
+    id: visit.id,
+    to: destination_of(visit.stop),
+    contents: pack(book.trip, visit.id, ration.days(), gear.to_pack(book, itinerary, visit.id)),
+    status: if visit.is_trailhead() {
+      :carried
+    } else {
+      :unsent(mailing_day(visit, book.trip.margin_days))
+    },
+    visit,
+  }
+}
+
+fn mailed_box(itinerary: Itinerary, id: Id, parcel: Parcel) -> FoodBox {
+  FoodBox {
+    id,
+    to: parcel.to,
+    contents: parcel.contents,
+    status: :mailed(parcel.mailed_on),
+    visit: itinerary.visit_to(id),
+  }
+}
+
+// A box whose stop has been deleted goes last.
+fn mile_of(book: Book, id: Int) -> Miles {
+  if id == trailhead_id { 0 } else { book.trip.stops.get(id)?.mile else book.trip.length }
+}
+
+pub fn Plan.box_for(self, stop: Int) -> FoodBox? { @boxes.first_where(box => box.id == stop) }
+
+// Returns the ration that's eaten from a box, or none if the box will be missed.
+pub fn Plan.ration_from(self, box: FoodBox) -> Ration? {
+  @rations.first_where(
+    ration => ration.after == box.id and ration.source is :unsent_box | :mailed_box
+  )
+}
+
+pub fn Plan.ration_on(self, day: Int) -> Ration? {
+  @rations.first_where(ration => ration.feeds(day))
+}
+
+// A box's calories are spread over the days that it feeds now, or else over those it was packed
+// for.
+pub fn Plan.daily_calories(self, box: FoodBox) -> Int {
+  box.contents.calories() / max(1, @ration_from(box)?.days() else box.contents.days)
+}
+
+// Returns what goes in the book if this box is mailed as it stands.
+pub fn FoodBox.sealed(self, mailed_on: Day) -> Parcel {
+  contents = Contents { ..@contents, food: @contents.food.filter(line => line.servings > 0) }
+  Parcel { to: @to, mailed_on, contents }
+}

@@ -1,0 +1,86 @@
+import ./examples { alder, birch, cedar, chili, mail, monday, small_trip }
+import ./pantry { Gear }
+import ./trip { Trip }
+
+// Returns each box's stop and days, and when it's to be mailed, in days after the start.
+fn shown(book: Book) -> List<Text> {
+  Plan(book).boxes.map(box => {
+    status = match box.status {
+      :carried => "carried"
+      :unsent(day) => "{day - monday}"
+      :mailed(_) => if box.is_missed() { "missed" } else { "mailed" }
+    }
+
+    "{box.to.name} {box.contents.days}d {status}"
+  })
+}
+
+fn replanned(book: Book, change: fn(edit Trip)) -> Book {
+  var trip = copy book.trip, after = copy book
+  change(edit trip)
+  after.replan(trip)
+  after
+}
+
+test "each box has its days and its mailing date" {
+  // Nine days before Alder, Birch and Cedar are a Monday, a Wednesday and a Sunday.
+  expect shown(Book(small_trip()))
+    == ["Trailhead 3d carried", "Alder 2d -7", "Birch 4d -5", "Cedar 2d -2"]
+}
+
+test "a rest day adds to one box, and moves the later dates" {
+  book = replanned(Book(small_trip()), trip => trip.stops[birch].rest_days = 2)
+  expect shown(book)[2..] == ["Birch 6d -5", "Cedar 2d 1"]
+}
+
+test "skipping a mailed box's stop misses it, and fills the unsent box before" {
+  var book = Book(small_trip())
+  mail(edit book, birch)
+  expect shown(book)[1..3] == ["Alder 2d -7", "Birch 4d mailed"]
+  expect shown(replanned(book, trip => trip.stops[birch].is_skipped = true))[1..3]
+    == ["Alder 6d -7", "Birch 4d missed"]
+}
+
+test "a mailed box outlasts its stop, its food and any other change to the trip" (other: Trip) {
+  var book = Book(small_trip())
+  mail(edit book, birch)
+  before = Plan(book).box_for(birch) else panic("it was mailed")
+  book.replan(other)
+  after = Plan(book).box_for(birch) else panic("it was mailed")
+  expect after.to == Destination { name: "Birch", address: "2 Birch St" }
+  expect after.contents == before.contents and after.contents.servings_of(chili) == 2
+}
+
+test "a mailed box that has days to spare has more calories for each" {
+  var book = Book(small_trip())
+  mail(edit book, birch)
+  plan = Plan(replanned(book, trip => trip.stops[cedar].mile = 70))
+  expect plan.daily_calories(plan.boxes[2]) == 4 * 2_400 / 2
+}
+
+fn boxes_with_gear(book: Book) -> List<Text> {
+  Plan(book).boxes.filter(box => not box.contents.gear.is_empty()).map(box => box.to.name)
+}
+
+fn book_with_axe(needed_by: Miles) -> Book {
+  replanned(Book(small_trip()), trip => trip.gear[21] = Gear { name: "Axe", ounces: 12, needed_by })
+}
+
+test "gear goes in the last unsent box before it's needed" {
+  expect boxes_with_gear(book_with_axe(29.9)) == ["Trailhead"]
+  expect boxes_with_gear(book_with_axe(50)) == ["Birch"]
+  expect boxes_with_gear(replanned(book_with_axe(50), trip => trip.stops[birch].is_skipped = true))
+    == ["Alder"]
+}
+
+test "gear that's been mailed isn't packed again" {
+  var book = book_with_axe(50)
+  mail(edit book, birch)
+  expect boxes_with_gear(replanned(book, trip => trip.gear[21].needed_by = 95)) == ["Birch"]
+}
+
+test "gear has no box once those before its mile have gone without it" {
+  var book = book_with_axe(95)
+  mail(edit book, alder)
+  expect boxes_with_gear(replanned(book, trip => trip.gear[21].needed_by = 40)).is_empty()
+}
