@@ -58,3 +58,10 @@ pub fn mail(edit book: Book, stop: Id) {
   :unsent(day) = box.status else panic("this box isn't waiting to be mailed")
   _ = book.mail(stop, box.sealed(day))
 }
+
+pub fn replanned(book: Book, change: fn(edit Trip)) -> Book {
+  var trip = copy book.trip, after = copy book
+  change(edit trip)
+  after.replan(trip)
+  after
+}

@@ -98,6 +98,11 @@ pub fn Plan.ration_from(self, box: FoodBox) -> Ration? {
   )
 }
 
+// Returns what has to be bought in place of this stop's mailed box, or on top of it.
+pub fn Plan.top_up_after(self, stop: Int) -> Ration? {
+  @rations.first_where(ration => ration.after == stop and ration.source == :top_up)
+}
+
 pub fn Plan.ration_on(self, day: Int) -> Ration? {
   @rations.first_where(ration => ration.feeds(day))
 }

@@ -1,4 +1,4 @@
-import ./examples { alder, birch, cedar, chili, mail, monday, small_trip }
+import ./examples { alder, birch, cedar, chili, mail, monday, replanned, small_trip }
 import ./pantry { Gear }
 import ./trip { Trip }
 
@@ -13,13 +13,6 @@ fn shown(book: Book) -> List<Text> {
 
     "{box.to.name} {box.contents.days}d {status}"
   })
-}
-
-fn replanned(book: Book, change: fn(edit Trip)) -> Book {
-  var trip = copy book.trip, after = copy book
-  change(edit trip)
-  after.replan(trip)
-  after
 }
 
 test "each box has its days and its mailing date" {

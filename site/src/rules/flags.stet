@@ -1,0 +1,145 @@
+// Finds what's wrong with a plan.
+import ./days { weekday }
+import ./gear
+import ./itinerary { Visit }
+import ./plan { FoodBox, Plan }
+import ./post {
+  Parcel, can_collect, collection_day, delivery_day, destination_of, last_held_day, open_day,
+}
+import ./trip { Id }
+
+// Why the hiker won't get a box that's been mailed.
+pub type Miss = off_route | past_hold | not_there_yet | never_open
+
+pub type Issue =
+  | closed
+  | missed(Miss)
+  | runs_short(days: Int)
+  | address_changed
+  | check_in_too_early
+  | low_calories(a_day: Int)
+  | no_address
+  | overdue(since: Int)
+  | too_late_to_mail
+  | gear_late(gear: Id)
+
+pub data Flag { stop: Int, issue: Issue }
+
+pub fn flags(plan: Plan, today: Int) -> List<Flag> {
+  // An arrival on a closed day is always flagged, and so is one after the holding limit.
+  claim every visit in plan.itinerary.visits {
+    if visit.stop.closed_on.has(weekday(visit.arrives)) {
+      result.has(Flag { stop: visit.id, issue: :closed })
+    }
+  }
+
+  claim every visit in plan.itinerary.visits {
+    if plan.book.parcels.get(visit.id) is some(parcel)
+        and visit.arrives > parcel.mailed_on + visit.stop.transit_days + visit.stop.hold_days {
+      result.has(Flag { stop: visit.id, issue: :missed(:past_hold) })
+    }
+  }
+
+  // A mailed box is never lost in silence: either there's a day to collect it on, or it's flagged.
+  claim every id, parcel in plan.book.parcels {
+    plan.itinerary.visits.any(visit => visit.id == id and is_collected(visit, parcel))
+      or result.any(flag => flag.stop == id and flag.issue is :missed(_))
+  }
+
+  arrivals = plan.itinerary.visits.flat_map(visit => arrival_flags(visit, plan.book.parcels))
+  arrivals + off_route_flags(plan) + packing_flags(plan, today)
+}
+
+spec fn is_collected(visit: Visit, parcel: Parcel) -> Bool {
+  collection_day(visit, parcel.mailed_on) is some(day) and can_collect(visit, parcel.mailed_on, day)
+}
+
+fn arrival_flags(visit: Visit, parcels: Map<Id, Parcel>) -> List<Flag> {
+  // Neither alarm is ever false.
+  claim result.has(Flag { stop: visit.id, issue: :closed }) == not visit.stop.is_open(visit.arrives)
+  claim result.any(flag => flag.stop == visit.id and flag.issue is :missed(_))
+    == (parcels.get(visit.id) is some(parcel) and not is_collected(visit, parcel))
+
+  var found = List<Flag>()
+  if not visit.stop.is_open(visit.arrives) { found.push(Flag { stop: visit.id, issue: :closed }) }
+  if parcels.get(visit.id) is some(parcel) and why_missed(visit, parcel.mailed_on) is some(miss) {
+    found.push(Flag { stop: visit.id, issue: :missed(miss) })
+  }
+
+  if visit.stop.checked_in is some(day) and day != visit.arrives {
+    found.push(Flag { stop: visit.id, issue: :check_in_too_early })
+  }
+
+  found
+}
+
+// Returns none if the hiker will get the box.
+pub fn why_missed(visit: Visit, mailed_on: Int) -> Miss? {
+  if collection_day(visit, mailed_on) is not none { return none }
+  if visit.arrives > last_held_day(visit.stop, mailed_on) { return Miss.past_hold }
+  opens = open_day(visit) else return Miss.never_open
+  if opens < delivery_day(visit.stop, mailed_on) { Miss.not_there_yet } else { Miss.past_hold }
+}
+
+fn off_route_flags(plan: Plan) -> List<Flag> {
+  claim every id, _ in plan.book.parcels {
+    plan.itinerary.visits.any(visit => visit.id == id)
+      or result.has(Flag { stop: id, issue: :missed(:off_route) })
+  }
+
+  var found = List<Flag>()
+  for id, _ in plan.book.parcels {
+    if not plan.itinerary.visits.any(visit => visit.id == id) {
+      found.push(Flag { stop: id, issue: :missed(:off_route) })
+    }
+  }
+
+  found
+}
+
+fn packing_flags(plan: Plan, today: Int) -> List<Flag> {
+  var found = List<Flag>()
+  for box in plan.boxes {
+    for issue in box_issues(plan, box, today) { found.push(Flag { stop: box.id, issue }) }
+  }
+
+  found + plan.book.trip.gear.keys().filter_map(id => gear_flag(plan, id))
+}
+
+fn box_issues(plan: Plan, box: FoodBox, today: Int) -> List<Issue> {
+  visit = box.visit else return []
+  if box.is_missed() { return [] }
+
+  var issues = List<Issue>()
+  if plan.top_up_after(box.id) is some(top_up) { issues.push(:runs_short(top_up.days())) }
+  calories = plan.daily_calories(box)
+  if calories < plan.book.trip.menu.calories { issues.push(:low_calories(calories)) }
+  if box.to != destination_of(visit.stop) { issues.push(:address_changed) }
+  if box.status is :unsent(mail_on) {
+    if box.to.address.is_blank() { issues.push(:no_address) }
+    if mail_on < today { issues.push(lateness(visit, mail_on, today)) }
+  }
+
+  issues
+}
+
+fn lateness(visit: Visit, mail_on: Int, today: Int) -> Issue {
+  soonest = if weekday(today) == :sunday { today + 1 } else { today }
+  is_in_time = delivery_day(visit.stop, soonest) <= (open_day(visit) else visit.arrives)
+  if is_in_time { :overdue(mail_on) } else { :too_late_to_mail }
+}
+
+// Gear is late if it has no box, or if its box will be missed or comes after it's needed. The flag
+// goes on that box's stop, or else on the last stop before the gear is needed.
+pub fn gear_flag(plan: Plan, id: Id) -> Flag? {
+  item = plan.book.trip.gear[id]
+  stop = gear.carrier(plan.book, plan.itinerary, id, item) else {
+    last = try plan.itinerary.visits.last_where(visit => visit.stop.mile <= item.needed_by)
+    return Flag { stop: last.id, issue: :gear_late(id) }
+  }
+
+  box = try plan.box_for(stop)
+  is_in_time =
+    not box.is_missed() and box.visit is some(visit) and visit.stop.mile <= item.needed_by
+  if is_in_time { none } else { Flag { stop, issue: :gear_late(id) } }
+}

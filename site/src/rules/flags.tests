@@ -1,0 +1,100 @@
+import ./book { Book }
+import ./examples { alder, bar, birch, cedar, mail, monday, replanned, small_trip }
+import ./pantry { Gear }
+import ./trip { Trip }
+
+const long_before = monday - 30
+
+fn found(book: Book, today: Int = long_before) -> List<(Int, Issue)> {
+  flags(Plan(book), today).map(flag => (flag.stop, flag.issue))
+}
+
+fn after_mailing(stop: Id, change: fn(edit Trip)) -> List<(Int, Issue)> {
+  var book = Book(small_trip())
+  mail(edit book, stop)
+  found(replanned(book, change))
+}
+
+test "a sound plan has no flags" {
+  expect found(Book(small_trip())).is_empty()
+  expect after_mailing(birch, _ => {}).is_empty()
+}
+
+test "a closed day is flagged, even if a rest day waits it out or there's no box" {
+  book = replanned(Book(small_trip()), trip => trip.stops[alder].rest_days = 1)
+  expect found(book) == [(birch, :closed)]
+  expect found(replanned(book, trip => trip.stops[birch].rest_days = 2)) == [(birch, :closed)]
+  expect found(replanned(book, trip => trip.stops[birch].supply = :nothing)) == [(birch, :closed)]
+}
+
+test "the holding limit is flagged from the day after it ends" {
+  // Cedar's box comes five days early, which is all that Cedar will hold it for.
+  expect after_mailing(cedar, _ => {}).is_empty()
+  expect after_mailing(cedar, trip => trip.stops[birch].rest_days = 1)
+    == [(cedar, :missed(:past_hold))]
+}
+
+test "each other way to miss a box is told apart" {
+  expect after_mailing(birch, trip => trip.stops[birch].is_skipped = true)
+    == [(birch, :missed(:off_route))]
+  expect after_mailing(birch, trip => _ = trip.stops.swap_remove(birch))
+    == [(birch, :missed(:off_route))]
+  expect after_mailing(cedar, trip => trip.length = 80) == [(cedar, :missed(:off_route))]
+  expect after_mailing(birch, trip => trip.starts -= 7) == [(birch, :missed(:not_there_yet))]
+  expect after_mailing(birch, trip => trip.starts += 1)
+    == [(birch, :closed), (birch, :missed(:never_open))]
+}
+
+test "a box that's sent back while the hiker waits for the stop to open is past its hold" {
+  issues = after_mailing(cedar, trip => {
+    trip.stops[cedar].closed_on = [:tuesday]
+    trip.stops[cedar].rest_days = 1
+  })
+
+  expect issues == [(cedar, :closed), (cedar, :missed(:past_hold))]
+}
+
+test "a mailed box is flagged if it runs short, or if its stop's address changes" {
+  expect after_mailing(birch, trip => trip.stops[cedar].is_skipped = true)
+    == [(birch, :runs_short(2))]
+  expect after_mailing(birch, trip => trip.stops[birch].address = "Inn")
+    == [(birch, :address_changed)]
+}
+
+test "a box is flagged if it's even one calorie a day short" {
+  book = replanned(Book(small_trip()), trip => trip.menu.calories = 2_400)
+  expect found(book) == []
+  expect found(replanned(book, trip => trip.extras[(birch, bar)] = -1))
+    == [(birch, :low_calories(2_337))]
+  expect found(replanned(book, trip => trip.menu.calories = 2_401)).size == 3
+}
+
+test "an unsent box is overdue, and then too late" {
+  book = Book(small_trip())
+  expect found(book, today: monday - 7).is_empty()
+  expect found(book, today: monday - 6) == [(alder, :overdue(monday - 7))]
+  expect found(book, today: monday - 3)[0] == (alder, :overdue(monday - 7))
+  expect found(book, today: monday - 2)[0] == (alder, :too_late_to_mail)
+
+  // Sunday would be just in time for Birch, if mail went then.
+  expect found(book, today: monday - 1)[1] == (birch, :too_late_to_mail)
+}
+
+test "a missing address and an impossible check-in are flagged" {
+  book = Book(small_trip())
+  expect found(replanned(book, trip => trip.stops[alder].address = " ")) == [(alder, :no_address)]
+  expect found(replanned(book, trip => trip.stops[cedar].checked_in = monday))
+    == [(cedar, :check_in_too_early)]
+}
+
+test "gear is flagged if its box is missed, comes too late, or went without it" {
+  axe = Gear { name: "Axe", ounces: 12, needed_by: 50 }
+  var book = replanned(Book(small_trip()), trip => trip.gear[21] = axe)
+  mail(edit book, birch)
+  expect found(book).is_empty()
+  expect found(replanned(book, trip => trip.gear[21].needed_by = 49)) == [(birch, :gear_late(21))]
+  expect found(replanned(book, trip => trip.stops[birch].is_skipped = true))
+    .has((birch, :gear_late(21)))
+  expect after_mailing(alder, trip => trip.gear[21] = Gear { ..axe, needed_by: 40 })
+    == [(alder, :gear_late(21))]
+}
