@@ -1,0 +1,29 @@
+// What the page tests share. Their clock starts on Monday, March 1, 2027.
+import json
+import test_tabs { BrowserTab, css, open_blank_tab }
+import ./rules/book { Book }
+import ./rules/examples { mail, small_trip }
+import ./rules/trip { Id, Trip }
+
+// The small trip, two weeks from now. It starts on March 15, and reaches Alder on Wednesday the
+// 17th, Birch on Friday the 19th and Cedar on Tuesday the 23rd.
+pub fn small_book(mailed: List<Id> = []) -> Book {
+  trip = small_trip()
+  var book = Book(Trip { ..trip, starts: trip.starts + 14, hiker: "Jo", helper: "Max" })
+  for stop in mailed { mail(edit book, stop) }
+  book
+}
+
+pub fn open_book(book: Book, address: Str = "/") -> BrowserTab {
+  tab = open_blank_tab()
+  tab.visit("/")
+  tab.store(:local, "book", json.encode(book))
+  tab.visit(address)
+  tab
+}
+
+pub fn arrivals(tab: BrowserTab) -> List<Text> { tab.texts(css(".when")) }
+
+pub fn supplies(tab: BrowserTab) -> List<Text> { tab.texts(css(".supply b")) }
+
+pub fn mailings(tab: BrowserTab) -> List<Text> { tab.texts(css(".supply .due")) }

@@ -1,0 +1,113 @@
+// The stops in order, each with its date and the food that's picked up there.
+import icons { Icon }
+import ../rules/days { Weekday, weekday }
+import ../rules/itinerary { Visit }
+import ../rules/plan { FoodBox }
+import ../rules/rations { Ration }
+import ../rules/trip { Id, Stop, trailhead_id }
+import ../state
+import ../words
+import ./box_parts { BoxIcon, kind_of, status_of }
+
+pub view Timeline() {
+  <ol class="timeline" aria-label="Stops">
+    <li class="stop" id="stop-0">
+      <When day={state.trip.starts}/>
+      <div class="place">
+        <header><h3>{state.trip.trailhead}</h3><small>"Start"</small></header>
+        <Supplies stop={trailhead_id}/>
+      </div>
+    </li>
+    for (id, stop) in state.trip.route() key id {
+      <StopRow id={id} stop={stop} visit={state.plan.itinerary.visit_to(id)}/>
+    }
+    <li class="stop finish">
+      <When day={state.plan.itinerary.finishes}/>
+      <div class="place">
+        <header>
+          <h3>{state.trip.finish}</h3>
+          <small>"Finish · mile {words.number(state.trip.length)}"</small>
+        </header>
+      </div>
+    </li>
+  </ol>
+}
+
+view StopRow(id: Id, stop: Stop, visit: Visit?) {
+  <li class="stop" class.left-out={visit is none} id="stop-{id}">
+    if visit is some(planned) {
+      <When day={planned.arrives}/>
+    } else {
+      <p class="when">
+        if stop.is_skipped { "Skipped" } else { "Past the finish" }
+      </p>
+    }
+    <div class="place">
+      <header>
+        <h3>{stop.name}</h3>
+        <small>"Mile {words.number(stop.mile)} · holds {words.days(stop.hold_days)}"</small>
+        <OpeningDays stop={stop} arrives={visit?.arrives}/>
+      </header>
+      <Supplies stop={id}/>
+    </div>
+  </li>
+}
+
+view When(day: Int) {
+  <p class="when"><small>"{weekday(day).short} "</small><b>{words.short_date(day)}</b></p>
+}
+
+// The week in seven letters, with the closed days struck out and the day of arrival ringed.
+view OpeningDays(stop: Stop, arrives: Int?) {
+  live closed = Weekday.all.filter(day => stop.closed_on.has(day)).map(day => day.label)
+  live label = if @closed.is_empty() { "Open every day" } else { "Closed {@closed.join(", ")}" }
+
+  <span class="week" role="img" aria-label={@label} data-tip={@label}>
+    for day in Weekday.all {
+      <span class.shut={stop.closed_on.has(day)} class.arrival={arrives.map(weekday) == day}>
+        {day.short.first_bytes(1)}
+      </span>
+    }
+  </span>
+}
+
+view Supplies(stop: Int) {
+  if state.plan.box_for(stop) is some(box) { <BoxLine box={box}/> }
+  for ration in state.plan.rations
+      if ration.pickup.id == stop and ration.source is :purchase | :top_up {
+    <PurchaseLine ration={ration}/>
+  }
+}
+
+view BoxLine(box: FoodBox) {
+  live days = words.days(box.contents.days)
+
+  <div class="supply" data-kind={kind_of(box)}>
+    <BoxIcon box={box}/>
+    <span class="what">
+      <b>"{@days} of food"</b>
+      <small>
+        "{state.plan.daily_calories(box).with_commas()} cal a day · {words.weight(box.contents.ounces())}"
+        for line in box.contents.gear { " · {line.name}" }
+      </small>
+    </span>
+    <span class="due">{status_of(box)}</span>
+  </div>
+}
+
+view PurchaseLine(ration: Ration) {
+  live calories = ration.days() * state.trip.menu.calories
+
+  <div class="supply" data-kind={ration.source.name}>
+    <Icon name={icons.shopping_basket}/>
+    <span class="what">
+      <b>"Buy {words.days(ration.days())} of food"</b>
+      <small>
+        "{@calories.with_commas()} cal, for {words.span(ration.from, ration.until - 1)}"
+      </small>
+    </span>
+    <span class="due">
+      if ration.source == :top_up { "Top-up" } else { "In town" }
+    </span>
+  </div>
+}

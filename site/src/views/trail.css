@@ -1,0 +1,34 @@
+.overview {
+  overflow: hidden;
+  border-radius: 16px;
+  color: #f7f1e1;
+  background: linear-gradient(#17302b, #2b5248 55%, #8c8a5c);
+}
+
+.overview > header {
+  display: flex;
+  flex-wrap: wrap;
+  gap: 1rem 2rem;
+  justify-content: space-between;
+  padding: 1.5rem 1.75rem 0.5rem;
+}
+
+.overview h1 { font-size: clamp(1.7rem, 4vw, 2.5rem); line-height: 1.15; overflow-wrap: anywhere }
+.overview p, .overview dt { color: #cfdccb }
+.overview .eyebrow { color: #f0c987 }
+
+.figures { display: flex; gap: 2rem; align-self: center }
+.figures dt { font-size: 0.8rem }
+.figures dd { margin: 0; font: 600 1.45rem var(--font-heading); white-space: nowrap }
+
+.trail { display: grid; grid-template-columns: minmax(0, 1fr) 22rem; gap: 1.75rem; align-items: start }
+
+@media (max-width: 60rem) {
+  .trail { grid-template-columns: minmax(0, 1fr) }
+}
+
+@media (max-width: 40rem) {
+  .overview > header { padding: 1.1rem 1rem 0.25rem }
+  .figures { gap: 1.25rem }
+  .figures dd { font-size: 1.15rem }
+}

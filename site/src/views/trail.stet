@@ -1,0 +1,42 @@
+// The first screen: the whole hike at a glance, and then each stop.
+import ../state
+import ../words
+import ./layout { Layout }
+import ./timeline { Timeline }
+
+view Trail() at "/" in Layout {
+  <title>"{state.trip.name} · Box Book"</title>
+  <Overview/>
+  <div class="trail">
+    <Timeline/>
+  </div>
+}
+
+view Overview() {
+  live itinerary = state.plan.itinerary
+  live mailed = state.plan.book.parcels.size
+  live unsent = state.plan.boxes.count(box => box.status is :unsent(_))
+
+  <div class="overview">
+    <header>
+      <hgroup>
+        <p class="eyebrow">{progress(@itinerary.starts, @itinerary.finishes, state.today)}</p>
+        <h1>{state.trip.name}</h1>
+        <p>
+          "{state.trip.trailhead} to {state.trip.finish} · {words.number(state.trip.length)} miles"
+        </p>
+      </hgroup>
+      <dl class="figures">
+        <div><dt>"Finish"</dt><dd>{words.date(@itinerary.finishes)}</dd></div>
+        <div><dt>"Trail days"</dt><dd>"{@itinerary.day_count()}"</dd></div>
+        <div><dt>"Boxes mailed"</dt><dd>"{@mailed} of {@mailed + @unsent}"</dd></div>
+      </dl>
+    </header>
+  </div>
+}
+
+fn progress(starts: Int, finishes: Int, today: Int) -> Text {
+  if today < starts { return "Starts {words.from_today(starts, today)}" }
+  if today > finishes { return "Due to finish {words.from_today(finishes, today)}" }
+  "Day {today - starts + 1} on the trail"
+}
