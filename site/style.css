@@ -24,3 +24,9 @@ main.flow { max-width: 76rem }
 [data-kind="missed"] { --tone: var(--destructive); --tint: var(--destructive-soft); --mark: #e5796b }
 
 .eyebrow { font-size: 0.75rem; font-weight: 600; letter-spacing: 0.09em; text-transform: uppercase }
+
+.tools { --gap: 0.15rem; flex-wrap: nowrap }
+
+.stepper { display: inline-flex; align-items: center; border: 1px solid var(--border); border-radius: 999px; background: var(--card) }
+.stepper button { border-radius: 999px }
+.stepper output { min-width: 1.75rem; font-size: 0.875rem; font-variant-numeric: tabular-nums; text-align: center; white-space: nowrap }

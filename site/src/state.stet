@@ -1,17 +1,87 @@
 // The book, as it's saved in the browser, and what follows from it.
 import locale
 import storage
+import extra/undo
 import ./rules/days { Day, day_of }
 import ./rules/plan { Plan }
 import ./rules/sample { sample_book }
+import ./rules/trip { Id, Pace, RestDays, Stop, Trip }
 
 pub var today = local_day()
 
 var sample = sample_book(local_day())
-live store = storage.slot("book", @sample)
+live store = storage.slot("book", @sample, on.outside_change: forget_history())
+
+// Only the trip has a history, so Undo can't reach a mailed box.
+var history = undo.History<Trip>.new(max_steps: 100)
+
+// True while the newest step in the history is a change of pace, which the next one joins.
+var is_changing_pace = false
 
 pub live trip = @store.value.trip
 pub live plan = Plan(@store.value)
+pub live can_undo = @history.can_undo()
+pub live can_redo = @history.can_redo()
+
+// Makes one change to the trip, which can be undone.
+pub fn replan(change: pure fn(edit Trip)) {
+  before = copy @trip
+  save_trip(change)
+  if @trip == before { return }
+  @history.record(before)
+  @is_changing_pace = false
+}
+
+// A stop that another tab has deleted is left alone.
+pub fn change_stop(id: Id, change: pure fn(edit Stop)) {
+  replan(trip => if edit trip.stops.get(id) is some(stop) { change(edit stop) })
+}
+
+// A whole drag of the slider is one step to undo.
+pub fn set_pace(pace: Pace) {
+  if pace == @trip.pace { return }
+  if @is_changing_pace {
+    save_trip(trip => trip.pace = pace)
+  } else {
+    replan(trip => trip.pace = pace)
+  }
+
+  @is_changing_pace = true
+}
+
+pub fn set_rest_days(id: Id, days: RestDays) { change_stop(id, stop => stop.rest_days = days) }
+
+pub fn set_skipped(id: Id, is_skipped: Bool) {
+  change_stop(id, stop => stop.is_skipped = is_skipped)
+}
+
+pub fn go_back() {
+  var earlier = copy @trip
+  if @history.undo(edit earlier) { return_to(earlier) }
+}
+
+pub fn go_forward() {
+  var later = copy @trip
+  if @history.redo(edit later) { return_to(later) }
+}
+
+fn return_to(version: Trip) {
+  save_trip(trip => trip = copy version)
+  @is_changing_pace = false
+}
+
+fn save_trip(change: pure fn(edit Trip)) {
+  @store.change(book => {
+    var changed = copy book.trip
+    change(edit changed)
+    book.replan(changed)
+  })
+}
+
+fn forget_history() {
+  @history.clear()
+  @is_changing_pace = false
+}
 
 fn local_day() -> Day {
   date = locale.local_date(Clock.now()) else panic("the device's clock has no date")

@@ -1,11 +1,30 @@
 // The frame round every screen.
 import icons { Icon }
 import router
+import widgets/shortcuts
+import widgets/tooltips
+import ../state
+
+type Shortcut = undo | redo
+
+const commands = [
+  shortcuts.Command { id: Shortcut.undo, label: "Undo", keys: "mod+z" },
+  shortcuts.Command { id: Shortcut.redo, label: "Redo", keys: "mod+shift+z" },
+]
 
 pub view Layout(children: view()) {
   live section = router.segments().first() else ""
+  var listener = shortcuts.Listener()
 
-  <div class="shell">
+  fn press(key: KeyEvent) {
+    shortcut = @listener.press(key, commands) else return
+    match shortcut {
+      :undo => state.go_back()
+      :redo => state.go_forward()
+    }
+  }
+
+  <div class="shell" on.keydown={press(event)}>
     <header>
       <a class="brand" href="/"><Icon name={icons.package}/>"Box Book"</a>
       <nav>
@@ -13,7 +32,28 @@ pub view Layout(children: view()) {
           <Icon name={icons.route}/>"Trail"
         </a>
       </nav>
+      <div class="row tools">
+        <button
+          class="ghost icon"
+          aria-label="Undo"
+          data-tip="Undo"
+          disabled={not state.can_undo}
+          on.click={state.go_back()}
+        >
+          <Icon name={icons.undo_2}/>
+        </button>
+        <button
+          class="ghost icon"
+          aria-label="Redo"
+          data-tip="Redo"
+          disabled={not state.can_redo}
+          on.click={state.go_forward()}
+        >
+          <Icon name={icons.redo_2}/>
+        </button>
+      </div>
     </header>
     <main class="flow">children()</main>
+    <tooltips.Tooltips/>
   </div>
 }

@@ -8,6 +8,7 @@ import ../rules/trip { Id, Stop, trailhead_id }
 import ../state
 import ../words
 import ./box_parts { BoxIcon, kind_of, status_of }
+import ./stop_controls { StopControls }
 
 pub view Timeline() {
   <ol class="timeline" aria-label="Stops">
@@ -49,6 +50,7 @@ view StopRow(id: Id, stop: Stop, visit: Visit?) {
         <OpeningDays stop={stop} arrives={visit?.arrives}/>
       </header>
       <Supplies stop={id}/>
+      <StopControls id={id} stop={stop}/>
     </div>
   </li>
 }

@@ -32,3 +32,9 @@
   .figures { gap: 1.25rem }
   .figures dd { font-size: 1.15rem }
 }
+
+.pace { display: flex; gap: 1rem; align-items: center; padding: 0.7rem 1.75rem; background: #142823 }
+.pace label { font-weight: 600; color: inherit }
+.pace input { flex: 1; min-width: 0; accent-color: #f0c987 }
+.pace output { min-width: 7rem; white-space: nowrap; color: #cfdccb }
+.pace b { font: 600 1.45rem var(--font-heading); color: #f0c987 }

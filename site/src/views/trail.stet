@@ -1,4 +1,5 @@
 // The first screen: the whole hike at a glance, and then each stop.
+import ../rules/trip { max_pace, min_pace }
 import ../state
 import ../words
 import ./layout { Layout }
@@ -32,6 +33,22 @@ view Overview() {
         <div><dt>"Boxes mailed"</dt><dd>"{@mailed} of {@mailed + @unsent}"</dd></div>
       </dl>
     </header>
+    <PaceSlider/>
+  </div>
+}
+
+view PaceSlider() {
+  <div class="pace">
+    <label for="pace">"Pace"</label>
+    <input
+      id="pace"
+      type="range"
+      min={min_pace}
+      max={max_pace}
+      value={state.trip.pace}
+      on.input={state.set_pace(value)}
+    />
+    <output for="pace"><b>"{state.trip.pace}"</b>" miles a day"</output>
   </div>
 }
 

@@ -28,3 +28,61 @@ test "the first visit has a sample hike, whose day moves on overnight" {
   wait(16h)
   expect tab.is_visible("Day 9 on the trail")
 }
+
+test "a faster pace shrinks the boxes and brings their dates forward" {
+  tab = open_book(small_book())
+  tab.type("Pace", "20")
+  expect tab.texts(css(".pace output")) == ["20 miles a day"]
+  expect arrivals(tab)[1..] == ["Tue Mar 16", "Wed Mar 17", "Fri Mar 19", "Sat Mar 20"]
+  expect supplies(tab) == ["2 days of food", "1 day of food", "2 days of food", "1 day of food"]
+  expect mailings(tab)[1..] == ["Mail Sat, Mar 6", "Mail Mon, Mar 8", "Mail Wed, Mar 10"]
+}
+
+test "a rest day grows an unsent box, and is still there after a reload" {
+  tab = open_book(small_book())
+  expect tab.is_disabled("Remove a rest day at Birch")
+  tab.click("Add a rest day at Birch")
+  tab.reload()
+  expect supplies(tab)[2] == "5 days of food"
+  expect mailings(tab)[3] == "Mail Mon, Mar 15"
+}
+
+test "a rest day leaves a mailed box alone, and is bought at the shop before" {
+  tab = open_book(small_book(mailed: [birch]))
+  tab.click("Add a rest day at Birch")
+  expect supplies(tab)[1..4] == ["2 days of food", "Buy 1 day of food", "4 days of food"]
+  expect tab.texts(css("#stop-1 .supply small"))[1] == "2,300 cal, for Mar 24"
+}
+
+test "skipping a stop misses its mailed box, until it's put back" {
+  tab = open_book(small_book(mailed: [birch]))
+  tab.click("Skip Birch")
+  expect arrivals(tab)[2] == "Skipped"
+  expect supplies(tab)[1..3] == ["6 days of food", "4 days of food"]
+  expect mailings(tab)[2] == "Will be missed"
+  tab.click("Put back Birch")
+  expect supplies(tab)[1] == "2 days of food" and mailings(tab)[2] == "Mailed Mar 10"
+}
+
+test "a drag of the pace is undone in one step, and can be redone" {
+  tab = open_book(small_book())
+  expect tab.is_disabled("Undo")
+  tab.click("Skip Alder")
+  for pace in ["11", "12", "13"] { tab.type("Pace", pace) }
+  tab.click("Undo")
+  expect tab.value("Pace") == "10" and arrivals(tab)[1] == "Skipped"
+  tab.press("control+z")
+  expect arrivals(tab)[1] == "Wed Mar 17" and tab.is_disabled("Undo")
+  tab.click("Redo")
+  tab.click("Redo")
+  expect tab.value("Pace") == "13" and tab.is_disabled("Redo")
+}
+
+test "two tabs keep each other's changes, and neither can undo the other's" {
+  first = open_book(small_book())
+  second = open_tab("/")
+  first.click("Skip Alder")
+  second.click("Skip Cedar")
+  expect arrivals(first)[1..4] == ["Skipped", "Fri Mar 19", "Skipped"]
+  expect first.is_disabled("Undo")
+}

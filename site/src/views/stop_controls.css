@@ -1,0 +1,1 @@
+.controls { --gap: 0.25rem }
