@@ -2,6 +2,8 @@
 import locale
 import storage
 import extra/undo
+import ./notices { explain }
+import ./rules/flags { flags }
 import ./rules/days { Day, day_of }
 import ./rules/plan { Plan }
 import ./rules/sample { sample_book }
@@ -20,6 +22,7 @@ var is_changing_pace = false
 
 pub live trip = @store.value.trip
 pub live plan = Plan(@store.value)
+pub live notices = flags(@plan, @today).map(flag => explain(@plan, flag))
 pub live can_undo = @history.can_undo()
 pub live can_redo = @history.can_redo()
 

@@ -89,6 +89,12 @@ fn mile_of(book: Book, id: Int) -> Miles {
   if id == trailhead_id { 0 } else { book.trip.stops.get(id)?.mile else book.trip.length }
 }
 
+// A stop that's been deleted is known by its mailed box's label.
+pub fn Plan.place_name(self, id: Int) -> Text {
+  if @book.trip.stops.get(id) is some(stop) { return stop.name }
+  if @book.parcels.get(id) is some(parcel) { parcel.to.name } else { @book.trip.trailhead }
+}
+
 pub fn Plan.box_for(self, stop: Int) -> FoodBox? { @boxes.first_where(box => box.id == stop) }
 
 // Returns the ration that's eaten from a box, or none if the box will be missed.

@@ -7,6 +7,7 @@ import ../rules/rations { Ration }
 import ../rules/trip { Id, Stop, trailhead_id }
 import ../state
 import ../words
+import ./attention { StopNotices }
 import ./box_parts { BoxIcon, kind_of, status_of }
 import ./stop_controls { StopControls }
 
@@ -31,6 +32,12 @@ pub view Timeline() {
         </header>
       </div>
     </li>
+    for box in state.plan.boxes if box.is_missed() and not state.trip.stops.has(box.id) {
+      <li class="stop finish left-out" id="stop-{box.id}">
+        <p class="when">"Deleted"</p>
+        <div class="place"><header><h3>{box.to.name}</h3></header><Supplies stop={box.id}/></div>
+      </li>
+    }
   </ol>
 }
 
@@ -79,6 +86,7 @@ view Supplies(stop: Int) {
       if ration.pickup.id == stop and ration.source is :purchase | :top_up {
     <PurchaseLine ration={ration}/>
   }
+  <StopNotices stop={stop}/>
 }
 
 view BoxLine(box: FoodBox) {

@@ -23,8 +23,11 @@
 
 .trail { display: grid; grid-template-columns: minmax(0, 1fr) 22rem; gap: 1.75rem; align-items: start }
 
+.trail > aside { position: sticky; top: 4.5rem; max-height: calc(100dvh - 5.5rem); overflow-y: auto }
+
 @media (max-width: 60rem) {
   .trail { grid-template-columns: minmax(0, 1fr) }
+  .trail > aside { position: static; order: -1; max-height: none }
 }
 
 @media (max-width: 40rem) {

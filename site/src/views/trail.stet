@@ -2,6 +2,7 @@
 import ../rules/trip { max_pace, min_pace }
 import ../state
 import ../words
+import ./attention { Attention }
 import ./layout { Layout }
 import ./timeline { Timeline }
 
@@ -10,6 +11,9 @@ view Trail() at "/" in Layout {
   <Overview/>
   <div class="trail">
     <Timeline/>
+    <aside class="stack">
+      <Attention/>
+    </aside>
   </div>
 }
 

@@ -1,0 +1,128 @@
+// Puts each flag into words, with a way to mend it where there's a simple one.
+import ./rules/days { weekday }
+import ./rules/flags { Flag, Miss }
+import ./rules/itinerary { Visit }
+import ./rules/plan { Plan }
+import ./rules/post { days_to_wait, delivery_day, last_held_day, open_day }
+import ./words
+
+// A problem leaves the hiker without something, and a warning might. A note needs nothing done.
+pub type Tone = problem | warning | note
+
+pub type Fix = wait(days: Int) | put_back
+
+pub data Notice { stop: Int, tone: Tone, title: Text, detail: Text, fix: Fix? = none }
+
+pub fn explain(plan: Plan, flag: Flag) -> Notice {
+  stop = flag.stop
+  match flag.issue {
+    :closed => closed(plan, visit_to(plan, stop))
+    :missed(miss) => missed(plan, stop, miss)
+    :gear_late(id) => {
+      gear = plan.book.trip.gear[id]
+      problem(
+        stop,
+        "{gear.name} won't reach you in time",
+        "No box gets it to you by mile {words.number(gear.needed_by)}.",
+      )
+    }
+    :runs_short(days) =>
+      warning(stop, "Mailed box is {words.days(days)} short", top_up_advice(plan, stop))
+    :address_changed => warning(
+      stop,
+      "Mailed to a different label",
+      "This stop's name or address has changed since. The box still goes where it was sent.",
+    )
+    :check_in_too_early => warning(
+      stop,
+      "Check-in doesn't fit",
+      "The plan still has you at an earlier stop that day. Check the start date, and the dates and rest days before this.",
+    )
+    :low_calories(a_day) => warning(
+      stop,
+      "Short of calories",
+      "The box has {a_day.with_commas()} a day, and you need {plan.book.trip.menu.calories.with_commas()}.",
+    )
+    :no_address => warning(stop, "No address", "Add one to this stop before its box is mailed.")
+    :overdue(since) => warning(
+      stop,
+      "Mailing is overdue",
+      "It was due on {words.date(since)}, but can still get there first.",
+    )
+    :too_late_to_mail => problem(
+      stop,
+      "Too late to mail",
+      "A box mailed now would get there after you. Buy food instead, or mark it as mailed if it's gone.",
+    )
+  }
+}
+
+fn problem(stop: Int, title: Str, detail: Str, fix: Fix? = none) -> Notice {
+  Notice { stop, tone: :problem, title, detail, fix }
+}
+
+fn warning(stop: Int, title: Str, detail: Str) -> Notice {
+  Notice { stop, tone: :warning, title, detail }
+}
+
+fn visit_to(plan: Plan, stop: Int) -> Visit {
+  plan.itinerary.visit_to(stop) else panic("this flag is only raised at a stop that's visited")
+}
+
+fn closed(plan: Plan, visit: Visit) -> Notice {
+  title = "Closed on {weekday(visit.arrives).label}, when you arrive"
+  note = Notice { stop: visit.id, tone: :note, title, detail: "You pick nothing up here." }
+  is_mailed = plan.book.parcels.has(visit.id)
+  if visit.stop.supply == :nothing and not is_mailed { return note }
+  if open_day(visit) is some(day) {
+    return Notice { ..note, detail: "It opens on {words.date(day)}, while you're resting here." }
+  }
+
+  // A mailed box's own notice offers the wait, which also depends on when that box is there.
+  fix = if is_mailed { none } else { wait_for(visit, none) }
+  problem(visit.id, title, "You'd leave before it opens.", fix)
+}
+
+fn missed(plan: Plan, stop: Int, miss: Miss) -> Notice {
+  title = "Mailed box will be missed"
+  visit = plan.itinerary.visit_to(stop) else {
+    (reason, fix) = off_route(plan, stop)
+    return problem(stop, title, "{reason} Call to have the box forwarded or sent home.", fix)
+  }
+
+  mailed_on = plan.book.parcels[stop].mailed_on
+  problem(
+    stop,
+    title,
+    "{why(miss, visit, mailed_on)} {top_up_advice(plan, stop)}",
+    wait_for(visit, mailed_on),
+  )
+}
+
+pub fn why(miss: Miss, visit: Visit, mailed_on: Int) -> Text {
+  match miss {
+    :past_hold => "The holding limit ends on {words.date(last_held_day(visit.stop, mailed_on))}."
+    :not_there_yet => "It isn't due there until {words.date(delivery_day(visit.stop, mailed_on))}."
+    :never_open => "The stop is closed for your whole stay."
+    :off_route => "You don't stop there."
+  }
+}
+
+fn off_route(plan: Plan, id: Int) -> (Text, Fix?) {
+  stop = plan.book.trip.stops.get(id) else return ("Its stop has been deleted.", none)
+  if stop.mile >= plan.book.trip.length { return ("This stop is past your finish.", none) }
+  ("You're skipping this stop.", Fix.put_back)
+}
+
+fn wait_for(visit: Visit, mailed_on: Int?) -> Fix? { Fix.wait(try days_to_wait(visit, mailed_on)) }
+
+fn top_up_advice(plan: Plan, stop: Int) -> Text {
+  top_up = plan.top_up_after(stop) else panic("the days that a box doesn't feed are always bought")
+  place = if top_up.pickup.is_trailhead() {
+    "before you start"
+  } else {
+    "at {top_up.pickup.stop.name}"
+  }
+
+  "Buy {words.days(top_up.days())} of food {place}."
+}

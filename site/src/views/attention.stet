@@ -1,0 +1,69 @@
+// The plan's flags, on a stop's card and in a list of them all.
+import icons { Icon }
+import ../notices { Fix, Notice }
+import ../state
+import ../words
+
+pub view StopNotices(stop: Int) {
+  for at, notice in state.notices if notice.stop == stop key at {
+    <div class="notice" data-tone={notice.tone}>
+      <ToneIcon notice={notice}/>
+      <p><b>"{notice.title}. "</b>{notice.detail}</p>
+      if notice.fix is some(fix) {
+        <button
+          class="small"
+          aria-label="{label_of(fix)} at {state.plan.place_name(stop)}"
+          on.click={apply(stop, fix)}
+        >
+          {label_of(fix)}
+        </button>
+      }
+    </div>
+  }
+}
+
+pub view Attention() {
+  live by_urgency = state.notices.sorted_by(notice => Int(notice.tone))
+
+  <div class="card stack attention">
+    <h2>"Needs attention"</h2>
+    if @by_urgency.is_empty() {
+      <p class="all-clear">
+        <Icon name={icons.circle_check}/>
+        "Nothing. Every stop is open when you get there, and no box is missed."
+      </p>
+    }
+    <NoticeLinks notices={@by_urgency}/>
+  </div>
+}
+
+view NoticeLinks(notices: [Notice]) {
+  for at, notice in notices key at {
+    <a class="notice" data-tone={notice.tone} href="#stop-{notice.stop}">
+      <ToneIcon notice={notice}/>
+      <p><b>"{state.plan.place_name(notice.stop)}: "</b>{notice.title}</p>
+    </a>
+  }
+}
+
+view ToneIcon(notice: Notice) {
+  match notice.tone {
+    :problem => <Icon name={icons.octagon_alert}/>
+    :warning => <Icon name={icons.triangle_alert}/>
+    :note => <Icon name={icons.info}/>
+  }
+}
+
+fn label_of(fix: Fix) -> Text {
+  match fix {
+    :wait(days) => "Wait {words.days(days)}"
+    :put_back => "Stop after all"
+  }
+}
+
+fn apply(id: Int, fix: Fix) {
+  match fix {
+    :wait(days) => state.set_rest_days(id, state.trip.stops[id].rest_days + days)
+    :put_back => state.set_skipped(id, false)
+  }
+}
