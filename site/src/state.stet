@@ -2,6 +2,7 @@
 import locale
 import storage
 import extra/undo
+import ./changes { Change, changes }
 import ./notices { explain }
 import ./rules/flags { flags }
 import ./rules/days { Day, day_of }
@@ -20,18 +21,29 @@ var history = undo.History<Trip>.new(max_steps: 100)
 // True while the newest step in the history is a change of pace, which the next one joins.
 var is_changing_pace = false
 
+// The plan as it was before the latest change, until the hiker dismisses the comparison.
+var earlier_plan: Plan? = none
+
 pub live trip = @store.value.trip
 pub live plan = Plan(@store.value)
 pub live notices = flags(@plan, @today).map(flag => explain(@plan, flag))
+
+pub live latest_changes: List<Change> = if @earlier_plan is some(earlier) {
+  changes(earlier, @plan)
+} else {
+  []
+}
+
 pub live can_undo = @history.can_undo()
 pub live can_redo = @history.can_redo()
 
 // Makes one change to the trip, which can be undone.
 pub fn replan(change: pure fn(edit Trip)) {
-  before = copy @trip
+  before = copy @plan
   save_trip(change)
-  if @trip == before { return }
-  @history.record(before)
+  if @trip == before.book.trip { return }
+  @history.record(before.book.trip)
+  @earlier_plan = before
   @is_changing_pace = false
 }
 
@@ -69,6 +81,7 @@ pub fn go_forward() {
 }
 
 fn return_to(version: Trip) {
+  @earlier_plan = @plan
   save_trip(trip => trip = copy version)
   @is_changing_pace = false
 }
@@ -83,6 +96,11 @@ fn save_trip(change: pure fn(edit Trip)) {
 
 fn forget_history() {
   @history.clear()
+  dismiss_changes()
+}
+
+pub fn dismiss_changes() {
+  @earlier_plan = none
   @is_changing_pace = false
 }
 

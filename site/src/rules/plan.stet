@@ -109,6 +109,12 @@ pub fn Plan.top_up_after(self, stop: Int) -> Ration? {
   @rations.first_where(ration => ration.after == stop and ration.source == :top_up)
 }
 
+pub fn Plan.purchases_at(self, stop: Int) -> List<Ration> {
+  @rations.filter(ration => ration.pickup.id == stop and ration.source is :purchase | :top_up)
+}
+
+pub fn Plan.days_to_buy(self, stop: Int) -> Int { @purchases_at(stop).sum(ration => ration.days()) }
+
 pub fn Plan.ration_on(self, day: Int) -> Ration? {
   @rations.first_where(ration => ration.feeds(day))
 }

@@ -82,8 +82,7 @@ view OpeningDays(stop: Stop, arrives: Int?) {
 
 view Supplies(stop: Int) {
   if state.plan.box_for(stop) is some(box) { <BoxLine box={box}/> }
-  for ration in state.plan.rations
-      if ration.pickup.id == stop and ration.source is :purchase | :top_up {
+  for ration in state.plan.purchases_at(stop) {
     <PurchaseLine ration={ration}/>
   }
   <StopNotices stop={stop}/>

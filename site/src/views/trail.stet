@@ -5,6 +5,7 @@ import ../words
 import ./attention { Attention }
 import ./layout { Layout }
 import ./timeline { Timeline }
+import ./what_changed { WhatChanged }
 
 view Trail() at "/" in Layout {
   <title>"{state.trip.name} · Box Book"</title>
@@ -12,6 +13,7 @@ view Trail() at "/" in Layout {
   <div class="trail">
     <Timeline/>
     <aside class="stack">
+      <WhatChanged/>
       <Attention/>
     </aside>
   </div>

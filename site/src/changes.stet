@@ -1,0 +1,74 @@
+// Says what a replan has done to the boxes, so that the hiker knows what to tell their helper.
+import ./rules/plan { FoodBox, Plan }
+import ./rules/trip { trailhead_id }
+import ./words
+
+pub data Change { place: Text, what: Text }
+
+pub fn changes(before: Plan, after: Plan) -> List<Change> {
+  var found = List<Change>()
+  for stop in places(before, after) {
+    parts = box_changes(before.box_for(stop), after.box_for(stop))
+      + purchase_changes(before.days_to_buy(stop), after.days_to_buy(stop))
+    if parts.is_empty() { continue }
+    is_known = after.book.trip.stops.has(stop) or after.box_for(stop) is not none
+    place = if is_known { after.place_name(stop) } else { before.place_name(stop) }
+    found.push(Change { place, what: parts.join(", ") })
+  }
+
+  (was, now) = (before.itinerary.finishes, after.itinerary.finishes)
+  if was != now {
+    found.push(Change { place: "Finish", what: moved(was, now) })
+  }
+
+  found
+}
+
+// Returns the places in either plan, in the order of the trail, with the deleted ones last.
+fn places(before: Plan, after: Plan) -> Set<Int> {
+  var ids = Set<Int>()
+  ids.add(trailhead_id)
+  for (id, _) in after.book.trip.route() { ids.add(id) }
+  for (id, _) in before.book.trip.route() { ids.add(id) }
+  ids
+}
+
+fn box_changes(before: FoodBox?, after: FoodBox?) -> List<Text> {
+  was = before
+    else return if after is some(box) {
+      ["new box for {words.days(box.contents.days)}"]
+    } else {
+      []
+    }
+
+  now = after else return ["no box needed"]
+
+  var parts = List<Text>()
+  if was.is_missed() != now.is_missed() {
+    parts.push(
+      if now.is_missed() { "mailed box will be missed" } else { "mailed box is back in reach" }
+    )
+  }
+
+  if was.contents.days != now.contents.days {
+    parts.push("{was.contents.days} → {words.days(now.contents.days)}")
+  } else if was.contents.food != now.contents.food {
+    parts.push("different food")
+  }
+
+  if was.contents.gear != now.contents.gear { parts.push("different gear") }
+  if was.to != now.to { parts.push("new label") }
+  if was.status is :unsent(from) and now.status is :unsent(to) and from != to {
+    parts.push("mail {moved(from, to)}")
+  }
+
+  parts
+}
+
+fn purchase_changes(was: Int, now: Int) -> List<Text> {
+  if was == now { return [] }
+  if now == 0 { return ["nothing to buy"] }
+  if was == 0 { ["buy {words.days(now)}"] } else { ["buy {was} → {words.days(now)}"] }
+}
+
+fn moved(from: Int, to: Int) -> Text { "{words.short_date(from)} → {words.short_date(to)}" }

@@ -1,0 +1,36 @@
+import test_tabs { BrowserTab, css }
+import ../pages { open_book, small_book }
+import ../rules/examples { birch }
+
+with test_tabs
+
+fn changed(tab: BrowserTab) -> List<Text> { tab.texts(css(".changed li")) }
+
+test "a rest day lists the boxes that it changes, and no others" {
+  tab = open_book(small_book())
+  expect changed(tab).is_empty()
+  tab.click("Add a rest day at Birch")
+  expect changed(tab)
+    == ["Birch 4 → 5 days", "Cedar mail Mar 13 → Mar 15", "Finish Mar 25 → Mar 26"]
+  tab.click("Dismiss the changes")
+  expect changed(tab).is_empty()
+}
+
+test "skipping a stop, and undoing that, each say what they did" {
+  tab = open_book(small_book(mailed: [birch]))
+  tab.click("Skip Birch")
+  expect changed(tab) == ["Alder 2 → 6 days", "Birch mailed box will be missed"]
+  tab.click("Undo")
+  expect changed(tab) == ["Alder 6 → 2 days", "Birch mailed box is back in reach"]
+  tab.click("Skip Cedar")
+  expect changed(tab) == ["Alder buy 2 days", "Cedar no box needed"]
+}
+
+test "a drag of the pace is compared with where it began" {
+  tab = open_book(small_book())
+  for pace in ["30", "20"] { tab.type("Pace", pace) }
+  expect changed(tab).last() == "Finish Mar 25 → Mar 20"
+  tab.click("Dismiss the changes")
+  tab.type("Pace", "10")
+  expect changed(tab).last() == "Finish Mar 20 → Mar 25"
+}
