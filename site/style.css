@@ -30,3 +30,8 @@ main.flow { max-width: 76rem }
 .stepper { display: inline-flex; align-items: center; border: 1px solid var(--border); border-radius: 999px; background: var(--card) }
 .stepper button { border-radius: 999px }
 .stepper output { min-width: 1.75rem; font-size: 0.875rem; font-variant-numeric: tabular-nums; text-align: center; white-space: nowrap }
+
+.form-dialog { width: 34rem; max-width: calc(100vw - 1.5rem) }
+.form-dialog footer > .end { margin-left: auto }
+.fields { display: grid; grid-template-columns: repeat(auto-fit, minmax(12rem, 1fr)); gap: 0.9rem 1rem; align-items: start }
+.open-days { display: flex; flex-flow: row wrap; gap: 0.3rem 0.9rem }

@@ -47,6 +47,8 @@ pub fn replan(change: pure fn(edit Trip)) {
   @is_changing_pace = false
 }
 
+pub fn new_id() -> Id { @store.change(book => book.new_id()) }
+
 // A stop that another tab has deleted is left alone.
 pub fn change_stop(id: Id, change: pure fn(edit Stop)) {
   replan(trip => if edit trip.stops.get(id) is some(stop) { change(edit stop) })

@@ -2,6 +2,7 @@
 import icons { Icon }
 import router
 import widgets/shortcuts
+import widgets/toasts
 import widgets/tooltips
 import ../state
 
@@ -54,6 +55,7 @@ pub view Layout(children: view()) {
       </div>
     </header>
     <main class="flow">children()</main>
+    <toasts.ToastList/>
     <tooltips.Tooltips/>
   </div>
 }

@@ -3,8 +3,10 @@ import icons { Icon }
 import ../rules/trip { Id, Stop, max_rest_days }
 import ../state
 import ./stepper { Stepper }
+import ./stop_form { StopForm }
 
 pub view StopControls(id: Id, stop: Stop) {
+  var is_editing = false
   live toggle = if stop.is_skipped { "Put back" } else { "Skip" }
 
   <div class="row controls">
@@ -25,5 +27,9 @@ pub view StopControls(id: Id, stop: Stop) {
     >
       <Icon name={if stop.is_skipped { icons.rotate_ccw } else { icons.skip_forward }}/>{@toggle}
     </button>
+    <button class="ghost small" aria-label="Edit {stop.name}" on.click={@is_editing = true}>
+      <Icon name={icons.pencil}/>"Edit"
+    </button>
   </div>
+  if @is_editing { <StopForm id={id} on.close={@is_editing = false}/> }
 }

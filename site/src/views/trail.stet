@@ -1,9 +1,11 @@
 // The first screen: the whole hike at a glance, and then each stop.
+import icons { Icon }
 import ../rules/trip { max_pace, min_pace }
 import ../state
 import ../words
 import ./attention { Attention }
 import ./layout { Layout }
+import ./stop_form { StopForm }
 import ./timeline { Timeline }
 import ./what_changed { WhatChanged }
 
@@ -11,11 +13,31 @@ view Trail() at "/" in Layout {
   <title>"{state.trip.name} · Box Book"</title>
   <Overview/>
   <div class="trail">
-    <Timeline/>
+    <Stops/>
     <aside class="stack">
       <WhatChanged/>
       <Attention/>
     </aside>
+  </div>
+}
+
+view Stops() {
+  var is_adding = false
+
+  <div class="stack">
+    <header class="row">
+      <h2>"Stops"</h2>
+      <button class="primary end" on.click={@is_adding = true}>
+        <Icon name={icons.plus}/>"Add a stop"
+      </button>
+    </header>
+    if state.trip.stops.is_empty() {
+      <p class="alert">
+        "With no stops, you'd carry all your food from home. Add the towns where you can resupply."
+      </p>
+    }
+    <Timeline/>
+    if @is_adding { <StopForm id={none} on.close={@is_adding = false}/> }
   </div>
 }
 

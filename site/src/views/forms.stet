@@ -1,0 +1,49 @@
+// What the page's forms share.
+import unicode
+import widgets/dialog
+import widgets/toasts
+import ../rules/trip { Terrain }
+import ../state
+
+pub type Name = Text where not unicode.trim(it).is_empty(), "Enter a name."
+
+// A click outside doesn't close it, since that would lose what's been typed.
+pub view FormDialog(title: Str, children: view(), on.close) {
+  <dialog.AlertDialog class="form-dialog" role="dialog" aria-label={title} on.close={on.close()}>
+    <h2>{title}</h2>
+    children()
+  </dialog.AlertDialog>
+}
+
+// `children` are any other buttons, such as Delete.
+pub view FormButtons(accept: Str, children: view(), on.cancel) {
+  <footer>
+    children()
+    <button type="button" class="end" on.click={on.cancel()}>"Cancel"</button>
+    <button class="primary">{accept}</button>
+  </footer>
+}
+
+pub view TerrainField(label: Str, name: HtmlName, terrain: Terrain) {
+  <label>
+    {label}
+    <select name={name} value={terrain.name}>
+      for choice in Terrain.all {
+        <option value={choice.name}>"{choice.label} ({choice.effort}% of the time)"</option>
+      }
+    </select>
+  </label>
+}
+
+// The toast may outlast later changes, and its button mustn't undo one of those instead.
+pub action offer_undo(message: Text) {
+  overlap if running
+
+  after = copy state.trip
+  if not await toasts.show_with_button(message, "Undo that") { return }
+  if state.trip == after {
+    state.go_back()
+  } else {
+    toasts.show("The plan has changed since. Step back with Undo at the top of the page.")
+  }
+}

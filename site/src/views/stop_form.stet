@@ -1,0 +1,132 @@
+// Adds a stop, or changes what's known about one.
+import calls
+import unicode
+import ../rules/days { Weekday }
+import ../rules/trip { HoldDays, Id, Miles, Stop, Supply, Terrain, TransitDays }
+import ../state
+import ../words
+import ./forms { FormButtons, FormDialog, Name, TerrainField }
+
+data Entry {
+  name: Name,
+  mile: Miles,
+  terrain: Terrain,
+  supply: Supply,
+  has_shop: Bool,
+  address: Text,
+  open_on: List<Weekday>,
+  hold_days: HoldDays,
+  transit_days: TransitDays,
+}
+
+// What the form doesn't show, such as the rest days, stays as it was.
+fn Entry.over(self, stop: Stop) -> Stop {
+  Stop {
+    ..stop,
+    name: unicode.trim(@name),
+    mile: @mile,
+    terrain: @terrain,
+    supply: @supply,
+    has_shop: @has_shop,
+    address: @address.trim(),
+    closed_on: Weekday.all.filter(day => not @open_on.has(day)),
+    hold_days: @hold_days,
+    transit_days: @transit_days,
+  }
+}
+
+const blank = Stop { name: "", mile: 0 }
+
+// `id` is none for a new stop.
+pub view StopForm(id: Id?, on.close) {
+  var stop = id.map(it => state.trip.stops.get(it) else blank) else blank
+  live is_mailed = id is some(it) and state.plan.book.parcels.has(it)
+
+  fn save(entry: Entry) {
+    is_moved = id is none or entry.mile != @stop.mile
+    if is_moved and not (0 < entry.mile < state.trip.length) {
+      fail calls.invalid(
+        "Enter a mile between the start and the finish, at {words.number(state.trip.length)}.",
+        field: "mile",
+      )
+    }
+
+    if entry.open_on.is_empty() {
+      fail calls.invalid("Tick at least one day.", field: "open_on")
+    }
+
+    key = id else state.new_id()
+    state.replan(trip => trip.stops[key] = entry.over(trip.stops.get(key) else blank))
+    on.close()
+  }
+
+  fn delete(key: Id) {
+    state.replan(trip => trip.stops.retain((other, _) => other != key))
+    forms.offer_undo("Deleted {@stop.name}.")
+    on.close()
+  }
+
+  <FormDialog
+    title={if id is none { "Add a stop" } else { "Edit {@stop.name}" }}
+    on.close={on.close()}
+  >
+    <form on.submit={save(form)}>
+      if @is_mailed {
+        <p class="alert">
+          "This stop's box is in the mail. Nothing here changes its label or what's in it."
+        </p>
+      }
+      <div class="fields">
+        <label>"Name" <input name="name" value={@stop.name} autofocus/></label>
+        <label>
+          "Trail mile"
+          <input
+            name="mile"
+            inputmode="decimal"
+            value={if id is none { "" } else { "{@stop.mile}" }}
+          />
+        </label>
+        <TerrainField label="Terrain on the way here" name="terrain" terrain={@stop.terrain}/>
+        <label>
+          "Resupply"
+          <select name="supply" value={@stop.supply.name}>
+            for supply in Supply.all { <option value={supply.name}>{supply.label}</option> }
+          </select>
+        </label>
+      </div>
+      <OpenDaysField closed_on={@stop.closed_on}/>
+      <label>
+        <input type="checkbox" name="has_shop" checked={@stop.has_shop}/>
+        "Sells food, if a box falls short"
+      </label>
+      <label>"Mailing address" <textarea name="address" value={@stop.address}></textarea></label>
+      <div class="fields">
+        <label>
+          "Days it holds a box"
+          <input name="hold_days" inputmode="numeric" value={@stop.hold_days}/>
+        </label>
+        <label>
+          "Days in the mail"
+          <input name="transit_days" inputmode="numeric" value={@stop.transit_days}/>
+        </label>
+      </div>
+      <FormButtons accept="Save stop" on.cancel={on.close()}>
+        if id is some(key) {
+          <button type="button" class="ghost danger" on.click={delete(key)}>"Delete stop"</button>
+        }
+      </FormButtons>
+    </form>
+  </FormDialog>
+}
+
+view OpenDaysField(closed_on: [Weekday]) {
+  <fieldset name="open_on" class="open-days">
+    <legend>"Open on"</legend>
+    for day in Weekday.all {
+      <label>
+        <input type="checkbox" name="open_on" value={day.name} checked={not closed_on.has(day)}/>
+        {day.short}
+      </label>
+    }
+  </fieldset>
+}

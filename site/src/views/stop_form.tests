@@ -1,0 +1,73 @@
+import test_tabs { css }
+import ../pages { arrivals, mailings, open_book, small_book, supplies }
+import ../rules/examples { birch }
+
+with test_tabs
+
+test "a new stop takes its place by its mile, and splits a box" {
+  tab = open_book(small_book())
+  tab.click("Add a stop")
+  tab.type("Name", " Beech ")
+  tab.type("Trail mile", "70")
+  tab.type("Days in the mail", "2")
+  tab.click("Sun")
+  tab.click("Save stop")
+  expect tab.texts(css(".stop h3")) == ["Trailhead", "Alder", "Birch", "Beech", "Cedar", "Finish"]
+  expect supplies(tab)[2..4] == ["2 days of food", "2 days of food"]
+  expect mailings(tab)[3] == "Mail Mon, Mar 15"
+  expect tab.texts(css(".attention .notice"))
+    == ["Beech: Closed on Sunday, when you arrive", "Beech: No address"]
+}
+
+test "a stop needs a name, a mile on the trail and an open day" {
+  tab = open_book(small_book())
+  tab.click("Add a stop")
+  tab.type("Trail mile", "110")
+  tab.click("Save stop")
+  expect tab.is_visible("Enter a name.")
+  tab.type("Name", "Beech")
+  tab.click("Save stop")
+  expect tab.is_visible("Enter a mile between the start and the finish, at 110.")
+  tab.type("Trail mile", "70")
+  for day in ["Mon", "Tue", "Wed", "Thu", "Fri", "Sat", "Sun"] { tab.click(day) }
+  tab.click("Save stop")
+  expect tab.is_visible("Tick at least one day.")
+  tab.click("Cancel")
+  expect tab.count(css(".stop")) == 5 and tab.is_disabled("Undo")
+}
+
+test "editing a stop keeps its rest days, and saving it unchanged changes nothing" {
+  tab = open_book(small_book())
+  tab.click("Edit Birch")
+  tab.click("Save stop")
+  expect tab.is_disabled("Undo")
+  tab.click("Add a rest day at Birch")
+  tab.click("Edit Birch")
+  tab.type("Resupply", "buy")
+  tab.click("Save stop")
+  expect supplies(tab)[2] == "Buy 5 days of food"
+}
+
+test "a half-filled form is forgotten when it's canceled" {
+  tab = open_book(small_book())
+  tab.click("Edit Alder")
+  tab.type("Name", "Ash")
+  tab.press("escape")
+  tab.click("Edit Alder")
+  expect tab.value("Name") == "Alder"
+}
+
+test "deleting a stop keeps its mailed box, and the toast only undoes the deletion" {
+  tab = open_book(small_book(mailed: [birch]))
+  tab.click("Edit Birch")
+  tab.click("Delete stop")
+  expect arrivals(tab).last() == "Deleted"
+  tab.click("Undo that")
+  expect mailings(tab)[2] == "Mailed Mar 10"
+
+  tab.click("Edit Alder")
+  tab.click("Delete stop")
+  tab.click("Skip Cedar")
+  tab.click("Undo that")
+  expect arrivals(tab) == ["Mon Mar 15", "Fri Mar 19", "Skipped", "Thu Mar 25"]
+}
