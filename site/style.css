@@ -35,3 +35,4 @@ main.flow { max-width: 76rem }
 .form-dialog footer > .end { margin-left: auto }
 .fields { display: grid; grid-template-columns: repeat(auto-fit, minmax(12rem, 1fr)); gap: 0.9rem 1rem; align-items: start }
 .open-days { display: flex; flex-flow: row wrap; gap: 0.3rem 0.9rem }
+.field { display: grid; gap: 0.3rem }

@@ -5,6 +5,7 @@ import extra/undo
 import ./changes { Change, changes }
 import ./notices { explain }
 import ./rules/flags { flags }
+import ./rules/book { Book }
 import ./rules/days { Day, day_of }
 import ./rules/plan { Plan }
 import ./rules/sample { sample_book }
@@ -34,6 +35,7 @@ pub live latest_changes: List<Change> = if @earlier_plan is some(earlier) {
   []
 }
 
+pub live is_untouched_sample = @store.value == @sample and not @store.is_unreadable
 pub live can_undo = @history.can_undo()
 pub live can_redo = @history.can_redo()
 
@@ -70,6 +72,11 @@ pub fn set_rest_days(id: Id, days: RestDays) { change_stop(id, stop => stop.rest
 
 pub fn set_skipped(id: Id, is_skipped: Bool) {
   change_stop(id, stop => stop.is_skipped = is_skipped)
+}
+
+pub fn replace_book(book: Book) {
+  @store.set(book)
+  forget_history()
 }
 
 pub fn go_back() {

@@ -82,3 +82,9 @@ pub fn Trip.route(self) -> List<(Id, Stop)> {
 
   @stops.map((id, stop) => (id, stop)).sorted_by(entry => entry.1.mile.units)
 }
+
+// Takes another trip's menu and foods, none of which have been bought for this one yet.
+pub fn Trip.borrow_pantry(edit self, other: Trip) {
+  @menu = other.menu
+  for id, food in other.pantry { @pantry[id] = Food { ..food, bought: 0 } }
+}

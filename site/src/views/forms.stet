@@ -24,15 +24,29 @@ pub view FormButtons(accept: Str, children: view(), on.cancel) {
   </footer>
 }
 
+// The div keeps a field and its error message in one cell of the form's grid.
+pub view Field(label: Str, hint: Str = "", ...input) {
+  <div class="field">
+    <label>{label} <input .../></label>
+    if not hint.is_empty() { <small class="muted">{hint}</small> }
+  </div>
+}
+
 pub view TerrainField(label: Str, name: HtmlName, terrain: Terrain) {
   <label>
     {label}
     <select name={name} value={terrain.name}>
       for choice in Terrain.all {
-        <option value={choice.name}>"{choice.label} ({choice.effort}% of the time)"</option>
+        <option value={choice.name}>{describe(choice)}</option>
       }
     </select>
   </label>
+}
+
+fn describe(terrain: Terrain) -> Text {
+  extra = terrain.effort - 100
+  if extra == 0 { return terrain.label }
+  "{terrain.label} (takes {extra.abs()}% {if extra > 0 { "more" } else { "less" }} time)"
 }
 
 // The toast may outlast later changes, and its button mustn't undo one of those instead.

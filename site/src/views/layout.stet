@@ -1,10 +1,12 @@
 // The frame round every screen.
 import icons { Icon }
 import router
+import widgets/dialog
 import widgets/shortcuts
 import widgets/toasts
 import widgets/tooltips
 import ../state
+import ./book_menu { BookForms, BookMenu }
 
 type Shortcut = undo | redo
 
@@ -52,9 +54,12 @@ pub view Layout(children: view()) {
         >
           <Icon name={icons.redo_2}/>
         </button>
+        <BookMenu/>
       </div>
     </header>
     <main class="flow">children()</main>
+    <BookForms/>
+    <dialog.ConfirmDialog/>
     <toasts.ToastList/>
     <tooltips.Tooltips/>
   </div>

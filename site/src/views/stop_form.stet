@@ -5,7 +5,7 @@ import ../rules/days { Weekday }
 import ../rules/trip { HoldDays, Id, Miles, Stop, Supply, Terrain, TransitDays }
 import ../state
 import ../words
-import ./forms { FormButtons, FormDialog, Name, TerrainField }
+import ./forms { Field, FormButtons, FormDialog, Name, TerrainField }
 
 data Entry {
   name: Name,
@@ -77,15 +77,13 @@ pub view StopForm(id: Id?, on.close) {
         </p>
       }
       <div class="fields">
-        <label>"Name" <input name="name" value={@stop.name} autofocus/></label>
-        <label>
-          "Trail mile"
-          <input
-            name="mile"
-            inputmode="decimal"
-            value={if id is none { "" } else { "{@stop.mile}" }}
-          />
-        </label>
+        <Field label="Name" name="name" value={@stop.name} autofocus/>
+        <Field
+          label="Trail mile"
+          name="mile"
+          inputmode="decimal"
+          value={if id is none { "" } else { "{@stop.mile}" }}
+        />
         <TerrainField label="Terrain on the way here" name="terrain" terrain={@stop.terrain}/>
         <label>
           "Resupply"
@@ -101,14 +99,18 @@ pub view StopForm(id: Id?, on.close) {
       </label>
       <label>"Mailing address" <textarea name="address" value={@stop.address}></textarea></label>
       <div class="fields">
-        <label>
-          "Days it holds a box"
-          <input name="hold_days" inputmode="numeric" value={@stop.hold_days}/>
-        </label>
-        <label>
-          "Days in the mail"
-          <input name="transit_days" inputmode="numeric" value={@stop.transit_days}/>
-        </label>
+        <Field
+          label="Days it holds a box"
+          name="hold_days"
+          inputmode="numeric"
+          value={@stop.hold_days}
+        />
+        <Field
+          label="Days in the mail"
+          name="transit_days"
+          inputmode="numeric"
+          value={@stop.transit_days}
+        />
       </div>
       <FormButtons accept="Save stop" on.cancel={on.close()}>
         if id is some(key) {

@@ -4,6 +4,7 @@ import ../rules/trip { max_pace, min_pace }
 import ../state
 import ../words
 import ./attention { Attention }
+import ./book_menu { SampleBanner }
 import ./layout { Layout }
 import ./stop_form { StopForm }
 import ./timeline { Timeline }
@@ -11,6 +12,7 @@ import ./what_changed { WhatChanged }
 
 view Trail() at "/" in Layout {
   <title>"{state.trip.name} · Box Book"</title>
+  <SampleBanner/>
   <Overview/>
   <div class="trail">
     <Stops/>

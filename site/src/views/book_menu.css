@@ -1,0 +1,1 @@
+.sample { color: var(--muted-foreground); font-size: 0.9rem }

@@ -1,0 +1,43 @@
+// The menu for the book as a whole.
+import icons { Icon }
+import widgets/floating
+import widgets/menus
+import ../rules/sample { sample_name }
+import ../state
+import ./trip_form { NewTripForm, TripForm }
+
+type Form = details | new_hike
+
+var open_form: Form? = none
+
+pub view BookMenu() {
+  <menus.Menu class="ghost icon" aria-label="Book" placement={floating.Placement { align: :end }}>
+    view label() { <Icon name={icons.ellipsis_vertical}/> }
+    <menus.MenuItem on.click={@open_form = :details}>
+      <Icon name={icons.settings_2}/>"Hike details"
+    </menus.MenuItem>
+    <menus.MenuItem on.click={@open_form = :new_hike}>
+      <Icon name={icons.footprints}/>"Start a new hike"
+    </menus.MenuItem>
+  </menus.Menu>
+}
+
+pub view BookForms() {
+  shown = @open_form else return
+
+  match shown {
+    :details => <TripForm on.close={@open_form = none}/>
+    :new_hike => <NewTripForm on.close={@open_form = none}/>
+  }
+}
+
+pub view SampleBanner() {
+  if state.trip.name == sample_name {
+    <div class="row sample">
+      <p>
+        "This hike and its towns are made up. Drag the pace or skip a stop, and watch the boxes follow."
+      </p>
+      <button class="small end" on.click={@open_form = :new_hike}>"Plan my own hike"</button>
+    </div>
+  }
+}

@@ -1,0 +1,67 @@
+import test_tabs { BrowserTab, css, open_tab }
+import ../pages { arrivals, mailings, open_book, small_book, supplies }
+import ../rules/examples { cedar }
+
+with test_tabs
+
+fn fill_in_new_hike(tab: BrowserTab) {
+  tab.type("Trail", "Long Path")
+  tab.type("First day", "2027-04-05")
+  tab.type("Length in miles", "40")
+  tab.click("Start hike")
+}
+
+test "a new start date and margin move the unsent boxes" {
+  tab = open_book(small_book())
+  tab.click("Book")
+  tab.click("Hike details")
+  tab.type("First day", "2027-03-22")
+  tab.type("Days of margin", "1")
+  tab.click("Save details")
+  expect mailings(tab)[1..] == ["Mail Thu, Mar 18", "Mail Sat, Mar 20", "Mail Wed, Mar 24"]
+}
+
+test "cutting the hike short misses the box past the new finish" {
+  tab = open_book(small_book(mailed: [cedar]))
+  tab.click("Book")
+  tab.click("Hike details")
+  tab.type("Length in miles", "60")
+  tab.click("Save details")
+  expect arrivals(tab)[3..] == ["Past the finish", "Sat Mar 20"]
+  expect tab.texts(css(".attention .notice")) == ["Cedar: Mailed box will be missed"]
+}
+
+test "a date that's half typed, or centuries away, is refused" {
+  tab = open_book(small_book())
+  tab.click("Book")
+  tab.click("Hike details")
+  tab.type("First day", "0027-03-22")
+  tab.click("Save details")
+  expect tab.is_visible("Enter the year in full.")
+  tab.type("First day", "2207-03-22")
+  tab.click("Save details")
+  expect tab.is_visible("Enter a date from 2000 to 2099.") and arrivals(tab)[0] == "Mon Mar 15"
+}
+
+test "the sample gives way to a new hike without a question, and lends its pantry" {
+  tab = open_tab("/")
+  tab.click("Plan my own hike")
+  fill_in_new_hike(tab)
+  expect arrivals(tab) == ["Mon Apr 5", "Wed Apr 7"] and supplies(tab) == ["3 days of food"]
+  expect tab.count(css(".notice")) == 0 and not tab.is_visible("Plan my own hike")
+}
+
+test "a hike of one's own is only replaced after a yes" {
+  tab = open_book(small_book(mailed: [cedar]))
+  tab.click("Skip Alder")
+  tab.click("Book")
+  tab.click("Start a new hike")
+  tab.click("Keep the pantry's foods and the daily menu")
+  fill_in_new_hike(tab)
+  tab.press("escape")
+  expect tab.texts(css("h1")) == ["Small Trail"]
+  tab.click("Start hike")
+  tab.click("Replace it")
+  expect tab.texts(css("h1")) == ["Long Path"] and tab.is_disabled("Undo")
+  expect tab.texts(css(".attention .notice")) == ["Trailhead: Short of calories"]
+}
