@@ -1,4 +1,5 @@
 // Works out when the hiker reaches each stop.
+import ./days { Day }
 import ./trip { Pace, Stop, Terrain, Trip, trailhead_id }
 
 // The hiker arrives at the end of a day's walk, stays for the rest days, and then walks on.
@@ -68,6 +69,23 @@ pub fn Itinerary.new(trip: Trip) -> Itinerary {
 pub fn Itinerary.day_count(self) -> Int { @finishes - @starts + 1 }
 
 pub fn Itinerary.visit_to(self, id: Int) -> Visit? { @visits.first_where(visit => visit.id == id) }
+
+pub fn Itinerary.visit_before(self, id: Int) -> Visit? {
+  position = try @visits.find_where(visit => visit.id == id)
+  @visits.get(position - 1)
+}
+
+// Fixes the day of one arrival. The earlier ones are fixed where the plan has them, or a later
+// change of pace would rewrite the past.
+pub fn check_in(edit trip: Trip, id: Int, day: Day) {
+  visits = Itinerary(trip).visits
+  position = visits.find_where(visit => visit.id == id) else return
+  for visit in visits[..position + 1] {
+    if edit trip.stops.get(visit.id) is some(stop) {
+      stop.checked_in = if visit.id == id { day } else { Day.of(visit.arrives) }
+    }
+  }
+}
 
 fn trailhead_visit(name: Str, starts: Int) -> Visit {
   Visit { id: trailhead_id, stop: Stop { name, mile: 0, has_shop: true }, arrives: starts - 1 }

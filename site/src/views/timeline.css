@@ -16,6 +16,7 @@
 .stop::before { height: 100%; border-left: 2px dashed var(--input) }
 .stop::after { width: 14px; height: 14px; border: 3px solid var(--primary-text); border-radius: 50%; background: var(--paper); box-sizing: border-box }
 .finish::before { content: none }
+.reached::after { background: var(--primary-text) }
 .left-out::after { border-color: var(--input) }
 
 .when { padding-top: 0.55rem; text-align: right; line-height: 1.25 }

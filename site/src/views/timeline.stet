@@ -42,7 +42,12 @@ pub view Timeline() {
 }
 
 view StopRow(id: Id, stop: Stop, visit: Visit?) {
-  <li class="stop" class.left-out={visit is none} id="stop-{id}">
+  <li
+    class="stop"
+    class.left-out={visit is none}
+    class.reached={visit is not none and stop.checked_in is not none}
+    id="stop-{id}"
+  >
     if visit is some(planned) {
       <When day={planned.arrives}/>
     } else {
@@ -57,7 +62,7 @@ view StopRow(id: Id, stop: Stop, visit: Visit?) {
         <OpeningDays stop={stop} arrives={visit?.arrives}/>
       </header>
       <Supplies stop={id}/>
-      <StopControls id={id} stop={stop}/>
+      <StopControls id={id} stop={stop} visit={visit}/>
     </div>
   </li>
 }

@@ -1,0 +1,46 @@
+import test_tabs { BrowserTab }
+import ../pages { arrivals, open_book, small_book }
+import ../rules/examples { replanned }
+
+with test_tabs
+
+// The hike began on February 22, so the plan has Alder on the 24th and Birch on the 26th.
+fn a_week_in() -> BrowserTab {
+  open_book(replanned(small_book(), trip => trip.starts -= 21))
+}
+
+fn check_in_at(tab: BrowserTab, stop: Str, date: Str) {
+  tab.click("Check in at {stop}")
+  tab.type("I got here on", date)
+  tab.click("Save check-in")
+}
+
+test "after a check-in, the pace only moves what's ahead" {
+  tab = a_week_in()
+  check_in_at(tab, "Birch", "2027-03-01")
+  tab.type("Pace", "20")
+  expect arrivals(tab)[1..] == ["Wed Feb 24", "Mon Mar 1", "Wed Mar 3", "Thu Mar 4"]
+  expect tab.is_visible("Skip Cedar") and not tab.is_visible("Skip Birch")
+}
+
+test "a check-in can be cleared" {
+  tab = a_week_in()
+  check_in_at(tab, "Alder", "2027-02-25")
+  expect arrivals(tab)[1] == "Thu Feb 25"
+  tab.click("Checked in at Alder")
+  tab.click("Clear check-in")
+  expect arrivals(tab)[1] == "Wed Feb 24"
+}
+
+test "a check-in can't be in the future, or before the stop before" {
+  tab = a_week_in()
+  check_in_at(tab, "Birch", "2027-03-02")
+  expect tab.is_visible("That day hasn't come yet.")
+  tab.type("I got here on", "2027-02-24")
+  tab.click("Save check-in")
+  expect tab.is_visible("The plan has you at Alder until Wed, Feb 24. Put that right first.")
+}
+
+test "there's nowhere to check in before the hike starts" {
+  expect not open_book(small_book()).is_visible("Check in at Alder")
+}
