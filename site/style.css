@@ -6,7 +6,6 @@
   --font-heading: "Iowan Old Style", "Palatino Linotype", Palatino, Georgia, serif;
   --radius: 10px;
   --paper: light-dark(#f7f3ea, #171613);
-  --pine: #1d3a30;
 }
 
 body, .shell { background: var(--paper) }
@@ -17,11 +16,11 @@ h2 { font-size: 1.3rem }
 main.flow { max-width: 76rem }
 
 /* Food has the same color on every screen, by where it comes from. */
-[data-kind="unsent_box"] { --tone: light-dark(#8a5a1c, #e5b56e); --tint: light-dark(#f6e7cb, #3b2e18); --mark: #dda85a }
-[data-kind="mailed_box"] { --tone: light-dark(#25603f, #8fd3a8); --tint: light-dark(#dcecdc, #1d3527); --mark: #6dbb8a }
+[data-kind="unsent_box"] { --tone: light-dark(#8a5a1c, #e5b56e); --tint: light-dark(#f6e7cb, #3b2e18); --mark: #dda85a; --cardboard: light-dark(#e2c290, #58432a) }
+[data-kind="mailed_box"] { --tone: light-dark(#25603f, #8fd3a8); --tint: light-dark(#dcecdc, #1d3527); --mark: #6dbb8a; --cardboard: light-dark(#c3d6b8, #2c4433) }
 [data-kind="purchase"] { --tone: light-dark(#2a5c86, #94c3ea); --tint: light-dark(#dceaf4, #1c2f40); --mark: #7cb3de }
 [data-kind="top_up"] { --tone: light-dark(#6b4294, #cbaaf0); --tint: light-dark(#ebe1f5, #31253f); --mark: #b896e0 }
-[data-kind="missed"] { --tone: var(--destructive); --tint: var(--destructive-soft); --mark: #e5796b }
+[data-kind="missed"] { --tone: var(--destructive); --tint: var(--destructive-soft); --mark: #e5796b; --cardboard: light-dark(#eab9ab, #5c2e27) }
 
 .eyebrow { font-size: 0.75rem; font-weight: 600; letter-spacing: 0.09em; text-transform: uppercase }
 

@@ -14,6 +14,10 @@ pub type Status = carried | unsent(mail_on: Int) | mailed(on: Day)
 // A box has the id of its stop. `visit` is none if the hiker no longer goes there.
 pub data FoodBox { key id: Int, to: Destination, contents: Contents, status: Status, visit: Visit? }
 
+pub fn FoodBox.mail_on(self) -> Int? {
+  if @status is :unsent(day) { day } else { none }
+}
+
 pub fn FoodBox.is_missed(self) -> Bool {
   :mailed(on) = @status else return false
   visit = @visit else return true
@@ -96,6 +100,11 @@ pub fn Plan.place_name(self, id: Int) -> Text {
 }
 
 pub fn Plan.box_for(self, stop: Int) -> FoodBox? { @boxes.first_where(box => box.id == stop) }
+
+// Returns the unsent boxes, with the one that has to go soonest first.
+pub fn Plan.mailing_order(self) -> List<FoodBox> {
+  @boxes.filter(box => box.mail_on() is not none).sorted_by(box => box.mail_on() else 0)
+}
 
 // Returns the ration that's eaten from a box, or none if the box will be missed.
 pub fn Plan.ration_from(self, box: FoodBox) -> Ration? {

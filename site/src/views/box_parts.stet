@@ -1,6 +1,7 @@
 // How a box is shown on every screen.
 import icons { Icon }
 import ../rules/plan { FoodBox }
+import ../state
 import ../words
 
 pub view BoxIcon(box: FoodBox) {
@@ -32,4 +33,22 @@ pub fn status_of(box: FoodBox) -> Text {
       "Mailed {words.short_date(day)}"
     }
   }
+}
+
+// The address is the box's own, which for a mailed box may no longer be its stop's.
+pub view MailingLabel(box: FoodBox) {
+  <span class="mailing-label">
+    <strong>{box.to.name}</strong>
+    if box.status is :carried {
+      <span>"Goes in your pack on day one."</span>
+    } else {
+      if not state.trip.hiker.is_empty() { <span>{state.trip.hiker}</span> }
+      <span class="address">
+        if box.to.address.is_blank() { "No address yet" } else { {box.to.address} }
+      </span>
+      if box.status is :unsent(_) and box.visit is some(visit) {
+        <small>"Hold for hiker, due {words.date(visit.arrives)}"</small>
+      }
+    }
+  </span>
 }

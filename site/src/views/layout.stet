@@ -16,7 +16,6 @@ const commands = [
 ]
 
 pub view Layout(children: view()) {
-  live section = router.segments().first() else ""
   var listener = shortcuts.Listener()
 
   fn press(key: KeyEvent) {
@@ -31,9 +30,8 @@ pub view Layout(children: view()) {
     <header>
       <a class="brand" href="/"><Icon name={icons.package}/>"Box Book"</a>
       <nav>
-        <a href="/" aria-current={if @section == "" { "page" }}>
-          <Icon name={icons.route}/>"Trail"
-        </a>
+        <NavLink href="/" section=""><Icon name={icons.route}/>"Trail"</NavLink>
+        <NavLink href="/boxes" section="boxes"><Icon name={icons.boxes}/>"Boxes"</NavLink>
       </nav>
       <div class="row tools">
         <button
@@ -63,4 +61,10 @@ pub view Layout(children: view()) {
     <toasts.ToastList/>
     <tooltips.Tooltips/>
   </div>
+}
+
+view NavLink(section: Str, children: view(), ...a) {
+  <a aria-current={if (router.segments().first() else "") == section { "page" }} ...>
+    children()
+  </a>
 }

@@ -5,6 +5,7 @@ import ../state
 import ../words
 import ./attention { Attention }
 import ./book_menu { SampleBanner }
+import ./boxes { NextToMail }
 import ./layout { Layout }
 import ./stop_form { StopForm }
 import ./timeline { Timeline }
@@ -19,6 +20,7 @@ view Trail() at "/" in Layout {
     <aside class="stack">
       <WhatChanged/>
       <Attention/>
+      <NextToMail/>
     </aside>
   </div>
 }
