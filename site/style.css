@@ -35,3 +35,9 @@ main.flow { max-width: 76rem }
 .fields { display: grid; grid-template-columns: repeat(auto-fit, minmax(12rem, 1fr)); gap: 0.9rem 1rem; align-items: start }
 .open-days { display: flex; flex-flow: row wrap; gap: 0.3rem 0.9rem }
 .field { display: grid; gap: 0.3rem }
+
+@media print {
+  body, .shell { background: none }
+  .screen-only, .tools, .stepper button { display: none }
+  .stepper { border: 0 }
+}

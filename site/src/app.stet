@@ -1,5 +1,6 @@
 // The page's screens. Each one's file has to be imported here.
 import calls { CallError }
+import ./views/box_page
 import ./views/boxes
 import ./views/layout { Layout }
 import ./views/trail

@@ -1,6 +1,6 @@
 // What's in a box, and how an unsent one is packed.
 import ./pantry { Calories, Gear, Meal, Ounces }
-import ./trip { Id, Tenths, Trip }
+import ./trip { Id, Tenths, Trip, max_extra_servings }
 
 // A line has its own copy of the food's details, so that a mailed box outlasts changes to the
 // pantry.
@@ -46,6 +46,17 @@ pub fn pack(trip: Trip, stop: Int, days: Count, gear: [(Id, Gear)]) -> Contents 
     days,
     food,
     gear: gear.map(((id, item)) => GearLine { id, name: item.name, ounces: item.ounces }),
+  }
+}
+
+// Adds servings to a box as it stands, or takes them out. That's kept as a difference from the
+// daily menu, so that the box still grows and shrinks with its days.
+pub fn change_servings(edit trip: Trip, stop: Int, days: Count, food: Id, by: Int) {
+  wanted = max(0, pack(trip, stop, days, []).servings_of(food) + by)
+  trip.extras.swap_remove((stop, food))
+  extra = wanted - pack(trip, stop, days, []).servings_of(food)
+  if extra != 0 {
+    trip.extras[(stop, food)] = extra.clamp(-max_extra_servings, max_extra_servings)
   }
 }
 

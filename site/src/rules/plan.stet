@@ -18,6 +18,11 @@ pub fn FoodBox.mail_on(self) -> Int? {
   if @status is :unsent(day) { day } else { none }
 }
 
+// Returns the day that it was mailed, or is to be.
+pub fn FoodBox.leaves_home(self) -> Int? {
+  if @status is :mailed(day) { day } else { @mail_on() }
+}
+
 pub fn FoodBox.is_missed(self) -> Bool {
   :mailed(on) = @status else return false
   visit = @visit else return true

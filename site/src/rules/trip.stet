@@ -5,6 +5,7 @@ import ./pantry { Food, Gear, Menu }
 pub const min_pace = 5
 pub const max_pace = 40
 pub const max_rest_days = 14
+pub const max_extra_servings = 999
 
 // The trailhead isn't one of the trip's stops, and has an id that none of them can have.
 pub const trailhead_id = 0
@@ -14,7 +15,7 @@ pub type Tenths = Decimal(1)
 pub type Miles = Tenths where 0 <= it <= 5_000, "Enter a mile from 0 to 5,000."
 pub type Pace = Int where min_pace <= it <= max_pace
 pub type RestDays = Int where 0 <= it <= max_rest_days
-pub type ExtraServings = Int where -999 <= it <= 999
+pub type ExtraServings = Int where -max_extra_servings <= it <= max_extra_servings
 pub type HoldDays = Int where 1 <= it <= 365, "Enter from 1 to 365 days."
 pub type TransitDays = Int where 1 <= it <= 60, "Enter from 1 to 60 days."
 pub type MarginDays = Int where 0 <= it <= 30, "Enter from 0 to 30 days."

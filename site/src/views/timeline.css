@@ -39,6 +39,7 @@
 
 .supply { display: flex; gap: 0.2rem 0.7rem; align-items: center; padding: 0.55rem 0.8rem; border-radius: 8px; color: var(--tone); background: var(--tint); text-decoration: none }
 .supply :global(svg) { flex: none; width: 1.35rem; height: 1.35rem }
+a.supply:hover b { text-decoration: underline }
 .what { flex: 1; min-width: 0; color: var(--foreground); line-height: 1.3; overflow-wrap: anywhere }
 .what small { display: block; color: var(--tone) }
 .due { font-size: 0.875rem; font-weight: 600; text-align: right }

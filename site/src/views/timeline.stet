@@ -96,7 +96,7 @@ view Supplies(stop: Int) {
 view BoxLine(box: FoodBox) {
   live days = words.days(box.contents.days)
 
-  <div class="supply" data-kind={kind_of(box)}>
+  <a class="supply" href="/boxes/{box.id}" data-kind={kind_of(box)}>
     <BoxIcon box={box}/>
     <span class="what">
       <b>"{@days} of food"</b>
@@ -106,7 +106,7 @@ view BoxLine(box: FoodBox) {
       </small>
     </span>
     <span class="due">{status_of(box)}</span>
-  </div>
+  </a>
 }
 
 view PurchaseLine(ration: Ration) {

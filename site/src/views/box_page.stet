@@ -1,0 +1,89 @@
+// One box: its packing list, its calories, its label and its dates. It prints as a packing slip.
+import icons { Icon }
+import ../rules/plan { FoodBox }
+import ../rules/post { delivery_day, last_held_day }
+import ../state
+import ../words
+import ./attention { StopNotices }
+import ./box_parts { MailingLabel, status_of }
+import ./layout { Layout }
+import ./packing_list { PackingList }
+
+view BoxPage(id: Int) at "/boxes/{id}" in Layout {
+  <title>"Box for {state.plan.place_name(id)} · Box Book"</title>
+  if state.plan.box_for(id) is some(box) {
+    <header>
+      <hgroup>
+        <h1>"Box for {box.to.name}"</h1>
+        <p>"{status_of(box)} · {feeds(box)}"</p>
+      </hgroup>
+      <div class="row screen-only">
+        <button class="ghost" on.click={Window.print()}><Icon name={icons.printer}/>"Print"</button>
+      </div>
+    </header>
+    <StopNotices stop={id}/>
+    <div class="slip">
+      <PackingList box={box}/>
+      <div class="stack">
+        <MailingLabel box={box}/>
+        <CalorieCheck box={box}/>
+        <Journey box={box}/>
+      </div>
+    </div>
+  } else {
+    <div class="empty">
+      <h1>"There's no such box"</h1>
+      <p>"Its stop may have been skipped or deleted."</p>
+      <a class="button" href="/boxes">"See the boxes"</a>
+    </div>
+  }
+}
+
+fn feeds(box: FoodBox) -> Text {
+  packed = "{words.days(box.contents.days)} of food"
+  ration = state.plan.ration_from(box) else return packed
+  spare = box.contents.days - ration.days()
+  "{packed}, for {words.span(ration.from, ration.until - 1)}"
+    + if spare > 0 { ", with {spare} to spare" } else { "" }
+}
+
+view CalorieCheck(box: FoodBox) {
+  live has = state.plan.daily_calories(box)
+  live needs = state.trip.menu.calories
+
+  // The bar has room to show a quarter more than is needed.
+  live percent = min(100, @has * 80 / @needs)
+
+  <div class="card stack calories" class.short={@has < @needs}>
+    <p><b>{@has.with_commas()}</b>" calories a day"</p>
+    <div class="gauge"><span style.width="{@percent}%"></span></div>
+    <small>
+      if @has < @needs {
+        "{(@needs - @has).with_commas()} short of the {@needs.with_commas()} you need"
+      } else {
+        "Enough for the {@needs.with_commas()} you need"
+      }
+    </small>
+    <dl>
+      <div><dt>"In the box"</dt><dd>"{box.contents.calories().with_commas()} cal"</dd></div>
+      <div><dt>"Weight"</dt><dd>{words.weight(box.contents.ounces())}</dd></div>
+    </dl>
+  </div>
+}
+
+view Journey(box: FoodBox) {
+  visit = box.visit else return
+  sent = box.leaves_home() else return
+
+  <dl class="card journey">
+    <div>
+      <dt>
+        if box.status is :mailed(_) { "Mailed" } else { "Mail on" }
+      </dt>
+      <dd>{words.date(sent)}</dd>
+    </div>
+    <div><dt>"Due there"</dt><dd>{words.date(delivery_day(visit.stop, sent))}</dd></div>
+    <div><dt>"You arrive"</dt><dd>{words.date(visit.arrives)}</dd></div>
+    <div><dt>"Held until"</dt><dd>{words.date(last_held_day(visit.stop, sent))}</dd></div>
+  </dl>
+}
