@@ -8,6 +8,7 @@ import ./rules/flags { flags }
 import ./rules/book { Book }
 import ./rules/days { Day, day_of }
 import ./rules/plan { Plan }
+import ./rules/post { Parcel }
 import ./rules/sample { sample_book }
 import ./rules/trip { Id, Pace, RestDays, Stop, Trip }
 
@@ -72,6 +73,17 @@ pub fn set_rest_days(id: Id, days: RestDays) { change_stop(id, stop => stop.rest
 
 pub fn set_skipped(id: Id, is_skipped: Bool) {
   change_stop(id, stop => stop.is_skipped = is_skipped)
+}
+
+// If another tab has just mailed this box, that record stands.
+pub fn mail(stop: Id, parcel: Parcel) {
+  @store.change(book => _ = book.mail(stop, parcel))
+  dismiss_changes()
+}
+
+pub fn take_back(stop: Id) {
+  @store.change(book => book.take_back(stop))
+  dismiss_changes()
 }
 
 pub fn replace_book(book: Book) {

@@ -7,6 +7,7 @@ import ../words
 import ./attention { StopNotices }
 import ./box_parts { MailingLabel, status_of }
 import ./layout { Layout }
+import ./mailing { MailButton }
 import ./packing_list { PackingList }
 
 view BoxPage(id: Int) at "/boxes/{id}" in Layout {
@@ -19,6 +20,7 @@ view BoxPage(id: Int) at "/boxes/{id}" in Layout {
       </hgroup>
       <div class="row screen-only">
         <button class="ghost" on.click={Window.print()}><Icon name={icons.printer}/>"Print"</button>
+        <MailButton box={box}/>
       </div>
     </header>
     <StopNotices stop={id}/>

@@ -22,7 +22,7 @@ test "a box shows its food, gear, calories and dates" {
   expect tab.texts(css(".calories dd")) == ["9,600 cal", "6 lb"]
   expect tab.texts(css(".journey dd"))
     == ["Wed, Mar 10", "Mon, Mar 15", "Fri, Mar 19", "Wed, Apr 14"]
-  expect tab.is_visible("Hold for hiker, due Fri, Mar 19")
+  expect tab.is_visible("Hold for hiker, due Mar 19")
 }
 
 test "taking food out fails the calorie check, and the daily menu brings it back" {

@@ -47,7 +47,7 @@ pub view MailingLabel(box: FoodBox) {
         if box.to.address.is_blank() { "No address yet" } else { {box.to.address} }
       </span>
       if box.status is :unsent(_) and box.visit is some(visit) {
-        <small>"Hold for hiker, due {words.date(visit.arrives)}"</small>
+        <small>"Hold for hiker, due {words.short_date(visit.arrives)}"</small>
       }
     }
   </span>

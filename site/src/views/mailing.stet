@@ -1,0 +1,72 @@
+// Marks a box as mailed, which seals it, or takes that back.
+import calls
+import icons { Icon }
+import time
+import widgets/dialog
+import ../notices { why }
+import ../rules/days { date_of, day_of }
+import ../rules/flags { why_missed }
+import ../rules/plan { FoodBox }
+import ../state
+import ../words
+import ./forms { FormButtons, FormDialog }
+
+pub view MailButton(box: FoodBox) {
+  match box.status {
+    :carried => {}
+    :unsent(_) => <MarkAsMailed box={box}/>
+    :mailed(_) => <button class="ghost" on.click={ask_to_take_back(box.id, box.to.name)}>
+      "It wasn't mailed"
+    </button>
+  }
+}
+
+view MarkAsMailed(box: FoodBox) {
+  var is_open = false
+
+  <button class="primary" on.click={@is_open = true}>
+    <Icon name={icons.send}/>"Mark as mailed"
+  </button>
+  if @is_open { <MailForm box={box} on.close={@is_open = false}/> }
+}
+
+view MailForm(box: FoodBox, on.close) {
+  var mailed_on: time.Date? = date_of(state.today)
+
+  fn save() {
+    date = @mailed_on else fail calls.invalid("Enter the day that it was mailed.")
+    day = day_of(date) else fail calls.invalid("Enter a date from 2000 to 2099.")
+    if day > state.today { fail calls.invalid("That day hasn't come yet.") }
+    on.close()
+    state.mail(box.id, box.sealed(day))
+  }
+
+  <FormDialog title="Mail the box to {box.to.name}" on.close={on.close()}>
+    <form on.submit={save()}>
+      <p>
+        "This seals its label and its {words.days(box.contents.days)} of food. Replanning won't change them."
+      </p>
+      <label>"Mailed on" <input type="date" value={edit @mailed_on}/></label>
+      if @mailed_on is some(date)
+          and box.visit is some(visit)
+          and why_missed(visit, date.day_number()) is some(miss) {
+        <p class="alert danger">
+          "You'd miss it on {words.date(visit.arrives)}. {why(miss, visit, date.day_number())}"
+        </p>
+      }
+      <FormButtons accept="It's mailed" on.cancel={on.close()}/>
+    </form>
+  </FormDialog>
+}
+
+action ask_to_take_back(stop: Int, name: Text) {
+  skip if running
+
+  is_sure = await dialog.confirm(
+    "Was the box to {name} never mailed?",
+    detail: "The record of what went in it will be erased, and it will follow the plan again.",
+    accept: "Make it unsent",
+    is_destructive: true,
+  )
+  if is_sure { state.take_back(stop) }
+}

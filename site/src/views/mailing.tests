@@ -1,0 +1,73 @@
+import test_tabs { BrowserTab, css, open_tab }
+import ../pages { mailings, open_book, small_book, supplies }
+import ../rules/examples { birch }
+
+with test_tabs
+
+fn mail_today(tab: BrowserTab) {
+  tab.click("Mark as mailed")
+  tab.click("It's mailed")
+}
+
+test "a mailed box stays as it was through replanning, Undo and a reload" {
+  tab = open_book(small_book())
+  tab.click("Skip Cedar")
+  tab.click(css("#stop-2 a.supply"))
+  mail_today(tab)
+  sealed: List<Text> = ["× 6", "× 6", "× 3", "× 3", "× 12"]
+  expect tab.texts(css(".count")) == sealed
+  tab.click("Undo")
+  tab.click("Trail")
+  tab.type("Pace", "30")
+  tab.reload()
+  expect supplies(tab)[2] == "6 days of food" and mailings(tab)[2] == "Mailed Mar 1"
+  tab.visit("/boxes/2")
+  expect tab.texts(css(".count")) == sealed
+}
+
+test "mailing a box so early that it would be sent back is warned of, and then flagged" {
+  tab = open_book(small_book(), "/boxes/3")
+  tab.click("Mark as mailed")
+  expect tab.is_visible("You'd miss it on Tue, Mar 23. The holding limit ends on Thu, Mar 11.")
+  tab.click("It's mailed")
+  expect tab.texts(css(".notice b")) == ["Mailed box will be missed."]
+}
+
+test "the date has to be given, and can't be in the future" {
+  tab = open_book(small_book(), "/boxes/2")
+  tab.click("Mark as mailed")
+  tab.type("Mailed on", "")
+  tab.click("It's mailed")
+  expect tab.is_visible("Enter the day that it was mailed.")
+  tab.type("Mailed on", "2027-03-02")
+  tab.click("It's mailed")
+  expect tab.is_visible("That day hasn't come yet.")
+  tab.type("Mailed on", "2027-02-26")
+  tab.click("It's mailed")
+  expect tab.texts(css(".journey dd"))[0] == "Fri, Feb 26"
+}
+
+test "a box that was marked by mistake follows the plan again, but only after a yes" {
+  tab = open_book(small_book(mailed: [birch]), "/boxes/2")
+  tab.click("It wasn't mailed")
+  tab.press("escape")
+  expect tab.is_visible("Sealed")
+  tab.click("It wasn't mailed")
+  tab.click("Make it unsent")
+  expect tab.is_visible("Mark as mailed") and not tab.is_visible("Sealed")
+}
+
+test "when two tabs mail one box, the first stands and the second's form goes" {
+  first = open_book(small_book(), "/boxes/2")
+  second = open_tab("/boxes/2")
+  second.click("Mark as mailed")
+  mail_today(first)
+  expect second.is_visible("Sealed") and not second.is_visible("It's mailed")
+  first.click("It wasn't mailed")
+  first.click("Make it unsent")
+  expect not second.is_visible("It's mailed")
+}
+
+test "the box from home can't be mailed" {
+  expect not open_book(small_book(), "/boxes/0").is_visible("Mark as mailed")
+}
