@@ -31,7 +31,7 @@ pub fn explain(plan: Plan, flag: Flag) -> Notice {
     :address_changed => warning(
       stop,
       "Mailed to a different label",
-      "This stop's name or address has changed since. The box still goes where it was sent.",
+      "A name or the address has changed since. The box still goes where it was sent.",
     )
     :check_in_too_early => warning(
       stop,

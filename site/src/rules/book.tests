@@ -5,7 +5,7 @@ import ./post { destination_of }
 fn parcel(days: u8) -> Parcel {
   trip = small_trip()
   Parcel {
-    to: destination_of(trip.stops[birch]),
+    to: destination_of(trip, trip.stops[birch]),
     mailed_on: monday,
     contents: pack(trip, birch, days, []),
   }

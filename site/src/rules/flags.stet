@@ -114,7 +114,7 @@ fn box_issues(plan: Plan, box: FoodBox, today: Int) -> List<Issue> {
   if plan.top_up_after(box.id) is some(top_up) { issues.push(:runs_short(top_up.days())) }
   calories = plan.daily_calories(box)
   if calories < plan.book.trip.menu.calories { issues.push(:low_calories(calories)) }
-  if box.to != destination_of(visit.stop) { issues.push(:address_changed) }
+  if box.to != destination_of(plan.book.trip, visit.stop) { issues.push(:address_changed) }
   if box.status is :unsent(mail_on) {
     if box.to.address.is_blank() { issues.push(:no_address) }
     if mail_on < today { issues.push(lateness(visit, mail_on, today)) }

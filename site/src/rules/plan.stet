@@ -72,7 +72,7 @@ fn unsent_box(book: Book, itinerary: Itinerary, ration: Ration) -> FoodBox {
   visit = ration.pickup
   FoodBox {
     id: visit.id,
-    to: destination_of(visit.stop),
+    to: destination_of(book.trip, visit.stop),
     contents: pack(book.trip, visit.id, ration.days(), gear.to_pack(book, itinerary, visit.id)),
     status: if visit.is_trailhead() {
       :carried

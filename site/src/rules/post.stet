@@ -2,15 +2,15 @@
 import ./contents { Contents }
 import ./days { Day, weekday }
 import ./itinerary { Visit }
-import ./trip { MarginDays, Stop, max_rest_days }
+import ./trip { MarginDays, Stop, Trip, max_rest_days }
 
-pub data Destination { name: Text, address: Text }
+pub data Destination { name: Text, hiker: Text, address: Text }
 
 // A box as it was when it went in the mail.
 pub data Parcel { to: Destination, mailed_on: Day, contents: Contents }
 
-pub fn destination_of(stop: Stop) -> Destination {
-  Destination { name: stop.name, address: stop.address }
+pub fn destination_of(trip: Trip, stop: Stop) -> Destination {
+  Destination { name: stop.name, hiker: trip.hiker, address: stop.address }
 }
 
 pub fn delivery_day(stop: Stop, mailed_on: Int) -> Int { mailed_on + stop.transit_days }

@@ -15,7 +15,7 @@ fn mailed_to_birch() -> Map<Id, Parcel> {
   trip = small_trip()
   var parcels = Map<Id, Parcel>()
   parcels[birch] = Parcel {
-    to: destination_of(trip.stops[birch]),
+    to: destination_of(trip, trip.stops[birch]),
     mailed_on: monday - 5,
     contents: pack(trip, birch, 4, []),
   }

@@ -1,7 +1,6 @@
 // How a box is shown on every screen.
 import icons { Icon }
 import ../rules/plan { FoodBox }
-import ../state
 import ../words
 
 pub view BoxIcon(box: FoodBox) {
@@ -42,7 +41,7 @@ pub view MailingLabel(box: FoodBox) {
     if box.status is :carried {
       <span>"Goes in your pack on day one."</span>
     } else {
-      if not state.trip.hiker.is_empty() { <span>{state.trip.hiker}</span> }
+      if not box.to.hiker.is_empty() { <span>{box.to.hiker}</span> }
       <span class="address">
         if box.to.address.is_blank() { "No address yet" } else { {box.to.address} }
       </span>

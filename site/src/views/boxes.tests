@@ -26,6 +26,11 @@ test "a mailed box keeps its label when its stop's changes" {
   expect tab.texts(css(".carton .badge")) == ["Mailed to a different label"]
 }
 
+test "a mailed box keeps the name that it was sent to" {
+  tab = open_book(replanned(small_book(mailed: [birch]), trip => trip.hiker = "Joanna"), "/boxes/2")
+  expect tab.is_visible("Jo") and not tab.is_visible("Joanna")
+}
+
 test "it says so when there's nothing left to mail" {
   tab = open_book(small_book(mailed: [alder, birch, cedar]), "/boxes")
   expect tab.has_text(css(".empty"), "There's nothing to mail.")
