@@ -25,6 +25,7 @@ pub view CheckInForm(visit: Visit, on.close) {
   }
 
   <FormDialog title="Check in at {visit.stop.name}" on.close={on.close()}>
+    // allow(unchecked-edit): its one field is all that it saves.
     <form on.submit={save(form)}>
       <Field
         label="I got here on"

@@ -39,7 +39,7 @@ const blank = Stop { name: "", mile: 0 }
 
 // `id` is none for a new stop.
 pub view StopForm(id: Id?, on.close) {
-  var stop = id.map(it => state.trip.stops.get(it) else blank) else blank
+  live stop = id.map(it => state.trip.stops.get(it) else blank) else blank
   live is_mailed = id is some(it) and state.plan.book.parcels.has(it)
 
   fn save(entry: Entry) {
@@ -61,8 +61,9 @@ pub view StopForm(id: Id?, on.close) {
   }
 
   fn delete(key: Id) {
+    message = "Deleted {@stop.name}."
     state.replan(trip => trip.stops.retain((other, _) => other != key))
-    forms.offer_undo("Deleted {@stop.name}.")
+    forms.offer_undo(message)
     on.close()
   }
 
@@ -70,6 +71,7 @@ pub view StopForm(id: Id?, on.close) {
     title={if id is none { "Add a stop" } else { "Edit {@stop.name}" }}
     on.close={on.close()}
   >
+    // allow(unchecked-edit): a field that hasn't been typed in follows another tab's changes.
     <form on.submit={save(form)}>
       if @is_mailed {
         <p class="alert">

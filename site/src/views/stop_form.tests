@@ -1,4 +1,4 @@
-import test_tabs { css }
+import test_tabs { css, open_tab }
 import ../pages { arrivals, mailings, open_book, small_book, supplies }
 import ../rules/examples { birch }
 
@@ -70,4 +70,18 @@ test "deleting a stop keeps its mailed box, and the toast only undoes the deleti
   tab.click("Skip Cedar")
   tab.click("Undo that")
   expect arrivals(tab) == ["Mon Mar 15", "Fri Mar 19", "Skipped", "Thu Mar 25"]
+}
+
+test "a form that's open doesn't undo another tab's change to the same stop" {
+  first = open_book(small_book())
+  second = open_tab("/")
+  first.click("Edit Alder")
+  first.type("Days it holds a box", "9")
+  second.click("Edit Alder")
+  second.type("Trail mile", "20")
+  second.click("Wed")
+  second.click("Save stop")
+  first.click("Save stop")
+  expect second.is_visible("Mile 20 · holds 9 days")
+  expect second.texts(css("#stop-1 .shut")) == ["W"]
 }

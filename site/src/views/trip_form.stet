@@ -51,6 +51,7 @@ pub view TripForm(on.close) {
   }
 
   <FormDialog title="Hike details" on.close={on.close()}>
+    // allow(unchecked-edit): a field that hasn't been typed in follows another tab's changes.
     <form on.submit={save(form)}>
       <TripFields trip={state.trip}/>
       <FormButtons accept="Save details" on.cancel={on.close()}/>
@@ -72,6 +73,7 @@ pub view NewTripForm(on.close) {
   }
 
   <FormDialog title="Start a new hike" on.close={on.close()}>
+    // allow(unchecked-edit): it starts from a blank hike.
     <form on.submit={await start(form)}>
       <TripFields trip={@blank}/>
       <label>
