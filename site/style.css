@@ -41,3 +41,5 @@ main.flow { max-width: 76rem }
   .screen-only, .tools, .stepper button { display: none }
   .stepper { border: 0 }
 }
+
+.ledger { border: 1px solid var(--border); border-radius: 12px; background: var(--card) }

@@ -3,6 +3,7 @@ import calls { CallError }
 import ./views/box_page
 import ./views/boxes
 import ./views/layout { Layout }
+import ./views/pantry
 import ./views/trail
 
 view NotFound(error: CallError) at else in Layout {

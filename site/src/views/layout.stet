@@ -32,6 +32,7 @@ pub view Layout(children: view()) {
       <nav>
         <NavLink href="/" section=""><Icon name={icons.route}/>"Trail"</NavLink>
         <NavLink href="/boxes" section="boxes"><Icon name={icons.boxes}/>"Boxes"</NavLink>
+        <NavLink href="/pantry" section="pantry"><Icon name={icons.wheat}/>"Pantry"</NavLink>
       </nav>
       <div class="row tools">
         <button
