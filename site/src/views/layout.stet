@@ -33,6 +33,7 @@ pub view Layout(children: view()) {
         <NavLink href="/" section=""><Icon name={icons.route}/>"Trail"</NavLink>
         <NavLink href="/boxes" section="boxes"><Icon name={icons.boxes}/>"Boxes"</NavLink>
         <NavLink href="/pantry" section="pantry"><Icon name={icons.wheat}/>"Pantry"</NavLink>
+        <NavLink href="/gear" section="gear"><Icon name={icons.tent}/>"Gear"</NavLink>
       </nav>
       <div class="row tools">
         <button
