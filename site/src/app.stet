@@ -2,6 +2,7 @@
 import calls { CallError }
 import ./views/box_page
 import ./views/boxes
+import ./views/calendar
 import ./views/gear
 import ./views/layout { Layout }
 import ./views/pantry

@@ -31,6 +31,9 @@ pub view Layout(children: view()) {
       <a class="brand" href="/"><Icon name={icons.package}/>"Box Book"</a>
       <nav>
         <NavLink href="/" section=""><Icon name={icons.route}/>"Trail"</NavLink>
+        <NavLink href="/calendar" section="calendar">
+          <Icon name={icons.calendar_days}/>"Calendar"
+        </NavLink>
         <NavLink href="/boxes" section="boxes"><Icon name={icons.boxes}/>"Boxes"</NavLink>
         <NavLink href="/pantry" section="pantry"><Icon name={icons.wheat}/>"Pantry"</NavLink>
         <NavLink href="/gear" section="gear"><Icon name={icons.tent}/>"Gear"</NavLink>
