@@ -2,10 +2,11 @@
   overflow: hidden;
   border-radius: 16px;
   color: #f7f1e1;
-  background: linear-gradient(#17302b, #2b5248 55%, #8c8a5c);
+  background: linear-gradient(#17302b, #2f574c 32%, #9a9460 58%, #e0b070 72%);
 }
 
 .overview > header {
+  position: relative;
   display: flex;
   flex-wrap: wrap;
   gap: 1rem 2rem;
@@ -38,6 +39,6 @@
 
 .pace { display: flex; gap: 1rem; align-items: center; padding: 0.7rem 1.75rem; background: #142823 }
 .pace label { font-weight: 600; color: inherit }
-.pace input { flex: 1; min-width: 0; accent-color: #f0c987 }
+.pace input { flex: 1; min-width: 0; --primary: #f0c987; accent-color: #f0c987 }
 .pace output { min-width: 7rem; white-space: nowrap; color: #cfdccb }
 .pace b { font: 600 1.45rem var(--font-heading); color: #f0c987 }

@@ -7,6 +7,7 @@ import ./attention { Attention }
 import ./book_menu { SampleBanner }
 import ./boxes { NextToMail }
 import ./layout { Layout }
+import ./panorama { Panorama }
 import ./stop_form { StopForm }
 import ./timeline { Timeline }
 import ./what_changed { WhatChanged }
@@ -65,6 +66,7 @@ view Overview() {
         <div><dt>"Boxes mailed"</dt><dd>"{@mailed} of {@mailed + @unsent}"</dd></div>
       </dl>
     </header>
+    <Panorama/>
     <PaceSlider/>
   </div>
 }
