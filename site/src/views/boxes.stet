@@ -3,6 +3,7 @@ import ../rules/plan { FoodBox }
 import ../state
 import ../words
 import ./box_parts { BoxIcon, MailingLabel, kind_of, status_of }
+import ./helper_letter { HelperLetter }
 import ./layout { Layout }
 
 view Boxes() at "/boxes" in Layout {
@@ -15,6 +16,7 @@ view Boxes() at "/boxes" in Layout {
     <hgroup>
       <h1>"Boxes"</h1><p>"What {@helper} mails, and when. Unsent boxes follow the plan."</p>
     </hgroup>
+    <HelperLetter/>
   </header>
   <h2>"To mail"</h2>
   if @to_mail.is_empty() {
