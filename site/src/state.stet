@@ -37,6 +37,7 @@ pub live latest_changes: List<Change> = if @earlier_plan is some(earlier) {
 }
 
 pub live is_untouched_sample = @store.value == @sample and not @store.is_unreadable
+pub live is_unreadable = @store.is_unreadable
 pub live can_undo = @history.can_undo()
 pub live can_redo = @history.can_redo()
 

@@ -4,9 +4,10 @@ import widgets/floating
 import widgets/menus
 import ../rules/sample { sample_name }
 import ../state
+import ./backup { BackupDialog }
 import ./trip_form { NewTripForm, TripForm }
 
-type Form = details | new_hike
+type Form = details | new_hike | backup
 
 var open_form: Form? = none
 
@@ -15,6 +16,9 @@ pub view BookMenu() {
     view label() { <Icon name={icons.ellipsis_vertical}/> }
     <menus.MenuItem on.click={@open_form = :details}>
       <Icon name={icons.settings_2}/>"Hike details"
+    </menus.MenuItem>
+    <menus.MenuItem on.click={@open_form = :backup}>
+      <Icon name={icons.save}/>"Back up or restore"
     </menus.MenuItem>
     <menus.MenuItem on.click={@open_form = :new_hike}>
       <Icon name={icons.footprints}/>"Start a new hike"
@@ -27,6 +31,7 @@ pub view BookForms() {
 
   match shown {
     :details => <TripForm on.close={@open_form = none}/>
+    :backup => <BackupDialog on.close={@open_form = none}/>
     :new_hike => <NewTripForm on.close={@open_form = none}/>
   }
 }

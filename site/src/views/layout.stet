@@ -60,7 +60,14 @@ pub view Layout(children: view()) {
         <BookMenu/>
       </div>
     </header>
-    <main class="flow">children()</main>
+    <main class="flow">
+      if state.is_unreadable {
+        <p class="alert danger unreadable" role="alert">
+          "The book that's saved in this browser can't be read, so this is the sample. Restore a backup if you have one."
+        </p>
+      }
+      children()
+    </main>
     <BookForms/>
     <dialog.ConfirmDialog/>
     <toasts.ToastList/>

@@ -1,0 +1,46 @@
+import json
+import test_tabs { BrowserTab, css, open_tab }
+import ../pages { mailings, open_book, small_book }
+import ../rules/examples { birch }
+
+with test_tabs
+
+fn open_backup(tab: BrowserTab, text: Str) {
+  tab.add_file("backup.json", "application/json", text.bytes)
+  tab.click("Book")
+  tab.click("Back up or restore")
+  tab.type("Open a backup", "backup.json")
+}
+
+test "a download has the whole book" {
+  tab = open_book(small_book(mailed: [birch]))
+  tab.click("Book")
+  tab.click("Back up or restore")
+  tab.click("Download")
+  file = tab.downloads()[0]
+  expect file.name == "box-book-2027-03-01.json"
+  expect json.try_decode<Book>(file.text()) == small_book(mailed: [birch])
+}
+
+test "a backup replaces the book, with its mailed boxes, but only after a yes" {
+  tab = open_book(small_book())
+  open_backup(tab, json.encode(small_book(mailed: [birch])))
+  expect mailings(tab)[2] == "Mail Wed, Mar 10"
+  tab.click("Replace it")
+  expect mailings(tab)[2] == "Mailed Mar 10"
+}
+
+test "a file that's damaged changes nothing" {
+  tab = open_book(small_book())
+  open_backup(tab, json.encode(small_book()).replace(`"pace":10`, `"pace":0`))
+  expect tab.is_visible("That file isn't a Box Book backup. Nothing has changed.")
+  expect tab.texts(css("h1")) == ["Small Trail"]
+}
+
+test "the page says so if the saved book can't be read" {
+  tab = open_tab("/")
+  expect tab.count(css(".unreadable")) == 0
+  tab.store(:local, "book", "not a book")
+  tab.reload()
+  expect tab.has_text(css(".unreadable"), "The book that's saved in this browser can't be read")
+}
