@@ -124,5 +124,10 @@ fn top_up_advice(plan: Plan, stop: Int) -> Text {
     "at {top_up.pickup.stop.name}"
   }
 
-  "Buy {words.days(top_up.days())} of food {place}."
+  advice = "Buy {words.days(top_up.days())} of food {place}."
+  if plan.itinerary.has_left(top_up.pickup) {
+    "{advice} That's behind you now, so check that you have it."
+  } else {
+    advice
+  }
 }

@@ -70,6 +70,11 @@ pub fn Itinerary.day_count(self) -> Int { @finishes - @starts + 1 }
 
 pub fn Itinerary.visit_to(self, id: Int) -> Visit? { @visits.first_where(visit => visit.id == id) }
 
+// Says whether the hiker has checked in somewhere after this visit.
+pub fn Itinerary.has_left(self, visit: Visit) -> Bool {
+  @visits.any(later => later.arrives > visit.arrives and later.stop.checked_in is not none)
+}
+
 pub fn Itinerary.visit_before(self, id: Int) -> Visit? {
   position = try @visits.find_where(visit => visit.id == id)
   @visits.get(position - 1)

@@ -62,3 +62,13 @@ test "problems are listed before warnings" {
   tab.click("Skip Cedar")
   expect listed(tab) == ["Cedar: Mailed box will be missed", "Birch: Mailed box is 2 days short"]
 }
+
+test "a top-up at a shop that the hiker has passed says so" {
+  tab = open_book(
+    replanned(small_book(mailed: [birch]), trip => trip.stops[birch].checked_in = trip.starts + 4)
+  )
+  tab.click("Add a rest day at Birch")
+  expect on_cards(tab) == [
+    "Mailed box is 1 day short. Buy 1 day of food at Alder. That's behind you now, so check that you have it.",
+  ]
+}
