@@ -1,0 +1,95 @@
+// Replans the small trip in generated ways, and checks each plan by other means than the rules.
+import ./changes { changes }
+import ./letter { letter }
+import ./notices { explain }
+import ./rules/book { Book }
+import ./rules/days { Weekday }
+import ./rules/examples { monday, replanned, small_trip }
+import ./rules/flags { flags }
+import ./rules/itinerary { check_in }
+import ./rules/pantry { Gear }
+import ./rules/plan { Plan }
+import ./rules/trip { Pace, RestDays, Supply, Tenths }
+
+type StopId = Int where 1 <= it <= 3
+type Soon = Int where -20 <= it <= 20
+type Short = Int where 1 <= it <= 12
+
+type Step =
+  | pace(Pace)
+  | rest(StopId, RestDays)
+  | skip(StopId, Bool)
+  | close(StopId, Weekday)
+  | hold(StopId, Short)
+  | supply(StopId, Supply)
+  | check_in(StopId, Soon)
+  | mail(StopId, Soon)
+  | delete(StopId)
+  | finish_at(Short)
+  | need_gear(Short)
+
+fn after(book: Book, step: Step) -> Book {
+  if step is :mail(id, day) {
+    var mailed = copy book
+    if Plan(book).box_for(id) is some(box) { _ = mailed.mail(id, box.sealed(monday + day)) }
+    return mailed
+  }
+
+  replanned(book, trip => match step {
+    :pace(pace) => trip.pace = pace
+    :rest(id, days) => if trip.stops.has(id) { trip.stops[id].rest_days = days }
+    :skip(id, is_skipped) => if trip.stops.has(id) { trip.stops[id].is_skipped = is_skipped }
+    :close(id, day) => if trip.stops.has(id) { trip.stops[id].closed_on.push(day) }
+    :hold(id, days) => if trip.stops.has(id) { trip.stops[id].hold_days = days }
+    :supply(id, supply) => if trip.stops.has(id) { trip.stops[id].supply = supply }
+    :check_in(id, day) => check_in(edit trip, id, monday + day)
+    :delete(id) => _ = trip.stops.swap_remove(id)
+    :finish_at(tens) => trip.length = Tenths.units(tens * 100)
+    :need_gear(tens) => trip.gear[20 + tens] = Gear {
+      name: "Axe",
+      ounces: 9,
+      needed_by: Tenths.units(tens * 100),
+    }
+    :mail(_, _) => {}
+  })
+}
+
+// Walks the hike a day at a time with a count of the food in the pack, going by what the page tells
+// the hiker to pick up, and not by its rations.
+fn goes_hungry(plan: Plan) -> Bool {
+  var days_in_pack = 0
+  for day in plan.itinerary.starts - 1..=plan.itinerary.finishes {
+    if day >= plan.itinerary.starts { days_in_pack -= 1 }
+    if days_in_pack < 0 { return true }
+    for visit in plan.itinerary.visits {
+      if visit.arrives != day { continue }
+      days_in_pack += plan.days_to_buy(visit.id)
+      if plan.box_for(visit.id) is some(box) and not box.is_missed() {
+        days_in_pack += box.contents.days
+      }
+    }
+  }
+
+  false
+}
+
+test "whatever is replanned, the hiker is fed, no gear goes twice, and it can all be put in words" (
+  steps: List<Step>,
+  today: Soon,
+) {
+  var book = Book(small_trip())
+  for step in steps {
+    before = Plan(book)
+    book = after(book, step)
+    plan = Plan(book)
+    expect not goes_hungry(plan)
+    for id, _ in book.trip.gear {
+      expect plan.boxes.count(box => box.contents.gear.any(line => line.id == id)) <= 1
+    }
+
+    notices = flags(plan, monday + today).map(flag => explain(plan, flag))
+    expect not letter(plan, notices, monday + today).is_blank()
+    is_repacked = [0, 1, 2, 3].any(id => before.box_for(id)?.contents != plan.box_for(id)?.contents)
+    if is_repacked and step is not :mail(_, _) { expect not changes(before, plan).is_empty() }
+  }
+}
