@@ -42,4 +42,4 @@ main.flow { max-width: 76rem }
   .stepper { border: 0 }
 }
 
-.ledger { border: 1px solid var(--border); border-radius: 12px; background: var(--card) }
+.ledger { --background: var(--card); padding-block: 0.5rem }

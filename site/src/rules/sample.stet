@@ -97,7 +97,7 @@ const gear: List<Gear> = [
   Gear { name: "Microspikes", ounces: 12, needed_by: 420 },
   Gear { name: "New shoes", ounces: 22, needed_by: 480 },
   Gear { name: "Bug net", ounces: 1, needed_by: 560 },
-  Gear { name: "Maps, miles 260–480", ounces: 3, needed_by: 265 },
+  Gear { name: "Second map set", ounces: 3, needed_by: 265 },
 ]
 
 pub fn sample_book(today: Day) -> Book {

@@ -21,5 +21,5 @@ dd { margin: 0; font-weight: 600 }
 }
 
 @media print {
-  .slip { grid-template-columns: minmax(0, 1fr) 16rem }
+  .slip { grid-template-columns: minmax(0, 1fr) 18rem }
 }

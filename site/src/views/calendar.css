@@ -1,7 +1,3 @@
-.legend { display: flex; flex-wrap: wrap; gap: 0.3rem 1rem; margin: 0; padding: 0; list-style: none; font-size: 0.85rem }
-.legend li { display: flex; gap: 0.4rem; align-items: center; margin: 0 }
-.legend li::before { content: ""; width: 0.8rem; height: 0.8rem; border-radius: 3px; background: var(--mark) }
-
 .months { display: grid; gap: 2rem; print-color-adjust: exact }
 .month { break-inside: avoid }
 .grid { display: grid; grid-template-columns: repeat(7, minmax(0, 1fr)); gap: 3px; margin: 0; padding: 0; list-style: none }
@@ -36,5 +32,5 @@
   .event, .post { flex-direction: column; gap: 0; align-items: start; font-size: 0.6rem }
   .post { padding: 0.2rem }
   .post span, .source:not(.first) { position: absolute; clip-path: inset(50%); width: 1px; overflow: hidden }
-  .source { font-size: 0.6rem }
+  .source { font-size: 0.6rem; white-space: normal }
 }

@@ -3,16 +3,10 @@ import icons { Icon }
 import time
 import ../rules/days { Weekday, date_of, weekday }
 import ../rules/plan { Plan }
-import ../rules/rations { Ration, Source }
+import ../rules/rations { Ration }
 import ../state
 import ./layout { Layout }
-
-table source_label(source: Source) -> Str {
-  :unsent_box => "Box to pack"
-  :mailed_box => "Mailed box"
-  :purchase   => "Bought in town"
-  :top_up     => "Top-up purchase"
-}
+import ./legend { Legend }
 
 view Calendar() at "/calendar" in Layout {
   <title>"Calendar · Box Book"</title>
@@ -20,9 +14,7 @@ view Calendar() at "/calendar" in Layout {
     <hgroup>
       <h1>"Calendar"</h1><p>"Each trail day eats from exactly one box or purchase."</p>
     </hgroup>
-    <ul class="legend">
-      for source in Source.all { <li data-kind={source.name}>{source_label(source)}</li> }
-    </ul>
+    <Legend/>
   </header>
   <div class="months">
     for month in months(state.plan) key "{month}" { <Month month={month}/> }
@@ -63,8 +55,8 @@ view DayCell(day: Int, ration: Ration?) {
       <small class="source" class.first={day == eaten.from}>{source_name(eaten)}</small>
     }
     for box in state.plan.boxes if box.mail_on() == day {
-      <a class="post" href="/boxes/{box.id}" aria-label="Mail {box.to.name}">
-        <Icon name={icons.send}/><span>{box.to.name}</span>
+      <a class="post" href="/boxes/{box.id}">
+        <Icon name={icons.send}/><span>"Mail {box.to.name}"</span>
       </a>
     }
   </li>

@@ -54,7 +54,7 @@ view GearPage() at "/gear" in Layout {
       <Icon name={icons.plus}/>"Add gear"
     </button>
   </header>
-  <GearTable on.edit={@editing = value}/>
+  <div class="card ledger"><GearTable on.edit={@editing = value}/></div>
   if @is_adding { <GearForm id={none} on.close={@is_adding = false}/> }
   if @editing is some(id) and state.trip.gear.has(id) {
     <GearForm id={id} on.close={@editing = none}/>
@@ -76,7 +76,6 @@ view GearTable(on.edit: Id) {
   <data_table.Table
     table={@table}
     label="Gear"
-    class="ledger"
     empty="No gear yet. Add what you'll need later on, such as new shoes."
   >
     view cell(row, field) {

@@ -18,8 +18,8 @@ pub view Panorama() {
   <div class="panorama">
     <svg viewBox="0 0 100 100" preserveAspectRatio="none" aria-hidden="true">
       <linearGradient id="rock" gradientUnits="userSpaceOnUse" x1="0" y1="0" x2="0" y2="100">
-        <stop offset="0.3" stop-color="#f4f1e6"/>
-        <stop offset="0.36" stop-color="#3d5a4e"/>
+        <stop offset="0.26" stop-color="#f4f1e6"/>
+        <stop offset="0.32" stop-color="#3d5a4e"/>
         <stop offset="0.76" stop-color="#142823"/>
       </linearGradient>
       <polygon class="far" points={far_range}/>

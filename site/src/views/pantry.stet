@@ -16,14 +16,14 @@ view Pantry() at "/pantry" in Layout {
   <header>
     <hgroup>
       <h1>"Pantry"</h1>
-      <p>"Each meal's foods take turns in the boxes. All amounts are in servings."</p>
+      <p>"Each meal's foods take turns in the boxes. Stock is counted in servings."</p>
     </hgroup>
     <button class="primary" on.click={@is_adding = true}>
       <Icon name={icons.plus}/>"Add a food"
     </button>
   </header>
   <DailyMenu/>
-  <FoodTable on.edit={@editing = value}/>
+  <div class="card ledger"><FoodTable on.edit={@editing = value}/></div>
   if @is_adding { <FoodForm id={none} on.close={@is_adding = false}/> }
   if @editing is some(id) and state.trip.pantry.has(id) {
     <FoodForm id={id} on.close={@editing = none}/>
@@ -36,9 +36,9 @@ view FoodTable(on.edit: Id) {
     column("name", "Food"),
     column("meal", "Meal"),
     column("calories", "Calories"),
-    column("ounces", "Ounces"),
+    column("ounces", "Ounces", cell_class: "wide-only"),
     column("bought", "Bought"),
-    column("mailed", "Mailed"),
+    column("mailed", "Mailed", cell_class: "wide-only"),
     column("to_pack", "To pack"),
     column("to_buy", "To buy"),
     data_table.actions_column("Edit"),
@@ -48,7 +48,6 @@ view FoodTable(on.edit: Id) {
   <data_table.Table
     table={@table}
     label="Foods"
-    class="ledger"
     empty="The pantry is empty. Add a food to start filling boxes."
   >
     view cell(row, field) {

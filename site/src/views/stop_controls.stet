@@ -10,7 +10,7 @@ import ./stop_form { StopForm }
 pub view StopControls(id: Id, stop: Stop, visit: Visit?) {
   var is_editing = false
 
-  <div class="row controls">
+  <div class="row controls screen-only">
     if visit is not none {
       <Stepper
         count={stop.rest_days}

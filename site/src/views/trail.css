@@ -2,7 +2,7 @@
   overflow: hidden;
   border-radius: 16px;
   color: #f7f1e1;
-  background: linear-gradient(#17302b, #2f574c 32%, #9a9460 58%, #e0b070 72%);
+  background: linear-gradient(#17302b, #2f574c 32%, #9a9460 58%, #e0b070 72%, #142823 90%);
 }
 
 .overview > header {
@@ -37,8 +37,17 @@
   .figures dd { font-size: 1.15rem }
 }
 
-.pace { display: flex; gap: 1rem; align-items: center; padding: 0.7rem 1.75rem; background: #142823 }
+.pace { display: flex; flex-wrap: wrap; gap: 0.25rem 1rem; align-items: center; padding: 0.7rem 1.75rem; background: #142823 }
 .pace label { font-weight: 600; color: inherit }
-.pace input { flex: 1; min-width: 0; --primary: #f0c987; accent-color: #f0c987 }
-.pace output { min-width: 7rem; white-space: nowrap; color: #cfdccb }
+.pace input { flex: 1; min-width: 7rem; --primary: #f0c987; --ring: #f0c987 }
+.pace output { min-width: 8rem; white-space: nowrap; color: #cfdccb }
 .pace b { font: 600 1.45rem var(--font-heading); color: #f0c987 }
+
+@media (max-width: 40rem) {
+  .pace { padding-inline: 1rem }
+  .pace output { min-width: 6.5rem }
+}
+
+@media print {
+  .overview { print-color-adjust: exact }
+}

@@ -7,6 +7,7 @@ import ./attention { Attention }
 import ./book_menu { SampleBanner }
 import ./boxes { NextToMail }
 import ./layout { Layout }
+import ./legend { Legend }
 import ./panorama { Panorama }
 import ./stop_form { StopForm }
 import ./timeline { Timeline }
@@ -83,6 +84,7 @@ view PaceSlider() {
       on.input={state.set_pace(value)}
     />
     <output for="pace"><b>"{state.trip.pace}"</b>" miles a day"</output>
+    <Legend/>
   </div>
 }
 
