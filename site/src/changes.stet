@@ -5,12 +5,13 @@ import ./words
 
 pub data Change { place: Text, what: Text }
 
-pub fn changes(before: Plan, after: Plan) -> List<Change> {
+pub fn changes(before: Plan, after: Plan, today: Int) -> List<Change> {
   var found = List<Change>()
   for stop in places(before, after) {
-    parts = box_changes(before.box_for(stop), after.box_for(stop))
+    var parts = box_changes(before.box_for(stop), after.box_for(stop))
       + purchase_changes(before.days_to_buy(stop), after.days_to_buy(stop))
     if parts.is_empty() { continue }
+    if is_behind(after, stop, today) { parts.push("but you've already left") }
     is_known = after.book.trip.stops.has(stop) or after.box_for(stop) is not none
     place = if is_known { after.place_name(stop) } else { before.place_name(stop) }
     found.push(Change { place, what: parts.join(", ") })
@@ -22,6 +23,13 @@ pub fn changes(before: Plan, after: Plan) -> List<Change> {
   }
 
   found
+}
+
+// The plan can ask for more food at a place that the hiker can't go back to, which they should
+// know.
+fn is_behind(plan: Plan, stop: Int, today: Int) -> Bool {
+  visit = plan.itinerary.visit_to(stop) else return false
+  plan.itinerary.has_left(visit) or (visit.is_trailhead() and today > plan.itinerary.starts)
 }
 
 // Returns the places in either plan, in the order of the trail, with the deleted ones last.

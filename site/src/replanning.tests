@@ -90,6 +90,8 @@ test "whatever is replanned, the hiker is fed, no gear goes twice, and it can al
     notices = flags(plan, monday + today).map(flag => explain(plan, flag))
     expect not letter(plan, notices, monday + today).is_blank()
     is_repacked = [0, 1, 2, 3].any(id => before.box_for(id)?.contents != plan.box_for(id)?.contents)
-    if is_repacked and step is not :mail(_, _) { expect not changes(before, plan).is_empty() }
+    if is_repacked and step is not :mail(_, _) {
+      expect not changes(before, plan, monday).is_empty()
+    }
   }
 }

@@ -31,7 +31,7 @@ pub live plan = Plan(@store.value)
 pub live notices = flags(@plan, @today).map(flag => explain(@plan, flag))
 
 pub live latest_changes: List<Change> = if @earlier_plan is some(earlier) {
-  changes(earlier, @plan)
+  changes(earlier, @plan, @today)
 } else {
   []
 }

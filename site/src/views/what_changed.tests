@@ -1,6 +1,6 @@
 import test_tabs { BrowserTab, css }
 import ../pages { open_book, small_book }
-import ../rules/examples { birch }
+import ../rules/examples { birch, replanned }
 
 with test_tabs
 
@@ -33,4 +33,13 @@ test "a drag of the pace is compared with where it began" {
   tab.click("Dismiss the changes")
   tab.type("Pace", "10")
   expect changed(tab).last() == "Finish Mar 20 → Mar 25"
+}
+
+test "it says so when the box from home would have to grow after the hiker has set out" {
+  at_home = open_book(small_book())
+  at_home.click("Skip Alder")
+  expect changed(at_home)[0] == "Trailhead 3 → 5 days"
+  on_trail = open_book(replanned(small_book(), trip => trip.starts -= 15))
+  on_trail.click("Skip Alder")
+  expect changed(on_trail)[0] == "Trailhead 3 → 5 days, but you've already left"
 }
