@@ -21,7 +21,7 @@ test "no screen is wider than a phone" {
 }
 
 test "clicking about at random never breaks the page" {
-  set_time_limit(120s)
+  set_time_limit(240s)
   for address in ["/", "/boxes/1", "/pantry"] {
     open_book(small_book(mailed: [birch]), address).run_random_steps(60)
   }

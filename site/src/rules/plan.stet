@@ -5,7 +5,7 @@ import ./days { Day }
 import ./gear
 import ./itinerary { Itinerary, Visit }
 import ./post { Destination, Parcel, collection_day, destination_of, mailing_day }
-import ./rations { Ration, allot }
+import ./rations { Ration, allot, feed_once, is_in_hand }
 import ./trip { Id, Miles, trailhead_id }
 
 // The first box is carried from home, and so is never mailed.
@@ -36,6 +36,11 @@ pub type Plan {
   pub readonly rations: List<Ration>,
   pub readonly boxes: List<FoodBox>,
 }
+  claim feed_once(@rations, @itinerary.starts, @itinerary.finishes + 1)
+  claim every ration in @rations {
+    @itinerary.visits.has(ration.pickup) and is_in_hand(ration, @book.parcels)
+  }
+
   // However the trip has been replanned, each mailed box is still there, just as it was mailed.
   claim every id, _ in @book.parcels { @boxes.any(box => box.id == id) }
   claim every box in @boxes {
@@ -49,7 +54,7 @@ pub type Plan {
   }
 
 pub fn Plan.new(book: Book) -> Plan {
-  claim result.book == book
+  claim result.book == book and result.itinerary == Itinerary(book.trip)
 
   // Each ration that needs a box has one, which is packed for just that many days.
   claim every ration in result.rations {

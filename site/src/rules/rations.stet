@@ -16,7 +16,7 @@ pub fn Ration.feeds(self, day: Int) -> Bool { @from <= day < @until }
 
 // The hiker is never told to eat food that they won't have: it's picked up before its first day,
 // a mailed box is only counted on if it can be collected, and then for no more than it holds.
-spec fn is_in_hand(ration: Ration, parcels: Map<Id, Parcel>) -> Bool {
+pub spec fn is_in_hand(ration: Ration, parcels: Map<Id, Parcel>) -> Bool {
   parcel = parcels.get(ration.pickup.id)
   ration.pickup.arrives < ration.from < ration.until and match ration.source {
     :mailed_box => parcel is some(box)
@@ -29,7 +29,7 @@ spec fn is_in_hand(ration: Ration, parcels: Map<Id, Parcel>) -> Bool {
 }
 
 // Each of these days draws on exactly one ration, and no other day draws on any.
-spec fn feed_once(rations: [Ration], from: Int, until: Int) -> Bool {
+pub spec fn feed_once(rations: [Ration], from: Int, until: Int) -> Bool {
   every day: Int {
     rations.count(ration => ration.feeds(day)) == if from <= day < until { 1 } else { 0 }
   }
