@@ -1,6 +1,7 @@
 import test_tabs { css, open_tab }
 import ./pages { open_book, small_book }
-import ./rules/examples { birch }
+import ./rules/examples { birch, replanned }
+import ./rules/trip { Stop, Tenths }
 
 with test_tabs
 
@@ -18,6 +19,25 @@ test "no screen is wider than a phone" {
     tab.visit(address)
     expect not tab.overflows_horizontally(css("html"))
   }
+}
+
+test "a hike of half a year, with forty stops, is drawn in full" {
+  set_time_limit(120s)
+  tab = open_book(replanned(small_book(), trip => {
+    (trip.length, trip.pace) = (2_665, 15)
+    for id in 1..=40 {
+      trip.stops[id] = Stop {
+        name: "Town number {id}",
+        mile: Tenths.units(id * 650),
+        address: "General Delivery",
+      }
+    }
+  }))
+
+  // Each of the 41 legs is 65 miles, which takes five days.
+  expect tab.texts(css(".figures dd")) == ["Tue, Oct 5", "205", "0 of 40"]
+  tab.click("Calendar")
+  expect tab.count(css(".source")) == 205
 }
 
 test "clicking about at random never breaks the page" {

@@ -3,7 +3,7 @@ import ./rules/plan { FoodBox, Plan }
 import ./rules/trip { trailhead_id }
 import ./words
 
-pub data Change { place: Text, what: Text }
+pub data Change { place: Text, parts: List<Text> }
 
 pub fn changes(before: Plan, after: Plan, today: Int) -> List<Change> {
   var found = List<Change>()
@@ -14,12 +14,12 @@ pub fn changes(before: Plan, after: Plan, today: Int) -> List<Change> {
     if is_behind(after, stop, today) { parts.push("but you've already left") }
     is_known = after.book.trip.stops.has(stop) or after.box_for(stop) is not none
     place = if is_known { after.place_name(stop) } else { before.place_name(stop) }
-    found.push(Change { place, what: parts.join(", ") })
+    found.push(Change { place, parts })
   }
 
   (was, now) = (before.itinerary.finishes, after.itinerary.finishes)
   if was != now {
-    found.push(Change { place: "Finish", what: moved(was, now) })
+    found.push(Change { place: "Finish", parts: [moved(was, now)] })
   }
 
   found

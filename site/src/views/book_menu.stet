@@ -11,10 +11,12 @@ type Form = details | new_hike | backup
 
 var open_form: Form? = none
 
+pub fn edit_details() { @open_form = :details }
+
 pub view BookMenu() {
   <menus.Menu class="ghost icon" aria-label="Book" placement={floating.Placement { align: :end }}>
     view label() { <Icon name={icons.ellipsis_vertical}/> }
-    <menus.MenuItem on.click={@open_form = :details}>
+    <menus.MenuItem on.click={edit_details()}>
       <Icon name={icons.settings_2}/>"Hike details"
     </menus.MenuItem>
     <menus.MenuItem on.click={@open_form = :backup}>

@@ -10,13 +10,18 @@
 .pin:hover span { text-decoration: underline }
 .pin.skipped b { border-color: #8fa398; background: #142823 }
 .pin.skipped span { color: #8fa398; text-decoration: line-through }
+.pin.problem { z-index: 1 }
 .pin.problem b { scale: 1.35; border-color: #fff; color: #fff; background: #cf3b2a }
 
 .hiker { position: absolute; display: grid; place-items: center; width: 1.7rem; height: 1.7rem; border-radius: 50% 50% 50% 0; translate: -50% -125%; rotate: -45deg; color: #142823; background: #f0c987 }
 .hiker :global(svg) { rotate: 45deg }
 
 .rations { position: relative; height: 1.5rem; background: #142823 }
-.rations span { position: absolute; height: 100%; overflow: hidden; border-inline: 1px solid #142823; border-radius: 5px; font-size: 0.75rem; font-weight: 700; line-height: 1.5rem; text-align: center; color: #142823; background: var(--mark); box-sizing: border-box }
+.rations span { container-type: inline-size; position: absolute; height: 100%; overflow: hidden; border-inline: 1px solid #142823; border-radius: 5px; font-size: 0.75rem; font-weight: 700; line-height: 1.5rem; text-align: center; color: #142823; background: var(--mark); box-sizing: border-box }
+
+@container (max-width: 1.05rem) {
+  .rations b { visibility: hidden }
+}
 
 @media (prefers-reduced-motion: no-preference) {
   .rations span { transition: left 200ms, width 200ms }

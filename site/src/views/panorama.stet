@@ -27,8 +27,8 @@ pub view Panorama() {
     </svg>
     for at, (id, stop) in @stops key id { <Pin id={id} stop={stop} is_named={@room[at]}/> }
     if @is_underway {
-      // It shows where the day begins, which is last night's camp.
-      place = camp(state.plan, state.today - 1)
+      // It shows last night's camp, and is kept clear of the picture's edges.
+      place = camp(state.plan, state.today - 1).clamp(2, 98)
       <span
         class="hiker"
         role="img"
@@ -75,6 +75,6 @@ view Band(ration: Ration) {
     style.left="{@from.round_to(1)}%"
     style.width="{(@to - @from).round_to(1)}%"
   >
-    "{ration.days()}d"
+    <b>"{ration.days()}d"</b>
   </span>
 }

@@ -16,7 +16,7 @@
 
 .overview h1 { font-size: clamp(1.7rem, 4vw, 2.5rem); line-height: 1.15; overflow-wrap: anywhere }
 .overview p, .overview dt { color: #cfdccb }
-.overview .eyebrow { color: #f0c987 }
+.overview .eyebrow, .overview .link { color: #f0c987 }
 
 .figures { display: flex; gap: 2rem; align-self: center }
 .figures dt { font-size: 0.8rem }

@@ -58,7 +58,10 @@ view Overview() {
         <p class="eyebrow">{progress(@itinerary.starts, @itinerary.finishes, state.today)}</p>
         <h1>{state.trip.name}</h1>
         <p>
-          "{state.trip.trailhead} to {state.trip.finish} · {words.number(state.trip.length)} miles"
+          "{state.trip.trailhead} to {state.trip.finish} · {words.number(state.trip.length)} miles · "
+          <button class="link" aria-label="Edit the hike" on.click={book_menu.edit_details()}>
+            "Edit"
+          </button>
         </p>
       </hgroup>
       <dl class="figures">

@@ -61,7 +61,9 @@ pub view TripForm(on.close) {
 
 pub view NewTripForm(on.close) {
   var keeps_pantry = true
-  live blank = Trip { name: "", starts: state.today, length: 0 }
+
+  // Four weeks leaves time to mail the first boxes.
+  live blank = Trip { name: "", starts: state.today + 28, length: 0 }
 
   fn start(entry: Entry) {
     var trip = entry.over(@blank)

@@ -13,8 +13,7 @@ fn fill_in_new_hike(tab: BrowserTab) {
 
 test "a new start date and margin move the unsent boxes" {
   tab = open_book(small_book())
-  tab.click("Book")
-  tab.click("Hike details")
+  tab.click("Edit the hike")
   tab.type("First day", "2027-03-22")
   tab.type("Days of margin", "1")
   tab.click("Save details")

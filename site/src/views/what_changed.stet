@@ -16,9 +16,16 @@ pub view WhatChanged() {
             <Icon name={icons.x}/>
           </button>
         </header>
-        <ul>
+        <ul tabindex="0" aria-label="Changes">
           for at, change in state.latest_changes key at {
-            <li><b>"{change.place} "</b><span>{change.what}</span></li>
+            <li>
+              <b>"{change.place} "</b>
+              <span>
+                for position, part in change.parts key position {
+                  if position > 0 { ", " } <span>{part}</span>
+                }
+              </span>
+            </li>
           }
         </ul>
       </div>
