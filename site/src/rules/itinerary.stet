@@ -31,11 +31,14 @@ pub fn Itinerary.new(trip: Trip) -> Itinerary {
 
   // The hiker visits every stop that isn't skipped, and no other.
   claim every visit in result.visits {
-    visit.is_trailhead() or (trip.stops.get(visit.id) == visit.stop and trip.calls_at(visit.stop))
+    visit.is_trailhead()
+      or (trip.stops.get(visit.id) == visit.stop
+        and not visit.stop.is_skipped
+        and visit.stop.mile < trip.length)
   }
 
   claim every id, stop in trip.stops {
-    if trip.calls_at(stop) {
+    if not stop.is_skipped and stop.mile < trip.length {
       result.visits.any(visit => visit.id == id and visit.stop == stop)
     }
   }
