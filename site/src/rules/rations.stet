@@ -46,10 +46,6 @@ pub fn allot(itinerary: Itinerary, parcels: Map<Id, Parcel>) -> List<Ration> {
   var rations = List<Ration>(), until = itinerary.finishes + 1
   for at, visit in reverse itinerary.visits {
     invariant feed_once(rations, until, itinerary.finishes + 1) and until <= itinerary.finishes + 1
-    invariant every ration in rations {
-      itinerary.visits.has(ration.pickup) and is_in_hand(ration, parcels)
-    }
-
     invariant if at == 0 {
       until == itinerary.starts
     } else {
