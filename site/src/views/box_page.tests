@@ -19,6 +19,7 @@ test "a box shows its food, gear, calories and dates" {
     == ["2,000 cal", "2,400 cal", "1,800 cal", "1,400 cal", "2,000 cal", "1.3 lb"]
   expect tab.texts(css(".calories b")) == ["2,400"]
     and tab.is_visible("Enough for the 2,300 you need")
+  expect (tab.attribute(css(".gauge span"), "style") else "").contains("width: 83%")
   expect tab.texts(css(".calories dd")) == ["9,600 cal", "6 lb"]
   expect tab.texts(css(".journey dd"))
     == ["Wed, Mar 10", "Mon, Mar 15", "Fri, Mar 19", "Wed, Apr 14"]

@@ -35,6 +35,7 @@ test "the calendar goes back to the first mailing, and marks a closed arrival" {
 
   tab = open_book(book, "/calendar")
   expect tab.texts(css(".month h2")) == ["February 2027", "March 2027"]
+  expect tab.count(css("ol[data-first=monday]")) == 2
   expect days_with(tab, ".post") == "20 10 13"
   expect tab.texts(css(".closed")) == ["Alder (closed)"]
 }

@@ -1,6 +1,6 @@
 import test_tabs { css, open_tab, wait }
 import ../pages { arrivals, mailings, open_book, small_book, supplies }
-import ../rules/examples { birch }
+import ../rules/examples { birch, replanned }
 
 with test_tabs
 
@@ -85,4 +85,12 @@ test "two tabs keep each other's changes, and neither can undo the other's" {
   second.click("Skip Cedar")
   expect arrivals(first)[1..4] == ["Skipped", "Fri Mar 19", "Skipped"]
   expect first.is_disabled("Undo")
+}
+
+test "the heading counts down to the start, and the last day is still a trail day" {
+  expect open_book(small_book()).is_visible("Starts in 14 days")
+  expect open_book(replanned(small_book(), trip => trip.starts -= 24))
+    .is_visible("Day 11 on the trail")
+  expect open_book(replanned(small_book(), trip => trip.starts -= 25))
+    .is_visible("Due to finish yesterday")
 }
