@@ -1,0 +1,85 @@
+// What the page says to buy when a mailed box falls short. Today is Monday, March 1, 2027.
+import test_tabs { BrowserTab, css, open_tab }
+import ./pages { open_book }
+import ./rules/book { Book }
+import ./rules/contents { pack }
+import ./rules/examples { alder, birch, cedar, monday, replanned, small_trip }
+import ./rules/post { Parcel, destination_of }
+import ./rules/trip { Id, Stop, Trip, trailhead_id }
+
+with test_tabs
+
+const behind = "That's behind you now, so check that you have it."
+
+// The hike began on February 23, and the hiker reached Alder on the 26th. Alder's box feeds them up
+// to March 6, which at this pace is the day that they reach Cedar.
+fn open_hike(change: fn(edit Trip)) -> BrowserTab {
+  var stops = Map<Id, Stop>()
+  stops[alder] = Stop { name: "Alder", mile: 60, checked_in: monday - 3 }
+  stops[birch] = Stop { name: "Birch", mile: 120, supply: :nothing, has_shop: true }
+  stops[cedar] = Stop { name: "Cedar", mile: 180, has_shop: true }
+  trip = Trip { ..small_trip(), starts: monday - 6, length: 240, pace: 15, stops }
+
+  var book = Book(trip)
+  for (id, days, mailed_on) in [(alder, 8, monday - 12), (cedar, 4, monday - 4)] {
+    to = destination_of(trip, trip.stops[id])
+    _ = book.mail(id, Parcel { to, mailed_on, contents: pack(trip, id, days, []) })
+  }
+
+  open_book(replanned(book, change))
+}
+
+fn flags_at(tab: BrowserTab, stop: Int) -> List<Text> { tab.texts(css("#stop-{stop} .notice p")) }
+
+// Returns the small print of each top-up on a stop's card.
+fn top_ups_at(tab: BrowserTab, stop: Int) -> List<Text> {
+  tab.texts(css("#stop-{stop} [data-kind=top_up] small"))
+}
+
+fn changed(tab: BrowserTab) -> List<Text> { tab.texts(css(".changed li")) }
+
+test "a town is behind the hiker once they've left it, with no later check-in" {
+  (dry_fork, juniper_wells) = (1, 2)
+  tab = open_tab("/")
+  tab.type("Pace", "14")
+  flag = "Mailed box is 1 day short. Buy 1 day of food at Dry Fork. {behind}"
+  expect flags_at(tab, dry_fork) == [flag]
+  expect top_ups_at(tab, dry_fork) == ["3,200 cal, for Mar 2", "Already behind you"]
+  expect flags_at(tab, juniper_wells)
+    == ["Mailed box is 1 day short. Buy 1 day of food at Juniper Wells."]
+  expect top_ups_at(tab, juniper_wells) == ["3,200 cal, for Mar 9"]
+  expect changed(tab)[..2]
+    == ["Dry Fork buy 1 day, but you've already left", "Juniper Wells buy 1 day"]
+  tab.reload()
+  expect flags_at(tab, dry_fork) == [flag]
+}
+
+test "a stop isn't behind the hiker until the day after their last rest day there" {
+  tab = open_hike(trip => {
+    trip.pace = 12
+    trip.stops[alder].has_shop = true
+    trip.stops[birch].has_shop = false
+  })
+
+  expect flags_at(tab, alder)
+    == ["Mailed box is 2 days short. Buy 2 days of food at Alder. {behind}"]
+  for _ in 0..2 { tab.click("Add a rest day at Alder") }
+  expect changed(tab)[0] == "Alder buy 3 → 4 days, but you've already left"
+  tab.click("Add a rest day at Alder")
+  expect flags_at(tab, alder) == ["Mailed box is 5 days short. Buy 5 days of food at Alder."]
+  expect top_ups_at(tab, alder) == ["11,500 cal, for Mar 7 to Mar 11"]
+  expect changed(tab)[0] == "Alder buy 4 → 5 days"
+}
+
+test "the start is behind the hiker from the second day, with no check-in" {
+  days_out = each(0, 1)
+  tab = open_hike(trip => {
+    (trip.starts, trip.pace) = (monday - days_out, 12)
+    trip.stops[alder].checked_in = none
+    trip.stops[birch].has_shop = false
+  })
+
+  flag = "Mailed box is 2 days short. Buy 2 days of food before you start."
+  expect flags_at(tab, alder) == [if days_out == 0 { flag } else { "{flag} {behind}" }]
+  expect top_ups_at(tab, trailhead_id).has("Already behind you") == (days_out == 1)
+}
