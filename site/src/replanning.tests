@@ -4,12 +4,13 @@ import ./letter { letter }
 import ./notices { explain }
 import ./rules/book { Book }
 import ./rules/days { Weekday }
-import ./rules/examples { monday, replanned, small_trip }
+import ./rules/examples { alder, birch, cedar, mail, monday, replanned, small_trip }
 import ./rules/flags { flags }
-import ./rules/itinerary { check_in }
+import ./rules/itinerary { Visit, check_in }
 import ./rules/pantry { Gear }
 import ./rules/plan { Plan }
 import ./rules/trip { Pace, RestDays, Supply, Tenths }
+import ./words
 
 type StopId = Int where 1 <= it <= 3
 type Soon = Int where -20 <= it <= 20
@@ -22,6 +23,7 @@ type Step =
   | close(StopId, Weekday)
   | hold(StopId, Short)
   | supply(StopId, Supply)
+  | shop(StopId, Bool)
   | check_in(StopId, Soon)
   | mail(StopId, Soon)
   | delete(StopId)
@@ -42,6 +44,7 @@ fn after(book: Book, step: Step) -> Book {
     :close(id, day) => if trip.stops.has(id) { trip.stops[id].closed_on.push(day) }
     :hold(id, days) => if trip.stops.has(id) { trip.stops[id].hold_days = days }
     :supply(id, supply) => if trip.stops.has(id) { trip.stops[id].supply = supply }
+    :shop(id, has_shop) => if trip.stops.has(id) { trip.stops[id].has_shop = has_shop }
     :check_in(id, day) => check_in(edit trip, id, monday + day)
     :delete(id) => _ = trip.stops.swap_remove(id)
     :finish_at(tens) => trip.length = Tenths.units(tens * 100)
@@ -92,6 +95,71 @@ test "whatever is replanned, the hiker is fed, no gear goes twice, and it can al
     is_repacked = [0, 1, 2, 3].any(id => before.box_for(id)?.contents != plan.box_for(id)?.contents)
     if is_repacked and step is not :mail(_, _) {
       expect not changes(before, plan, monday).is_empty()
+    }
+  }
+}
+
+// With these boxes in the mail, most replans call for a top-up.
+fn partly_mailed(stops: [StopId]) -> Book {
+  var book = Book(small_trip())
+  for id in [alder, birch, cedar] {
+    if id == alder or stops.has(id) { mail(edit book, id) }
+  }
+
+  book
+}
+
+// Returns the last day on which the hiker may still be at a place, or none if a check-in has shown
+// that they're past it.
+fn last_chance(plan: Plan, visit: Visit) -> Int? {
+  visits = plan.itinerary.visits
+  position = visits.find(visit) else panic("it's one of the plan's visits")
+  if visits[position + 1..].any(later => later.stop.checked_in is not none) { return none }
+  if position == 0 { plan.book.trip.starts } else { visit.arrives + visit.stop.rest_days }
+}
+
+fn can_still_shop(plan: Plan, visit: Visit, today: Int) -> Bool {
+  last_chance(plan, visit) is some(day) and today <= day
+}
+
+// Returns how the flag on a stop's mailed box has to end.
+fn advice(plan: Plan, stop: Int, today: Int) -> Text {
+  var sentences = List<Text>()
+  for shop in plan.itinerary.visits {
+    days = plan.purchases_at(shop.id)
+      .filter(ration => ration.source == :top_up and ration.after == stop)
+      .sum(ration => ration.days())
+    if days == 0 { continue }
+    place = if shop.id == 0 { "before you start" } else { "at {shop.stop.name}" }
+    sentences.push("Buy {words.days(days)} of food {place}.")
+    if not can_still_shop(plan, shop, today) {
+      sentences.push("That's behind you now, so check that you have it.")
+    }
+  }
+
+  sentences.join(" ")
+}
+
+test "on any day of any plan, the hiker is warned about just the places that are behind them" (
+  mailed: List<StopId>,
+  steps: List<Step>,
+) {
+  set_time_limit(120s)
+  var book = partly_mailed(mailed)
+  first = Plan(book)
+  for step in steps { book = after(book, step) }
+  plan = Plan(book)
+  for today in plan.itinerary.starts - 1..=plan.itinerary.finishes {
+    notices = flags(plan, today).map(flag => explain(plan, flag))
+    for ration in plan.rations.filter(ration => ration.source == :top_up) {
+      ending = advice(plan, ration.after, today)
+      expect notices.any(notice => notice.stop == ration.after and notice.detail.ends_with(ending))
+    }
+
+    for change in changes(first, plan, today) {
+      visit = plan.itinerary.visits.first_where(visit => visit.stop.name == change.place)
+      is_behind = visit is some(place) and not can_still_shop(plan, place, today)
+      expect change.parts.has("but you've already left") == is_behind
     }
   }
 }
