@@ -29,7 +29,7 @@ pub fn changes(before: Plan, after: Plan, today: Int) -> List<Change> {
 // know.
 fn is_behind(plan: Plan, stop: Int, today: Int) -> Bool {
   visit = plan.itinerary.visit_to(stop) else return false
-  plan.itinerary.has_left(visit) or (visit.is_trailhead() and today > plan.itinerary.starts)
+  plan.itinerary.has_left(visit, today)
 }
 
 // Returns the places in either plan, in the order of the trail, with the deleted ones last.

@@ -13,11 +13,11 @@ pub type Fix = wait(days: Int) | put_back
 
 pub data Notice { stop: Int, tone: Tone, title: Text, detail: Text, fix: Fix? = none }
 
-pub fn explain(plan: Plan, flag: Flag) -> Notice {
+pub fn explain(plan: Plan, flag: Flag, today: Int) -> Notice {
   stop = flag.stop
   match flag.issue {
     :closed => closed(plan, visit_to(plan, stop))
-    :missed(miss) => missed(plan, stop, miss)
+    :missed(miss) => missed(plan, stop, miss, today)
     :gear_late(id) => {
       gear = plan.book.trip.gear[id]
       problem(
@@ -27,7 +27,7 @@ pub fn explain(plan: Plan, flag: Flag) -> Notice {
       )
     }
     :runs_short(days) =>
-      warning(stop, "Mailed box is {words.days(days)} short", top_up_advice(plan, stop))
+      warning(stop, "Mailed box is {words.days(days)} short", top_up_advice(plan, stop, today))
     :address_changed => warning(
       stop,
       "Mailed to a different label",
@@ -83,7 +83,7 @@ fn closed(plan: Plan, visit: Visit) -> Notice {
   problem(visit.id, title, "You'd leave before it opens.", fix)
 }
 
-fn missed(plan: Plan, stop: Int, miss: Miss) -> Notice {
+fn missed(plan: Plan, stop: Int, miss: Miss, today: Int) -> Notice {
   title = "Mailed box will be missed"
   visit = plan.itinerary.visit_to(stop) else {
     (reason, fix) = off_route(plan, stop)
@@ -94,7 +94,7 @@ fn missed(plan: Plan, stop: Int, miss: Miss) -> Notice {
   problem(
     stop,
     title,
-    "{why(miss, visit, mailed_on)} {top_up_advice(plan, stop)}",
+    "{why(miss, visit, mailed_on)} {top_up_advice(plan, stop, today)}",
     wait_for(visit, mailed_on),
   )
 }
@@ -116,7 +116,7 @@ fn off_route(plan: Plan, id: Int) -> (Text, Fix?) {
 
 fn wait_for(visit: Visit, mailed_on: Int?) -> Fix? { Fix.wait(try days_to_wait(visit, mailed_on)) }
 
-fn top_up_advice(plan: Plan, stop: Int) -> Text {
+fn top_up_advice(plan: Plan, stop: Int, today: Int) -> Text {
   top_up = plan.top_up_after(stop) else panic("the days that a box doesn't feed are always bought")
   place = if top_up.pickup.is_trailhead() {
     "before you start"
@@ -125,7 +125,7 @@ fn top_up_advice(plan: Plan, stop: Int) -> Text {
   }
 
   advice = "Buy {words.days(top_up.days())} of food {place}."
-  if plan.itinerary.has_left(top_up.pickup) {
+  if plan.itinerary.has_left(top_up.pickup, today) {
     "{advice} That's behind you now, so check that you have it."
   } else {
     advice

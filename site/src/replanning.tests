@@ -90,7 +90,7 @@ test "whatever is replanned, the hiker is fed, no gear goes twice, and it can al
       expect plan.boxes.count(box => box.contents.gear.any(line => line.id == id)) <= 1
     }
 
-    notices = flags(plan, monday + today).map(flag => explain(plan, flag))
+    notices = flags(plan, monday + today).map(flag => explain(plan, flag, monday + today))
     expect not letter(plan, notices, monday + today).is_blank()
     is_repacked = [0, 1, 2, 3].any(id => before.box_for(id)?.contents != plan.box_for(id)?.contents)
     if is_repacked and step is not :mail(_, _) {
@@ -150,7 +150,7 @@ test "on any day of any plan, the hiker is warned about just the places that are
   for step in steps { book = after(book, step) }
   plan = Plan(book)
   for today in plan.itinerary.starts - 1..=plan.itinerary.finishes {
-    notices = flags(plan, today).map(flag => explain(plan, flag))
+    notices = flags(plan, today).map(flag => explain(plan, flag, today))
     for ration in plan.rations.filter(ration => ration.source == :top_up) {
       ending = advice(plan, ration.after, today)
       expect notices.any(notice => notice.stop == ration.after and notice.detail.ends_with(ending))

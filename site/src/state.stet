@@ -28,7 +28,7 @@ var earlier_plan: Plan? = none
 
 pub live trip = @store.value.trip
 pub live plan = Plan(@store.value)
-pub live notices = flags(@plan, @today).map(flag => explain(@plan, flag))
+pub live notices = flags(@plan, @today).map(flag => explain(@plan, flag, @today))
 
 pub live latest_changes: List<Change> = if @earlier_plan is some(earlier) {
   changes(earlier, @plan, @today)

@@ -47,9 +47,12 @@ test "a town is behind the hiker once they've left it, with no later check-in" {
   expect top_ups_at(tab, dry_fork) == ["3,200 cal, for Mar 2", "Already behind you"]
   expect flags_at(tab, juniper_wells)
     == ["Mailed box is 1 day short. Buy 1 day of food at Juniper Wells."]
-  expect top_ups_at(tab, juniper_wells) == ["3,200 cal, for Mar 9"]
+
+  // The second is for Tin Cup Ranch, which is closed on the Tuesday that the hiker gets there.
+  expect top_ups_at(tab, juniper_wells)
+    == ["3,200 cal, for Mar 9", "12,800 cal, for Mar 10 to Mar 13"]
   expect changed(tab)[..2]
-    == ["Dry Fork buy 1 day, but you've already left", "Juniper Wells buy 1 day"]
+    == ["Dry Fork buy 1 day, but you've already left", "Juniper Wells buy 5 days"]
   tab.reload()
   expect flags_at(tab, dry_fork) == [flag]
 }

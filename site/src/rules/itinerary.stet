@@ -73,9 +73,12 @@ pub fn Itinerary.day_count(self) -> Int { @finishes - @starts + 1 }
 
 pub fn Itinerary.visit_to(self, id: Int) -> Visit? { @visits.first_where(visit => visit.id == id) }
 
-// Says whether the hiker has checked in somewhere after this visit.
-pub fn Itinerary.has_left(self, visit: Visit) -> Bool {
-  @visits.any(later => later.arrives > visit.arrives and later.stop.checked_in is not none)
+// The page can't know where the hiker really is, so it goes by the plan's dates and the check-ins.
+// The visit to the trailhead is on the eve of the hike, but they're still there the next morning.
+pub fn Itinerary.has_left(self, visit: Visit, today: Int) -> Bool {
+  last_day_there = if visit.is_trailhead() { @starts } else { visit.last_day() }
+  today > last_day_there
+    or @visits.any(later => later.arrives > visit.arrives and later.stop.checked_in is not none)
 }
 
 pub fn Itinerary.visit_before(self, id: Int) -> Visit? {

@@ -119,6 +119,9 @@ view PurchaseLine(ration: Ration) {
       <small>
         "{@calories.with_commas()} cal, for {words.span(ration.from, ration.until - 1)}"
       </small>
+      if ration.source == :top_up and state.plan.itinerary.has_left(ration.pickup, state.today) {
+        <small>"Already behind you"</small>
+      }
     </span>
     <span class="due">
       if ration.source == :top_up { "Top-up" } else { "In town" }
