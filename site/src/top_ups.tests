@@ -86,3 +86,80 @@ test "the start is behind the hiker from the second day, with no check-in" {
   expect flags_at(tab, alder) == [if days_out == 0 { flag } else { "{flag} {behind}" }]
   expect top_ups_at(tab, trailhead_id).has("Already behind you") == (days_out == 1)
 }
+
+fn on_calendar(tab: BrowserTab, dates: [Str]) -> List<Text> {
+  tab.click("Calendar")
+  dates.flat_map(date => tab.texts(css("[data-day='2027-{date}'] .source")))
+}
+
+test "a top-up is bought at a shop on the way, even one with no resupply" {
+  tab = open_hike(_ => {})
+  tab.type("Pace", "12")
+  expect flags_at(tab, alder) == ["Mailed box is 2 days short. Buy 2 days of food at Birch."]
+  expect top_ups_at(tab, birch) == ["4,600 cal, for Mar 7 to Mar 8"]
+  expect top_ups_at(tab, trailhead_id).is_empty()
+  expect flags_at(tab, cedar) == ["Mailed box is 1 day short. Buy 1 day of food at Cedar."]
+  expect changed(tab) == ["Birch buy 2 days", "Cedar buy 1 day", "Finish Mar 10 → Mar 13"]
+  expect on_calendar(tab, ["03-06", "03-07", "03-08", "03-09"])
+    == ["Alder box", "Birch top-up", "Birch top-up", "Cedar box"]
+}
+
+test "a shop that's reached on the box's last day sells all that's missing" {
+  tab = open_hike(trip => trip.pace = 8)
+  expect flags_at(tab, alder) == ["Mailed box is 8 days short. Buy 8 days of food at Birch."]
+  expect top_ups_at(tab, birch) == ["18,400 cal, for Mar 7 to Mar 14"]
+}
+
+test "a shop can't feed the day that it's reached, so a shortfall is split" {
+  tab = open_hike(_ => {})
+  tab.type("Pace", "7")
+  expect flags_at(tab, alder) == [
+    "Mailed box is 10 days short. Buy 1 day of food before you start. {behind} Buy 9 days of food at Birch.",
+  ]
+  expect top_ups_at(tab, trailhead_id) == ["2,300 cal, for Mar 7", "Already behind you"]
+  expect top_ups_at(tab, birch) == ["20,700 cal, for Mar 8 to Mar 16"]
+  expect changed(tab)[..2] == ["Trailhead buy 1 day, but you've already left", "Birch buy 9 days"]
+  expect tab.texts(css(".rations [data-kind=top_up]")) == ["1d", "9d", "5d"]
+  expect tab.attribute(css(".rations span:nth-child(4)"), "data-tip") == "9 days of food from Birch"
+  expect on_calendar(tab, ["03-07", "03-08", "03-16"])
+    == ["Trailhead top-up", "Birch top-up", "Birch top-up"]
+}
+
+test "a closed shop on the way only counts if it opens during the stay" {
+  tab = open_hike(trip => {
+    trip.pace = 12
+    trip.stops[birch].closed_on = [:wednesday]
+  })
+
+  expect flags_at(tab, alder)
+    == ["Mailed box is 2 days short. Buy 2 days of food before you start. {behind}"]
+  tab.click("Add a rest day at Birch")
+  expect flags_at(tab, alder) == ["Mailed box is 3 days short. Buy 3 days of food at Birch."]
+  expect top_ups_at(tab, birch) == ["6,900 cal, for Mar 7 to Mar 9"]
+}
+
+test "a missed box's days are split among shops too" {
+  tab = open_hike(trip => {
+    trip.stops[alder].has_shop = true
+    trip.stops[alder].hold_days = 1
+  })
+
+  expect flags_at(tab, alder) == [
+    "Mailed box will be missed. The holding limit ends on Tue, Feb 23. Buy 4 days of food at Alder. {behind} Buy 4 days of food at Birch.",
+  ]
+  expect top_ups_at(tab, alder) == ["9,200 cal, for Feb 27 to Mar 2", "Already behind you"]
+  expect top_ups_at(tab, birch) == ["9,200 cal, for Mar 3 to Mar 6"]
+}
+
+test "days spent waiting for the next box are bought at its stop, once that has opened" {
+  // The hiker reaches Cedar on Saturday the 6th. It opens on the 7th, and has their box on the 9th.
+  tab = open_hike(trip => {
+    trip.stops[cedar].closed_on = [:saturday]
+    trip.stops[cedar].transit_days = 12
+    trip.stops[cedar].rest_days = 3
+  })
+
+  expect flags_at(tab, alder)
+    == ["Mailed box is 3 days short. Buy 1 day of food at Birch. Buy 2 days of food at Cedar."]
+  expect top_ups_at(tab, cedar) == ["4,600 cal, for Mar 8 to Mar 9"]
+}
