@@ -5,7 +5,7 @@ import ./days { Day }
 import ./gear
 import ./itinerary { Itinerary, Visit }
 import ./post { Destination, Parcel, collection_day, destination_of, mailing_day }
-import ./rations { Ration, allot, feed_once, is_in_hand }
+import ./rations { Ration, allot, feed_once, is_from_last_shop, is_in_hand }
 import ./trip { Id, Miles, trailhead_id }
 
 // The first box is carried from home, and so is never mailed.
@@ -39,6 +39,10 @@ pub type Plan {
   claim feed_once(@rations, @itinerary.starts, @itinerary.finishes + 1)
   claim every ration in @rations {
     @itinerary.visits.has(ration.pickup) and is_in_hand(ration, @book.parcels)
+  }
+
+  claim every ration in @rations {
+    if ration.source == :top_up { is_from_last_shop(ration, @itinerary.visits) }
   }
 
   // However the trip has been replanned, each mailed box is still there, just as it was mailed.

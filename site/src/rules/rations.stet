@@ -1,4 +1,5 @@
 // Decides where each trail day's food comes from.
+import ./days { weekday }
 import ./itinerary { Itinerary, Visit }
 import ./post { Parcel, can_collect, collection_day, open_day }
 import ./trip { Id }
@@ -28,6 +29,23 @@ pub spec fn is_in_hand(ration: Ration, parcels: Map<Id, Parcel>) -> Bool {
   }
 }
 
+// The hiker can shop here for a day if it sells food, and is open on an earlier day of their stay.
+spec fn can_shop_for(visit: Visit, day: Int) -> Bool {
+  stop = visit.stop
+  (stop.has_shop or stop.supply == :buy) and any earlier in visit.arrives..day {
+    earlier <= visit.arrives + stop.rest_days and not stop.closed_on.has(weekday(earlier))
+  }
+}
+
+// The hiker can shop for each day of a top-up where they're told to, and at no later stop.
+pub spec fn is_from_last_shop(top_up: Ration, visits: [Visit]) -> Bool {
+  every day in top_up.from..top_up.until {
+    can_shop_for(top_up.pickup, day) and every visit in visits {
+      if can_shop_for(visit, day) { visit.arrives <= top_up.pickup.arrives }
+    }
+  }
+}
+
 // Each of these days draws on exactly one ration, and no other day draws on any.
 pub spec fn feed_once(rations: [Ration], from: Int, until: Int) -> Bool {
   every day: Int {
@@ -40,6 +58,10 @@ pub fn allot(itinerary: Itinerary, parcels: Map<Id, Parcel>) -> List<Ration> {
   claim feed_once(result, itinerary.starts, itinerary.finishes + 1)
   claim every ration in result {
     itinerary.visits.has(ration.pickup) and is_in_hand(ration, parcels)
+  }
+
+  claim every ration in result {
+    if ration.source == :top_up { is_from_last_shop(ration, itinerary.visits) }
   }
 
   // Each resupply has to last until the next, so it's simplest to work back from the finish.
