@@ -4,6 +4,7 @@ import ./rules/flags { Flag, Miss }
 import ./rules/itinerary { Visit }
 import ./rules/plan { Plan }
 import ./rules/post { days_to_wait, delivery_day, last_held_day, open_day }
+import ./rules/rations { Ration }
 import ./words
 
 // A problem leaves the hiker without something, and a warning might. A note needs nothing done.
@@ -117,7 +118,10 @@ fn off_route(plan: Plan, id: Int) -> (Text, Fix?) {
 fn wait_for(visit: Visit, mailed_on: Int?) -> Fix? { Fix.wait(try days_to_wait(visit, mailed_on)) }
 
 fn top_up_advice(plan: Plan, stop: Int, today: Int) -> Text {
-  top_up = plan.top_up_after(stop) else panic("the days that a box doesn't feed are always bought")
+  plan.top_ups_after(stop).map(top_up => shop_advice(plan, top_up, today)).join(" ")
+}
+
+fn shop_advice(plan: Plan, top_up: Ration, today: Int) -> Text {
   place = if top_up.pickup.is_trailhead() {
     "before you start"
   } else {

@@ -111,7 +111,8 @@ fn box_issues(plan: Plan, box: FoodBox, today: Int) -> List<Issue> {
   if box.is_missed() { return [] }
 
   var issues = List<Issue>()
-  if plan.top_up_after(box.id) is some(top_up) { issues.push(:runs_short(top_up.days())) }
+  days_short = plan.top_ups_after(box.id).sum(top_up => top_up.days())
+  if days_short > 0 { issues.push(:runs_short(days_short)) }
   calories = plan.daily_calories(box)
   if calories < plan.book.trip.menu.calories { issues.push(:low_calories(calories)) }
   if box.to != destination_of(plan.book.trip, visit.stop) { issues.push(:address_changed) }

@@ -127,9 +127,10 @@ pub fn Plan.ration_from(self, box: FoodBox) -> Ration? {
   )
 }
 
-// Returns what has to be bought in place of this stop's mailed box, or on top of it.
-pub fn Plan.top_up_after(self, stop: Int) -> Ration? {
-  @rations.first_where(ration => ration.after == stop and ration.source == :top_up)
+// Returns what has to be bought in place of this stop's mailed box, or on top of it. There's one
+// ration for each shop, in the order of the trail.
+pub fn Plan.top_ups_after(self, stop: Int) -> List<Ration> {
+  @rations.filter(ration => ration.after == stop and ration.source == :top_up)
 }
 
 pub fn Plan.purchases_at(self, stop: Int) -> List<Ration> {

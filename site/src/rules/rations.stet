@@ -25,7 +25,7 @@ pub spec fn is_in_hand(ration: Ration, parcels: Map<Id, Parcel>) -> Bool {
       and ration.until - ration.from <= box.contents.days
     :unsent_box => parcel is none and ration.pickup.stop.supply == :mail
     :purchase => parcel is none and ration.pickup.stop.supply == :buy
-    :top_up => is_open_shop(ration.pickup)
+    :top_up => can_shop_for(ration.pickup, ration.from)
   }
 }
 
@@ -75,7 +75,7 @@ pub fn allot(itinerary: Itinerary, parcels: Map<Id, Parcel>) -> List<Ration> {
     }
 
     if not parcels.has(visit.id) and visit.stop.supply == :nothing { continue }
-    rations = stretch(visit, parcels, last_shop(itinerary, at), until) + rations
+    rations = stretch(itinerary, visit, parcels, until) + rations
     until = resupply_day(visit, parcels) + 1
   }
 
@@ -95,13 +95,22 @@ fn resupply_day(visit: Visit, parcels: Map<Id, Parcel>) -> Int {
 }
 
 // Returns the rations for the days from one resupply to the next.
-fn stretch(visit: Visit, parcels: Map<Id, Parcel>, shop: Visit, until: Int) -> List<Ration> {
+fn stretch(
+  itinerary: Itinerary,
+  visit: Visit,
+  parcels: Map<Id, Parcel>,
+  until: Int,
+) -> List<Ration> {
   proved require visit.last_day() + 1 < until
   proved require parcels.has(visit.id) or visit.stop.supply != :nothing
-  proved require is_open_shop(shop) and shop.arrives <= visit.arrives
+  proved require itinerary.visits.has(visit)
   claim feed_once(result, resupply_day(visit, parcels) + 1, until)
   claim every ration in result {
-    (ration.pickup == visit or ration.pickup == shop) and is_in_hand(ration, parcels)
+    itinerary.visits.has(ration.pickup) and is_in_hand(ration, parcels)
+  }
+
+  claim every ration in result {
+    if ration.source == :top_up { is_from_last_shop(ration, itinerary.visits) }
   }
 
   from = resupply_day(visit, parcels) + 1
@@ -113,15 +122,45 @@ fn stretch(visit: Visit, parcels: Map<Id, Parcel>, shop: Visit, until: Int) -> L
   is_missed = collection_day(visit, parcel.mailed_on) is none
   runs_out = if is_missed { from } else { min(until, from + parcel.contents.days) }
   mailed = Ration { source: :mailed_box, pickup: visit, after: visit.id, from, until: runs_out }
-  top_up = Ration { source: :top_up, pickup: shop, after: visit.id, from: runs_out, until }
-  if runs_out == from { [top_up] } else if runs_out == until { [mailed] } else { [mailed, top_up] }
+  bought = top_ups(itinerary, visit.id, runs_out, until)
+  if runs_out == from { bought } else { [mailed] + bought }
 }
 
-fn is_open_shop(visit: Visit) -> Bool {
-  (visit.stop.has_shop or visit.stop.supply == :buy) and open_day(visit) is not none
+// Shares out the days that a mailed box doesn't feed. Going back from the finish, each shop sells
+// those that are left and that come after it opens. Home counts as a shop, and sells the rest.
+fn top_ups(itinerary: Itinerary, after: Int, from: Int, until: Int) -> List<Ration> {
+  proved require itinerary.starts <= from <= until
+  claim feed_once(result, from, until)
+  claim every ration in result {
+    ration.source == :top_up
+      and itinerary.visits.has(ration.pickup)
+      and ration.pickup.arrives < ration.from < ration.until
+      and is_from_last_shop(ration, itinerary.visits)
+  }
+
+  var rations = List<Ration>(), bought_from = until
+  for at, shop in reverse itinerary.visits {
+    invariant feed_once(rations, bought_from, until) and from <= bought_from <= until
+    invariant every later in at..itinerary.visits.size {
+      bought_from == from or not can_shop_for(itinerary.visits[later], bought_from - 1)
+    }
+
+    opens = shopping_day(shop) else continue
+    first = max(from, opens + 1)
+    if first >= bought_from { continue }
+    rations =
+      [Ration { source: :top_up, pickup: shop, after, from: first, until: bought_from }] + rations
+    bought_from = first
+  }
+
+  rations
 }
 
-// Returns the last visit, up to the one at this position, at which food can be bought.
-fn last_shop(itinerary: Itinerary, position: Size) -> Visit {
-  itinerary.visits[..position + 1].last_where(is_open_shop) else panic("home counts as a shop")
+// Returns the first day of this visit on which food can be bought.
+fn shopping_day(visit: Visit) -> Int? {
+  claim every day: Int {
+    can_shop_for(visit, day) == (result is some(opens) and opens < day)
+  }
+
+  if visit.stop.has_shop or visit.stop.supply == :buy { open_day(visit) } else { none }
 }
