@@ -163,3 +163,19 @@ test "days spent waiting for the next box are bought at its stop, once that has 
     == ["Mailed box is 3 days short. Buy 1 day of food at Birch. Buy 2 days of food at Cedar."]
   expect top_ups_at(tab, cedar) == ["4,600 cal, for Mar 8 to Mar 9"]
 }
+
+test "a closed stop with no resupply says when it opens, if a top-up is bought there" {
+  tab = open_hike(trip => {
+    trip.pace = 12
+    trip.stops[birch].closed_on = [:wednesday]
+  })
+
+  closed = "Closed on Wednesday, when you arrive."
+  expect flags_at(tab, birch) == ["{closed} You pick nothing up here."]
+  tab.click("Add a rest day at Birch")
+  expect flags_at(tab, birch) == ["{closed} It opens on Thu, Mar 4, while you're resting here."]
+  tab.click("Edit Birch")
+  tab.click("Sells food, if a box falls short")
+  tab.click("Save stop")
+  expect flags_at(tab, birch) == ["{closed} You pick nothing up here."]
+}
