@@ -3,9 +3,9 @@ import ./changes { changes }
 import ./letter { letter }
 import ./notices { explain }
 import ./rules/book { Book }
-import ./rules/days { Weekday }
+import ./rules/days { Weekday, weekday }
 import ./rules/examples { alder, birch, cedar, mail, monday, replanned, small_trip }
-import ./rules/flags { flags }
+import ./rules/flags { Flag, flags }
 import ./rules/itinerary { Visit, check_in }
 import ./rules/pantry { Gear }
 import ./rules/plan { Plan }
@@ -161,5 +161,25 @@ test "on any day of any plan, the hiker is warned about just the places that are
       is_behind = visit is some(place) and not can_still_shop(plan, place, today)
       expect change.parts.has("but you've already left") == is_behind
     }
+  }
+}
+
+test "a closed stop only says that nothing's picked up there if no day's food comes from it" (
+  mailed: List<StopId>,
+  steps: List<Step>,
+  stop: StopId,
+  supply: Supply,
+  rest_days: RestDays,
+) {
+  var book = partly_mailed(mailed)
+  for step in steps + [:supply(stop, supply), :shop(stop, true), :rest(stop, rest_days)] {
+    book = after(book, step)
+  }
+
+  visit = Plan(book).itinerary.visit_to(stop) else return
+  plan = Plan(after(book, :close(stop, weekday(visit.arrives))))
+  notice = explain(plan, Flag { stop, issue: :closed }, monday)
+  if plan.rations.any(ration => ration.pickup.id == stop) {
+    expect not notice.detail.contains("nothing")
   }
 }
