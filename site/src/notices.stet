@@ -74,7 +74,8 @@ fn closed(plan: Plan, visit: Visit) -> Notice {
   title = "Closed on {weekday(visit.arrives).label}, when you arrive"
   note = Notice { stop: visit.id, tone: :note, title, detail: "You pick nothing up here." }
   is_mailed = plan.book.parcels.has(visit.id)
-  if visit.stop.supply == :nothing and not is_mailed { return note }
+  has_purchase = plan.days_to_buy(visit.id) > 0
+  if visit.stop.supply == :nothing and not is_mailed and not has_purchase { return note }
   if open_day(visit) is some(day) {
     return Notice { ..note, detail: "It opens on {words.date(day)}, while you're resting here." }
   }
