@@ -14,8 +14,15 @@ pub table Weekday | label: Str  | short: Str {
   sunday          | "Sunday"    | "Sun"
 }
 
+const week: [Weekday] = [:monday, :tuesday, :wednesday, :thursday, :friday, :saturday, :sunday]
+
 // Day 0 was a Thursday.
 pub fn weekday(day: Int) -> Weekday {
+  // It's the weekday that std's calendar gives, which counts from 1 for Monday.
+  claim if time.DayNumber.of(day) is some(number) {
+    result == week[time.Date.from_day_number(number).weekday() - 1]
+  }
+
   match day.floor_mod(7) {
     0 => :thursday
     1 => :friday
@@ -37,3 +44,8 @@ test "weekdays agree with the calendar's" (day: Day) {
 }
 
 expect "{date_of(10_957)} {date_of(47_481)}" == "2000-01-01 2099-12-31"
+
+expect week.map(day => day.label).join(" ")
+  == "Monday Tuesday Wednesday Thursday Friday Saturday Sunday"
+
+expect week.all(day => day.short == day.label.first_bytes(3))
