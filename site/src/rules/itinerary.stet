@@ -1,6 +1,6 @@
 // Works out when the hiker reaches each stop.
 import ./days { Day }
-import ./trip { Pace, Stop, Terrain, Trip, trailhead_id }
+import ./trip { Miles, Pace, Stop, Terrain, Trip, trailhead_id }
 
 // The hiker arrives at the end of a day's walk, stays for the rest days, and then walks on.
 pub data Visit { key id: Int, stop: Stop, arrives: Int }
@@ -20,9 +20,47 @@ pub type Itinerary {
   claim are_in_order(@visits)
   claim every visit in @visits { visit.last_day() < @finishes }
 
+  // The visits follow the trail, and no stop has two.
+  claim every later in 0..@visits.size {
+    every earlier in 0..later {
+      @visits[earlier].id != @visits[later].id
+        and @visits[earlier].stop.mile <= @visits[later].stop.mile
+    }
+  }
+
 spec fn are_in_order(visits: [Visit]) -> Bool {
   every later in 0..visits.size {
     every earlier in 0..later { visits[earlier].last_day() < visits[later].arrives }
+  }
+}
+
+// A tenth of a mile has the terrain of the first stop past it, even if that one isn't visited.
+spec fn terrain_at(trip: Trip, tenth: Int) -> Terrain {
+  trip.route().first_where(entry => tenth < entry.1.mile.units)?.1.terrain else trip.last_terrain
+}
+
+// Adds up the trail between two points, a tenth of a mile at a time, in thousandths of a usual
+// mile.
+spec fn effort_between(trip: Trip, from: Int, to: Int) -> Int {
+  range_list(from, to).sum(tenth => terrain_at(trip, tenth).effort)
+}
+
+// The hiker sets out the morning after their rest days. `day` is the first by whose end they've
+// covered the trail to `mile`.
+spec fn is_reached_on(trip: Trip, from: Visit, mile: Miles, day: Int) -> Bool {
+  days = day - (from.arrives + from.stop.rest_days)
+  effort = effort_between(trip, from.stop.mile.units, mile.units)
+  days >= 1
+    and days * trip.pace * 1000 >= effort
+    and (days == 1 or (days - 1) * trip.pace * 1000 < effort)
+}
+
+// A check-in stands, unless the hiker is still at the stop before on that day.
+spec fn follows(trip: Trip, before: Visit, visit: Visit) -> Bool {
+  if visit.stop.checked_in is some(day) {
+    visit.arrives == max(day, before.arrives + before.stop.rest_days + 1)
+  } else {
+    is_reached_on(trip, before, visit.stop.mile, visit.arrives)
   }
 }
 
@@ -43,10 +81,41 @@ pub fn Itinerary.new(trip: Trip) -> Itinerary {
     }
   }
 
+  // Each date follows from the one before, by the pace, the terrain, rest days and check-ins.
+  claim result.visits[0].arrives == trip.starts - 1 and result.visits[0].stop.rest_days == 0
+  claim every at in 1..result.visits.size {
+    follows(trip, result.visits[at - 1], result.visits[at])
+  }
+
+  claim is_reached_on(trip, result.visits[result.visits.size - 1], trip.length, result.finishes)
+
   var visits: List<Visit> = [trailhead_visit(trip.trailhead, trip.starts)]
   var leaves_after = trip.starts - 1, walked = 0, effort: Size = 0
-  for (id, stop) in trip.route() {
+  route = trip.route()
+  for at, (id, stop) in route {
     invariant are_in_order(visits) and visits.all(visit => visit.last_day() <= leaves_after)
+    invariant visits.size >= 1 and leaves_after == visits[visits.size - 1].last_day()
+    invariant walked == if at == 0 { 0 } else { min(route[at - 1].1.mile.units, trip.length.units) }
+    invariant every visit in visits { visit.stop.mile.units <= walked }
+    invariant effort == effort_between(trip, visits[visits.size - 1].stop.mile.units, walked)
+    invariant every i in 1..visits.size { follows(trip, visits[i - 1], visits[i]) }
+    invariant every entry in route[..at] {
+      if trip.calls_at(entry.1) {
+        visits.any(visit => visit.id == entry.0 and visit.stop == entry.1)
+      }
+    }
+
+    invariant every visit in visits {
+      every later in at..route.size { visit.id != route[later].0 }
+    }
+
+    proof even_ground_adds(
+      trip,
+      visits[visits.size - 1],
+      walked,
+      min(stop.mile.units, trip.length.units),
+      stop.terrain,
+    )
 
     effort += effort_of(walked, min(stop.mile.units, trip.length.units), stop.terrain)
     walked = min(stop.mile.units, trip.length.units)
@@ -61,12 +130,38 @@ pub fn Itinerary.new(trip: Trip) -> Itinerary {
     effort = 0
   }
 
+  proof even_ground_adds(
+    trip,
+    visits[visits.size - 1],
+    walked,
+    trip.length.units,
+    trip.last_terrain,
+  )
   effort += effort_of(walked, trip.length.units, trip.last_terrain)
   Itinerary {
     visits,
     starts: trip.starts,
     finishes: leaves_after + walking_days(effort, trip.pace),
   }
+}
+
+// Trail that's all of one terrain adds its length times that terrain's effort to a leg.
+proof fn even_ground_adds(trip: Trip, left: Visit, from: Int, to: Int, terrain: Terrain) {
+  spec start = left.stop.mile.units
+
+  require start <= from <= to
+  require every tenth in from..to { terrain_at(trip, tenth) == terrain }
+
+  claim effort_between(trip, start, to)
+    == effort_between(trip, start, from) + (to - from) * terrain.effort
+
+  range_list_join(start, from, to)
+  sum_bounds(
+    range_list(from, to),
+    tenth => terrain_at(trip, tenth).effort,
+    terrain.effort,
+    terrain.effort,
+  )
 }
 
 pub fn Itinerary.day_count(self) -> Int { @finishes - @starts + 1 }

@@ -52,3 +52,26 @@ test "a check-in can't come before the hiker has left the stop before" {
   trip.stops[cedar].checked_in = monday
   expect dates(trip) == [2, 4, 5, 7]
 }
+
+test "each kind of terrain takes its own time" {
+  // At five miles a day, 500 miles take a day for each percent of effort.
+  days = [Terrain.gentle, :rolling, :steep, :snow].map(last_terrain => {
+    Itinerary(Trip { name: "", starts: monday, length: 500, pace: 5, last_terrain }).day_count()
+  })
+
+  expect days == [85, 100, 125, 160]
+}
+
+test "after a check-in, no pace moves that stop or any before it" (pace: Pace, late: Day) {
+  position = each(1..=3)
+  var trip = small_trip()
+  before = Itinerary(trip).visits
+  day = max(late, before[position - 1].arrives + 1)
+  check_in(edit trip, before[position].id, day)
+  trip.pace = pace
+  after = Itinerary(trip).visits
+  expect after[..position].map(visit => visit.arrives)
+    == before[..position].map(visit => visit.arrives)
+  expect after[position].arrives == day
+  expect after[position + 1..].all(visit => visit.stop.checked_in is none)
+}

@@ -79,7 +79,11 @@ pub fn Trip.calls_at(self, stop: Stop) -> Bool { not stop.is_skipped and stop.mi
 pub fn Trip.route(self) -> List<(Id, Stop)> {
   claim every entry in result { @stops.get(entry.0) == entry.1 }
   claim every id, stop in @stops { result.has((id, stop)) }
-  claim every at in 1..result.size { result[at - 1].1.mile <= result[at].1.mile }
+  claim every later in 0..result.size {
+    every earlier in 0..later {
+      result[earlier].0 != result[later].0 and result[earlier].1.mile <= result[later].1.mile
+    }
+  }
 
   @stops.map((id, stop) => (id, stop)).sorted_by(entry => entry.1.mile.units)
 }
