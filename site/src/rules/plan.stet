@@ -5,7 +5,10 @@ import ./days { Day }
 import ./gear
 import ./itinerary { Itinerary, Visit }
 import ./post { Destination, Parcel, collection_day, destination_of, mailing_day }
-import ./rations { Ration, allot, feed_once, is_from_last_shop, is_in_hand }
+import ./rations {
+  Ration, allot, count_boxes_once, feed_once, is_drawn_on, is_from_last_shop, is_in_hand,
+  is_in_turn,
+}
 import ./trip { Id, Miles, trailhead_id }
 
 // The first box is carried from home, and so is never mailed.
@@ -45,39 +48,54 @@ pub type Plan {
     if ration.source == :top_up { is_from_last_shop(ration, @itinerary.visits) }
   }
 
+  claim every ration in @rations { is_in_turn(ration, @itinerary.visits, @book.parcels) }
+  claim count_boxes_once(@rations)
+  claim every visit in @itinerary.visits { is_drawn_on(visit, @rations, @book.parcels) }
+
   // However the trip has been replanned, each mailed box is still there, just as it was mailed.
   claim every id, _ in @book.parcels { @boxes.any(box => box.id == id) }
-  claim every box in @boxes {
-    if @book.parcels.get(box.id) is some(parcel) {
-      box.to == parcel.to
-        and box.contents == parcel.contents
-        and box.status == :mailed(parcel.mailed_on)
-    } else {
-      box.status is not :mailed(_)
-    }
-  }
+  claim every box in @boxes { is_as_mailed(box, @book.parcels) }
+
+  // Each ration that needs a box has one, which is packed for just that many days.
+  claim every ration in @rations { has_its_box(ration, @boxes) }
+
+spec fn is_as_mailed(box: FoodBox, parcels: Map<Id, Parcel>) -> Bool {
+  parcel = parcels.get(box.id) else return box.status is not :mailed(_)
+  box.to == parcel.to
+    and box.contents == parcel.contents
+    and box.status == :mailed(parcel.mailed_on)
+}
+
+spec fn has_its_box(ration: Ration, boxes: [FoodBox]) -> Bool {
+  ration.source != :unsent_box
+    or boxes.any(box => box.id == ration.pickup.id and box.contents.days == ration.days())
+}
 
 pub fn Plan.new(book: Book) -> Plan {
   claim result.book == book and result.itinerary == Itinerary(book.trip)
 
-  // Each ration that needs a box has one, which is packed for just that many days.
-  claim every ration in result.rations {
-    if ration.source == :unsent_box {
-      result.boxes.any(box => box.id == ration.pickup.id and box.contents.days == ration.days())
-    }
-  }
-
   itinerary = Itinerary(book.trip)
   rations = allot(itinerary, book.parcels)
+  Plan { book, itinerary, rations, boxes: all_boxes(book, itinerary, rations) }
+}
+
+fn all_boxes(book: Book, itinerary: Itinerary, rations: [Ration]) -> List<FoodBox> {
+  proved require every ration in rations { is_in_hand(ration, book.parcels) }
+  claim every id, _ in book.parcels { result.any(box => box.id == id) }
+  claim every box in result { is_as_mailed(box, book.parcels) }
+  claim every ration in rations { has_its_box(ration, result) }
+
   unsent = rations
     .filter(ration => ration.source == :unsent_box)
     .map(ration => unsent_box(book, itinerary, ration))
   mailed = book.parcels.map((id, parcel) => mailed_box(itinerary, id, parcel))
-  boxes = (unsent + mailed).sorted_by(box => mile_of(book, box.id).units)
-  Plan { book, itinerary, rations, boxes }
+  (unsent + mailed).sorted_by(box => mile_of(book, box.id).units)
 }
 
 fn unsent_box(book: Book, itinerary: Itinerary, ration: Ration) -> FoodBox {
+  claim result.id == ration.pickup.id and result.visit == ration.pickup
+  claim result.contents.days == ration.days() and result.status is not :mailed(_)
+
   visit = ration.pickup
   FoodBox {
     id: visit.id,

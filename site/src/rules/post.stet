@@ -19,12 +19,20 @@ pub fn last_held_day(stop: Stop, mailed_on: Int) -> Int {
   delivery_day(stop, mailed_on) + stop.hold_days
 }
 
+// The hiker is at the stop on this day, and it's open.
+pub spec fn can_call(visit: Visit, day: Int) -> Bool {
+  visit.arrives <= day <= visit.arrives + visit.stop.rest_days
+    and not visit.stop.closed_on.has(weekday(day))
+}
+
+// The stop is closed on every day of the hiker's stay.
+pub spec fn never_opens(visit: Visit) -> Bool {
+  every day: Int { not can_call(visit, day) }
+}
+
 // The hiker can collect a box on a day when they're there, the stop is open, and it holds the box.
 pub spec fn can_collect(visit: Visit, mailed_on: Int, day: Int) -> Bool {
-  stop = visit.stop
-  visit.arrives <= day <= visit.arrives + stop.rest_days
-    and not stop.closed_on.has(weekday(day))
-    and 0 <= day - mailed_on - stop.transit_days <= stop.hold_days
+  can_call(visit, day) and 0 <= day - mailed_on - visit.stop.transit_days <= visit.stop.hold_days
 }
 
 // Returns the first day from `from` to `to` on which the stop is open.
@@ -41,6 +49,11 @@ fn first_open_day(stop: Stop, from: Int, to: Int) -> Int? {
 
 // Returns the first day of the hiker's stay on which the stop is open.
 pub fn open_day(visit: Visit) -> Int? {
+  claim if result is some(day) { can_call(visit, day) } else { never_opens(visit) }
+  claim every day: Int {
+    if can_call(visit, day) { result is some(first) and first <= day }
+  }
+
   first_open_day(visit.stop, visit.arrives, visit.last_day())
 }
 

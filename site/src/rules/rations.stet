@@ -1,7 +1,7 @@
 // Decides where each trail day's food comes from.
 import ./days { weekday }
 import ./itinerary { Itinerary, Visit }
-import ./post { Parcel, can_collect, collection_day, open_day }
+import ./post { Parcel, can_call, can_collect, collection_day, never_opens, open_day }
 import ./trip { Id }
 
 // A top-up is a purchase for the days that a mailed box was meant to feed, but won't.
@@ -23,10 +23,17 @@ pub spec fn is_in_hand(ration: Ration, parcels: Map<Id, Parcel>) -> Bool {
     :mailed_box => parcel is some(box)
       and can_collect(ration.pickup, box.mailed_on, ration.from - 1)
       and ration.until - ration.from <= box.contents.days
-    :unsent_box => parcel is none and ration.pickup.stop.supply == :mail
-    :purchase => parcel is none and ration.pickup.stop.supply == :buy
+    :unsent_box =>
+      parcel is none and ration.pickup.stop.supply == :mail and waits_for_opening(ration)
+    :purchase => parcel is none and ration.pickup.stop.supply == :buy and waits_for_opening(ration)
     :top_up => can_shop_for(ration.pickup, ration.from)
   }
+}
+
+// Nothing is eaten from a stop while the hiker is still waiting for it to open. If it never does,
+// its food stays in the plan, and is flagged.
+spec fn waits_for_opening(ration: Ration) -> Bool {
+  can_call(ration.pickup, ration.from - 1) or never_opens(ration.pickup)
 }
 
 // The hiker can shop here for a day if it sells food, and is open on an earlier day of their stay.
@@ -53,6 +60,66 @@ pub spec fn feed_once(rations: [Ration], from: Int, until: Int) -> Bool {
   }
 }
 
+// The hiker expects food here. A box in the mail counts, whatever the stop is now set to.
+pub spec fn is_resupply(visit: Visit, parcels: Map<Id, Parcel>) -> Bool {
+  parcels.has(visit.id) or visit.stop.supply != :nothing
+}
+
+// The days that a stop's mailed box can feed, which is none if it can't be collected.
+spec fn days_mailed(visit: Visit, parcels: Map<Id, Parcel>) -> Int {
+  parcel = parcels.get(visit.id) else return 0
+  if any day: Int { can_collect(visit, parcel.mailed_on, day) } { parcel.contents.days } else { 0 }
+}
+
+// A ration's days come after its resupply, and end by the next. They begin with that stop's own
+// box or purchase, and a top-up is only for those that are left when a mailed box has run out.
+pub spec fn is_in_turn(ration: Ration, visits: [Visit], parcels: Map<Id, Parcel>) -> Bool {
+  any visit in visits {
+    visit.id == ration.after
+      and takes_its_turn(ration, visit, parcels)
+      and ends_by_next(ration.until, visit, visits, parcels)
+  }
+}
+
+spec fn takes_its_turn(ration: Ration, visit: Visit, parcels: Map<Id, Parcel>) -> Bool {
+  first_day = resupply_day(visit, parcels) + 1
+  if ration.source == :top_up {
+    parcels.has(visit.id) and ration.from >= first_day + days_mailed(visit, parcels)
+  } else {
+    ration.pickup == visit and ration.from == first_day
+  }
+}
+
+spec fn ends_by_next(until: Int, visit: Visit, visits: [Visit], parcels: Map<Id, Parcel>) -> Bool {
+  every later in visits {
+    if later.arrives > visit.arrives and is_resupply(later, parcels) {
+      until <= resupply_day(later, parcels) + 1
+    }
+  }
+}
+
+// No box is counted on for two stretches of days.
+pub spec fn count_boxes_once(rations: [Ration]) -> Bool {
+  every later in 0..rations.size {
+    every earlier in 0..later {
+      if rations[earlier].source != :top_up and rations[later].source != :top_up {
+        rations[earlier].pickup.id != rations[later].pickup.id
+      }
+    }
+  }
+}
+
+// The hiker eats from this stop's own box or purchase, unless it's a mailed box that feeds no day.
+pub spec fn is_drawn_on(visit: Visit, rations: [Ration], parcels: Map<Id, Parcel>) -> Bool {
+  has_food = if parcels.has(visit.id) {
+    days_mailed(visit, parcels) > 0
+  } else {
+    visit.stop.supply != :nothing
+  }
+
+  not has_food or rations.any(ration => ration.pickup == visit and ration.source != :top_up)
+}
+
 // Returns the rations in the order that they're eaten.
 pub fn allot(itinerary: Itinerary, parcels: Map<Id, Parcel>) -> List<Ration> {
   claim feed_once(result, itinerary.starts, itinerary.finishes + 1)
@@ -64,6 +131,10 @@ pub fn allot(itinerary: Itinerary, parcels: Map<Id, Parcel>) -> List<Ration> {
     if ration.source == :top_up { is_from_last_shop(ration, itinerary.visits) }
   }
 
+  claim every ration in result { is_in_turn(ration, itinerary.visits, parcels) }
+  claim count_boxes_once(result)
+  claim every visit in itinerary.visits { is_drawn_on(visit, result, parcels) }
+
   // Each resupply has to last until the next, so it's simplest to work back from the finish.
   var rations = List<Ration>(), until = itinerary.finishes + 1
   for at, visit in reverse itinerary.visits {
@@ -74,7 +145,20 @@ pub fn allot(itinerary: Itinerary, parcels: Map<Id, Parcel>) -> List<Ration> {
       itinerary.visits[at - 1].last_day() + 1 < until
     }
 
+    invariant every later in itinerary.visits[at..] {
+      if is_resupply(later, parcels) { until <= resupply_day(later, parcels) + 1 }
+    }
+
+    invariant every later in itinerary.visits[at..] { is_drawn_on(later, rations, parcels) }
+    invariant every ration in rations { is_in_turn(ration, itinerary.visits, parcels) }
+    invariant count_boxes_once(rations)
+    invariant every ration in rations {
+      ration.source == :top_up
+        or every earlier in itinerary.visits[..at] { earlier.id != ration.pickup.id }
+    }
+
     if not parcels.has(visit.id) and visit.stop.supply == :nothing { continue }
+    prove ends_by_next(until, visit, itinerary.visits, parcels)
     rations = stretch(itinerary, visit, parcels, until) + rations
     until = resupply_day(visit, parcels) + 1
   }
@@ -85,6 +169,17 @@ pub fn allot(itinerary: Itinerary, parcels: Map<Id, Parcel>) -> List<Ration> {
 // If there's no day on which the hiker can resupply, the plan goes by their arrival, and flags it.
 fn resupply_day(visit: Visit, parcels: Map<Id, Parcel>) -> Int {
   claim visit.arrives <= result <= visit.last_day()
+
+  // It's the first day on which a mailed box can be collected, or else the first that's open.
+  claim if parcels.get(visit.id) is some(parcel)
+      and any day: Int { can_collect(visit, parcel.mailed_on, day) } {
+    can_collect(visit, parcel.mailed_on, result)
+      and every day in visit.arrives..result { not can_collect(visit, parcel.mailed_on, day) }
+  } else if never_opens(visit) {
+    result == visit.arrives
+  } else {
+    can_call(visit, result) and every day in visit.arrives..result { not can_call(visit, day) }
+  }
 
   if parcels.get(visit.id) is some(parcel)
       and collection_day(visit, parcel.mailed_on) is some(day) {
@@ -113,6 +208,13 @@ fn stretch(
     if ration.source == :top_up { is_from_last_shop(ration, itinerary.visits) }
   }
 
+  claim every ration in result {
+    ration.after == visit.id and ration.until <= until and takes_its_turn(ration, visit, parcels)
+  }
+
+  claim every at in 1..result.size { result[at].source == :top_up }
+  claim is_drawn_on(visit, result, parcels)
+
   from = resupply_day(visit, parcels) + 1
   parcel = parcels.get(visit.id) else {
     source: Source = if visit.stop.supply == :buy { :purchase } else { :unsent_box }
@@ -133,6 +235,9 @@ fn top_ups(itinerary: Itinerary, after: Int, from: Int, until: Int) -> List<Rati
   claim feed_once(result, from, until)
   claim every ration in result {
     ration.source == :top_up
+      and ration.after == after
+      and from <= ration.from
+      and ration.until <= until
       and itinerary.visits.has(ration.pickup)
       and ration.pickup.arrives < ration.from < ration.until
       and is_from_last_shop(ration, itinerary.visits)
