@@ -1,15 +1,17 @@
 // All that follows from a book. None of it is saved, so it can't fall behind a change.
 import ./book { Book }
 import ./contents { Contents, pack }
-import ./days { Day }
+import ./days { Day, weekday }
 import ./gear
 import ./itinerary { Itinerary, Visit }
-import ./post { Destination, Parcel, collection_day, destination_of, mailing_day }
+import ./post {
+  Destination, Parcel, can_collect, collection_day, destination_of, mailing_day, open_day,
+}
 import ./rations {
   Ration, allot, count_boxes_once, feed_once, is_drawn_on, is_from_last_shop, is_in_hand,
   is_in_turn,
 }
-import ./trip { Id, Miles, trailhead_id }
+import ./trip { Id, Miles, Trip, trailhead_id }
 
 // The first box is carried from home, and so is never mailed.
 pub type Status = carried | unsent(mail_on: Int) | mailed(on: Day)
@@ -59,6 +61,11 @@ pub type Plan {
   // Each ration that needs a box has one, which is packed for just that many days.
   claim every ration in @rations { has_its_box(ration, @boxes) }
 
+  // A stop has one box at most, which knows of the hiker's visit there.
+  claim have_own_stops(@boxes)
+  claim every box in @boxes { knows_its_visit(box, @itinerary.visits) }
+  claim every box in @boxes { is_ready_to_mail(box, @book.trip) }
+
 spec fn is_as_mailed(box: FoodBox, parcels: Map<Id, Parcel>) -> Bool {
   parcel = parcels.get(box.id) else return box.status is not :mailed(_)
   box.to == parcel.to
@@ -68,7 +75,42 @@ spec fn is_as_mailed(box: FoodBox, parcels: Map<Id, Parcel>) -> Bool {
 
 spec fn has_its_box(ration: Ration, boxes: [FoodBox]) -> Bool {
   ration.source != :unsent_box
-    or boxes.any(box => box.id == ration.pickup.id and box.contents.days == ration.days())
+    or boxes.any(
+      box => box.id == ration.pickup.id and box.contents.days == ration.until - ration.from
+    )
+}
+
+spec fn have_own_stops(boxes: [FoodBox]) -> Bool {
+  every later in 0..boxes.size {
+    every earlier in 0..later { boxes[earlier].id != boxes[later].id }
+  }
+}
+
+spec fn knows_its_visit(box: FoodBox, visits: [Visit]) -> Bool {
+  visit = box.visit else return box.status is :mailed(_) and visits.all(other => other.id != box.id)
+  visit.id == box.id and visits.has(visit)
+}
+
+// Only the box from home is carried. Any other that's unsent has its stop's label and its date.
+spec fn is_ready_to_mail(box: FoodBox, trip: Trip) -> Bool {
+  match box.status {
+    :mailed(_) => true
+    :carried => box.id == trailhead_id
+    :unsent(mail_on) => box.id != trailhead_id
+      and box.visit is some(visit)
+      and box.to
+        == Destination { name: visit.stop.name, hiker: trip.hiker, address: visit.stop.address }
+      and mail_on == mailing_day(visit, trip.margin_days)
+      and is_safe_date(visit, mail_on)
+  }
+}
+
+// A helper who keeps to the date never finds the post office shut, and never makes the hiker miss
+// the box or wait for it.
+spec fn is_safe_date(visit: Visit, mail_on: Int) -> Bool {
+  weekday(mail_on) != :sunday
+    and visit.arrives <= mail_on + visit.stop.transit_days + visit.stop.hold_days
+    and if open_day(visit) is some(day) { can_collect(visit, mail_on, day) } else { true }
 }
 
 pub fn Plan.new(book: Book) -> Plan {
@@ -80,10 +122,17 @@ pub fn Plan.new(book: Book) -> Plan {
 }
 
 fn all_boxes(book: Book, itinerary: Itinerary, rations: [Ration]) -> List<FoodBox> {
-  proved require every ration in rations { is_in_hand(ration, book.parcels) }
+  proved require every ration in rations {
+    itinerary.visits.has(ration.pickup) and is_in_hand(ration, book.parcels)
+  }
+
+  proved require count_boxes_once(rations)
   claim every id, _ in book.parcels { result.any(box => box.id == id) }
   claim every box in result { is_as_mailed(box, book.parcels) }
   claim every ration in rations { has_its_box(ration, result) }
+  claim have_own_stops(result)
+  claim every box in result { knows_its_visit(box, itinerary.visits) }
+  claim every box in result { is_ready_to_mail(box, book.trip) }
 
   unsent = rations
     .filter(ration => ration.source == :unsent_box)
@@ -95,6 +144,7 @@ fn all_boxes(book: Book, itinerary: Itinerary, rations: [Ration]) -> List<FoodBo
 fn unsent_box(book: Book, itinerary: Itinerary, ration: Ration) -> FoodBox {
   claim result.id == ration.pickup.id and result.visit == ration.pickup
   claim result.contents.days == ration.days() and result.status is not :mailed(_)
+  claim is_ready_to_mail(result, book.trip)
 
   visit = ration.pickup
   FoodBox {
@@ -135,6 +185,13 @@ pub fn Plan.box_for(self, stop: Int) -> FoodBox? { @boxes.first_where(box => box
 
 // Returns the unsent boxes, with the one that has to go soonest first.
 pub fn Plan.mailing_order(self) -> List<FoodBox> {
+  claim is_permutation(result, @boxes.filter(box => box.status is :unsent(_)))
+  claim every at in 1..result.size {
+    result[at - 1].status is :unsent(earlier)
+      and result[at].status is :unsent(later)
+      and earlier <= later
+  }
+
   @boxes.filter(box => box.mail_on() is not none).sorted_by(box => box.mail_on() else 0)
 }
 
@@ -169,6 +226,10 @@ pub fn Plan.daily_calories(self, box: FoodBox) -> Int {
 
 // Returns what goes in the book if this box is mailed as it stands.
 pub fn FoodBox.sealed(self, mailed_on: Day) -> Parcel {
+  claim result.to == @to and result.mailed_on == mailed_on
+  claim result.contents.days == @contents.days and result.contents.gear == @contents.gear
+  claim result.contents.food == @contents.food.filter(line => line.servings != 0)
+
   contents = Contents { ..@contents, food: @contents.food.filter(line => line.servings > 0) }
   Parcel { to: @to, mailed_on, contents }
 }
