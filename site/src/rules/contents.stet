@@ -36,6 +36,8 @@ pub fn Contents.servings_of(self, food: Int) -> Int {
 // Packs the daily menu for this many days, along with the hiker's own changes to this stop's box.
 pub fn pack(trip: Trip, stop: Int, days: Count, gear: [(Id, Gear)]) -> Contents {
   claim result.days == days
+  claim every line in result.gear { gear.any(entry => entry.0 == line.id) }
+  claim every entry in gear { result.gear.any(line => line.id == entry.0) }
 
   var food = List<FoodLine>()
   for meal in Meal.all {

@@ -1,7 +1,8 @@
 // Finds what's wrong with a plan.
 import ./days { weekday }
-import ./gear
+import ./gear { carrier, holds }
 import ./itinerary { Visit }
+import ./pantry { Gear }
 import ./plan { FoodBox, Plan }
 import ./post {
   Parcel, can_collect, collection_day, delivery_day, destination_of, last_held_day, open_day,
@@ -46,12 +47,28 @@ pub fn flags(plan: Plan, today: Int) -> List<Flag> {
       or result.any(flag => flag.stop == id and flag.issue is :missed(_))
   }
 
+  // Each piece of gear is in a box that the hiker gets by its mile, or else it's flagged.
+  claim every id, item in plan.book.trip.gear {
+    plan.boxes.any(box => brings(box, id, item)) or result.any(flag => flag.issue == :gear_late(id))
+  }
+
   arrivals = plan.itinerary.visits.flat_map(visit => arrival_flags(visit, plan.book.parcels))
   arrivals + off_route_flags(plan) + packing_flags(plan, today)
 }
 
 spec fn is_collected(visit: Visit, parcel: Parcel) -> Bool {
   collection_day(visit, parcel.mailed_on) is some(day) and can_collect(visit, parcel.mailed_on, day)
+}
+
+spec fn brings(box: FoodBox, id: Id, item: Gear) -> Bool {
+  visit = box.visit else return false
+  is_got = if box.status is :mailed(on) {
+    any day: Int { can_collect(visit, on, day) }
+  } else {
+    true
+  }
+
+  is_got and holds(box.contents, id) and visit.stop.mile <= item.needed_by
 }
 
 fn arrival_flags(visit: Visit, parcels: Map<Id, Parcel>) -> List<Flag> {
@@ -98,6 +115,10 @@ fn off_route_flags(plan: Plan) -> List<Flag> {
 }
 
 fn packing_flags(plan: Plan, today: Int) -> List<Flag> {
+  claim every id, item in plan.book.trip.gear {
+    plan.boxes.any(box => brings(box, id, item)) or result.any(flag => flag.issue == :gear_late(id))
+  }
+
   var found = List<Flag>()
   for box in plan.boxes {
     for issue in box_issues(plan, box, today) { found.push(Flag { stop: box.id, issue }) }
@@ -133,8 +154,15 @@ fn lateness(visit: Visit, mail_on: Int, today: Int) -> Issue {
 // Gear is late if it has no box, or if its box will be missed or comes after it's needed. The flag
 // goes on that box's stop, or else on the last stop before the gear is needed.
 pub fn gear_flag(plan: Plan, id: Id) -> Flag? {
+  require plan.book.trip.gear.has(id)
+  claim if result is some(flag) {
+    flag.issue == :gear_late(id)
+  } else {
+    plan.boxes.any(box => brings(box, id, plan.book.trip.gear[id]))
+  }
+
   item = plan.book.trip.gear[id]
-  stop = gear.carrier(plan.book, plan.itinerary, id, item) else {
+  stop = carrier(plan.book, plan.itinerary, id, item) else {
     last = try plan.itinerary.visits.last_where(visit => visit.stop.mile <= item.needed_by)
     return Flag { stop: last.id, issue: :gear_late(id) }
   }

@@ -1,13 +1,30 @@
 // Decides which box each piece of gear travels in.
 import ./book { Book }
-import ./itinerary { Itinerary }
+import ./contents { Contents }
+import ./itinerary { Itinerary, Visit }
 import ./pantry { Gear }
 import ./trip { Id, trailhead_id }
+
+pub spec fn holds(contents: Contents, id: Id) -> Bool { contents.gear.any(line => line.id == id) }
+
+// The gear could still be put in this stop's box, and would come in time.
+spec fn can_take(book: Book, visit: Visit, gear: Gear) -> Bool {
+  visit.stop.supply == :mail
+    and not book.parcels.has(visit.id)
+    and visit.stop.mile <= gear.needed_by
+}
 
 // Returns the stop whose box has this gear. That's the mailed box that it went in, or else the last
 // unsent one before it's needed. It's none if all of those were mailed without it, since by then
 // the hiker may have left home.
 pub fn carrier(book: Book, itinerary: Itinerary, id: Id, gear: Gear) -> Int? {
+  claim if book.parcels.any((_, parcel) => holds(parcel.contents, id)) {
+    book.parcels.any((stop, parcel) => result == stop and holds(parcel.contents, id))
+  } else {
+    result is none
+      or itinerary.visits.any(visit => result == visit.id and can_take(book, visit, gear))
+  }
+
   for stop, parcel in book.parcels {
     if parcel.contents.gear.any(line => line.id == id) { return stop }
   }
@@ -21,6 +38,14 @@ pub fn carrier(book: Book, itinerary: Itinerary, id: Id, gear: Gear) -> Int? {
 }
 
 pub fn to_pack(book: Book, itinerary: Itinerary, stop: Int) -> List<(Id, Gear)> {
+  claim every entry in result {
+    book.trip.gear.get(entry.0) == entry.1 and carrier(book, itinerary, entry.0, entry.1) == stop
+  }
+
+  claim every id, gear in book.trip.gear {
+    if carrier(book, itinerary, id, gear) == stop { result.has((id, gear)) }
+  }
+
   all_gear = book.trip.gear.map((id, gear) => (id, gear))
   all_gear.filter(((id, gear)) => carrier(book, itinerary, id, gear) == stop)
 }

@@ -2,7 +2,7 @@
 import ./book { Book }
 import ./contents { Contents, pack }
 import ./days { Day, weekday }
-import ./gear
+import ./gear { carrier, holds, to_pack }
 import ./itinerary { Itinerary, Visit }
 import ./post {
   Destination, Parcel, can_collect, collection_day, destination_of, mailing_day, open_day,
@@ -65,6 +65,7 @@ pub type Plan {
   claim have_own_stops(@boxes)
   claim every box in @boxes { knows_its_visit(box, @itinerary.visits) }
   claim every box in @boxes { is_ready_to_mail(box, @book.trip) }
+  claim every box in @boxes { has_its_gear(box, @book, @itinerary) }
 
 spec fn is_as_mailed(box: FoodBox, parcels: Map<Id, Parcel>) -> Bool {
   parcel = parcels.get(box.id) else return box.status is not :mailed(_)
@@ -113,6 +114,21 @@ spec fn is_safe_date(visit: Visit, mail_on: Int) -> Bool {
     and if open_day(visit) is some(day) { can_collect(visit, mail_on, day) } else { true }
 }
 
+// Until it's mailed, a box has just the gear that it's chosen to carry.
+spec fn has_its_gear(box: FoodBox, book: Book, itinerary: Itinerary) -> Bool {
+  box.status is :mailed(_) or every id: Id {
+    holds(box.contents, id)
+      == (book.trip.gear.get(id) is some(gear) and carrier(book, itinerary, id, gear) == box.id)
+  }
+}
+
+// Gear that's still to be packed is in no other box, mailed or not. So sealing a box never sends a
+// piece twice.
+pub proof fn gear_is_packed_once(plan: Plan, unsent: FoodBox, other: FoodBox, id: Id) {
+  require plan.boxes.has(unsent) and plan.boxes.has(other) and unsent.status is not :mailed(_)
+  claim if holds(unsent.contents, id) and holds(other.contents, id) { other == unsent }
+}
+
 pub fn Plan.new(book: Book) -> Plan {
   claim result.book == book and result.itinerary == Itinerary(book.trip)
 
@@ -133,6 +149,7 @@ fn all_boxes(book: Book, itinerary: Itinerary, rations: [Ration]) -> List<FoodBo
   claim have_own_stops(result)
   claim every box in result { knows_its_visit(box, itinerary.visits) }
   claim every box in result { is_ready_to_mail(box, book.trip) }
+  claim every box in result { has_its_gear(box, book, itinerary) }
 
   unsent = rations
     .filter(ration => ration.source == :unsent_box)
@@ -145,12 +162,13 @@ fn unsent_box(book: Book, itinerary: Itinerary, ration: Ration) -> FoodBox {
   claim result.id == ration.pickup.id and result.visit == ration.pickup
   claim result.contents.days == ration.days() and result.status is not :mailed(_)
   claim is_ready_to_mail(result, book.trip)
+  claim has_its_gear(result, book, itinerary)
 
   visit = ration.pickup
   FoodBox {
     id: visit.id,
     to: destination_of(book.trip, visit.stop),
-    contents: pack(book.trip, visit.id, ration.days(), gear.to_pack(book, itinerary, visit.id)),
+    contents: pack(book.trip, visit.id, ration.days(), to_pack(book, itinerary, visit.id)),
     status: if visit.is_trailhead() {
       :carried
     } else {
