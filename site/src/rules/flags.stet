@@ -47,6 +47,9 @@ pub fn flags(plan: Plan, today: Int) -> List<Flag> {
       or result.any(flag => flag.stop == id and flag.issue is :missed(_))
   }
 
+  // A box is flagged if it has too few calories for the days that it feeds, or too few days.
+  claim every box in plan.boxes { has_food_flags(plan, box, result) }
+
   // Each piece of gear is in a box that the hiker gets by its mile, or else it's flagged.
   claim every id, item in plan.book.trip.gear {
     plan.boxes.any(box => brings(box, id, item)) or result.any(flag => flag.issue == :gear_late(id))
@@ -60,15 +63,40 @@ spec fn is_collected(visit: Visit, parcel: Parcel) -> Bool {
   collection_day(visit, parcel.mailed_on) is some(day) and can_collect(visit, parcel.mailed_on, day)
 }
 
-spec fn brings(box: FoodBox, id: Id, item: Gear) -> Bool {
-  visit = box.visit else return false
-  is_got = if box.status is :mailed(on) {
-    any day: Int { can_collect(visit, on, day) }
-  } else {
-    true
-  }
+spec fn has_food_flags(plan: Plan, box: FoodBox, found: [Flag]) -> Bool {
+  (not is_too_light(plan, box)
+      or found.any(flag => flag.stop == box.id and flag.issue is :low_calories(_)))
+    and (not runs_short(plan, box)
+      or found.any(flag => flag.stop == box.id and flag.issue is :runs_short(_)))
+}
 
-  is_got and holds(box.contents, id) and visit.stop.mile <= item.needed_by
+// The box has less in it than the menu asks for, on the days that it feeds.
+spec fn is_too_light(plan: Plan, box: FoodBox) -> Bool {
+  calories = box.contents.food.sum(line => line.servings * line.calories)
+  any ration in plan.rations {
+    ration.source is :unsent_box | :mailed_box
+      and ration.pickup.id == box.id
+      and calories < plan.book.trip.menu.calories * (ration.until - ration.from)
+  }
+}
+
+// The hiker gets the box, but has to buy more.
+spec fn runs_short(plan: Plan, box: FoodBox) -> Bool {
+  is_got(box) and plan.rations.any(ration => ration.source == :top_up and ration.after == box.id)
+}
+
+// The hiker goes to the box's stop, and can collect it there if it's been mailed.
+spec fn is_got(box: FoodBox) -> Bool {
+  visit = box.visit else return false
+  :mailed(on) = box.status else return true
+  any day: Int { can_collect(visit, on, day) }
+}
+
+spec fn brings(box: FoodBox, id: Id, item: Gear) -> Bool {
+  is_got(box)
+    and holds(box.contents, id)
+    and box.visit is some(visit)
+    and visit.stop.mile <= item.needed_by
 }
 
 fn arrival_flags(visit: Visit, parcels: Map<Id, Parcel>) -> List<Flag> {
@@ -115,19 +143,27 @@ fn off_route_flags(plan: Plan) -> List<Flag> {
 }
 
 fn packing_flags(plan: Plan, today: Int) -> List<Flag> {
+  claim every box in plan.boxes { has_food_flags(plan, box, result) }
   claim every id, item in plan.book.trip.gear {
     plan.boxes.any(box => brings(box, id, item)) or result.any(flag => flag.issue == :gear_late(id))
   }
 
-  var found = List<Flag>()
-  for box in plan.boxes {
-    for issue in box_issues(plan, box, today) { found.push(Flag { stop: box.id, issue }) }
-  }
-
+  found = plan.boxes.flat_map(box => box_flags(plan, box, today))
   found + plan.book.trip.gear.keys().filter_map(id => gear_flag(plan, id))
 }
 
+fn box_flags(plan: Plan, box: FoodBox, today: Int) -> List<Flag> {
+  proved require plan.boxes.has(box)
+  claim has_food_flags(plan, box, result)
+
+  box_issues(plan, box, today).map(issue => Flag { stop: box.id, issue })
+}
+
 fn box_issues(plan: Plan, box: FoodBox, today: Int) -> List<Issue> {
+  proved require plan.boxes.has(box)
+  claim result.any(issue => issue is :low_calories(_)) or not is_too_light(plan, box)
+  claim result.any(issue => issue is :runs_short(_)) == runs_short(plan, box)
+
   visit = box.visit else return []
   if box.is_missed() { return [] }
 

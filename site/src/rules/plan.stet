@@ -29,6 +29,10 @@ pub fn FoodBox.leaves_home(self) -> Int? {
 }
 
 pub fn FoodBox.is_missed(self) -> Bool {
+  claim result
+    == (@status is :mailed(on)
+      and not (@visit is some(visit) and any day: Int { can_collect(visit, on, day) }))
+
   :mailed(on) = @status else return false
   visit = @visit else return true
   collection_day(visit, on) is none
@@ -215,6 +219,12 @@ pub fn Plan.mailing_order(self) -> List<FoodBox> {
 
 // Returns the ration that's eaten from a box, or none if the box will be missed.
 pub fn Plan.ration_from(self, box: FoodBox) -> Ration? {
+  claim every ration in @rations {
+    if ration.source is :unsent_box | :mailed_box and ration.pickup.id == box.id {
+      result == ration
+    }
+  }
+
   @rations.first_where(
     ration => ration.after == box.id and ration.source is :unsent_box | :mailed_box
   )
