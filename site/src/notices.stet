@@ -1,6 +1,6 @@
 // Puts each flag into words, with a way to mend it where there's a simple one.
 import ./rules/days { weekday }
-import ./rules/flags { Flag, Miss }
+import ./rules/flags { Flag, Miss, flags, is_founded }
 import ./rules/itinerary { Visit }
 import ./rules/plan { Plan }
 import ./rules/post { days_to_wait, delivery_day, last_held_day, open_day }
@@ -14,7 +14,15 @@ pub type Fix = wait(days: Int) | put_back
 
 pub data Notice { stop: Int, tone: Tone, title: Text, detail: Text, fix: Fix? = none }
 
+pub fn notices_for(plan: Plan, today: Int) -> List<Notice> {
+  flags(plan, today).map(flag => explain(plan, flag, today))
+}
+
 pub fn explain(plan: Plan, flag: Flag, today: Int) -> Notice {
+  proved require is_founded(plan, flag)
+  claim never panics
+  claim terminates
+
   stop = flag.stop
   match flag.issue {
     :closed => closed(plan, visit_to(plan, stop))
@@ -74,7 +82,7 @@ fn closed(plan: Plan, visit: Visit) -> Notice {
   title = "Closed on {weekday(visit.arrives).label}, when you arrive"
   note = Notice { stop: visit.id, tone: :note, title, detail: "You pick nothing up here." }
   is_mailed = plan.book.parcels.has(visit.id)
-  has_purchase = plan.days_to_buy(visit.id) > 0
+  has_purchase = not plan.purchases_at(visit.id).is_empty()
   if visit.stop.supply == :nothing and not is_mailed and not has_purchase { return note }
   if open_day(visit) is some(day) {
     return Notice { ..note, detail: "It opens on {words.date(day)}, while you're resting here." }

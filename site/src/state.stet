@@ -3,8 +3,7 @@ import locale
 import storage
 import extra/undo
 import ./changes { Change, changes }
-import ./notices { explain }
-import ./rules/flags { flags }
+import ./notices { notices_for }
 import ./rules/book { Book }
 import ./rules/days { Day, day_of }
 import ./rules/plan { Plan }
@@ -28,7 +27,7 @@ var earlier_plan: Plan? = none
 
 pub live trip = @store.value.trip
 pub live plan = Plan(@store.value)
-pub live notices = flags(@plan, @today).map(flag => explain(@plan, flag, @today))
+pub live notices = notices_for(@plan, @today)
 
 pub live latest_changes: List<Change> = if @earlier_plan is some(earlier) {
   changes(earlier, @plan, @today)

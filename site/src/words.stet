@@ -3,8 +3,13 @@ import time
 import ./rules/days { date_of, weekday }
 import ./rules/trip { Tenths }
 
+// The calendar repeats every 400 years, so even a day that's past a Date's range can be written.
+const days_in_400_years = 146_097
+
 pub fn short_date(day: Int) -> Text {
-  date = date_of(day)
+  claim never panics
+
+  date = date_of(day.floor_mod(days_in_400_years))
   "{time.month_names[date.month - 1].first_bytes(3)} {date.day}"
 }
 
@@ -36,6 +41,9 @@ pub fn weight(ounces: Tenths) -> Text {
 }
 
 expect date(20_878) == "Mon, Mar 1"
+
+// These are December 31, 1969, February 29, 2400, and the day after December 31, 9999.
+expect [-1, 157_113, 2_932_897].map(date) == ["Wed, Dec 31", "Tue, Feb 29", "Sat, Jan 1"]
 
 expect [4, 5, 6, 7, 2].map(day => from_today(day, 5))
   == ["yesterday", "today", "tomorrow", "in 2 days", "3 days ago"]

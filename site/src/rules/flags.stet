@@ -55,12 +55,46 @@ pub fn flags(plan: Plan, today: Int) -> List<Flag> {
     plan.boxes.any(box => brings(box, id, item)) or result.any(flag => flag.issue == :gear_late(id))
   }
 
-  arrivals = plan.itinerary.visits.flat_map(visit => arrival_flags(visit, plan.book.parcels))
+  claim every flag in result { is_founded(plan, flag) }
+
+  arrivals = plan.itinerary.visits.flat_map(visit => arrival_flags(plan, visit))
+  prove every visit in plan.itinerary.visits { has_arrival_flags(plan, visit, arrivals) }
   arrivals + off_route_flags(plan) + packing_flags(plan, today)
 }
 
-spec fn is_collected(visit: Visit, parcel: Parcel) -> Bool {
+// What a flag speaks of is in the plan, and the alarms for a closed day and a missed box are true.
+pub spec fn is_founded(plan: Plan, flag: Flag) -> Bool {
+  visits = plan.itinerary.visits
+  is_on_plan = visits.any(visit => visit.id == flag.stop) or plan.book.parcels.has(flag.stop)
+  is_on_plan and match flag.issue {
+    :closed => visits.any(
+      visit => visit.id == flag.stop and visit.stop.closed_on.has(weekday(visit.arrives))
+    )
+    :missed(_) => plan.book.parcels.get(flag.stop) is some(parcel)
+      and not visits.any(visit => visit.id == flag.stop and is_collected(visit, parcel))
+    :gear_late(id) => plan.book.trip.gear.has(id)
+    else => true
+  }
+}
+
+pub spec fn is_collected(visit: Visit, parcel: Parcel) -> Bool {
   collection_day(visit, parcel.mailed_on) is some(day) and can_collect(visit, parcel.mailed_on, day)
+}
+
+spec fn has_arrival_flags(plan: Plan, visit: Visit, found: [Flag]) -> Bool {
+  stop = visit.stop
+  if stop.closed_on.has(weekday(visit.arrives))
+      and not found.has(Flag { stop: visit.id, issue: :closed }) {
+    return false
+  }
+
+  parcel = plan.book.parcels.get(visit.id) else return true
+  if visit.arrives > parcel.mailed_on + stop.transit_days + stop.hold_days {
+    found.has(Flag { stop: visit.id, issue: :missed(:past_hold) })
+  } else {
+    is_collected(visit, parcel)
+      or found.any(flag => flag.stop == visit.id and flag.issue is :missed(_))
+  }
 }
 
 spec fn has_food_flags(plan: Plan, box: FoodBox, found: [Flag]) -> Bool {
@@ -99,15 +133,20 @@ spec fn brings(box: FoodBox, id: Id, item: Gear) -> Bool {
     and visit.stop.mile <= item.needed_by
 }
 
-fn arrival_flags(visit: Visit, parcels: Map<Id, Parcel>) -> List<Flag> {
+fn arrival_flags(plan: Plan, visit: Visit) -> List<Flag> {
+  proved require plan.itinerary.visits.has(visit)
+  claim has_arrival_flags(plan, visit, result)
+
   // Neither alarm is ever false.
   claim result.has(Flag { stop: visit.id, issue: :closed }) == not visit.stop.is_open(visit.arrives)
   claim result.any(flag => flag.stop == visit.id and flag.issue is :missed(_))
-    == (parcels.get(visit.id) is some(parcel) and not is_collected(visit, parcel))
+    == (plan.book.parcels.get(visit.id) is some(parcel) and not is_collected(visit, parcel))
+  claim every flag in result { is_founded(plan, flag) }
 
   var found = List<Flag>()
   if not visit.stop.is_open(visit.arrives) { found.push(Flag { stop: visit.id, issue: :closed }) }
-  if parcels.get(visit.id) is some(parcel) and why_missed(visit, parcel.mailed_on) is some(miss) {
+  if plan.book.parcels.get(visit.id) is some(parcel)
+      and why_missed(visit, parcel.mailed_on) is some(miss) {
     found.push(Flag { stop: visit.id, issue: :missed(miss) })
   }
 
@@ -127,6 +166,7 @@ pub fn why_missed(visit: Visit, mailed_on: Int) -> Miss? {
 }
 
 fn off_route_flags(plan: Plan) -> List<Flag> {
+  claim every flag in result { is_founded(plan, flag) }
   claim every id, _ in plan.book.parcels {
     plan.itinerary.visits.any(visit => visit.id == id)
       or result.has(Flag { stop: id, issue: :missed(:off_route) })
@@ -143,6 +183,7 @@ fn off_route_flags(plan: Plan) -> List<Flag> {
 }
 
 fn packing_flags(plan: Plan, today: Int) -> List<Flag> {
+  claim every flag in result { is_founded(plan, flag) }
   claim every box in plan.boxes { has_food_flags(plan, box, result) }
   claim every id, item in plan.book.trip.gear {
     plan.boxes.any(box => brings(box, id, item)) or result.any(flag => flag.issue == :gear_late(id))
@@ -155,6 +196,7 @@ fn packing_flags(plan: Plan, today: Int) -> List<Flag> {
 fn box_flags(plan: Plan, box: FoodBox, today: Int) -> List<Flag> {
   proved require plan.boxes.has(box)
   claim has_food_flags(plan, box, result)
+  claim every flag in result { is_founded(plan, flag) }
 
   box_issues(plan, box, today).map(issue => Flag { stop: box.id, issue })
 }
@@ -163,6 +205,7 @@ fn box_issues(plan: Plan, box: FoodBox, today: Int) -> List<Issue> {
   proved require plan.boxes.has(box)
   claim result.any(issue => issue is :low_calories(_)) or not is_too_light(plan, box)
   claim result.any(issue => issue is :runs_short(_)) == runs_short(plan, box)
+  claim every issue in result { issue is not :closed | :missed(_) | :gear_late(_) }
 
   visit = box.visit else return []
   if box.is_missed() { return [] }
@@ -192,7 +235,7 @@ fn lateness(visit: Visit, mail_on: Int, today: Int) -> Issue {
 pub fn gear_flag(plan: Plan, id: Id) -> Flag? {
   require plan.book.trip.gear.has(id)
   claim if result is some(flag) {
-    flag.issue == :gear_late(id)
+    flag.issue == :gear_late(id) and is_founded(plan, flag)
   } else {
     plan.boxes.any(box => brings(box, id, plan.book.trip.gear[id]))
   }

@@ -20,6 +20,9 @@ pub type Itinerary {
   claim are_in_order(@visits)
   claim every visit in @visits { visit.last_day() < @finishes }
 
+  // These loose bounds show that sums on the plan's days can't overflow.
+  claim 0 < @starts and @finishes < 1 << 60
+
   // The visits follow the trail, and no stop has two.
   claim every later in 0..@visits.size {
     every earlier in 0..later {
@@ -97,6 +100,7 @@ pub fn Itinerary.new(trip: Trip) -> Itinerary {
     invariant visits.size >= 1 and leaves_after == visits[visits.size - 1].last_day()
     invariant walked == if at == 0 { 0 } else { min(route[at - 1].1.mile.units, trip.length.units) }
     invariant every visit in visits { visit.stop.mile.units <= walked }
+    invariant effort <= walked * 160 and leaves_after <= 50_000 + at * 2_000
     invariant effort == effort_between(trip, visits[visits.size - 1].stop.mile.units, walked)
     invariant every i in 1..visits.size { follows(trip, visits[i - 1], visits[i]) }
     invariant every entry in route[..at] {
