@@ -1,9 +1,9 @@
 // Puts each flag into words, with a way to mend it where there's a simple one.
 import ./rules/days { weekday }
-import ./rules/flags { Flag, Miss, flags, is_founded }
+import ./rules/flags { Flag, Miss, flags, is_collected, is_founded }
 import ./rules/itinerary { Visit }
 import ./rules/plan { Plan }
-import ./rules/post { days_to_wait, delivery_day, last_held_day, open_day }
+import ./rules/post { days_to_wait, delivery_day, last_held_day, never_opens, open_day }
 import ./rules/rations { Ration }
 import ./words
 
@@ -14,14 +14,78 @@ pub type Fix = wait(days: Int) | put_back
 
 pub data Notice { stop: Int, tone: Tone, title: Text, detail: Text, fix: Fix? = none }
 
+// The notice is on the flag's stop, says what's wrong, and sounds as serious as it is.
+spec fn tells(plan: Plan, flag: Flag, notice: Notice) -> Bool {
+  notice.stop == flag.stop and match flag.issue {
+    :closed => every visit in plan.itinerary.visits {
+      if visit.id == flag.stop { tells_of_closing(plan, visit, notice) }
+    }
+    :missed(_) => notice.tone == :problem and notice.title == "Mailed box will be missed"
+    :low_calories(_) => notice.tone == :warning and notice.title == "Short of calories"
+    :gear_late(_) | :too_late_to_mail => notice.tone == :problem
+    else => notice.tone == :warning
+  }
+}
+
+// A closed day is a problem, and no mere note, if the plan counts on food that the hiker can't get.
+spec fn tells_of_closing(plan: Plan, visit: Visit, notice: Notice) -> Bool {
+  is_counted_on = plan.rations.any(ration => ration.pickup == visit)
+  notice.stop == visit.id
+    and notice.title == "Closed on {weekday(visit.arrives).label}, when you arrive"
+    and (notice.tone == :problem or not (is_counted_on and never_opens(visit)))
+}
+
+spec fn tells_of_miss(notices: [Notice], stop: Int) -> Bool {
+  notices.any(
+    notice => notice.stop == stop
+      and notice.tone == :problem
+      and notice.title == "Mailed box will be missed"
+  )
+}
+
+// Returns all that the page has to warn of.
 pub fn notices_for(plan: Plan, today: Int) -> List<Notice> {
+  // Each flag becomes one notice.
+  claim result.size == flags(plan, today).size
+  claim every at, flag in flags(plan, today) { tells(plan, flag, result[at]) }
+
+  // So the hiker is told of each closed day, passed holding limit and box that they won't get.
+  claim every visit in plan.itinerary.visits {
+    if visit.stop.closed_on.has(weekday(visit.arrives)) {
+      result.any(notice => tells_of_closing(plan, visit, notice))
+    }
+  }
+
+  claim every visit in plan.itinerary.visits {
+    if plan.book.parcels.get(visit.id) is some(parcel)
+        and visit.arrives > parcel.mailed_on + visit.stop.transit_days + visit.stop.hold_days {
+      tells_of_miss(result, visit.id)
+    }
+  }
+
+  claim every id, parcel in plan.book.parcels {
+    plan.itinerary.visits.any(visit => visit.id == id and is_collected(visit, parcel))
+      or tells_of_miss(result, id)
+  }
+
+  claim every notice in result { plan.has_card(notice.stop) }
+
   flags(plan, today).map(flag => explain(plan, flag, today))
+}
+
+// Returns the notices with the problems first, and the notes last.
+pub fn by_urgency(notices: [Notice]) -> List<Notice> {
+  claim is_permutation(result, notices)
+  claim every at in 1..result.size { Int(result[at - 1].tone) <= Int(result[at].tone) }
+
+  notices.sorted_by(notice => Int(notice.tone))
 }
 
 pub fn explain(plan: Plan, flag: Flag, today: Int) -> Notice {
   proved require is_founded(plan, flag)
   claim never panics
   claim terminates
+  claim tells(plan, flag, result)
 
   stop = flag.stop
   match flag.issue {
@@ -79,6 +143,9 @@ fn visit_to(plan: Plan, stop: Int) -> Visit {
 }
 
 fn closed(plan: Plan, visit: Visit) -> Notice {
+  proved require plan.itinerary.visits.has(visit)
+  claim tells_of_closing(plan, visit, result)
+
   title = "Closed on {weekday(visit.arrives).label}, when you arrive"
   note = Notice { stop: visit.id, tone: :note, title, detail: "You pick nothing up here." }
   is_mailed = plan.book.parcels.has(visit.id)

@@ -1,11 +1,11 @@
 // Replans the small trip in generated ways, and checks each plan by other means than the rules.
 import ./changes { changes }
 import ./letter { letter }
-import ./notices { explain }
+import ./notices { explain, notices_for }
 import ./rules/book { Book }
 import ./rules/days { Weekday, weekday }
 import ./rules/examples { alder, birch, cedar, mail, monday, replanned, small_trip }
-import ./rules/flags { Flag, flags }
+import ./rules/flags { Flag }
 import ./rules/itinerary { Visit, check_in }
 import ./rules/pantry { Gear }
 import ./rules/plan { Plan }
@@ -90,7 +90,7 @@ test "whatever is replanned, the hiker is fed, no gear goes twice, and it can al
       expect plan.boxes.count(box => box.contents.gear.any(line => line.id == id)) <= 1
     }
 
-    notices = flags(plan, monday + today).map(flag => explain(plan, flag, monday + today))
+    notices = notices_for(plan, monday + today)
     expect not letter(plan, notices, monday + today).is_blank()
     is_repacked = [0, 1, 2, 3].any(id => before.box_for(id)?.contents != plan.box_for(id)?.contents)
     if is_repacked and step is not :mail(_, _) {
@@ -150,7 +150,7 @@ test "on any day of any plan, the hiker is warned about just the places that are
   for step in steps { book = after(book, step) }
   plan = Plan(book)
   for today in plan.itinerary.starts - 1..=plan.itinerary.finishes {
-    notices = flags(plan, today).map(flag => explain(plan, flag, today))
+    notices = notices_for(plan, today)
     for ration in plan.rations.filter(ration => ration.source == :top_up) {
       ending = advice(plan, ration.after, today)
       expect notices.any(notice => notice.stop == ration.after and notice.detail.ends_with(ending))

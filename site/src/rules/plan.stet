@@ -45,6 +45,9 @@ pub type Plan {
   pub readonly rations: List<Ration>,
   pub readonly boxes: List<FoodBox>,
 }
+  claim every visit in @itinerary.visits {
+    visit.id == trailhead_id or @book.trip.stops.has(visit.id)
+  }
   claim feed_once(@rations, @itinerary.starts, @itinerary.finishes + 1)
   claim every ration in @rations {
     @itinerary.visits.has(ration.pickup) and is_in_hand(ration, @book.parcels)
@@ -201,6 +204,18 @@ fn mile_of(book: Book, id: Int) -> Miles {
 pub fn Plan.place_name(self, id: Int) -> Text {
   if @book.trip.stops.get(id) is some(stop) { return stop.name }
   if @book.parcels.get(id) is some(parcel) { parcel.to.name } else { @book.trip.trailhead }
+}
+
+// The trail screen has a card for the start, for each stop, and for each of the stray boxes.
+pub spec fn Plan.has_card(self, id: Int) -> Bool {
+  id == trailhead_id
+    or @book.trip.stops.has(id)
+    or @boxes.any(box => box.id == id and @is_stray(box))
+}
+
+// A stray box was mailed to a stop that has since been deleted.
+pub fn Plan.is_stray(self, box: FoodBox) -> Bool {
+  box.status is :mailed(_) and not @book.trip.stops.has(box.id)
 }
 
 pub fn Plan.box_for(self, stop: Int) -> FoodBox? { @boxes.first_where(box => box.id == stop) }

@@ -1,6 +1,6 @@
 // The plan's flags, on a stop's card and in a list of them all.
 import icons { Icon }
-import ../notices { Fix, Notice }
+import ../notices { Fix, Notice, by_urgency }
 import ../state
 import ../words
 
@@ -23,17 +23,17 @@ pub view StopNotices(stop: Int) {
 }
 
 pub view Attention() {
-  live by_urgency = state.notices.sorted_by(notice => Int(notice.tone))
+  live notices = by_urgency(state.notices)
 
   <div class="card stack attention">
     <h2>"Needs attention"</h2>
-    if @by_urgency.is_empty() {
+    if @notices.is_empty() {
       <p class="all-clear">
         <Icon name={icons.circle_check}/>
         "Nothing. Every stop is open when you get there, and no box is missed."
       </p>
     }
-    <NoticeLinks notices={@by_urgency}/>
+    <NoticeLinks notices={@notices}/>
   </div>
 }
 

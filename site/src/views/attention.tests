@@ -1,6 +1,10 @@
 import test_tabs { BrowserTab, css }
 import ../pages { arrivals, mailings, open_book, small_book, supplies }
-import ../rules/examples { birch, cedar, replanned }
+import ../notices { Notice, notices_for }
+import ../rules/book { Book }
+import ../rules/examples { alder, birch, cedar, monday, replanned }
+import ../rules/pantry { Gear }
+import ../rules/plan { Plan }
 
 with test_tabs
 
@@ -71,4 +75,93 @@ test "a top-up at a shop that the hiker has passed says so" {
   expect on_cards(tab) == [
     "Mailed box is 1 day short. Buy 1 day of food at Alder. That's behind you now, so check that you have it.",
   ]
+}
+
+test "a later start is flagged on just the days that Birch is closed or Cedar has sent its box back" {
+  late = each(0..=7)
+  tab = open_book(replanned(small_book(mailed: [cedar]), trip => trip.starts += late))
+  expected: List<Text> = match late {
+    0 => []
+    1 => ["Birch: Closed on Saturday, when you arrive", "Cedar: Mailed box will be missed"]
+    2 => ["Birch: Closed on Sunday, when you arrive", "Cedar: Mailed box will be missed"]
+    else => ["Cedar: Mailed box will be missed"]
+  }
+
+  expect tab.texts(css(".attention .notice[data-tone=problem]")) == expected
+  expect tab.count(css(".stop .notice[data-tone=problem]")) == expected.size
+  expect tab.count(css(".pin.problem")) == expected.size
+}
+
+// Between them, these have every kind of flag, on every kind of card.
+fn troubled_books() -> List<Book> {
+  all_mailed = small_book(mailed: [alder, birch, cedar])
+  [
+    replanned(all_mailed, trip => trip.starts += 1),
+    replanned(all_mailed, trip => trip.starts -= 7),
+    replanned(all_mailed, trip => {
+      trip.stops.swap_remove(alder)
+      trip.stops[birch].is_skipped = true
+      trip.length = 80
+    }),
+    replanned(all_mailed, trip => {
+      (trip.hiker, trip.menu.calories) = ("Joanna", 9_000)
+      trip.stops[alder].rest_days = 1
+      trip.stops[birch].rest_days = 2
+      trip.gear[21] = Gear { name: "Axe", ounces: 12, needed_by: 40 }
+    }),
+    replanned(small_book(), trip => {
+      trip.starts = monday
+      trip.stops[birch].address = ""
+      trip.stops[cedar].checked_in = monday
+    }),
+  ]
+}
+
+test "the troubled books have every kind of notice" {
+  notices = troubled_books().flat_map(book => notices_for(Plan(book), monday))
+  for words in [
+    "You'd leave before it opens",
+    "while you're resting here",
+    "closed for your whole stay",
+    "The holding limit ends",
+    "It isn't due there until",
+    "Its stop has been deleted",
+    "You're skipping this stop",
+    "past your finish",
+    "Mailed box is 3 days short",
+    "Mailed to a different label",
+    "Short of calories",
+    "Axe won't reach you in time",
+    "No address",
+    "Check-in doesn't fit",
+    "Mailing is overdue",
+    "Too late to mail",
+  ] {
+    expect notices.any(notice => in_full(notice).contains(words))
+  }
+}
+
+fn in_full(notice: Notice) -> Text { "{notice.title}. {notice.detail}" }
+
+// No claim says what a view draws, so this takes over where those on notices_for stop.
+test "each notice is listed, and is on its stop's card and its box's page" {
+  set_time_limit(120s)
+  book = troubled_books()[each(0..troubled_books().size)]
+  plan = Plan(book)
+  notices = notices_for(plan, monday)
+  tab = open_book(book)
+  expect listed(tab).sorted()
+    == notices.map(notice => "{plan.place_name(notice.stop)}: {notice.title}").sorted()
+  expect tab.count(css(".all-clear")) == 0
+  for stop in 0..=3 {
+    expect tab.texts(css("#stop-{stop} .notice p"))
+      == notices.filter(notice => notice.stop == stop).map(in_full)
+  }
+
+  for box in plan.boxes {
+    tab.click(css("#stop-{box.id} a.supply"))
+    expect tab.texts(css(".notice p"))
+      == notices.filter(notice => notice.stop == box.id).map(in_full)
+    tab.back()
+  }
 }

@@ -32,7 +32,7 @@ pub view Timeline() {
         </header>
       </div>
     </li>
-    for box in state.plan.boxes if box.is_missed() and not state.trip.stops.has(box.id) {
+    for box in state.plan.boxes if state.plan.is_stray(box) {
       <li class="stop finish left-out" id="stop-{box.id}">
         <p class="when">"Deleted"</p>
         <div class="place"><header><h3>{box.to.name}</h3></header><Supplies stop={box.id}/></div>
