@@ -5,6 +5,8 @@ import ./rules/itinerary { Visit }
 import ./rules/plan { Plan }
 import ./rules/post { days_to_wait, delivery_day, last_held_day, never_opens, open_day }
 import ./rules/rations { Ration }
+import ./rules/trip { trailhead_id }
+import ./text_lemmas { joining_keeps_parts }
 import ./words
 
 // A problem leaves the hiker without something, and a warning might. A note needs nothing done.
@@ -24,6 +26,33 @@ spec fn tells(plan: Plan, flag: Flag, notice: Notice) -> Bool {
     :low_calories(_) => notice.tone == :warning and notice.title == "Short of calories"
     :gear_late(_) | :too_late_to_mail => notice.tone == :problem
     else => notice.tone == :warning
+  }
+}
+
+// What the hiker has to be told of a top-up: how much, where, and whether that's behind them.
+spec fn advice_on(plan: Plan, top_up: Ration, today: Int) -> [u8] {
+  days = top_up.until - top_up.from
+  amount = decimal_with_commas(days) + if days == 1 { " day" } else { " days" }
+  place = if top_up.pickup.id == trailhead_id {
+    "before you start"
+  } else {
+    "at " + top_up.pickup.stop.name
+  }
+
+  warning = if plan.itinerary.is_behind(top_up.pickup, today) {
+    " That's behind you now, so check that you have it."
+  } else {
+    ""
+  }
+
+  "Buy " + amount + " of food " + place + "." + warning
+}
+
+spec fn names_each_top_up(plan: Plan, stop: Int, today: Int, text: [u8]) -> Bool {
+  every ration in plan.rations {
+    if ration.source == :top_up and ration.after == stop {
+      text.contains(advice_on(plan, ration, today))
+    }
   }
 }
 
@@ -68,9 +97,28 @@ pub fn notices_for(plan: Plan, today: Int) -> List<Notice> {
       or tells_of_miss(result, id)
   }
 
+  // Each top-up is spelled out on the card of the box that falls short.
+  claim every ration in plan.rations {
+    if ration.source == :top_up {
+      result.any(
+        notice => notice.stop == ration.after
+          and notice.detail.contains(advice_on(plan, ration, today))
+      )
+    }
+  }
+
   claim every notice in result { plan.has_card(notice.stop) }
 
-  flags(plan, today).map(flag => explain(plan, flag, today))
+  found = flags(plan, today)
+  notices = found.map(flag => explain(plan, flag, today))
+  prove every at, flag in found {
+    if flag.issue is :missed(_) | :runs_short(_) {
+      notices[at].stop == flag.stop
+        and names_each_top_up(plan, flag.stop, today, notices[at].detail)
+    }
+  }
+
+  notices
 }
 
 // Returns the notices with the problems first, and the notes last.
@@ -86,6 +134,9 @@ pub fn explain(plan: Plan, flag: Flag, today: Int) -> Notice {
   claim never panics
   claim terminates
   claim tells(plan, flag, result)
+  claim if flag.issue is :missed(_) | :runs_short(_) {
+    names_each_top_up(plan, flag.stop, today, result.detail)
+  }
 
   stop = flag.stop
   match flag.issue {
@@ -161,6 +212,8 @@ fn closed(plan: Plan, visit: Visit) -> Notice {
 }
 
 fn missed(plan: Plan, stop: Int, miss: Miss, today: Int) -> Notice {
+  claim names_each_top_up(plan, stop, today, result.detail)
+
   title = "Mailed box will be missed"
   visit = plan.itinerary.visit_to(stop) else {
     (reason, fix) = off_route(plan, stop)
@@ -194,10 +247,17 @@ fn off_route(plan: Plan, id: Int) -> (Text, Fix?) {
 fn wait_for(visit: Visit, mailed_on: Int?) -> Fix? { Fix.wait(try days_to_wait(visit, mailed_on)) }
 
 fn top_up_advice(plan: Plan, stop: Int, today: Int) -> Text {
-  plan.top_ups_after(stop).map(top_up => shop_advice(plan, top_up, today)).join(" ")
+  claim names_each_top_up(plan, stop, today, result)
+
+  sentences = plan.top_ups_after(stop).map(top_up => shop_advice(plan, top_up, today))
+  proof joining_keeps_parts(sentences, " ")
+  sentences.join(" ")
 }
 
 fn shop_advice(plan: Plan, top_up: Ration, today: Int) -> Text {
+  proved require plan.rations.has(top_up)
+  claim result == advice_on(plan, top_up, today)
+
   place = if top_up.pickup.is_trailhead() {
     "before you start"
   } else {

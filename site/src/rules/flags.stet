@@ -7,6 +7,7 @@ import ./plan { FoodBox, Plan }
 import ./post {
   Parcel, can_collect, collection_day, delivery_day, destination_of, last_held_day, open_day,
 }
+import ./rations { Ration }
 import ./trip { Id }
 
 // Why the hiker won't get a box that's been mailed.
@@ -50,6 +51,11 @@ pub fn flags(plan: Plan, today: Int) -> List<Flag> {
   // A box is flagged if it has too few calories for the days that it feeds, or too few days.
   claim every box in plan.boxes { has_food_flags(plan, box, result) }
 
+  // So each top-up has a flag to explain it.
+  claim every ration in plan.rations {
+    if ration.source == :top_up { explains_top_up(result, ration.after) }
+  }
+
   // Each piece of gear is in a box that the hiker gets by its mile, or else it's flagged.
   claim every id, item in plan.book.trip.gear {
     plan.boxes.any(box => brings(box, id, item)) or result.any(flag => flag.issue == :gear_late(id))
@@ -59,7 +65,33 @@ pub fn flags(plan: Plan, today: Int) -> List<Flag> {
 
   arrivals = plan.itinerary.visits.flat_map(visit => arrival_flags(plan, visit))
   prove every visit in plan.itinerary.visits { has_arrival_flags(plan, visit, arrivals) }
-  arrivals + off_route_flags(plan) + packing_flags(plan, today)
+  found = arrivals + off_route_flags(plan) + packing_flags(plan, today)
+  prove every ration in plan.rations {
+    if ration.source == :top_up { explains_top_up(found, ration.after) }
+  } by {
+    top_up_is_flagged(plan, ration, found)
+  }
+
+  found
+}
+
+spec fn explains_top_up(found: [Flag], stop: Int) -> Bool {
+  found.any(flag => flag.stop == stop and flag.issue is :missed(_) | :runs_short(_))
+}
+
+// A top-up follows a mailed box, which is either missed or runs short.
+proof fn top_up_is_flagged(plan: Plan, top_up: Ration, found: [Flag]) {
+  require plan.rations.has(top_up) and top_up.source == :top_up
+  require every visit in plan.itinerary.visits { has_arrival_flags(plan, visit, found) }
+  require every box in plan.boxes { has_food_flags(plan, box, found) }
+  claim explains_top_up(found, top_up.after)
+
+  prove plan.book.parcels.has(top_up.after)
+
+  if plan.boxes.first_where(box => box.id == top_up.after) is some(box) {
+    prove box.visit is some(visit) and has_arrival_flags(plan, visit, found)
+    prove is_got(box) == runs_short(plan, box)
+  }
 }
 
 // What a flag speaks of is in the plan, and the alarms for a closed day and a missed box are true.

@@ -172,9 +172,21 @@ pub fn Itinerary.day_count(self) -> Int { @finishes - @starts + 1 }
 
 pub fn Itinerary.visit_to(self, id: Int) -> Visit? { @visits.first_where(visit => visit.id == id) }
 
+// A visit is behind the hiker once its last day has gone, which for the start is
+// the hike's first day, or once they've checked in further on.
+pub spec fn Itinerary.is_behind(self, visit: Visit, today: Int) -> Bool {
+  any at in 0..@visits.size {
+    @visits[at] == visit
+      and (today > (if at == 0 { @starts } else { visit.arrives + visit.stop.rest_days })
+        or any later in at + 1..@visits.size { @visits[later].stop.checked_in is not none })
+  }
+}
+
 // The page can't know where the hiker really is, so it goes by the plan's dates and the check-ins.
 // The visit to the trailhead is on the eve of the hike, but they're still there the next morning.
 pub fn Itinerary.has_left(self, visit: Visit, today: Int) -> Bool {
+  claim if @visits.has(visit) { result == @is_behind(visit, today) }
+
   last_day_there = if visit.is_trailhead() { @starts } else { visit.last_day() }
   today > last_day_there
     or @visits.any(later => later.arrives > visit.arrives and later.stop.checked_in is not none)
