@@ -1,6 +1,7 @@
 // The page's screens. Each one's file has to be imported here.
 import calls { CallError }
 import widgets/dialog
+import ./rules/book { Book }
 import ./state
 import ./views/box_page
 import ./views/boxes
@@ -12,6 +13,20 @@ import ./views/trail
 
 // No screen unseals a mailed box unless the hiker has said yes to a question.
 claim before state.take_back(_) { dialog.confirm returned true }
+claim before Book.take_back(_, _) { dialog.confirm returned true }
+
+// Nor does any replace the book without a yes. The untouched sample has a way of its own.
+claim before state.replace_book(_) { dialog.confirm returned true }
+
+// Nothing else writes to the saved book, so there's no way around those two.
+claim never uses Storage.set except [
+  state.replace_book,
+  state.replace_untouched_sample,
+  state.take_back,
+  state.mail,
+  state.new_id,
+  state.save_trip,
+]
 
 view NotFound(error: CallError) at else in Layout {
   <title>"Not found · Box Book"</title>

@@ -8,7 +8,7 @@ import ./rules/book { Book }
 import ./rules/days { Day, day_of }
 import ./rules/plan { Plan }
 import ./rules/post { Parcel }
-import ./rules/sample { sample_book }
+import ./rules/sample { replace_if_untouched, sample_book }
 import ./rules/trip { Id, Pace, RestDays, Stop, Trip }
 
 pub var today = local_day()
@@ -35,7 +35,7 @@ pub live latest_changes: List<Change> = if @earlier_plan is some(earlier) {
   []
 }
 
-pub live is_untouched_sample = @store.value == @sample and not @store.is_unreadable
+live is_untouched_sample = @store.value == @sample and not @store.is_unreadable
 pub live is_unreadable = @store.is_unreadable
 pub live can_undo = @history.can_undo()
 pub live can_redo = @history.can_redo()
@@ -91,6 +91,17 @@ pub fn replace_book(book: Book) {
   forget_history()
 }
 
+// Returns false, and changes nothing, if the hiker has anything to lose.
+pub fn replace_untouched_sample(book: Book) -> Bool {
+  if not @is_untouched_sample { return false }
+
+  // Another tab may have saved a change that this one hasn't heard of yet.
+  sample_now = copy @sample
+  is_replaced = @store.change(saved => replace_if_untouched(edit saved, sample_now, book))
+  if is_replaced { forget_history() }
+  is_replaced
+}
+
 pub fn go_back() {
   var earlier = copy @trip
   if @history.undo(edit earlier) { return_to(earlier) }
@@ -107,13 +118,7 @@ fn return_to(version: Trip) {
   @is_changing_pace = false
 }
 
-fn save_trip(change: pure fn(edit Trip)) {
-  @store.change(book => {
-    var changed = copy book.trip
-    change(edit changed)
-    book.replan(changed)
-  })
-}
+fn save_trip(change: pure fn(edit Trip)) { @store.change(book => book.change_trip(change)) }
 
 fn forget_history() {
   @history.clear()

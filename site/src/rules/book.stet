@@ -24,6 +24,12 @@ pub fn Book.replan(edit self, take trip: Trip) {
   @trip = trip
 }
 
+pub fn Book.change_trip(edit self, change: pure fn(edit Trip)) {
+  claim identical(self, Book { ..old self, trip: @trip })
+
+  change(edit @trip)
+}
+
 // Returns an id for a stop, a food or a piece of gear. The count is outside the trip, so that Undo
 // can't hand the id of a mailed box's stop to another.
 pub fn Book.new_id(edit self) -> Id {

@@ -8,7 +8,7 @@ import ../rules/book { Book }
 import ../rules/days { date_of }
 import ../state
 import ./forms { FormDialog }
-import ./trip_form { may_replace_book }
+import ./trip_form { offer_to_replace }
 
 pub view BackupDialog(on.close) {
   var is_unreadable = false
@@ -21,8 +21,7 @@ pub view BackupDialog(on.close) {
     }
 
     @is_unreadable = false
-    if not await may_replace_book() { return }
-    state.replace_book(book)
+    if not await offer_to_replace(book) { return }
     router.push("/")
     await on.close()
   }

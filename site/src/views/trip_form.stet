@@ -67,9 +67,8 @@ pub view NewTripForm(on.close) {
 
   fn start(entry: Entry) {
     var trip = entry.over(@blank)
-    if not await may_replace_book() { return }
     if @keeps_pantry { trip.borrow_pantry(state.trip) }
-    state.replace_book(Book(trip))
+    if not await offer_to_replace(Book(trip)) { return }
     router.push("/")
     await on.close()
   }
@@ -87,15 +86,17 @@ pub view NewTripForm(on.close) {
   </FormDialog>
 }
 
-// Asks first, unless all that would be lost is the untouched sample.
-pub fn may_replace_book() -> Bool {
-  if state.is_untouched_sample { return true }
-  await dialog.confirm(
+// Asks first, unless all that would be lost is the untouched sample. Returns false after a no.
+pub fn offer_to_replace(book: Book) -> Bool {
+  if state.replace_untouched_sample(book) { return true }
+  is_sure = await dialog.confirm(
     "Replace {state.trip.name}?",
     detail: "Its stops and its record of mailed boxes will be erased, and Undo won't bring them back.",
     accept: "Replace it",
     is_destructive: true,
   )
+  if is_sure { state.replace_book(book) }
+  is_sure
 }
 
 view TripFields(trip: Trip) {

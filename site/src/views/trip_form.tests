@@ -64,3 +64,21 @@ test "a hike of one's own is only replaced after a yes" {
   expect tab.texts(css("h1")) == ["Long Path"] and tab.is_disabled("Undo")
   expect tab.texts(css(".attention .notice")) == ["Trailhead: Short of calories"]
 }
+
+test "the sample is only replaced after a yes once it's been changed, even in another tab" {
+  tab = open_tab("/")
+  tab.click("Plan my own hike")
+  open_tab("/").click("Skip Marlow")
+  fill_in_new_hike(tab)
+  expect tab.is_visible("Replace Cinder Crest Trail?")
+  expect tab.texts(css("h1")) == ["Cinder Crest Trail"]
+}
+
+test "a saved book that can't be read is only replaced after a yes" {
+  tab = open_tab("/")
+  tab.store(:local, "book", "not a book")
+  tab.reload()
+  tab.click("Plan my own hike")
+  fill_in_new_hike(tab)
+  expect tab.is_visible("Replace it") and tab.count(css(".unreadable")) == 1
+}
