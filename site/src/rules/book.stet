@@ -16,7 +16,7 @@ pub type Book {
 
 pub Book is Json
 
-pub fn Book.new(trip: Trip) -> Book { Book { trip } }
+pub fn Book.new(trip: Trip) -> Book { Book { trip, next_id: id_after(trip) } }
 
 pub fn Book.replan(edit self, take trip: Trip) {
   claim identical(self, Book { ..old self, trip: old trip })
@@ -25,9 +25,23 @@ pub fn Book.replan(edit self, take trip: Trip) {
 }
 
 pub fn Book.change_trip(edit self, change: pure fn(edit Trip)) {
-  claim identical(self, Book { ..old self, trip: @trip })
+  claim identical(@parcels, old @parcels) and @next_id >= old @next_id
 
+  // Undo can bring back a stop that this deletes, so its id must never be given to another.
+  claim every id, _ in old @trip.stops { id < @next_id or id > largest_counted_id }
+
+  @next_id = max(@next_id, id_after(@trip))
   change(edit @trip)
+}
+
+// Only a backup that's been edited by hand has a larger id, and counting on from it could overflow.
+const largest_counted_id = 1_000_000_000_000
+
+fn id_after(trip: Trip) -> Id {
+  claim every id, _ in trip.stops { id < result or id > largest_counted_id }
+
+  ids = trip.stops.keys() + trip.pantry.keys() + trip.gear.keys()
+  (ids.filter(id => id <= largest_counted_id).max() else 0) + 1
 }
 
 // Returns an id for a stop, a food or a piece of gear. The count is outside the trip, so that Undo

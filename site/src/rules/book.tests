@@ -22,9 +22,22 @@ test "a box can't be mailed twice, unless it's taken back" {
 
 test "an id isn't given out again, even once its stop has gone" {
   var book = Book(small_trip())
-  expect book.new_id() == 4
+  expect book.new_id() == 16
   book.replan(small_trip())
-  expect book.new_id() == 5
+  expect book.new_id() == 17
+}
+
+test "a deleted stop's id isn't given out, even in a book that was saved without counting it" {
+  var book = Book { trip: small_trip() }
+  book.change_trip(trip => _ = trip.stops.swap_remove(birch))
+  expect book.new_id() == 16
+}
+
+test "a huge id in a backup doesn't stop the count" {
+  var trip = small_trip()
+  trip.stops[Int.max_value()] = trip.stops[birch]
+  var book = Book(trip)
+  expect book.new_id() == 16
 }
 
 test "a book reads back as it was saved" (book: Book) {

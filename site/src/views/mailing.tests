@@ -71,3 +71,19 @@ test "when two tabs mail one box, the first stands and the second's form goes" {
 test "the box from home can't be mailed" {
   expect not open_book(small_book(), "/boxes/0").is_visible("Mark as mailed")
 }
+
+test "Undo doesn't hand a new stop's mailed box to one that was deleted" {
+  tab = open_book(small_book())
+  tab.click("Edit Birch")
+  tab.click("Delete stop")
+  tab.click("Add a stop")
+  tab.type("Name", "Dogwood")
+  tab.type("Trail mile", "70")
+  tab.click("Save stop")
+  tab.click(css(".stop:nth-child(3) a.supply"))
+  mail_today(tab)
+  for _ in 0..2 { tab.click(css(".tools [aria-label=Undo]")) }
+  tab.click("Trail")
+  expect mailings(tab)[2] == "Mail Wed, Mar 10"
+  expect tab.texts(css(".attention .notice")) == ["Dogwood: Mailed box will be missed"]
+}
