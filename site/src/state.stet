@@ -118,7 +118,7 @@ fn return_to(version: Trip) {
   @is_changing_pace = false
 }
 
-fn save_trip(change: pure fn(edit Trip)) { @store.change(book => book.change_trip(change)) }
+fn save_trip(change: pure fn(edit Trip)) { @store.change(book => book.replan(change)) }
 
 fn forget_history() {
   @history.clear()

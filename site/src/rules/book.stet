@@ -18,13 +18,7 @@ pub Book is Json
 
 pub fn Book.new(trip: Trip) -> Book { Book { trip, next_id: id_after(trip) } }
 
-pub fn Book.replan(edit self, take trip: Trip) {
-  claim identical(self, Book { ..old self, trip: old trip })
-
-  @trip = trip
-}
-
-pub fn Book.change_trip(edit self, change: pure fn(edit Trip)) {
+pub fn Book.replan(edit self, change: pure fn(edit Trip)) {
   claim identical(@parcels, old @parcels) and @next_id >= old @next_id
 
   // Undo can bring back a stop that this deletes, so its id must never be given to another.

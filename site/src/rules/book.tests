@@ -23,13 +23,13 @@ test "a box can't be mailed twice, unless it's taken back" {
 test "an id isn't given out again, even once its stop has gone" {
   var book = Book(small_trip())
   expect book.new_id() == 16
-  book.replan(small_trip())
+  book.replan(trip => trip = small_trip())
   expect book.new_id() == 17
 }
 
 test "a deleted stop's id isn't given out, even in a book that was saved without counting it" {
   var book = Book { trip: small_trip() }
-  book.change_trip(trip => _ = trip.stops.swap_remove(birch))
+  book.replan(trip => _ = trip.stops.swap_remove(birch))
   expect book.new_id() == 16
 }
 

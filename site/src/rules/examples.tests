@@ -62,6 +62,6 @@ pub fn mail(edit book: Book, stop: Id) {
 pub fn replanned(book: Book, change: fn(edit Trip)) -> Book {
   var trip = copy book.trip, after = copy book
   change(edit trip)
-  after.replan(trip)
+  after.replan(replaced => replaced = copy trip)
   after
 }

@@ -38,7 +38,7 @@ test "a mailed box outlasts its stop, its food and any other change to the trip"
   var book = Book(small_trip())
   mail(edit book, birch)
   before = Plan(book).box_for(birch) else panic("it was mailed")
-  book.replan(other)
+  book.replan(trip => trip = copy other)
   after = Plan(book).box_for(birch) else panic("it was mailed")
   expect after.to == Destination { name: "Birch", hiker: "", address: "2 Birch St" }
   expect after.contents == before.contents and after.contents.servings_of(chili) == 2
