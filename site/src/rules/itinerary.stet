@@ -51,6 +51,7 @@ spec fn effort_between(trip: Trip, from: Int, to: Int) -> Int {
 // The hiker sets out the morning after their rest days. `day` is the first by whose end they've
 // covered the trail to `mile`.
 spec fn is_reached_on(trip: Trip, from: Visit, mile: Miles, day: Int) -> Bool {
+  opaque
   days = day - (from.arrives + from.stop.rest_days)
   effort = effort_between(trip, from.stop.mile.units, mile.units)
   days >= 1
@@ -129,6 +130,9 @@ pub fn Itinerary.new(trip: Trip) -> Itinerary {
 
     // A check-in can't put the hiker here while they're still at the stop before.
     arrives = max(expected, leaves_after + 1)
+
+    // This is the one new date, and the invariant has the rest.
+    prove follows(trip, visits[visits.size - 1], Visit { id, stop, arrives })
     visits.push(Visit { id, stop, arrives })
     leaves_after = arrives + stop.rest_days
     effort = 0

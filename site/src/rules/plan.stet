@@ -258,6 +258,10 @@ pub fn Plan.purchases_at(self, stop: Int) -> List<Ration> {
 pub fn Plan.days_to_buy(self, stop: Int) -> Int { @purchases_at(stop).sum(ration => ration.days()) }
 
 pub fn Plan.ration_on(self, day: Int) -> Ration? {
+  claim (result is not none) == (@itinerary.starts <= day <= @itinerary.finishes)
+  claim if result is some(ration) { @rations.has(ration) and ration.from <= day < ration.until }
+
+  proof count_range(@rations, ration => ration.feeds(day))
   @rations.first_where(ration => ration.feeds(day))
 }
 
