@@ -138,6 +138,7 @@ spec fn has_food_flags(plan: Plan, box: FoodBox, found: [Flag]) -> Bool {
 
 // The box has less in it than the menu asks for, on the days that it feeds.
 spec fn is_too_light(plan: Plan, box: FoodBox) -> Bool {
+  opaque
   calories = box.contents.food.sum(line => line.servings * line.calories)
   any ration in plan.rations {
     ration.source is :unsent_box | :mailed_box
@@ -148,6 +149,7 @@ spec fn is_too_light(plan: Plan, box: FoodBox) -> Bool {
 
 // The hiker gets the box, but has to buy more.
 spec fn runs_short(plan: Plan, box: FoodBox) -> Bool {
+  opaque
   is_got(box) and plan.rations.any(ration => ration.source == :top_up and ration.after == box.id)
 }
 
@@ -222,6 +224,7 @@ fn packing_flags(plan: Plan, today: Int) -> List<Flag> {
   }
 
   found = plan.boxes.flat_map(box => box_flags(plan, box, today))
+  prove every box in plan.boxes { has_food_flags(plan, box, found) }
   found + plan.book.trip.gear.keys().filter_map(id => gear_flag(plan, id))
 }
 
@@ -244,8 +247,10 @@ fn box_issues(plan: Plan, box: FoodBox, today: Int) -> List<Issue> {
 
   var issues = List<Issue>()
   days_short = plan.top_ups_after(box.id).sum(top_up => top_up.days())
+  prove (days_short > 0) == runs_short(plan, box)
   if days_short > 0 { issues.push(:runs_short(days_short)) }
   calories = plan.daily_calories(box)
+  prove calories < plan.book.trip.menu.calories or not is_too_light(plan, box)
   if calories < plan.book.trip.menu.calories { issues.push(:low_calories(calories)) }
   if box.to != destination_of(plan.book.trip, visit.stop) { issues.push(:address_changed) }
   if box.status is :unsent(mail_on) {
