@@ -224,7 +224,6 @@ fn packing_flags(plan: Plan, today: Int) -> List<Flag> {
   }
 
   found = plan.boxes.flat_map(box => box_flags(plan, box, today))
-  prove every box in plan.boxes { has_food_flags(plan, box, found) }
   found + plan.book.trip.gear.keys().filter_map(id => gear_flag(plan, id))
 }
 

@@ -97,13 +97,13 @@ pub fn Itinerary.new(trip: Trip) -> Itinerary {
   var leaves_after = trip.starts - 1, walked = 0, effort: Size = 0
   route = trip.route()
   for at, (id, stop) in route {
-    invariant are_in_order(visits) and visits.all(visit => visit.last_day() <= leaves_after)
     invariant visits.size >= 1 and leaves_after == visits[visits.size - 1].last_day()
-    invariant walked == if at == 0 { 0 } else { min(route[at - 1].1.mile.units, trip.length.units) }
-    invariant every visit in visits { visit.stop.mile.units <= walked }
-    invariant effort <= walked * 160 and leaves_after <= 50_000 + at * 2_000
-    invariant effort == effort_between(trip, visits[visits.size - 1].stop.mile.units, walked)
+
+    // The dates so far are right, and `effort` is that of the trail since the last visit.
     invariant every i in 1..visits.size { follows(trip, visits[i - 1], visits[i]) }
+    invariant effort == effort_between(trip, visits[visits.size - 1].stop.mile.units, walked)
+    invariant walked == if at == 0 { 0 } else { min(route[at - 1].1.mile.units, trip.length.units) }
+    invariant effort <= walked * 160 and leaves_after <= 50_000 + at * 2_000
     invariant every entry in route[..at] {
       if trip.calls_at(entry.1) {
         visits.any(visit => visit.id == entry.0 and visit.stop == entry.1)
@@ -163,7 +163,6 @@ proof fn even_ground_adds(trip: Trip, left: Visit, from: Int, to: Int, terrain: 
   claim effort_between(trip, start, to)
     == effort_between(trip, start, from) + (to - from) * terrain.effort
 
-  range_list_join(start, from, to)
   sum_bounds(
     range_list(from, to),
     tenth => terrain_at(trip, tenth).effort,

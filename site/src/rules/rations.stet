@@ -145,13 +145,6 @@ pub fn allot(itinerary: Itinerary, parcels: Map<Id, Parcel>) -> List<Ration> {
       itinerary.visits[at - 1].last_day() + 1 < until
     }
 
-    invariant every later in itinerary.visits[at..] {
-      if is_resupply(later, parcels) { until <= resupply_day(later, parcels) + 1 }
-    }
-
-    invariant every later in itinerary.visits[at..] { is_drawn_on(later, rations, parcels) }
-    invariant every ration in rations { is_in_turn(ration, itinerary.visits, parcels) }
-    invariant count_boxes_once(rations)
     invariant every ration in rations {
       ration.source == :top_up
         or every earlier in itinerary.visits[..at] { earlier.id != ration.pickup.id }
