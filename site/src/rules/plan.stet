@@ -67,6 +67,7 @@ pub type Plan {
 
   // Each ration that needs a box has one, which is packed for just that many days.
   claim every ration in @rations { has_its_box(ration, @boxes) }
+  claim every box in @boxes { is_needed(box, @rations) }
 
   // A stop has one box at most, which knows of the hiker's visit there.
   claim have_own_stops(@boxes)
@@ -86,6 +87,12 @@ spec fn has_its_box(ration: Ration, boxes: [FoodBox]) -> Bool {
     or boxes.any(
       box => box.id == ration.pickup.id and box.contents.days == ration.until - ration.from
     )
+}
+
+// Nobody is asked to pack a box that won't be eaten from.
+spec fn is_needed(box: FoodBox, rations: [Ration]) -> Bool {
+  box.status is :mailed(_)
+    or rations.any(ration => ration.source == :unsent_box and ration.pickup.id == box.id)
 }
 
 spec fn have_own_stops(boxes: [FoodBox]) -> Bool {
@@ -153,6 +160,7 @@ fn all_boxes(book: Book, itinerary: Itinerary, rations: [Ration]) -> List<FoodBo
   claim every id, _ in book.parcels { result.any(box => box.id == id) }
   claim every box in result { is_as_mailed(box, book.parcels) }
   claim every ration in rations { has_its_box(ration, result) }
+  claim every box in result { is_needed(box, rations) }
   claim have_own_stops(result)
   claim every box in result { knows_its_visit(box, itinerary.visits) }
   claim every box in result { is_ready_to_mail(box, book.trip) }
