@@ -44,3 +44,15 @@ test "a check-in can't be in the future, or before the stop before" {
 test "there's nowhere to check in before the hike starts" {
   expect not open_book(small_book()).is_visible("Check in at Alder")
 }
+
+test "checking in keeps the date of an earlier check-in that doesn't fit the plan" {
+  tab = open_book(replanned(small_book(), trip => trip.starts -= 28))
+  check_in_at(tab, "Birch", "2027-02-19")
+
+  // Rest days at the wrong stop push Birch to the 21st, until they're taken off again.
+  for _ in 0..3 { tab.click("Add a rest day at Alder") }
+  check_in_at(tab, "Cedar", "2027-02-25")
+  expect tab.is_visible("Birch: Check-in doesn't fit")
+  for _ in 0..3 { tab.click("Remove a rest day at Alder") }
+  expect arrivals(tab)[1..4] == ["Wed Feb 17", "Fri Feb 19", "Thu Feb 25"]
+}
