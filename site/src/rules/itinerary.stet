@@ -203,6 +203,14 @@ pub fn Itinerary.visit_before(self, id: Int) -> Visit? {
 // Fixes the day of one arrival. The earlier ones are fixed where the plan has them, or a later
 // change of pace would rewrite the past.
 pub fn check_in(edit trip: Trip, id: Int, day: Day) {
+  // No other check-in is changed, even one that doesn't fit the plan, and nor is anything else
+  // about a stop.
+  claim every other, was in old trip.stops {
+    trip.stops.get(other) is some(now)
+      and now == Stop { ..was, checked_in: now.checked_in }
+      and (other == id or was.checked_in is none or now.checked_in == was.checked_in)
+  }
+
   visits = Itinerary(trip).visits
   position = visits.find_where(visit => visit.id == id) else return
   for visit in visits[..position + 1] {
