@@ -200,9 +200,13 @@ pub fn Itinerary.visit_before(self, id: Int) -> Visit? {
   @visits.get(position - 1)
 }
 
-// Fixes the day of one arrival. The earlier ones are fixed where the plan has them, or a later
-// change of pace would rewrite the past.
+// Fixes the day of one arrival. Earlier ones that have no check-in are fixed where the plan has
+// them, or a later change of pace would rewrite the past.
 pub fn check_in(edit trip: Trip, id: Int, day: Day) {
+  claim if (old trip).stops.get(id) is some(was) and (old trip).calls_at(was) {
+    trip.stops.get(id) is some(now) and now.checked_in == day
+  }
+
   // No other check-in is changed, even one that doesn't fit the plan, and nor is anything else
   // about a stop.
   claim every other, was in old trip.stops {
@@ -215,7 +219,11 @@ pub fn check_in(edit trip: Trip, id: Int, day: Day) {
   position = visits.find_where(visit => visit.id == id) else return
   for visit in visits[..position + 1] {
     if edit trip.stops.get(visit.id) is some(stop) {
-      stop.checked_in = if visit.id == id { day } else { Day.of(visit.arrives) }
+      if visit.id == id {
+        stop.checked_in = day
+      } else if stop.checked_in is none {
+        stop.checked_in = Day.of(visit.arrives)
+      }
     }
   }
 }
