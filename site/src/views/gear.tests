@@ -1,6 +1,6 @@
 import test_tabs { BrowserTab, css }
 import ../pages { open_book, small_book }
-import ../rules/examples { alder }
+import ../rules/examples { alder, replanned }
 
 with test_tabs
 
@@ -35,4 +35,26 @@ test "gear that no box can bring in time is flagged, until it's deleted" {
   tab.click("Edit Axe")
   tab.click("Delete gear")
   expect tab.is_visible("No gear yet. Add what you'll need later on, such as new shoes.")
+}
+
+test "gear is flagged while its unsent box is for a stop that's closed for the whole stay" {
+  tab = open_book(replanned(small_book(), trip => trip.stops[alder].rest_days = 1), "/gear")
+  add_axe(tab, "60")
+  expect cells(tab)[3..] == ["Birch", "Won't reach you in time"]
+  tab.click("Trail")
+  expect tab.is_visible("Birch: Axe won't reach you in time")
+  tab.click("Wait 2 days at Birch")
+  expect not tab.is_visible("Birch: Axe won't reach you in time")
+}
+
+test "gear is flagged if it's too late to mail its box, unless a rest there makes up for that" {
+  // The hike starts today, so the hiker is at Alder on Wednesday, and a box would come on Saturday.
+  tab = open_book(replanned(small_book(), trip => trip.starts -= 14), "/gear")
+  add_axe(tab, "40")
+  expect cells(tab)[3..] == ["Alder", "Won't reach you in time"]
+  tab.click("Trail")
+  for _ in 0..2 { tab.click("Add a rest day at Alder") }
+  expect tab.is_visible("Alder: Axe won't reach you in time")
+  tab.click("Add a rest day at Alder")
+  expect not tab.is_visible("Alder: Axe won't reach you in time")
 }
