@@ -58,7 +58,8 @@ pub fn flags(plan: Plan, today: Int) -> List<Flag> {
 
   // Each piece of gear is in a box that the hiker gets by its mile, or else it's flagged.
   claim every id, item in plan.book.trip.gear {
-    plan.boxes.any(box => brings(box, id, item)) or result.any(flag => flag.issue == :gear_late(id))
+    plan.boxes.any(box => brings(box, id, item, today))
+      or result.any(flag => flag.issue == :gear_late(id))
   }
 
   claim every flag in result { is_founded(plan, flag) }
@@ -160,11 +161,19 @@ spec fn is_got(box: FoodBox) -> Bool {
   any day: Int { can_collect(visit, on, day) }
 }
 
-spec fn brings(box: FoodBox, id: Id, item: Gear) -> Bool {
+spec fn brings(box: FoodBox, id: Id, item: Gear, today: Int) -> Bool {
   is_got(box)
     and holds(box.contents, id)
     and box.visit is some(visit)
     and visit.stop.mile <= item.needed_by
+    and (box.status is not :unsent(_) or can_still_send(visit, today))
+}
+
+// There's still a day on which the helper can mail a box that the hiker will collect.
+spec fn can_still_send(visit: Visit, today: Int) -> Bool {
+  any sent: Int {
+    sent >= today and weekday(sent) != :sunday and any day: Int { can_collect(visit, sent, day) }
+  }
 }
 
 fn arrival_flags(plan: Plan, visit: Visit) -> List<Flag> {
@@ -220,11 +229,12 @@ fn packing_flags(plan: Plan, today: Int) -> List<Flag> {
   claim every flag in result { is_founded(plan, flag) }
   claim every box in plan.boxes { has_food_flags(plan, box, result) }
   claim every id, item in plan.book.trip.gear {
-    plan.boxes.any(box => brings(box, id, item)) or result.any(flag => flag.issue == :gear_late(id))
+    plan.boxes.any(box => brings(box, id, item, today))
+      or result.any(flag => flag.issue == :gear_late(id))
   }
 
   found = plan.boxes.flat_map(box => box_flags(plan, box, today))
-  found + plan.book.trip.gear.keys().filter_map(id => gear_flag(plan, id))
+  found + plan.book.trip.gear.keys().filter_map(id => gear_flag(plan, id, today))
 }
 
 fn box_flags(plan: Plan, box: FoodBox, today: Int) -> List<Flag> {
@@ -268,12 +278,12 @@ fn lateness(visit: Visit, mail_on: Int, today: Int) -> Issue {
 
 // Gear is late if it has no box, or if its box will be missed or comes after it's needed. The flag
 // goes on that box's stop, or else on the last stop before the gear is needed.
-pub fn gear_flag(plan: Plan, id: Id) -> Flag? {
+pub fn gear_flag(plan: Plan, id: Id, today: Int) -> Flag? {
   require plan.book.trip.gear.has(id)
   claim if result is some(flag) {
     flag.issue == :gear_late(id) and is_founded(plan, flag)
   } else {
-    plan.boxes.any(box => brings(box, id, plan.book.trip.gear[id]))
+    plan.boxes.any(box => brings(box, id, plan.book.trip.gear[id], today))
   }
 
   item = plan.book.trip.gear[id]

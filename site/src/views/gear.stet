@@ -24,8 +24,8 @@ data Row {
 
 Row is fields.Fields
 
-fn row_for(plan: Plan, id: Id, gear: Gear) -> Row {
-  is_late = gear_flag(plan, id) is not none
+fn row_for(plan: Plan, id: Id, gear: Gear, today: Int) -> Row {
+  is_late = gear_flag(plan, id, today) is not none
   row = Row {
     id,
     name: gear.name,
@@ -62,7 +62,7 @@ view GearPage() at "/gear" in Layout {
 }
 
 view GearTable(on.edit: Id) {
-  live rows = state.trip.gear.map((id, gear) => row_for(state.plan, id, gear))
+  live rows = state.trip.gear.map((id, gear) => row_for(state.plan, id, gear, state.today))
   live columns = [
     column("name", "Gear"),
     column("ounces", "Ounces"),
