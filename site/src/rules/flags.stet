@@ -271,13 +271,23 @@ fn box_issues(plan: Plan, box: FoodBox, today: Int) -> List<Issue> {
 }
 
 fn lateness(visit: Visit, mail_on: Int, today: Int) -> Issue {
-  soonest = if weekday(today) == :sunday { today + 1 } else { today }
-  is_in_time = delivery_day(visit.stop, soonest) <= (open_day(visit) else visit.arrives)
+  is_in_time = delivery_day(visit.stop, next_post(today)) <= (open_day(visit) else visit.arrives)
   if is_in_time { :overdue(mail_on) } else { :too_late_to_mail }
 }
 
-// Gear is late if it has no box, or if its box will be missed or comes after it's needed. The flag
-// goes on that box's stop, or else on the last stop before the gear is needed.
+// No mail goes on a Sunday.
+fn next_post(today: Int) -> Int {
+  if weekday(today) == :sunday { today + 1 } else { today }
+}
+
+// An unsent box is taken to go on its date, or by the next post if that has passed.
+fn will_be_collected(box: FoodBox, visit: Visit, today: Int) -> Bool {
+  :unsent(mail_on) = box.status else return not box.is_missed()
+  collection_day(visit, next_post(max(mail_on, today))) is not none
+}
+
+// Gear is late if it has no box, or if its box won't be collected or comes after it's needed. The
+// flag goes on that box's stop, or else on the last stop before the gear is needed.
 pub fn gear_flag(plan: Plan, id: Id, today: Int) -> Flag? {
   require plan.book.trip.gear.has(id)
   claim if result is some(flag) {
@@ -293,7 +303,8 @@ pub fn gear_flag(plan: Plan, id: Id, today: Int) -> Flag? {
   }
 
   box = try plan.box_for(stop)
-  is_in_time =
-    not box.is_missed() and box.visit is some(visit) and visit.stop.mile <= item.needed_by
+  is_in_time = box.visit is some(visit)
+    and will_be_collected(box, visit, today)
+    and visit.stop.mile <= item.needed_by
   if is_in_time { none } else { Flag { stop, issue: :gear_late(id) } }
 }

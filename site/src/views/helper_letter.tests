@@ -31,6 +31,7 @@ test "the message has each unsent box's date, label, contents and flags" {
     Label: Jo / 3 Cedar St / Hold for hiker, due Mar 23
     Pack: 2 × Oats, 2 × Wrap, 1 × Chili, 1 × Ramen, 4 × Bar, Axe
     Ask me first: Closed on Tuesday, when you arrive
+    Ask me first: Axe won't reach you in time
     """
 }
 
