@@ -85,3 +85,13 @@ test "a form that's open doesn't undo another tab's change to the same stop" {
   expect second.is_visible("Mile 20 · holds 9 days")
   expect second.texts(css("#stop-1 .shut")) == ["W"]
 }
+
+test "the toast brings a stop back even if other changes have come and gone since" {
+  tab = open_book(small_book())
+  tab.click("Edit Alder")
+  tab.click("Delete stop")
+  tab.click("Skip Cedar")
+  tab.click("Put back Cedar")
+  tab.click("Undo that")
+  expect arrivals(tab) == ["Mon Mar 15", "Wed Mar 17", "Fri Mar 19", "Tue Mar 23", "Thu Mar 25"]
+}
