@@ -24,12 +24,10 @@ pub view FoodForm(id: Id?, on.close) {
 
   fn delete(key: Id, name: Text) {
     on.close()
-    state.replan(trip => {
+    forms.delete_with_undo(name, trip => {
       trip.pantry.retain((other, _) => other != key)
       trip.extras.retain((place, _) => place.1 != key)
     })
-
-    forms.offer_undo("Deleted {name}.")
   }
 
   <FormDialog title={if id is none { "Add a food" } else { "Edit a food" }} on.close={on.close()}>

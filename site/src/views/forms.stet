@@ -2,7 +2,7 @@
 import unicode
 import widgets/dialog
 import widgets/toasts
-import ../rules/trip { Terrain }
+import ../rules/trip { Terrain, Trip }
 import ../state
 
 pub type Name = Text where not unicode.trim(it).is_empty(), "Enter a name."
@@ -49,15 +49,25 @@ fn describe(terrain: Terrain) -> Text {
   "{terrain.label} (takes {extra.abs()}% {if extra > 0 { "more" } else { "less" }} time)"
 }
 
-// The toast may outlast later changes, and its button mustn't undo one of those instead.
-pub action offer_undo(message: Text) {
+// Deletes something from the trip, and shows a toast that can bring it back.
+pub fn delete_with_undo(name: Text, delete: pure fn(edit Trip)) {
+  before = copy state.trip
+  state.replan(delete)
+  offer_undo("Deleted {name}.", before)
+}
+
+// The toast may outlast later changes, so the newest step in the history needn't be the deletion.
+// Its button puts the earlier trip back instead, unless that would lose one of those changes.
+action offer_undo(message: Text, before: Trip) {
   overlap if running
 
   after = copy state.trip
   if not await toasts.show_with_button(message, "Undo that") { return }
   if state.trip == after {
-    state.go_back()
-  } else {
+    state.replan(trip => trip = copy before)
+  } else if state.can_undo {
     toasts.show("The plan has changed since. Step back with Undo at the top of the page.")
+  } else {
+    toasts.show("The plan has changed since, so that wasn't undone.")
   }
 }

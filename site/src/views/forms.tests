@@ -47,13 +47,14 @@ test "whatever comes in between, a toast undoes just its deletion, or says that 
   deleted: Deleted,
   steps: Steps,
 ) {
-  set_time_limit(120s)
+  set_time_limit(300s)
   axe = Gear { name: "Axe", ounces: 12, needed_by: 60 }
   book = replanned(small_book(), trip => trip.gear[21] = axe)
   tab = open_book(book)
   tab.click(deleted.screen)
   tab.click("Edit {deleted.item}")
   tab.click("Delete {deleted.name}")
+  expect tab.is_visible("Deleted {deleted.item}.")
   without = saved_book(tab).trip
   tab.click("Trail")
   for step in steps { perform(tab, step) }

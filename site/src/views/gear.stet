@@ -107,8 +107,7 @@ view GearForm(id: Id?, on.close) {
 
   fn delete(key: Id, name: Text) {
     on.close()
-    state.replan(trip => trip.gear.retain((other, _) => other != key))
-    forms.offer_undo("Deleted {name}.")
+    forms.delete_with_undo(name, trip => trip.gear.retain((other, _) => other != key))
   }
 
   <FormDialog title={if id is none { "Add gear" } else { "Edit gear" }} on.close={on.close()}>

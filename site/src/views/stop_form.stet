@@ -61,9 +61,7 @@ pub view StopForm(id: Id?, on.close) {
   }
 
   fn delete(key: Id) {
-    message = "Deleted {@stop.name}."
-    state.replan(trip => trip.stops.retain((other, _) => other != key))
-    forms.offer_undo(message)
+    forms.delete_with_undo(copy @stop.name, trip => trip.stops.retain((other, _) => other != key))
     on.close()
   }
 
