@@ -44,3 +44,33 @@ test "the page says so if the saved book can't be read" {
   tab.reload()
   expect tab.has_text(css(".unreadable"), "The book that's saved in this browser can't be read")
 }
+
+fn open_unreadable(address: Str = "/") -> BrowserTab {
+  tab = open_tab("/")
+  tab.store(:local, "book", "not a book")
+  tab.visit(address)
+  tab
+}
+
+test "a saved book that can't be read isn't saved over by playing with the sample" {
+  tab = open_unreadable()
+  if tab.is_visible("Skip Marlow") { tab.click("Skip Marlow") }
+  expect tab.stored(:local, "book") == "not a book"
+  expect tab.count(css(".unreadable")) == 1
+}
+
+test "a saved book that can't be read is downloaded as it is, and not as the sample" {
+  tab = open_unreadable()
+  tab.click("Book")
+  tab.click("Back up or restore")
+  tab.click("Download")
+  expect tab.downloads()[0].text() == "not a book"
+}
+
+test "the question names a saved book that can't be read, and not the sample" {
+  tab = open_unreadable()
+  open_backup(tab, json.encode(small_book()))
+  expect tab.is_visible("Replace the book that can't be read?")
+  tab.click("Replace it")
+  expect tab.texts(css("h1")) == ["Small Trail"] and tab.count(css(".unreadable")) == 0
+}
