@@ -18,6 +18,11 @@ claim before Book.take_back(_, _) { dialog.confirm returned true }
 // Nor does any replace the book without a yes. The untouched sample has a way of its own.
 claim before state.replace_book(_) { dialog.confirm returned true }
 
+// Any save would erase a book that can't be read, so that takes a yes as well.
+claim before Storage.set(_, _, _) {
+  state.can_read_saved() returned true or dialog.confirm returned true
+}
+
 // Nothing else writes to the saved book, so there's no way around those two.
 claim never uses Storage.set except [
   state.replace_book,

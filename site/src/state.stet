@@ -35,10 +35,11 @@ pub live latest_changes: List<Change> = if @earlier_plan is some(earlier) {
   []
 }
 
-live is_untouched_sample = @store.value == @sample and not @store.is_unreadable
-pub live is_unreadable = @store.is_unreadable
 pub live can_undo = @history.can_undo()
 pub live can_redo = @history.can_redo()
+
+// The sample stands in for a saved book that can't be read.
+pub fn can_read_saved() -> Bool { not @store.is_unreadable }
 
 // Makes one change to the trip, which can be undone.
 pub fn replan(change: pure fn(edit Trip)) {
@@ -93,7 +94,7 @@ pub fn replace_book(book: Book) {
 
 // Returns false, and changes nothing, if the hiker has anything to lose.
 pub fn replace_untouched_sample(book: Book) -> Bool {
-  if not @is_untouched_sample { return false }
+  if not can_read_saved() or @store.value != @sample { return false }
 
   // Another tab may have saved a change that this one hasn't heard of yet.
   sample_now = copy @sample

@@ -61,7 +61,7 @@ pub view Layout(children: view()) {
       </div>
     </header>
     <main class="flow">
-      if state.is_unreadable {
+      if not state.can_read_saved() {
         <p class="alert danger unreadable" role="alert">
           "The book that's saved in this browser can't be read, so this is the sample. Restore a backup if you have one."
         </p>
