@@ -23,7 +23,7 @@ claim before Storage.set(_, _, _) {
   state.can_read_saved() returned true or dialog.confirm returned true
 }
 
-// Nothing else writes to the saved book, so there's no way around those two.
+// Nothing else writes to the saved book, so there's no way around those.
 claim never uses Storage.set except [
   state.replace_book,
   state.replace_untouched_sample,

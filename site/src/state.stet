@@ -1,4 +1,5 @@
 // The book, as it's saved in the browser, and what follows from it.
+import json
 import locale
 import storage
 import extra/undo
@@ -13,8 +14,10 @@ import ./rules/trip { Id, Pace, RestDays, Stop, Trip }
 
 pub var today = local_day()
 
+const book_key = "book"
+
 var sample = sample_book(local_day())
-live store = storage.slot("book", @sample, on.outside_change: forget_history())
+live store = storage.slot(book_key, @sample, on.outside_change: forget_history())
 
 // Only the trip has a history, so Undo can't reach a mailed box.
 var history = undo.History<Trip>.new(max_steps: 100)
@@ -41,6 +44,12 @@ pub live can_redo = @history.can_redo()
 // The sample stands in for a saved book that can't be read.
 pub fn can_read_saved() -> Bool { not @store.is_unreadable }
 
+// A book that can't be read is given as it was saved, since it may yet be mended.
+pub fn backup_text() -> Text {
+  if can_read_saved() { return json.encode(@store.value) }
+  Storage.get(:local, book_key) else panic("a book that can't be read has been saved")
+}
+
 // Makes one change to the trip, which can be undone.
 pub fn replan(change: pure fn(edit Trip)) {
   before = copy @plan
@@ -51,7 +60,7 @@ pub fn replan(change: pure fn(edit Trip)) {
   @is_changing_pace = false
 }
 
-pub fn new_id() -> Id { @store.change(book => book.new_id()) }
+pub fn new_id() -> Id { change_book(book => book.new_id()) }
 
 // A stop that another tab has deleted is left alone.
 pub fn change_stop(id: Id, change: pure fn(edit Stop)) {
@@ -78,12 +87,12 @@ pub fn set_skipped(id: Id, is_skipped: Bool) {
 
 // If another tab has just mailed this box, that record stands.
 pub fn mail(stop: Id, parcel: Parcel) {
-  @store.change(book => _ = book.mail(stop, parcel))
+  change_book(book => _ = book.mail(stop, parcel))
   dismiss_changes()
 }
 
 pub fn take_back(stop: Id) {
-  @store.change(book => book.take_back(stop))
+  change_book(book => book.take_back(stop))
   dismiss_changes()
 }
 
@@ -98,7 +107,7 @@ pub fn replace_untouched_sample(book: Book) -> Bool {
 
   // Another tab may have saved a change that this one hasn't heard of yet.
   sample_now = copy @sample
-  is_replaced = @store.change(saved => replace_if_untouched(edit saved, sample_now, book))
+  is_replaced = change_book(saved => replace_if_untouched(edit saved, sample_now, book))
   if is_replaced { forget_history() }
   is_replaced
 }
@@ -119,7 +128,12 @@ fn return_to(version: Trip) {
   @is_changing_pace = false
 }
 
-fn save_trip(change: pure fn(edit Trip)) { @store.change(book => book.replan(change)) }
+fn save_trip(change: pure fn(edit Trip)) { change_book(book => book.replan(change)) }
+
+fn change_book<R: Owned>(change: pure fn(edit Book) -> R) -> R {
+  if not can_read_saved() { panic("no screen is drawn while the saved book can't be read") }
+  @store.change(change)
+}
 
 fn forget_history() {
   @history.clear()

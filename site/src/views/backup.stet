@@ -52,5 +52,5 @@ pub view BackupDialog(on.close) {
 }
 
 fn download() {
-  Files.download(File([json.encode(state.plan.book)], "box-book-{date_of(state.today)}.json"))
+  Files.download(File([state.backup_text()], "box-book-{date_of(state.today)}.json"))
 }

@@ -59,6 +59,22 @@ test "a saved book that can't be read isn't saved over by playing with the sampl
   expect tab.count(css(".unreadable")) == 1
 }
 
+test "no screen offers to change a saved book that can't be read" {
+  tab = open_unreadable(each("/", "/calendar", "/boxes", "/boxes/6", "/pantry", "/gear"))
+  expect tab.texts(css("main :is(a, button, input)"))
+    == ["Download it or open a backup", "Plan my own hike"]
+  tab.click("Book")
+  expect tab.is_visible("Back up or restore") and not tab.is_visible("Hike details")
+}
+
+test "a form that's open goes if another tab saves a book that can't be read" {
+  tab = open_book(small_book())
+  tab.click(each("Edit the hike", "Edit Alder"))
+  expect tab.is_visible("Cancel")
+  tab.store(:local, "book", "not a book")
+  expect not tab.is_visible("Cancel") and tab.count(css(".unreadable")) == 1
+}
+
 test "a saved book that can't be read is downloaded as it is, and not as the sample" {
   tab = open_unreadable()
   tab.click("Book")

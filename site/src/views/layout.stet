@@ -6,7 +6,7 @@ import widgets/shortcuts
 import widgets/toasts
 import widgets/tooltips
 import ../state
-import ./book_menu { BookForms, BookMenu }
+import ./book_menu { BookForms, BookMenu, UnreadableBook }
 
 type Shortcut = undo | redo
 
@@ -61,12 +61,7 @@ pub view Layout(children: view()) {
       </div>
     </header>
     <main class="flow">
-      if not state.can_read_saved() {
-        <p class="alert danger unreadable" role="alert">
-          "The book that's saved in this browser can't be read, so this is the sample. Restore a backup if you have one."
-        </p>
-      }
-      children()
+      if state.can_read_saved() { children() } else { <UnreadableBook/> }
     </main>
     <BookForms/>
     <dialog.ConfirmDialog/>

@@ -89,8 +89,9 @@ pub view NewTripForm(on.close) {
 // Asks first, unless all that would be lost is the untouched sample. Returns false after a no.
 pub fn offer_to_replace(book: Book) -> Bool {
   if state.replace_untouched_sample(book) { return true }
+  name = if state.can_read_saved() { state.trip.name } else { "the book that can't be read" }
   is_sure = await dialog.confirm(
-    "Replace {state.trip.name}?",
+    "Replace {name}?",
     detail: "Its stops and its record of mailed boxes will be erased, and Undo won't bring them back.",
     accept: "Replace it",
     is_destructive: true,
