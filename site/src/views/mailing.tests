@@ -87,3 +87,15 @@ test "Undo doesn't hand a new stop's mailed box to one that was deleted" {
   expect mailings(tab)[2] == "Mail Wed, Mar 10"
   expect tab.texts(css(".attention .notice")) == ["Dogwood: Mailed box will be missed"]
 }
+
+test "a yes doesn't erase a box that another tab has mailed since the question was asked" {
+  first = open_book(small_book(mailed: [birch]), "/boxes/2")
+  second = open_tab("/boxes/2")
+  first.click("It wasn't mailed")
+  second.click("It wasn't mailed")
+  second.click("Make it unsent")
+  mail_today(second)
+  first.click("Make it unsent")
+  expect second.is_visible("Sealed") and second.texts(css(".journey dd"))[0] == "Mon, Mar 1"
+  expect first.is_visible("That box has changed in another tab, so nothing was erased.")
+}

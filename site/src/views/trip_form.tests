@@ -82,3 +82,24 @@ test "a saved book that can't be read is only replaced after a yes" {
   fill_in_new_hike(tab)
   expect tab.is_visible("Replace it") and tab.count(css(".unreadable")) == 1
 }
+
+test "a yes doesn't erase a hike that another tab has started since the question was asked" {
+  first = open_book(small_book())
+  second = open_tab("/")
+  for tab in [first, second] {
+    tab.click("Book")
+    tab.click("Start a new hike")
+  }
+
+  fill_in_new_hike(first)
+  second.type("Trail", "High Route")
+  second.type("Length in miles", "90")
+  second.click("Start hike")
+  second.click("Replace it")
+  expect first.is_visible("Replace Small Trail?")
+  first.click("Replace it")
+  expect second.texts(css("h1")) == ["High Route"]
+  expect first.is_visible("Replace High Route?")
+  first.click("Replace it")
+  expect second.texts(css("h1")) == ["Long Path"]
+}
