@@ -12,8 +12,8 @@ import ./views/pantry
 import ./views/trail
 
 // No screen unseals a mailed box unless the hiker has said yes to a question.
-claim before state.take_back(_) { dialog.confirm returned true }
-claim before Book.take_back(_, _) { dialog.confirm returned true }
+claim before state.take_back(_, _) { dialog.confirm returned true }
+claim before Book.take_back(_, _, _) { dialog.confirm returned true }
 
 // Nor does any replace the book without a yes. The untouched sample has a way of its own.
 claim before state.replace_book(_) { dialog.confirm returned true }

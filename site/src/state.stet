@@ -91,9 +91,10 @@ pub fn mail(stop: Id, parcel: Parcel) {
   dismiss_changes()
 }
 
-pub fn take_back(stop: Id) {
-  change_book(book => book.take_back(stop))
+// Returns false if the box's record is no longer the one that the hiker saw.
+pub fn take_back(stop: Id, seen: Parcel) -> Bool {
   dismiss_changes()
+  change_book(book => book.take_back(stop, seen))
 }
 
 pub fn replace_book(book: Book) {
@@ -131,7 +132,10 @@ fn return_to(version: Trip) {
 fn save_trip(change: pure fn(edit Trip)) { change_book(book => book.replan(change)) }
 
 fn change_book<R: Owned>(change: pure fn(edit Book) -> R) -> R {
-  if not can_read_saved() { panic("no screen is drawn while the saved book can't be read") }
+  if not can_read_saved() {
+    panic("no screen is drawn while the saved book can't be read")
+  }
+
   @store.change(change)
 }
 

@@ -65,9 +65,12 @@ pub fn Book.mail(edit self, stop: Id, parcel: Parcel) -> Bool {
 }
 
 // Makes a box unsent again, when it was marked as mailed by mistake.
-pub fn Book.take_back(edit self, stop: Id) {
-  claim not @parcels.has(stop)
+// Returns false, and changes nothing, unless its record is still the one that the hiker saw.
+pub fn Book.take_back(edit self, stop: Id, seen: Parcel) -> Bool {
+  claim result == ((old @parcels).get(stop) == seen)
+  claim if result { not @parcels.has(stop) } else { identical(self, old self) }
   claim every id, parcel in old @parcels { id == stop or @parcels.get(id) == parcel }
 
   @parcels.swap_remove(stop)
+  true
 }

@@ -16,7 +16,7 @@ test "a box can't be mailed twice, unless it's taken back" {
   expect book.mail(birch, parcel(4))
   expect not book.mail(birch, parcel(6))
   expect book.parcels[birch] == parcel(4)
-  book.take_back(birch)
+  expect book.take_back(birch, parcel(4))
   expect book.mail(birch, parcel(6))
 }
 

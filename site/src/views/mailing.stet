@@ -15,7 +15,7 @@ pub view MailButton(box: FoodBox) {
   match box.status {
     :carried => {}
     :unsent(_) => <MarkAsMailed box={box}/>
-    :mailed(_) => <button class="ghost" on.click={ask_to_take_back(box.id, box.to.name)}>
+    :mailed(_) => <button class="ghost" on.click={ask_to_take_back(box.id)}>
       "It wasn't mailed"
     </button>
   }
@@ -59,14 +59,15 @@ view MailForm(box: FoodBox, on.close) {
   </FormDialog>
 }
 
-action ask_to_take_back(stop: Int, name: Text) {
+action ask_to_take_back(stop: Int) {
   skip if running
 
+  parcel = copy state.plan.book.parcels[stop]
   is_sure = await dialog.confirm(
-    "Was the box to {name} never mailed?",
+    "Was the box to {parcel.to.name} never mailed?",
     detail: "The record of what went in it will be erased, and it will follow the plan again.",
     accept: "Make it unsent",
     is_destructive: true,
   )
-  if is_sure { state.take_back(stop) }
+  if is_sure { _ = state.take_back(stop, parcel) }
 }
