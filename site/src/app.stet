@@ -16,7 +16,7 @@ claim before state.take_back(_, _) { dialog.confirm returned true }
 claim before Book.take_back(_, _, _) { dialog.confirm returned true }
 
 // Nor does any replace the book without a yes. The untouched sample has a way of its own.
-claim before state.replace_book(_) { dialog.confirm returned true }
+claim before state.replace_book(_, _) { dialog.confirm returned true }
 
 // Any save would erase a book that can't be read, so that takes a yes as well.
 claim before Storage.set(_, _, _) {

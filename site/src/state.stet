@@ -5,11 +5,11 @@ import storage
 import extra/undo
 import ./changes { Change, changes }
 import ./notices { notices_for }
-import ./rules/book { Book }
+import ./rules/book { Book, replace_if_unchanged }
 import ./rules/days { Day, day_of }
 import ./rules/plan { Plan }
 import ./rules/post { Parcel }
-import ./rules/sample { replace_if_untouched, sample_book }
+import ./rules/sample { sample_book }
 import ./rules/trip { Id, Pace, RestDays, Stop, Trip }
 
 pub var today = local_day()
@@ -97,20 +97,24 @@ pub fn take_back(stop: Id, seen: Parcel) -> Bool {
   change_book(book => book.take_back(stop, seen))
 }
 
-pub fn replace_book(book: Book) {
-  @store.set(book)
-  forget_history()
-}
+// Returns false, and changes nothing, if the book is no longer the one that the hiker saw.
+pub fn replace_book(seen: Book, other: Book) -> Bool { save_in_place_of(seen, other) }
 
 // Returns false, and changes nothing, if the hiker has anything to lose.
-pub fn replace_untouched_sample(book: Book) -> Bool {
-  if not can_read_saved() or @store.value != @sample { return false }
+pub fn replace_untouched_sample(other: Book) -> Bool {
+  can_read_saved() and save_in_place_of(copy @sample, other)
+}
+
+fn save_in_place_of(seen: Book, other: Book) -> Bool {
+  if @store.value != seen { return false }
 
   // Another tab may have saved a change that this one hasn't heard of yet.
-  sample_now = copy @sample
-  is_replaced = change_book(saved => replace_if_untouched(edit saved, sample_now, book))
-  if is_replaced { forget_history() }
-  is_replaced
+  if not @store.change(saved => replace_if_unchanged(edit saved, seen, other)) { return false }
+
+  // The slot saves nothing if `other` is the very sample that stands in for an unreadable book.
+  if not can_read_saved() { _ = Storage.set(:local, book_key, json.encode(other)) }
+  forget_history()
+  true
 }
 
 pub fn go_back() {

@@ -71,6 +71,17 @@ pub fn Book.take_back(edit self, stop: Id, seen: Parcel) -> Bool {
   claim if result { not @parcels.has(stop) } else { identical(self, old self) }
   claim every id, parcel in old @parcels { id == stop or @parcels.get(id) == parcel }
 
+  if @parcels.get(stop) != seen { return false }
   @parcels.swap_remove(stop)
+  true
+}
+
+// Returns false, and leaves the saved book alone, unless it's still the one that the hiker saw.
+pub fn replace_if_unchanged(edit saved: Book, seen: Book, other: Book) -> Bool {
+  claim result == (old saved == seen)
+  claim identical(saved, if result { other } else { old saved })
+
+  if saved != seen { return false }
+  saved = copy other
   true
 }

@@ -109,16 +109,6 @@ pub fn sample_book(today: Day) -> Book {
   book
 }
 
-// Returns false, and leaves the saved book alone, if it's anything but the sample.
-pub fn replace_if_untouched(edit saved: Book, sample: Book, other: Book) -> Bool {
-  claim result == (old saved == sample)
-  claim identical(saved, if result { other } else { old saved })
-
-  if saved != sample { return false }
-  saved = copy other
-  true
-}
-
 fn sample_trip(starts: Day) -> Trip {
   var trip = Trip {
     name: sample_name,

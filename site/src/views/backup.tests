@@ -1,7 +1,8 @@
 import json
 import test_tabs { BrowserTab, css, open_tab }
 import ../pages { mailings, open_book, small_book }
-import ../rules/examples { birch }
+import ../rules/examples { birch, monday }
+import ../rules/sample { sample_book }
 
 with test_tabs
 
@@ -28,6 +29,15 @@ test "a backup replaces the book, with its mailed boxes, but only after a yes" {
   expect mailings(tab)[2] == "Mail Wed, Mar 10"
   tab.click("Replace it")
   expect mailings(tab)[2] == "Mailed Mar 10"
+}
+
+test "a backup replaces a book whose latest changes couldn't be saved" {
+  tab = open_book(small_book())
+  tab.set_storage_full(true)
+  tab.click("Skip Alder")
+  open_backup(tab, json.encode(small_book(mailed: [birch])))
+  tab.click("Replace it")
+  expect mailings(tab)[2] == "Mailed Mar 10" and not tab.is_visible("Replace it")
 }
 
 test "a file that's damaged changes nothing" {
@@ -81,6 +91,15 @@ test "a saved book that can't be read is downloaded as it is, and not as the sam
   tab.click("Back up or restore")
   tab.click("Download")
   expect tab.downloads()[0].text() == "not a book"
+}
+
+test "a backup of the sample can replace a saved book that can't be read" {
+  tab = open_unreadable()
+  open_backup(tab, json.encode(sample_book(monday)))
+  tab.click("Replace it")
+  expect tab.count(css(".unreadable")) == 0
+  tab.reload()
+  expect tab.texts(css("h1")) == ["Cinder Crest Trail"]
 }
 
 test "the question names a saved book that can't be read, and not the sample" {

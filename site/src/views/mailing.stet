@@ -3,6 +3,7 @@ import calls
 import icons { Icon }
 import time
 import widgets/dialog
+import widgets/toasts
 import ../notices { why }
 import ../rules/days { date_of, day_of }
 import ../rules/flags { why_missed }
@@ -69,5 +70,7 @@ action ask_to_take_back(stop: Int) {
     accept: "Make it unsent",
     is_destructive: true,
   )
-  if is_sure { _ = state.take_back(stop, parcel) }
+  if is_sure and not state.take_back(stop, parcel) {
+    toasts.show("That box has changed in another tab, so nothing was erased.")
+  }
 }

@@ -89,15 +89,20 @@ pub view NewTripForm(on.close) {
 // Asks first, unless all that would be lost is the untouched sample. Returns false after a no.
 pub fn offer_to_replace(book: Book) -> Bool {
   if state.replace_untouched_sample(book) { return true }
-  name = if state.can_read_saved() { state.trip.name } else { "the book that can't be read" }
-  is_sure = await dialog.confirm(
-    "Replace {name}?",
-    detail: "Its stops and its record of mailed boxes will be erased, and Undo won't bring them back.",
-    accept: "Replace it",
-    is_destructive: true,
-  )
-  if is_sure { state.replace_book(book) }
-  is_sure
+
+  // If another tab changes the book while the question is open, it's asked again.
+  loop {
+    seen = copy state.plan.book
+    name = if state.can_read_saved() { seen.trip.name } else { "the book that can't be read" }
+    is_sure = await dialog.confirm(
+      "Replace {name}?",
+      detail: "Its stops and its record of mailed boxes will be erased, and Undo won't bring them back.",
+      accept: "Replace it",
+      is_destructive: true,
+    )
+    if not is_sure { return false }
+    if state.replace_book(seen, book) { return true }
+  }
 }
 
 view TripFields(trip: Trip) {
