@@ -1,6 +1,8 @@
+import json
 import test_tabs { BrowserTab, css }
 import ../pages { open_book, small_book }
-import ../rules/examples { alder, replanned }
+import ../rules/examples { alder, monday, replanned }
+import ../rules/sample { sample_book }
 
 with test_tabs
 
@@ -57,4 +59,15 @@ test "gear is flagged if it's too late to mail its box, unless a rest there make
   expect tab.is_visible("Alder: Axe won't reach you in time")
   tab.click("Add a rest day at Alder")
   expect not tab.is_visible("Alder: Axe won't reach you in time")
+}
+
+test "new gear isn't taken for a deleted piece in a mailed box, in a book from an early version" {
+  // The map set went to Ocotillo. Early versions began counting ids at 1, whatever the trip had.
+  book = replanned(sample_book(monday), trip => _ = trip.gear.swap_remove(205))
+  tab = open_book(book)
+  tab.store(:local, "book", json.encode(book).replace(`"next_id":206`, `"next_id":1`))
+  tab.click("Add a rest day at Marlow")
+  tab.click("Gear")
+  add_axe(tab, "415")
+  expect cells(tab)[..4] == ["Axe", "11.5", "415.0", "Obsidian Lodge"]
 }
