@@ -45,6 +45,14 @@ pub fn Book.new_id(edit self) -> Id {
   claim not @trip.pantry.has(result) and not @trip.gear.has(result)
   claim result >= old @next_id and @next_id > result
 
+  // Nothing new inherits what a deleted thing has left in a mailed box or among the adjustments.
+  claim every _, parcel in @parcels {
+    parcel.contents.food.all(line => line.id != result)
+      and parcel.contents.gear.all(line => line.id != result)
+  }
+
+  claim every place, _ in @trip.extras { place.0 != result and place.1 != result }
+
   while @is_in_use(@next_id) { @next_id += 1 }
   @next_id += 1
   @next_id - 1
