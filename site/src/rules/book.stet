@@ -58,8 +58,13 @@ pub fn Book.new_id(edit self) -> Id {
   @next_id - 1
 }
 
+// A book from an early version may have counted none of these.
 fn Book.is_in_use(self, id: Id) -> Bool {
-  @trip.stops.has(id) or @parcels.has(id) or @trip.pantry.has(id) or @trip.gear.has(id)
+  @trip.stops.has(id)
+    or @trip.pantry.has(id)
+    or @trip.gear.has(id)
+    or @trip.extras.any((place, _) => place.0 == id or place.1 == id)
+    or @parcels.any((stop, parcel) => stop == id or parcel.contents.lists(id))
 }
 
 // Returns false, and changes nothing, if this stop's box has been mailed already.

@@ -33,6 +33,10 @@ pub fn Contents.servings_of(self, food: Int) -> Int {
   @food.first_where(line => line.id == food)?.servings else 0
 }
 
+pub fn Contents.lists(self, id: Id) -> Bool {
+  @food.any(line => line.id == id) or @gear.any(line => line.id == id)
+}
+
 // Packs the daily menu for this many days, along with the hiker's own changes to this stop's box.
 pub fn pack(trip: Trip, stop: Int, days: Count, gear: [(Id, Gear)]) -> Contents {
   claim result.days == days
