@@ -109,3 +109,14 @@ test "the question names a saved book that can't be read, and not the sample" {
   tab.click("Replace it")
   expect tab.texts(css("h1")) == ["Small Trail"] and tab.count(css(".unreadable")) == 0
 }
+
+test "a stop can be added after a backup whose count of ids has been edited to the limit" {
+  tab = open_tab("/")
+  text = json.encode(small_book())
+  open_backup(tab, text.replace(`"next_id":16`, `"next_id":9223372036854775807`))
+  tab.click("Add a stop")
+  tab.type("Name", "Dogwood")
+  tab.type("Trail mile", "70")
+  tab.click("Save stop")
+  expect tab.is_visible("Edit Dogwood")
+}
