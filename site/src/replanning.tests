@@ -1,14 +1,16 @@
 // Replans the small trip in generated ways, and checks each plan by other means than the rules.
+import json
 import ./changes { changes }
 import ./letter { letter }
 import ./notices { explain, notices_for }
-import ./rules/book { Book }
-import ./rules/days { Weekday, weekday }
+import ./rules/book { Book, read_backup }
+import ./rules/days { Day, Weekday, weekday }
 import ./rules/examples { alder, birch, cedar, mail, monday, replanned, small_trip }
 import ./rules/flags { Flag }
 import ./rules/itinerary { Visit, check_in }
 import ./rules/pantry { Gear }
 import ./rules/plan { Plan }
+import ./rules/stock { stock }
 import ./rules/trip { Pace, RestDays, Supply, Tenths }
 import ./words
 
@@ -182,4 +184,20 @@ test "a closed stop only says that nothing's picked up there if no day's food co
   if plan.rations.any(ration => ration.pickup.id == stop) {
     expect not notice.detail.contains("nothing")
   }
+}
+
+// Working out a plan isn't proved free of panics, so this tries books that no replan would make.
+test "any backup that's accepted can be planned, put in words and added to" (
+  saved: Book,
+  today: Day,
+) {
+  set_time_limit(120s)
+  var book = read_backup(json.encode(saved)) else panic("every book can be backed up")
+  expect book.trip == saved.trip and book.parcels == saved.parcels
+  plan = Plan(book)
+  expect not goes_hungry(plan)
+  expect not letter(plan, notices_for(plan, today), today).is_blank()
+  expect stock(plan).size == book.trip.pantry.size
+  expect changes(plan, plan, today).is_empty()
+  expect book.new_id() < book.new_id()
 }

@@ -18,6 +18,14 @@ pub Book is Json
 
 pub fn Book.new(trip: Trip) -> Book { Book { trip, next_id: id_after(trip) } }
 
+// Returns none if the text isn't a backup.
+pub fn read_backup(text: Str) -> Book? {
+  // However it's been edited, the count has room to go on.
+  claim if result is some(book) { book.next_id <= largest_counted_id + 1 }
+
+  json.try_decode<Book>(text)
+}
+
 pub fn Book.replan(edit self, change: pure fn(edit Trip)) {
   claim identical(@parcels, old @parcels) and @next_id >= old @next_id
 

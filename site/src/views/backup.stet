@@ -1,10 +1,9 @@
 // Saves the book as a file, or opens one, which is also how it gets to another device.
 import browser
 import icons { Icon }
-import json
 import router
 import uploads
-import ../rules/book { Book }
+import ../rules/book { read_backup }
 import ../rules/days { date_of }
 import ../state
 import ./forms { FormDialog }
@@ -15,7 +14,7 @@ pub view BackupDialog(on.close) {
 
   fn restore(file: File) {
     text = await Files.read_text(file) else ""
-    book = json.try_decode<Book>(text) else {
+    book = read_backup(text) else {
       @is_unreadable = true
       return
     }

@@ -1,6 +1,7 @@
 import json
 import test_tabs { BrowserTab, css, open_tab }
 import ../pages { mailings, open_book, small_book }
+import ../rules/book { Book }
 import ../rules/examples { birch, monday }
 import ../rules/sample { sample_book }
 
