@@ -23,7 +23,9 @@ pub fn read_backup(text: Str) -> Book? {
   // However it's been edited, the count has room to go on.
   claim if result is some(book) { book.next_id <= largest_counted_id + 1 }
 
-  json.try_decode<Book>(text)
+  book = try json.try_decode<Book>(text)
+  if book.next_id <= largest_counted_id { return book }
+  Book { ..book, next_id: id_after(book.trip) }
 }
 
 pub fn Book.replan(edit self, change: pure fn(edit Trip)) {
