@@ -59,3 +59,9 @@ test "a skipped stop has no box" {
   tab = open_book(replanned(small_book(), trip => trip.stops[birch].is_skipped = true), "/boxes/2")
   expect tab.is_visible("There's no such box")
 }
+
+test "a box's page has its heading as its title, even if there's no such box" {
+  book = replanned(small_book(mailed: [birch]), trip => trip.stops[birch].name = "Beech")
+  tab = open_book(book, "/boxes/{each(0, 1, 2, 99)}")
+  expect tab.title() == "{tab.texts(css("h1"))[0]} · Box Book"
+}
