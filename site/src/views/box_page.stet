@@ -11,8 +11,8 @@ import ./mailing { MailButton }
 import ./packing_list { PackingList }
 
 view BoxPage(id: Int) at "/boxes/{id}" in Layout {
-  <title>"Box for {state.plan.place_name(id)} · Box Book"</title>
   if state.plan.box_for(id) is some(box) {
+    <title>"Box for {box.to.name} · Box Book"</title>
     <header>
       <hgroup>
         <h1>"Box for {box.to.name}"</h1>
@@ -33,6 +33,7 @@ view BoxPage(id: Int) at "/boxes/{id}" in Layout {
       </div>
     </div>
   } else {
+    <title>"There's no such box · Box Book"</title>
     <div class="empty">
       <h1>"There's no such box"</h1>
       <p>"Its stop may have been skipped or deleted."</p>
