@@ -22,6 +22,11 @@ pub fn open_book(book: Book, address: Str = "/") -> BrowserTab {
   tab
 }
 
+pub fn saved_book(tab: BrowserTab) -> Book {
+  text = tab.stored(:local, "book") else panic("the test saved a book")
+  json.try_decode<Book>(text) else panic("the page saves a book that can be read")
+}
+
 pub fn arrivals(tab: BrowserTab) -> List<Text> { tab.texts(css(".when")) }
 
 pub fn supplies(tab: BrowserTab) -> List<Text> { tab.texts(css(".supply b")) }

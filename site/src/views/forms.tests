@@ -1,7 +1,5 @@
-import json
 import test_tabs { BrowserTab, css, open_tab }
-import ../pages { open_book, small_book }
-import ../rules/book { Book }
+import ../pages { open_book, saved_book, small_book }
 import ../rules/examples { replanned }
 import ../rules/pantry { Gear }
 
@@ -15,11 +13,6 @@ table Deleted | screen: Str | item: Str {
 
 type Step = skip | skip_and_put_back | undo | redo | mail_in_another_tab
 type Steps = List<Step> where it.size <= 4
-
-fn saved_book(tab: BrowserTab) -> Book {
-  text = tab.stored(:local, "book") else panic("the test saved a book")
-  json.try_decode<Book>(text) else panic("the page saves a book that can be read")
-}
 
 fn toggle_cedar(tab: BrowserTab) {
   tab.click(if tab.is_visible("Skip Cedar") { "Skip Cedar" } else { "Put back Cedar" })

@@ -1,6 +1,6 @@
 import test_tabs { BrowserTab, css, open_tab }
-import ../pages { mailings, open_book, small_book, supplies }
-import ../rules/examples { birch }
+import ../pages { mailings, open_book, saved_book, small_book, supplies }
+import ../rules/examples { alder, birch, cedar }
 
 with test_tabs
 
@@ -98,4 +98,22 @@ test "a yes doesn't erase a box that another tab has mailed since the question w
   first.click("Make it unsent")
   expect second.is_visible("Sealed") and second.texts(css(".journey dd"))[0] == "Mon, Mar 1"
   expect first.is_visible("That box has changed in another tab, so nothing was erased.")
+}
+
+// The claims on Book stop at its methods, and the page could save a different book altogether.
+test "each kind of save keeps the other mailed boxes, and the trip if it's about a box" {
+  book = small_book(mailed: [birch, cedar])
+  tab = open_book(book, "/boxes/1")
+  mail_today(tab)
+  expect saved_book(tab).parcels.keys() == [birch, cedar, alder]
+  tab.click("It wasn't mailed")
+  tab.click("Make it unsent")
+  expect saved_book(tab).parcels == book.parcels and saved_book(tab).trip == book.trip
+
+  tab.click("Trail")
+  tab.click("Add a stop")
+  tab.type("Name", "Dogwood")
+  tab.type("Trail mile", "70")
+  tab.click("Save stop")
+  expect saved_book(tab).parcels == book.parcels and saved_book(tab).trip.stops.size == 4
 }
