@@ -94,7 +94,7 @@ pub fn mail(stop: Id, parcel: Parcel) {
 // Returns false if the box's record is no longer the one that the hiker saw.
 pub fn take_back(stop: Id, seen: Parcel) -> Bool {
   dismiss_changes()
-  change_book(book => book.take_back(stop, seen))
+  can_read_saved() and change_book(book => book.take_back(stop, seen))
 }
 
 // Returns false, and changes nothing, if the book is no longer the one that the hiker saw.

@@ -25,6 +25,8 @@ pub fn read_backup(text: Str) -> Book? {
 
   book = try json.try_decode<Book>(text)
   if book.next_id <= largest_counted_id { return book }
+
+  // It's safe to count afresh, since a backup comes with nothing to undo.
   Book { ..book, next_id: id_after(book.trip) }
 }
 

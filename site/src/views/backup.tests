@@ -63,11 +63,12 @@ fn open_unreadable(address: Str = "/") -> BrowserTab {
   tab
 }
 
-test "a saved book that can't be read isn't saved over by playing with the sample" {
-  tab = open_unreadable()
-  if tab.is_visible("Skip Marlow") { tab.click("Skip Marlow") }
+test "a yes about one box doesn't save over a book that has since become unreadable" {
+  tab = open_book(small_book(mailed: [birch]), "/boxes/2")
+  tab.click("It wasn't mailed")
+  tab.store(:local, "book", "not a book")
+  tab.click("Make it unsent")
   expect tab.stored(:local, "book") == "not a book"
-  expect tab.count(css(".unreadable")) == 1
 }
 
 test "no screen offers to change a saved book that can't be read" {
@@ -76,6 +77,7 @@ test "no screen offers to change a saved book that can't be read" {
     == ["Download it or open a backup", "Plan my own hike"]
   tab.click("Book")
   expect tab.is_visible("Back up or restore") and not tab.is_visible("Hike details")
+  expect tab.stored(:local, "book") == "not a book" and tab.count(css(".unreadable")) == 1
 }
 
 test "a form that's open goes if another tab saves a book that can't be read" {
