@@ -32,3 +32,5 @@ pub fn arrivals(tab: BrowserTab) -> List<Text> { tab.texts(css(".when")) }
 pub fn supplies(tab: BrowserTab) -> List<Text> { tab.texts(css(".supply b")) }
 
 pub fn mailings(tab: BrowserTab) -> List<Text> { tab.texts(css(".supply .due")) }
+
+pub fn flags_at(tab: BrowserTab, stop: Int) -> List<Text> { tab.texts(css("#stop-{stop} .notice p")) }

@@ -1,6 +1,6 @@
 // What the page says to buy when a mailed box falls short. Today is Monday, March 1, 2027.
 import test_tabs { BrowserTab, css, open_tab }
-import ./pages { open_book }
+import ./pages { flags_at, open_book }
 import ./rules/book { Book }
 import ./rules/contents { pack }
 import ./rules/examples { alder, birch, cedar, monday, replanned, small_trip }
@@ -28,8 +28,6 @@ fn open_hike(change: fn(edit Trip)) -> BrowserTab {
 
   open_book(replanned(book, change))
 }
-
-fn flags_at(tab: BrowserTab, stop: Int) -> List<Text> { tab.texts(css("#stop-{stop} .notice p")) }
 
 // Returns the small print of each top-up on a stop's card.
 fn top_ups_at(tab: BrowserTab, stop: Int) -> List<Text> {

@@ -52,6 +52,17 @@ pub fn small_trip() -> Trip {
   }
 }
 
+// At 15 miles a day from Sunday, February 28, the hiker reaches Alder on March 2, Birch on the 4th
+// and Cedar on the 11th, and buys food at each. They finish on the 15th.
+pub fn town_trip() -> Trip {
+  var stops = Map<Id, Stop>()
+  town = Stop { name: "", mile: 0, supply: :buy, has_shop: true, address: "General Delivery" }
+  stops[alder] = Stop { ..town, name: "Alder", mile: 45 }
+  stops[birch] = Stop { ..town, name: "Birch", mile: 75 }
+  stops[cedar] = Stop { ..town, name: "Cedar", mile: 180 }
+  Trip { ..small_trip(), starts: monday - 1, length: 240, pace: 15, stops }
+}
+
 // Mails a stop's box as it stands, on the date that the plan gives.
 pub fn mail(edit book: Book, stop: Id) {
   box = Plan(book).box_for(stop) else panic("this stop has no box")

@@ -1,10 +1,11 @@
 import test_tabs { BrowserTab, css }
-import ../pages { arrivals, mailings, open_book, small_book, supplies }
+import ../pages { arrivals, flags_at, mailings, open_book, small_book, supplies }
 import ../notices { Notice, notices_for }
 import ../rules/book { Book }
-import ../rules/examples { alder, birch, cedar, monday, replanned }
+import ../rules/examples { alder, birch, cedar, monday, replanned, town_trip }
 import ../rules/pantry { Gear }
 import ../rules/plan { Plan }
+import ../rules/trip { RestDays }
 
 with test_tabs
 
@@ -90,6 +91,31 @@ test "a later start is flagged on just the days that Birch is closed or Cedar ha
   expect tab.texts(css(".attention .notice[data-tone=problem]")) == expected
   expect tab.count(css(".stop .notice[data-tone=problem]")) == expected.size
   expect tab.count(css(".pin.problem")) == expected.size
+}
+
+// Birch's box was due in the mail last week. Mailed today, it gets there on Saturday, March 6.
+fn overdue_at_birch(rest_days: RestDays) -> Book {
+  replanned(Book(town_trip()), trip => {
+    trip.stops[birch].supply = :mail
+    trip.stops[birch].rest_days = rest_days
+  })
+}
+
+test "a box that would come during the rest days is only overdue" {
+  tab = open_book(overdue_at_birch(rest_days: 2))
+  expect flags_at(tab, birch) == [
+    "Mailing is overdue. It was due on Tue, Feb 23. If it goes by the next post, you'd collect it on Sat, Mar 6, so your earlier food has to last 2 more days.",
+  ]
+  expect tab.attribute(css("#stop-2 .notice"), "data-tone") == "warning"
+
+  // The plan doesn't change until it's mailed.
+  expect supplies(tab)[1..3] == ["Buy 2 days of food", "9 days of food"]
+  expect mailings(tab)[2] == "Mail Tue, Feb 23"
+
+  tab.click("Remove a rest day at Birch")
+  expect flags_at(tab, birch) == [
+    "Too late to mail. A box mailed now would get there after you. Buy food instead, or mark it as mailed if it's gone.",
+  ]
 }
 
 // Between them, these have every kind of flag, on every kind of card.
