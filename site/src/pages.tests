@@ -33,4 +33,6 @@ pub fn supplies(tab: BrowserTab) -> List<Text> { tab.texts(css(".supply b")) }
 
 pub fn mailings(tab: BrowserTab) -> List<Text> { tab.texts(css(".supply .due")) }
 
-pub fn flags_at(tab: BrowserTab, stop: Int) -> List<Text> { tab.texts(css("#stop-{stop} .notice p")) }
+pub fn flags_at(tab: BrowserTab, stop: Int) -> List<Text> {
+  tab.texts(css("#stop-{stop} .notice p"))
+}

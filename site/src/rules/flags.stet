@@ -64,6 +64,13 @@ pub fn flags(plan: Plan, today: Int) -> List<Flag> {
 
   claim every flag in result { is_founded(plan, flag) }
 
+  // It's never called too late to mail a box that the next post would still get to the hiker.
+  claim every visit in plan.itinerary.visits {
+    if result.has(Flag { stop: visit.id, issue: :too_late_to_mail }) {
+      misses_next_post(visit, today)
+    }
+  }
+
   arrivals = plan.itinerary.visits.flat_map(visit => arrival_flags(plan, visit))
   prove every visit in plan.itinerary.visits { has_arrival_flags(plan, visit, arrivals) }
   found = arrivals + off_route_flags(plan) + packing_flags(plan, today)
@@ -176,6 +183,11 @@ spec fn can_still_send(visit: Visit, today: Int) -> Bool {
   }
 }
 
+spec fn misses_next_post(visit: Visit, today: Int) -> Bool {
+  sent = if weekday(today) == :sunday { today + 1 } else { today }
+  every day: Int { not can_collect(visit, sent, day) }
+}
+
 fn arrival_flags(plan: Plan, visit: Visit) -> List<Flag> {
   proved require plan.itinerary.visits.has(visit)
   claim has_arrival_flags(plan, visit, result)
@@ -250,6 +262,9 @@ fn box_issues(plan: Plan, box: FoodBox, today: Int) -> List<Issue> {
   claim result.any(issue => issue is :low_calories(_)) or not is_too_light(plan, box)
   claim result.any(issue => issue is :runs_short(_)) == runs_short(plan, box)
   claim every issue in result { issue is not :closed | :missed(_) | :gear_late(_) }
+  claim if result.has(:too_late_to_mail) {
+    box.visit is some(visit) and misses_next_post(visit, today)
+  }
 
   visit = box.visit else return []
   if box.is_missed() { return [] }
