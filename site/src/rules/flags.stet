@@ -22,6 +22,7 @@ pub type Issue =
   | low_calories(a_day: Int)
   | no_address
   | overdue(since: Int)
+  | overdue_with_wait(since: Int, collected_on: Int, more_days: Int)
   | too_late_to_mail
   | gear_late(gear: Id)
 
@@ -63,13 +64,7 @@ pub fn flags(plan: Plan, today: Int) -> List<Flag> {
   }
 
   claim every flag in result { is_founded(plan, flag) }
-
-  // It's never called too late to mail a box that the next post would still get to the hiker.
-  claim every visit in plan.itinerary.visits {
-    if result.has(Flag { stop: visit.id, issue: :too_late_to_mail }) {
-      misses_next_post(visit, today)
-    }
-  }
+  claim every flag in result { is_true_today(plan, flag, today) }
 
   arrivals = plan.itinerary.visits.flat_map(visit => arrival_flags(plan, visit))
   prove every visit in plan.itinerary.visits { has_arrival_flags(plan, visit, arrivals) }
@@ -115,6 +110,11 @@ pub spec fn is_founded(plan: Plan, flag: Flag) -> Bool {
     :gear_late(id) => plan.book.trip.gear.has(id)
     else => true
   }
+}
+
+// It's never called too late to mail a box that the next post would still get to the hiker.
+spec fn is_true_today(plan: Plan, flag: Flag, today: Int) -> Bool {
+  flag.issue != :too_late_to_mail or misses_next_post(plan, flag.stop, today)
 }
 
 pub spec fn is_collected(visit: Visit, parcel: Parcel) -> Bool {
@@ -183,9 +183,12 @@ spec fn can_still_send(visit: Visit, today: Int) -> Bool {
   }
 }
 
-spec fn misses_next_post(visit: Visit, today: Int) -> Bool {
+spec fn misses_next_post(plan: Plan, stop: Int, today: Int) -> Bool {
+  opaque
   sent = if weekday(today) == :sunday { today + 1 } else { today }
-  every day: Int { not can_collect(visit, sent, day) }
+  every visit in plan.itinerary.visits {
+    visit.id != stop or every day: Int { not can_collect(visit, sent, day) }
+  }
 }
 
 fn arrival_flags(plan: Plan, visit: Visit) -> List<Flag> {
@@ -238,7 +241,7 @@ fn off_route_flags(plan: Plan) -> List<Flag> {
 }
 
 fn packing_flags(plan: Plan, today: Int) -> List<Flag> {
-  claim every flag in result { is_founded(plan, flag) }
+  claim every flag in result { is_founded(plan, flag) and is_true_today(plan, flag, today) }
   claim every box in plan.boxes { has_food_flags(plan, box, result) }
   claim every id, item in plan.book.trip.gear {
     plan.boxes.any(box => brings(box, id, item, today))
@@ -252,7 +255,7 @@ fn packing_flags(plan: Plan, today: Int) -> List<Flag> {
 fn box_flags(plan: Plan, box: FoodBox, today: Int) -> List<Flag> {
   proved require plan.boxes.has(box)
   claim has_food_flags(plan, box, result)
-  claim every flag in result { is_founded(plan, flag) }
+  claim every flag in result { is_founded(plan, flag) and is_true_today(plan, flag, today) }
 
   box_issues(plan, box, today).map(issue => Flag { stop: box.id, issue })
 }
@@ -262,9 +265,7 @@ fn box_issues(plan: Plan, box: FoodBox, today: Int) -> List<Issue> {
   claim result.any(issue => issue is :low_calories(_)) or not is_too_light(plan, box)
   claim result.any(issue => issue is :runs_short(_)) == runs_short(plan, box)
   claim every issue in result { issue is not :closed | :missed(_) | :gear_late(_) }
-  claim if result.has(:too_late_to_mail) {
-    box.visit is some(visit) and misses_next_post(visit, today)
-  }
+  claim if result.has(:too_late_to_mail) { misses_next_post(plan, box.id, today) }
 
   visit = box.visit else return []
   if box.is_missed() { return [] }
@@ -285,9 +286,12 @@ fn box_issues(plan: Plan, box: FoodBox, today: Int) -> List<Issue> {
   issues
 }
 
+// The earlier food is already planned to last until the stop opens, so a wait counts from then.
 fn lateness(visit: Visit, mail_on: Int, today: Int) -> Issue {
-  is_in_time = delivery_day(visit.stop, next_post(today)) <= (open_day(visit) else visit.arrives)
-  if is_in_time { :overdue(mail_on) } else { :too_late_to_mail }
+  planned = open_day(visit) else visit.arrives
+  if delivery_day(visit.stop, next_post(today)) <= planned { return :overdue(mail_on) }
+  day = collection_day(visit, next_post(today)) else return :too_late_to_mail
+  :overdue_with_wait(mail_on, day, day - planned)
 }
 
 // No mail goes on a Sunday.

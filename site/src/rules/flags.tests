@@ -80,6 +80,23 @@ test "an unsent box is overdue, and then too late" {
   expect found(book, today: monday - 1)[1] == (birch, :too_late_to_mail)
 }
 
+test "the wait for an overdue box counts from the day that its stop opens, to an open day" {
+  // The hiker is at Birch from Saturday (+5) to the Monday after next (+14). It opens on +7.
+  book = replanned(Book(small_trip()), trip => {
+    trip.stops[alder].rest_days = 1
+    trip.stops[birch].rest_days = 9
+  })
+
+  due = monday - 2
+  expect found(book, today: monday + 2).has((birch, :overdue(due)))
+  expect found(book, today: monday + 3).has((birch, :overdue_with_wait(due, monday + 8, 1)))
+
+  // Sunday's mail goes on Monday, and so comes when Birch is closed for the weekend.
+  expect found(book, today: monday + 6).has((birch, :overdue_with_wait(due, monday + 14, 7)))
+  expect found(book, today: monday + 9).has((birch, :overdue_with_wait(due, monday + 14, 7)))
+  expect found(book, today: monday + 10).has((birch, :too_late_to_mail))
+}
+
 test "a missing address and an impossible check-in are flagged" {
   book = Book(small_trip())
   expect found(replanned(book, trip => trip.stops[alder].address = " ")) == [(alder, :no_address)]

@@ -140,6 +140,7 @@ fn troubled_books() -> List<Book> {
       trip.stops[birch].address = ""
       trip.stops[cedar].checked_in = monday
     }),
+    overdue_at_birch(rest_days: 2),
   ]
 }
 
@@ -161,6 +162,7 @@ test "the troubled books have every kind of notice" {
     "No address",
     "Check-in doesn't fit",
     "Mailing is overdue",
+    "your earlier food has to last",
     "Too late to mail",
   ] {
     expect notices.any(notice => in_full(notice).contains(words))
