@@ -4,7 +4,7 @@ import ./rules/flags { Flag, Miss, flags, is_collected, is_founded }
 import ./rules/itinerary { Visit }
 import ./rules/plan { Plan }
 import ./rules/post { days_to_wait, delivery_day, last_held_day, never_opens, open_day }
-import ./rules/rations { Ration }
+import ./rules/rations { Ration, is_taken_on_trust }
 import ./rules/trip { trailhead_id }
 import ./text_lemmas { joining_keeps_parts }
 import ./words
@@ -104,6 +104,13 @@ pub fn notices_for(plan: Plan, today: Int) -> List<Notice> {
         notice => notice.stop == ration.after
           and notice.detail.contains(advice_on(plan, ration, today))
       )
+    }
+  }
+
+  // The plan never counts in silence on food from a place that the hiker can't go back to.
+  claim every ration in plan.rations {
+    if is_taken_on_trust(ration) and plan.itinerary.is_behind(ration.pickup, today) {
+      result.any(notice => notice.stop == ration.pickup.id and notice.title == "Not recorded yet")
     }
   }
 

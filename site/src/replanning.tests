@@ -142,6 +142,21 @@ fn advice(plan: Plan, stop: Int, today: Int) -> Text {
   sentences.join(" ")
 }
 
+// Returns the stop and the words of the warning that a place has to have, if any.
+fn request_to_record(plan: Plan, visit: Visit, today: Int) -> (Int, Text)? {
+  is_bought = visit.stop.supply == :buy and not plan.book.parcels.has(visit.id)
+  if can_still_shop(plan, visit, today) or not (visit.id == 0 or is_bought) { return none }
+  days = plan.rations
+    .filter(ration => ration.pickup.id == visit.id and ration.source != :top_up)
+    .sum(ration => ration.days())
+  var what = "{words.days(days)} of food"
+  if plan.box_for(visit.id) is some(box) {
+    for line in box.contents.gear { what.add(", {line.name}") }
+  }
+
+  (visit.id, "The plan counts on what you took from here: {what}.")
+}
+
 test "on any day of any plan, the hiker is warned about just the places that are behind them" (
   mailed: List<StopId>,
   steps: List<Step>,
@@ -157,6 +172,11 @@ test "on any day of any plan, the hiker is warned about just the places that are
       ending = advice(plan, ration.after, today)
       expect notices.any(notice => notice.stop == ration.after and notice.detail.ends_with(ending))
     }
+
+    expect notices
+        .filter(notice => notice.title == "Not recorded yet")
+        .map(it => (it.stop, it.detail))
+      == plan.itinerary.visits.filter_map(visit => request_to_record(plan, visit, today))
 
     for change in changes(first, plan, today) {
       visit = plan.itinerary.visits.first_where(visit => visit.stop.name == change.place)

@@ -30,6 +30,11 @@ pub spec fn is_in_hand(ration: Ration, parcels: Map<Id, Parcel>) -> Bool {
   }
 }
 
+// The hiker takes this food for themselves, and how much of it there is follows the plan.
+pub spec fn is_taken_on_trust(ration: Ration) -> Bool {
+  ration.source == :purchase or (ration.source == :unsent_box and ration.pickup.is_trailhead())
+}
+
 // Nothing is eaten from a stop while the hiker is still waiting for it to open. If it never does,
 // its food stays in the plan, and is flagged.
 spec fn waits_for_opening(ration: Ration) -> Bool {
