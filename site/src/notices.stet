@@ -24,6 +24,7 @@ spec fn tells(plan: Plan, flag: Flag, notice: Notice) -> Bool {
     }
     :missed(_) => notice.tone == :problem and notice.title == "Mailed box will be missed"
     :low_calories(_) => notice.tone == :warning and notice.title == "Short of calories"
+    :not_recorded(_) => notice.tone == :warning and notice.title == "Not recorded yet"
     :gear_late(_) | :too_late_to_mail => notice.tone == :problem
     else => notice.tone == :warning
   }
@@ -159,6 +160,7 @@ pub fn explain(plan: Plan, flag: Flag, today: Int) -> Notice {
     }
     :runs_short(days) =>
       warning(stop, "Mailed box is {words.days(days)} short", top_up_advice(plan, stop, today))
+    :not_recorded(days) => not_recorded(plan, stop, days)
     :address_changed => warning(
       stop,
       "Mailed to a different label",
@@ -221,6 +223,16 @@ fn closed(plan: Plan, visit: Visit) -> Notice {
   // A mailed box's own notice offers the wait, which also depends on when that box is there.
   fix = if is_mailed { none } else { wait_for(visit, none) }
   problem(visit.id, title, "You'd leave before it opens.", fix)
+}
+
+fn not_recorded(plan: Plan, stop: Int, days: Int) -> Notice {
+  var taken: List<Text> = ["{words.days(days)} of food"]
+  if plan.box_for(stop) is some(box) { taken += box.contents.gear.map(line => line.name) }
+  warning(
+    stop,
+    "Not recorded yet",
+    "The plan counts on what you took from here: {taken.join(", ")}.",
+  )
 }
 
 fn missed(plan: Plan, stop: Int, miss: Miss, today: Int) -> Notice {

@@ -7,7 +7,7 @@ import ./plan { FoodBox, Plan }
 import ./post {
   Parcel, can_collect, collection_day, delivery_day, destination_of, last_held_day, open_day,
 }
-import ./rations { Ration }
+import ./rations { Ration, is_taken_on_trust }
 import ./trip { Id }
 
 // Why the hiker won't get a box that's been mailed.
@@ -17,6 +17,7 @@ pub type Issue =
   | closed
   | missed(Miss)
   | runs_short(days: Int)
+  | not_recorded(days: Int)
   | address_changed
   | check_in_too_early
   | low_calories(a_day: Int)
@@ -57,6 +58,9 @@ pub fn flags(plan: Plan, today: Int) -> List<Flag> {
     if ration.source == :top_up { explains_top_up(result, ration.after) }
   }
 
+  // Food that follows the plan is flagged once it's too late for the hiker to take more.
+  claim every ration in plan.rations { asks_for_record(plan, ration, today, result) }
+
   // Each piece of gear is in a box that the hiker gets by its mile, or else it's flagged.
   claim every id, item in plan.book.trip.gear {
     plan.boxes.any(box => brings(box, id, item, today))
@@ -68,7 +72,7 @@ pub fn flags(plan: Plan, today: Int) -> List<Flag> {
 
   arrivals = plan.itinerary.visits.flat_map(visit => arrival_flags(plan, visit))
   prove every visit in plan.itinerary.visits { has_arrival_flags(plan, visit, arrivals) }
-  found = arrivals + off_route_flags(plan) + packing_flags(plan, today)
+  found = arrivals + off_route_flags(plan) + record_flags(plan, today) + packing_flags(plan, today)
   prove every ration in plan.rations {
     if ration.source == :top_up { explains_top_up(found, ration.after) }
   } by {
@@ -144,6 +148,11 @@ spec fn has_food_flags(plan: Plan, box: FoodBox, found: [Flag]) -> Bool {
       or found.any(flag => flag.stop == box.id and flag.issue is :runs_short(_)))
 }
 
+spec fn asks_for_record(plan: Plan, ration: Ration, today: Int, found: [Flag]) -> Bool {
+  not (is_taken_on_trust(ration) and plan.itinerary.is_behind(ration.pickup, today))
+    or found.any(flag => flag.stop == ration.pickup.id and flag.issue is :not_recorded(_))
+}
+
 // The box has less in it than the menu asks for, on the days that it feeds.
 spec fn is_too_light(plan: Plan, box: FoodBox) -> Bool {
   opaque
@@ -199,7 +208,7 @@ fn arrival_flags(plan: Plan, visit: Visit) -> List<Flag> {
   claim result.has(Flag { stop: visit.id, issue: :closed }) == not visit.stop.is_open(visit.arrives)
   claim result.any(flag => flag.stop == visit.id and flag.issue is :missed(_))
     == (plan.book.parcels.get(visit.id) is some(parcel) and not is_collected(visit, parcel))
-  claim every flag in result { is_founded(plan, flag) }
+  claim every flag in result { is_founded(plan, flag) and flag.issue != :too_late_to_mail }
 
   var found = List<Flag>()
   if not visit.stop.is_open(visit.arrives) { found.push(Flag { stop: visit.id, issue: :closed }) }
@@ -224,7 +233,7 @@ pub fn why_missed(visit: Visit, mailed_on: Int) -> Miss? {
 }
 
 fn off_route_flags(plan: Plan) -> List<Flag> {
-  claim every flag in result { is_founded(plan, flag) }
+  claim every flag in result { is_founded(plan, flag) and flag.issue is :missed(_) }
   claim every id, _ in plan.book.parcels {
     plan.itinerary.visits.any(visit => visit.id == id)
       or result.has(Flag { stop: id, issue: :missed(:off_route) })
@@ -234,6 +243,22 @@ fn off_route_flags(plan: Plan) -> List<Flag> {
   for id, _ in plan.book.parcels {
     if not plan.itinerary.visits.any(visit => visit.id == id) {
       found.push(Flag { stop: id, issue: :missed(:off_route) })
+    }
+  }
+
+  found
+}
+
+fn record_flags(plan: Plan, today: Int) -> List<Flag> {
+  claim every flag in result { is_founded(plan, flag) and flag.issue is :not_recorded(_) }
+  claim every ration in plan.rations { asks_for_record(plan, ration, today, result) }
+
+  var found = List<Flag>()
+  for ration in plan.rations {
+    is_from_home = ration.source == :unsent_box and ration.pickup.is_trailhead()
+    if (is_from_home or ration.source == :purchase)
+        and plan.itinerary.has_left(ration.pickup, today) {
+      found.push(Flag { stop: ration.pickup.id, issue: :not_recorded(ration.days()) })
     }
   }
 

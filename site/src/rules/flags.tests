@@ -1,7 +1,7 @@
 import ./book { Book }
 import ./examples { alder, bar, birch, cedar, mail, monday, replanned, small_trip }
 import ./pantry { Gear }
-import ./trip { Trip }
+import ./trip { Trip, trailhead_id }
 
 const long_before = monday - 30
 
@@ -101,7 +101,7 @@ test "a missing address and an impossible check-in are flagged" {
   book = Book(small_trip())
   expect found(replanned(book, trip => trip.stops[alder].address = " ")) == [(alder, :no_address)]
   expect found(replanned(book, trip => trip.stops[cedar].checked_in = monday))
-    == [(cedar, :check_in_too_early)]
+    == [(cedar, :check_in_too_early), (trailhead_id, :not_recorded(3))]
 }
 
 test "gear is flagged if its box is missed, comes too late, or went without it" {

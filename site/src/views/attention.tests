@@ -74,6 +74,7 @@ test "a top-up at a shop that the hiker has passed says so" {
   )
   tab.click("Add a rest day at Birch")
   expect on_cards(tab) == [
+    "Not recorded yet. The plan counts on what you took from here: 3 days of food.",
     "Mailed box is 1 day short. Buy 1 day of food at Alder. That's behind you now, so check that you have it.",
   ]
 }
@@ -159,6 +160,7 @@ test "the troubled books have every kind of notice" {
     "Mailed to a different label",
     "Short of calories",
     "Axe won't reach you in time",
+    "Not recorded yet",
     "No address",
     "Check-in doesn't fit",
     "Mailing is overdue",
