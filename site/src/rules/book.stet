@@ -1,17 +1,26 @@
-// All that's saved: the trip, which can be replanned at will, and the mailed boxes, which can't.
+// All that's saved: the trip, which can be replanned at will, and the mailed boxes and the
+// records of what the hiker took, which can't.
 import json { Json }
+import ./contents { Record }
 import ./post { Parcel }
 import ./trip { Id, Trip }
 
-// `parcels` has each mailed box under the id of the stop that it went to.
+// `parcels` has each mailed box under the id of the stop that it went to. `records` has the
+// box from home under the trailhead's id, and each purchase under its stop's.
 pub type Book {
   pub readonly trip: Trip,
   pub readonly parcels: Map<Id, Parcel> = Map(),
+  pub readonly records: Map<Int, Record> = Map(),
   pub readonly next_id: Id = 1,
 }
   // Nothing changes a mailed box, short of the hiker saying that it was never mailed.
   claim every method except [take_back] {
     every id, parcel in old @parcels { @parcels.get(id) == parcel }
+  }
+
+  // Nor does anything change a record, short of the hiker erasing it.
+  claim every method except [erase_record] {
+    every place, record in old @records { @records.get(place) == record }
   }
 
 pub Book is Json
@@ -32,6 +41,7 @@ pub fn read_backup(text: Str) -> Book? {
 
 pub fn Book.replan(edit self, change: pure fn(edit Trip)) {
   claim identical(@parcels, old @parcels) and @next_id >= old @next_id
+  claim identical(@records, old @records)
 
   // Undo can bring back a stop that this deletes, so its id must never be given to another.
   claim every id, _ in old @trip.stops { id < @next_id or id > largest_counted_id }
@@ -53,14 +63,18 @@ fn id_after(trip: Trip) -> Id {
 // Returns an id for a stop, a food or a piece of gear. The count is outside the trip, so that Undo
 // can't hand the id of a mailed box's stop to another.
 pub fn Book.new_id(edit self) -> Id {
-  claim not @trip.stops.has(result) and not @parcels.has(result)
+  claim not @trip.stops.has(result) and not @parcels.has(result) and not @records.has(result)
   claim not @trip.pantry.has(result) and not @trip.gear.has(result)
   claim result >= old @next_id and @next_id > result
 
-  // Nothing new inherits what a deleted thing has left in a mailed box or among the adjustments.
+  // Nothing new inherits what a deleted thing has left in a sealed box or among the adjustments.
   claim every _, parcel in @parcels {
     parcel.contents.food.all(line => line.id != result)
       and parcel.contents.gear.all(line => line.id != result)
+  }
+
+  claim every _, record in @records {
+    record.food.all(line => line.id != result) and record.gear.all(line => line.id != result)
   }
 
   claim every place, _ in @trip.extras { place.0 != result and place.1 != result }
@@ -77,6 +91,7 @@ fn Book.is_in_use(self, id: Id) -> Bool {
     or @trip.gear.has(id)
     or @trip.extras.any((place, _) => place.0 == id or place.1 == id)
     or @parcels.any((stop, parcel) => stop == id or parcel.contents.lists(id))
+    or @records.any((place, record) => place == id or record.lists(id))
 }
 
 // Returns false, and changes nothing, if this stop's box has been mailed already.
@@ -98,6 +113,27 @@ pub fn Book.take_back(edit self, stop: Id, seen: Parcel) -> Bool {
 
   if @parcels.get(stop) != seen { return false }
   @parcels.swap_remove(stop)
+  true
+}
+
+// Returns false, and changes nothing, if this place has a record already.
+pub fn Book.record(edit self, place: Int, taken: Record) -> Bool {
+  claim result == not old @records.has(place)
+  claim if result { @records.get(place) == taken } else { identical(self, old self) }
+
+  if @records.has(place) { return false }
+  @records[place] = taken
+  true
+}
+
+// Returns false, and changes nothing, unless the record is still the one that the hiker saw.
+pub fn Book.erase_record(edit self, place: Int, seen: Record) -> Bool {
+  claim result == ((old @records).get(place) == seen)
+  claim if result { not @records.has(place) } else { identical(self, old self) }
+  claim every other, record in old @records { other == place or @records.get(other) == record }
+
+  if @records.get(place) != seen { return false }
+  @records.swap_remove(place)
   true
 }
 

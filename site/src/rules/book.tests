@@ -1,6 +1,7 @@
-import ./contents { pack }
+import ./contents { Contents, GearLine, pack }
 import ./examples { birch, monday, small_trip }
 import ./post { destination_of }
+import ./trip { trailhead_id }
 
 fn parcel(days: u8) -> Parcel {
   trip = small_trip()
@@ -18,6 +19,36 @@ test "a box can't be mailed twice, unless it's taken back" {
   expect book.parcels[birch] == parcel(4)
   expect book.take_back(birch, parcel(4))
   expect book.mail(birch, parcel(6))
+}
+
+fn bought(days: u8) -> Record { Contents { days, food: [], gear: [] } }
+
+test "a record stands until that very record is erased" {
+  var book = Book(small_trip())
+  expect book.record(birch, bought(4))
+  expect not book.record(birch, bought(6)) and not book.erase_record(birch, bought(6))
+  expect book.records[birch] == bought(4)
+  expect book.erase_record(birch, bought(4))
+  expect book.record(birch, bought(6))
+}
+
+test "nothing new takes an id that's only left in a record" {
+  var book = Book(small_trip())
+  axe = GearLine { id: 17, name: "Axe", ounces: 12 }
+  expect book.record(16, bought(4))
+  expect book.record(trailhead_id, Contents { days: 3, food: [], gear: [axe] })
+  expect book.new_id() == 18
+}
+
+test "an older book opens with no records, and one with a record of 1,000 days is refused" {
+  older = `{"trip":{"name":"Old","starts":20878,"length":40.0},"parcels":[],"next_id":1}`
+  expect read_backup(older)?.records.size == 0
+
+  var book = Book(small_trip())
+  expect book.record(birch, bought(4))
+  text = json.encode(book)
+  expect read_backup(text.replace(`"days":4`, `"days":999`))?.records.size == 1
+  expect read_backup(text.replace(`"days":4`, `"days":1000`)) is none
 }
 
 test "an id isn't given out again, even once its stop has gone" {

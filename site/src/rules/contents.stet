@@ -2,6 +2,8 @@
 import ./pantry { Calories, Gear, Meal, Ounces }
 import ./trip { Id, Tenths, Trip, max_extra_servings }
 
+const max_recorded_days = 999
+
 // A line has its own copy of the food's details, so that a mailed box outlasts changes to the
 // pantry.
 pub data FoodLine {
@@ -20,6 +22,11 @@ pub data Contents { days: Count, food: List<FoodLine>, gear: List<GearLine> }
 
 // The limit is far beyond any hike's, and keeps a damaged backup from overflowing a total.
 pub type Count = Int where 0 <= it <= 100_000_000
+
+pub type RecordedDays = Int where 0 <= it <= max_recorded_days, "Enter whole days, from 0 to 999."
+
+// What the hiker says they took from a place. A purchase is only counted in days, so has no lines.
+pub type Record = Contents where it.days <= max_recorded_days
 
 pub fn Contents.calories(self) -> Int { @food.sum(line => line.servings * line.calories) }
 
