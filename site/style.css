@@ -19,6 +19,7 @@ main.flow { max-width: 76rem }
 [data-kind="unsent_box"] { --tone: light-dark(#8a5a1c, #e5b56e); --tint: light-dark(#f6e7cb, #3b2e18); --mark: #dda85a; --cardboard: light-dark(#e2c290, #58432a) }
 [data-kind="mailed_box"] { --tone: light-dark(#25603f, #8fd3a8); --tint: light-dark(#dcecdc, #1d3527); --mark: #6dbb8a; --cardboard: light-dark(#c3d6b8, #2c4433) }
 [data-kind="purchase"] { --tone: light-dark(#2a5c86, #94c3ea); --tint: light-dark(#dceaf4, #1c2f40); --mark: #7cb3de }
+[data-kind="recorded"] { --tone: light-dark(#4a545e, #c3ccd4); --tint: light-dark(#e3e6e9, #2b3035); --mark: #a9b4be; --cardboard: light-dark(#c9cfd4, #3c434a) }
 [data-kind="top_up"] { --tone: light-dark(#6b4294, #cbaaf0); --tint: light-dark(#ebe1f5, #31253f); --mark: #b896e0 }
 [data-kind="missed"] { --tone: var(--destructive); --tint: var(--destructive-soft); --mark: #e5796b; --cardboard: light-dark(#eab9ab, #5c2e27) }
 

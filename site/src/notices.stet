@@ -98,7 +98,7 @@ pub fn notices_for(plan: Plan, today: Int) -> List<Notice> {
       or tells_of_miss(result, id)
   }
 
-  // Each top-up is spelled out on the card of the box that falls short.
+  // Each top-up is spelled out on the card of the box or purchase that falls short.
   claim every ration in plan.rations {
     if ration.source == :top_up {
       result.any(
@@ -158,8 +158,11 @@ pub fn explain(plan: Plan, flag: Flag, today: Int) -> Notice {
         "No box gets it to you by mile {words.number(gear.needed_by)}.",
       )
     }
-    :runs_short(days) =>
-      warning(stop, "Mailed box is {words.days(days)} short", top_up_advice(plan, stop, today))
+    :runs_short(days) => warning(
+      stop,
+      "{sealed_food_at(plan, stop)} is {words.days(days)} short",
+      top_up_advice(plan, stop, today),
+    )
     :not_recorded(days) => not_recorded(plan, stop, days)
     :address_changed => warning(
       stop,
@@ -203,6 +206,11 @@ fn warning(stop: Int, title: Str, detail: Str) -> Notice {
   Notice { stop, tone: :warning, title, detail }
 }
 
+fn sealed_food_at(plan: Plan, stop: Int) -> Text {
+  if stop == trailhead_id { return "Box from home" }
+  if plan.book.parcels.has(stop) { "Mailed box" } else { "Purchase" }
+}
+
 fn visit_to(plan: Plan, stop: Int) -> Visit {
   plan.itinerary.visit_to(stop) else panic("this flag is only raised at a stop that's visited")
 }
@@ -214,8 +222,8 @@ fn closed(plan: Plan, visit: Visit) -> Notice {
   title = "Closed on {weekday(visit.arrives).label}, when you arrive"
   note = Notice { stop: visit.id, tone: :note, title, detail: "You pick nothing up here." }
   is_mailed = plan.book.parcels.has(visit.id)
-  has_purchase = not plan.purchases_at(visit.id).is_empty()
-  if visit.stop.supply == :nothing and not is_mailed and not has_purchase { return note }
+  is_counted_on = plan.rations.any(ration => ration.pickup.id == visit.id)
+  if visit.stop.supply == :nothing and not is_mailed and not is_counted_on { return note }
   if open_day(visit) is some(day) {
     return Notice { ..note, detail: "It opens on {words.date(day)}, while you're resting here." }
   }

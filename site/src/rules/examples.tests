@@ -70,6 +70,13 @@ pub fn mail(edit book: Book, stop: Id) {
   _ = book.mail(stop, box.sealed(day))
 }
 
+// Returns the book with a record of so many days at each of these places.
+pub fn recorded(book: Book, records: [(Int, Int)]) -> Book {
+  var after = copy book
+  for (place, days) in records { _ = after.record(place, Plan(book).record_of(place, days)) }
+  after
+}
+
 pub fn replanned(book: Book, change: fn(edit Trip)) -> Book {
   var trip = copy book.trip, after = copy book
   change(edit trip)

@@ -72,7 +72,11 @@ pub fn flags(plan: Plan, today: Int) -> List<Flag> {
 
   arrivals = plan.itinerary.visits.flat_map(visit => arrival_flags(plan, visit))
   prove every visit in plan.itinerary.visits { has_arrival_flags(plan, visit, arrivals) }
-  found = arrivals + off_route_flags(plan) + record_flags(plan, today) + packing_flags(plan, today)
+  found = arrivals
+    + off_route_flags(plan)
+    + record_flags(plan, today)
+    + purchase_flags(plan)
+    + packing_flags(plan, today)
   prove every ration in plan.rations {
     if ration.source == :top_up { explains_top_up(found, ration.after) }
   } by {
@@ -86,14 +90,13 @@ spec fn explains_top_up(found: [Flag], stop: Int) -> Bool {
   found.any(flag => flag.stop == stop and flag.issue is :missed(_) | :runs_short(_))
 }
 
-// A top-up follows a mailed box, which is either missed or runs short.
+// A top-up follows a mailed box that's missed, or else a box or a purchase that runs short.
 proof fn top_up_is_flagged(plan: Plan, top_up: Ration, found: [Flag]) {
   require plan.rations.has(top_up) and top_up.source == :top_up
   require every visit in plan.itinerary.visits { has_arrival_flags(plan, visit, found) }
   require every box in plan.boxes { has_food_flags(plan, box, found) }
+  require every visit in plan.itinerary.visits { has_purchase_flag(plan, visit.id, found) }
   claim explains_top_up(found, top_up.after)
-
-  prove plan.book.parcels.has(top_up.after)
 
   if plan.boxes.first_where(box => box.id == top_up.after) is some(box) {
     prove box.visit is some(visit) and has_arrival_flags(plan, visit, found)
@@ -148,6 +151,12 @@ spec fn has_food_flags(plan: Plan, box: FoodBox, found: [Flag]) -> Bool {
       or found.any(flag => flag.stop == box.id and flag.issue is :runs_short(_)))
 }
 
+spec fn has_purchase_flag(plan: Plan, stop: Int, found: [Flag]) -> Bool {
+  plan.boxes.any(box => box.id == stop)
+    or not plan.rations.any(ration => ration.source == :top_up and ration.after == stop)
+    or explains_top_up(found, stop)
+}
+
 spec fn asks_for_record(plan: Plan, ration: Ration, today: Int, found: [Flag]) -> Bool {
   not (is_taken_on_trust(ration) and plan.itinerary.is_behind(ration.pickup, today))
     or found.any(flag => flag.stop == ration.pickup.id and flag.issue is :not_recorded(_))
@@ -158,7 +167,7 @@ spec fn is_too_light(plan: Plan, box: FoodBox) -> Bool {
   opaque
   calories = box.contents.food.sum(line => line.servings * line.calories)
   any ration in plan.rations {
-    ration.source is :unsent_box | :mailed_box
+    ration.source is :unsent_box | :mailed_box | :recorded
       and ration.pickup.id == box.id
       and calories < plan.book.trip.menu.calories * (ration.until - ration.from)
   }
@@ -265,6 +274,22 @@ fn record_flags(plan: Plan, today: Int) -> List<Flag> {
   found
 }
 
+// A top-up that follows no box follows a recorded purchase.
+fn purchase_flags(plan: Plan) -> List<Flag> {
+  claim every flag in result { is_founded(plan, flag) and flag.issue is :runs_short(_) }
+  claim every visit in plan.itinerary.visits { has_purchase_flag(plan, visit.id, result) }
+
+  var found = List<Flag>()
+  for visit in plan.itinerary.visits {
+    days_short = plan.top_ups_after(visit.id).sum(top_up => top_up.days())
+    if days_short > 0 and plan.box_for(visit.id) is none {
+      found.push(Flag { stop: visit.id, issue: :runs_short(days_short) })
+    }
+  }
+
+  found
+}
+
 fn packing_flags(plan: Plan, today: Int) -> List<Flag> {
   claim every flag in result { is_founded(plan, flag) and is_true_today(plan, flag, today) }
   claim every box in plan.boxes { has_food_flags(plan, box, result) }
@@ -301,7 +326,12 @@ fn box_issues(plan: Plan, box: FoodBox, today: Int) -> List<Issue> {
   if days_short > 0 { issues.push(:runs_short(days_short)) }
   calories = plan.daily_calories(box)
   prove calories < plan.book.trip.menu.calories or not is_too_light(plan, box)
-  if calories < plan.book.trip.menu.calories { issues.push(:low_calories(calories)) }
+
+  // A record of no days feeds none, so it has no calories to be short of.
+  if calories < plan.book.trip.menu.calories and plan.ration_from(box) is not none {
+    issues.push(:low_calories(calories))
+  }
+
   if box.to != destination_of(plan.book.trip, visit.stop) { issues.push(:address_changed) }
   if box.status is :unsent(mail_on) {
     if box.to.address.is_blank() { issues.push(:no_address) }

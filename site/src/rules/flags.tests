@@ -1,5 +1,7 @@
 import ./book { Book }
-import ./examples { alder, bar, birch, cedar, mail, monday, replanned, small_trip }
+import ./examples {
+  alder, bar, birch, cedar, mail, monday, recorded, replanned, small_trip, town_trip,
+}
 import ./pantry { Gear }
 import ./trip { Trip, trailhead_id }
 
@@ -114,4 +116,17 @@ test "gear is flagged if its box is missed, comes too late, or went without it" 
     .has((birch, :gear_late(21)))
   expect after_mailing(alder, trip => trip.gear[21] = Gear { ..axe, needed_by: 40 })
     == [(alder, :gear_late(21))]
+}
+
+test "a record is flagged for the days that it's short, and an empty one for nothing else" {
+  book = Book(town_trip())
+  expect found(recorded(book, [(trailhead_id, 3), (alder, 2), (birch, 8)]), today: monday + 5) == []
+  expect found(recorded(book, [(trailhead_id, 0), (birch, 6)]))
+    == [(birch, :runs_short(1)), (trailhead_id, :runs_short(3))]
+}
+
+test "the recorded box from home still has its calories checked" {
+  book = recorded(Book(town_trip()), [(trailhead_id, 3)])
+  expect found(replanned(book, trip => trip.menu.calories = 2_500))
+    == [(trailhead_id, :low_calories(2_433))]
 }

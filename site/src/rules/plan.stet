@@ -1,6 +1,6 @@
 // All that follows from a book. None of it is saved, so it can't fall behind a change.
 import ./book { Book }
-import ./contents { Contents, pack }
+import ./contents { Contents, Record, RecordedDays, pack }
 import ./days { Day, weekday }
 import ./gear { carrier, holds, to_pack }
 import ./itinerary { Itinerary, Visit }
@@ -13,11 +13,15 @@ import ./rations {
 }
 import ./trip { Id, Miles, Trip, trailhead_id }
 
-// The first box is carried from home, and so is never mailed.
-pub type Status = carried | unsent(mail_on: Int) | mailed(on: Day)
+// The first box is carried from home, and so is never mailed. It's `recorded` once the hiker has
+// said what they took.
+pub type Status = carried | recorded | unsent(mail_on: Int) | mailed(on: Day)
 
 // A box has the id of its stop. `visit` is none if the hiker no longer goes there.
 pub data FoodBox { key id: Int, to: Destination, contents: Contents, status: Status, visit: Visit? }
+
+// A sealed box no longer follows the plan.
+pub fn FoodBox.is_sealed(self) -> Bool { @status is :recorded | :mailed(_) }
 
 pub fn FoodBox.mail_on(self) -> Int? {
   if @status is :unsent(day) { day } else { none }
@@ -50,20 +54,24 @@ pub type Plan {
   }
   claim feed_once(@rations, @itinerary.starts, @itinerary.finishes + 1)
   claim every ration in @rations {
-    @itinerary.visits.has(ration.pickup) and is_in_hand(ration, @book.parcels)
+    @itinerary.visits.has(ration.pickup) and is_in_hand(ration, @book)
   }
 
   claim every ration in @rations {
     if ration.source == :top_up { is_from_last_shop(ration, @itinerary.visits) }
   }
 
-  claim every ration in @rations { is_in_turn(ration, @itinerary.visits, @book.parcels) }
+  claim every ration in @rations { is_in_turn(ration, @itinerary.visits, @book) }
   claim count_boxes_once(@rations)
-  claim every visit in @itinerary.visits { is_drawn_on(visit, @rations, @book.parcels) }
+  claim every visit in @itinerary.visits { is_drawn_on(visit, @rations, @book) }
 
   // However the trip has been replanned, each mailed box is still there, just as it was mailed.
   claim every id, _ in @book.parcels { @boxes.any(box => box.id == id) }
   claim every box in @boxes { is_as_mailed(box, @book.parcels) }
+
+  // So is the box from home, just as it was recorded.
+  claim if @book.records.has(trailhead_id) { @boxes.any(box => box.id == trailhead_id) }
+  claim every box in @boxes { is_as_recorded(box, @book.records) }
 
   // Each ration that needs a box has one, which is packed for just that many days.
   claim every ration in @rations { has_its_box(ration, @boxes) }
@@ -82,6 +90,14 @@ spec fn is_as_mailed(box: FoodBox, parcels: Map<Id, Parcel>) -> Bool {
     and box.status == :mailed(parcel.mailed_on)
 }
 
+spec fn is_as_recorded(box: FoodBox, records: Map<Int, Record>) -> Bool {
+  if box.id == trailhead_id and records.get(trailhead_id) is some(record) {
+    box.status == :recorded and box.contents == record
+  } else {
+    box.status != :recorded
+  }
+}
+
 spec fn has_its_box(ration: Ration, boxes: [FoodBox]) -> Bool {
   ration.source != :unsent_box
     or boxes.any(
@@ -91,7 +107,7 @@ spec fn has_its_box(ration: Ration, boxes: [FoodBox]) -> Bool {
 
 // Nobody is asked to pack a box that won't be eaten from.
 spec fn is_needed(box: FoodBox, rations: [Ration]) -> Bool {
-  box.status is :mailed(_)
+  box.is_sealed()
     or rations.any(ration => ration.source == :unsent_box and ration.pickup.id == box.id)
 }
 
@@ -110,7 +126,7 @@ spec fn knows_its_visit(box: FoodBox, visits: [Visit]) -> Bool {
 spec fn is_ready_to_mail(box: FoodBox, trip: Trip) -> Bool {
   match box.status {
     :mailed(_) => true
-    :carried => box.id == trailhead_id
+    :carried | :recorded => box.id == trailhead_id
     :unsent(mail_on) => box.id != trailhead_id
       and box.visit is some(visit)
       and box.to
@@ -128,9 +144,9 @@ spec fn is_safe_date(visit: Visit, mail_on: Int) -> Bool {
     and if open_day(visit) is some(day) { can_collect(visit, mail_on, day) } else { true }
 }
 
-// Until it's mailed, a box has just the gear that it's chosen to carry.
+// Until it's sealed, a box has just the gear that it's chosen to carry.
 spec fn has_its_gear(box: FoodBox, book: Book, itinerary: Itinerary) -> Bool {
-  box.status is :mailed(_) or every id: Id {
+  box.is_sealed() or every id: Id {
     holds(box.contents, id)
       == (book.trip.gear.get(id) is some(gear) and carrier(book, itinerary, id, gear) == box.id)
   }
@@ -139,7 +155,7 @@ spec fn has_its_gear(box: FoodBox, book: Book, itinerary: Itinerary) -> Bool {
 // Gear that's still to be packed is in no other box, mailed or not. So sealing a box never sends a
 // piece twice.
 pub proof fn gear_is_packed_once(plan: Plan, unsent: FoodBox, other: FoodBox, id: Id) {
-  require plan.boxes.has(unsent) and plan.boxes.has(other) and unsent.status is not :mailed(_)
+  require plan.boxes.has(unsent) and plan.boxes.has(other) and not unsent.is_sealed()
   claim if holds(unsent.contents, id) and holds(other.contents, id) { other == unsent }
 }
 
@@ -147,18 +163,20 @@ pub fn Plan.new(book: Book) -> Plan {
   claim result.book == book and result.itinerary == Itinerary(book.trip)
 
   itinerary = Itinerary(book.trip)
-  rations = allot(itinerary, book.parcels)
+  rations = allot(itinerary, book)
   Plan { book, itinerary, rations, boxes: all_boxes(book, itinerary, rations) }
 }
 
 fn all_boxes(book: Book, itinerary: Itinerary, rations: [Ration]) -> List<FoodBox> {
   proved require every ration in rations {
-    itinerary.visits.has(ration.pickup) and is_in_hand(ration, book.parcels)
+    itinerary.visits.has(ration.pickup) and is_in_hand(ration, book)
   }
 
   proved require count_boxes_once(rations)
   claim every id, _ in book.parcels { result.any(box => box.id == id) }
   claim every box in result { is_as_mailed(box, book.parcels) }
+  claim if book.records.has(trailhead_id) { result.any(box => box.id == trailhead_id) }
+  claim every box in result { is_as_recorded(box, book.records) }
   claim every ration in rations { has_its_box(ration, result) }
   claim every box in result { is_needed(box, rations) }
   claim have_own_stops(result)
@@ -170,12 +188,17 @@ fn all_boxes(book: Book, itinerary: Itinerary, rations: [Ration]) -> List<FoodBo
     .filter(ration => ration.source == :unsent_box)
     .map(ration => unsent_box(book, itinerary, ration))
   mailed = book.parcels.map((id, parcel) => mailed_box(itinerary, id, parcel))
-  (unsent + mailed).sorted_by(box => mile_of(book, box.id).units)
+  var boxes = unsent + mailed
+  if book.records.get(trailhead_id) is some(record) {
+    boxes = [recorded_box(book.trip, itinerary.visits[0], record)] + boxes
+  }
+
+  boxes.sorted_by(box => mile_of(book, box.id).units)
 }
 
 fn unsent_box(book: Book, itinerary: Itinerary, ration: Ration) -> FoodBox {
   claim result.id == ration.pickup.id and result.visit == ration.pickup
-  claim result.contents.days == ration.days() and result.status is not :mailed(_)
+  claim result.contents.days == ration.days() and not result.is_sealed()
   claim is_ready_to_mail(result, book.trip)
   claim has_its_gear(result, book, itinerary)
 
@@ -200,6 +223,16 @@ fn mailed_box(itinerary: Itinerary, id: Id, parcel: Parcel) -> FoodBox {
     contents: parcel.contents,
     status: :mailed(parcel.mailed_on),
     visit: itinerary.visit_to(id),
+  }
+}
+
+fn recorded_box(trip: Trip, start: Visit, record: Record) -> FoodBox {
+  FoodBox {
+    id: trailhead_id,
+    to: destination_of(trip, start.stop),
+    contents: record,
+    status: :recorded,
+    visit: start,
   }
 }
 
@@ -240,21 +273,21 @@ pub fn Plan.mailing_order(self) -> List<FoodBox> {
   @boxes.filter(box => box.mail_on() is not none).sorted_by(box => box.mail_on() else 0)
 }
 
-// Returns the ration that's eaten from a box, or none if the box will be missed.
+// Returns the ration that's eaten from a box, or none if the box feeds no day.
 pub fn Plan.ration_from(self, box: FoodBox) -> Ration? {
   claim every ration in @rations {
-    if ration.source is :unsent_box | :mailed_box and ration.pickup.id == box.id {
+    if ration.source is :unsent_box | :mailed_box | :recorded and ration.pickup.id == box.id {
       result == ration
     }
   }
 
   @rations.first_where(
-    ration => ration.after == box.id and ration.source is :unsent_box | :mailed_box
+    ration => ration.after == box.id and ration.source is :unsent_box | :mailed_box | :recorded
   )
 }
 
-// Returns what has to be bought in place of this stop's mailed box, or on top of it. There's one
-// ration for each shop, in the order of the trail.
+// Returns what has to be bought in place of this stop's mailed box or record, or on top of it.
+// There's one ration for each shop, in the order of the trail.
 pub fn Plan.top_ups_after(self, stop: Int) -> List<Ration> {
   @rations.filter(ration => ration.after == stop and ration.source == :top_up)
 }
@@ -285,6 +318,17 @@ pub fn FoodBox.sealed(self, mailed_on: Day) -> Parcel {
   claim result.contents.days == @contents.days and result.contents.gear == @contents.gear
   claim result.contents.food == @contents.food.filter(line => line.servings != 0)
 
-  contents = Contents { ..@contents, food: @contents.food.filter(line => line.servings > 0) }
-  Parcel { to: @to, mailed_on, contents }
+  Parcel { to: @to, mailed_on, contents: without_empty_lines(@contents) }
+}
+
+fn without_empty_lines(contents: Contents) -> Contents {
+  Contents { ..contents, food: contents.food.filter(line => line.servings > 0) }
+}
+
+// Returns what goes in the book if the hiker took this many days of food from a place.
+pub fn Plan.record_of(self, place: Int, days: RecordedDays) -> Record {
+  claim result.days == days
+
+  if place != trailhead_id { return Contents { days, food: [], gear: [] } }
+  without_empty_lines(pack(@book.trip, place, days, []))
 }

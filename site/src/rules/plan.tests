@@ -7,6 +7,7 @@ fn shown(book: Book) -> List<Text> {
   Plan(book).boxes.map(box => {
     status = match box.status {
       :carried => "carried"
+      :recorded => "recorded"
       :unsent(day) => "{day - monday}"
       :mailed(_) => if box.is_missed() { "missed" } else { "mailed" }
     }

@@ -1,11 +1,12 @@
 // Decides where each trail day's food comes from.
+import ./book { Book }
 import ./days { weekday }
 import ./itinerary { Itinerary, Visit }
-import ./post { Parcel, can_call, can_collect, collection_day, never_opens, open_day }
-import ./trip { Id }
+import ./post { can_call, can_collect, collection_day, never_opens, open_day }
 
-// A top-up is a purchase for the days that a mailed box was meant to feed, but won't.
-pub type Source = unsent_box | mailed_box | purchase | top_up
+// What's recorded is the box from home or a purchase. A top-up is a purchase for the days that a
+// mailed box or a record was meant to feed, but won't.
+pub type Source = unsent_box | mailed_box | purchase | recorded | top_up
 
 // The food for the days from `from` up to, but not including, `until`. The hiker gets it at
 // `pickup`. Those days follow the stop `after`, which is the same place unless it's a top-up.
@@ -17,15 +18,24 @@ pub fn Ration.feeds(self, day: Int) -> Bool { @from <= day < @until }
 
 // The hiker is never told to eat food that they won't have: it's picked up before its first day,
 // a mailed box is only counted on if it can be collected, and then for no more than it holds.
-pub spec fn is_in_hand(ration: Ration, parcels: Map<Id, Parcel>) -> Bool {
-  parcel = parcels.get(ration.pickup.id)
+// Where there's a record, the plan counts on no more days than that gives.
+pub spec fn is_in_hand(ration: Ration, book: Book) -> Bool {
+  parcel = book.parcels.get(ration.pickup.id)
+  record = book.records.get(ration.pickup.id)
   ration.pickup.arrives < ration.from < ration.until and match ration.source {
     :mailed_box => parcel is some(box)
       and can_collect(ration.pickup, box.mailed_on, ration.from - 1)
       and ration.until - ration.from <= box.contents.days
-    :unsent_box =>
-      parcel is none and ration.pickup.stop.supply == :mail and waits_for_opening(ration)
-    :purchase => parcel is none and ration.pickup.stop.supply == :buy and waits_for_opening(ration)
+    :unsent_box => not is_sealed(ration.pickup, book)
+      and ration.pickup.stop.supply == :mail
+      and waits_for_opening(ration)
+    :purchase => not is_sealed(ration.pickup, book)
+      and ration.pickup.stop.supply == :buy
+      and waits_for_opening(ration)
+    :recorded => parcel is none
+      and record is some(taken)
+      and ration.until - ration.from <= taken.days
+      and waits_for_opening(ration)
     :top_up => can_shop_for(ration.pickup, ration.from)
   }
 }
@@ -65,40 +75,46 @@ pub spec fn feed_once(rations: [Ration], from: Int, until: Int) -> Bool {
   }
 }
 
-// The hiker expects food here. A box in the mail counts, whatever the stop is now set to.
-pub spec fn is_resupply(visit: Visit, parcels: Map<Id, Parcel>) -> Bool {
-  parcels.has(visit.id) or visit.stop.supply != :nothing
+// The food here no longer follows the plan.
+spec fn is_sealed(visit: Visit, book: Book) -> Bool {
+  book.parcels.has(visit.id) or book.records.has(visit.id)
 }
 
-// The days that a stop's mailed box can feed, which is none if it can't be collected.
-spec fn days_mailed(visit: Visit, parcels: Map<Id, Parcel>) -> Int {
-  parcel = parcels.get(visit.id) else return 0
+// The hiker expects food here. A mailed box or a record counts, whatever the stop is now set to.
+pub spec fn is_resupply(visit: Visit, book: Book) -> Bool {
+  is_sealed(visit, book) or visit.stop.supply != :nothing
+}
+
+// The days that a stop's mailed box can feed, which is none if it can't be collected, or else
+// those in its record.
+spec fn days_sealed(visit: Visit, book: Book) -> Int {
+  parcel = book.parcels.get(visit.id) else return (book.records.get(visit.id)?.days else 0)
   if any day: Int { can_collect(visit, parcel.mailed_on, day) } { parcel.contents.days } else { 0 }
 }
 
 // A ration's days come after its resupply, and end by the next. They begin with that stop's own
-// box or purchase, and a top-up is only for those that are left when a mailed box has run out.
-pub spec fn is_in_turn(ration: Ration, visits: [Visit], parcels: Map<Id, Parcel>) -> Bool {
+// box or purchase, and a top-up is only for those that are left when sealed food has run out.
+pub spec fn is_in_turn(ration: Ration, visits: [Visit], book: Book) -> Bool {
   any visit in visits {
     visit.id == ration.after
-      and takes_its_turn(ration, visit, parcels)
-      and ends_by_next(ration.until, visit, visits, parcels)
+      and takes_its_turn(ration, visit, book)
+      and ends_by_next(ration.until, visit, visits, book)
   }
 }
 
-spec fn takes_its_turn(ration: Ration, visit: Visit, parcels: Map<Id, Parcel>) -> Bool {
-  first_day = resupply_day(visit, parcels) + 1
+spec fn takes_its_turn(ration: Ration, visit: Visit, book: Book) -> Bool {
+  first_day = resupply_day(visit, book) + 1
   if ration.source == :top_up {
-    parcels.has(visit.id) and ration.from >= first_day + days_mailed(visit, parcels)
+    is_sealed(visit, book) and ration.from >= first_day + days_sealed(visit, book)
   } else {
     ration.pickup == visit and ration.from == first_day
   }
 }
 
-spec fn ends_by_next(until: Int, visit: Visit, visits: [Visit], parcels: Map<Id, Parcel>) -> Bool {
+spec fn ends_by_next(until: Int, visit: Visit, visits: [Visit], book: Book) -> Bool {
   every later in visits {
-    if later.arrives > visit.arrives and is_resupply(later, parcels) {
-      until <= resupply_day(later, parcels) + 1
+    if later.arrives > visit.arrives and is_resupply(later, book) {
+      until <= resupply_day(later, book) + 1
     }
   }
 }
@@ -114,10 +130,10 @@ pub spec fn count_boxes_once(rations: [Ration]) -> Bool {
   }
 }
 
-// The hiker eats from this stop's own box or purchase, unless it's a mailed box that feeds no day.
-pub spec fn is_drawn_on(visit: Visit, rations: [Ration], parcels: Map<Id, Parcel>) -> Bool {
-  has_food = if parcels.has(visit.id) {
-    days_mailed(visit, parcels) > 0
+// The hiker eats from this stop's own box or purchase, unless it's sealed and can feed no day.
+pub spec fn is_drawn_on(visit: Visit, rations: [Ration], book: Book) -> Bool {
+  has_food = if is_sealed(visit, book) {
+    days_sealed(visit, book) > 0
   } else {
     visit.stop.supply != :nothing
   }
@@ -126,19 +142,19 @@ pub spec fn is_drawn_on(visit: Visit, rations: [Ration], parcels: Map<Id, Parcel
 }
 
 // Returns the rations in the order that they're eaten.
-pub fn allot(itinerary: Itinerary, parcels: Map<Id, Parcel>) -> List<Ration> {
+pub fn allot(itinerary: Itinerary, book: Book) -> List<Ration> {
   claim feed_once(result, itinerary.starts, itinerary.finishes + 1)
   claim every ration in result {
-    itinerary.visits.has(ration.pickup) and is_in_hand(ration, parcels)
+    itinerary.visits.has(ration.pickup) and is_in_hand(ration, book)
   }
 
   claim every ration in result {
     if ration.source == :top_up { is_from_last_shop(ration, itinerary.visits) }
   }
 
-  claim every ration in result { is_in_turn(ration, itinerary.visits, parcels) }
+  claim every ration in result { is_in_turn(ration, itinerary.visits, book) }
   claim count_boxes_once(result)
-  claim every visit in itinerary.visits { is_drawn_on(visit, result, parcels) }
+  claim every visit in itinerary.visits { is_drawn_on(visit, result, book) }
 
   // Each resupply has to last until the next, so it's simplest to work back from the finish.
   var rations = List<Ration>(), until = itinerary.finishes + 1
@@ -155,21 +171,22 @@ pub fn allot(itinerary: Itinerary, parcels: Map<Id, Parcel>) -> List<Ration> {
         or every earlier in itinerary.visits[..at] { earlier.id != ration.pickup.id }
     }
 
-    if not parcels.has(visit.id) and visit.stop.supply == :nothing { continue }
-    prove ends_by_next(until, visit, itinerary.visits, parcels)
-    rations = stretch(itinerary, visit, parcels, until) + rations
-    until = resupply_day(visit, parcels) + 1
+    has_food = book.parcels.has(visit.id) or book.records.has(visit.id)
+    if not has_food and visit.stop.supply == :nothing { continue }
+    prove ends_by_next(until, visit, itinerary.visits, book)
+    rations = stretch(itinerary, visit, book, until) + rations
+    until = resupply_day(visit, book) + 1
   }
 
   rations
 }
 
 // If there's no day on which the hiker can resupply, the plan goes by their arrival, and flags it.
-fn resupply_day(visit: Visit, parcels: Map<Id, Parcel>) -> Int {
+fn resupply_day(visit: Visit, book: Book) -> Int {
   claim visit.arrives <= result <= visit.last_day()
 
   // It's the first day on which a mailed box can be collected, or else the first that's open.
-  claim if parcels.get(visit.id) is some(parcel)
+  claim if book.parcels.get(visit.id) is some(parcel)
       and any day: Int { can_collect(visit, parcel.mailed_on, day) } {
     can_collect(visit, parcel.mailed_on, result)
       and every day in visit.arrives..result { not can_collect(visit, parcel.mailed_on, day) }
@@ -179,7 +196,7 @@ fn resupply_day(visit: Visit, parcels: Map<Id, Parcel>) -> Int {
     can_call(visit, result) and every day in visit.arrives..result { not can_call(visit, day) }
   }
 
-  if parcels.get(visit.id) is some(parcel)
+  if book.parcels.get(visit.id) is some(parcel)
       and collection_day(visit, parcel.mailed_on) is some(day) {
     return day
   }
@@ -188,18 +205,13 @@ fn resupply_day(visit: Visit, parcels: Map<Id, Parcel>) -> Int {
 }
 
 // Returns the rations for the days from one resupply to the next.
-fn stretch(
-  itinerary: Itinerary,
-  visit: Visit,
-  parcels: Map<Id, Parcel>,
-  until: Int,
-) -> List<Ration> {
+fn stretch(itinerary: Itinerary, visit: Visit, book: Book, until: Int) -> List<Ration> {
   proved require visit.last_day() + 1 < until
-  proved require parcels.has(visit.id) or visit.stop.supply != :nothing
+  proved require is_resupply(visit, book)
   proved require itinerary.visits.has(visit)
-  claim feed_once(result, resupply_day(visit, parcels) + 1, until)
+  claim feed_once(result, resupply_day(visit, book) + 1, until)
   claim every ration in result {
-    itinerary.visits.has(ration.pickup) and is_in_hand(ration, parcels)
+    itinerary.visits.has(ration.pickup) and is_in_hand(ration, book)
   }
 
   claim every ration in result {
@@ -207,26 +219,32 @@ fn stretch(
   }
 
   claim every ration in result {
-    ration.after == visit.id and ration.until <= until and takes_its_turn(ration, visit, parcels)
+    ration.after == visit.id and ration.until <= until and takes_its_turn(ration, visit, book)
   }
 
   claim every at in 1..result.size { result[at].source == :top_up }
-  claim is_drawn_on(visit, result, parcels)
+  claim is_drawn_on(visit, result, book)
 
-  from = resupply_day(visit, parcels) + 1
-  parcel = parcels.get(visit.id) else {
-    source: Source = if visit.stop.supply == :buy { :purchase } else { :unsent_box }
-    return [Ration { source, pickup: visit, after: visit.id, from, until }]
-  }
-
-  is_missed = collection_day(visit, parcel.mailed_on) is none
-  runs_out = if is_missed { from } else { min(until, from + parcel.contents.days) }
-  mailed = Ration { source: :mailed_box, pickup: visit, after: visit.id, from, until: runs_out }
+  from = resupply_day(visit, book) + 1
+  (source, days) = own_food(visit, book, until - from)
+  runs_out = min(until, from + days)
+  own = Ration { source, pickup: visit, after: visit.id, from, until: runs_out }
   bought = top_ups(itinerary, visit.id, runs_out, until)
-  if runs_out == from { bought } else { [mailed] + bought }
+  if runs_out == from { bought } else { [own] + bought }
 }
 
-// Shares out the days that a mailed box doesn't feed. Going back from the finish, each shop sells
+// Returns what the hiker gets at a resupply, and how many days it can feed.
+fn own_food(visit: Visit, book: Book, days_needed: Int) -> (Source, Int) {
+  if book.parcels.get(visit.id) is some(parcel) {
+    is_missed = collection_day(visit, parcel.mailed_on) is none
+    return (:mailed_box, if is_missed { 0 } else { parcel.contents.days })
+  }
+
+  if book.records.get(visit.id) is some(record) { return (:recorded, record.days) }
+  (if visit.stop.supply == :buy { :purchase } else { :unsent_box }, days_needed)
+}
+
+// Shares out the days that sealed food doesn't feed. Going back from the finish, each shop sells
 // those that are left and that come after it opens. Home counts as a shop, and sells the rest.
 fn top_ups(itinerary: Itinerary, after: Int, from: Int, until: Int) -> List<Ration> {
   proved require itinerary.starts <= from <= until

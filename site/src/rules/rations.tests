@@ -1,12 +1,18 @@
 import ./contents { pack }
-import ./examples { alder, birch, cedar, monday, small_trip }
-import ./post { destination_of }
-import ./trip { Trip }
+import ./examples { alder, birch, cedar, monday, recorded, small_trip, town_trip }
+import ./post { Parcel, destination_of }
+import ./trip { Id, Supply, Trip, trailhead_id }
 
 // The days are counted from 1, and both ends are included.
-fn shown(trip: Trip, parcels: Map<Id, Parcel> = Map()) -> List<Text> {
-  allot(Itinerary(trip), parcels).map(
-    ration => "{ration.from - monday + 1}-{ration.until - monday} {ration.source.name} {ration.pickup.stop.name}"
+fn shown(
+  trip: Trip,
+  parcels: Map<Id, Parcel> = Map(),
+  records: List<(Int, Int)> = [],
+) -> List<Text> {
+  var book = recorded(Book(trip), records)
+  for stop, parcel in parcels { _ = book.mail(stop, parcel) }
+  allot(Itinerary(trip), book).map(
+    ration => "{ration.from - trip.starts + 1}-{ration.until - trip.starts} {ration.source.name} {ration.pickup.stop.name}"
   )
 }
 
@@ -68,4 +74,37 @@ test "a mailed box is used even if its stop is no longer meant to have one" {
   var trip = small_trip()
   trip.stops[birch].supply = :nothing
   expect shown(trip, mailed_to_birch())[2] == "6-9 mailed_box Birch"
+}
+
+test "a record feeds no more days than it gives, and its spare days aren't carried on" {
+  expect shown(town_trip(), records: [(trailhead_id, 2), (alder, 0), (birch, 9)]) == [
+    "1-2 recorded Trailhead",
+    "3-3 top_up Trailhead",
+    "4-5 top_up Alder",
+    "6-12 recorded Birch",
+    "13-16 purchase Cedar",
+  ]
+}
+
+test "a recorded purchase is its stop's resupply, whatever the stop is set to" {
+  var trip = town_trip()
+  trip.stops[birch].supply = each(Supply.mail, Supply.nothing)
+  expect shown(trip, records: [(birch, 5)])[2..4] == ["6-10 recorded Birch", "11-12 top_up Birch"]
+}
+
+test "a recorded purchase feeds nothing while its stop is skipped, deleted or past the finish" {
+  var trip = town_trip()
+  match each(0..3) {
+    0 => trip.stops[birch].is_skipped = true
+    1 => _ = trip.stops.swap_remove(birch)
+    else => trip.length = 70
+  }
+
+  expect shown(trip, records: [(birch, 7)]) == shown(trip)
+}
+
+test "a mailed box stays its stop's resupply, even if a purchase is recorded there" {
+  var trip = small_trip()
+  trip.stops[birch].supply = :buy
+  expect shown(trip, mailed_to_birch(), records: [(birch, 2)])[2] == "6-9 mailed_box Birch"
 }

@@ -5,7 +5,7 @@ import ../words
 
 pub view BoxIcon(box: FoodBox) {
   match box.status {
-    :carried => <Icon name={icons.backpack}/>
+    :carried | :recorded => <Icon name={icons.backpack}/>
     :unsent(_) => <Icon name={icons.package_open}/>
     :mailed(_) => <Icon name={if box.is_missed() { icons.package_x } else { icons.package_check }}/>
   }
@@ -17,6 +17,8 @@ pub fn kind_of(box: FoodBox) -> Literal {
     "missed"
   } else if box.status is :mailed(_) {
     "mailed_box"
+  } else if box.status == :recorded {
+    "recorded"
   } else {
     "unsent_box"
   }
@@ -25,6 +27,7 @@ pub fn kind_of(box: FoodBox) -> Literal {
 pub fn status_of(box: FoodBox) -> Text {
   match box.status {
     :carried => "Carried from home"
+    :recorded => "Carried and recorded"
     :unsent(day) => "Mail {words.date(day)}"
     :mailed(day) => if box.is_missed() {
       "Will be missed"
@@ -38,7 +41,7 @@ pub fn status_of(box: FoodBox) -> Text {
 pub view MailingLabel(box: FoodBox) {
   <span class="mailing-label">
     <strong>{box.to.name}</strong>
-    if box.status is :carried {
+    if box.status is :carried | :recorded {
       <span>"Goes in your pack on day one."</span>
     } else {
       if not box.to.hiker.is_empty() { <span>{box.to.hiker}</span> }

@@ -85,6 +85,7 @@ fn source_name(ration: Ration) -> Text {
   match ration.source {
     :unsent_box | :mailed_box => "{place} box"
     :purchase => "{place} shop"
+    :recorded => if ration.pickup.is_trailhead() { "{place} box" } else { "{place} shop" }
     :top_up => "{place} top-up"
   }
 }

@@ -4,6 +4,7 @@ table source_label(source: Source) -> Str {
   :unsent_box => "Box to pack"
   :mailed_box => "Mailed box"
   :purchase   => "Bought in town"
+  :recorded   => "Recorded"
   :top_up     => "Top-up purchase"
 }
 

@@ -14,7 +14,7 @@ import ./forms { FormButtons, FormDialog }
 
 pub view MailButton(box: FoodBox) {
   match box.status {
-    :carried => {}
+    :carried | :recorded => {}
     :unsent(_) => <MarkAsMailed box={box}/>
     :mailed(_) => <button class="ghost" on.click={ask_to_take_back(box.id)}>
       "It wasn't mailed"

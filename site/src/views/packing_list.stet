@@ -1,4 +1,4 @@
-// What goes in a box, meal by meal. The servings can be changed until it's mailed.
+// What goes in a box, meal by meal. The servings can be changed until it's sealed.
 import icons { Icon }
 import ../rules/contents { FoodLine, change_servings }
 import ../rules/pantry { Meal }
@@ -8,7 +8,7 @@ import ../words
 import ./stepper { Stepper }
 
 pub view PackingList(box: FoodBox) {
-  live is_sealed = box.status is :mailed(_)
+  live is_sealed = box.is_sealed()
   live is_adjusted = not @is_sealed and state.trip.extras.any((place, _) => place.0 == box.id)
 
   fn reset() {
@@ -30,7 +30,8 @@ pub view PackingList(box: FoodBox) {
     </header>
     if box.contents.food.is_empty() {
       <p class="empty">
-        "There's no food in this box. " <a href="/pantry">"Add some to the pantry."</a>
+        "There's no food in this box. "
+        if not @is_sealed { <a href="/pantry">"Add some to the pantry."</a> }
       </p>
     }
     for meal in Meal.all {
