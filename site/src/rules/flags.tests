@@ -130,3 +130,12 @@ test "the recorded box from home still has its calories checked" {
   expect found(replanned(book, trip => trip.menu.calories = 2_500))
     == [(trailhead_id, :low_calories(2_433))]
 }
+
+test "gear that was left at home is flagged, unless another box brings it" {
+  axe = Gear { name: "Axe", ounces: 12, needed_by: 20 }
+  book = replanned(Book(small_trip()), trip => trip.gear[21] = axe)
+  expect found(recorded(book, [(trailhead_id, 3)], gear: [21])).is_empty()
+  without = recorded(book, [(trailhead_id, 3)])
+  expect found(without) == [(trailhead_id, :gear_late(21))]
+  expect found(replanned(without, trip => trip.gear[21].needed_by = 30)).is_empty()
+}

@@ -11,29 +11,36 @@ pub spec fn holds(contents: Contents, id: Id) -> Bool { contents.gear.any(line =
 spec fn can_take(book: Book, visit: Visit, gear: Gear) -> Bool {
   visit.stop.supply == :mail
     and not book.parcels.has(visit.id)
+    and not book.records.has(visit.id)
     and visit.stop.mile <= gear.needed_by
 }
 
-// Returns the stop whose box has this gear. That's the mailed box that it went in, or else the last
+// Returns the stop whose box has this gear. That's the sealed box that it went in, or else the last
 // unsent one before it's needed. It's none if all of those were mailed without it, since by then
-// the hiker may have left home.
+// the hiker may have left home, or if that leaves a box from home that was recorded without it.
 pub fn carrier(book: Book, itinerary: Itinerary, id: Id, gear: Gear) -> Int? {
-  claim if book.parcels.any((_, parcel) => holds(parcel.contents, id)) {
+  claim if book.records.get(trailhead_id) is some(record) and holds(record, id) {
+    result == trailhead_id
+  } else if book.parcels.any((_, parcel) => holds(parcel.contents, id)) {
     book.parcels.any((stop, parcel) => result == stop and holds(parcel.contents, id))
   } else {
     result is none
       or itinerary.visits.any(visit => result == visit.id and can_take(book, visit, gear))
   }
 
+  from_home = book.records.get(trailhead_id)
+  if from_home is some(record) and record.gear.any(line => line.id == id) { return trailhead_id }
   for stop, parcel in book.parcels {
     if parcel.contents.gear.any(line => line.id == id) { return stop }
   }
 
   in_time = itinerary.visits[1..].filter(visit => visit.stop.mile <= gear.needed_by)
   for visit in reverse in_time {
-    if visit.stop.supply == :mail and not book.parcels.has(visit.id) { return visit.id }
+    is_sealed = book.parcels.has(visit.id) or book.records.has(visit.id)
+    if visit.stop.supply == :mail and not is_sealed { return visit.id }
   }
 
+  if from_home is not none { return none }
   if in_time.any(visit => book.parcels.has(visit.id)) { none } else { trailhead_id }
 }
 
@@ -48,4 +55,12 @@ pub fn to_pack(book: Book, itinerary: Itinerary, stop: Int) -> List<(Id, Gear)> 
 
   all_gear = book.trip.gear.map((id, gear) => (id, gear))
   all_gear.filter(((id, gear)) => carrier(book, itinerary, id, gear) == stop)
+}
+
+// Returns the gear that the hiker could have taken from home.
+pub fn unmailed(book: Book) -> List<(Id, Gear)> {
+  all_gear = book.trip.gear.map((id, gear) => (id, gear))
+  all_gear.filter(
+    ((id, _)) => not book.parcels.any((_, parcel) => parcel.contents.gear.any(line => line.id == id))
+  )
 }

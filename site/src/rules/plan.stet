@@ -2,7 +2,7 @@
 import ./book { Book }
 import ./contents { Contents, Record, RecordedDays, pack }
 import ./days { Day, weekday }
-import ./gear { carrier, holds, to_pack }
+import ./gear { carrier, holds, to_pack, unmailed }
 import ./itinerary { Itinerary, Visit }
 import ./post {
   Destination, Parcel, can_collect, collection_day, destination_of, mailing_day, open_day,
@@ -152,7 +152,7 @@ spec fn has_its_gear(box: FoodBox, book: Book, itinerary: Itinerary) -> Bool {
   }
 }
 
-// Gear that's still to be packed is in no other box, mailed or not. So sealing a box never sends a
+// Gear that's still to be packed is in no other box, sealed or not. So sealing a box never sends a
 // piece twice.
 pub proof fn gear_is_packed_once(plan: Plan, unsent: FoodBox, other: FoodBox, id: Id) {
   require plan.boxes.has(unsent) and plan.boxes.has(other) and not unsent.is_sealed()
@@ -325,10 +325,19 @@ fn without_empty_lines(contents: Contents) -> Contents {
   Contents { ..contents, food: contents.food.filter(line => line.servings > 0) }
 }
 
-// Returns what goes in the book if the hiker took this many days of food from a place.
-pub fn Plan.record_of(self, place: Int, days: RecordedDays) -> Record {
+// Returns what goes in the book if the hiker took this many days of food from a place. Gear is only
+// taken from home, and can't be any that's been mailed.
+pub fn Plan.record_of(self, place: Int, days: RecordedDays, gear: [Id]) -> Record {
   claim result.days == days
+  claim every id: Id {
+    holds(result, id)
+      == (place == trailhead_id
+        and gear.has(id)
+        and @book.trip.gear.has(id)
+        and not @book.parcels.any((_, parcel) => holds(parcel.contents, id)))
+  }
 
   if place != trailhead_id { return Contents { days, food: [], gear: [] } }
-  without_empty_lines(pack(@book.trip, place, days, []))
+  taken = unmailed(@book).filter(((id, _)) => gear.has(id))
+  without_empty_lines(pack(@book.trip, place, days, taken))
 }

@@ -1,4 +1,4 @@
-import ./examples { alder, birch, cedar, chili, mail, monday, replanned, small_trip }
+import ./examples { alder, birch, cedar, chili, mail, monday, recorded, replanned, small_trip }
 import ./pantry { Gear }
 import ./trip { Trip }
 
@@ -77,4 +77,26 @@ test "gear has no box once those before its mile have gone without it" {
   var book = book_with_axe(95)
   mail(edit book, alder)
   expect boxes_with_gear(replanned(book, trip => trip.gear[21].needed_by = 40)).is_empty()
+}
+
+test "gear that was taken from home is in no other box" {
+  expect boxes_with_gear(recorded(book_with_axe(50), [(trailhead_id, 3)], gear: [21]))
+    == ["Trailhead"]
+}
+
+test "gear that wasn't taken goes in another box if there is one, and never in the recorded one" {
+  expect boxes_with_gear(recorded(book_with_axe(50), [(trailhead_id, 3)])) == ["Birch"]
+  expect boxes_with_gear(recorded(book_with_axe(20), [(trailhead_id, 3)])).is_empty()
+}
+
+test "gear passes over a stop whose recorded purchase stands in place of a box" {
+  expect boxes_with_gear(recorded(book_with_axe(50), [(birch, 4)])) == ["Alder"]
+}
+
+test "the box from home is recorded as it would be packed, and outlasts any replan" (other: Trip) {
+  adjusted = replanned(Book(small_trip()), trip => trip.extras[(trailhead_id, chili)] = -9)
+  book = replanned(recorded(adjusted, [(trailhead_id, 5)]), trip => trip = copy other)
+  box = Plan(book).box_for(trailhead_id) else panic("it was recorded")
+  expect box.contents.food.map(line => "{line.servings} {line.name}")
+    == ["5 Oats", "5 Wrap", "2 Ramen", "10 Bar"]
 }
