@@ -3,7 +3,7 @@ import ./book { Book }
 import ./days { Day, weekday }
 import ./pantry { Food, Gear, Menu }
 import ./plan { Plan }
-import ./trip { Id, Stop, Trip }
+import ./trip { Id, Stop, Trip, trailhead_id }
 
 pub const sample_name = "Cinder Crest Trail"
 
@@ -104,6 +104,7 @@ pub fn sample_book(today: Day) -> Book {
   var book = Book(sample_trip(starts: today - Int(weekday(today)) - 7))
   for box in Plan(book).boxes {
     if box.status is :unsent(day) and day < today { _ = book.mail(box.id, box.sealed(day)) }
+    if box.status == :carried { _ = book.record(trailhead_id, box.contents) }
   }
 
   book
