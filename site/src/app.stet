@@ -29,6 +29,7 @@ claim never uses Storage.set except [
   state.replace_untouched_sample,
   state.take_back,
   state.mail,
+  state.record,
   state.new_id,
   state.save_trip,
 ]

@@ -36,3 +36,15 @@ pub fn mailings(tab: BrowserTab) -> List<Text> { tab.texts(css(".supply .due")) 
 pub fn flags_at(tab: BrowserTab, stop: Int) -> List<Text> {
   tab.texts(css("#stop-{stop} .notice p"))
 }
+
+pub fn on_calendar(tab: BrowserTab, dates: [Str]) -> List<Text> {
+  tab.click("Calendar")
+  dates.flat_map(date => tab.texts(css("[data-day='2027-{date}'] .source")))
+}
+
+pub fn open_backup(tab: BrowserTab, text: Str) {
+  tab.add_file("backup.json", "application/json", text.bytes)
+  tab.click("Book")
+  tab.click("Back up or restore")
+  tab.type("Open a backup", "backup.json")
+}

@@ -6,6 +6,7 @@ import extra/undo
 import ./changes { Change, changes }
 import ./notices { notices_for }
 import ./rules/book { Book, replace_if_unchanged }
+import ./rules/contents { Record }
 import ./rules/days { Day, day_of }
 import ./rules/plan { Plan }
 import ./rules/post { Parcel }
@@ -19,7 +20,7 @@ const book_key = "book"
 var sample = sample_book(local_day())
 live store = storage.slot(book_key, @sample, on.outside_change: forget_history())
 
-// Only the trip has a history, so Undo can't reach a mailed box.
+// Only the trip has a history, so Undo can't reach a mailed box or a record.
 var history = undo.History<Trip>.new(max_steps: 100)
 
 // True while the newest step in the history is a change of pace, which the next one joins.
@@ -95,6 +96,12 @@ pub fn mail(stop: Id, parcel: Parcel) {
 pub fn take_back(stop: Id, seen: Parcel) -> Bool {
   dismiss_changes()
   can_read_saved() and change_book(book => book.take_back(stop, seen))
+}
+
+// If another tab has just recorded this place, that record stands.
+pub fn record(place: Int, taken: Record) {
+  change_book(book => _ = book.record(place, taken))
+  dismiss_changes()
 }
 
 // Returns false, and changes nothing, if the book is no longer the one that the hiker saw.

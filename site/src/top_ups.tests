@@ -1,6 +1,6 @@
 // What the page says to buy when a mailed box falls short. Today is Monday, March 1, 2027.
 import test_tabs { BrowserTab, css, open_tab }
-import ./pages { flags_at, open_book }
+import ./pages { flags_at, on_calendar, open_book }
 import ./rules/book { Book }
 import ./rules/contents { pack }
 import ./rules/examples { alder, birch, cedar, monday, replanned, small_trip }
@@ -83,11 +83,6 @@ test "the start is behind the hiker from the second day, with no check-in" {
   flag = "Mailed box is 2 days short. Buy 2 days of food before you start."
   expect flags_at(tab, alder) == [if days_out == 0 { flag } else { "{flag} {behind}" }]
   expect top_ups_at(tab, trailhead_id).has("Already behind you") == (days_out == 1)
-}
-
-fn on_calendar(tab: BrowserTab, dates: [Str]) -> List<Text> {
-  tab.click("Calendar")
-  dates.flat_map(date => tab.texts(css("[data-day='2027-{date}'] .source")))
 }
 
 test "a top-up is bought at a shop on the way, even one with no resupply" {

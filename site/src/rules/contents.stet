@@ -23,7 +23,7 @@ pub data Contents { days: Count, food: List<FoodLine>, gear: List<GearLine> }
 // The limit is far beyond any hike's, and keeps a damaged backup from overflowing a total.
 pub type Count = Int where 0 <= it <= 100_000_000
 
-pub type RecordedDays = Int where 0 <= it <= max_recorded_days, "Enter whole days, from 0 to 999."
+pub type RecordedDays = Int where 0 <= it <= max_recorded_days, "Enter from 0 to 999 days."
 
 // What the hiker says they took from a place. A purchase is only counted in days, so has no lines.
 pub type Record = Contents where it.days <= max_recorded_days

@@ -73,7 +73,10 @@ pub fn mail(edit book: Book, stop: Id) {
 // Returns the book with a record of so many days at each of these places.
 pub fn recorded(book: Book, records: [(Int, Int)], gear: List<Id> = []) -> Book {
   var after = copy book
-  for (place, days) in records { _ = after.record(place, Plan(book).record_of(place, days, gear)) }
+  for (place, days) in records {
+    _ = after.record(place, Plan(book).record_of(place, days, gear))
+  }
+
   after
 }
 

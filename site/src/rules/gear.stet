@@ -28,8 +28,10 @@ pub fn carrier(book: Book, itinerary: Itinerary, id: Id, gear: Gear) -> Int? {
       or itinerary.visits.any(visit => result == visit.id and can_take(book, visit, gear))
   }
 
-  from_home = book.records.get(trailhead_id)
-  if from_home is some(record) and record.gear.any(line => line.id == id) { return trailhead_id }
+  if book.records.get(trailhead_id) is some(record) and record.gear.any(line => line.id == id) {
+    return trailhead_id
+  }
+
   for stop, parcel in book.parcels {
     if parcel.contents.gear.any(line => line.id == id) { return stop }
   }
@@ -40,7 +42,7 @@ pub fn carrier(book: Book, itinerary: Itinerary, id: Id, gear: Gear) -> Int? {
     if visit.stop.supply == :mail and not is_sealed { return visit.id }
   }
 
-  if from_home is not none { return none }
+  if book.records.has(trailhead_id) { return none }
   if in_time.any(visit => book.parcels.has(visit.id)) { none } else { trailhead_id }
 }
 
@@ -61,6 +63,8 @@ pub fn to_pack(book: Book, itinerary: Itinerary, stop: Int) -> List<(Id, Gear)> 
 pub fn unmailed(book: Book) -> List<(Id, Gear)> {
   all_gear = book.trip.gear.map((id, gear) => (id, gear))
   all_gear.filter(
-    ((id, _)) => not book.parcels.any((_, parcel) => parcel.contents.gear.any(line => line.id == id))
+    ((id, _)) => not book.parcels.any(
+      (_, parcel) => parcel.contents.gear.any(line => line.id == id)
+    )
   )
 }

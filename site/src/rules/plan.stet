@@ -281,9 +281,12 @@ pub fn Plan.ration_from(self, box: FoodBox) -> Ration? {
     }
   }
 
-  @rations.first_where(
-    ration => ration.after == box.id and ration.source is :unsent_box | :mailed_box | :recorded
-  )
+  @own_ration(box.id)
+}
+
+// Returns the ration that's eaten from a place's own box or purchase, and not as a top-up.
+pub fn Plan.own_ration(self, place: Int) -> Ration? {
+  @rations.first_where(ration => ration.after == place and ration.source != :top_up)
 }
 
 // Returns what has to be bought in place of this stop's mailed box or record, or on top of it.

@@ -1,18 +1,11 @@
 import json
 import test_tabs { BrowserTab, css, open_tab }
-import ../pages { mailings, open_book, small_book }
+import ../pages { mailings, open_backup, open_book, small_book }
 import ../rules/book { Book }
 import ../rules/examples { birch, monday }
 import ../rules/sample { sample_book }
 
 with test_tabs
-
-fn open_backup(tab: BrowserTab, text: Str) {
-  tab.add_file("backup.json", "application/json", text.bytes)
-  tab.click("Book")
-  tab.click("Back up or restore")
-  tab.type("Open a backup", "backup.json")
-}
 
 test "a download has the whole book" {
   tab = open_book(small_book(mailed: [birch]))

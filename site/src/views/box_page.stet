@@ -5,10 +5,11 @@ import ../rules/post { delivery_day, last_held_day }
 import ../state
 import ../words
 import ./attention { StopNotices }
-import ./box_parts { MailingLabel, status_of }
+import ./box_parts { MailingLabel, days_fed, status_of }
 import ./layout { Layout }
 import ./mailing { MailButton }
 import ./packing_list { PackingList }
+import ./recording { RecordButton }
 
 view BoxPage(id: Int) at "/boxes/{id}" in Layout {
   if state.plan.box_for(id) is some(box) {
@@ -21,6 +22,7 @@ view BoxPage(id: Int) at "/boxes/{id}" in Layout {
       <div class="row screen-only">
         <button class="ghost" on.click={Window.print()}><Icon name={icons.printer}/>"Print"</button>
         <MailButton box={box}/>
+        if box.status is :carried | :recorded { <RecordButton place={box.id}/> }
       </div>
     </header>
     <StopNotices stop={id}/>
@@ -45,9 +47,7 @@ view BoxPage(id: Int) at "/boxes/{id}" in Layout {
 fn feeds(box: FoodBox) -> Text {
   packed = "{words.days(box.contents.days)} of food"
   ration = state.plan.ration_from(box) else return packed
-  spare = box.contents.days - ration.days()
-  "{packed}, for {words.span(ration.from, ration.until - 1)}"
-    + if spare > 0 { ", with {spare} to spare" } else { "" }
+  "{packed}, for {days_fed(ration, box.contents.days)}"
 }
 
 view CalorieCheck(box: FoodBox) {

@@ -1,6 +1,7 @@
 // How a box is shown on every screen.
 import icons { Icon }
 import ../rules/plan { FoodBox }
+import ../rules/rations { Ration }
 import ../words
 
 pub view BoxIcon(box: FoodBox) {
@@ -35,6 +36,11 @@ pub fn status_of(box: FoodBox) -> Text {
       "Mailed {words.short_date(day)}"
     }
   }
+}
+
+pub fn days_fed(ration: Ration, days_held: Int) -> Text {
+  spare = days_held - ration.days()
+  words.span(ration.from, ration.until - 1) + if spare > 0 { ", with {spare} to spare" } else { "" }
 }
 
 // The address is the box's own, which for a mailed box may no longer be its stop's.

@@ -41,6 +41,7 @@ const blank = Stop { name: "", mile: 0 }
 pub view StopForm(id: Id?, on.close) {
   live stop = id.map(it => state.trip.stops.get(it) else blank) else blank
   live is_mailed = id is some(it) and state.plan.book.parcels.has(it)
+  live is_recorded = id is some(it) and state.plan.book.records.has(it)
 
   fn save(entry: Entry) {
     is_moved = id is none or entry.mile != @stop.mile
@@ -74,6 +75,10 @@ pub view StopForm(id: Id?, on.close) {
       if @is_mailed {
         <p class="alert">
           "This stop's box is in the mail. Nothing here changes its label or what's in it."
+        </p>
+      } else if @is_recorded {
+        <p class="alert">
+          "Your purchase here is recorded. It stays this stop's resupply, whatever you choose below."
         </p>
       }
       <div class="fields">

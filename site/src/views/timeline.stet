@@ -8,7 +8,8 @@ import ../rules/trip { Id, Stop, trailhead_id }
 import ../state
 import ../words
 import ./attention { StopNotices }
-import ./box_parts { BoxIcon, kind_of, status_of }
+import ./box_parts { BoxIcon, days_fed, kind_of, status_of }
+import ./recording { RecordButton }
 import ./stop_controls { StopControls }
 
 pub view Timeline() {
@@ -18,6 +19,9 @@ pub view Timeline() {
       <div class="place">
         <header><h3>{state.trip.trailhead}</h3><small>"Start"</small></header>
         <Supplies stop={trailhead_id}/>
+        <div class="row screen-only">
+          <span class="end"><RecordButton place={trailhead_id}/></span>
+        </div>
       </div>
     </li>
     for (id, stop) in state.trip.route() key id {
@@ -87,6 +91,9 @@ view OpeningDays(stop: Stop, arrives: Int?) {
 
 view Supplies(stop: Int) {
   if state.plan.box_for(stop) is some(box) { <BoxLine box={box}/> }
+  if stop != trailhead_id and state.plan.book.records.get(stop) is some(record) {
+    <RecordedPurchaseLine stop={stop} days={record.days}/>
+  }
   for ration in state.plan.purchases_at(stop) {
     <PurchaseLine ration={ration}/>
   }
@@ -107,6 +114,23 @@ view BoxLine(box: FoodBox) {
     </span>
     <span class="due">{status_of(box)}</span>
   </a>
+}
+
+view RecordedPurchaseLine(stop: Int, days: Int) {
+  <div class="supply" data-kind="recorded">
+    <Icon name={icons.shopping_basket}/>
+    <span class="what">
+      <b>"Bought {words.days(days)} of food"</b>
+      <small>
+        if state.plan.own_ration(stop) is some(ration) and ration.source == :recorded {
+          "For {days_fed(ration, days)}"
+        } else {
+          "Feeds no day"
+        }
+      </small>
+    </span>
+    <span class="due">"Recorded"</span>
+  </div>
 }
 
 view PurchaseLine(ration: Ration) {

@@ -96,7 +96,7 @@ pub fn offer_to_replace(book: Book) -> Bool {
     name = if state.can_read_saved() { seen.trip.name } else { "the book that can't be read" }
     is_sure = await dialog.confirm(
       "Replace {name}?",
-      detail: "Its stops and its record of mailed boxes will be erased, and Undo won't bring them back.",
+      detail: "Its stops and its records of mailed boxes and of what you took will be erased, and Undo won't bring them back.",
       accept: "Replace it",
       is_destructive: true,
     )

@@ -1,0 +1,76 @@
+// Records what the hiker took from home or bought in a town.
+import icons { Icon }
+import ../rules/contents { RecordedDays }
+import ../rules/gear { unmailed }
+import ../rules/trip { Id, trailhead_id }
+import ../state
+import ./forms { Field, FormButtons, FormDialog }
+
+pub view RecordButton(place: Int) {
+  if state.plan.book.records.has(place) { return }
+  if place == trailhead_id or state.trip.stops.get(place)?.supply == :buy {
+    <RecordWhatITook place={place}/>
+  }
+}
+
+view RecordWhatITook(place: Int) {
+  var is_open = false
+
+  <button
+    class="ghost small"
+    aria-label="Record what I took at {state.plan.place_name(place)}"
+    on.click={@is_open = true}
+  >
+    <Icon name={icons.notebook_pen}/>"Record what I took"
+  </button>
+  if @is_open { <RecordForm place={place} on.close={@is_open = false}/> }
+}
+
+view RecordForm(place: Int, on.close) {
+  live choices = if place == trailhead_id { unmailed(state.plan.book) } else { [] }
+  live packed = state.plan.box_for(place)?.contents.gear else []
+  live is_mailed = state.plan.book.parcels.has(place)
+  live planned_days = if @is_mailed { 0 } else { state.plan.own_ration(place)?.days() else 0 }
+
+  fn save(days: RecordedDays, gear: List<Id>) {
+    on.close()
+    state.record(place, state.plan.record_of(place, days, gear))
+  }
+
+  <FormDialog title="What I took at {state.plan.place_name(place)}" on.close={on.close()}>
+    // allow(unchecked-edit): it only adds a record, and never replaces one.
+    <form on.submit={save(form)}>
+      <p>"The plan will count on no more than this. Replanning won't change it."</p>
+      if @is_mailed {
+        <p class="alert">
+          "This stop's box is in the mail, and stays its resupply. While it does, this record feeds no day."
+        </p>
+      }
+      <Field
+        label="Days of food"
+        hint="Leave out any top-up."
+        name="days"
+        inputmode="numeric"
+        value={@planned_days}
+        autofocus
+      />
+      if not @choices.is_empty() {
+        <fieldset>
+          <legend>"Gear that I took"</legend>
+          for (id, item) in @choices key id {
+            <label>
+              <input
+                type="checkbox"
+                name="gear"
+                value="{id}"
+                checked={@packed.any(line => line.id == id)}
+              />
+              {item.name}
+            </label>
+          }
+        </fieldset>
+      }
+      <FormButtons accept="Save record" on.cancel={on.close()}/>
+    </form>
+  </FormDialog>
+}
