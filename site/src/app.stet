@@ -11,9 +11,11 @@ import ./views/layout { Layout }
 import ./views/pantry
 import ./views/trail
 
-// No screen unseals a mailed box unless the hiker has said yes to a question.
+// No screen unseals a mailed box, or erases a record, unless the hiker has said yes to a question.
 claim before state.take_back(_, _) { dialog.confirm returned true }
 claim before Book.take_back(_, _, _) { dialog.confirm returned true }
+claim before state.erase_record(_, _) { dialog.confirm returned true }
+claim before Book.erase_record(_, _, _) { dialog.confirm returned true }
 
 // Nor does any replace the book without a yes. The untouched sample has a way of its own.
 claim before state.replace_book(_, _) { dialog.confirm returned true }
@@ -30,6 +32,7 @@ claim never uses Storage.set except [
   state.take_back,
   state.mail,
   state.record,
+  state.erase_record,
   state.new_id,
   state.save_trip,
 ]

@@ -253,3 +253,45 @@ test "gear that another tab mails while the form is open isn't recorded as well"
   first.click("Save record")
   expect has_axe(first, cedar) and saved_book(first).records[trailhead_id].gear.is_empty()
 }
+
+test "a record is only erased after a yes, and the rest of the book stays" {
+  var others = replanned(a_week_in(), trip => trip.stops[cedar].supply = :mail)
+  mail(edit others, cedar)
+  others = recorded(others, [(alder, 0)])
+  tab = open_book(others)
+  record(tab, "Birch", "9")
+  tab.click("Erase record at Birch")
+  tab.click("Cancel")
+  expect record_on_card(tab, birch)[0] == "Bought 9 days of food"
+  tab.click("Erase record at Birch")
+  tab.click("Erase it")
+  expect flags_at(tab, birch) == not_recorded("7 days of food")
+  expect saved_book(tab) == others
+}
+
+test "the box from home follows the plan again once its record is erased on its page" {
+  tab = open_book(recorded(axe_for_cedar(), [(trailhead_id, 1)], gear: [axe]), "/boxes/0")
+  tab.click("Erase record at Trailhead")
+  tab.click("Erase it")
+  expect tab.is_visible("Carried from home · 3 days of food, for Feb 28 to Mar 2")
+  expect not tab.is_visible("Ice axe")
+}
+
+test "a yes doesn't erase a record that another tab has made since the question was asked" {
+  first = open_book(all_three_recorded())
+  second = open_tab("/")
+  for tab in [first, second] { tab.click("Erase record at Birch") }
+  second.click("Erase it")
+  record(second, "Birch", "8")
+  first.click("Erase it")
+  expect saved_book(first).records[birch].days == 8
+  expect first.is_visible("That record has changed in another tab, so nothing was erased.")
+}
+
+test "a yes about a record doesn't save over a book that has since become unreadable" {
+  tab = open_book(all_three_recorded())
+  tab.click("Erase record at Birch")
+  tab.store(:local, "book", "not a book")
+  tab.click("Erase it")
+  expect tab.stored(:local, "book") == "not a book"
+}

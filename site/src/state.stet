@@ -104,6 +104,12 @@ pub fn record(place: Int, taken: Record) {
   dismiss_changes()
 }
 
+// Returns false if the record is no longer the one that the hiker saw.
+pub fn erase_record(place: Int, seen: Record) -> Bool {
+  dismiss_changes()
+  can_read_saved() and change_book(book => book.erase_record(place, seen))
+}
+
 // Returns false, and changes nothing, if the book is no longer the one that the hiker saw.
 pub fn replace_book(seen: Book, other: Book) -> Bool { save_in_place_of(seen, other) }
 

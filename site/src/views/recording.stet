@@ -1,5 +1,7 @@
-// Records what the hiker took from home or bought in a town.
+// Records what the hiker took from home or bought in a town, or erases that.
 import icons { Icon }
+import widgets/dialog
+import widgets/toasts
 import ../rules/contents { RecordedDays }
 import ../rules/gear { unmailed }
 import ../rules/trip { Id, trailhead_id }
@@ -7,8 +9,15 @@ import ../state
 import ./forms { Field, FormButtons, FormDialog }
 
 pub view RecordButton(place: Int) {
-  if state.plan.book.records.has(place) { return }
-  if place == trailhead_id or state.trip.stops.get(place)?.supply == :buy {
+  if state.plan.book.records.has(place) {
+    <button
+      class="ghost small"
+      aria-label="Erase record at {state.plan.place_name(place)}"
+      on.click={ask_to_erase(place)}
+    >
+      <Icon name={icons.eraser}/>"Erase record"
+    </button>
+  } else if place == trailhead_id or state.trip.stops.get(place)?.supply == :buy {
     <RecordWhatITook place={place}/>
   }
 }
@@ -73,4 +82,19 @@ view RecordForm(place: Int, on.close) {
       <FormButtons accept="Save record" on.cancel={on.close()}/>
     </form>
   </FormDialog>
+}
+
+action ask_to_erase(place: Int) {
+  skip if running
+
+  record = copy state.plan.book.records[place]
+  is_sure = await dialog.confirm(
+    "Erase the record of what you took at {state.plan.place_name(place)}?",
+    detail: "The food there will follow the plan again, and Undo won't bring the record back.",
+    accept: "Erase it",
+    is_destructive: true,
+  )
+  if is_sure and not state.erase_record(place, record) {
+    toasts.show("That record has changed in another tab, so nothing was erased.")
+  }
 }
