@@ -9,6 +9,7 @@ pub fn changes(before: Plan, after: Plan, today: Int) -> List<Change> {
   var found = List<Change>()
   for stop in places(before, after) {
     var parts = box_changes(before.box_for(stop), after.box_for(stop))
+      + record_changes(before, after, stop)
       + purchase_changes(before.days_to_buy(stop), after.days_to_buy(stop))
     if parts.is_empty() { continue }
     if is_behind(after, stop, today) { parts.push("but you've already left") }
@@ -71,6 +72,14 @@ fn box_changes(before: FoodBox?, after: FoodBox?) -> List<Text> {
   }
 
   parts
+}
+
+// A replan can't change a record, but it can leave out its stop.
+fn record_changes(before: Plan, after: Plan, stop: Int) -> List<Text> {
+  was_eaten = before.own_ration(stop)?.source == :recorded
+  is_eaten = after.own_ration(stop)?.source == :recorded
+  if was_eaten == is_eaten { return [] }
+  if is_eaten { ["recorded purchase counts again"] } else { ["recorded purchase feeds no day"] }
 }
 
 fn purchase_changes(was: Int, now: Int) -> List<Text> {

@@ -295,3 +295,29 @@ test "a yes about a record doesn't save over a book that has since become unread
   tab.click("Erase it")
   expect tab.stored(:local, "book") == "not a book"
 }
+
+fn changed(tab: BrowserTab) -> List<Text> { tab.texts(css(".changed li")) }
+
+test "What changed names top-ups, and never a record that grows" {
+  tab = open_book(all_three_recorded())
+  tab.click("Skip Alder")
+  expect changed(tab)
+    == ["Trailhead buy 2 days, but you've already left", "Alder recorded purchase feeds no day"]
+  tab.click("Undo")
+  expect changed(tab) == [
+    "Trailhead nothing to buy, but you've already left",
+    "Alder recorded purchase counts again, but you've already left",
+  ]
+  tab.click("Skip Cedar")
+  expect changed(tab) == ["Birch buy 4 days, but you've already left", "Cedar nothing to buy"]
+}
+
+test "a deleted stop's record has no flag, and comes back with the stop" {
+  tab = open_book(all_three_recorded())
+  tab.click("Edit Birch")
+  tab.click("Delete stop")
+  expect changed(tab).last() == "Birch recorded purchase feeds no day"
+  expect listed(tab) == ["Alder: Purchase is 7 days short"]
+  tab.click("Undo that")
+  expect record_on_card(tab, birch) == ["Bought 7 days of food", "For Feb 28 to Mar 6"]
+}
