@@ -5,7 +5,7 @@ import ./letter { letter }
 import ./notices { explain, notices_for }
 import ./rules/book { Book, read_backup }
 import ./rules/days { Day, Weekday, weekday }
-import ./rules/examples { alder, birch, cedar, mail, monday, replanned, small_trip }
+import ./rules/examples { alder, birch, cedar, mail, monday, recorded, replanned, small_trip }
 import ./rules/flags { Flag }
 import ./rules/itinerary { Visit, check_in }
 import ./rules/pantry { Gear }
@@ -15,6 +15,8 @@ import ./rules/trip { Pace, RestDays, Supply, Tenths }
 import ./words
 
 type StopId = Int where 1 <= it <= 3
+type Place = Int where 0 <= it <= 3
+type Few = Int where 0 <= it <= 8
 type Soon = Int where -20 <= it <= 20
 type Short = Int where 1 <= it <= 12
 
@@ -31,12 +33,24 @@ type Step =
   | delete(StopId)
   | finish_at(Short)
   | need_gear(Short)
+  | record(Place, Few, gear: List<Short>)
+  | erase_record(Place)
 
 fn after(book: Book, step: Step) -> Book {
   if step is :mail(id, day) {
     var mailed = copy book
     if Plan(book).box_for(id) is some(box) { _ = mailed.mail(id, box.sealed(monday + day)) }
     return mailed
+  }
+
+  if step is :record(place, days, gear) {
+    return recorded(book, [(place, days)], gear: gear.map(tens => 20 + tens))
+  }
+
+  if step is :erase_record(place) and book.records.get(place) is some(record) {
+    var erased = copy book
+    _ = erased.erase_record(place, record)
+    return erased
   }
 
   replanned(book, trip => match step {
@@ -55,7 +69,7 @@ fn after(book: Book, step: Step) -> Book {
       ounces: 9,
       needed_by: Tenths.units(tens * 100),
     }
-    :mail(_, _) => {}
+    :mail(_, _) | :record(_, _, _) | :erase_record(_) => {}
   })
 }
 
@@ -71,6 +85,10 @@ fn goes_hungry(plan: Plan) -> Bool {
       days_in_pack += plan.days_to_buy(visit.id)
       if plan.box_for(visit.id) is some(box) and not box.is_missed() {
         days_in_pack += box.contents.days
+      }
+
+      if plan.box_for(visit.id) is none {
+        days_in_pack += plan.book.records.get(visit.id)?.days else 0
       }
     }
   }
@@ -95,8 +113,38 @@ test "whatever is replanned, the hiker is fed, no gear goes twice, and it can al
     notices = notices_for(plan, monday + today)
     expect not letter(plan, notices, monday + today).is_blank()
     is_repacked = [0, 1, 2, 3].any(id => before.box_for(id)?.contents != plan.box_for(id)?.contents)
-    if is_repacked and step is not :mail(_, _) {
+    if is_repacked and step is not :mail(_, _) | :record(_, _, _) | :erase_record(_) {
       expect not changes(before, plan, monday).is_empty()
+    }
+  }
+}
+
+test "whatever is replanned, a record is flagged for just the days that it's short" (
+  records: List<(Place, Few)>,
+  steps: List<Step>,
+) {
+  var book = Book(small_trip())
+  for (place, days) in records { book = after(book, :record(place, days, [])) }
+  for step in steps { book = after(book, step) }
+  plan = Plan(book)
+  notices = notices_for(plan, monday)
+  for place, record in book.records {
+    if book.parcels.has(place) { continue }
+
+    // With no record, the plan says how many days this place has to feed.
+    var unrecorded = after(book, :erase_record(place))
+    if place != 0 { unrecorded = after(unrecorded, :supply(place, :buy)) }
+    needed = Plan(unrecorded).rations.filter(ration => ration.after == place).sum(it => it.days())
+    fed = plan.rations.filter(ration => ration.source == :recorded and ration.pickup.id == place)
+    expect fed.sum(ration => ration.days()) == min(needed, record.days)
+
+    what = if place == 0 { "Box from home" } else { "Purchase" }
+    titles =
+      notices.filter(it => it.stop == place and it.title.ends_with(" short")).map(it => it.title)
+    if needed > record.days {
+      expect titles == ["{what} is {words.days(needed - record.days)} short"]
+    } else {
+      expect titles.is_empty()
     }
   }
 }
@@ -124,7 +172,7 @@ fn can_still_shop(plan: Plan, visit: Visit, today: Int) -> Bool {
   last_chance(plan, visit) is some(day) and today <= day
 }
 
-// Returns how the flag on a stop's mailed box has to end.
+// Returns how the flag on a stop's mailed box or record has to end.
 fn advice(plan: Plan, stop: Int, today: Int) -> Text {
   var sentences = List<Text>()
   for shop in plan.itinerary.visits {
@@ -144,6 +192,7 @@ fn advice(plan: Plan, stop: Int, today: Int) -> Text {
 
 // Returns the stop and the words of the warning that a place has to have, if any.
 fn request_to_record(plan: Plan, visit: Visit, today: Int) -> (Int, Text)? {
+  if plan.book.records.has(visit.id) { return none }
   is_bought = visit.stop.supply == :buy and not plan.book.parcels.has(visit.id)
   if can_still_shop(plan, visit, today) or not (visit.id == 0 or is_bought) { return none }
   days = plan.rations
@@ -214,6 +263,7 @@ test "any backup that's accepted can be planned, put in words and added to" (
   set_time_limit(120s)
   var book = read_backup(json.encode(saved)) else panic("every book can be backed up")
   expect book.trip == saved.trip and book.parcels == saved.parcels
+  expect book.records == saved.records
   plan = Plan(book)
   expect not goes_hungry(plan)
   expect not letter(plan, notices_for(plan, today), today).is_blank()
