@@ -7,6 +7,10 @@ import ./trip { Id, trailhead_id }
 
 pub spec fn holds(contents: Contents, id: Id) -> Bool { contents.gear.any(line => line.id == id) }
 
+pub spec fn is_mailed(book: Book, id: Id) -> Bool {
+  book.parcels.any((_, parcel) => holds(parcel.contents, id))
+}
+
 // The gear could still be put in this stop's box, and would come in time.
 spec fn can_take(book: Book, visit: Visit, gear: Gear) -> Bool {
   visit.stop.supply == :mail
@@ -21,7 +25,7 @@ spec fn can_take(book: Book, visit: Visit, gear: Gear) -> Bool {
 pub fn carrier(book: Book, itinerary: Itinerary, id: Id, gear: Gear) -> Int? {
   claim if book.records.get(trailhead_id) is some(record) and holds(record, id) {
     result == trailhead_id
-  } else if book.parcels.any((_, parcel) => holds(parcel.contents, id)) {
+  } else if is_mailed(book, id) {
     book.parcels.any((stop, parcel) => result == stop and holds(parcel.contents, id))
   } else {
     result is none
@@ -61,6 +65,9 @@ pub fn to_pack(book: Book, itinerary: Itinerary, stop: Int) -> List<(Id, Gear)> 
 
 // Returns the gear that the hiker could have taken from home.
 pub fn unmailed(book: Book) -> List<(Id, Gear)> {
+  claim every entry in result { book.trip.gear.has(entry.0) and not is_mailed(book, entry.0) }
+  claim every id, gear in book.trip.gear { is_mailed(book, id) or result.has((id, gear)) }
+
   all_gear = book.trip.gear.map((id, gear) => (id, gear))
   all_gear.filter(
     ((id, _)) => not book.parcels.any(

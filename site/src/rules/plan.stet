@@ -2,7 +2,7 @@
 import ./book { Book }
 import ./contents { Contents, Record, RecordedDays, pack }
 import ./days { Day, weekday }
-import ./gear { carrier, holds, to_pack, unmailed }
+import ./gear { carrier, holds, is_mailed, to_pack, unmailed }
 import ./itinerary { Itinerary, Visit }
 import ./post {
   Destination, Parcel, can_collect, collection_day, destination_of, mailing_day, open_day,
@@ -187,13 +187,26 @@ fn all_boxes(book: Book, itinerary: Itinerary, rations: [Ration]) -> List<FoodBo
   unsent = rations
     .filter(ration => ration.source == :unsent_box)
     .map(ration => unsent_box(book, itinerary, ration))
-  mailed = book.parcels.map((id, parcel) => mailed_box(itinerary, id, parcel))
-  var boxes = unsent + mailed
-  if book.records.get(trailhead_id) is some(record) {
-    boxes = [recorded_box(book.trip, itinerary.visits[0], record)] + boxes
+  (unsent + sealed_boxes(book, itinerary)).sorted_by(box => mile_of(book, box.id).units)
+}
+
+fn sealed_boxes(book: Book, itinerary: Itinerary) -> List<FoodBox> {
+  claim every id, _ in book.parcels { result.any(box => box.id == id) }
+  claim if book.records.has(trailhead_id) { result.any(box => box.id == trailhead_id) }
+  claim have_own_stops(result)
+  claim every box in result {
+    box.is_sealed()
+      and is_as_mailed(box, book.parcels)
+      and is_as_recorded(box, book.records)
+      and knows_its_visit(box, itinerary.visits)
   }
 
-  boxes.sorted_by(box => mile_of(book, box.id).units)
+  var boxes = book.parcels.map((id, parcel) => mailed_box(itinerary, id, parcel))
+  if book.records.get(trailhead_id) is some(record) {
+    boxes.push(recorded_box(book.trip, itinerary.visits[0], record))
+  }
+
+  boxes
 }
 
 fn unsent_box(book: Book, itinerary: Itinerary, ration: Ration) -> FoodBox {
@@ -332,12 +345,9 @@ fn without_empty_lines(contents: Contents) -> Contents {
 // taken from home, and can't be any that's been mailed.
 pub fn Plan.record_of(self, place: Int, days: RecordedDays, gear: [Id]) -> Record {
   claim result.days == days
-  claim every id: Id {
-    holds(result, id)
-      == (place == trailhead_id
-        and gear.has(id)
-        and @book.trip.gear.has(id)
-        and not @book.parcels.any((_, parcel) => holds(parcel.contents, id)))
+  claim every line in result.gear { gear.has(line.id) and not is_mailed(@book, line.id) }
+  claim every id, _ in @book.trip.gear {
+    if place == trailhead_id and gear.has(id) and not is_mailed(@book, id) { holds(result, id) }
   }
 
   if place != trailhead_id { return Contents { days, food: [], gear: [] } }
