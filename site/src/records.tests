@@ -321,3 +321,10 @@ test "a deleted stop's record has no flag, and comes back with the stop" {
   tab.click("Undo that")
   expect record_on_card(tab, birch) == ["Bought 7 days of food", "For Feb 28 to Mar 6"]
 }
+
+test "a card with every button fits a phone" {
+  set_time_limit(120s)
+  tab = open_book(a_week_in())
+  tab.resize(360, 740)
+  expect not tab.overflows_horizontally(css("html"))
+}

@@ -55,14 +55,7 @@ view RecordForm(place: Int, on.close) {
           "This stop's box is in the mail, and stays its resupply. While it does, this record feeds no day."
         </p>
       }
-      <Field
-        label="Days of food"
-        hint="Leave out any top-up."
-        name="days"
-        inputmode="numeric"
-        value={@planned_days}
-        autofocus
-      />
+      <Field label="Days of food" name="days" inputmode="numeric" value={@planned_days} autofocus/>
       if not @choices.is_empty() {
         <fieldset>
           <legend>"Gear that I took"</legend>

@@ -1,1 +1,2 @@
 .controls { --gap: 0.25rem }
+.controls.end { flex-wrap: wrap; justify-content: end }
