@@ -4,7 +4,7 @@ import ./pantry { Meal }
 import ./plan { Plan }
 import ./trip { Id, Tenths, Trip }
 
-// `to_pack` counts the unsent boxes and the one that's carried from home.
+// `gone` counts the mailed boxes, and the box from home once it's recorded. `to_pack` has the rest.
 pub data Stock {
   id: Id,
   name: Text,
@@ -12,7 +12,7 @@ pub data Stock {
   calories: Int,
   ounces: Tenths,
   bought: Int,
-  mailed: Int,
+  gone: Int,
   to_pack: Int,
   to_buy: Int,
 }
@@ -22,11 +22,11 @@ pub Stock is fields.Fields
 pub fn stock(plan: Plan) -> List<Stock> {
   plan.book.trip.pantry.map((id, food) => {
     needed = plan.boxes.sum(box => box.contents.servings_of(id))
-    mailed = plan.book.parcels.values().sum(parcel => parcel.contents.servings_of(id))
-    to_pack = needed - mailed
+    gone = plan.boxes.sum(box => if box.is_sealed() { box.contents.servings_of(id) } else { 0 })
+    to_pack = needed - gone
 
-    // What's been mailed must have been bought, even if nobody wrote that down.
-    on_shelf = max(0, food.bought - mailed)
+    // What's gone must have been bought, even if nobody wrote that down.
+    on_shelf = max(0, food.bought - gone)
     Stock {
       id,
       name: food.name,
@@ -34,7 +34,7 @@ pub fn stock(plan: Plan) -> List<Stock> {
       calories: food.calories,
       ounces: food.ounces,
       bought: food.bought,
-      mailed,
+      gone,
       to_pack,
       to_buy: max(0, to_pack - on_shelf),
     }

@@ -38,7 +38,7 @@ view FoodTable(on.edit: Id) {
     column("calories", "Calories"),
     column("ounces", "Ounces", cell_class: "wide-only"),
     column("bought", "Bought"),
-    column("mailed", "Mailed", cell_class: "wide-only"),
+    column("gone", "Gone", cell_class: "wide-only"),
     column("to_pack", "To pack"),
     column("to_buy", "To buy"),
     data_table.actions_column("Edit"),

@@ -1,6 +1,7 @@
-import test_tabs { BrowserTab, css }
+import test_tabs { BrowserTab, css, open_tab }
 import ../pages { open_book, small_book }
-import ../rules/examples { birch, replanned }
+import ../rules/examples { birch, recorded, replanned }
+import ../rules/trip { trailhead_id }
 
 with test_tabs
 
@@ -17,6 +18,18 @@ test "the pantry counts what's mailed, what's left to pack and what's still to b
   tab.type("Servings bought so far", "9")
   tab.click("Save food")
   expect row(tab, 1)[4..] == ["9", "4", "7", "2"]
+}
+
+test "the box from home is gone once it's recorded, and no longer to pack" {
+  tab = open_book(recorded(small_book(mailed: [birch]), [(trailhead_id, 3)]), "/pantry")
+  expect row(tab, 0)[4..] == ["20", "7", "4", "0"]
+  expect row(tab, 1)[4..] == ["4", "7", "4", "4"]
+}
+
+test "the made-up hike has 11 of its oats gone, and 12 to pack" {
+  tab = open_tab("/pantry")
+  expect tab.texts(css("thead th"))[5..7] == ["Gone", "To pack"]
+  expect row(tab, 0)[0] == "Oats with pecans" and row(tab, 0)[5..7] == ["11", "12"]
 }
 
 test "a new food takes its turn in the unsent boxes" {
