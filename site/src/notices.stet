@@ -253,12 +253,10 @@ fn missed(plan: Plan, stop: Int, miss: Miss, today: Int) -> Notice {
   }
 
   mailed_on = plan.book.parcels[stop].mailed_on
-  problem(
-    stop,
-    title,
-    "{why(miss, visit, mailed_on)} {top_up_advice(plan, stop, today)}",
-    wait_for(visit, mailed_on),
-  )
+  reason = why(miss, visit, mailed_on)
+  advice = top_up_advice(plan, stop, today)
+  detail = if advice.is_empty() { reason } else { "{reason} {advice}" }
+  problem(stop, title, detail, wait_for(visit, mailed_on))
 }
 
 pub fn why(miss: Miss, visit: Visit, mailed_on: Int) -> Text {

@@ -37,6 +37,10 @@ pub fn flags_at(tab: BrowserTab, stop: Int) -> List<Text> {
   tab.texts(css("#stop-{stop} .notice p"))
 }
 
+pub fn listed(tab: BrowserTab) -> List<Text> { tab.texts(css(".attention .notice")) }
+
+pub fn changed(tab: BrowserTab) -> List<Text> { tab.texts(css(".changed li")) }
+
 pub fn on_calendar(tab: BrowserTab, dates: [Str]) -> List<Text> {
   tab.click("Calendar")
   dates.flat_map(date => tab.texts(css("[data-day='2027-{date}'] .source")))

@@ -1,6 +1,8 @@
 // What the hiker took from home, or bought in a town. Today is Monday, March 1, 2027.
 import test_tabs { BrowserTab, css, open_tab }
-import ./pages { flags_at, mailings, on_calendar, open_backup, open_book, saved_book, supplies }
+import ./pages {
+  changed, flags_at, listed, mailings, on_calendar, open_backup, open_book, saved_book, supplies,
+}
 import ./rules/book { Book }
 import ./rules/examples { alder, birch, cedar, mail, monday, recorded, replanned, town_trip }
 import ./rules/pantry { Gear }
@@ -20,8 +22,6 @@ fn axe_for_cedar() -> Book {
     trip.gear[axe] = Gear { name: "Ice axe", ounces: 12, needed_by: 200 }
   })
 }
-
-fn listed(tab: BrowserTab) -> List<Text> { tab.texts(css(".attention .notice")) }
 
 fn not_recorded(what: Str) -> List<Text> {
   ["Not recorded yet. The plan counts on what you took from here: {what}."]
@@ -295,8 +295,6 @@ test "a yes about a record doesn't save over a book that has since become unread
   tab.click("Erase it")
   expect tab.stored(:local, "book") == "not a book"
 }
-
-fn changed(tab: BrowserTab) -> List<Text> { tab.texts(css(".changed li")) }
 
 test "What changed names top-ups, and never a record that grows" {
   tab = open_book(all_three_recorded())

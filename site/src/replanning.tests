@@ -136,13 +136,16 @@ test "whatever is replanned, a record is flagged for just the days that it's sho
     if place != 0 { unrecorded = after(unrecorded, :supply(place, :buy)) }
     needed = Plan(unrecorded).rations.filter(ration => ration.after == place).sum(it => it.days())
     fed = plan.rations.filter(ration => ration.source == :recorded and ration.pickup.id == place)
-    expect fed.sum(ration => ration.days()) == min(needed, record.days)
+    expect fed.filter(it => not it.is_spare).sum(it => it.days()) == min(needed, record.days)
+    expect fed.sum(ration => ration.days()) <= record.days
+    carried_on = plan.rations.filter(it => it.after == place and it.is_spare).sum(it => it.days())
+    short = needed - record.days - carried_on
 
     what = if place == 0 { "Box from home" } else { "Purchase" }
     titles =
       notices.filter(it => it.stop == place and it.title.ends_with(" short")).map(it => it.title)
-    if needed > record.days {
-      expect titles == ["{what} is {words.days(needed - record.days)} short"]
+    if short > 0 {
+      expect titles == ["{what} is {words.days(short)} short"]
     } else {
       expect titles.is_empty()
     }

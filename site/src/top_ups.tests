@@ -1,6 +1,6 @@
 // What the page says to buy when a mailed box falls short. Today is Monday, March 1, 2027.
 import test_tabs { BrowserTab, css, open_tab }
-import ./pages { flags_at, on_calendar, open_book }
+import ./pages { changed, flags_at, on_calendar, open_book }
 import ./rules/book { Book }
 import ./rules/contents { pack }
 import ./rules/examples { alder, birch, cedar, monday, replanned, small_trip }
@@ -33,8 +33,6 @@ fn open_hike(change: fn(edit Trip)) -> BrowserTab {
 fn top_ups_at(tab: BrowserTab, stop: Int) -> List<Text> {
   tab.texts(css("#stop-{stop} [data-kind=top_up] small"))
 }
-
-fn changed(tab: BrowserTab) -> List<Text> { tab.texts(css(".changed li")) }
 
 test "a town is behind the hiker once they've left it, with no later check-in" {
   (dry_fork, juniper_wells) = (1, 2)

@@ -1,8 +1,10 @@
 // A small hike that the tests share, whose dates are easy to work out by hand.
 import ./book { Book }
+import ./contents { pack }
 import ./pantry { Food, Menu }
 import ./plan { Plan }
-import ./trip { Id, Stop, Trip }
+import ./post { Parcel, destination_of }
+import ./trip { Id, Stop, Trip, trailhead_id }
 
 // March 1, 2027.
 pub const monday = 20_878
@@ -61,6 +63,26 @@ pub fn town_trip() -> Trip {
   stops[birch] = Stop { ..town, name: "Birch", mile: 75 }
   stops[cedar] = Stop { ..town, name: "Cedar", mile: 180 }
   Trip { ..small_trip(), starts: monday - 1, length: 240, pace: 15, stops }
+}
+
+// At 15 miles a day from Monday, the hiker reaches Alder on March 4, Birch on the 10th and Cedar on
+// the 14th, and finishes on the 20th. Only Alder sells food. The box from home is recorded with
+// 4 days, and these boxes were mailed on February 20, with so many days.
+pub fn long_book(mailed: List<(Id, Int)> = [(alder, 6), (birch, 4)]) -> Book {
+  var stops = Map<Id, Stop>()
+  town = Stop { name: "", mile: 0, address: "General Delivery" }
+  stops[alder] = Stop { ..town, name: "Alder", mile: 60, has_shop: true }
+  stops[birch] = Stop { ..town, name: "Birch", mile: 150 }
+  stops[cedar] = Stop { ..town, name: "Cedar", mile: 210 }
+  trip = Trip { ..small_trip(), length: 300, pace: 15, stops }
+
+  var book = recorded(Book(trip), [(trailhead_id, 4)])
+  for (id, days) in mailed {
+    to = destination_of(trip, stops[id])
+    _ = book.mail(id, Parcel { to, mailed_on: monday - 9, contents: pack(trip, id, days, []) })
+  }
+
+  book
 }
 
 // Mails a stop's box as it stands, on the date that the plan gives.

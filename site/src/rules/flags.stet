@@ -328,7 +328,7 @@ fn box_issues(plan: Plan, box: FoodBox, today: Int) -> List<Issue> {
   prove calories < plan.book.trip.menu.calories or not is_too_light(plan, box)
 
   // A record of no days feeds none, so it has no calories to be short of.
-  if calories < plan.book.trip.menu.calories and plan.ration_from(box) is not none {
+  if calories < plan.book.trip.menu.calories and plan.days_fed_by(box) > 0 {
     issues.push(:low_calories(calories))
   }
 

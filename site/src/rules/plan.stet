@@ -8,9 +8,10 @@ import ./post {
   Destination, Parcel, can_collect, collection_day, destination_of, mailing_day, open_day,
 }
 import ./rations {
-  Ration, allot, count_boxes_once, feed_once, is_drawn_on, is_from_last_shop, is_in_hand,
-  is_in_turn,
+  Ration, Source, allot, count_boxes_once, days_from, feed_once, is_drawn_on, is_from_last_shop,
+  is_in_hand, is_in_turn,
 }
+import ./spares { carry_on }
 import ./trip { Id, Miles, Trip, trailhead_id }
 
 // The first box is carried from home, and so is never mailed. It's `recorded` once the hiker has
@@ -22,6 +23,14 @@ pub data FoodBox { key id: Int, to: Destination, contents: Contents, status: Sta
 
 // A sealed box no longer follows the plan.
 pub fn FoodBox.is_sealed(self) -> Bool { @status is :recorded | :mailed(_) }
+
+pub fn FoodBox.source(self) -> Source {
+  match @status {
+    :carried | :unsent(_) => :unsent_box
+    :recorded => :recorded
+    :mailed(_) => :mailed_box
+  }
+}
 
 pub fn FoodBox.mail_on(self) -> Int? {
   if @status is :unsent(day) { day } else { none }
@@ -163,7 +172,7 @@ pub fn Plan.new(book: Book) -> Plan {
   claim result.book == book and result.itinerary == Itinerary(book.trip)
 
   itinerary = Itinerary(book.trip)
-  rations = allot(itinerary, book)
+  rations = carry_on(allot(itinerary, book), itinerary, book)
   Plan { book, itinerary, rations, boxes: all_boxes(book, itinerary, rations) }
 }
 
@@ -286,20 +295,12 @@ pub fn Plan.mailing_order(self) -> List<FoodBox> {
   @boxes.filter(box => box.mail_on() is not none).sorted_by(box => box.mail_on() else 0)
 }
 
-// Returns the ration that's eaten from a box, or none if the box feeds no day.
-pub fn Plan.ration_from(self, box: FoodBox) -> Ration? {
-  claim every ration in @rations {
-    if ration.source is :unsent_box | :mailed_box | :recorded and ration.pickup.id == box.id {
-      result == ration
-    }
-  }
+// Returns how many days a box feeds, with the spare ones that it passes on.
+pub fn Plan.days_fed_by(self, box: FoodBox) -> Int { days_from(@rations, box.source(), box.id) }
 
-  @own_ration(box.id)
-}
-
-// Returns the ration that's eaten from a place's own box or purchase, and not as a top-up.
+// Returns the ration that a place's box or purchase has for its own days.
 pub fn Plan.own_ration(self, place: Int) -> Ration? {
-  @rations.first_where(ration => ration.after == place and ration.source != :top_up)
+  @rations.first_where(ration => ration.after == place and ration.is_own())
 }
 
 // Returns what has to be bought in place of this stop's mailed box or record, or on top of it.
@@ -322,10 +323,11 @@ pub fn Plan.ration_on(self, day: Int) -> Ration? {
   @rations.first_where(ration => ration.feeds(day))
 }
 
-// A box's calories are spread over the days that it feeds now, or else over those it was packed
+// A box's calories are spread over all the days that it feeds now, or else over those it was packed
 // for.
 pub fn Plan.daily_calories(self, box: FoodBox) -> Int {
-  box.contents.calories() / max(1, @ration_from(box)?.days() else box.contents.days)
+  days_fed = @days_fed_by(box)
+  box.contents.calories() / max(1, if days_fed > 0 { days_fed } else { box.contents.days })
 }
 
 // Returns what goes in the book if this box is mailed as it stands.

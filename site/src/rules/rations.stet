@@ -1,4 +1,4 @@
-// Decides where each trail day's food comes from.
+// Decides where each trail day's food comes from, before spares.stet carries any spare days on.
 import ./book { Book }
 import ./days { weekday }
 import ./itinerary { Itinerary, Visit }
@@ -9,12 +9,38 @@ import ./post { can_call, can_collect, collection_day, never_opens, open_day }
 pub type Source = unsent_box | mailed_box | purchase | recorded | top_up
 
 // The food for the days from `from` up to, but not including, `until`. The hiker gets it at
-// `pickup`. Those days follow the stop `after`, which is the same place unless it's a top-up.
-pub data Ration { source: Source, pickup: Visit, after: Int, key from: Int, until: Int }
+// `pickup`. Those days follow the stop `after`, which is the same place unless it's a top-up, or
+// spare days that have been carried on.
+pub data Ration {
+  source: Source,
+  pickup: Visit,
+  after: Int,
+  key from: Int,
+  until: Int,
+  is_spare: Bool = false,
+}
 
 pub fn Ration.days(self) -> Int { @until - @from }
 
 pub fn Ration.feeds(self, day: Int) -> Bool { @from <= day < @until }
+
+// It's a place's box or purchase, feeding the days that follow that place.
+pub fn Ration.is_own(self) -> Bool { @source != :top_up and not @is_spare }
+
+// Returns how many days are fed by one kind of food from one place.
+pub fn days_from(rations: [Ration], source: Source, place: Int) -> Int {
+  rations.sum(ration => if ration.source == source and ration.pickup.id == place {
+    ration.days()
+  } else {
+    0
+  })
+}
+
+// Returns how many days of a mailed box or a record the hiker picks up on a visit.
+pub fn days_held(source: Source, visit: Visit, book: Book) -> Int {
+  (own, days) = own_food(visit, book, 0)
+  if own == source { days } else { 0 }
+}
 
 // The hiker is never told to eat food that they won't have: it's picked up before its first day,
 // a mailed box is only counted on if it can be collected, and then for no more than it holds.
@@ -182,7 +208,7 @@ pub fn allot(itinerary: Itinerary, book: Book) -> List<Ration> {
 }
 
 // If there's no day on which the hiker can resupply, the plan goes by their arrival, and flags it.
-fn resupply_day(visit: Visit, book: Book) -> Int {
+pub fn resupply_day(visit: Visit, book: Book) -> Int {
   claim visit.arrives <= result <= visit.last_day()
 
   // It's the first day on which a mailed box can be collected, or else the first that's open.

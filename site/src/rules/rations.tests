@@ -76,7 +76,7 @@ test "a mailed box is used even if its stop is no longer meant to have one" {
   expect shown(trip, mailed_to_birch())[2] == "6-9 mailed_box Birch"
 }
 
-test "a record feeds no more days than it gives, and its spare days aren't carried on" {
+test "a record is allotted no more days than it gives, and none past the next resupply" {
   expect shown(town_trip(), records: [(trailhead_id, 2), (alder, 0), (birch, 9)]) == [
     "1-2 recorded Trailhead",
     "3-3 top_up Trailhead",

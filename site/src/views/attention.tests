@@ -1,5 +1,5 @@
 import test_tabs { BrowserTab, css }
-import ../pages { arrivals, flags_at, mailings, open_book, small_book, supplies }
+import ../pages { arrivals, flags_at, listed, mailings, open_book, small_book, supplies }
 import ../notices { Notice, notices_for }
 import ../rules/book { Book }
 import ../rules/examples { alder, birch, cedar, monday, replanned, town_trip }
@@ -8,8 +8,6 @@ import ../rules/plan { Plan }
 import ../rules/trip { RestDays }
 
 with test_tabs
-
-fn listed(tab: BrowserTab) -> List<Text> { tab.texts(css(".attention .notice")) }
 
 fn on_cards(tab: BrowserTab) -> List<Text> { tab.texts(css(".stop .notice p")) }
 

@@ -46,7 +46,7 @@ view BoxPage(id: Int) at "/boxes/{id}" in Layout {
 
 fn feeds(box: FoodBox) -> Text {
   packed = "{words.days(box.contents.days)} of food"
-  ration = state.plan.ration_from(box) else return packed
+  ration = state.plan.own_ration(box.id) else return packed
   "{packed}, for {days_fed(ration, box.contents.days)}"
 }
 

@@ -1,10 +1,8 @@
 import test_tabs { BrowserTab, css }
-import ../pages { open_book, small_book }
+import ../pages { changed, open_book, small_book }
 import ../rules/examples { birch, replanned }
 
 with test_tabs
-
-fn changed(tab: BrowserTab) -> List<Text> { tab.texts(css(".changed li")) }
 
 test "a rest day lists the boxes that it changes, and no others" {
   tab = open_book(small_book())

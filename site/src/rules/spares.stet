@@ -1,0 +1,83 @@
+// Carries spare days on, from the food that has them to the days that need them.
+import ./book { Book }
+import ./itinerary { Itinerary, Visit }
+import ./rations { Ration, Source, days_from, days_held, resupply_day }
+
+// The days that some food has beyond its own. They can feed any from `from` up to `until`.
+data Spare { source: Source, pickup: Visit, from: Int, until: Int, days: Int }
+
+// Returns the rations in the order that they're eaten, with spare days in place of those that
+// would be top-ups.
+pub fn carry_on(allotted: [Ration], itinerary: Itinerary, book: Book) -> List<Ration> {
+  spares = spares_in_order(allotted, itinerary, book)
+  var left = spares.map(spare => spare.days)
+  replace_top_ups(allotted, spares, edit left)
+}
+
+// Returns the spare days in the order that they're used, which is the latest stop's first.
+fn spares_in_order(allotted: [Ration], itinerary: Itinerary, book: Book) -> List<Spare> {
+  spares = itinerary.visits.reversed().map(visit => box_spare(allotted, itinerary, book, visit))
+  spares.filter(spare => spare.days > 0)
+}
+
+fn box_spare(allotted: [Ration], itinerary: Itinerary, book: Book, visit: Visit) -> Spare {
+  source = if book.parcels.has(visit.id) { Source.mailed_box } else { Source.recorded }
+  Spare {
+    source,
+    pickup: visit,
+    from: resupply_day(visit, book) + 1,
+    until: itinerary.finishes + 1,
+    days: days_held(source, visit, book) - days_from(allotted, source, visit.id),
+  }
+}
+
+// `left` has how many days of each spare are still uneaten.
+fn replace_top_ups(allotted: [Ration], spares: [Spare], edit left: List<Int>) -> List<Ration> {
+  var rations = List<Ration>()
+  for ration in allotted {
+    rations += if ration.source == :top_up {
+      share_out(ration, spares, edit left)
+    } else {
+      [ration]
+    }
+  }
+
+  rations
+}
+
+// Feeds a ration's days from the spares, in date order. Those that they can't feed stay as they
+// were.
+fn share_out(ration: Ration, spares: [Spare], edit left: List<Int>) -> List<Ration> {
+  var pieces = List<Ration>(), from = ration.from
+  while from < ration.until {
+    (choice, until) = next_spare(spares, left, from, ration.until)
+    piece = Ration { ..ration, from, until }
+    if choice is some(at) {
+      left[at] -= until - from
+      pieces.push(Ration {
+        ..piece,
+        source: spares[at].source,
+        pickup: spares[at].pickup,
+        is_spare: true,
+      })
+    } else {
+      pieces.push(piece)
+    }
+
+    from = until
+  }
+
+  pieces
+}
+
+// Returns which spare feeds a day, if any can, and the first day on which that may change.
+fn next_spare(spares: [Spare], left: [Int], day: Int, limit: Int) -> (Int?, Int) {
+  var until = limit
+  for at, spare in spares {
+    if left[at] == 0 or spare.until <= day { continue }
+    if spare.from <= day { return (at, min(until, min(spare.until, day + left[at]))) }
+    until = min(until, spare.from)
+  }
+
+  (none, until)
+}
