@@ -133,7 +133,10 @@ test "undoing a replan from before a record leaves the record" {
   tab.click("Skip Alder")
   record(tab, "Trailhead", "5")
   tab.click("Undo")
-  expect supplies(tab)[..2] == ["5 days of food", "Buy 2 days of food"]
+
+  // Alder is back, and the two spare days feed both of its own.
+  expect tab.is_visible("Skip Alder")
+  expect supplies(tab) == ["5 days of food", "Buy 7 days of food", "Buy 4 days of food"]
 }
 
 test "a recorded purchase feeds nothing while its stop is skipped, and is never a box to mail" {
@@ -169,14 +172,14 @@ test "the days have to be whole, and from 0 to 999" {
   expect saved_book(tab).records.is_empty()
 }
 
-test "a record may be of no days, and spare days aren't carried on" {
+test "a record may be of no days, and its spare days are carried on" {
   tab = open_book(a_week_in())
   record(tab, "Alder", "0")
   expect flags_at(tab, alder) == ["Purchase is 2 days short. Buy 2 days of food at Alder. {behind}"]
   record(tab, "Birch", "9")
   expect record_on_card(tab, birch)
     == ["Bought 9 days of food", "For Feb 28 to Mar 6, with 2 to spare"]
-  expect supplies(tab).last() == "Buy 4 days of food"
+  expect supplies(tab).last() == "Buy 2 days of food"
   record(tab, "Cedar", "999")
   expect supplies(tab).last() == "Bought 999 days of food"
 }

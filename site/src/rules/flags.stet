@@ -7,7 +7,7 @@ import ./plan { FoodBox, Plan }
 import ./post {
   Parcel, can_collect, collection_day, delivery_day, destination_of, last_held_day, open_day,
 }
-import ./rations { Ration, is_taken_on_trust }
+import ./rations { Ration, is_taken_on_trust, own_days }
 import ./trip { Id }
 
 // Why the hiker won't get a box that's been mailed.
@@ -263,11 +263,12 @@ fn record_flags(plan: Plan, today: Int) -> List<Flag> {
   claim every ration in plan.rations { asks_for_record(plan, ration, today, result) }
 
   var found = List<Flag>()
-  for ration in plan.rations {
-    is_from_home = ration.source == :unsent_box and ration.pickup.is_trailhead()
-    if (is_from_home or ration.source == :purchase)
-        and plan.itinerary.has_left(ration.pickup, today) {
-      found.push(Flag { stop: ration.pickup.id, issue: :not_recorded(ration.days()) })
+  for visit in plan.itinerary.visits {
+    // The box from home may have no days, and still have gear.
+    is_counted_on = plan.boxes.any(box => box.id == visit.id and box.status == :carried)
+      or plan.rations.any(ration => ration.source == :purchase and ration.pickup.id == visit.id)
+    if is_counted_on and plan.itinerary.has_left(visit, today) {
+      found.push(Flag { stop: visit.id, issue: :not_recorded(own_days(plan.rations, visit.id)) })
     }
   }
 
@@ -327,7 +328,7 @@ fn box_issues(plan: Plan, box: FoodBox, today: Int) -> List<Issue> {
   calories = plan.daily_calories(box)
   prove calories < plan.book.trip.menu.calories or not is_too_light(plan, box)
 
-  // A record of no days feeds none, so it has no calories to be short of.
+  // A box of no days feeds none, so it has no calories to be short of.
   if calories < plan.book.trip.menu.calories and plan.days_fed_by(box) > 0 {
     issues.push(:low_calories(calories))
   }

@@ -9,7 +9,7 @@ import ./post {
 }
 import ./rations {
   Ration, Source, allot, count_boxes_once, days_from, feed_once, is_drawn_on, is_from_last_shop,
-  is_in_hand, is_in_turn,
+  is_in_hand, is_in_turn, own_days,
 }
 import ./spares { carry_on }
 import ./trip { Id, Miles, Trip, trailhead_id }
@@ -51,10 +51,12 @@ pub fn FoodBox.is_missed(self) -> Bool {
   collection_day(visit, on) is none
 }
 
-// The boxes are in the order of the trail.
+// `allotted` is what the rations would be if no spare day were carried on. The boxes are in the
+// order of the trail.
 pub type Plan {
   pub readonly book: Book,
   pub readonly itinerary: Itinerary,
+  pub readonly allotted: List<Ration>,
   pub readonly rations: List<Ration>,
   pub readonly boxes: List<FoodBox>,
 }
@@ -172,11 +174,17 @@ pub fn Plan.new(book: Book) -> Plan {
   claim result.book == book and result.itinerary == Itinerary(book.trip)
 
   itinerary = Itinerary(book.trip)
-  rations = carry_on(allot(itinerary, book), itinerary, book)
-  Plan { book, itinerary, rations, boxes: all_boxes(book, itinerary, rations) }
+  allotted = allot(itinerary, book)
+  rations = carry_on(allotted, itinerary, book)
+  Plan { book, itinerary, allotted, rations, boxes: all_boxes(book, itinerary, allotted, rations) }
 }
 
-fn all_boxes(book: Book, itinerary: Itinerary, rations: [Ration]) -> List<FoodBox> {
+fn all_boxes(
+  book: Book,
+  itinerary: Itinerary,
+  allotted: [Ration],
+  rations: [Ration],
+) -> List<FoodBox> {
   proved require every ration in rations {
     itinerary.visits.has(ration.pickup) and is_in_hand(ration, book)
   }
@@ -193,9 +201,10 @@ fn all_boxes(book: Book, itinerary: Itinerary, rations: [Ration]) -> List<FoodBo
   claim every box in result { is_ready_to_mail(box, book.trip) }
   claim every box in result { has_its_gear(box, book, itinerary) }
 
-  unsent = rations
+  unsent = allotted
     .filter(ration => ration.source == :unsent_box)
-    .map(ration => unsent_box(book, itinerary, ration))
+    .map(ration => unsent_box(book, itinerary, ration.pickup, own_days(rations, ration.pickup.id)))
+    .filter(box => box.contents.days > 0 or not box.contents.gear.is_empty())
   (unsent + sealed_boxes(book, itinerary)).sorted_by(box => mile_of(book, box.id).units)
 }
 
@@ -218,17 +227,16 @@ fn sealed_boxes(book: Book, itinerary: Itinerary) -> List<FoodBox> {
   boxes
 }
 
-fn unsent_box(book: Book, itinerary: Itinerary, ration: Ration) -> FoodBox {
-  claim result.id == ration.pickup.id and result.visit == ration.pickup
-  claim result.contents.days == ration.days() and not result.is_sealed()
+fn unsent_box(book: Book, itinerary: Itinerary, visit: Visit, days: Int) -> FoodBox {
+  claim result.id == visit.id and result.visit == visit
+  claim result.contents.days == days and not result.is_sealed()
   claim is_ready_to_mail(result, book.trip)
   claim has_its_gear(result, book, itinerary)
 
-  visit = ration.pickup
   FoodBox {
     id: visit.id,
     to: destination_of(book.trip, visit.stop),
-    contents: pack(book.trip, visit.id, ration.days(), to_pack(book, itinerary, visit.id)),
+    contents: pack(book.trip, visit.id, days, to_pack(book, itinerary, visit.id)),
     status: if visit.is_trailhead() {
       :carried
     } else {

@@ -45,11 +45,13 @@ test "a mailed box outlasts its stop, its food and any other change to the trip"
   expect after.contents == before.contents and after.contents.servings_of(chili) == 2
 }
 
-test "a mailed box that has days to spare has more calories for each" {
+test "a mailed box has more calories for each day, unless its spare days are eaten" {
   var book = Book(small_trip())
   mail(edit book, birch)
   plan = Plan(replanned(book, trip => trip.stops[cedar].mile = 70))
-  expect plan.daily_calories(plan.boxes[2]) == 4 * 2_400 / 2
+  expect plan.daily_calories(plan.boxes[2]) == 2_400
+  cut_short = Plan(replanned(book, trip => trip.length = 70))
+  expect cut_short.daily_calories(cut_short.boxes[2]) == 4 * 2_400 / 2
 }
 
 fn boxes_with_gear(book: Book) -> List<Text> {

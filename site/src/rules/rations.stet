@@ -36,6 +36,11 @@ pub fn days_from(rations: [Ration], source: Source, place: Int) -> Int {
   })
 }
 
+// Returns how many days a place's box or purchase feeds, not counting any that it passes on.
+pub fn own_days(rations: [Ration], place: Int) -> Int {
+  rations.first_where(ration => ration.after == place and ration.is_own())?.days() else 0
+}
+
 // Returns how many days of a mailed box or a record the hiker picks up on a visit.
 pub fn days_held(source: Source, visit: Visit, book: Book) -> Int {
   (own, days) = own_food(visit, book, 0)

@@ -6,12 +6,13 @@ import ./rations { Ration, Source, days_from, days_held, resupply_day }
 // The days that some food has beyond its own. They can feed any from `from` up to `until`.
 data Spare { source: Source, pickup: Visit, from: Int, until: Int, days: Int }
 
-// Returns the rations in the order that they're eaten, with spare days in place of those that
-// would be top-ups.
+// Returns the rations in the order that they're eaten. Spare days first feed those that would be
+// top-ups, and the rest come off the unsent boxes and the planned purchases.
 pub fn carry_on(allotted: [Ration], itinerary: Itinerary, book: Book) -> List<Ration> {
   spares = spares_in_order(allotted, itinerary, book)
   var left = spares.map(spare => spare.days)
-  replace_top_ups(allotted, spares, edit left)
+  uncut = replace_top_ups(allotted, spares, edit left)
+  cut_boxes(uncut, spares, edit left)
 }
 
 // Returns the spare days in the order that they're used, which is the latest stop's first.
@@ -35,22 +36,53 @@ fn box_spare(allotted: [Ration], itinerary: Itinerary, book: Book, visit: Visit)
 fn replace_top_ups(allotted: [Ration], spares: [Spare], edit left: List<Int>) -> List<Ration> {
   var rations = List<Ration>()
   for ration in allotted {
-    rations += if ration.source == :top_up {
-      share_out(ration, spares, edit left)
+    if ration.source == :top_up {
+      rations += share_out(ration, spares, edit left, in_hand_by: ration.until)
     } else {
-      [ration]
+      rations.push(ration)
     }
   }
 
   rations
 }
 
-// Feeds a ration's days from the spares, in date order. Those that they can't feed stay as they
-// were.
-fn share_out(ration: Ration, spares: [Spare], edit left: List<Int>) -> List<Ration> {
+fn cut_boxes(uncut: [Ration], spares: [Spare], edit left: List<Int>) -> List<Ration> {
+  var rations = List<Ration>()
+  for ration in uncut {
+    if ration.source is :unsent_box | :purchase {
+      rations += cut(ration, spares, edit left)
+    } else {
+      rations.push(ration)
+    }
+  }
+
+  rations
+}
+
+// Feeds as many as it can of a box's or a purchase's last days, from food that the hiker has by the
+// time that they pick it up.
+fn cut(own: Ration, spares: [Spare], edit left: List<Int>) -> List<Ration> {
+  var days_in_pack = 0
+  for at, spare in spares {
+    if spare.from <= own.from < spare.until { days_in_pack += left[at] }
+  }
+
+  from = max(own.from, own.until - days_in_pack)
+  last_days = share_out(Ration { ..own, from }, spares, edit left, in_hand_by: own.from)
+  if from == own.from { last_days } else { [Ration { ..own, until: from }] + last_days }
+}
+
+// Feeds a ration's days in date order, from the spares that can be eaten by the day `in_hand_by`.
+// The days that they can't feed stay as they were.
+fn share_out(
+  ration: Ration,
+  spares: [Spare],
+  edit left: List<Int>,
+  in_hand_by: Int,
+) -> List<Ration> {
   var pieces = List<Ration>(), from = ration.from
   while from < ration.until {
-    (choice, until) = next_spare(spares, left, from, ration.until)
+    (choice, until) = next_spare(spares, left, in_hand_by, from, ration.until)
     piece = Ration { ..ration, from, until }
     if choice is some(at) {
       left[at] -= until - from
@@ -71,10 +103,10 @@ fn share_out(ration: Ration, spares: [Spare], edit left: List<Int>) -> List<Rati
 }
 
 // Returns which spare feeds a day, if any can, and the first day on which that may change.
-fn next_spare(spares: [Spare], left: [Int], day: Int, limit: Int) -> (Int?, Int) {
+fn next_spare(spares: [Spare], left: [Int], in_hand_by: Int, day: Int, limit: Int) -> (Int?, Int) {
   var until = limit
   for at, spare in spares {
-    if left[at] == 0 or spare.until <= day { continue }
+    if left[at] == 0 or spare.until <= day or spare.from > in_hand_by { continue }
     if spare.from <= day { return (at, min(until, min(spare.until, day + left[at]))) }
     until = min(until, spare.from)
   }

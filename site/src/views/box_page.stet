@@ -30,7 +30,7 @@ view BoxPage(id: Int) at "/boxes/{id}" in Layout {
       <PackingList box={box}/>
       <div class="stack">
         <MailingLabel box={box}/>
-        <CalorieCheck box={box}/>
+        if box.contents.days > 0 { <CalorieCheck box={box}/> }
         <Journey box={box}/>
       </div>
     </div>
@@ -38,7 +38,7 @@ view BoxPage(id: Int) at "/boxes/{id}" in Layout {
     <title>"There's no such box · Box Book"</title>
     <div class="empty">
       <h1>"There's no such box"</h1>
-      <p>"Its stop may have been skipped or deleted."</p>
+      <p>"Its stop may have been skipped or deleted, or spare food may feed all of its days."</p>
       <a class="button" href="/boxes">"See the boxes"</a>
     </div>
   }

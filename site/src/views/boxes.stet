@@ -20,9 +20,7 @@ view Boxes() at "/boxes" in Layout {
   </header>
   <h2>"To mail"</h2>
   if @to_mail.is_empty() {
-    <p class="empty">
-      "There's nothing to mail. A box appears here for each stop that's set to get one."
-    </p>
+    <p class="empty">"There's nothing to mail. A box appears here for each stop that needs one."</p>
   } else {
     <Shelf label="To mail" boxes={@to_mail}/>
   }

@@ -108,7 +108,10 @@ view BoxLine(box: FoodBox) {
     <span class="what">
       <b>"{@days} of food"</b>
       <small>
-        "{state.plan.daily_calories(box).with_commas()} cal a day · {words.weight(box.contents.ounces())}"
+        if box.contents.days > 0 {
+          "{state.plan.daily_calories(box).with_commas()} cal a day · "
+        }
+        {words.weight(box.contents.ounces())}
         for line in box.contents.gear { " · {line.name}" }
       </small>
     </span>
