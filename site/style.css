@@ -21,6 +21,7 @@ main.flow { max-width: 76rem }
 [data-kind="purchase"] { --tone: light-dark(#2a5c86, #94c3ea); --tint: light-dark(#dceaf4, #1c2f40); --mark: #7cb3de }
 [data-kind="recorded"] { --tone: light-dark(#4a545e, #c3ccd4); --tint: light-dark(#e3e6e9, #2b3035); --mark: #a9b4be; --cardboard: light-dark(#c9cfd4, #3c434a) }
 [data-kind="top_up"] { --tone: light-dark(#6b4294, #cbaaf0); --tint: light-dark(#ebe1f5, #31253f); --mark: #b896e0 }
+[data-kind="recorded_top_up"] { --tone: light-dark(#175f63, #8ad4d6); --tint: light-dark(#d5ecea, #173536); --mark: #5fbfc0 }
 [data-kind="missed"] { --tone: var(--destructive); --tint: var(--destructive-soft); --mark: #e5796b; --cardboard: light-dark(#eab9ab, #5c2e27) }
 
 .eyebrow { font-size: 0.75rem; font-weight: 600; letter-spacing: 0.09em; text-transform: uppercase }

@@ -1,16 +1,18 @@
 // All that's saved: the trip, which can be replanned at will, and the mailed boxes and the
 // records of what the hiker took, which can't.
 import json { Json }
-import ./contents { Record }
+import ./contents { Record, RecordedDays }
 import ./post { Parcel }
 import ./trip { Id, Trip }
 
 // `parcels` has each mailed box under the id of the stop that it went to. `records` has the
-// box from home under the trailhead's id, and each purchase under its stop's.
+// box from home under the trailhead's id, and each purchase under its stop's. `top_ups` has the
+// days in each recorded top-up, under the same ids.
 pub type Book {
   pub readonly trip: Trip,
   pub readonly parcels: Map<Id, Parcel> = Map(),
   pub readonly records: Map<Int, Record> = Map(),
+  pub readonly top_ups: Map<Int, RecordedDays> = Map(),
   pub readonly next_id: Id = 1,
 }
   // Nothing changes a mailed box, short of the hiker saying that it was never mailed.
@@ -21,6 +23,10 @@ pub type Book {
   // Nor does anything change a record, short of the hiker erasing it.
   claim every method except [erase_record] {
     every place, record in old @records { @records.get(place) == record }
+  }
+
+  claim every method except [erase_top_up] {
+    every place, days in old @top_ups { @top_ups.get(place) == days }
   }
 
 pub Book is Json
@@ -41,7 +47,7 @@ pub fn read_backup(text: Str) -> Book? {
 
 pub fn Book.replan(edit self, change: pure fn(edit Trip)) {
   claim identical(@parcels, old @parcels) and @next_id >= old @next_id
-  claim identical(@records, old @records)
+  claim identical(@records, old @records) and identical(@top_ups, old @top_ups)
 
   // Undo can bring back a stop that this deletes, so its id must never be given to another.
   claim every id, _ in old @trip.stops { id < @next_id or id > largest_counted_id }
@@ -64,7 +70,7 @@ fn id_after(trip: Trip) -> Id {
 // can't hand the id of a mailed box's stop to another.
 pub fn Book.new_id(edit self) -> Id {
   claim not @trip.stops.has(result) and not @parcels.has(result) and not @records.has(result)
-  claim not @trip.pantry.has(result) and not @trip.gear.has(result)
+  claim not @top_ups.has(result) and not @trip.pantry.has(result) and not @trip.gear.has(result)
   claim result >= old @next_id and @next_id > result
 
   // Nothing new inherits what a deleted thing has left in a sealed box or among the adjustments.
@@ -87,6 +93,7 @@ pub fn Book.new_id(edit self) -> Id {
 // A book from an early version may have counted none of these.
 fn Book.is_in_use(self, id: Id) -> Bool {
   @trip.stops.has(id)
+    or @top_ups.has(id)
     or @trip.pantry.has(id)
     or @trip.gear.has(id)
     or @trip.extras.any((place, _) => place.0 == id or place.1 == id)
@@ -135,6 +142,33 @@ pub fn Book.erase_record(edit self, place: Int, seen: Record) -> Bool {
   if @records.get(place) != seen { return false }
   @records.swap_remove(place)
   true
+}
+
+// Returns false, and changes nothing, if this place has a recorded top-up already.
+pub fn Book.record_top_up(edit self, place: Int, days: RecordedDays) -> Bool {
+  claim result == not old @top_ups.has(place)
+  claim if result { @top_ups.get(place) == days } else { identical(self, old self) }
+
+  if @top_ups.has(place) { return false }
+  @top_ups[place] = days
+  true
+}
+
+// Returns false, and changes nothing, unless the top-up is still the one that the hiker saw.
+pub fn Book.erase_top_up(edit self, place: Int, seen: RecordedDays) -> Bool {
+  claim result == ((old @top_ups).get(place) == seen)
+  claim if result { not @top_ups.has(place) } else { identical(self, old self) }
+  claim every other, days in old @top_ups { other == place or @top_ups.get(other) == days }
+
+  if @top_ups.get(place) != seen { return false }
+  @top_ups.swap_remove(place)
+  true
+}
+
+// A mailed box stays its stop's resupply, so a purchase that's recorded there is a top-up too.
+pub fn Book.topped_up_at(self, place: Int) -> Int {
+  purchase = if @parcels.has(place) { @records.get(place)?.days else 0 } else { 0 }
+  purchase + (@top_ups.get(place) else 0)
 }
 
 // Returns false, and leaves the saved book alone, unless it's still the one that the hiker saw.

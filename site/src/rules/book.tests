@@ -32,6 +32,21 @@ test "a record stands until that very record is erased" {
   expect book.record(birch, bought(6))
 }
 
+test "a top-up stands until that very top-up is erased, and apart from its stop's purchase" {
+  var book = Book(small_trip())
+  expect book.record(birch, bought(1)) and book.record_top_up(birch, 4)
+  expect not book.record_top_up(birch, 6) and not book.erase_top_up(birch, 6)
+  expect book.top_ups[birch] == 4
+  expect book.erase_top_up(birch, 4) and book.records[birch] == bought(1)
+  expect book.record_top_up(birch, 6)
+}
+
+test "nothing new takes an id that's only left in a top-up" {
+  var book = Book(small_trip())
+  expect book.record_top_up(16, 4)
+  expect book.new_id() == 17
+}
+
 test "nothing new takes an id that's only left in a record" {
   var book = Book(small_trip())
   axe = GearLine { id: 17, name: "Axe", ounces: 12 }

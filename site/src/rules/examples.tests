@@ -102,6 +102,13 @@ pub fn recorded(book: Book, records: [(Int, Int)], gear: List<Id> = []) -> Book 
   after
 }
 
+// Returns the book with a recorded top-up of so many days at each of these places.
+pub fn topped_up(book: Book, top_ups: [(Int, Int)]) -> Book {
+  var after = copy book
+  for (place, days) in top_ups { _ = after.record_top_up(place, days) }
+  after
+}
+
 pub fn replanned(book: Book, change: fn(edit Trip)) -> Book {
   var trip = copy book.trip, after = copy book
   change(edit trip)

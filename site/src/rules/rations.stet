@@ -5,8 +5,8 @@ import ./itinerary { Itinerary, Visit }
 import ./post { can_call, can_collect, collection_day, never_opens, open_day }
 
 // What's recorded is the box from home or a purchase. A top-up is a purchase for the days that a
-// mailed box or a record was meant to feed, but won't.
-pub type Source = unsent_box | mailed_box | purchase | recorded | top_up
+// mailed box or a record was meant to feed, but won't. A recorded top-up has no days of its own.
+pub type Source = unsent_box | mailed_box | purchase | recorded | top_up | recorded_top_up
 
 // The food for the days from `from` up to, but not including, `until`. The hiker gets it at
 // `pickup`. Those days follow the stop `after`, which is the same place unless it's a top-up, or
@@ -43,6 +43,7 @@ pub fn own_days(rations: [Ration], place: Int) -> Int {
 
 // Returns how many days of a mailed box or a record the hiker picks up on a visit.
 pub fn days_held(source: Source, visit: Visit, book: Book) -> Int {
+  if source == :recorded_top_up { return book.topped_up_at(visit.id) }
   (own, days) = own_food(visit, book, 0)
   if own == source { days } else { 0 }
 }
@@ -68,6 +69,7 @@ pub spec fn is_in_hand(ration: Ration, book: Book) -> Bool {
       and ration.until - ration.from <= taken.days
       and waits_for_opening(ration)
     :top_up => can_shop_for(ration.pickup, ration.from)
+    :recorded_top_up => ration.is_spare and waits_for_opening(ration)
   }
 }
 
@@ -232,8 +234,10 @@ pub fn resupply_day(visit: Visit, book: Book) -> Int {
     return day
   }
 
-  open_day(visit) else visit.arrives
+  purchase_day(visit)
 }
+
+pub fn purchase_day(visit: Visit) -> Int { open_day(visit) else visit.arrives }
 
 // Returns the rations for the days from one resupply to the next.
 fn stretch(itinerary: Itinerary, visit: Visit, book: Book, until: Int) -> List<Ration> {
@@ -314,5 +318,5 @@ fn shopping_day(visit: Visit) -> Int? {
     can_shop_for(visit, day) == (result is some(opens) and opens < day)
   }
 
-  if visit.stop.has_shop or visit.stop.supply == :buy { open_day(visit) } else { none }
+  if visit.stop.sells_food() { open_day(visit) } else { none }
 }

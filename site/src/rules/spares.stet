@@ -1,7 +1,7 @@
 // Carries spare days on, from the food that has them to the days that need them.
 import ./book { Book }
 import ./itinerary { Itinerary, Visit }
-import ./rations { Ration, Source, days_from, days_held, resupply_day }
+import ./rations { Ration, Source, days_from, days_held, purchase_day, resupply_day }
 
 // The days that some food has beyond its own. They can feed any from `from` up to `until`.
 data Spare { source: Source, pickup: Visit, from: Int, until: Int, days: Int }
@@ -15,9 +15,12 @@ pub fn carry_on(allotted: [Ration], itinerary: Itinerary, book: Book) -> List<Ra
   cut_boxes(uncut, spares, edit left)
 }
 
-// Returns the spare days in the order that they're used, which is the latest stop's first.
+// Returns the spare days in the order that they're used: boxes and purchases before recorded
+// top-ups, and within each kind, the latest stop's first.
 fn spares_in_order(allotted: [Ration], itinerary: Itinerary, book: Book) -> List<Spare> {
-  spares = itinerary.visits.reversed().map(visit => box_spare(allotted, itinerary, book, visit))
+  visits = itinerary.visits.reversed()
+  spares = visits.map(visit => box_spare(allotted, itinerary, book, visit))
+    + visits.map(visit => top_up_spare(itinerary, book, visit))
   spares.filter(spare => spare.days > 0)
 }
 
@@ -29,6 +32,16 @@ fn box_spare(allotted: [Ration], itinerary: Itinerary, book: Book, visit: Visit)
     from: resupply_day(visit, book) + 1,
     until: itinerary.finishes + 1,
     days: days_held(source, visit, book) - days_from(allotted, source, visit.id),
+  }
+}
+
+fn top_up_spare(itinerary: Itinerary, book: Book, visit: Visit) -> Spare {
+  Spare {
+    source: :recorded_top_up,
+    pickup: visit,
+    from: purchase_day(visit) + 1,
+    until: itinerary.finishes + 1,
+    days: book.topped_up_at(visit.id),
   }
 }
 

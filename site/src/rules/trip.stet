@@ -52,6 +52,8 @@ pub data Stop {
 
 pub fn Stop.is_open(self, day: Int) -> Bool { not @closed_on.has(weekday(day)) }
 
+pub fn Stop.sells_food(self) -> Bool { @has_shop or @supply == :buy }
+
 // `margin_days` is how long before the hiker a box should reach its stop.
 pub data Trip {
   name: Text,

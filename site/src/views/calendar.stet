@@ -86,6 +86,6 @@ fn source_name(ration: Ration) -> Text {
     :unsent_box | :mailed_box => "{place} box"
     :purchase => "{place} shop"
     :recorded => if ration.pickup.is_trailhead() { "{place} box" } else { "{place} shop" }
-    :top_up => "{place} top-up"
+    :top_up | :recorded_top_up => "{place} top-up"
   }
 }

@@ -1,11 +1,12 @@
 import ../rules/rations { Source }
 
 table source_label(source: Source) -> Str {
-  :unsent_box => "Box to pack"
-  :mailed_box => "Mailed box"
-  :purchase   => "Bought in town"
-  :recorded   => "Recorded"
-  :top_up     => "Top-up purchase"
+  :unsent_box      => "Box to pack"
+  :mailed_box      => "Mailed box"
+  :purchase        => "Bought in town"
+  :recorded        => "Recorded"
+  :top_up          => "Top-up purchase"
+  :recorded_top_up => "Recorded top-up"
 }
 
 // The key to the colors that food has on every screen.

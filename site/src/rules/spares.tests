@@ -1,0 +1,68 @@
+import ./examples { alder, birch, cedar, long_book, recorded, replanned, topped_up }
+import ./plan { Plan }
+import ./trip { trailhead_id }
+
+// The days are those of March, and both ends are included.
+fn shown(book: Book) -> List<Text> {
+  starts = book.trip.starts
+  Plan(book).rations.map(
+    ration => "{ration.from - starts + 1}-{ration.until - starts} {ration.source.name} {ration.pickup.stop.name}"
+  )
+}
+
+test "boxes are used before recorded top-ups, and each kind from the latest stop back" {
+  book = topped_up(long_book(mailed: [(alder, 7), (birch, 4)]), [(trailhead_id, 1), (birch, 2)])
+  expect shown(book)[3..] == [
+    "15-16 unsent_box Cedar",
+    "17-17 mailed_box Alder",
+    "18-19 recorded_top_up Birch",
+    "20-20 recorded_top_up Trailhead",
+  ]
+}
+
+test "a top-up's days are fed before any box is cut, even an earlier one" {
+  book = topped_up(long_book(mailed: [(alder, 6), (cedar, 3)]), [(alder, 4)])
+  expect shown(book)[2..] == [
+    "11-13 unsent_box Birch",
+    "14-14 recorded_top_up Alder",
+    "15-17 mailed_box Cedar",
+    "18-20 recorded_top_up Alder",
+  ]
+}
+
+test "a recorded top-up cuts its own stop's box, and never an earlier one" {
+  book = topped_up(long_book(mailed: []), [(birch, 1)])
+  expect shown(book)[1..4]
+    == ["5-10 unsent_box Alder", "11-13 unsent_box Birch", "14-14 recorded_top_up Birch"]
+  expect shown(replanned(book, trip => trip.stops[birch].supply = :nothing))[1..]
+    == ["5-14 unsent_box Alder", "15-19 unsent_box Cedar", "20-20 recorded_top_up Birch"]
+}
+
+test "a recorded top-up feeds no day until its stop has opened" {
+  // The hiker reaches Birch on Wednesday the 10th, and rests there until it opens on Friday.
+  book = replanned(topped_up(long_book(mailed: [(alder, 6)]), [(birch, 3)]), trip => {
+    trip.stops[birch].supply = :nothing
+    trip.stops[birch].closed_on = [:wednesday, :thursday]
+    trip.stops[birch].rest_days = 2
+  })
+
+  expect shown(book)[2..5]
+    == ["11-12 top_up Alder", "13-15 recorded_top_up Birch", "16-16 top_up Alder"]
+}
+
+test "a recorded top-up feeds nothing while its stop is skipped, deleted or past the finish" {
+  way = each(0..3)
+  book = replanned(long_book(mailed: []), trip => match way {
+    0 => trip.stops[birch].is_skipped = true
+    1 => _ = trip.stops.swap_remove(birch)
+    else => trip.length = 140
+  })
+
+  expect shown(topped_up(book, [(birch, 7)])) == shown(book)
+}
+
+test "a purchase that's recorded beside a mailed box is a top-up, as well as any other there" {
+  book = topped_up(recorded(long_book(), [(birch, 2)]), [(birch, 1)])
+  expect shown(book)[2..]
+    == ["11-14 mailed_box Birch", "15-17 unsent_box Cedar", "18-20 recorded_top_up Birch"]
+}
