@@ -16,6 +16,8 @@ claim before state.take_back(_, _) { dialog.confirm returned true }
 claim before Book.take_back(_, _, _) { dialog.confirm returned true }
 claim before state.erase_record(_, _) { dialog.confirm returned true }
 claim before Book.erase_record(_, _, _) { dialog.confirm returned true }
+claim before state.erase_top_up(_, _) { dialog.confirm returned true }
+claim before Book.erase_top_up(_, _, _) { dialog.confirm returned true }
 
 // Nor does any replace the book without a yes. The untouched sample has a way of its own.
 claim before state.replace_book(_, _) { dialog.confirm returned true }
@@ -33,6 +35,8 @@ claim never uses Storage.set except [
   state.mail,
   state.record,
   state.erase_record,
+  state.record_top_up,
+  state.erase_top_up,
   state.new_id,
   state.save_trip,
 ]

@@ -10,6 +10,7 @@ pub fn changes(before: Plan, after: Plan, today: Int) -> List<Change> {
   for stop in places(before, after) {
     var parts = box_changes(before.box_for(stop), after.box_for(stop))
       + record_changes(before, after, stop)
+      + top_up_changes(before, after, stop)
       + purchase_changes(before.days_to_buy(stop), after.days_to_buy(stop))
     if parts.is_empty() { continue }
     if is_behind(after, stop, today) { parts.push("but you've already left") }
@@ -80,6 +81,13 @@ fn record_changes(before: Plan, after: Plan, stop: Int) -> List<Text> {
   is_eaten = after.own_ration(stop)?.source == :recorded
   if was_eaten == is_eaten { return [] }
   if is_eaten { ["recorded purchase counts again"] } else { ["recorded purchase feeds no day"] }
+}
+
+fn top_up_changes(before: Plan, after: Plan, stop: Int) -> List<Text> {
+  was_visited = before.itinerary.visit_to(stop) is not none
+  is_visited = after.itinerary.visit_to(stop) is not none
+  if was_visited == is_visited or after.book.topped_up_at(stop) == 0 { return [] }
+  if is_visited { ["recorded top-up counts again"] } else { ["recorded top-up feeds no day"] }
 }
 
 fn purchase_changes(was: Int, now: Int) -> List<Text> {

@@ -225,15 +225,19 @@ test "the gear that's offered is in no mailed box, and that in the box from home
   expect listed(tab).has("Trailhead: Hat won't reach you in time")
 }
 
-test "a purchase that's recorded beside a mailed box says that it feeds no day" {
+test "a purchase that's recorded beside a mailed box says that it counts as a top-up" {
   var book = axe_for_cedar()
   mail(edit book, cedar)
   tab = open_book(replanned(book, trip => trip.stops[cedar].supply = :buy))
   tab.click("Record what I took at Cedar")
-  expect tab.value("Days of food") == "0" and tab.has_text(css(".alert"), "feeds no day")
+  expect tab.value("Days of food") == "0" and tab.has_text(css(".alert"), "counts as a top-up")
   tab.type("Days of food", "2")
   tab.click("Save record")
-  expect record_on_card(tab, cedar) == ["Bought 2 days of food", "Feeds no day"]
+  expect record_on_card(tab, cedar)
+    == ["Bought 2 days of food", "Counts as a top-up, and feeds no day"]
+  tab.click("Add a rest day at Cedar")
+  expect record_on_card(tab, cedar)[1] == "Counts as a top-up" and flags_at(tab, cedar).is_empty()
+  expect on_calendar(tab, ["03-15", "03-16"]) == ["Cedar box", "Cedar top-up"]
   expect saved_book(tab).parcels == book.parcels
 }
 

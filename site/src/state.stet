@@ -6,7 +6,7 @@ import extra/undo
 import ./changes { Change, changes }
 import ./notices { notices_for }
 import ./rules/book { Book, replace_if_unchanged }
-import ./rules/contents { Record }
+import ./rules/contents { Record, RecordedDays }
 import ./rules/days { Day, day_of }
 import ./rules/plan { Plan }
 import ./rules/post { Parcel }
@@ -108,6 +108,18 @@ pub fn record(place: Int, taken: Record) {
 pub fn erase_record(place: Int, seen: Record) -> Bool {
   dismiss_changes()
   can_read_saved() and change_book(book => book.erase_record(place, seen))
+}
+
+// If another tab has just recorded a top-up here, that record stands.
+pub fn record_top_up(place: Int, days: RecordedDays) {
+  change_book(book => _ = book.record_top_up(place, days))
+  dismiss_changes()
+}
+
+// Returns false if the top-up is no longer the one that the hiker saw.
+pub fn erase_top_up(place: Int, seen: RecordedDays) -> Bool {
+  dismiss_changes()
+  can_read_saved() and change_book(book => book.erase_top_up(place, seen))
 }
 
 // Returns false, and changes nothing, if the book is no longer the one that the hiker saw.

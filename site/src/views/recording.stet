@@ -4,6 +4,7 @@ import widgets/dialog
 import widgets/toasts
 import ../rules/contents { RecordedDays }
 import ../rules/gear { unmailed }
+import ../rules/rations { days_from }
 import ../rules/trip { Id, trailhead_id }
 import ../state
 import ./forms { Field, FormButtons, FormDialog }
@@ -39,7 +40,11 @@ view RecordForm(place: Int, on.close) {
   live choices = if place == trailhead_id { unmailed(state.plan.book) } else { [] }
   live packed = state.plan.box_for(place)?.contents.gear else []
   live is_mailed = state.plan.book.parcels.has(place)
-  live planned_days = if @is_mailed { 0 } else { state.plan.own_ration(place)?.days() else 0 }
+  live planned_days = if @is_mailed {
+    days_from(state.plan.rations, :top_up, place)
+  } else {
+    state.plan.own_ration(place)?.days() else 0
+  }
 
   fn save(days: RecordedDays, gear: List<Id>) {
     on.close()
@@ -52,7 +57,7 @@ view RecordForm(place: Int, on.close) {
       <p>"The plan will count on no more than this. Replanning won't change it."</p>
       if @is_mailed {
         <p class="alert">
-          "This stop's box is in the mail, and stays its resupply. While it does, this record feeds no day."
+          "This stop's box is in the mail, and stays its resupply. While it does, this record counts as a top-up."
         </p>
       }
       <Field label="Days of food" name="days" inputmode="numeric" value={@planned_days} autofocus/>
@@ -88,6 +93,68 @@ action ask_to_erase(place: Int) {
     is_destructive: true,
   )
   if is_sure and not state.erase_record(place, record) {
+    toasts.show("That record has changed in another tab, so nothing was erased.")
+  }
+}
+
+pub view TopUpButton(place: Int) {
+  if state.plan.book.top_ups.has(place) {
+    <button
+      class="ghost small"
+      aria-label="Erase top-up at {state.plan.place_name(place)}"
+      on.click={ask_to_erase_top_up(place)}
+    >
+      <Icon name={icons.eraser}/>"Erase top-up"
+    </button>
+  } else if place == trailhead_id or state.trip.stops.get(place)?.sells_food() == true {
+    <RecordTopUp place={place}/>
+  }
+}
+
+view RecordTopUp(place: Int) {
+  var is_open = false
+
+  <button
+    class="ghost small"
+    aria-label="Record a top-up at {state.plan.place_name(place)}"
+    on.click={@is_open = true}
+  >
+    <Icon name={icons.shopping_basket}/>"Record a top-up"
+  </button>
+  if @is_open { <TopUpForm place={place} on.close={@is_open = false}/> }
+}
+
+view TopUpForm(place: Int, on.close) {
+  live planned_days = days_from(state.plan.rations, :top_up, place)
+
+  fn save(days: RecordedDays) {
+    on.close()
+    state.record_top_up(place, days)
+  }
+
+  <FormDialog title="My top-up at {state.plan.place_name(place)}" on.close={on.close()}>
+    // allow(unchecked-edit): it only adds a record, and never replaces one.
+    <form on.submit={save(form)}>
+      <p>
+        "This is food on top of any box or purchase here. It feeds the days that fall short, and the rest comes off your next box or purchase."
+      </p>
+      <Field label="Days of food" name="days" inputmode="numeric" value={@planned_days} autofocus/>
+      <FormButtons accept="Save record" on.cancel={on.close()}/>
+    </form>
+  </FormDialog>
+}
+
+action ask_to_erase_top_up(place: Int) {
+  skip if running
+
+  days = state.plan.book.top_ups[place]
+  is_sure = await dialog.confirm(
+    "Erase the record of your top-up at {state.plan.place_name(place)}?",
+    detail: "The plan will no longer count on that food, and Undo won't bring the record back.",
+    accept: "Erase it",
+    is_destructive: true,
+  )
+  if is_sure and not state.erase_top_up(place, days) {
     toasts.show("That record has changed in another tab, so nothing was erased.")
   }
 }

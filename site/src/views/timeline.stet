@@ -3,13 +3,13 @@ import icons { Icon }
 import ../rules/days { Weekday, weekday }
 import ../rules/itinerary { Visit }
 import ../rules/plan { FoodBox }
-import ../rules/rations { Ration }
+import ../rules/rations { Ration, days_from }
 import ../rules/trip { Id, Stop, trailhead_id }
 import ../state
 import ../words
 import ./attention { StopNotices }
 import ./box_parts { BoxIcon, days_fed, kind_of, status_of }
-import ./recording { RecordButton }
+import ./recording { RecordButton, TopUpButton }
 import ./stop_controls { StopControls }
 
 pub view Timeline() {
@@ -20,7 +20,10 @@ pub view Timeline() {
         <header><h3>{state.trip.trailhead}</h3><small>"Start"</small></header>
         <Supplies stop={trailhead_id}/>
         <div class="row screen-only">
-          <span class="end"><RecordButton place={trailhead_id}/></span>
+          <span class="end">
+            <RecordButton place={trailhead_id}/>
+            <TopUpButton place={trailhead_id}/>
+          </span>
         </div>
       </div>
     </li>
@@ -94,6 +97,9 @@ view Supplies(stop: Int) {
   if stop != trailhead_id and state.plan.book.records.get(stop) is some(record) {
     <RecordedPurchaseLine stop={stop} days={record.days}/>
   }
+  if state.plan.book.top_ups.get(stop) is some(days) {
+    <RecordedTopUpLine stop={stop} days={days}/>
+  }
   for ration in state.plan.purchases_at(stop) {
     <PurchaseLine ration={ration}/>
   }
@@ -127,6 +133,8 @@ view RecordedPurchaseLine(stop: Int, days: Int) {
       <small>
         if state.plan.own_ration(stop) is some(ration) and ration.source == :recorded {
           "For {days_fed(ration, days)}"
+        } else if state.plan.book.parcels.has(stop) {
+          "Counts as a top-up" if not is_top_up_eaten(stop, days) { ", and feeds no day" }
         } else {
           "Feeds no day"
         }
@@ -134,6 +142,21 @@ view RecordedPurchaseLine(stop: Int, days: Int) {
     </span>
     <span class="due">"Recorded"</span>
   </div>
+}
+
+view RecordedTopUpLine(stop: Int, days: Int) {
+  <div class="supply" data-kind="recorded_top_up">
+    <Icon name={icons.shopping_basket}/>
+    <span class="what">
+      <b>"Bought a top-up of {words.days(days)}"</b>
+      if not is_top_up_eaten(stop, days) { <small>"Feeds no day"</small> }
+    </span>
+    <span class="due">"Recorded"</span>
+  </div>
+}
+
+fn is_top_up_eaten(stop: Int, days: Int) -> Bool {
+  days > 0 and days_from(state.plan.rations, :recorded_top_up, stop) > 0
 }
 
 view PurchaseLine(ration: Ration) {
