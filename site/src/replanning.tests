@@ -5,7 +5,9 @@ import ./letter { letter }
 import ./notices { explain, notices_for }
 import ./rules/book { Book, read_backup }
 import ./rules/days { Day, Weekday, weekday }
-import ./rules/examples { alder, birch, cedar, mail, monday, recorded, replanned, small_trip }
+import ./rules/examples {
+  alder, birch, cedar, mail, monday, recorded, replanned, small_trip, topped_up,
+}
 import ./rules/flags { Flag }
 import ./rules/itinerary { Visit, check_in }
 import ./rules/pantry { Gear }
@@ -35,6 +37,7 @@ type Step =
   | need_gear(Short)
   | record(Place, Few, gear: List<Short>)
   | erase_record(Place)
+  | top_up(Place, Few)
 
 fn after(book: Book, step: Step) -> Book {
   if step is :mail(id, day) {
@@ -47,6 +50,7 @@ fn after(book: Book, step: Step) -> Book {
     return recorded(book, [(place, days)], gear: gear.map(tens => 20 + tens))
   }
 
+  if step is :top_up(place, days) { return topped_up(book, [(place, days)]) }
   if step is :erase_record(place) and book.records.get(place) is some(record) {
     var erased = copy book
     _ = erased.erase_record(place, record)
@@ -69,7 +73,7 @@ fn after(book: Book, step: Step) -> Book {
       ounces: 9,
       needed_by: Tenths.units(tens * 100),
     }
-    :mail(_, _) | :record(_, _, _) | :erase_record(_) => {}
+    :mail(_, _) | :record(_, _, _) | :erase_record(_) | :top_up(_, _) => {}
   })
 }
 
@@ -87,9 +91,9 @@ fn goes_hungry(plan: Plan) -> Bool {
         days_in_pack += box.contents.days
       }
 
-      if plan.box_for(visit.id) is none {
-        days_in_pack += plan.book.records.get(visit.id)?.days else 0
-      }
+      // The start's record is its box, which has been counted.
+      if visit.id != 0 { days_in_pack += plan.book.records.get(visit.id)?.days else 0 }
+      days_in_pack += plan.book.top_ups.get(visit.id) else 0
     }
   }
 
@@ -199,8 +203,9 @@ fn request_to_record(plan: Plan, visit: Visit, today: Int) -> (Int, Text)? {
   is_bought = visit.stop.supply == :buy and not plan.book.parcels.has(visit.id)
   if can_still_shop(plan, visit, today) or not (visit.id == 0 or is_bought) { return none }
   days = plan.rations
-    .filter(ration => ration.pickup.id == visit.id and ration.source != :top_up)
+    .filter(ration => ration.pickup.id == visit.id and ration.source is :unsent_box | :purchase)
     .sum(ration => ration.days())
+  if days == 0 and plan.box_for(visit.id) is none { return none }
   var what = "{words.days(days)} of food"
   if plan.box_for(visit.id) is some(box) {
     for line in box.contents.gear { what.add(", {line.name}") }
@@ -266,7 +271,7 @@ test "any backup that's accepted can be planned, put in words and added to" (
   set_time_limit(120s)
   var book = read_backup(json.encode(saved)) else panic("every book can be backed up")
   expect book.trip == saved.trip and book.parcels == saved.parcels
-  expect book.records == saved.records
+  expect book.records == saved.records and book.top_ups == saved.top_ups
   plan = Plan(book)
   expect not goes_hungry(plan)
   expect not letter(plan, notices_for(plan, today), today).is_blank()
