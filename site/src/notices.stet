@@ -4,7 +4,7 @@ import ./rules/flags { Flag, Miss, flags, is_collected, is_founded }
 import ./rules/itinerary { Visit }
 import ./rules/plan { Plan }
 import ./rules/post { days_to_wait, delivery_day, last_held_day, never_opens, open_day }
-import ./rules/rations { Ration, is_taken_on_trust }
+import ./rules/rations { Ration, days_from, is_taken_on_trust }
 import ./rules/trip { trailhead_id }
 import ./text_lemmas { joining_keeps_parts }
 import ./words
@@ -31,8 +31,17 @@ spec fn tells(plan: Plan, flag: Flag, notice: Notice) -> Bool {
 }
 
 // What the hiker has to be told of a top-up: how much, where, and whether that's behind them.
+// The amount is all that they buy at that shop for the same box or purchase.
 spec fn advice_on(plan: Plan, top_up: Ration, today: Int) -> [u8] {
-  days = top_up.until - top_up.from
+  days = plan.rations.sum(
+    ration => if ration.source == :top_up
+        and ration.after == top_up.after
+        and ration.pickup == top_up.pickup {
+      ration.until - ration.from
+    } else {
+      0
+    }
+  )
   amount = decimal_with_commas(days) + if days == 1 { " day" } else { " days" }
   place = if top_up.pickup.id == trailhead_id {
     "before you start"
@@ -279,7 +288,11 @@ fn wait_for(visit: Visit, mailed_on: Int?) -> Fix? { Fix.wait(try days_to_wait(v
 fn top_up_advice(plan: Plan, stop: Int, today: Int) -> Text {
   claim names_each_top_up(plan, stop, today, result)
 
-  sentences = plan.top_ups_after(stop).map(top_up => shop_advice(plan, top_up, today))
+  // Spare days can split what's bought at one shop, which still gets just one sentence.
+  top_ups = plan.top_ups_after(stop)
+  sentences = plan.itinerary.visits
+    .filter_map(shop => top_ups.first_where(top_up => top_up.pickup.id == shop.id))
+    .map(top_up => shop_advice(plan, top_up, today))
   proof joining_keeps_parts(sentences, " ")
   sentences.join(" ")
 }
@@ -294,7 +307,8 @@ fn shop_advice(plan: Plan, top_up: Ration, today: Int) -> Text {
     "at {top_up.pickup.stop.name}"
   }
 
-  advice = "Buy {words.days(top_up.days())} of food {place}."
+  days = days_from(plan.top_ups_after(top_up.after), :top_up, top_up.pickup.id)
+  advice = "Buy {words.days(days)} of food {place}."
   if plan.itinerary.has_left(top_up.pickup, today) {
     "{advice} That's behind you now, so check that you have it."
   } else {

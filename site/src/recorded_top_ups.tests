@@ -98,6 +98,18 @@ test "a missed box is still flagged once its top-up is recorded, with nothing to
   expect tab.texts(css("#stop-2 .supply b")) == ["2 days of food"]
 }
 
+test "a shop is named once in a flag, even if a recorded top-up splits what's bought there" {
+  // Birch no longer sells food, and opens on the last of the hiker's rest days.
+  tab = open_book(replanned(topped_up(long_book(mailed: [(alder, 6)]), [(birch, 3)]), trip => {
+    trip.stops[birch].supply = :nothing
+    trip.stops[birch].closed_on = [:wednesday, :thursday]
+    trip.stops[birch].rest_days = 2
+  }))
+
+  expect flags_at(tab, alder) == ["Mailed box is 3 days short. Buy 3 days of food at Alder."]
+  expect flags_at(tab, birch)[0].ends_with("It opens on Fri, Mar 12, while you're resting here.")
+}
+
 test "a top-up feeds no day while its stop is skipped, and What changed says so" {
   tab = open_book(topped_up(long_book(mailed: []), [(alder, 2)]))
   tab.click("Skip Alder")

@@ -312,7 +312,7 @@ pub fn Plan.own_ration(self, place: Int) -> Ration? {
 }
 
 // Returns what has to be bought in place of this stop's mailed box or record, or on top of it.
-// There's one ration for each shop, in the order of the trail.
+// They're in the order that they're eaten.
 pub fn Plan.top_ups_after(self, stop: Int) -> List<Ration> {
   @rations.filter(ration => ration.after == stop and ration.source == :top_up)
 }
