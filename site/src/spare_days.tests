@@ -2,7 +2,7 @@
 import test_tabs { BrowserTab, css, open_tab }
 import ./pages { changed, flags_at, listed, mailings, on_calendar, open_book, supplies }
 import ./rules/book { Book }
-import ./rules/examples { alder, birch, cedar, long_book, replanned }
+import ./rules/examples { alder, birch, cedar, long_book, recorded, replanned, topped_up }
 import ./rules/pantry { Gear }
 import ./rules/trip { Pace, Stop }
 
@@ -125,4 +125,36 @@ test "what's left over from one box comes off the one after" {
   expect supplies(tab) == ["4 days of food", "12 days of food", "4 days of food"]
   expect on_calendar(tab, ["03-11", "03-14", "03-15", "03-18", "03-19"])
     == ["Alder box", "Alder box", "Cedar box", "Cedar box", "Alder box"]
+}
+
+fn notes(tab: BrowserTab) -> List<Text> { tab.texts(css(".spare")) }
+
+test "a card and a packing slip say how many days are passed on, or cut" {
+  tab = open_book(long_book())
+  expect notes(tab).is_empty()
+  tab.type("Pace", "20")
+  expect notes(tab) == [
+    "The box passes on 1 spare day, for Mar 16.",
+    "The box passes on 1 spare day, for Mar 15.",
+    "The box passes on 1 spare day, for Mar 14.",
+    "Spare food cuts the box by 3 days.",
+  ]
+  tab.type("Pace", "25")
+  expect notes(tab)[1] == "The box passes on 2 spare days, for Mar 12 to Mar 13."
+  expect notes(tab)[3] == "Spare food cuts the box by 4 days, so none is needed."
+  tab.click(css("#stop-1 a.supply"))
+  expect notes(tab) == ["The box passes on 2 spare days, for Mar 12 to Mar 13."]
+}
+
+test "a card says what its purchase and its top-up pass on, and what's never eaten" {
+  book = replanned(long_book(mailed: []), trip => trip.stops[birch].supply = :buy)
+  tab = open_book(topped_up(recorded(book, [(alder, 18)]), [(alder, 1)]))
+  expect notes(tab) == [
+    "The purchase passes on 10 of its 12 spare days, for Mar 11 to Mar 20.",
+    "The top-up has 1 spare day, and passes on none.",
+    "Spare food cuts the purchase by 4 days, so none is needed.",
+    "Spare food cuts the box by 6 days, so none is needed.",
+  ]
+  expect notes(open_book(topped_up(long_book(mailed: [(alder, 6), (cedar, 3)]), [(alder, 4)])))[0]
+    == "The top-up passes on 4 spare days, for Mar 14 and Mar 18 to Mar 20."
 }

@@ -311,6 +311,13 @@ pub fn Plan.own_ration(self, place: Int) -> Ration? {
   @rations.first_where(ration => ration.after == place and ration.is_own())
 }
 
+// Returns the rations that are eaten from the spare days of one kind of food from a place.
+pub fn Plan.passed_on(self, source: Source, place: Int) -> List<Ration> {
+  @rations.filter(
+    ration => ration.is_spare and ration.source == source and ration.pickup.id == place
+  )
+}
+
 // Returns what has to be bought in place of this stop's mailed box or record, or on top of it.
 // They're in the order that they're eaten.
 pub fn Plan.top_ups_after(self, stop: Int) -> List<Ration> {

@@ -2,6 +2,7 @@
 import icons { Icon }
 import ../rules/plan { FoodBox }
 import ../rules/post { delivery_day, last_held_day }
+import ../spare_notes { resupply_note }
 import ../state
 import ../words
 import ./attention { StopNotices }
@@ -18,6 +19,7 @@ view BoxPage(id: Int) at "/boxes/{id}" in Layout {
       <hgroup>
         <h1>"Box for {box.to.name}"</h1>
         <p>"{status_of(box)} · {feeds(box)}"</p>
+        if resupply_note(state.plan, id) is some(note) { <p class="spare">{note}</p> }
       </hgroup>
       <div class="row screen-only">
         <button class="ghost" on.click={Window.print()}><Icon name={icons.printer}/>"Print"</button>

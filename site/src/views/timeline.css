@@ -43,6 +43,7 @@ a.supply:hover b { text-decoration: underline }
 .what { flex: 1; min-width: 0; color: var(--foreground); line-height: 1.3; overflow-wrap: anywhere }
 .what small { display: block; color: var(--tone) }
 .due { font-size: 0.875rem; font-weight: 600; text-align: right }
+.spare { font-size: 0.875rem; color: var(--muted-foreground) }
 
 @media (max-width: 40rem) {
   .stop { --gutter: -0.5rem; grid-template-columns: minmax(0, 1fr); gap: 0.3rem; padding-left: 1.5rem }

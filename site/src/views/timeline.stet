@@ -5,6 +5,7 @@ import ../rules/itinerary { Visit }
 import ../rules/plan { FoodBox }
 import ../rules/rations { Ration, days_from }
 import ../rules/trip { Id, Stop, trailhead_id }
+import ../spare_notes { resupply_note, top_up_note }
 import ../state
 import ../words
 import ./attention { StopNotices }
@@ -103,6 +104,8 @@ view Supplies(stop: Int) {
   for ration in state.plan.purchases_at(stop) {
     <PurchaseLine ration={ration}/>
   }
+  if resupply_note(state.plan, stop) is some(note) { <p class="spare">{note}</p> }
+  if top_up_note(state.plan, stop) is some(note) { <p class="spare">{note}</p> }
   <StopNotices stop={stop}/>
 }
 
