@@ -173,6 +173,11 @@ pub fn explain(plan: Plan, flag: Flag, today: Int) -> Notice {
       top_up_advice(plan, stop, today),
     )
     :not_recorded(days) => not_recorded(plan, stop, days)
+    :heavy_carry(days) => warning(
+      stop,
+      "Heavy carry",
+      "You'd leave with {words.days(days)} of food, and the most that you can carry is {plan.book.trip.max_carry_days}.",
+    )
     :address_changed => warning(
       stop,
       "Mailed to a different label",

@@ -31,6 +31,12 @@ pub fn arrivals(tab: BrowserTab) -> List<Text> { tab.texts(css(".when")) }
 
 pub fn supplies(tab: BrowserTab) -> List<Text> { tab.texts(css(".supply b")) }
 
+// Returns the days of food that the hiker leaves each place with.
+pub fn loads(tab: BrowserTab) -> List<Int> {
+  tab.texts(css(".stop .load b"))
+    .map(text => text.words().list()[2].to_int() else panic("it's the third word"))
+}
+
 pub fn mailings(tab: BrowserTab) -> List<Text> { tab.texts(css(".supply .due")) }
 
 pub fn flags_at(tab: BrowserTab, stop: Int) -> List<Text> {

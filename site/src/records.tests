@@ -195,7 +195,7 @@ test "gear that I didn't tick never joins the box from home" {
   expect has_axe(tab, cedar) and listed(tab).is_empty()
   tab.click("Skip Cedar")
   expect not has_axe(tab, trailhead_id)
-  expect listed(tab) == ["Birch: Ice axe won't reach you in time"]
+  expect listed(tab) == ["Birch: Ice axe won't reach you in time", "Birch: Heavy carry"]
 }
 
 test "gear that I ticked is in the box from home, and in no other" {
@@ -205,7 +205,7 @@ test "gear that I ticked is in the box from home, and in no other" {
   tab.click("Save record")
   expect has_axe(tab, trailhead_id) and not has_axe(tab, cedar) and listed(tab).is_empty()
   tab.click("Skip Cedar")
-  expect has_axe(tab, trailhead_id) and listed(tab).is_empty()
+  expect has_axe(tab, trailhead_id) and listed(tab) == ["Birch: Heavy carry"]
 }
 
 test "the gear that's offered is in no mailed box, and that in the box from home is ticked" {

@@ -18,6 +18,7 @@ pub type Issue =
   | missed(Miss)
   | runs_short(days: Int)
   | not_recorded(days: Int)
+  | heavy_carry(days: Int)
   | address_changed
   | check_in_too_early
   | low_calories(a_day: Int)
@@ -77,6 +78,7 @@ pub fn flags(plan: Plan, today: Int) -> List<Flag> {
     + record_flags(plan, today)
     + purchase_flags(plan)
     + packing_flags(plan, today)
+    + carry_flags(plan, today)
   prove every ration in plan.rations {
     if ration.source == :top_up { explains_top_up(found, ration.after) }
   } by {
@@ -285,6 +287,20 @@ fn purchase_flags(plan: Plan) -> List<Flag> {
     days_short = plan.top_ups_after(visit.id).sum(top_up => top_up.days())
     if days_short > 0 and plan.box_for(visit.id) is none {
       found.push(Flag { stop: visit.id, issue: :runs_short(days_short) })
+    }
+  }
+
+  found
+}
+
+fn carry_flags(plan: Plan, today: Int) -> List<Flag> {
+  claim every flag in result { is_founded(plan, flag) and flag.issue is :heavy_carry(_) }
+
+  var found = List<Flag>()
+  for visit in plan.itinerary.visits {
+    days = plan.days_carried_from(visit)
+    if days > plan.book.trip.max_carry_days and not plan.itinerary.has_left(visit, today) {
+      found.push(Flag { stop: visit.id, issue: :heavy_carry(days) })
     }
   }
 

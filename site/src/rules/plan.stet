@@ -330,6 +330,15 @@ pub fn Plan.purchases_at(self, stop: Int) -> List<Ration> {
 
 pub fn Plan.days_to_buy(self, stop: Int) -> Int { @purchases_at(stop).sum(ration => ration.days()) }
 
+// Returns how many days after a stay are fed by food from that place or an earlier one.
+pub fn Plan.days_carried_from(self, visit: Visit) -> Int {
+  @rations.sum(ration => if ration.pickup.arrives <= visit.arrives {
+    max(0, ration.until - max(ration.from, visit.last_day() + 1))
+  } else {
+    0
+  })
+}
+
 pub fn Plan.ration_on(self, day: Int) -> Ration? {
   claim (result is not none) == (@itinerary.starts <= day <= @itinerary.finishes)
   claim if result is some(ration) { @rations.has(ration) and ration.from <= day < ration.until }

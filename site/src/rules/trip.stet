@@ -19,6 +19,7 @@ pub type ExtraServings = Int where -max_extra_servings <= it <= max_extra_servin
 pub type HoldDays = Int where 1 <= it <= 365, "Enter from 1 to 365 days."
 pub type TransitDays = Int where 1 <= it <= 60, "Enter from 1 to 60 days."
 pub type MarginDays = Int where 0 <= it <= 30, "Enter from 0 to 30 days."
+pub type CarryDays = Int where 1 <= it <= 60, "Enter from 1 to 60 days."
 
 // `effort` is how long a mile takes, as a percentage of the usual time.
 pub table Terrain | label: Str | effort: Int {
@@ -66,6 +67,7 @@ pub data Trip {
   last_terrain: Terrain = :rolling,
   pace: Pace = 16,
   margin_days: MarginDays = 4,
+  max_carry_days: CarryDays = 10,
   stops: Map<Id, Stop> = Map(),
   menu: Menu = Menu {},
   pantry: Map<Id, Food> = Map(),

@@ -135,7 +135,7 @@ fn troubled_books() -> List<Book> {
       trip.gear[21] = Gear { name: "Axe", ounces: 12, needed_by: 40 }
     }),
     replanned(small_book(), trip => {
-      trip.starts = monday
+      (trip.starts, trip.max_carry_days) = (monday, 1)
       trip.stops[birch].address = ""
       trip.stops[cedar].checked_in = monday
     }),
@@ -159,6 +159,7 @@ test "the troubled books have every kind of notice" {
     "Short of calories",
     "Axe won't reach you in time",
     "Not recorded yet",
+    "Heavy carry",
     "No address",
     "Check-in doesn't fit",
     "Mailing is overdue",

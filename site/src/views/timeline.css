@@ -44,6 +44,8 @@ a.supply:hover b { text-decoration: underline }
 .what small { display: block; color: var(--tone) }
 .due { font-size: 0.875rem; font-weight: 600; text-align: right }
 .spare { font-size: 0.875rem; color: var(--muted-foreground) }
+.load { --gap: 0.2rem 0.45rem; flex-wrap: wrap; font-size: 0.9rem }
+.load b { font-weight: 600 }
 
 @media (max-width: 40rem) {
   .stop { --gutter: -0.5rem; grid-template-columns: minmax(0, 1fr); gap: 0.3rem; padding-left: 1.5rem }

@@ -106,7 +106,15 @@ view Supplies(stop: Int) {
   }
   if resupply_note(state.plan, stop) is some(note) { <p class="spare">{note}</p> }
   if top_up_note(state.plan, stop) is some(note) { <p class="spare">{note}</p> }
+  if state.plan.itinerary.visit_to(stop) is some(visit) { <Load visit={visit}/> }
   <StopNotices stop={stop}/>
+}
+
+view Load(visit: Visit) {
+  <div class="row load">
+    <Icon name={icons.backpack}/>
+    <b>"Leave with {words.days(state.plan.days_carried_from(visit))} of food"</b>
+  </div>
 }
 
 view BoxLine(box: FoodBox) {

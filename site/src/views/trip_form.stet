@@ -6,7 +6,7 @@ import unicode
 import widgets/dialog
 import ../rules/book { Book }
 import ../rules/days { date_of, day_of }
-import ../rules/trip { MarginDays, Miles, Terrain, Trip }
+import ../rules/trip { CarryDays, MarginDays, Miles, Terrain, Trip }
 import ../state
 import ./forms { Field, FormButtons, FormDialog, Name, TerrainField }
 
@@ -20,6 +20,7 @@ data Entry {
   hiker: Text,
   helper: Text,
   margin_days: MarginDays,
+  max_carry_days: CarryDays,
 }
 
 fn Entry.over(self, trip: Trip) -> Trip {
@@ -40,6 +41,7 @@ fn Entry.over(self, trip: Trip) -> Trip {
     hiker: unicode.trim(@hiker),
     helper: unicode.trim(@helper),
     margin_days: @margin_days,
+    max_carry_days: @max_carry_days,
   }
 }
 
@@ -131,5 +133,12 @@ view TripFields(trip: Trip) {
     name="margin_days"
     inputmode="numeric"
     value={trip.margin_days}
+  />
+  <Field
+    label="Most days I can carry"
+    hint="You're warned of any place that you'd leave with more days of food."
+    name="max_carry_days"
+    inputmode="numeric"
+    value={trip.max_carry_days}
   />
 }
