@@ -1,7 +1,9 @@
 // How much food the hiker leaves each place with. Today is Monday, March 1, 2027.
 import json
 import test_tabs { BrowserTab, css, open_tab }
-import ./pages { flags_at, listed, loads, open_backup, open_book, saved_book, supplies }
+import ./pages {
+  flags_at, listed, loads, on_calendar, open_backup, open_book, saved_book, supplies,
+}
 import ./rules/book { Book }
 import ./rules/examples { alder, birch, cedar, long_book, mail, monday, replanned, topped_up }
 import ./rules/flags { flags }
@@ -80,4 +82,42 @@ test "a lower limit warns of the places that are ahead of me, and changes no box
   plan = Plan(saved_book(tab))
   expect flags(plan, monday + 3).map(flag => flag.stop) == [alder, cedar]
   expect flags(plan, monday + 4).map(flag => (flag.stop, flag.issue)) == [(cedar, :heavy_carry(6))]
+}
+
+test "spare food that I leave at a stop feeds no later day, until that's undone" {
+  tab = open_book(replanned(long_book(), trip => trip.pace = 20))
+  tab.click("Leave spare food here at Birch")
+  expect supplies(tab).last() == "4 days of food" and loads(tab) == [3, 5, 4, 5]
+  expect tab.texts(css("#stop-1 .spare")) == ["The box has 1 spare day, and passes on none."]
+  expect on_calendar(tab, ["03-15", "03-16"]) == ["Cedar box", "Birch box"]
+
+  tab.click("Trail")
+  tab.click("Undo")
+  expect supplies(tab).last() == "2 days of food"
+  expect not tab.is_checked("Leave spare food here at Birch")
+  tab.click("Leave spare food here at Cedar")
+  tab.click("Edit Cedar")
+  tab.click("Save stop")
+  tab.reload()
+  expect supplies(tab).last() == "5 days of food"
+    and tab.is_checked("Leave spare food here at Cedar")
+}
+
+test "a recorded top-up stays with me where I leave spare food" {
+  tab = open_book(topped_up(cedar_is_missed(), [(alder, 6)]))
+  tab.click("Leave spare food here at Birch")
+  expect tab.texts(css("#stop-2 .supply b")) == ["4 days of food"]
+  expect flags_at(tab, cedar)
+    == ["Mailed box will be missed. The holding limit ends on Thu, Mar 4."]
+}
+
+test "an older backup opens with a limit of 10 days, no ticks and no recorded top-ups" {
+  tab = open_tab("/")
+  open_backup(
+    tab,
+    `{"trip":{"name":"Old","starts":20878,"length":40.0,"stops":[[1,{"name":"Alder","mile":20.0}]]},"parcels":[],"records":[],"next_id":2}`,
+  )
+  expect not tab.is_checked("Leave spare food here at Alder") and saved_book(tab).top_ups.is_empty()
+  tab.click("Edit the hike")
+  expect tab.value("Most days I can carry") == "10"
 }

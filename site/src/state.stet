@@ -86,6 +86,10 @@ pub fn set_skipped(id: Id, is_skipped: Bool) {
   change_stop(id, stop => stop.is_skipped = is_skipped)
 }
 
+pub fn set_leaves_spare_food(id: Id, is_left: Bool) {
+  change_stop(id, stop => stop.leaves_spare_food = is_left)
+}
+
 // If another tab has just mailed this box, that record stands.
 pub fn mail(stop: Id, parcel: Parcel) {
   change_book(book => _ = book.mail(stop, parcel))

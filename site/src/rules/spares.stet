@@ -30,9 +30,18 @@ fn box_spare(allotted: [Ration], itinerary: Itinerary, book: Book, visit: Visit)
     source,
     pickup: visit,
     from: resupply_day(visit, book) + 1,
-    until: itinerary.finishes + 1,
+    until: last_day_carried(itinerary, visit) + 1,
     days: days_held(source, visit, book) - days_from(allotted, source, visit.id),
   }
+}
+
+// A box's spare days go as far as the next stop where the hiker leaves spare food.
+fn last_day_carried(itinerary: Itinerary, pickup: Visit) -> Int {
+  for visit in itinerary.visits {
+    if visit.arrives > pickup.arrives and visit.stop.leaves_spare_food { return visit.last_day() }
+  }
+
+  itinerary.finishes
 }
 
 fn top_up_spare(itinerary: Itinerary, book: Book, visit: Visit) -> Spare {
@@ -80,9 +89,16 @@ fn cut(own: Ration, spares: [Spare], edit left: List<Int>) -> List<Ration> {
     if spare.from <= own.from < spare.until { days_in_pack += left[at] }
   }
 
-  from = max(own.from, own.until - days_in_pack)
-  last_days = share_out(Ration { ..own, from }, spares, edit left, in_hand_by: own.from)
-  if from == own.from { last_days } else { [Ration { ..own, until: from }] + last_days }
+  // The first try only fails if the hiker leaves spare food on the way.
+  for from in max(own.from, own.until - days_in_pack)..own.until {
+    var would_be_left = copy left
+    last_days = share_out(Ration { ..own, from }, spares, edit would_be_left, in_hand_by: own.from)
+    if not last_days.all(ration => ration.is_spare) { continue }
+    left = would_be_left
+    return if from == own.from { last_days } else { [Ration { ..own, until: from }] + last_days }
+  }
+
+  [own]
 }
 
 // Feeds a ration's days in date order, from the spares that can be eaten by the day `in_hand_by`.

@@ -1,6 +1,6 @@
 import ./examples { alder, birch, cedar, long_book, recorded, replanned, topped_up }
 import ./plan { Plan }
-import ./trip { trailhead_id }
+import ./trip { Stop, trailhead_id }
 
 // The days are those of March, and both ends are included.
 fn shown(book: Book) -> List<Text> {
@@ -65,4 +65,42 @@ test "a purchase that's recorded beside a mailed box is a top-up, as well as any
   book = topped_up(recorded(long_book(), [(birch, 2)]), [(birch, 1)])
   expect shown(book)[2..]
     == ["11-14 mailed_box Birch", "15-17 unsent_box Cedar", "18-20 recorded_top_up Birch"]
+}
+
+test "spare days feed the whole stay where they're left, and no day after it" {
+  // Birch's box is missed, and the hiker is there from the 10th to the 12th.
+  book = replanned(long_book(mailed: [(alder, 20), (birch, 4)]), trip => {
+    trip.stops[birch] = Stop {
+      ..trip.stops[birch],
+      hold_days: 1,
+      rest_days: 2,
+      leaves_spare_food: true,
+    }
+  })
+
+  expect shown(book)[2..]
+    == ["11-12 mailed_box Alder", "13-16 top_up Alder", "17-22 unsent_box Cedar"]
+  expect shown(replanned(book, trip => trip.stops[birch].is_skipped = true))[1..]
+    == ["5-14 mailed_box Alder", "15-20 mailed_box Alder"]
+}
+
+test "a box's own days go on past a stop where spare food is left" {
+  book = replanned(long_book(mailed: [(alder, 12)]), trip => {
+    trip.stops[birch] = Stop { ..trip.stops[birch], supply: :nothing, leaves_spare_food: true }
+  })
+
+  expect shown(book)[1..] == ["5-14 mailed_box Alder", "15-20 unsent_box Cedar"]
+}
+
+test "spare days that are to be left only cut a box if top-ups feed all the days after the stay" {
+  // The hiker is at Cedar from the 14th to the 16th, with a day of Birch's box to spare.
+  book = replanned(long_book(mailed: [(alder, 6), (birch, 5)]), trip => {
+    trip.stops[cedar] = Stop { ..trip.stops[cedar], rest_days: 2, leaves_spare_food: true }
+  })
+
+  expect shown(book)[3..] == ["15-22 unsent_box Cedar"]
+  expect shown(topped_up(book, [(alder, 5)]))[3..]
+    == ["15-17 unsent_box Cedar", "18-22 recorded_top_up Alder"]
+  expect shown(topped_up(book, [(alder, 6)]))[3..]
+    == ["15-15 unsent_box Cedar", "16-16 mailed_box Birch", "17-22 recorded_top_up Alder"]
 }

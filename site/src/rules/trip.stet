@@ -49,6 +49,7 @@ pub data Stop {
   rest_days: RestDays = 0,
   is_skipped: Bool = false,
   checked_in: Day? = none,
+  leaves_spare_food: Bool = false,
 }
 
 pub fn Stop.is_open(self, day: Int) -> Bool { not @closed_on.has(weekday(day)) }

@@ -35,6 +35,18 @@ pub view StopControls(id: Id, stop: Stop, visit: Visit?) {
   if @is_editing { <StopForm id={id} on.close={@is_editing = false}/> }
 }
 
+pub view LeaveSpareFood(visit: Visit) {
+  <label class="leave end">
+    <input
+      type="checkbox"
+      aria-label="Leave spare food here at {visit.stop.name}"
+      checked={visit.stop.leaves_spare_food}
+      on.change={state.set_leaves_spare_food(visit.id, checked)}
+    />
+    "Leave spare food here"
+  </label>
+}
+
 view SkipButton(id: Id, stop: Stop) {
   live label = if stop.is_skipped { "Put back" } else { "Skip" }
 

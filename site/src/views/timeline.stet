@@ -11,7 +11,7 @@ import ../words
 import ./attention { StopNotices }
 import ./box_parts { BoxIcon, days_fed, kind_of, status_of }
 import ./recording { RecordButton, TopUpButton }
-import ./stop_controls { StopControls }
+import ./stop_controls { LeaveSpareFood, StopControls }
 
 pub view Timeline() {
   <ol class="timeline" aria-label="Stops">
@@ -114,6 +114,7 @@ view Load(visit: Visit) {
   <div class="row load">
     <Icon name={icons.backpack}/>
     <b>"Leave with {words.days(state.plan.days_carried_from(visit))} of food"</b>
+    if not visit.is_trailhead() { <LeaveSpareFood visit={visit}/> }
   </div>
 }
 
