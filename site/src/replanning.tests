@@ -30,6 +30,7 @@ type Step =
   | hold(StopId, Short)
   | supply(StopId, Supply)
   | shop(StopId, Bool)
+  | leave_spare_food(StopId)
   | check_in(StopId, Soon)
   | mail(StopId, Soon)
   | delete(StopId)
@@ -65,6 +66,7 @@ fn after(book: Book, step: Step) -> Book {
     :hold(id, days) => if trip.stops.has(id) { trip.stops[id].hold_days = days }
     :supply(id, supply) => if trip.stops.has(id) { trip.stops[id].supply = supply }
     :shop(id, has_shop) => if trip.stops.has(id) { trip.stops[id].has_shop = has_shop }
+    :leave_spare_food(id) => if trip.stops.has(id) { trip.stops[id].leaves_spare_food = true }
     :check_in(id, day) => check_in(edit trip, id, monday + day)
     :delete(id) => _ = trip.stops.swap_remove(id)
     :finish_at(tens) => trip.length = Tenths.units(tens * 100)
