@@ -4,7 +4,10 @@ import ./pages {
   changed, flags_at, listed, on_calendar, open_backup, open_book, saved_book, supplies,
 }
 import ./rules/book { Book }
-import ./rules/examples { alder, birch, cedar, long_book, recorded, replanned, topped_up }
+import ./rules/examples {
+  alder, birch, cedar, long_book, recorded, replanned, topped_up, town_trip,
+}
+import ./rules/pantry { Gear }
 import ./rules/trip { trailhead_id }
 
 with test_tabs
@@ -108,6 +111,21 @@ test "a shop is named once in a flag, even if a recorded top-up splits what's bo
 
   expect flags_at(tab, alder) == ["Mailed box is 3 days short. Buy 3 days of food at Alder."]
   expect flags_at(tab, birch)[0].ends_with("It opens on Fri, Mar 12, while you're resting here.")
+}
+
+test "a top-up at the start can take the whole box from home, but its gear is still counted on" {
+  book = topped_up(Book(town_trip()), [(trailhead_id, 3)])
+  tab = open_book(book)
+  expect tab.texts(css("#stop-0 .supply b")) == ["Bought a top-up of 3 days"]
+    and listed(tab).is_empty()
+  tab.click("Record what I took at Trailhead")
+  expect tab.value("Days of food") == "0"
+  tab.visit("/boxes")
+  expect not tab.is_visible("Mailed or carried")
+
+  hat = Gear { name: "Hat", ounces: 2, needed_by: 10 }
+  expect flags_at(open_book(replanned(book, trip => trip.gear[21] = hat)), trailhead_id)
+    == ["Not recorded yet. The plan counts on what you took from here: 0 days of food, Hat."]
 }
 
 test "a top-up feeds no day while its stop is skipped, and What changed says so" {

@@ -24,8 +24,10 @@ view Boxes() at "/boxes" in Layout {
   } else {
     <Shelf label="To mail" boxes={@to_mail}/>
   }
-  <h2>"Mailed or carried"</h2>
-  <Shelf label="Mailed or carried" boxes={@gone}/>
+  if not @gone.is_empty() {
+    <h2>"Mailed or carried"</h2>
+    <Shelf label="Mailed or carried" boxes={@gone}/>
+  }
 }
 
 view Shelf(label: Str, boxes: [FoodBox]) {

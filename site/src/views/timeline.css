@@ -43,7 +43,7 @@ a.supply:hover b { text-decoration: underline }
 .what { flex: 1; min-width: 0; color: var(--foreground); line-height: 1.3; overflow-wrap: anywhere }
 .what small { display: block; color: var(--tone) }
 .due { font-size: 0.875rem; font-weight: 600; text-align: right }
-.spare { font-size: 0.875rem; color: var(--muted-foreground) }
+.spare { margin: 0; font-size: 0.875rem; color: var(--muted-foreground) }
 .load { --gap: 0.2rem 0.45rem; flex-wrap: wrap; font-size: 0.9rem }
 .load b { font-weight: 600 }
 
