@@ -4,7 +4,7 @@ import ./rules/flags { Flag, Miss, flags, is_collected, is_founded }
 import ./rules/itinerary { Visit }
 import ./rules/plan { Plan }
 import ./rules/post { days_to_wait, delivery_day, last_held_day, never_opens, open_day }
-import ./rules/rations { Ration, days_from, is_taken_on_trust }
+import ./rules/rations { is_taken_on_trust }
 import ./rules/trip { trailhead_id }
 import ./text_lemmas { joining_keeps_parts }
 import ./words
@@ -25,6 +25,7 @@ spec fn tells(plan: Plan, flag: Flag, notice: Notice) -> Bool {
     :missed(_) => notice.tone == :problem and notice.title == "Mailed box will be missed"
     :low_calories(_) => notice.tone == :warning and notice.title == "Short of calories"
     :not_recorded(_) => notice.tone == :warning and notice.title == "Not recorded yet"
+    :heavy_carry(_) => notice.tone == :warning and notice.title == "Heavy carry"
     :gear_late(_) | :too_late_to_mail => notice.tone == :problem
     else => notice.tone == :warning
   }
@@ -32,24 +33,21 @@ spec fn tells(plan: Plan, flag: Flag, notice: Notice) -> Bool {
 
 // What the hiker has to be told of a top-up: how much, where, and whether that's behind them.
 // The amount is all that they buy at that shop for the same box or purchase.
-spec fn advice_on(plan: Plan, top_up: Ration, today: Int) -> [u8] {
+spec fn advice_on(plan: Plan, after: Int, shop: Visit, today: Int) -> [u8] {
+  opaque
   days = plan.rations.sum(
     ration => if ration.source == :top_up
-        and ration.after == top_up.after
-        and ration.pickup == top_up.pickup {
+        and ration.after == after
+        and ration.pickup.id == shop.id {
       ration.until - ration.from
     } else {
       0
     }
   )
   amount = decimal_with_commas(days) + if days == 1 { " day" } else { " days" }
-  place = if top_up.pickup.id == trailhead_id {
-    "before you start"
-  } else {
-    "at " + top_up.pickup.stop.name
-  }
+  place = if shop.id == trailhead_id { "before you start" } else { "at " + shop.stop.name }
 
-  warning = if plan.itinerary.is_behind(top_up.pickup, today) {
+  warning = if plan.itinerary.is_behind(shop, today) {
     " That's behind you now, so check that you have it."
   } else {
     ""
@@ -61,7 +59,7 @@ spec fn advice_on(plan: Plan, top_up: Ration, today: Int) -> [u8] {
 spec fn names_each_top_up(plan: Plan, stop: Int, today: Int, text: [u8]) -> Bool {
   every ration in plan.rations {
     if ration.source == :top_up and ration.after == stop {
-      text.contains(advice_on(plan, ration, today))
+      text.contains(advice_on(plan, ration.after, ration.pickup, today))
     }
   }
 }
@@ -112,7 +110,7 @@ pub fn notices_for(plan: Plan, today: Int) -> List<Notice> {
     if ration.source == :top_up {
       result.any(
         notice => notice.stop == ration.after
-          and notice.detail.contains(advice_on(plan, ration, today))
+          and notice.detail.contains(advice_on(plan, ration.after, ration.pickup, today))
       )
     }
   }
@@ -295,26 +293,26 @@ fn top_up_advice(plan: Plan, stop: Int, today: Int) -> Text {
 
   // Spare days can split what's bought at one shop, which still gets just one sentence.
   top_ups = plan.top_ups_after(stop)
-  sentences = plan.itinerary.visits
-    .filter_map(shop => top_ups.first_where(top_up => top_up.pickup.id == shop.id))
-    .map(top_up => shop_advice(plan, top_up, today))
+  shops = plan.itinerary.visits.filter(shop => top_ups.any(top_up => top_up.pickup == shop))
+  sentences = shops.map(shop => shop_advice(plan, stop, shop, today))
+  prove every top_up in top_ups { shops.has(top_up.pickup) }
+  prove every top_up in top_ups {
+    sentences.any(sentence => sentence == advice_on(plan, stop, top_up.pickup, today))
+  }
+
   proof joining_keeps_parts(sentences, " ")
   sentences.join(" ")
 }
 
-fn shop_advice(plan: Plan, top_up: Ration, today: Int) -> Text {
-  proved require plan.rations.has(top_up)
-  claim result == advice_on(plan, top_up, today)
+fn shop_advice(plan: Plan, after: Int, shop: Visit, today: Int) -> Text {
+  proved require plan.itinerary.visits.has(shop)
+  claim result == advice_on(plan, after, shop, today)
 
-  place = if top_up.pickup.is_trailhead() {
-    "before you start"
-  } else {
-    "at {top_up.pickup.stop.name}"
-  }
+  place = if shop.is_trailhead() { "before you start" } else { "at {shop.stop.name}" }
 
-  days = days_from(plan.top_ups_after(top_up.after), :top_up, top_up.pickup.id)
+  days = plan.top_up_days(after, shop.id)
   advice = "Buy {words.days(days)} of food {place}."
-  if plan.itinerary.has_left(top_up.pickup, today) {
+  if plan.itinerary.has_left(shop, today) {
     "{advice} That's behind you now, so check that you have it."
   } else {
     advice

@@ -7,7 +7,7 @@ import ./plan { FoodBox, Plan }
 import ./post {
   Parcel, can_collect, collection_day, delivery_day, destination_of, last_held_day, open_day,
 }
-import ./rations { Ration, is_taken_on_trust, own_days }
+import ./rations { Ration, days_eaten, days_picked_up, is_settled, is_taken_on_trust, own_days }
 import ./trip { Id }
 
 // Why the hiker won't get a box that's been mailed.
@@ -61,6 +61,11 @@ pub fn flags(plan: Plan, today: Int) -> List<Flag> {
 
   // Food that follows the plan is flagged once it's too late for the hiker to take more.
   claim every ration in plan.rations { asks_for_record(plan, ration, today, result) }
+
+  claim every box in plan.boxes { asks_for_home_record(plan, box, today, result) }
+
+  // A place has a heavy carry if it's left with too many days, unless it's behind the hiker.
+  claim every visit in plan.itinerary.visits { warns_of_load(plan, visit, today, result) }
 
   // Each piece of gear is in a box that the hiker gets by its mile, or else it's flagged.
   claim every id, item in plan.book.trip.gear {
@@ -164,15 +169,37 @@ spec fn asks_for_record(plan: Plan, ration: Ration, today: Int, found: [Flag]) -
     or found.any(flag => flag.stop == ration.pickup.id and flag.issue is :not_recorded(_))
 }
 
-// The box has less in it than the menu asks for, on the days that it feeds.
+// The box from home counts even if it only has gear.
+spec fn asks_for_home_record(plan: Plan, box: FoodBox, today: Int, found: [Flag]) -> Bool {
+  not (box.status == :carried
+      and box.visit is some(visit)
+      and plan.itinerary.is_behind(visit, today))
+    or found.any(flag => flag.stop == box.id and flag.issue is :not_recorded(_))
+}
+
+spec fn warns_of_load(plan: Plan, visit: Visit, today: Int, found: [Flag]) -> Bool {
+  days = plan.days_carried_from(visit)
+  days <= plan.book.trip.max_carry_days
+    or plan.itinerary.is_behind(visit, today)
+    or found.has(Flag { stop: visit.id, issue: :heavy_carry(days) })
+}
+
+// The box has less in it than the menu asks for, on all the days that it feeds.
 spec fn is_too_light(plan: Plan, box: FoodBox) -> Bool {
   opaque
   calories = box.contents.food.sum(line => line.servings * line.calories)
-  any ration in plan.rations {
-    ration.source is :unsent_box | :mailed_box | :recorded
-      and ration.pickup.id == box.id
-      and calories < plan.book.trip.menu.calories * (ration.until - ration.from)
-  }
+  calories < plan.book.trip.menu.calories * days_eaten_from(plan, box)
+}
+
+spec fn days_eaten_from(plan: Plan, box: FoodBox) -> Int {
+  plan.rations.sum(
+    ration => if ration.source is :unsent_box | :mailed_box | :recorded
+        and ration.pickup.id == box.id {
+      ration.until - ration.from
+    } else {
+      0
+    }
+  )
 }
 
 // The hiker gets the box, but has to buy more.
@@ -263,18 +290,36 @@ fn off_route_flags(plan: Plan) -> List<Flag> {
 fn record_flags(plan: Plan, today: Int) -> List<Flag> {
   claim every flag in result { is_founded(plan, flag) and flag.issue is :not_recorded(_) }
   claim every ration in plan.rations { asks_for_record(plan, ration, today, result) }
+  claim every box in plan.boxes { asks_for_home_record(plan, box, today, result) }
 
   var found = List<Flag>()
-  for visit in plan.itinerary.visits {
-    // The box from home may have no days, and still have gear.
-    is_counted_on = plan.boxes.any(box => box.id == visit.id and box.status == :carried)
-      or plan.rations.any(ration => ration.source == :purchase and ration.pickup.id == visit.id)
-    if is_counted_on and plan.itinerary.has_left(visit, today) {
+  for at, visit in plan.itinerary.visits {
+    invariant every earlier in plan.itinerary.visits[..at] {
+      if is_counted_on(plan, earlier.id) and plan.itinerary.is_behind(earlier, today) {
+        found.any(flag => flag.stop == earlier.id and flag.issue is :not_recorded(_))
+      }
+    }
+
+    if is_counted_on(plan, visit.id) and plan.itinerary.has_left(visit, today) {
       found.push(Flag { stop: visit.id, issue: :not_recorded(own_days(plan.rations, visit.id)) })
     }
   }
 
   found
+}
+
+// The box from home may have no days, and still have gear.
+fn is_counted_on(plan: Plan, place: Int) -> Bool {
+  claim every ration in plan.rations {
+    if is_taken_on_trust(ration) and ration.pickup.id == place { result }
+  }
+
+  claim every box in plan.boxes {
+    if box.status == :carried and box.id == place { result }
+  }
+
+  plan.boxes.any(box => box.id == place and box.status == :carried)
+    or plan.rations.any(ration => ration.source == :purchase and ration.pickup.id == place)
 }
 
 // A top-up that follows no box follows a recorded purchase.
@@ -295,6 +340,7 @@ fn purchase_flags(plan: Plan) -> List<Flag> {
 
 fn carry_flags(plan: Plan, today: Int) -> List<Flag> {
   claim every flag in result { is_founded(plan, flag) and flag.issue is :heavy_carry(_) }
+  claim every visit in plan.itinerary.visits { warns_of_load(plan, visit, today, result) }
 
   var found = List<Flag>()
   for visit in plan.itinerary.visits {
@@ -342,7 +388,7 @@ fn box_issues(plan: Plan, box: FoodBox, today: Int) -> List<Issue> {
   prove (days_short > 0) == runs_short(plan, box)
   if days_short > 0 { issues.push(:runs_short(days_short)) }
   calories = plan.daily_calories(box)
-  prove calories < plan.book.trip.menu.calories or not is_too_light(plan, box)
+  proof too_light_is_seen(plan, box)
 
   // A box of no days feeds none, so it has no calories to be short of.
   if calories < plan.book.trip.menu.calories and plan.days_fed_by(box) > 0 {
@@ -356,6 +402,45 @@ fn box_issues(plan: Plan, box: FoodBox, today: Int) -> List<Issue> {
   }
 
   issues
+}
+
+// A place has one kind of box, so the days that it feeds are all of that kind.
+proof fn too_light_is_seen(plan: Plan, box: FoodBox) {
+  require plan.boxes.has(box)
+  claim if is_too_light(plan, box) {
+    plan.days_fed_by(box) > 0 and plan.daily_calories(box) < plan.book.trip.menu.calories
+  }
+
+  prove every ration in plan.rations { fits_the_book(ration, plan) } by {
+    source_fits(plan, ration)
+  }
+
+  prove every ration in plan.rations {
+    if ration.pickup.id == box.id {
+      (ration.source is :unsent_box | :mailed_box | :recorded) == (ration.source == box.source())
+    }
+  }
+
+  prove days_eaten_from(plan, box) == days_eaten(plan.rations, box.source(), box.id)
+  prove box.contents.food.sum(line => line.servings * line.calories) >= 0
+}
+
+spec fn fits_the_book(ration: Ration, plan: Plan) -> Bool {
+  is_mailed = plan.book.parcels.has(ration.pickup.id)
+  is_recorded = plan.book.records.has(ration.pickup.id)
+  match ration.source {
+    :mailed_box => is_mailed
+    :recorded => is_recorded and not is_mailed
+    :unsent_box => not is_recorded and not is_mailed
+    else => true
+  }
+}
+
+proof fn source_fits(plan: Plan, ration: Ration) {
+  require plan.rations.has(ration)
+  claim fits_the_book(ration, plan)
+
+  prove if is_settled(ration.source) { days_picked_up(ration.source, ration.pickup, plan.book) > 0 }
 }
 
 // The earlier food is already planned to last until the stop opens, so a wait counts from then.

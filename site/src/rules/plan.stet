@@ -8,10 +8,12 @@ import ./post {
   Destination, Parcel, can_collect, collection_day, destination_of, mailing_day, open_day,
 }
 import ./rations {
-  Ration, Source, allot, count_boxes_once, days_from, feed_once, is_drawn_on, is_from_last_shop,
-  is_in_hand, is_in_turn, own_days,
+  Ration, Source, allot, are_in_sequence, count_boxes_once, days_from, feed_once, is_drawn_on,
+  is_from_last_shop, is_in_hand, is_in_turn, is_settled, own_days,
 }
-import ./spares { carry_on }
+import ./spares {
+  are_allotted, carry_on, feed_what_they_hold, is_carried, is_pack_empty, is_piece_of,
+}
 import ./trip { Id, Miles, Trip, trailhead_id }
 
 // The first box is carried from home, and so is never mailed. It's `recorded` once the hiker has
@@ -64,17 +66,45 @@ pub type Plan {
     visit.id == trailhead_id or @book.trip.stops.has(visit.id)
   }
   claim feed_once(@rations, @itinerary.starts, @itinerary.finishes + 1)
+  claim are_in_sequence(@rations, @itinerary.starts, @itinerary.finishes + 1)
+  claim every ration in @rations { @itinerary.visits.has(ration.pickup) }
+
+  // No food feeds a day before the hiker has it, or more days than it holds.
   claim every ration in @rations {
-    @itinerary.visits.has(ration.pickup) and is_in_hand(ration, @book)
+    if ration.is_spare {
+      is_carried(ration, @itinerary.visits, @book)
+    } else {
+      is_in_hand(ration, @book)
+    }
+  }
+
+  claim feed_what_they_hold(@rations, @book)
+
+  // The hiker is never told to buy a top-up for a day when they have spare food in their pack.
+  claim every ration in @rations {
+    if ration.source == :top_up {
+      every day in ration.from..ration.until {
+        is_pack_empty(@rations, day, @itinerary.visits, @book)
+      }
+    }
   }
 
   claim every ration in @rations {
     if ration.source == :top_up { is_from_last_shop(ration, @itinerary.visits) }
   }
 
-  claim every ration in @rations { is_in_turn(ration, @itinerary.visits, @book) }
+  claim every ration in @rations {
+    ration.is_spare or is_in_turn(ration, @itinerary.visits, @book)
+  }
   claim count_boxes_once(@rations)
-  claim every visit in @itinerary.visits { is_drawn_on(visit, @rations, @book) }
+
+  // Each resupply is allotted days. A sealed one keeps them, and spare food may take another's.
+  claim every visit in @itinerary.visits { is_drawn_on(visit, @allotted, @book) }
+  claim are_allotted(@allotted, @itinerary, @book)
+  claim every whole in @allotted {
+    if is_settled(whole.source) { @rations.has(whole) }
+  }
+  claim every piece in @rations { @allotted.any(whole => is_piece_of(piece, whole)) }
 
   // However the trip has been replanned, each mailed box is still there, just as it was mailed.
   claim every id, _ in @book.parcels { @boxes.any(box => box.id == id) }
@@ -87,6 +117,12 @@ pub type Plan {
   // Each ration that needs a box has one, which is packed for just that many days.
   claim every ration in @rations { has_its_box(ration, @boxes) }
   claim every box in @boxes { is_needed(box, @rations) }
+
+  // A place that has a record has no unsent box, even one with only gear.
+  claim every box in @boxes { box.is_sealed() or not @book.records.has(box.id) }
+
+  // A box is only dropped if it has no gear to bring.
+  claim every ration in @allotted { keeps_its_gear(ration, @boxes, @book, @itinerary) }
 
   // A stop has one box at most, which knows of the hiker's visit there.
   claim have_own_stops(@boxes)
@@ -116,10 +152,17 @@ spec fn has_its_box(ration: Ration, boxes: [FoodBox]) -> Bool {
     )
 }
 
-// Nobody is asked to pack a box that won't be eaten from.
+spec fn keeps_its_gear(ration: Ration, boxes: [FoodBox], book: Book, itinerary: Itinerary) -> Bool {
+  ration.source != :unsent_box
+    or boxes.any(box => box.id == ration.pickup.id)
+    or every id, gear in book.trip.gear { carrier(book, itinerary, id, gear) != ration.pickup.id }
+}
+
+// Nobody is asked to pack food that won't be eaten, or a box with nothing to bring.
 spec fn is_needed(box: FoodBox, rations: [Ration]) -> Bool {
   box.is_sealed()
     or rations.any(ration => ration.source == :unsent_box and ration.pickup.id == box.id)
+    or (box.contents.days == 0 and not box.contents.gear.is_empty())
 }
 
 spec fn have_own_stops(boxes: [FoodBox]) -> Bool {
@@ -185,10 +228,9 @@ fn all_boxes(
   allotted: [Ration],
   rations: [Ration],
 ) -> List<FoodBox> {
-  proved require every ration in rations {
-    itinerary.visits.has(ration.pickup) and is_in_hand(ration, book)
-  }
-
+  proved require are_allotted(allotted, itinerary, book)
+  proved require every piece in rations { allotted.any(whole => is_piece_of(piece, whole)) }
+  proved require every ration in rations { is_settled(ration.source) or not ration.is_spare }
   proved require count_boxes_once(rations)
   claim every id, _ in book.parcels { result.any(box => box.id == id) }
   claim every box in result { is_as_mailed(box, book.parcels) }
@@ -196,16 +238,67 @@ fn all_boxes(
   claim every box in result { is_as_recorded(box, book.records) }
   claim every ration in rations { has_its_box(ration, result) }
   claim every box in result { is_needed(box, rations) }
+  claim every box in result { box.is_sealed() or not book.records.has(box.id) }
+  claim every ration in allotted { keeps_its_gear(ration, result, book, itinerary) }
   claim have_own_stops(result)
   claim every box in result { knows_its_visit(box, itinerary.visits) }
   claim every box in result { is_ready_to_mail(box, book.trip) }
   claim every box in result { has_its_gear(box, book, itinerary) }
 
-  unsent = allotted
-    .filter(ration => ration.source == :unsent_box)
-    .map(ration => unsent_box(book, itinerary, ration.pickup, own_days(rations, ration.pickup.id)))
-    .filter(box => box.contents.days > 0 or not box.contents.gear.is_empty())
+  unsent = unsent_boxes(book, itinerary, allotted, rations)
   (unsent + sealed_boxes(book, itinerary)).sorted_by(box => mile_of(book, box.id).units)
+}
+
+// A box that spare food leaves with no days is dropped, unless it has gear.
+fn unsent_boxes(
+  book: Book,
+  itinerary: Itinerary,
+  allotted: [Ration],
+  rations: [Ration],
+) -> List<FoodBox> {
+  proved require count_boxes_once(allotted) and allotted.all(ration => not ration.is_spare)
+  claim have_own_stops(result)
+  claim every ration in allotted { keeps_its_gear(ration, result, book, itinerary) }
+  claim every ration in allotted {
+    if ration.source == :unsent_box and own_days(rations, ration.pickup.id) > 0 {
+      result.any(box => box.id == ration.pickup.id)
+    }
+  }
+
+  claim every box in result {
+    allotted.any(
+      ration => ration.source == :unsent_box
+        and box.visit == ration.pickup
+        and box.id == ration.pickup.id
+    )
+      and box.contents.days == own_days(rations, box.id)
+      and (box.contents.days > 0 or not box.contents.gear.is_empty())
+      and not box.is_sealed()
+      and is_ready_to_mail(box, book.trip)
+      and has_its_gear(box, book, itinerary)
+  }
+
+  var boxes = List<FoodBox>()
+  for at, ration in allotted {
+    invariant have_own_stops(boxes)
+    invariant every box in boxes {
+      any earlier in 0..at {
+        allotted[earlier].source == :unsent_box and box.id == allotted[earlier].pickup.id
+      }
+    }
+
+    invariant every earlier in allotted[..at] { keeps_its_gear(earlier, boxes, book, itinerary) }
+
+    if ration.source != :unsent_box { continue }
+    box = unsent_box(book, itinerary, ration.pickup, own_days(rations, ration.pickup.id))
+    prove every id, gear in book.trip.gear {
+      if carrier(book, itinerary, id, gear) == box.id { holds(box.contents, id) }
+    }
+
+    if box.contents.days > 0 or not box.contents.gear.is_empty() { boxes.push(box) }
+  }
+
+  boxes
 }
 
 fn sealed_boxes(book: Book, itinerary: Itinerary) -> List<FoodBox> {
@@ -322,6 +415,31 @@ pub fn Plan.passed_on(self, source: Source, place: Int) -> List<Ration> {
 // They're in the order that they're eaten.
 pub fn Plan.top_ups_after(self, stop: Int) -> List<Ration> {
   @rations.filter(ration => ration.after == stop and ration.source == :top_up)
+}
+
+// Returns how many of those days are bought at one shop.
+pub fn Plan.top_up_days(self, after: Int, shop: Int) -> Int {
+  claim never panics
+  claim result
+    == @rations.sum(
+      ration => if ration.source == :top_up and ration.after == after and ration.pickup.id == shop {
+        ration.until - ration.from
+      } else {
+        0
+      }
+    )
+
+  var days = 0
+  for at, ration in @rations {
+    // The days so far all come before this ration, so their sum can't overflow.
+    invariant 0 <= days <= if at == 0 { 0 } else { @rations[at - 1].until }
+
+    if ration.source == :top_up and ration.after == after and ration.pickup.id == shop {
+      days += ration.days()
+    }
+  }
+
+  days
 }
 
 pub fn Plan.purchases_at(self, stop: Int) -> List<Ration> {

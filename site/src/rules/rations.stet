@@ -27,8 +27,34 @@ pub fn Ration.feeds(self, day: Int) -> Bool { @from <= day < @until }
 // It's a place's box or purchase, feeding the days that follow that place.
 pub fn Ration.is_own(self) -> Bool { @source != :top_up and not @is_spare }
 
+// How much there is of this food no longer follows the plan.
+pub spec fn is_settled(source: Source) -> Bool {
+  source is :mailed_box | :recorded | :recorded_top_up
+}
+
+pub spec fn days_eaten(rations: [Ration], source: Source, place: Int) -> Int {
+  rations.sum(ration => if ration.source == source and ration.pickup.id == place {
+    ration.until - ration.from
+  } else {
+    0
+  })
+}
+
+pub spec fn days_picked_up(source: Source, visit: Visit, book: Book) -> Int {
+  is_mailed = book.parcels.has(visit.id)
+  bought = book.records.get(visit.id)?.days else 0
+  match source {
+    :mailed_box => if is_mailed { days_sealed(visit, book) } else { 0 }
+    :recorded => if is_mailed { 0 } else { bought }
+    :recorded_top_up => (book.top_ups.get(visit.id) else 0) + if is_mailed { bought } else { 0 }
+    else => 0
+  }
+}
+
 // Returns how many days are fed by one kind of food from one place.
 pub fn days_from(rations: [Ration], source: Source, place: Int) -> Int {
+  claim result == days_eaten(rations, source, place)
+
   rations.sum(ration => if ration.source == source and ration.pickup.id == place {
     ration.days()
   } else {
@@ -43,14 +69,16 @@ pub fn own_days(rations: [Ration], place: Int) -> Int {
 
 // Returns how many days of a mailed box or a record the hiker picks up on a visit.
 pub fn days_held(source: Source, visit: Visit, book: Book) -> Int {
+  claim if is_settled(source) { result == days_picked_up(source, visit, book) }
+
   if source == :recorded_top_up { return book.topped_up_at(visit.id) }
   (own, days) = own_food(visit, book, 0)
   if own == source { days } else { 0 }
 }
 
-// The hiker is never told to eat food that they won't have: it's picked up before its first day,
-// a mailed box is only counted on if it can be collected, and then for no more than it holds.
-// Where there's a record, the plan counts on no more days than that gives.
+// The hiker is never told to eat food that they won't have. Unless it's spare, it's picked up
+// before its first day, a mailed box is only counted on if it can be collected, and then for no
+// more than it holds. Where there's a record, the plan counts on no more days than that gives.
 pub spec fn is_in_hand(ration: Ration, book: Book) -> Bool {
   parcel = book.parcels.get(ration.pickup.id)
   record = book.records.get(ration.pickup.id)
@@ -69,7 +97,7 @@ pub spec fn is_in_hand(ration: Ration, book: Book) -> Bool {
       and ration.until - ration.from <= taken.days
       and waits_for_opening(ration)
     :top_up => can_shop_for(ration.pickup, ration.from)
-    :recorded_top_up => ration.is_spare and waits_for_opening(ration)
+    :recorded_top_up => false
   }
 }
 
@@ -105,6 +133,17 @@ pub spec fn is_from_last_shop(top_up: Ration, visits: [Visit]) -> Bool {
 pub spec fn feed_once(rations: [Ration], from: Int, until: Int) -> Bool {
   every day: Int {
     rations.count(ration => ration.feeds(day)) == if from <= day < until { 1 } else { 0 }
+  }
+}
+
+// The rations are in order, and all within these days.
+pub spec fn are_in_sequence(rations: [Ration], from: Int, until: Int) -> Bool {
+  are_in_order(rations) and rations.all(ration => from <= ration.from and ration.until <= until)
+}
+
+pub spec fn are_in_order(rations: [Ration]) -> Bool {
+  rations.all(ration => ration.from < ration.until) and every later in 0..rations.size {
+    every earlier in 0..later { rations[earlier].until <= rations[later].from }
   }
 }
 
@@ -152,11 +191,11 @@ spec fn ends_by_next(until: Int, visit: Visit, visits: [Visit], book: Book) -> B
   }
 }
 
-// No box is counted on for two stretches of days.
+// No box has two stretches of days of its own.
 pub spec fn count_boxes_once(rations: [Ration]) -> Bool {
   every later in 0..rations.size {
     every earlier in 0..later {
-      if rations[earlier].source != :top_up and rations[later].source != :top_up {
+      if rations[earlier].is_own() and rations[later].is_own() {
         rations[earlier].pickup.id != rations[later].pickup.id
       }
     }
@@ -187,12 +226,15 @@ pub fn allot(itinerary: Itinerary, book: Book) -> List<Ration> {
 
   claim every ration in result { is_in_turn(ration, itinerary.visits, book) }
   claim count_boxes_once(result)
+  claim are_in_sequence(result, itinerary.starts, itinerary.finishes + 1)
+  claim every ration in result { not ration.is_spare }
   claim every visit in itinerary.visits { is_drawn_on(visit, result, book) }
 
   // Each resupply has to last until the next, so it's simplest to work back from the finish.
   var rations = List<Ration>(), until = itinerary.finishes + 1
   for at, visit in reverse itinerary.visits {
     invariant feed_once(rations, until, itinerary.finishes + 1) and until <= itinerary.finishes + 1
+    invariant are_in_sequence(rations, until, itinerary.finishes + 1)
     invariant if at == 0 {
       until == itinerary.starts
     } else {
@@ -258,6 +300,8 @@ fn stretch(itinerary: Itinerary, visit: Visit, book: Book, until: Int) -> List<R
   }
 
   claim every at in 1..result.size { result[at].source == :top_up }
+  claim are_in_sequence(result, resupply_day(visit, book) + 1, until)
+  claim every ration in result { not ration.is_spare }
   claim is_drawn_on(visit, result, book)
 
   from = resupply_day(visit, book) + 1
@@ -283,9 +327,10 @@ fn own_food(visit: Visit, book: Book, days_needed: Int) -> (Source, Int) {
 // those that are left and that come after it opens. Home counts as a shop, and sells the rest.
 fn top_ups(itinerary: Itinerary, after: Int, from: Int, until: Int) -> List<Ration> {
   proved require itinerary.starts <= from <= until
-  claim feed_once(result, from, until)
+  claim feed_once(result, from, until) and are_in_sequence(result, from, until)
   claim every ration in result {
     ration.source == :top_up
+      and not ration.is_spare
       and ration.after == after
       and from <= ration.from
       and ration.until <= until
@@ -297,6 +342,7 @@ fn top_ups(itinerary: Itinerary, after: Int, from: Int, until: Int) -> List<Rati
   var rations = List<Ration>(), bought_from = until
   for at, shop in reverse itinerary.visits {
     invariant feed_once(rations, bought_from, until) and from <= bought_from <= until
+    invariant are_in_sequence(rations, bought_from, until)
     invariant every later in at..itinerary.visits.size {
       bought_from == from or not can_shop_for(itinerary.visits[later], bought_from - 1)
     }
