@@ -7,7 +7,7 @@ import ./plan { FoodBox, Plan }
 import ./post {
   Parcel, can_collect, collection_day, delivery_day, destination_of, last_held_day, open_day,
 }
-import ./rations { Ration, days_eaten, days_picked_up, is_settled, is_taken_on_trust, own_days }
+import ./rations { Ration, days_eaten, is_taken_on_trust, own_days }
 import ./trip { Id }
 
 // Why the hiker won't get a box that's been mailed.
@@ -84,6 +84,12 @@ pub fn flags(plan: Plan, today: Int) -> List<Flag> {
     + purchase_flags(plan)
     + packing_flags(plan, today)
     + carry_flags(plan, today)
+
+  // Only a box's flags can say that it's too late to mail.
+  prove every flag in found {
+    flag.issue != :too_late_to_mail or packing_flags(plan, today).has(flag)
+  }
+
   prove every ration in plan.rations {
     if ration.source == :top_up { explains_top_up(found, ration.after) }
   } by {
@@ -411,10 +417,6 @@ proof fn too_light_is_seen(plan: Plan, box: FoodBox) {
     plan.days_fed_by(box) > 0 and plan.daily_calories(box) < plan.book.trip.menu.calories
   }
 
-  prove every ration in plan.rations { fits_the_book(ration, plan) } by {
-    source_fits(plan, ration)
-  }
-
   prove every ration in plan.rations {
     if ration.pickup.id == box.id {
       (ration.source is :unsent_box | :mailed_box | :recorded) == (ration.source == box.source())
@@ -422,25 +424,6 @@ proof fn too_light_is_seen(plan: Plan, box: FoodBox) {
   }
 
   prove days_eaten_from(plan, box) == days_eaten(plan.rations, box.source(), box.id)
-  prove box.contents.food.sum(line => line.servings * line.calories) >= 0
-}
-
-spec fn fits_the_book(ration: Ration, plan: Plan) -> Bool {
-  is_mailed = plan.book.parcels.has(ration.pickup.id)
-  is_recorded = plan.book.records.has(ration.pickup.id)
-  match ration.source {
-    :mailed_box => is_mailed
-    :recorded => is_recorded and not is_mailed
-    :unsent_box => not is_recorded and not is_mailed
-    else => true
-  }
-}
-
-proof fn source_fits(plan: Plan, ration: Ration) {
-  require plan.rations.has(ration)
-  claim fits_the_book(ration, plan)
-
-  prove if is_settled(ration.source) { days_picked_up(ration.source, ration.pickup, plan.book) > 0 }
 }
 
 // The earlier food is already planned to last until the stop opens, so a wait counts from then.

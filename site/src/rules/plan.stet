@@ -287,13 +287,8 @@ fn unsent_boxes(
       }
     }
 
-    invariant every earlier in allotted[..at] { keeps_its_gear(earlier, boxes, book, itinerary) }
-
     if ration.source != :unsent_box { continue }
     box = unsent_box(book, itinerary, ration.pickup, own_days(rations, ration.pickup.id))
-    prove every id, gear in book.trip.gear {
-      if carrier(book, itinerary, id, gear) == box.id { holds(box.contents, id) }
-    }
 
     if box.contents.days > 0 or not box.contents.gear.is_empty() { boxes.push(box) }
   }

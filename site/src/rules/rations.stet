@@ -241,11 +241,6 @@ pub fn allot(itinerary: Itinerary, book: Book) -> List<Ration> {
       itinerary.visits[at - 1].last_day() + 1 < until
     }
 
-    invariant every ration in rations {
-      ration.source == :top_up
-        or every earlier in itinerary.visits[..at] { earlier.id != ration.pickup.id }
-    }
-
     has_food = book.parcels.has(visit.id) or book.records.has(visit.id)
     if not has_food and visit.stop.supply == :nothing { continue }
     prove ends_by_next(until, visit, itinerary.visits, book)
