@@ -51,7 +51,7 @@ pub view FoodForm(id: Id?, on.close) {
       </div>
       <Field
         label="Servings bought so far"
-        hint="Count those that have been mailed too."
+        hint="Count those that have been mailed or taken from home too."
         name="bought"
         inputmode="numeric"
         value={@food?.bought else 0}
