@@ -78,6 +78,8 @@ pub fn flags(plan: Plan, today: Int) -> List<Flag> {
 
   arrivals = plan.itinerary.visits.flat_map(visit => arrival_flags(plan, visit))
   prove every visit in plan.itinerary.visits { has_arrival_flags(plan, visit, arrivals) }
+  prove every flag in arrivals { is_founded(plan, flag) and is_true_today(plan, flag, today) }
+  spec on_arrival = arrivals
   found = arrivals
     + off_route_flags(plan)
     + record_flags(plan, today)
@@ -85,11 +87,16 @@ pub fn flags(plan: Plan, today: Int) -> List<Flag> {
     + packing_flags(plan, today)
     + carry_flags(plan, today)
 
-  // Only a box's flags can say that it's too late to mail.
-  prove every flag in found {
-    flag.issue != :too_late_to_mail or packing_flags(plan, today).has(flag)
-  }
+  prove every flag in found { is_true_today(plan, flag, today) }
 
+  // Each part's flags are all still there, which keeps the search for the rest short.
+  prove every flag in on_arrival { found.has(flag) }
+  prove every flag in off_route_flags(plan) { found.has(flag) }
+  prove every flag in purchase_flags(plan) { found.has(flag) }
+  prove every flag in packing_flags(plan, today) { found.has(flag) }
+  prove every visit in plan.itinerary.visits { has_arrival_flags(plan, visit, found) }
+  prove every visit in plan.itinerary.visits { has_purchase_flag(plan, visit.id, found) }
+  prove every box in plan.boxes { has_food_flags(plan, box, found) }
   prove every ration in plan.rations {
     if ration.source == :top_up { explains_top_up(found, ration.after) }
   } by {
