@@ -5,7 +5,7 @@ import ./rules/itinerary { Visit }
 import ./rules/plan { Plan }
 import ./rules/post { days_to_wait, delivery_day, last_held_day, never_opens, open_day }
 import ./rules/rations { is_taken_on_trust }
-import ./rules/trip { trailhead_id }
+import ./rules/trip { FlagWords, trailhead_id }
 import ./text_lemmas { joining_keeps_parts }
 import ./words
 
@@ -14,7 +14,10 @@ pub type Tone = problem | warning | note
 
 pub type Fix = wait(days: Int) | put_back
 
-pub data Notice { stop: Int, tone: Tone, title: Text, detail: Text, fix: Fix? = none }
+// Arriving on a closed day or after the holding limit is always flagged, so those `always_show`.
+pub data Notice { stop: Int, tone: Tone, title: Text, detail: Text, fix: Fix? = none, always_shows: Bool = false }
+
+pub fn Notice.words(self) -> FlagWords { FlagWords { stop: @stop, title: @title, detail: @detail } }
 
 // The notice is on the flag's stop, says what's wrong, and sounds as serious as it is.
 spec fn tells(plan: Plan, flag: Flag, notice: Notice) -> Bool {
@@ -155,8 +158,8 @@ pub fn explain(plan: Plan, flag: Flag, today: Int) -> Notice {
 
   stop = flag.stop
   match flag.issue {
-    :closed => closed(plan, visit_to(plan, stop))
-    :missed(miss) => missed(plan, stop, miss, today)
+    :closed => Notice { ..closed(plan, visit_to(plan, stop)), always_shows: true }
+    :missed(miss) => Notice { ..missed(plan, stop, miss, today), always_shows: miss == :past_hold }
     :gear_late(id) => {
       gear = plan.book.trip.gear[id]
       problem(

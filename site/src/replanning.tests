@@ -2,16 +2,18 @@
 import json
 import ./changes { changes }
 import ./letter { letter }
-import ./notices { explain, notices_for }
+import ./notices { Notice, explain, notices_for }
+import ./put_away { sift }
 import ./rules/book { Book, read_backup }
 import ./rules/days { Day, Weekday, weekday }
 import ./rules/examples {
   alder, birch, cedar, mail, monday, recorded, replanned, small_trip, topped_up,
 }
 import ./rules/flags { Flag }
-import ./rules/itinerary { Visit, check_in }
+import ./rules/itinerary { Itinerary, Visit, check_in }
 import ./rules/pantry { Gear }
-import ./rules/plan { Plan }
+import ./rules/plan { FoodBox, Plan }
+import ./rules/rations { Ration }
 import ./rules/stock { stock }
 import ./rules/trip { Pace, RestDays, Supply, Tenths }
 import ./words
@@ -263,6 +265,45 @@ test "a closed stop only says that nothing's picked up there if no day's food co
   if plan.rations.any(ration => ration.pickup.id == stop) {
     expect not notice.detail.contains("nothing")
   }
+}
+
+// Returns all that a plan says of dates, boxes, records and each day's food.
+fn outcome(plan: Plan) -> (Itinerary, List<Ration>, List<FoodBox>, Book) {
+  (plan.itinerary, plan.rations, plan.boxes, replanned(plan.book, trip => trip.put_away.clear()))
+}
+
+// Each step may be followed by a press on one of the plan's flags, which is counted round them.
+test "whatever is replanned and put away, just those flags go, and the plan is no different" (
+  mailed: List<StopId>,
+  steps: List<(Step, Few?, Bool)>,
+  today: Soon,
+) {
+  set_time_limit(120s)
+  var book = replanned(partly_mailed(mailed), trip => trip.max_carry_days = 3)
+  var untouched = copy book, accepted = List<Text>()
+  for (step, press, is_away) in steps {
+    (book, untouched) = (after(book, step), after(untouched, step))
+    all = notices_for(Plan(untouched), monday + today)
+    if press is some(count) and not all.is_empty() {
+      pressed = all[count % all.size]
+      book.replan(trip => trip.set_put_away(pressed.words(), is_away))
+      accepted.retain(text => text != in_full(pressed))
+      if is_away and not is_always_flagged(pressed) { accepted.push(in_full(pressed)) }
+    }
+
+    plan = Plan(book)
+    sifted = sift(plan, monday + today)
+    expect sifted.shown == all.filter(notice => not accepted.has(in_full(notice)))
+    expect sifted.away == all.filter(notice => accepted.has(in_full(notice)))
+    expect outcome(plan) == outcome(Plan(untouched))
+    expect changes(Plan(untouched), plan, monday + today).is_empty()
+  }
+}
+
+fn in_full(notice: Notice) -> Text { "{notice.stop} / {notice.title} / {notice.detail}" }
+
+fn is_always_flagged(notice: Notice) -> Bool {
+  notice.title.starts_with("Closed on") or notice.detail.starts_with("The holding limit ends")
 }
 
 // Working out a plan isn't proved free of panics, so this tries books that no replan would make.

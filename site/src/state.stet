@@ -4,7 +4,7 @@ import locale
 import storage
 import extra/undo
 import ./changes { Change, changes }
-import ./notices { notices_for }
+import ./put_away { sift }
 import ./rules/book { Book, replace_if_unchanged }
 import ./rules/contents { Record, RecordedDays }
 import ./rules/days { Day, day_of }
@@ -31,7 +31,8 @@ var earlier_plan: Plan? = none
 
 pub live trip = @store.value.trip
 pub live plan = Plan(@store.value)
-pub live notices = notices_for(@plan, @today)
+live sifted = sift(@plan, @today)
+pub live notices = @sifted.shown
 
 pub live latest_changes: List<Change> = if @earlier_plan is some(earlier) {
   changes(earlier, @plan, @today)

@@ -97,6 +97,7 @@ fn Book.is_in_use(self, id: Id) -> Bool {
     or @trip.pantry.has(id)
     or @trip.gear.has(id)
     or @trip.extras.any((place, _) => place.0 == id or place.1 == id)
+    or @trip.put_away.any(flag => flag.stop == id)
     or @parcels.any((stop, parcel) => stop == id or parcel.contents.lists(id))
     or @records.any((place, record) => place == id or record.lists(id))
 }

@@ -1,7 +1,7 @@
 import ./contents { Contents, GearLine, pack }
 import ./examples { birch, monday, small_trip }
 import ./post { destination_of }
-import ./trip { trailhead_id }
+import ./trip { FlagWords, trailhead_id }
 
 fn parcel(days: u8) -> Parcel {
   trip = small_trip()
@@ -53,6 +53,13 @@ test "nothing new takes an id that's only left in a record" {
   expect book.record(16, bought(4))
   expect book.record(trailhead_id, Contents { days: 3, food: [], gear: [axe] })
   expect book.new_id() == 18
+}
+
+test "a new stop doesn't inherit the flags that were put away at a deleted one" {
+  var trip = small_trip()
+  trip.set_put_away(FlagWords { stop: 16, title: "No address", detail: "" }, true)
+  var book = Book(trip)
+  expect book.new_id() == 17
 }
 
 test "an older book opens with no records, and one with a record of 1,000 days is refused" {

@@ -56,6 +56,9 @@ pub fn Stop.is_open(self, day: Int) -> Bool { not @closed_on.has(weekday(day)) }
 
 pub fn Stop.sells_food(self) -> Bool { @has_shop or @supply == :buy }
 
+// A flag that's put away is known by its place and its exact words.
+pub data FlagWords { stop: Int, title: Text, detail: Text }
+
 // `margin_days` is how long before the hiker a box should reach its stop.
 pub data Trip {
   name: Text,
@@ -75,6 +78,8 @@ pub data Trip {
   gear: Map<Id, Gear> = Map(),
   // The servings that the hiker has added to a box or taken out of it, by its stop and the food.
   extras: Map<(Int, Id), ExtraServings> = Map(),
+  // These are kept even while the plan has no such flag, since it may come back.
+  put_away: Set<FlagWords> = Set(),
 }
 
 // A hike that's been cut short leaves out the stops past its new finish.
@@ -91,6 +96,10 @@ pub fn Trip.route(self) -> List<(Id, Stop)> {
   }
 
   @stops.map((id, stop) => (id, stop)).sorted_by(entry => entry.1.mile.units)
+}
+
+pub fn Trip.set_put_away(edit self, flag: FlagWords, is_away: Bool) {
+  if is_away { @put_away.add(flag) } else { @put_away.swap_remove(flag) }
 }
 
 // Takes another trip's menu and foods, none of which have been bought for this one yet.
