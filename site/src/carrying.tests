@@ -1,8 +1,9 @@
 // How much food the hiker leaves each place with. Today is Monday, March 1, 2027.
 import json
-import test_tabs { BrowserTab, css, open_tab }
+import test_tabs { css, open_tab }
 import ./pages {
-  flags_at, listed, loads, on_calendar, open_backup, open_book, saved_book, supplies,
+  flags_at, heavy_carry, listed, loads, on_calendar, open_backup, open_book, saved_book,
+  set_most_days, supplies,
 }
 import ./rules/book { Book }
 import ./rules/examples { alder, birch, cedar, long_book, mail, monday, replanned, topped_up }
@@ -10,10 +11,6 @@ import ./rules/flags { flags }
 import ./rules/plan { Plan }
 
 with test_tabs
-
-fn heavy_carry(days: Int, most: Int) -> Text {
-  "Heavy carry. You'd leave with {days} days of food, and the most that you can carry is {most}."
-}
 
 test "each place that I visit says what I leave with, counting spare days" {
   tab = open_book(long_book())
@@ -53,12 +50,6 @@ test "skipping two stops of the made-up hike is a heavy carry" {
   tab.click("Skip Kettle Pass")
   tab.click("Skip Lake Ansel")
   expect flags_at(tab, obsidian_lodge) == [heavy_carry(17, 10)]
-}
-
-fn set_most_days(tab: BrowserTab, days: Str) {
-  tab.click("Edit the hike")
-  tab.type("Most days I can carry", days)
-  tab.click("Save details")
 }
 
 test "the most days that I can carry have to be whole, and from 1 to 60" {

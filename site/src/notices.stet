@@ -15,7 +15,14 @@ pub type Tone = problem | warning | note
 pub type Fix = wait(days: Int) | put_back
 
 // Arriving on a closed day or after the holding limit is always flagged, so those `always_show`.
-pub data Notice { stop: Int, tone: Tone, title: Text, detail: Text, fix: Fix? = none, always_shows: Bool = false }
+pub data Notice {
+  stop: Int,
+  tone: Tone,
+  title: Text,
+  detail: Text,
+  fix: Fix? = none,
+  always_shows: Bool = false,
+}
 
 pub fn Notice.words(self) -> FlagWords { FlagWords { stop: @stop, title: @title, detail: @detail } }
 

@@ -58,3 +58,13 @@ pub fn open_backup(tab: BrowserTab, text: Str) {
   tab.click("Back up or restore")
   tab.type("Open a backup", "backup.json")
 }
+
+pub fn heavy_carry(days: Int, most: Int) -> Text {
+  "Heavy carry. You'd leave with {days} days of food, and the most that you can carry is {most}."
+}
+
+pub fn set_most_days(tab: BrowserTab, days: Str) {
+  tab.click("Edit the hike")
+  tab.type("Most days I can carry", days)
+  tab.click("Save details")
+}

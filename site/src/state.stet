@@ -11,7 +11,7 @@ import ./rules/days { Day, day_of }
 import ./rules/plan { Plan }
 import ./rules/post { Parcel }
 import ./rules/sample { sample_book }
-import ./rules/trip { Id, Pace, RestDays, Stop, Trip }
+import ./rules/trip { FlagWords, Id, Pace, RestDays, Stop, Trip }
 
 pub var today = local_day()
 
@@ -33,6 +33,7 @@ pub live trip = @store.value.trip
 pub live plan = Plan(@store.value)
 live sifted = sift(@plan, @today)
 pub live notices = @sifted.shown
+pub live notices_away = @sifted.away
 
 pub live latest_changes: List<Change> = if @earlier_plan is some(earlier) {
   changes(earlier, @plan, @today)
@@ -89,6 +90,13 @@ pub fn set_skipped(id: Id, is_skipped: Bool) {
 
 pub fn set_leaves_spare_food(id: Id, is_left: Bool) {
   change_stop(id, stop => stop.leaves_spare_food = is_left)
+}
+
+// It's a step to undo, but no replan, so What changed goes on showing the last of those.
+pub fn set_put_away(flag: FlagWords, is_away: Bool) {
+  compared = copy @earlier_plan
+  replan(trip => trip.set_put_away(flag, is_away))
+  @earlier_plan = compared
 }
 
 // If another tab has just mailed this box, that record stands.

@@ -4,7 +4,7 @@ import ../notices { Fix, Notice, by_urgency }
 import ../state
 import ../words
 
-pub view StopNotices(stop: Int) {
+pub view StopNotices(stop: Int, can_put_away: Bool = false) {
   for at, notice in state.notices if notice.stop == stop key at {
     <div class="notice" data-tone={notice.tone}>
       <ToneIcon notice={notice}/>
@@ -16,6 +16,15 @@ pub view StopNotices(stop: Int) {
           on.click={apply(stop, fix)}
         >
           {label_of(fix)}
+        </button>
+      }
+      if can_put_away and not notice.always_shows {
+        <button
+          class="ghost small screen-only"
+          aria-label="Got it: {notice.title} at {state.plan.place_name(stop)}"
+          on.click={state.set_put_away(notice.words(), true)}
+        >
+          "Got it"
         </button>
       }
     </div>
@@ -30,7 +39,11 @@ pub view Attention() {
     if @notices.is_empty() {
       <p class="all-clear">
         <Icon name={icons.circle_check}/>
-        "Nothing. Every stop is open when you get there, and no box is missed."
+        if state.notices_away.is_empty() {
+          "Nothing. Every stop is open when you get there, and no box is missed."
+        } else {
+          "Nothing, apart from what you've put away."
+        }
       </p>
     }
     <NoticeLinks notices={@notices}/>

@@ -107,7 +107,7 @@ view Supplies(stop: Int) {
   if resupply_note(state.plan, stop) is some(note) { <p class="spare">{note}</p> }
   if top_up_note(state.plan, stop) is some(note) { <p class="spare">{note}</p> }
   if state.plan.itinerary.visit_to(stop) is some(visit) { <Load visit={visit}/> }
-  <StopNotices stop={stop}/>
+  <StopNotices stop={stop} can_put_away/>
 }
 
 view Load(visit: Visit) {

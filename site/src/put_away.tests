@@ -1,0 +1,153 @@
+// Putting a flag away, and bringing it back. Today is Monday, March 1, 2027.
+import test_tabs { BrowserTab, css, wait }
+import ./pages {
+  changed, flags_at, heavy_carry, listed, loads, on_calendar, open_book, set_most_days, small_book,
+}
+import ./rules/book { Book }
+import ./rules/examples { alder, birch, cedar, long_book, monday, replanned }
+import ./rules/pantry { Gear }
+import ./rules/trip { trailhead_id }
+
+with test_tabs
+
+// Alder and Cedar each have a heavy carry of 6 days, and there's no other flag.
+fn heavy_book() -> Book { replanned(long_book(), trip => trip.max_carry_days = 5) }
+
+// Returns the lines of the message for home that tell the helper to wait.
+fn asked_first(tab: BrowserTab) -> List<Text> {
+  tab.click("Boxes")
+  tab.click("Message for home")
+  tab.click("Copy")
+  tab.click("Close")
+  message = tab.copied() else panic("it was just copied")
+  message.lines().filter(line => line.starts_with("Ask me first")).map(line => Text(line))
+}
+
+test "a flag that's put away leaves its card and the list" {
+  tab = open_book(heavy_book())
+  expect listed(tab) == ["Alder: Heavy carry", "Cedar: Heavy carry"]
+  tab.click("Got it: Heavy carry at Alder")
+  expect flags_at(tab, alder).is_empty() and flags_at(tab, cedar) == [heavy_carry(6, 5)]
+  expect tab.texts(css("#stop-1 .load b")) == ["Leave with 6 days of food"]
+  expect listed(tab) == ["Cedar: Heavy carry"] and changed(tab).is_empty()
+}
+
+test "it leaves its box and the message for home, until that's undone" {
+  tab = open_book(heavy_book())
+  expect tab.texts(css(".next .badge")) == ["Heavy carry"]
+  expect asked_first(tab) == ["Ask me first: Heavy carry"]
+  tab.click("Trail")
+  tab.click("Got it: Heavy carry at Cedar")
+  expect tab.count(css(".next .badge")) == 0 and asked_first(tab).is_empty()
+  expect tab.count(css("[href='/boxes/3'] .badge")) == 0
+  expect tab.texts(css("[href='/boxes/1'] .badge")) == ["Heavy carry"]
+
+  tab.click(css("[href='/boxes/3']"))
+  expect tab.count(css(".notice")) == 0
+  expect tab.is_visible("Mail Fri, Mar 5 · 6 days of food, for Mar 15 to Mar 20")
+  tab.click("Undo")
+  expect tab.texts(css(".notice")) == ["{heavy_carry(6, 5)}"]
+  tab.click("Redo")
+  expect tab.count(css(".notice")) == 0
+}
+
+test "it shows again when a figure in it changes, and is away again with the same words" {
+  tab = open_book(heavy_book())
+  tab.click("Got it: Heavy carry at Alder")
+  tab.type("Pace", "16")
+  expect loads(tab)[alder] == 6 and flags_at(tab, alder).is_empty()
+  tab.type("Pace", "20")
+  expect flags_at(tab, alder) == [heavy_carry(7, 5)] and flags_at(tab, birch) == [heavy_carry(6, 5)]
+  tab.type("Pace", "15")
+  expect listed(tab) == ["Cedar: Heavy carry"]
+  set_most_days(tab, "4")
+  expect flags_at(tab, alder) == [heavy_carry(6, 4)]
+}
+
+test "a stop's other flag stays" {
+  tab = open_book(replanned(heavy_book(), trip => trip.stops[cedar].address = ""))
+  tab.click("Got it: Heavy carry at Cedar")
+  expect flags_at(tab, cedar) == ["No address. Add one to this stop before its box is mailed."]
+  expect listed(tab) == ["Cedar: No address", "Alder: Heavy carry"]
+  expect asked_first(tab) == ["Ask me first: No address"]
+}
+
+test "a shortfall at the start can be put away, and its top-up stays on the calendar" {
+  set_time_limit(120s)
+  tab = open_book(long_book())
+  wait(96h)
+  tab.click("Check in at Alder")
+  tab.click("Save check-in")
+  expect listed(tab) == ["Trailhead: Box from home is 1 day short"]
+  tab.click("Got it: Box from home is 1 day short at Trailhead")
+  expect listed(tab).is_empty() and flags_at(tab, trailhead_id).is_empty()
+  expect tab.texts(css(".all-clear")) == ["Nothing, apart from what you've put away."]
+  expect on_calendar(tab, ["03-05"]) == ["Trailhead top-up"]
+}
+
+test "a pin is plain once its problem is put away" {
+  tab = open_book(replanned(heavy_book(), trip => trip.gear[21] = Gear {
+    name: "Ice axe",
+    ounces: 12,
+    needed_by: 100,
+  }))
+
+  expect tab.texts(css(".pin.problem span")) == ["Alder"]
+  tab.click("Got it: Ice axe won't reach you in time at Alder")
+  expect tab.count(css(".pin.problem")) == 0 and flags_at(tab, alder) == [heavy_carry(6, 5)]
+}
+
+test "What changed goes on showing the last replan, and a later change of pace is its own step" {
+  tab = open_book(heavy_book())
+  tab.type("Pace", "20")
+  before = changed(tab)
+  tab.click("Got it: Heavy carry at Birch")
+  expect changed(tab) == before and before.last() == "Finish Mar 20 → Mar 16"
+  tab.type("Pace", "15")
+  tab.click("Undo")
+  expect listed(tab) == ["Alder: Heavy carry"]
+  tab.click("Undo")
+  expect listed(tab) == ["Alder: Heavy carry", "Birch: Heavy carry"]
+}
+
+test "a closed day and a passed holding limit can't be put away" {
+  late = replanned(small_book(mailed: [cedar]), trip => trip.starts += 1)
+  flagged: List<Text> = [
+    "Birch: Closed on Saturday, when you arrive",
+    "Cedar: Mailed box will be missed",
+  ]
+  tab = open_book(late)
+  expect listed(tab) == flagged and not tab.screen().contains("Got it")
+  tab.click("Wait 2 days at Birch")
+  expect tab.count(css(".stop .notice[data-tone=note]")) == 1
+    and not tab.screen().contains("Got it")
+
+  // Nor does it help to edit a backup.
+  edited = replanned(
+    late,
+    trip => for notice in notices_for(Plan(late), monday) {
+      trip.set_put_away(notice.words(), true)
+    },
+  )
+  expect listed(open_book(edited)) == flagged
+}
+
+test "a box that's missed for another reason can be put away, even if its stop was deleted" {
+  book = small_book(mailed: [birch])
+  tab = open_book(replanned(book, trip => if each(true, false) {
+    trip.stops[birch].is_skipped = true
+  } else {
+    _ = trip.stops.swap_remove(birch)
+  }))
+
+  tab.click("Got it: Mailed box will be missed at Birch")
+  expect tab.texts(css(".all-clear")) == ["Nothing, apart from what you've put away."]
+}
+
+test "two tabs each put a flag away, and both stay away" {
+  first = open_book(heavy_book())
+  second = test_tabs.open_tab("/")
+  first.click("Got it: Heavy carry at Alder")
+  second.click("Got it: Heavy carry at Cedar")
+  expect listed(first).is_empty() and listed(second).is_empty()
+}
