@@ -23,6 +23,12 @@ a.notice:hover p { text-decoration: underline }
 .all-clear { display: flex; gap: 0.6rem; color: var(--success) }
 .all-clear :global(svg) { flex: none; margin-top: 0.2rem }
 
+.put-away { border: 0; font-size: 0.9rem }
+.put-away ul { margin: 0; padding: 0; list-style: none }
+.put-away li { display: flex; gap: 0.6rem; align-items: start; margin: 0; padding-top: 0.6rem }
+.put-away p { flex: 1; min-width: 0; margin: 0; overflow-wrap: anywhere }
+.put-away button { flex: none }
+
 @media (max-width: 40rem) {
   .notice { flex-wrap: wrap }
   .notice p { flex-basis: 80% }

@@ -1,4 +1,4 @@
-// The plan's flags, on a stop's card and in a list of them all.
+// The plan's flags, on a stop's card and in a list of them all, and those that are put away.
 import icons { Icon }
 import ../notices { Fix, Notice, by_urgency }
 import ../state
@@ -20,7 +20,7 @@ pub view StopNotices(stop: Int, can_put_away: Bool = false) {
       }
       if can_put_away and not notice.always_shows {
         <button
-          class="ghost small screen-only"
+          class="small screen-only"
           aria-label="Got it: {notice.title} at {state.plan.place_name(stop)}"
           on.click={state.set_put_away(notice.words(), true)}
         >
@@ -47,7 +47,29 @@ pub view Attention() {
       </p>
     }
     <NoticeLinks notices={@notices}/>
+    if not state.notices_away.is_empty() { <PutAway notices={by_urgency(state.notices_away)}/> }
   </div>
+}
+
+view PutAway(notices: [Notice]) {
+  <details class="put-away">
+    <summary>"Put away ({notices.size})"</summary>
+    <ul tabindex="-1">
+      for at, notice in notices key at {
+        place = state.plan.place_name(notice.stop)
+        <li>
+          <p><b>"{place}: "</b>"{notice.title}. "<span class="muted">{notice.detail}</span></p>
+          <button
+            class="small screen-only"
+            aria-label="Bring back: {notice.title} at {place}"
+            on.click={state.set_put_away(notice.words(), false)}
+          >
+            "Bring back"
+          </button>
+        </li>
+      }
+    </ul>
+  </details>
 }
 
 view NoticeLinks(notices: [Notice]) {
