@@ -28,7 +28,8 @@ pub fn Notice.words(self) -> FlagWords { FlagWords { stop: @stop, title: @title,
 
 // The notice is on the flag's stop, says what's wrong, and sounds as serious as it is.
 spec fn tells(plan: Plan, flag: Flag, notice: Notice) -> Bool {
-  notice.stop == flag.stop and match flag.issue {
+  is_always_flagged = flag.issue is :closed | :missed(:past_hold)
+  notice.stop == flag.stop and notice.always_shows == is_always_flagged and match flag.issue {
     :closed => every visit in plan.itinerary.visits {
       if visit.id == flag.stop { tells_of_closing(plan, visit, notice) }
     }
@@ -75,19 +76,15 @@ spec fn names_each_top_up(plan: Plan, stop: Int, today: Int, text: [u8]) -> Bool
 }
 
 // A closed day is a problem, and no mere note, if the plan counts on food that the hiker can't get.
-spec fn tells_of_closing(plan: Plan, visit: Visit, notice: Notice) -> Bool {
+pub spec fn tells_of_closing(plan: Plan, visit: Visit, notice: Notice) -> Bool {
   is_counted_on = plan.rations.any(ration => ration.pickup == visit)
   notice.stop == visit.id
     and notice.title == "Closed on {weekday(visit.arrives).label}, when you arrive"
     and (notice.tone == :problem or not (is_counted_on and never_opens(visit)))
 }
 
-spec fn tells_of_miss(notices: [Notice], stop: Int) -> Bool {
-  notices.any(
-    notice => notice.stop == stop
-      and notice.tone == :problem
-      and notice.title == "Mailed box will be missed"
-  )
+pub spec fn tells_of_miss(notice: Notice, stop: Int) -> Bool {
+  notice.stop == stop and notice.tone == :problem and notice.title == "Mailed box will be missed"
 }
 
 // Returns all that the page has to warn of.
@@ -99,20 +96,20 @@ pub fn notices_for(plan: Plan, today: Int) -> List<Notice> {
   // So the hiker is told of each closed day, passed holding limit and box that they won't get.
   claim every visit in plan.itinerary.visits {
     if visit.stop.closed_on.has(weekday(visit.arrives)) {
-      result.any(notice => tells_of_closing(plan, visit, notice))
+      result.any(notice => notice.always_shows and tells_of_closing(plan, visit, notice))
     }
   }
 
   claim every visit in plan.itinerary.visits {
     if plan.book.parcels.get(visit.id) is some(parcel)
         and visit.arrives > parcel.mailed_on + visit.stop.transit_days + visit.stop.hold_days {
-      tells_of_miss(result, visit.id)
+      result.any(notice => notice.always_shows and tells_of_miss(notice, visit.id))
     }
   }
 
   claim every id, parcel in plan.book.parcels {
     plan.itinerary.visits.any(visit => visit.id == id and is_collected(visit, parcel))
-      or tells_of_miss(result, id)
+      or result.any(notice => tells_of_miss(notice, id))
   }
 
   // Each top-up is spelled out on the card of the box or purchase that falls short.

@@ -84,6 +84,7 @@ pub fn Book.new_id(edit self) -> Id {
   }
 
   claim every place, _ in @trip.extras { place.0 != result and place.1 != result }
+  claim every flag in @trip.put_away { flag.stop != result }
 
   while @is_in_use(@next_id) { @next_id += 1 }
   @next_id += 1

@@ -99,6 +99,14 @@ pub fn Trip.route(self) -> List<(Id, Stop)> {
 }
 
 pub fn Trip.set_put_away(edit self, flag: FlagWords, is_away: Bool) {
+  // It's just that one flag, and nothing else about the trip changes.
+  claim @put_away.has(flag) == is_away
+  claim every other: FlagWords {
+    other == flag or @put_away.has(other) == (old @put_away).has(other)
+  }
+
+  claim identical(self, Trip { ..old self, put_away: @put_away })
+
   if is_away { @put_away.add(flag) } else { @put_away.swap_remove(flag) }
 }
 
