@@ -38,3 +38,50 @@ I saw each of these. They follow a ticket or look deliberate, but could hurt a h
 8. **Deleting a stop that has a record asks no question.** In `town_trip()`, I recorded 9 days at Birch, deleted it and reloaded. The record is still saved, but no screen shows it, and there's no way to make it count again.
 
 The first two limits in README.md, on gear, are as it says. I didn't try killing the browser.
+
+## January 9, 2027, a second review, at 686b085
+
+Two small bugs. I found no wrong date or count of days, and no missing flag.
+
+I read the code, and looked where the review above didn't. I ran `stet release` on a copy, which passed, and drove the released site in Chromium with real mouse presses. I tried:
+
+- Whether a press reaches each control, on every screen, at five sizes from 320 to 1,280 pixels wide.
+- Printing a slip, the calendar and the trail, in light and dark mode.
+- Killing the browser, blocking its storage, and losing the network.
+- Back with a dialog open, Back to a page that another tab has changed since, Ctrl+Z in a dialog and on the slider, and odd addresses.
+- A form left open over midnight, one form in two tabs, an address of two lines saved unchanged, and a first day that's 20 years out.
+- Generated replans, 24,000 runs in all, in tests that aren't committed. Mailing a box or recording a purchase as it's offered never added to the top-ups, and recording the offered top-up always cleared it. Each "Wait" mended its flag, and checking in on the planned day changed nothing. Each single replan that changed the message's boxes was in *What changed*.
+
+The cases start on Monday, March 1, 2027, from `long_book()` as above, unless they say otherwise.
+
+### Bug: foods don't take even turns, so the pantry says to buy more while enough is on the shelf
+
+1. Start a new hike of 300 miles, without keeping the pantry, and set the pace to 15.
+2. Add stops at miles 60, 150 and 210. The boxes are for 4, 6, 4 and 6 days, which is 20 dinners.
+3. Add ten dinners, Dinner 1 to Dinner 10, with 2 servings of each bought.
+
+**The right answer:** 2 of each to pack, and nothing to buy. The Pantry screen says "Each meal's foods take turns in the boxes", and 20 dinners go twice round ten foods.
+
+**What it did:** *To pack* is 1, 2, 3, 4, 3, 3, 2, 1, 1 and 0. Dinner 4 is in every box, and Dinner 10 is in none. *To buy* asks for 5 more servings, while 5 that were bought are never packed.
+
+### Bug: the hike's "Edit" link mostly can't be clicked on a wide screen
+
+Open the sample, or `long_book()`, in a window that's 1,280 pixels wide. Click the middle of "Edit", under the hike's name.
+
+**The right answer:** *Hike details* opens, as it does at 960 pixels or less. That's where the first day, the length and the margin are changed.
+
+**What it did:** nothing. The skyline takes the click. Only the top 7 of the link's 20 pixels work, and it's the same at 1,000 and 1,920 wide. *Hike details* in the menu still works.
+
+### For the owner to decide
+
+I saw each of these. They follow README.md or look deliberate, but could hurt a hiker. The worst is first.
+
+1. **A shortfall goes to a shop that's behind the hiker, though an unsent box could still bring it.** Take `long_book(mailed: [(alder, 6)])` on March 5, with Birch 1 day away by mail. Mark Cedar's box as mailed, and add 2 rest days there. The flag says "Buy 2 days of food at Alder. That's behind you now". Birch's box is due to go that day, and stays at 4 days. Servings can be added to it, but not days, so the flag stays. Should that box grow?
+2. **Deleting a stop forgets the terrain before it, where skipping it doesn't.** With snow on the way to Cedar, the finish is March 23, and stays so if Cedar is skipped. If it's deleted, the finish is March 20, with 3 days less food for the same snow. *What changed* gives the new date, but no reason. A stop that's added at mile 205 also turns the 55 miles before it to Rolling, unless that's changed in its form.
+3. **"Terrain after the last stop" does nothing while a stop is past the finish.** Cut the hike to 205 miles, and choose Snow. The finish stays March 14, with no flag, since Cedar's terrain is used. With Cedar deleted, it's March 16, and Birch's box is 2 days short.
+4. **A stay can't be longer than 14 rest days,** which README.md doesn't say. A hiker who's hurt, and off the trail at Alder for three weeks, can't enter that. So Cedar's mailing date and each holding limit go by arrivals that are a week too early.
+5. **Two stops can't be reached on one day.** Add a store with no resupply at mile 149.5. Birch, half a mile on, moves from March 10 to 11, as does all that follows by a day. Checking in at Birch on the 10th is refused with "The plan has you at Store until Wed, Mar 10. Put that right first."
+6. **A killed browser can forget that a box was mailed,** as README.md's limit says. I marked Cedar's box as mailed, and killed Chromium 1, 8 or 30 seconds later. Each time, the box was unsent again with no notice, so the helper could be told to mail it twice. After 70 seconds it was kept. `stet doc PAGES.Saving` has a way to keep such saves.
+7. **Clearing a check-in leaves those that it filled in.** On March 12, check in at Cedar by mistake, and clear it. Alder and Birch stay "Checked in" on the plan's dates, so they have no *Skip*, and a new pace doesn't move them.
+8. **Starting a new hike erases the gear and the counts of servings bought,** even with "Keep the pantry's foods" ticked. The question names only the stops, mailed boxes and records.
+9. **The page can't be opened without a signal.** Once it's open, every screen works offline, but a reload gives the browser's error page. README.md's limits don't mention it.
