@@ -1,6 +1,6 @@
 import test_tabs { BrowserTab, css, open_tab }
-import ../pages { mailings, open_book, saved_book, small_book, supplies }
-import ../rules/examples { alder, birch, cedar }
+import ../pages { flags_at, listed, mailings, open_book, saved_book, small_book, supplies }
+import ../rules/examples { alder, birch, cedar, long_book }
 
 with test_tabs
 
@@ -116,4 +116,51 @@ test "each kind of save keeps the other mailed boxes, and the trip if it's about
   tab.type("Trail mile", "70")
   tab.click("Save stop")
   expect saved_book(tab).parcels == book.parcels and saved_book(tab).trip.stops.size == 4
+}
+
+// Cedar's box was for 6 days when the helper mailed it, and the plan now has it at 8.
+fn marking_late() -> BrowserTab {
+  tab = open_book(long_book())
+  for _ in 0..2 { tab.click("Add a rest day at Cedar") }
+  tab.click(css("#stop-3 a.supply"))
+  tab.click("Mark as mailed")
+  tab
+}
+
+test "a box that's marked late has the days that went, and is flagged as short" {
+  tab = marking_late()
+  tab.type("Days of food", "6")
+  tab.click("It's mailed")
+  expect tab.texts(css(".count")) == ["× 6", "× 6", "× 3", "× 3", "× 12"]
+  tab.click("Trail")
+  expect listed(tab) == ["Cedar: Mailed box is 2 days short"]
+  expect flags_at(tab, cedar) == ["Mailed box is 2 days short. Buy 2 days of food at Alder."]
+
+  // With the 4 days from home, Alder's 6 and Birch's 4, that's 20 breakfasts gone.
+  tab.click("Pantry")
+  expect tab.texts(css("tbody tr", showing: "Oats")) == ["Oats Breakfast 500 4.0 20 20 0 0"]
+}
+
+test "the plan's days are offered, and seal the box as it stands" {
+  tab = marking_late()
+  expect tab.value("Days of food") == "8"
+  tab.click("It's mailed")
+  expect tab.texts(css(".count")) == ["× 8", "× 8", "× 4", "× 4", "× 16"]
+  tab.click("Trail")
+  expect supplies(tab).last() == "8 days of food" and listed(tab).is_empty()
+}
+
+test "the days that went are a whole number from 0 to 999" {
+  tab = marking_late()
+  for days in ["1000", "-1", "2.5", ""] {
+    tab.type("Days of food", days)
+    tab.click("It's mailed")
+    expect tab.attribute("Days of food", "aria-invalid") == "true"
+    expect not saved_book(tab).parcels.has(cedar)
+  }
+
+  most_or_least = each(0, 999)
+  tab.type("Days of food", "{most_or_least}")
+  tab.click("It's mailed")
+  expect saved_book(tab).parcels[cedar].contents.days == most_or_least
 }
