@@ -34,7 +34,7 @@ type Step =
   | shop(StopId, Bool)
   | leave_spare_food(StopId)
   | check_in(StopId, Soon)
-  | mail(StopId, Soon)
+  | mail(StopId, Soon, days: Few?)
   | delete(StopId)
   | finish_at(Short)
   | need_gear(Short)
@@ -43,9 +43,13 @@ type Step =
   | top_up(Place, Few)
 
 fn after(book: Book, step: Step) -> Book {
-  if step is :mail(id, day) {
+  if step is :mail(id, day, days) {
     var mailed = copy book
-    if Plan(book).box_for(id) is some(box) { _ = mailed.mail(id, box.sealed(monday + day)) }
+    plan = Plan(book)
+    if plan.box_for(id) is some(box) {
+      _ = mailed.mail(id, plan.parcel_of(box, days else box.contents.days, monday + day))
+    }
+
     return mailed
   }
 
@@ -77,7 +81,7 @@ fn after(book: Book, step: Step) -> Book {
       ounces: 9,
       needed_by: Tenths.units(tens * 100),
     }
-    :mail(_, _) | :record(_, _, _) | :erase_record(_) | :top_up(_, _) => {}
+    :mail(_, _, _) | :record(_, _, _) | :erase_record(_) | :top_up(_, _) => {}
   })
 }
 
@@ -121,7 +125,7 @@ test "whatever is replanned, the hiker is fed, no gear goes twice, and it can al
     notices = notices_for(plan, monday + today)
     expect not letter(plan, notices, monday + today).is_blank()
     is_repacked = [0, 1, 2, 3].any(id => before.box_for(id)?.contents != plan.box_for(id)?.contents)
-    if is_repacked and step is not :mail(_, _) | :record(_, _, _) | :erase_record(_) {
+    if is_repacked and step is not :mail(_, _, _) | :record(_, _, _) | :erase_record(_) {
       expect not changes(before, plan, monday).is_empty()
     }
   }

@@ -46,20 +46,24 @@ pub fn Contents.lists(self, id: Id) -> Bool {
 
 // Packs the daily menu for this many days, along with the hiker's own changes to this stop's box.
 pub fn pack(trip: Trip, stop: Int, days: Count, gear: [(Id, Gear)]) -> Contents {
-  claim result.days == days
+  claim result.days == days and result.food == pack_food(trip, stop, days)
   claim every line in result.gear { gear.any(entry => entry.0 == line.id) }
   claim every entry in gear { result.gear.any(line => line.id == entry.0) }
 
+  Contents {
+    days,
+    food: pack_food(trip, stop, days),
+    gear: gear.map(((id, item)) => GearLine { id, name: item.name, ounces: item.ounces }),
+  }
+}
+
+pub fn pack_food(trip: Trip, stop: Int, days: Count) -> List<FoodLine> {
   var food = List<FoodLine>()
   for meal in Meal.all {
     food.extend(pack_meal(trip, stop, meal, days * trip.menu.servings(meal)))
   }
 
-  Contents {
-    days,
-    food,
-    gear: gear.map(((id, item)) => GearLine { id, name: item.name, ounces: item.ounces }),
-  }
+  food
 }
 
 // Adds servings to a box as it stands, or takes them out. That's kept as a difference from the

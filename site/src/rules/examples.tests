@@ -87,9 +87,10 @@ pub fn long_book(mailed: List<(Id, Int)> = [(alder, 6), (birch, 4)]) -> Book {
 
 // Mails a stop's box as it stands, on the date that the plan gives.
 pub fn mail(edit book: Book, stop: Id) {
-  box = Plan(book).box_for(stop) else panic("this stop has no box")
+  plan = Plan(book)
+  box = plan.box_for(stop) else panic("this stop has no box")
   :unsent(day) = box.status else panic("this box isn't waiting to be mailed")
-  _ = book.mail(stop, box.sealed(day))
+  _ = book.mail(stop, plan.parcel_of(box, box.contents.days, day))
 }
 
 // Returns the book with a record of so many days at each of these places.

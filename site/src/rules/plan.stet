@@ -1,6 +1,6 @@
 // All that follows from a book. None of it is saved, so it can't fall behind a change.
 import ./book { Book }
-import ./contents { Contents, Record, RecordedDays, pack }
+import ./contents { Contents, Record, RecordedDays, pack, pack_food }
 import ./days { Day, weekday }
 import ./gear { carrier, holds, is_mailed, to_pack, unmailed }
 import ./itinerary { Itinerary, Visit }
@@ -129,6 +129,7 @@ pub type Plan {
   claim every box in @boxes { knows_its_visit(box, @itinerary.visits) }
   claim every box in @boxes { is_ready_to_mail(box, @book.trip) }
   claim every box in @boxes { has_its_gear(box, @book, @itinerary) }
+  claim every box in @boxes { has_its_food(box, @book.trip) }
 
 spec fn is_as_mailed(box: FoodBox, parcels: Map<Id, Parcel>) -> Bool {
   parcel = parcels.get(box.id) else return box.status is not :mailed(_)
@@ -206,6 +207,11 @@ spec fn has_its_gear(box: FoodBox, book: Book, itinerary: Itinerary) -> Bool {
   }
 }
 
+// It also has just the food that's packed for its days.
+spec fn has_its_food(box: FoodBox, trip: Trip) -> Bool {
+  box.is_sealed() or box.contents.food == pack_food(trip, box.id, box.contents.days)
+}
+
 // Gear that's still to be packed is in no other box, sealed or not. So sealing a box never sends a
 // piece twice.
 pub proof fn gear_is_packed_once(plan: Plan, unsent: FoodBox, other: FoodBox, id: Id) {
@@ -244,6 +250,7 @@ fn all_boxes(
   claim every box in result { knows_its_visit(box, itinerary.visits) }
   claim every box in result { is_ready_to_mail(box, book.trip) }
   claim every box in result { has_its_gear(box, book, itinerary) }
+  claim every box in result { has_its_food(box, book.trip) }
 
   unsent = unsent_boxes(book, itinerary, allotted, rations)
   (unsent + sealed_boxes(book, itinerary)).sorted_by(box => mile_of(book, box.id).units)
@@ -276,6 +283,7 @@ fn unsent_boxes(
       and not box.is_sealed()
       and is_ready_to_mail(box, book.trip)
       and has_its_gear(box, book, itinerary)
+      and has_its_food(box, book.trip)
   }
 
   var boxes = List<FoodBox>()
@@ -319,7 +327,7 @@ fn unsent_box(book: Book, itinerary: Itinerary, visit: Visit, days: Int) -> Food
   claim result.id == visit.id and result.visit == visit
   claim result.contents.days == days and not result.is_sealed()
   claim is_ready_to_mail(result, book.trip)
-  claim has_its_gear(result, book, itinerary)
+  claim has_its_gear(result, book, itinerary) and has_its_food(result, book.trip)
 
   FoodBox {
     id: visit.id,
@@ -467,13 +475,20 @@ pub fn Plan.daily_calories(self, box: FoodBox) -> Int {
   box.contents.calories() / max(1, if days_fed > 0 { days_fed } else { box.contents.days })
 }
 
-// Returns what goes in the book if this box is mailed as it stands.
-pub fn FoodBox.sealed(self, mailed_on: Day) -> Parcel {
-  claim result.to == @to and result.mailed_on == mailed_on
-  claim result.contents.days == @contents.days and result.contents.gear == @contents.gear
-  claim result.contents.food == @contents.food.filter(line => line.servings != 0)
+// Returns what goes in the book if this box was mailed with so many days of food. The plan may have
+// changed since it was packed, so those needn't be the days that it has now.
+pub fn Plan.parcel_of(self, box: FoodBox, days: RecordedDays, mailed_on: Day) -> Parcel {
+  claim result.to == box.to and result.mailed_on == mailed_on
+  claim result.contents.days == days and result.contents.gear == box.contents.gear
+  claim result.contents.food
+    == pack_food(@book.trip, box.id, days).filter(line => line.servings != 0)
 
-  Parcel { to: @to, mailed_on, contents: without_empty_lines(@contents) }
+  // With the plan's own figure, it's sealed just as it stands.
+  claim if @boxes.has(box) and not box.is_sealed() and days == box.contents.days {
+    result.contents.food == box.contents.food.filter(line => line.servings != 0)
+  }
+
+  Parcel { to: box.to, mailed_on, contents: without_empty_lines(box.contents) }
 }
 
 fn without_empty_lines(contents: Contents) -> Contents {

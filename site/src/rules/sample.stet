@@ -102,9 +102,13 @@ const gear: List<Gear> = [
 
 pub fn sample_book(today: Day) -> Book {
   var book = Book(sample_trip(starts: today - Int(weekday(today)) - 7))
-  for box in Plan(book).boxes {
-    if box.status is :unsent(day) and day < today { _ = book.mail(box.id, box.sealed(day)) }
-    if box.status == :carried { _ = book.record(trailhead_id, box.contents) }
+  plan = Plan(book)
+  for box in plan.boxes {
+    if box.status is :unsent(day) and day < today {
+      _ = book.mail(box.id, plan.parcel_of(box, box.contents.days, day))
+    }
+
+    if box.status == :carried { _ = book.record(trailhead_id, copy box.contents) }
   }
 
   book

@@ -39,7 +39,7 @@ view MailForm(box: FoodBox, on.close) {
     day = day_of(date) else fail calls.invalid("Enter a date from 2000 to 2099.")
     if day > state.today { fail calls.invalid("That day hasn't come yet.") }
     on.close()
-    state.mail(box.id, box.sealed(day))
+    state.mail(box.id, state.plan.parcel_of(box, box.contents.days, day))
   }
 
   <FormDialog title="Mail the box to {box.to.name}" on.close={on.close()}>
