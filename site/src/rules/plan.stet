@@ -488,7 +488,8 @@ pub fn Plan.parcel_of(self, box: FoodBox, days: RecordedDays, mailed_on: Day) ->
     result.contents.food == box.contents.food.filter(line => line.servings != 0)
   }
 
-  Parcel { to: box.to, mailed_on, contents: without_empty_lines(box.contents) }
+  went = Contents { ..box.contents, days, food: pack_food(@book.trip, box.id, days) }
+  Parcel { to: box.to, mailed_on, contents: without_empty_lines(went) }
 }
 
 fn without_empty_lines(contents: Contents) -> Contents {

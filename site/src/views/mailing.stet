@@ -5,12 +5,13 @@ import time
 import widgets/dialog
 import widgets/toasts
 import ../notices { why }
+import ../rules/contents { RecordedDays }
 import ../rules/days { date_of, day_of }
 import ../rules/flags { why_missed }
 import ../rules/plan { FoodBox }
 import ../state
 import ../words
-import ./forms { FormButtons, FormDialog }
+import ./forms { Field, FormButtons, FormDialog }
 
 pub view MailButton(box: FoodBox) {
   match box.status {
@@ -34,19 +35,28 @@ view MarkAsMailed(box: FoodBox) {
 view MailForm(box: FoodBox, on.close) {
   var mailed_on: time.Date? = date_of(state.today)
 
-  fn save() {
+  fn save(days: RecordedDays) {
     date = @mailed_on else fail calls.invalid("Enter the day that it was mailed.")
     day = day_of(date) else fail calls.invalid("Enter a date from 2000 to 2099.")
     if day > state.today { fail calls.invalid("That day hasn't come yet.") }
     on.close()
-    state.mail(box.id, state.plan.parcel_of(box, box.contents.days, day))
+    state.mail(box.id, state.plan.parcel_of(box, days, day))
   }
 
   <FormDialog title="Mail the box to {box.to.name}" on.close={on.close()}>
-    <form on.submit={save()}>
+    // allow(unchecked-edit): it only adds a mailed box, and never replaces one.
+    <form on.submit={save(form)}>
       <p>
-        "This seals its label and its {words.days(box.contents.days)} of food. Replanning won't change them."
+        "This seals its label and gear as they are now, and the days of food that went. Replanning won't change them."
       </p>
+      <Field
+        label="Days of food"
+        hint="The plan has {words.days(box.contents.days)}. If it's changed since the box was packed, enter what went."
+        name="days"
+        inputmode="numeric"
+        value={box.contents.days}
+        autofocus
+      />
       <label>"Mailed on" <input type="date" value={edit @mailed_on}/></label>
       if @mailed_on is some(date)
           and box.visit is some(visit)

@@ -1,6 +1,7 @@
 import test_tabs { BrowserTab, css, open_tab }
 import ../pages { flags_at, listed, mailings, open_book, saved_book, small_book, supplies }
-import ../rules/examples { alder, birch, cedar, long_book }
+import ../rules/examples { alder, birch, cedar, long_book, replanned }
+import ../rules/pantry { Gear }
 
 with test_tabs
 
@@ -163,4 +164,17 @@ test "the days that went are a whole number from 0 to 999" {
   tab.type("Days of food", "{most_or_least}")
   tab.click("It's mailed")
   expect saved_book(tab).parcels[cedar].contents.days == most_or_least
+}
+
+test "a box of other days keeps its changed servings, its gear and its label" {
+  axe = Gear { name: "Axe", ounces: 12, needed_by: 220 }
+  tab = open_book(replanned(long_book(), trip => trip.gear[21] = axe), "/boxes/3")
+  tab.click("Add a serving of Bar")
+  for _ in 0..3 { tab.click("Remove a serving of Wrap") }
+  tab.click("Mark as mailed")
+  tab.type("Days of food", "2")
+  tab.click("It's mailed")
+  expect tab.texts(css(".packing .name")) == ["Oats", "Chili", "Ramen", "Bar", "Axe"]
+  expect tab.texts(css(".count")) == ["× 2", "× 1", "× 1", "× 5"]
+  expect tab.texts(css(".mailing-label")) == ["Cedar General Delivery"]
 }
