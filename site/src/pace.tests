@@ -1,7 +1,10 @@
 // Where one change of pace ends and the next begins. Today is Monday, March 1, 2027.
 import test_tabs { BrowserTab }
-import ./pages { changed, open_book }
-import ./rules/examples { long_book }
+import ./changes { changes }
+import ./pages { changed, open_book, saved_book }
+import ./rules/book { Book }
+import ./rules/examples { long_book, monday }
+import ./rules/plan { Plan }
 import ./rules/trip { Pace, max_pace, min_pace }
 
 with test_tabs
@@ -65,4 +68,58 @@ test "a finger's drag ends when it's lifted" {
   expect at_cedar(tab) == ["Cedar new box for 6 days"]
   tab.click("Undo")
   expect tab.value("Pace") == "25"
+}
+
+type Paces = List<Pace> where 1 <= it.size <= 2
+type Key = left | right
+
+// A touch that's interrupted is canceled, and not lifted. Back takes the slider away with no blur.
+type Gesture = drag(Paces, is_canceled: Bool) | press(Key) | tab_away | go_back_and_return
+type Gestures = List<Gesture> where it.size <= 5
+
+// A real pointer needs Chromium, which is too slow for many runs, so this sends its events.
+fn perform(tab: BrowserTab, gesture: Gesture) {
+  match gesture {
+    :drag(paces, is_canceled) => {
+      tab.fire_event("Pace", "pointerdown")
+      for pace in paces { tab.type("Pace", "{pace}") }
+      tab.fire_event("Pace", if is_canceled { "pointercancel" } else { "pointerup" })
+    }
+    :press(key) => tab.press_in("Pace", key.name)
+    :tab_away => tab.press("tab")
+    :go_back_and_return => {
+      tab.back()
+      tab.forward()
+    }
+  }
+}
+
+test "however the slider is worked, What changed and Undo go a drag or a run of keys at a time" (
+  gestures: Gestures,
+) {
+  set_time_limit(120s)
+  tab = open_book(long_book(), "/boxes")
+  tab.click("Trail")
+
+  // The book as it was before each drag or run that moved the slider.
+  var earlier = List<Book>(), is_in_run = false
+  for gesture in gestures {
+    before = saved_book(tab)
+    perform(tab, gesture)
+    after = saved_book(tab)
+    has_moved = after != before
+      or (gesture is :drag(paces, _) and paces.any(pace => pace != before.trip.pace))
+    if has_moved and not (is_in_run and gesture is :press(_)) { earlier.push(before) }
+    is_in_run = gesture is :press(_) and (is_in_run or has_moved)
+
+    expected = changes(Plan(earlier.last() else after), Plan(after), monday)
+    expect changed(tab) == expected.map(change => "{change.place} {change.parts.join(", ")}")
+  }
+
+  for book in reverse earlier {
+    tab.click("Undo")
+    expect saved_book(tab).trip == book.trip
+  }
+
+  expect tab.is_disabled("Undo")
 }
