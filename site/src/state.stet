@@ -23,7 +23,7 @@ live store = storage.slot(book_key, @sample, on.outside_change: forget_history()
 // Only the trip has a history, so Undo can't reach a mailed box or a record.
 var history = undo.History<Trip>.new(max_steps: 100)
 
-// True while the newest step in the history is a change of pace, which the next one joins.
+// True while the newest step in the history is a change of pace that the hiker is still making.
 var is_changing_pace = false
 
 // The plan as it was before the latest change, until the hiker dismisses the comparison.
@@ -70,7 +70,7 @@ pub fn change_stop(id: Id, change: pure fn(edit Stop)) {
   replan(trip => if edit trip.stops.get(id) is some(stop) { change(edit stop) })
 }
 
-// A whole drag of the slider is one step to undo.
+// A whole drag of the slider, or a run of key presses on it, is one change and one step to undo.
 pub fn set_pace(pace: Pace) {
   if pace == @trip.pace { return }
   if @is_changing_pace {
@@ -81,6 +81,8 @@ pub fn set_pace(pace: Pace) {
 
   @is_changing_pace = true
 }
+
+pub fn end_pace_change() { @is_changing_pace = false }
 
 pub fn set_rest_days(id: Id, days: RestDays) { change_stop(id, stop => stop.rest_days = days) }
 

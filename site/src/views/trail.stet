@@ -75,7 +75,11 @@ view Overview() {
   </div>
 }
 
+// The browser sends `change` at every key press, so that can't tell when a change of pace ends.
 view PaceSlider() {
+  // A slider that goes with its screen loses the focus without a `blur`.
+  task start_afresh { state.end_pace_change() }
+
   <div class="pace">
     <label for="pace">"Pace"</label>
     <input
@@ -85,6 +89,10 @@ view PaceSlider() {
       max={max_pace}
       value={state.trip.pace}
       on.input={state.set_pace(value)}
+      on.pointerdown={state.end_pace_change()}
+      on.pointerup={state.end_pace_change()}
+      on.pointercancel={state.end_pace_change()}
+      on.blur={state.end_pace_change()}
     />
     <output for="pace"><b>"{state.trip.pace}"</b>" miles a day"</output>
     <Legend/>
