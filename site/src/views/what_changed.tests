@@ -1,6 +1,7 @@
 import test_tabs { BrowserTab, css }
-import ../pages { changed, open_book, small_book }
-import ../rules/examples { birch, replanned }
+import ../pages { changed, open_book, small_book, supplies }
+import ../rules/examples { alder, birch, cedar, long_book, recorded, replanned, topped_up }
+import ../rules/pantry { Gear }
 
 with test_tabs
 
@@ -40,4 +41,91 @@ test "it says so when the box from home would have to grow after the hiker has s
   on_trail = open_book(replanned(small_book(), trip => trip.starts -= 15))
   on_trail.click("Skip Alder")
   expect changed(on_trail)[0] == "Trailhead 3 → 5 days, but you've already left"
+}
+
+fn mail(tab: BrowserTab, stop: Int, days: Int) {
+  tab.click(css("#stop-{stop} a.supply"))
+  tab.click("Mark as mailed")
+  tab.type("Days of food", "{days}")
+  tab.click("It's mailed")
+  tab.click("Trail")
+}
+
+fn take_back(tab: BrowserTab, stop: Int) {
+  tab.click(css("#stop-{stop} a.supply"))
+  tab.click("It wasn't mailed")
+  tab.click("Make it unsent")
+  tab.click("Trail")
+}
+
+fn record(tab: BrowserTab, button: Str, days: Int) {
+  tab.click(button)
+  tab.type("Days of food", "{days}")
+  tab.click("Save record")
+}
+
+fn erase(tab: BrowserTab, button: Str) {
+  tab.click(button)
+  tab.click("Erase it")
+}
+
+test "mailing a box, and taking that back, list just the other boxes that change" {
+  tab = open_book(long_book(mailed: [(alder, 6)]))
+  mail(tab, birch, 6)
+  expect changed(tab) == ["Cedar 6 → 4 days"]
+  take_back(tab, birch)
+  expect changed(tab) == ["Cedar 4 → 6 days"]
+  mail(tab, birch, 4)
+  expect changed(tab).is_empty() and tab.is_disabled("Undo")
+}
+
+test "a top-up that drops a box says so, as does erasing it, and neither can be undone" {
+  tab = open_book(long_book())
+  record(tab, "Record a top-up at Alder", 6)
+  expect changed(tab) == ["Cedar no box needed"] and tab.is_disabled("Undo")
+  erase(tab, "Erase top-up at Alder")
+  expect changed(tab) == ["Cedar new box for 6 days"] and tab.is_disabled("Undo")
+}
+
+test "mailing a box as it stands can change an earlier one" {
+  tab = open_book(topped_up(long_book(mailed: [(alder, 9)]), [(cedar, 2)]))
+  expect supplies(tab)[2..4] == ["1 day of food", "4 days of food"]
+  mail(tab, cedar, 4)
+  expect changed(tab) == ["Birch 1 → 3 days"]
+}
+
+test "a record lists the boxes to be mailed, and not the box from home or what's to be bought" {
+  axe = Gear { name: "Axe", ounces: 12, needed_by: 100 }
+  tab = open_book(replanned(small_book(), trip => {
+    trip.stops[alder].supply = :buy
+    trip.gear[21] = axe
+  }))
+
+  // The 3 spare days feed both of Alder's, and one of Birch's.
+  tab.click("Record what I took at Trailhead")
+  tab.type("Days of food", "6")
+  tab.click("Axe")
+  tab.click("Save record")
+  expect changed(tab) == ["Birch 4 → 3 days", "Cedar different gear"]
+  erase(tab, "Erase record at Trailhead")
+  expect changed(tab) == ["Birch 3 → 4 days", "Cedar different gear"]
+  record(tab, "Record a top-up at Trailhead", 1)
+  expect changed(tab).is_empty() and supplies(tab)[0] == "2 days of food"
+}
+
+test "erasing a record lists the box that takes its place" {
+  tab = open_book(recorded(long_book(), [(cedar, 6)]))
+  erase(tab, "Erase record at Cedar")
+  expect changed(tab) == ["Cedar new box for 6 days"]
+}
+
+test "a mailing replaces the last replan's list, outlasts Got it, and isn't what Undo takes back" {
+  tab = open_book(long_book(mailed: [(alder, 6)]))
+  tab.click("Add a rest day at Cedar")
+  mail(tab, birch, 11)
+  expect changed(tab) == ["Cedar no box needed"]
+  tab.click("Got it: Heavy carry at Birch")
+  expect changed(tab) == ["Cedar no box needed"]
+  for _ in 0..2 { tab.click("Undo") }
+  expect changed(tab) == ["Finish Mar 21 → Mar 20"]
 }
