@@ -1,8 +1,10 @@
 // What the page tests share. Their clock starts on Monday, March 1, 2027.
 import json
 import test_tabs { BrowserTab, css, open_blank_tab }
+import ./letter { letter }
 import ./rules/book { Book }
-import ./rules/examples { mail, small_trip }
+import ./rules/examples { mail, monday, small_trip }
+import ./rules/plan { Plan }
 import ./rules/trip { Id, Trip }
 
 // The small trip, two weeks from now. It starts on March 15, and reaches Alder on Wednesday the
@@ -46,6 +48,17 @@ pub fn flags_at(tab: BrowserTab, stop: Int) -> List<Text> {
 pub fn listed(tab: BrowserTab) -> List<Text> { tab.texts(css(".attention .notice")) }
 
 pub fn changed(tab: BrowserTab) -> List<Text> { tab.texts(css(".changed li")) }
+
+// Returns the places for which the two plans' messages for home tell the helper different things.
+pub fn stale_places(before: Plan, after: Plan) -> List<Text> {
+  ["Alder", "Birch", "Cedar"].filter(place => orders(before, place) != orders(after, place))
+    .map(place => Text(place))
+}
+
+fn orders(plan: Plan, place: Str) -> Text? {
+  message = letter(plan, [], monday)
+  Text(try message.split_text("\n\n").list().first_where(it => it.contains("mail to {place} (")))
+}
 
 pub fn on_calendar(tab: BrowserTab, dates: [Str]) -> List<Text> {
   tab.click("Calendar")

@@ -1,7 +1,8 @@
 import test_tabs { BrowserTab, css }
-import ../pages { changed, open_book, small_book, supplies }
+import ../pages { changed, open_book, saved_book, small_book, stale_places, supplies }
 import ../rules/examples { alder, birch, cedar, long_book, recorded, replanned, topped_up }
 import ../rules/pantry { Gear }
+import ../rules/plan { Plan }
 
 with test_tabs
 
@@ -128,4 +129,62 @@ test "a mailing replaces the last replan's list, outlasts Got it, and isn't what
   expect changed(tab) == ["Cedar no box needed"]
   for _ in 0..2 { tab.click("Undo") }
   expect changed(tab) == ["Finish Mar 21 → Mar 20"]
+}
+
+type Place = Int where 0 <= it <= 3
+type Days = Int where 0 <= it <= 12
+
+// Each takes back what's been said of that place already, or else says it with so many days.
+type Kind = mailing | record | top_up
+type Steps = List<(Kind, Place, Days)> where 1 <= it.size <= 3
+
+// Returns false if the page has no such button.
+fn perform(tab: BrowserTab, plan: Plan, kind: Kind, place: Place, days: Days) -> Bool {
+  if kind == :mailing {
+    match plan.box_for(place)?.status {
+      some(:unsent(_)) => mail(tab, place, days)
+      some(:mailed(_)) => take_back(tab, place)
+      else => return false
+    }
+
+    return true
+  }
+
+  (to_add, to_erase) = if kind == :record {
+    ("Record what I took at", "Erase record at")
+  } else {
+    ("Record a top-up at", "Erase top-up at")
+  }
+
+  name = plan.place_name(place)
+  if tab.is_visible("{to_add} {name}") {
+    record(tab, "{to_add} {name}", days)
+  } else if tab.is_visible("{to_erase} {name}") {
+    erase(tab, "{to_erase} {name}")
+  } else {
+    return false
+  }
+
+  true
+}
+
+test "any mailing or record lists just the other boxes that the message for home now has wrong" (
+  steps: Steps,
+  is_alder_bought: Bool,
+) {
+  set_time_limit(120s)
+  tab = open_book(replanned(small_book(mailed: [birch]), trip => {
+    if is_alder_bought { trip.stops[alder].supply = :buy }
+    trip.stops[cedar].has_shop = true
+    trip.gear[21] = Gear { name: "Axe", ounces: 12, needed_by: 60 }
+  }))
+
+  for (kind, place, days) in steps {
+    before = Plan(saved_book(tab))
+    if not perform(tab, before, kind, place, days) { continue }
+    stale = stale_places(before, Plan(saved_book(tab)))
+    expect tab.texts(css(".changed li b"))
+      == stale.filter(name => kind != :mailing or name != before.place_name(place))
+    expect tab.is_disabled("Undo")
+  }
 }
