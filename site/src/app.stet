@@ -41,6 +41,15 @@ claim never uses Storage.set except [
   state.save_trip,
 ]
 
+// Every save of a mailed box or a record goes through the one function that fills What changed.
+claim never uses Storage.set except [
+  state.change_facts,
+  state.replace_book,
+  state.replace_untouched_sample,
+  state.new_id,
+  state.save_trip,
+]
+
 view NotFound(error: CallError) at else in Layout {
   <title>"Not found · Box Book"</title>
   <div class="empty">

@@ -1,4 +1,5 @@
-// Says what a replan has done to the boxes, so that the hiker knows what to tell their helper.
+// Says what a replan, a mailing or a record has done to the boxes, so that the hiker knows what to
+// tell their helper.
 import ./rules/plan { FoodBox, Plan }
 import ./rules/trip { trailhead_id }
 import ./words
@@ -8,15 +9,11 @@ pub data Change { place: Text, parts: List<Text> }
 pub fn changes(before: Plan, after: Plan, today: Int) -> List<Change> {
   var found = List<Change>()
   for stop in places(before, after) {
-    var parts = box_changes(before.box_for(stop), after.box_for(stop))
+    parts = box_changes(before.box_for(stop), after.box_for(stop))
       + record_changes(before, after, stop)
       + top_up_changes(before, after, stop)
       + purchase_changes(before.days_to_buy(stop), after.days_to_buy(stop))
-    if parts.is_empty() { continue }
-    if is_behind(after, stop, today) { parts.push("but you've already left") }
-    is_known = after.book.trip.stops.has(stop) or after.box_for(stop) is not none
-    place = if is_known { after.place_name(stop) } else { before.place_name(stop) }
-    found.push(Change { place, parts })
+    if not parts.is_empty() { found.push(change_at(stop, parts, before, after, today)) }
   }
 
   (was, now) = (before.itinerary.finishes, after.itinerary.finishes)
@@ -25,6 +22,26 @@ pub fn changes(before: Plan, after: Plan, today: Int) -> List<Change> {
   }
 
   found
+}
+
+// Lists only the boxes that are for the helper to mail. One that's just been marked as mailed, or
+// taken back, is no news to the hiker.
+pub fn changes_to_mail(before: Plan, after: Plan, today: Int) -> List<Change> {
+  var found = List<Change>()
+  for stop in places(before, after) {
+    is_mailed = before.book.parcels.has(stop) or after.book.parcels.has(stop)
+    if stop == trailhead_id or is_mailed { continue }
+    parts = box_changes(before.box_for(stop), after.box_for(stop))
+    if not parts.is_empty() { found.push(change_at(stop, parts, before, after, today)) }
+  }
+
+  found
+}
+
+fn change_at(stop: Int, take parts: List<Text>, before: Plan, after: Plan, today: Int) -> Change {
+  if is_behind(after, stop, today) { parts.push("but you've already left") }
+  is_known = after.book.trip.stops.has(stop) or after.box_for(stop) is not none
+  Change { place: if is_known { after.place_name(stop) } else { before.place_name(stop) }, parts }
 }
 
 // The plan can ask for more food at a place that the hiker can't go back to, which they should

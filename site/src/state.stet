@@ -3,7 +3,7 @@ import json
 import locale
 import storage
 import extra/undo
-import ./changes { Change, changes }
+import ./changes { Change, changes, changes_to_mail }
 import ./put_away { sift }
 import ./rules/book { Book, replace_if_unchanged }
 import ./rules/contents { Record, RecordedDays }
@@ -26,8 +26,11 @@ var history = undo.History<Trip>.new(max_steps: 100)
 // True while the newest step in the history is a change of pace that the hiker is still making.
 var is_changing_pace = false
 
+// A fact is a mailed box or a record.
+type Earlier = before_replan(Plan) | before_fact(Plan)
+
 // The plan as it was before the latest change, until the hiker dismisses the comparison.
-var earlier_plan: Plan? = none
+var earlier_plan: Earlier? = none
 
 pub live trip = @store.value.trip
 pub live plan = Plan(@store.value)
@@ -35,10 +38,10 @@ live sifted = sift(@plan, @today)
 pub live notices = @sifted.shown
 pub live notices_away = @sifted.away
 
-pub live latest_changes: List<Change> = if @earlier_plan is some(earlier) {
-  changes(earlier, @plan, @today)
-} else {
-  []
+pub live latest_changes: List<Change> = match @earlier_plan {
+  some(:before_replan(earlier)) => changes(earlier, @plan, @today)
+  some(:before_fact(earlier)) => changes_to_mail(earlier, @plan, @today)
+  none => []
 }
 
 pub live can_undo = @history.can_undo()
@@ -59,7 +62,7 @@ pub fn replan(change: pure fn(edit Trip)) {
   save_trip(change)
   if @trip == before.book.trip { return }
   @history.record(before.book.trip)
-  @earlier_plan = before
+  @earlier_plan = :before_replan(before)
   @is_changing_pace = false
 }
 
@@ -94,7 +97,7 @@ pub fn set_leaves_spare_food(id: Id, is_left: Bool) {
   change_stop(id, stop => stop.leaves_spare_food = is_left)
 }
 
-// It's a step to undo, but no replan, so What changed goes on showing the last of those.
+// It's a step to undo, but no replan, so What changed goes on showing what it did.
 pub fn set_put_away(flag: FlagWords, is_away: Bool) {
   compared = copy @earlier_plan
   replan(trip => trip.set_put_away(flag, is_away))
@@ -103,38 +106,32 @@ pub fn set_put_away(flag: FlagWords, is_away: Bool) {
 
 // If another tab has just mailed this box, that record stands.
 pub fn mail(stop: Id, parcel: Parcel) {
-  change_book(book => _ = book.mail(stop, parcel))
-  dismiss_changes()
+  change_facts(book => _ = book.mail(stop, parcel))
 }
 
 // Returns false if the box's record is no longer the one that the hiker saw.
 pub fn take_back(stop: Id, seen: Parcel) -> Bool {
-  dismiss_changes()
-  can_read_saved() and change_book(book => book.take_back(stop, seen))
+  can_read_saved() and change_facts(book => book.take_back(stop, seen))
 }
 
 // If another tab has just recorded this place, that record stands.
 pub fn record(place: Int, taken: Record) {
-  change_book(book => _ = book.record(place, taken))
-  dismiss_changes()
+  change_facts(book => _ = book.record(place, taken))
 }
 
 // Returns false if the record is no longer the one that the hiker saw.
 pub fn erase_record(place: Int, seen: Record) -> Bool {
-  dismiss_changes()
-  can_read_saved() and change_book(book => book.erase_record(place, seen))
+  can_read_saved() and change_facts(book => book.erase_record(place, seen))
 }
 
 // If another tab has just recorded a top-up here, that record stands.
 pub fn record_top_up(place: Int, days: RecordedDays) {
-  change_book(book => _ = book.record_top_up(place, days))
-  dismiss_changes()
+  change_facts(book => _ = book.record_top_up(place, days))
 }
 
 // Returns false if the top-up is no longer the one that the hiker saw.
 pub fn erase_top_up(place: Int, seen: RecordedDays) -> Bool {
-  dismiss_changes()
-  can_read_saved() and change_book(book => book.erase_top_up(place, seen))
+  can_read_saved() and change_facts(book => book.erase_top_up(place, seen))
 }
 
 // Returns false, and changes nothing, if the book is no longer the one that the hiker saw.
@@ -168,12 +165,21 @@ pub fn go_forward() {
 }
 
 fn return_to(version: Trip) {
-  @earlier_plan = @plan
+  @earlier_plan = :before_replan(@plan)
   save_trip(trip => trip = copy version)
   @is_changing_pace = false
 }
 
 fn save_trip(change: pure fn(edit Trip)) { change_book(book => book.replan(change)) }
+
+// Saves or erases a mailed box or a record. That can't be undone, but may change the unsent boxes.
+fn change_facts<R: Owned>(change: pure fn(edit Book) -> R) -> R {
+  before = copy @plan
+  outcome = change_book(change)
+  @earlier_plan = :before_fact(before)
+  @is_changing_pace = false
+  outcome
+}
 
 fn change_book<R: Owned>(change: pure fn(edit Book) -> R) -> R {
   if not can_read_saved() {

@@ -1,4 +1,4 @@
-// What the latest replan did, for as long as the hiker wants to see it.
+// What the latest change did, for as long as the hiker wants to see it.
 import icons { Icon }
 import ../state
 
