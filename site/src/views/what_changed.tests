@@ -44,6 +44,17 @@ test "it says so when the box from home would have to grow after the hiker has s
   expect changed(on_trail)[0] == "Trailhead 3 → 5 days, but you've already left"
 }
 
+test "a box is listed if only the day on its label moves" {
+  tab = open_book(long_book())
+  tab.click("Add a rest day at Birch")
+  expect changed(tab)[1] == "Cedar mail Mar 5 → Mar 6"
+
+  // The next mailing date would be a Sunday, so it stays on the Saturday.
+  tab.click("Add a rest day at Birch")
+  expect changed(tab)
+    == ["Alder buy 1 → 2 days", "Cedar label's due date Mar 15 → Mar 16", "Finish Mar 21 → Mar 22"]
+}
+
 fn mail(tab: BrowserTab, stop: Int, days: Int) {
   tab.click(css("#stop-{stop} a.supply"))
   tab.click("Mark as mailed")
