@@ -1,12 +1,34 @@
 // Says what a replan, a mailing or a record has done to the boxes, so that the hiker knows what to
 // tell their helper.
+import ./rules/contents { Contents }
 import ./rules/plan { FoodBox, Plan }
+import ./rules/post { Destination }
 import ./rules/trip { trailhead_id }
 import ./words
 
-pub data Change { place: Text, parts: List<Text> }
+// `stop` is none for the finish.
+pub data Change { stop: Int?, place: Text, parts: List<Text> }
+
+// All that the helper is told of the box to a stop, or none if they have none to mail there.
+spec fn order_for(plan: Plan, stop: Int) -> (Destination, Contents, Int, Int?)? {
+  box = try plan.box_for(stop)
+  (box.to, box.contents, try box.mail_on(), box.visit?.arrives)
+}
+
+// The helper has to be told something new about this stop, and not because its box was just marked
+// as mailed or taken back.
+spec fn is_stale(before: Plan, after: Plan, stop: Int) -> Bool {
+  order_for(before, stop) != order_for(after, stop)
+    and not before.book.parcels.has(stop)
+    and not after.book.parcels.has(stop)
+}
 
 pub fn changes(before: Plan, after: Plan, today: Int) -> List<Change> {
+  // No box to be mailed is added, dropped or changed in silence.
+  claim every stop: Int {
+    if is_stale(before, after, stop) { result.any(change => change.stop == stop) }
+  }
+
   var found = List<Change>()
   for stop in places(before, after) {
     parts = box_changes(before.box_for(stop), after.box_for(stop))
@@ -18,7 +40,7 @@ pub fn changes(before: Plan, after: Plan, today: Int) -> List<Change> {
 
   (was, now) = (before.itinerary.finishes, after.itinerary.finishes)
   if was != now {
-    found.push(Change { place: "Finish", parts: [moved(was, now)] })
+    found.push(Change { stop: none, place: "Finish", parts: [moved(was, now)] })
   }
 
   found
@@ -27,6 +49,12 @@ pub fn changes(before: Plan, after: Plan, today: Int) -> List<Change> {
 // Lists only the boxes that are for the helper to mail. One that's just been marked as mailed, or
 // taken back, is no news to the hiker.
 pub fn changes_to_mail(before: Plan, after: Plan, today: Int) -> List<Change> {
+  claim every stop: Int {
+    if is_stale(before, after, stop) { result.any(change => change.stop == stop) }
+  }
+
+  claim every change in result { change.stop is some(stop) and is_stale(before, after, stop) }
+
   var found = List<Change>()
   for stop in places(before, after) {
     is_mailed = before.book.parcels.has(stop) or after.book.parcels.has(stop)
@@ -41,7 +69,8 @@ pub fn changes_to_mail(before: Plan, after: Plan, today: Int) -> List<Change> {
 fn change_at(stop: Int, take parts: List<Text>, before: Plan, after: Plan, today: Int) -> Change {
   if is_behind(after, stop, today) { parts.push("but you've already left") }
   is_known = after.book.trip.stops.has(stop) or after.box_for(stop) is not none
-  Change { place: if is_known { after.place_name(stop) } else { before.place_name(stop) }, parts }
+  place = if is_known { after.place_name(stop) } else { before.place_name(stop) }
+  Change { stop, place, parts }
 }
 
 // The plan can ask for more food at a place that the hiker can't go back to, which they should

@@ -3,6 +3,7 @@ import json
 import ./changes { changes }
 import ./letter { letter }
 import ./notices { Notice, explain, notices_for }
+import ./pages { stale_places }
 import ./put_away { sift }
 import ./rules/book { Book, read_backup }
 import ./rules/days { Day, Weekday, weekday }
@@ -127,6 +128,11 @@ test "whatever is replanned, the hiker is fed, no gear goes twice, and it can al
     is_repacked = [0, 1, 2, 3].any(id => before.box_for(id)?.contents != plan.box_for(id)?.contents)
     if is_repacked and step is not :mail(_, _, _) | :record(_, _, _) | :erase_record(_) {
       expect not changes(before, plan, monday).is_empty()
+    }
+
+    if step is not :mail(_, _, _) {
+      places = changes(before, plan, monday).map(change => change.place)
+      expect stale_places(before, plan).all(place => places.has(place))
     }
   }
 }
