@@ -1,7 +1,7 @@
 // Says what a replan, a mailing or a record has done to the boxes, so that the hiker knows what to
 // tell their helper.
 import ./rules/contents { Contents }
-import ./rules/plan { FoodBox, Plan }
+import ./rules/plan { Plan }
 import ./rules/post { Destination }
 import ./rules/trip { trailhead_id }
 import ./words
@@ -18,6 +18,7 @@ spec fn order_for(plan: Plan, stop: Int) -> (Destination, Contents, Int, Int?)? 
 // The helper has to be told something new about this stop, and not because its box was just marked
 // as mailed or taken back.
 spec fn is_stale(before: Plan, after: Plan, stop: Int) -> Bool {
+  opaque
   order_for(before, stop) != order_for(after, stop)
     and not before.book.parcels.has(stop)
     and not after.book.parcels.has(stop)
@@ -30,8 +31,15 @@ pub fn changes(before: Plan, after: Plan, today: Int) -> List<Change> {
   }
 
   var found = List<Change>()
-  for stop in places(before, after) {
-    parts = box_changes(before.box_for(stop), after.box_for(stop))
+  stops = places(before, after)
+  for stop in stops {
+    invariant every done in stops {
+      if not _rest.has(done) and is_stale(before, after, done) {
+        found.any(change => change.stop == done)
+      }
+    }
+
+    parts = box_changes(before, after, stop)
       + record_changes(before, after, stop)
       + top_up_changes(before, after, stop)
       + purchase_changes(before.days_to_buy(stop), after.days_to_buy(stop))
@@ -56,10 +64,17 @@ pub fn changes_to_mail(before: Plan, after: Plan, today: Int) -> List<Change> {
   claim every change in result { change.stop is some(stop) and is_stale(before, after, stop) }
 
   var found = List<Change>()
-  for stop in places(before, after) {
+  stops = places(before, after)
+  for stop in stops {
+    invariant every done in stops {
+      if not _rest.has(done) and is_stale(before, after, done) {
+        found.any(change => change.stop == done)
+      }
+    }
+
     is_mailed = before.book.parcels.has(stop) or after.book.parcels.has(stop)
     if stop == trailhead_id or is_mailed { continue }
-    parts = box_changes(before.box_for(stop), after.box_for(stop))
+    parts = box_changes(before, after, stop)
     if not parts.is_empty() { found.push(change_at(stop, parts, before, after, today)) }
   }
 
@@ -82,22 +97,47 @@ fn is_behind(plan: Plan, stop: Int, today: Int) -> Bool {
 
 // Returns the places in either plan, in the order of the trail, with the deleted ones last.
 fn places(before: Plan, after: Plan) -> Set<Int> {
+  claim every stop: Int {
+    if is_stale(before, after, stop) { result.has(stop) and stop != trailhead_id }
+  }
+
   var ids = Set<Int>()
   ids.add(trailhead_id)
   for (id, _) in after.book.trip.route() { ids.add(id) }
   for (id, _) in before.book.trip.route() { ids.add(id) }
+  prove every id, _ in after.book.trip.stops { ids.has(id) }
+  prove every id, _ in before.book.trip.stops { ids.has(id) }
+  prove every stop: Int {
+    if is_stale(before, after, stop) { ids.has(stop) and stop != trailhead_id }
+  } by {
+    orders_are_for_stops(before, stop)
+    orders_are_for_stops(after, stop)
+  }
+
   ids
 }
 
-fn box_changes(before: FoodBox?, after: FoodBox?) -> List<Text> {
-  was = before
-    else return if after is some(box) {
+proof fn orders_are_for_stops(plan: Plan, stop: Int) {
+  claim if order_for(plan, stop) is not none {
+    stop != trailhead_id and plan.book.trip.stops.has(stop)
+  }
+}
+
+fn box_changes(before: Plan, after: Plan, stop: Int) -> List<Text> {
+  claim if stop != trailhead_id
+      and not before.book.parcels.has(stop)
+      and not after.book.parcels.has(stop) {
+    result.is_empty() == not is_stale(before, after, stop)
+  }
+
+  was = before.box_for(stop)
+    else return if after.box_for(stop) is some(box) {
       ["new box for {words.days(box.contents.days)}"]
     } else {
       []
     }
 
-  now = after else return ["no box needed"]
+  now = after.box_for(stop) else return ["no box needed"]
 
   var parts = List<Text>()
   if was.is_missed() != now.is_missed() {
@@ -116,6 +156,15 @@ fn box_changes(before: FoodBox?, after: FoodBox?) -> List<Text> {
   if was.to != now.to { parts.push("new label") }
   if was.status is :unsent(from) and now.status is :unsent(to) and from != to {
     parts.push("mail {moved(from, to)}")
+  }
+
+  // The label has the day of arrival, which a Sunday or a closed day can move on its own.
+  if parts.is_empty()
+      and now.status is :unsent(_)
+      and was.visit?.arrives is some(from)
+      and now.visit?.arrives is some(to)
+      and from != to {
+    parts.push("label's due date {moved(from, to)}")
   }
 
   parts

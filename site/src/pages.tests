@@ -51,7 +51,8 @@ pub fn changed(tab: BrowserTab) -> List<Text> { tab.texts(css(".changed li")) }
 
 // Returns the places for which the two plans' messages for home tell the helper different things.
 pub fn stale_places(before: Plan, after: Plan) -> List<Text> {
-  ["Alder", "Birch", "Cedar"].filter(place => orders(before, place) != orders(after, place))
+  ["Alder", "Birch", "Cedar"]
+    .filter(place => orders(before, place) != orders(after, place))
     .map(place => Text(place))
 }
 

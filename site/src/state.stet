@@ -105,9 +105,7 @@ pub fn set_put_away(flag: FlagWords, is_away: Bool) {
 }
 
 // If another tab has just mailed this box, that record stands.
-pub fn mail(stop: Id, parcel: Parcel) {
-  change_facts(book => _ = book.mail(stop, parcel))
-}
+pub fn mail(stop: Id, parcel: Parcel) { change_facts(book => _ = book.mail(stop, parcel)) }
 
 // Returns false if the box's record is no longer the one that the hiker saw.
 pub fn take_back(stop: Id, seen: Parcel) -> Bool {
@@ -115,9 +113,7 @@ pub fn take_back(stop: Id, seen: Parcel) -> Bool {
 }
 
 // If another tab has just recorded this place, that record stands.
-pub fn record(place: Int, taken: Record) {
-  change_facts(book => _ = book.record(place, taken))
-}
+pub fn record(place: Int, taken: Record) { change_facts(book => _ = book.record(place, taken)) }
 
 // Returns false if the record is no longer the one that the hiker saw.
 pub fn erase_record(place: Int, seen: Record) -> Bool {
