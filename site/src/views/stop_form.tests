@@ -1,6 +1,7 @@
-import test_tabs { css, open_tab }
-import ../pages { arrivals, mailings, open_book, small_book, supplies }
-import ../rules/examples { birch }
+import test_tabs { BrowserTab, css, open_tab }
+import ../pages { arrivals, mailings, open_book, saved_book, small_book, supplies }
+import ../rules/book { Book }
+import ../rules/examples { birch, cedar, long_book, replanned }
 
 with test_tabs
 
@@ -94,4 +95,69 @@ test "the toast brings a stop back even if other changes have come and gone sinc
   tab.click("Put back Cedar")
   tab.click("Undo that")
   expect arrivals(tab) == ["Mon Mar 15", "Wed Mar 17", "Fri Mar 19", "Tue Mar 23", "Thu Mar 25"]
+}
+
+fn snowy_book() -> Book {
+  replanned(long_book(), trip => trip.stops[cedar].terrain = :snow)
+}
+
+fn delete(tab: BrowserTab, name: Str) {
+  tab.click("Edit {name}")
+  tab.click("Delete stop")
+}
+
+fn question(from: Int, to: Int, was: Str, becomes: Str) -> Text {
+  "Miles {from} to {to} would change from {was} to {becomes}. Skipping the stop keeps the terrain as it is."
+}
+
+fn finish(tab: BrowserTab) -> Text { tab.texts(css(".figures dd"))[0] }
+
+test "deleting the stop after the snow asks first, and a no changes nothing" {
+  tab = open_book(snowy_book())
+  delete(tab, "Cedar")
+  expect tab.is_visible(question(150, 210, "Snow", "Rolling"))
+  tab.press("escape")
+  tab.click("Cancel")
+  expect saved_book(tab) == snowy_book() and tab.is_disabled("Undo")
+  expect finish(tab) == "Tue, Mar 23"
+  tab.click("Skip Cedar")
+  expect finish(tab) == "Tue, Mar 23"
+}
+
+test "a yes deletes the stop, and either Undo brings it back with its snow" {
+  tab = open_book(snowy_book())
+  delete(tab, "Cedar")
+  tab.click("Delete it")
+  expect finish(tab) == "Sat, Mar 20" and tab.is_visible("Deleted Cedar.")
+  tab.click(each("Undo", "Undo that"))
+  expect finish(tab) == "Tue, Mar 23" and saved_book(tab).trip == snowy_book().trip
+}
+
+test "deleting the stop before the snow asks too, and one on even ground doesn't" {
+  snowy = open_book(snowy_book())
+  delete(snowy, "Birch")
+  expect snowy.is_visible(question(60, 150, "Rolling", "Snow"))
+  rolling = open_book(long_book())
+  delete(rolling, "Cedar")
+  expect rolling.is_visible("Deleted Cedar.")
+}
+
+test "the question is asked again if another tab has changed the terrain meanwhile" {
+  first = open_book(snowy_book())
+  second = open_tab("/")
+  delete(first, "Cedar")
+  delete(second, "Birch")
+  second.click("Delete it")
+  first.click("Delete it")
+  expect first.is_visible(question(60, 210, "Snow", "Rolling"))
+  expect saved_book(first).trip.stops.has(cedar)
+}
+
+test "the question goes if another tab deletes that stop" {
+  first = open_book(snowy_book())
+  second = open_tab("/")
+  for tab in [first, second] { delete(tab, "Cedar") }
+  expect first.is_visible("Delete it")
+  second.click("Delete it")
+  expect not first.is_visible("Delete it")
 }
