@@ -2,6 +2,7 @@ import test_tabs { BrowserTab, css, open_tab }
 import ../pages { arrivals, mailings, open_book, saved_book, small_book, supplies }
 import ../rules/book { Book }
 import ../rules/examples { birch, cedar, long_book, replanned }
+import ../rules/trip { Tenths, Terrain, Trip }
 
 with test_tabs
 
@@ -160,4 +161,51 @@ test "the question goes if another tab deletes that stop" {
   expect first.is_visible("Delete it")
   second.click("Delete it")
   expect not first.is_visible("Delete it")
+}
+
+// There are few enough miles that stops often share one, or lie at or past the finish.
+type Mile = Int where 0 <= it <= 7
+data Waypoint { mile: Mile, terrain: Terrain, is_skipped: Bool }
+
+// A mile has the terrain of the nearest stop that's past its start, and of the older in a tie.
+fn terrain_of_mile(trip: Trip, mile: Int) -> Terrain {
+  ahead = trip.stops.values().filter(stop => stop.mile.units > mile * 10)
+  ahead.min_by(stop => stop.mile.units)?.terrain else trip.last_terrain
+}
+
+test "deleting any stop asks just when a mile's terrain would change, and names just those miles" (
+  waypoints: (Waypoint, Waypoint, Waypoint),
+  last_terrain: Terrain,
+  length: Mile,
+) {
+  set_time_limit(120s)
+  before = replanned(small_book(), trip => {
+    (trip.length, trip.last_terrain) = (Tenths.units(length * 10), last_terrain)
+    for at, waypoint in [waypoints.0, waypoints.1, waypoints.2] {
+      edit stop = trip.stops[at + 1]
+      stop.mile = Tenths.units(waypoint.mile * 10)
+      (stop.terrain, stop.is_skipped) = (waypoint.terrain, waypoint.is_skipped)
+    }
+  })
+
+  id = each(1..=3)
+  after = replanned(before, trip => trip.stops.retain((other, _) => other != id))
+  var miles = List<Int>()
+  for mile in 0..length {
+    if terrain_of_mile(before.trip, mile) != terrain_of_mile(after.trip, mile) { miles.push(mile) }
+  }
+
+  tab = open_book(before)
+  delete(tab, before.trip.stops[id].name)
+  if not miles.is_empty() {
+    for mile in miles {
+      (was, becomes) = (terrain_of_mile(before.trip, mile), terrain_of_mile(after.trip, mile))
+      expect tab.is_visible(question(miles[0], miles[0] + miles.size, was.label, becomes.label))
+    }
+
+    expect saved_book(tab) == before
+    tab.click("Delete it")
+  }
+
+  expect saved_book(tab).trip == after.trip
 }
