@@ -98,6 +98,24 @@ pub fn Trip.route(self) -> List<(Id, Stop)> {
   @stops.map((id, stop) => (id, stop)).sorted_by(entry => entry.1.mile.units)
 }
 
+pub data TerrainChange { from: Miles, to: Miles, was: Terrain, becomes: Terrain }
+
+// A deleted stop's stretch takes the terrain of the next one. Returns none if that changes no mile
+// of the hike.
+pub fn Trip.terrain_change_without(self, id: Id) -> TerrainChange? {
+  route = @route()
+  at = try route.find_where(entry => entry.0 == id)
+  stop = route[at].1
+  change = TerrainChange {
+    from: if at == 0 { 0 } else { route[at - 1].1.mile },
+    to: min(stop.mile, @length),
+    was: stop.terrain,
+    becomes: route.get(at + 1)?.1.terrain else @last_terrain,
+  }
+
+  if change.from < change.to and change.was != change.becomes { change } else { none }
+}
+
 pub fn Trip.set_put_away(edit self, flag: FlagWords, is_away: Bool) {
   // It's just that one flag, and nothing else about the trip changes.
   claim @put_away.has(flag) == is_away

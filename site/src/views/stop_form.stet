@@ -1,6 +1,7 @@
 // Adds a stop, or changes what's known about one.
 import calls
 import unicode
+import widgets/dialog
 import ../rules/days { Weekday }
 import ../rules/trip { HoldDays, Id, Miles, Stop, Supply, Terrain, TransitDays }
 import ../state
@@ -61,9 +62,24 @@ pub view StopForm(id: Id?, on.close) {
     on.close()
   }
 
-  fn delete(key: Id) {
+  action delete(key: Id) {
+    skip if running
+
+    // If another tab changes that stretch while the question is open, it's asked again.
+    loop {
+      change = state.trip.terrain_change_without(key) else break
+      is_sure = await dialog.confirm(
+        "Delete {@stop.name}, and change the terrain?",
+        detail: "Miles {words.number(change.from)} to {words.number(change.to)} would change from {change.was.label} to {change.becomes.label}. Skipping the stop keeps the terrain as it is.",
+        accept: "Delete it",
+        is_destructive: true,
+      )
+      if not is_sure or not state.trip.stops.has(key) { return }
+      if state.trip.terrain_change_without(key) == change { break }
+    }
+
     forms.delete_with_undo(copy @stop.name, trip => trip.stops.retain((other, _) => other != key))
-    on.close()
+    await on.close()
   }
 
   <FormDialog

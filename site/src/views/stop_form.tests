@@ -154,17 +154,18 @@ test "the question is asked again if another tab has changed the terrain meanwhi
   expect saved_book(first).trip.stops.has(cedar)
 }
 
-test "the question goes if another tab deletes that stop" {
+test "a yes does nothing if another tab has deleted that stop meanwhile" {
   first = open_book(snowy_book())
   second = open_tab("/")
   for tab in [first, second] { delete(tab, "Cedar") }
-  expect first.is_visible("Delete it")
-  second.click("Delete it")
-  expect not first.is_visible("Delete it")
+  for tab in [second, first] { tab.click("Delete it") }
+  expect second.is_visible("Undo that") and not first.is_visible("Undo that")
+  expect not first.is_visible("Delete it") and first.is_disabled("Undo")
 }
 
 // There are few enough miles that stops often share one, or lie at or past the finish.
 type Mile = Int where 0 <= it <= 7
+type StopId = Int where 1 <= it <= 3
 data Waypoint { mile: Mile, terrain: Terrain, is_skipped: Bool }
 
 // A mile has the terrain of the nearest stop that's past its start, and of the older in a tie.
@@ -177,6 +178,7 @@ test "deleting any stop asks just when a mile's terrain would change, and names 
   waypoints: (Waypoint, Waypoint, Waypoint),
   last_terrain: Terrain,
   length: Mile,
+  id: StopId,
 ) {
   set_time_limit(120s)
   before = replanned(small_book(), trip => {
@@ -188,7 +190,6 @@ test "deleting any stop asks just when a mile's terrain would change, and names 
     }
   })
 
-  id = each(1..=3)
   after = replanned(before, trip => trip.stops.retain((other, _) => other != id))
   var miles = List<Int>()
   for mile in 0..length {
