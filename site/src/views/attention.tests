@@ -2,10 +2,10 @@ import test_tabs { BrowserTab, css }
 import ../pages { arrivals, flags_at, listed, mailings, open_book, small_book, supplies }
 import ../notices { Notice, notices_for }
 import ../rules/book { Book }
-import ../rules/examples { alder, birch, cedar, monday, replanned, town_trip }
+import ../rules/examples { alder, birch, cedar, long_book, monday, recorded, replanned, town_trip }
 import ../rules/pantry { Gear }
 import ../rules/plan { Plan }
-import ../rules/trip { RestDays }
+import ../rules/trip { RestDays, trailhead_id }
 
 with test_tabs
 
@@ -117,6 +117,38 @@ test "a box that would come during the rest days is only overdue" {
   ]
 }
 
+// The hiker reaches Alder today. A box that's mailed today would come and go while it's closed.
+fn overdue_at_alder(rest_days: RestDays) -> Book {
+  book = replanned(Book(long_book().trip), trip => {
+    (trip.starts, trip.length) = (monday - 4, 150)
+    trip.stops.retain((id, _) => id == alder)
+    edit stop = trip.stops[alder]
+    (stop.mile, stop.rest_days, stop.closed_on) = (75, rest_days, [:tuesday, :wednesday])
+    (stop.hold_days, stop.transit_days) = (1, 1)
+    trip.gear[21] = Gear { name: "Ice axe", ounces: 12, needed_by: 100 }
+  })
+
+  recorded(book, [(trailhead_id, 5)])
+}
+
+test "a box that a later post would bring is only overdue, and its gear is coming" {
+  tab = open_book(overdue_at_alder(rest_days: 14))
+  expect listed(tab) == ["Alder: Mailing is overdue"]
+  expect flags_at(tab, alder) == [
+    "Mailing is overdue. It was due on Sat, Feb 27. The next post wouldn't work, so mail it on Tue, Mar 2. You'd collect it on Thu, Mar 4, so your earlier food has to last 3 more days.",
+  ]
+  expect supplies(tab)[1] == "19 days of food" and mailings(tab)[1] == "Mail Sat, Feb 27"
+  tab.click("Gear")
+  expect tab.is_visible("Mail Sat, Feb 27") and not tab.is_visible("Won't reach you in time")
+}
+
+test "it's too late to mail that box if the hiker leaves before the stop opens again" {
+  tab = open_book(overdue_at_alder(rest_days: 2))
+  expect listed(tab) == ["Alder: Too late to mail", "Alder: Ice axe won't reach you in time"]
+  tab.click("Gear")
+  expect tab.is_visible("Won't reach you in time")
+}
+
 // Between them, these have every kind of flag, on every kind of card.
 fn troubled_books() -> List<Book> {
   all_mailed = small_book(mailed: [alder, birch, cedar])
@@ -140,6 +172,7 @@ fn troubled_books() -> List<Book> {
       trip.stops[cedar].checked_in = monday
     }),
     overdue_at_birch(rest_days: 2),
+    overdue_at_alder(rest_days: 14),
   ]
 }
 
@@ -164,6 +197,7 @@ test "the troubled books have every kind of notice" {
     "Check-in doesn't fit",
     "Mailing is overdue",
     "your earlier food has to last",
+    "The next post wouldn't work",
     "Too late to mail",
   ] {
     expect notices.any(notice => in_full(notice).contains(words))
