@@ -139,9 +139,9 @@ pub spec fn is_founded(plan: Plan, flag: Flag) -> Bool {
   }
 }
 
-// It's never called too late to mail a box that the next post would still get to the hiker.
+// It's never called too late to mail a box that the hiker could still collect.
 spec fn is_true_today(plan: Plan, flag: Flag, today: Int) -> Bool {
-  flag.issue != :too_late_to_mail or misses_next_post(plan, flag.stop, today)
+  flag.issue != :too_late_to_mail or misses_every_post(plan, flag.stop, today)
 }
 
 pub spec fn is_collected(visit: Visit, parcel: Parcel) -> Bool {
@@ -243,12 +243,9 @@ spec fn can_still_send(visit: Visit, today: Int) -> Bool {
   }
 }
 
-spec fn misses_next_post(plan: Plan, stop: Int, today: Int) -> Bool {
+spec fn misses_every_post(plan: Plan, stop: Int, today: Int) -> Bool {
   opaque
-  sent = if weekday(today) == :sunday { today + 1 } else { today }
-  every visit in plan.itinerary.visits {
-    visit.id != stop or every day: Int { not can_collect(visit, sent, day) }
-  }
+  every visit in plan.itinerary.visits { visit.id != stop or not can_still_send(visit, today) }
 }
 
 fn arrival_flags(plan: Plan, visit: Visit) -> List<Flag> {
@@ -391,7 +388,7 @@ fn box_issues(plan: Plan, box: FoodBox, today: Int) -> List<Issue> {
   claim result.any(issue => issue is :low_calories(_)) or not is_too_light(plan, box)
   claim result.any(issue => issue is :runs_short(_)) == runs_short(plan, box)
   claim every issue in result { issue is not :closed | :missed(_) | :gear_late(_) }
-  claim if result.has(:too_late_to_mail) { misses_next_post(plan, box.id, today) }
+  claim if result.has(:too_late_to_mail) { misses_every_post(plan, box.id, today) }
 
   visit = box.visit else return []
   if box.is_missed() { return [] }
@@ -460,6 +457,13 @@ pub fn gear_flag(plan: Plan, id: Id, today: Int) -> Flag? {
     flag.issue == :gear_late(id) and is_founded(plan, flag)
   } else {
     plan.boxes.any(box => brings(box, id, plan.book.trip.gear[id], today))
+  }
+
+  // Gear counts as coming while its box can still be mailed so that it's collected in time.
+  claim every box in plan.boxes {
+    if box.status is :unsent(_) and brings(box, id, plan.book.trip.gear[id], today) {
+      result is none
+    }
   }
 
   item = plan.book.trip.gear[id]
