@@ -209,6 +209,11 @@ pub fn explain(plan: Plan, flag: Flag, today: Int) -> Notice {
       "Mailing is overdue",
       "It was due on {words.date(since)}. If it goes by the next post, you'd collect it on {words.date(collected_on)}, so your earlier food has to last {more_days.with_noun("more day", "more days")}.",
     )
+    :overdue_for_later_post(since, mail_on, collected_on, more_days) => warning(
+      stop,
+      "Mailing is overdue",
+      "It was due on {words.date(since)}. The next post wouldn't work, so mail it on {words.date(mail_on)}. You'd collect it on {words.date(collected_on)}, so your earlier food has to last {more_days.with_noun("more day", "more days")}.",
+    )
     :too_late_to_mail => problem(
       stop,
       "Too late to mail",

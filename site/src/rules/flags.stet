@@ -5,7 +5,8 @@ import ./itinerary { Visit }
 import ./pantry { Gear }
 import ./plan { FoodBox, Plan }
 import ./post {
-  Parcel, can_collect, collection_day, delivery_day, destination_of, last_held_day, open_day,
+  Parcel, can_collect, can_send_on, collection_day, delivery_day, destination_of,
+  first_working_post, last_held_day, open_day,
 }
 import ./rations { Ration, days_eaten, is_taken_on_trust, own_days }
 import ./trip { Id }
@@ -25,6 +26,7 @@ pub type Issue =
   | no_address
   | overdue(since: Int)
   | overdue_with_wait(since: Int, collected_on: Int, more_days: Int)
+  | overdue_for_later_post(since: Int, mail_on: Int, collected_on: Int, more_days: Int)
   | too_late_to_mail
   | gear_late(gear: Id)
 
@@ -238,9 +240,7 @@ spec fn brings(box: FoodBox, id: Id, item: Gear, today: Int) -> Bool {
 
 // There's still a day on which the helper can mail a box that the hiker will collect.
 spec fn can_still_send(visit: Visit, today: Int) -> Bool {
-  any sent: Int {
-    sent >= today and weekday(sent) != :sunday and any day: Int { can_collect(visit, sent, day) }
-  }
+  any sent: Int { sent >= today and can_send_on(visit, sent) }
 }
 
 spec fn misses_every_post(plan: Plan, stop: Int, today: Int) -> Bool {
@@ -432,10 +432,18 @@ proof fn too_light_is_seen(plan: Plan, box: FoodBox) {
 
 // The earlier food is already planned to last until the stop opens, so a wait counts from then.
 fn lateness(visit: Visit, mail_on: Int, today: Int) -> Issue {
+  claim result is :overdue(_)
+    | :overdue_with_wait(_, _, _)
+    | :overdue_for_later_post(_, _, _, _)
+    | :too_late_to_mail
+  claim if result == :too_late_to_mail { not can_still_send(visit, today) }
+
   planned = open_day(visit) else visit.arrives
   if delivery_day(visit.stop, next_post(today)) <= planned { return :overdue(mail_on) }
-  day = collection_day(visit, next_post(today)) else return :too_late_to_mail
-  :overdue_with_wait(mail_on, day, day - planned)
+  sent = first_working_post(visit, today) else return :too_late_to_mail
+  day = collection_day(visit, sent) else panic("a box that goes by that post is collected")
+  if sent == next_post(today) { return :overdue_with_wait(mail_on, day, day - planned) }
+  :overdue_for_later_post(mail_on, sent, day, day - planned)
 }
 
 // No mail goes on a Sunday.
@@ -443,10 +451,10 @@ fn next_post(today: Int) -> Int {
   if weekday(today) == :sunday { today + 1 } else { today }
 }
 
-// An unsent box is taken to go on its date, or by the next post if that has passed.
+// An unsent box is taken to go on its date, or by the first post that works if that has passed.
 fn will_be_collected(box: FoodBox, visit: Visit, today: Int) -> Bool {
   :unsent(mail_on) = box.status else return not box.is_missed()
-  collection_day(visit, next_post(max(mail_on, today))) is not none
+  first_working_post(visit, max(mail_on, today)) is not none
 }
 
 // Gear is late if it has no box, or if its box won't be collected or comes after it's needed. The

@@ -1,9 +1,10 @@
 import ./book { Book }
+import ./days { Weekday }
 import ./examples {
   alder, bar, birch, cedar, mail, monday, recorded, replanned, small_trip, town_trip,
 }
 import ./pantry { Gear }
-import ./trip { Trip, trailhead_id }
+import ./trip { RestDays, Trip, trailhead_id }
 
 const long_before = monday - 30
 
@@ -97,6 +98,49 @@ test "the wait for an overdue box counts from the day that its stop opens, to an
   expect found(book, today: monday + 6).has((birch, :overdue_with_wait(due, monday + 14, 7)))
   expect found(book, today: monday + 9).has((birch, :overdue_with_wait(due, monday + 14, 7)))
   expect found(book, today: monday + 10).has((birch, :too_late_to_mail))
+}
+
+type Brief = Int where 1 <= it <= 3
+
+test "an overdue box's flag goes by the first post that works, found a day at a time" (
+  closed_on: Set<Weekday>,
+  rest_days: RestDays,
+  hold_days: Brief,
+  transit_days: Brief,
+) {
+  set_time_limit(120s)
+  plan = Plan(replanned(Book(small_trip()), trip => {
+    edit stop = trip.stops[alder]
+    stop.closed_on = Weekday.all.filter(day => closed_on.has(day))
+    (stop.rest_days, stop.hold_days, stop.transit_days) = (rest_days, hold_days, transit_days)
+    trip.gear[21] = Gear { name: "Axe", ounces: 12, needed_by: 30 }
+  }))
+
+  var open_days = List<Int>()
+  for day in monday + 2..=monday + 2 + rest_days {
+    if not closed_on.has(weekday(day)) { open_days.push(day) }
+  }
+
+  opens = open_days.first() else return
+  due = plan.box_for(alder)?.mail_on() else panic("Alder's box is unsent")
+  for today in due + 1..=monday + 3 + rest_days {
+    // Each day that has a post, with the day on which its box would be collected.
+    var posts = List<(Int, Int?)>()
+    for sent in today..today + 30 {
+      if weekday(sent) == :sunday { continue }
+      posts.push((sent, open_days.first_where(day => 0 <= day - sent - transit_days <= hold_days)))
+    }
+
+    expected: List<Issue> = match posts.first_where(post => post.1 is not none) {
+      some((_, some(day))) if day == opens => [:overdue(due)]
+      some((sent, some(day))) if sent == posts[0].0 => [:overdue_with_wait(due, day, day - opens)]
+      some((sent, some(day))) => [:overdue_for_later_post(due, sent, day, day - opens)]
+      else => [:too_late_to_mail, :gear_late(21)]
+    }
+
+    at_alder = flags(plan, today).filter(flag => flag.stop == alder).map(flag => flag.issue)
+    expect at_alder.filter(issue => issue is not :closed | :low_calories(_)) == expected
+  }
 }
 
 test "a missing address and an impossible check-in are flagged" {

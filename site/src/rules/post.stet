@@ -69,6 +69,26 @@ pub fn collection_day(visit: Visit, mailed_on: Int) -> Int? {
   first_open_day(visit.stop, from, to)
 }
 
+// Mail goes on this day, and the hiker would collect a box that went then.
+pub spec fn can_send_on(visit: Visit, sent: Int) -> Bool {
+  weekday(sent) != :sunday and any day: Int { can_collect(visit, sent, day) }
+}
+
+// Returns the first day, from `from` on, to mail a box that the hiker will collect. A box that goes
+// sooner may come and go while the stop is closed.
+pub fn first_working_post(visit: Visit, from: Int) -> Int? {
+  claim if result is some(sent) { sent >= from and can_send_on(visit, sent) }
+  claim every sent: Int {
+    if sent >= from and can_send_on(visit, sent) { result is some(first) and first <= sent }
+  }
+
+  for sent in from..visit.last_day() {
+    if weekday(sent) != :sunday and collection_day(visit, sent) is not none { return sent }
+  }
+
+  none
+}
+
 // Returns the day for the helper to mail a box, so that it waits for the hiker for the margin, or
 // for as much of that as the stop will hold it.
 pub fn mailing_day(visit: Visit, margin: MarginDays) -> Int {
