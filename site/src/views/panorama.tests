@@ -1,6 +1,6 @@
 import test_tabs { BrowserTab, css }
 import ../pages { open_book, small_book }
-import ../rules/examples { birch, cedar, replanned }
+import ../rules/examples { birch, cedar, long_book, replanned }
 
 with test_tabs
 
@@ -32,4 +32,28 @@ test "the hiker is drawn at last night's camp, once the hike has begun" {
   }))
 
   expect style(tab, ".hiker").contains("left: 70")
+}
+
+// A pointer can't be put on a part of a control that something else covers.
+fn click_at(tab: BrowserTab, target: Str, depth: F64) {
+  box = tab.bounding_box(target)
+  tab.point_at(target, box.width / 2, 1 + (box.height - 2) * depth)
+  tab.pointer_down()
+  tab.pointer_up()
+}
+
+test "at any width, all of the hike's Edit link can be clicked, and the pins lead to their stops" {
+  set_time_limit(120s)
+  tab = open_book(long_book())
+  tab.resize(each(320, 960, 1_000, 1_280, 1_920), 800)
+  for depth in [0.0, 0.5, 1.0] {
+    click_at(tab, "Edit the hike", depth)
+    expect tab.is_visible(css("dialog h2", text: "Hike details"))
+    tab.click("Cancel")
+  }
+
+  for id, stop in long_book().trip.stops {
+    tab.click("Go to {stop.name}")
+    expect tab.address() == "/#stop-{id}"
+  }
 }
