@@ -1,3 +1,4 @@
+import json
 import test_tabs { BrowserTab, css }
 import ../pages { open_book, small_book }
 import ../rules/examples { birch, cedar, long_book, replanned }
@@ -34,12 +35,10 @@ test "the hiker is drawn at last night's camp, once the hike has begun" {
   expect style(tab, ".hiker").contains("left: 70")
 }
 
-// A pointer can't be put on a part of a control that something else covers.
-fn click_at(tab: BrowserTab, target: Str, depth: F64) {
+// This fails if something else covers that part of the control.
+fn point_at_depth(tab: BrowserTab, target: Str, depth: F64) {
   box = tab.bounding_box(target)
   tab.point_at(target, box.width / 2, 1 + (box.height - 2) * depth)
-  tab.pointer_down()
-  tab.pointer_up()
 }
 
 test "at any width, all of the hike's Edit link can be clicked, and the pins lead to their stops" {
@@ -47,7 +46,9 @@ test "at any width, all of the hike's Edit link can be clicked, and the pins lea
   tab = open_book(long_book())
   tab.resize(each(320, 960, 1_000, 1_280, 1_920), 800)
   for depth in [0.0, 0.5, 1.0] {
-    click_at(tab, "Edit the hike", depth)
+    point_at_depth(tab, "Edit the hike", depth)
+    tab.pointer_down()
+    tab.pointer_up()
     expect tab.is_visible(css("dialog h2", text: "Hike details"))
     tab.click("Cancel")
   }
@@ -55,5 +56,23 @@ test "at any width, all of the hike's Edit link can be clicked, and the pins lea
   for id, stop in long_book().trip.stops {
     tab.click("Go to {stop.name}")
     expect tab.address() == "/#stop-{id}"
+  }
+}
+
+// On a snowy peak, the hiker's marker stands above the top of the picture.
+test "wherever the hiker has got to, the skyline covers none of the controls in and round it" {
+  set_time_limit(240s)
+  tab = open_book(long_book())
+  tab.resize(each(320, 960, 1_280), 800)
+  for days in 0..30 {
+    book = replanned(long_book(), trip => {
+      trip.starts -= days
+      for id in trip.stops.keys() { trip.stops[id].terrain = :snow }
+    })
+
+    tab.store(:local, "book", json.encode(book))
+    for target in ["Edit the hike", "Go to Alder", "Go to Birch", "Go to Cedar", "Pace"] {
+      for depth in [0.0, 0.5, 1.0] { point_at_depth(tab, target, depth) }
+    }
   }
 }
