@@ -71,6 +71,7 @@ test "wherever the hiker has got to, the skyline covers none of the controls in 
     })
 
     tab.store(:local, "book", json.encode(book))
+    expect tab.is_visible("Day {days + 1} on the trail") and tab.count(css(".hiker")) == 1
     for target in ["Edit the hike", "Go to Alder", "Go to Birch", "Go to Cedar", "Pace"] {
       for depth in [0.0, 0.5, 1.0] { point_at_depth(tab, target, depth) }
     }

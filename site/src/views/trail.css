@@ -18,6 +18,9 @@
 .overview p, .overview dt { color: #cfdccb }
 .overview .eyebrow, .overview .link { color: #f0c987 }
 
+/* The skyline and the hiker's marker reach up into the heading, and would take its clicks. */
+.overview .link { position: relative; z-index: 1 }
+
 .figures { display: flex; gap: 2rem; align-self: center }
 .figures dt { font-size: 0.8rem }
 .figures dd { margin: 0; font: 600 1.45rem var(--font-heading); white-space: nowrap }
