@@ -97,7 +97,7 @@ pub fn set_leaves_spare_food(id: Id, is_left: Bool) {
   change_stop(id, stop => stop.leaves_spare_food = is_left)
 }
 
-// It's a step to undo, but no replan, so What changed goes on showing what it did.
+// It's a step to undo, but no replan, so What changed stays as it was.
 pub fn set_put_away(flag: FlagWords, is_away: Bool) {
   compared = copy @earlier_plan
   replan(trip => trip.set_put_away(flag, is_away))
