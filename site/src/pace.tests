@@ -45,6 +45,14 @@ test "each drag is compared with the plan from just before it, and is its own st
   expect at_cedar(tab) == ["Cedar 8 → 7 days, mail Mar 9 → Mar 8"]
 }
 
+test "a drag that ends where it began lists nothing, and is still a step of Undo" {
+  tab = open_book(long_book())
+  drag(tab, 15, [12, 15])
+  expect changed(tab).is_empty()
+  tab.click("Undo")
+  expect tab.value("Pace") == "15" and tab.is_disabled("Undo")
+}
+
 test "a run of key presses is one change, until the slider loses the focus" {
   tab = open_book(long_book())
   for _ in 0..3 { tab.press_in("Pace", "left") }

@@ -1,6 +1,6 @@
 import test_tabs { BrowserTab }
 import ../pages { arrivals, open_book, small_book }
-import ../rules/examples { replanned }
+import ../rules/examples { long_book, replanned }
 
 with test_tabs
 
@@ -30,6 +30,19 @@ test "a check-in can be cleared" {
   tab.click("Checked in at Alder")
   tab.click("Clear check-in")
   expect arrivals(tab)[1] == "Wed Feb 24"
+}
+
+test "a check-in can't be before the start, and clearing one leaves those that it filled in" {
+  tab = open_book(replanned(long_book(mailed: []), trip => trip.starts -= 14))
+  check_in_at(tab, "Alder", "2027-02-14")
+  expect tab.is_visible("That's before the hike starts.")
+  tab.click("Cancel")
+  check_in_at(tab, "Cedar", "2027-03-01")
+  tab.click("Checked in at Cedar")
+  tab.click("Clear check-in")
+  tab.type("Pace", "20")
+  expect tab.is_visible("Checked in at Alder") and tab.is_visible("Checked in at Birch")
+  expect arrivals(tab)[1..] == ["Thu Feb 18", "Wed Feb 24", "Sat Feb 27", "Thu Mar 4"]
 }
 
 test "a check-in can't be in the future, or before the stop before" {

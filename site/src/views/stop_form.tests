@@ -1,5 +1,5 @@
 import test_tabs { BrowserTab, css, open_tab }
-import ../pages { arrivals, mailings, open_book, saved_book, small_book, supplies }
+import ../pages { arrivals, listed, mailings, open_book, saved_book, small_book, supplies }
 import ../rules/book { Book }
 import ../rules/examples { birch, cedar, long_book, replanned }
 import ../rules/trip { Tenths, Terrain, Trip }
@@ -141,6 +141,23 @@ test "deleting the stop before the snow asks too, and one on even ground doesn't
   rolling = open_book(long_book())
   delete(rolling, "Cedar")
   expect rolling.is_visible("Deleted Cedar.")
+}
+
+test "the terrain after the last stop only counts once no stop is past the finish" {
+  tab = open_book(long_book())
+  tab.click("Edit the hike")
+  tab.type("Length in miles", "0")
+  tab.click("Save details")
+  expect tab.is_visible("Enter how long the hike is.")
+  tab.type("Length in miles", "205")
+  tab.type("Terrain after the last stop", "snow")
+  tab.click("Save details")
+  expect finish(tab) == "Sun, Mar 14" and listed(tab).is_empty()
+
+  delete(tab, "Cedar")
+  expect tab.is_visible(question(150, 205, "Rolling", "Snow"))
+  tab.click("Delete it")
+  expect finish(tab) == "Tue, Mar 16" and listed(tab) == ["Birch: Mailed box is 2 days short"]
 }
 
 test "the question is asked again if another tab has changed the terrain meanwhile" {

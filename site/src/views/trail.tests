@@ -1,6 +1,6 @@
 import test_tabs { css, open_tab, wait }
-import ../pages { arrivals, mailings, open_book, small_book, supplies }
-import ../rules/examples { birch, replanned }
+import ../pages { arrivals, listed, mailings, open_book, small_book, supplies }
+import ../rules/examples { birch, long_book, replanned }
 
 with test_tabs
 
@@ -54,6 +54,16 @@ test "a rest day leaves a mailed box alone, and is bought at the shop before" {
   expect tab.texts(css("#stop-1 .supply small"))[1] == "2,300 cal, for Mar 24"
 }
 
+test "a stay has 14 rest days at most, whose food isn't carried on the trail" {
+  tab = open_book(long_book())
+  for _ in 0..14 { tab.click("Add a rest day at Cedar") }
+  expect tab.is_disabled("Add a rest day at Cedar")
+  expect supplies(tab).last() == "20 days of food" and mailings(tab).last() == "Mail Fri, Mar 5"
+  expect arrivals(tab).last() == "Sat Apr 3"
+  expect tab.texts(css("#stop-3 .load b")) == ["Leave with 6 days of food"]
+  expect listed(tab).is_empty()
+}
+
 test "skipping a stop misses its mailed box, until it's put back" {
   tab = open_book(small_book(mailed: [birch]))
   tab.click("Skip Birch")
@@ -76,6 +86,19 @@ test "a drag of the pace is undone in one step, and can be redone" {
   tab.click("Redo")
   tab.click("Redo")
   expect tab.value("Pace") == "13" and tab.is_disabled("Redo")
+}
+
+test "Undo goes back 100 steps, and no further" {
+  set_time_limit(120s)
+  tab = open_book(long_book())
+  tab.click("Add a rest day at Cedar")
+  for _ in 0..50 {
+    tab.click("Skip Cedar")
+    tab.click("Put back Cedar")
+  }
+
+  for _ in 0..100 { tab.click("Undo") }
+  expect tab.is_disabled("Undo") and supplies(tab).last() == "7 days of food"
 }
 
 test "two tabs keep each other's changes, and neither can undo the other's" {

@@ -1,6 +1,7 @@
 import test_tabs { BrowserTab, css, open_tab }
-import ../pages { arrivals, mailings, open_book, small_book, supplies }
-import ../rules/examples { cedar }
+import ../pages { arrivals, mailings, open_book, saved_book, small_book, supplies }
+import ../rules/examples { cedar, long_book, replanned }
+import ../rules/pantry { Gear }
 
 with test_tabs
 
@@ -48,6 +49,22 @@ test "the sample gives way to a new hike without a question, and lends its pantr
   fill_in_new_hike(tab)
   expect arrivals(tab) == ["Mon Apr 5", "Wed Apr 7"] and supplies(tab) == ["3 days of food"]
   expect tab.count(css(".notice")) == 0 and not tab.is_visible("Plan my own hike")
+}
+
+test "a new hike keeps the pantry's foods, but not the servings bought or the gear" {
+  axe = Gear { name: "Ice axe", ounces: 12, needed_by: 60 }
+  tab = open_book(replanned(long_book(), trip => trip.gear[21] = axe))
+  tab.click("Book")
+  tab.click("Start a new hike")
+  tab.type("Trail", "Long Path")
+  tab.type("Length in miles", "80")
+  tab.click("Start hike")
+  tab.click("Replace it")
+  expect supplies(tab) == ["5 days of food"] and saved_book(tab).trip.gear.is_empty()
+
+  // The last four columns are Bought, Gone, To pack and To buy.
+  tab.click("Pantry")
+  expect tab.texts(css("tbody tr", showing: "Oats")) == ["Oats Breakfast 500 4.0 0 0 5 5"]
 }
 
 test "a hike of one's own is only replaced after a yes" {

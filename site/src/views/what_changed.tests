@@ -1,5 +1,5 @@
 import test_tabs { BrowserTab, css }
-import ../pages { changed, open_book, saved_book, small_book, stale_places, supplies }
+import ../pages { changed, listed, open_book, saved_book, small_book, stale_places, supplies }
 import ../rules/examples { alder, birch, cedar, long_book, recorded, replanned, topped_up }
 import ../rules/pantry { Gear }
 import ../rules/plan { Plan }
@@ -53,6 +53,28 @@ test "a box is listed if only the day on its label moves" {
   tab.click("Add a rest day at Birch")
   expect changed(tab)
     == ["Alder buy 1 → 2 days", "Cedar label's due date Mar 15 → Mar 16", "Finish Mar 21 → Mar 22"]
+}
+
+fn change_address(tab: BrowserTab, stop: Str) {
+  tab.click("Edit {stop}")
+  tab.type("Mailing address", "The Inn")
+  tab.click("Save stop")
+}
+
+test "a new address is a new label for an unsent box, and a flag for a mailed one" {
+  tab = open_book(long_book())
+  change_address(tab, "Cedar")
+  expect changed(tab) == ["Cedar new label"] and listed(tab).is_empty()
+  change_address(tab, "Birch")
+  expect changed(tab).is_empty() and listed(tab) == ["Birch: Mailed to a different label"]
+}
+
+test "a change to the daily menu lists just the unsent box, and changes no box's days" {
+  tab = open_book(long_book(), "/pantry")
+  tab.click("Add a daily snack")
+  tab.click("Trail")
+  expect changed(tab) == ["Cedar different food"]
+  expect supplies(tab) == ["4 days of food", "6 days of food", "4 days of food", "6 days of food"]
 }
 
 fn mail(tab: BrowserTab, stop: Int, days: Int) {
