@@ -43,7 +43,7 @@ claim never uses Storage.set except [
 
 // Every save of a mailed box or a record goes through the one function that fills What changed.
 claim never uses Storage.set except [
-  state.change_facts,
+  state.change_sealed,
   state.replace_book,
   state.replace_untouched_sample,
   state.new_id,

@@ -77,7 +77,7 @@ fn book_of(from_home: Days?, top_up: Days?, towns: [Town]) -> Book {
 // One day's food. Places are numbered in the order of the trail.
 data Meal { source: Source, place: Int, picked_up: Int }
 
-// Returns a day of a place's box or purchase, and how many of them it has if that's settled.
+// Returns a day of a place's box or purchase, and how many of them it has if that's sealed.
 fn resupply(book: Book, visit: Visit) -> (Meal, Int?)? {
   meal = Meal {
     source: :unsent_box,

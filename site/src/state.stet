@@ -20,14 +20,14 @@ const book_key = "book"
 var sample = sample_book(local_day())
 live store = storage.slot(book_key, @sample, on.outside_change: forget_history())
 
-// Only the trip has a history, so Undo can't reach a mailed box or a record.
+// Only the trip has a history, so Undo can't reach sealed food.
 var history = undo.History<Trip>.new(max_steps: 100)
 
 // True while the newest step in the history is a change of pace that the hiker is still making.
 var is_changing_pace = false
 
-// A fact is a mailed box or a record.
-type Earlier = before_replan(Plan) | before_fact(Plan)
+// Sealing is saving or erasing a mailed box, a record or a recorded top-up (rules/book.stet).
+type Earlier = before_replan(Plan) | before_sealing(Plan)
 
 // The plan as it was before the latest change, until the hiker dismisses the comparison.
 var earlier_plan: Earlier? = none
@@ -40,7 +40,7 @@ pub live notices_away = @sifted.away
 
 pub live latest_changes: List<Change> = match @earlier_plan {
   some(:before_replan(earlier)) => changes(earlier, @plan, @today)
-  some(:before_fact(earlier)) => changes_to_mail(earlier, @plan, @today)
+  some(:before_sealing(earlier)) => changes_to_mail(earlier, @plan, @today)
   none => []
 }
 
@@ -104,30 +104,30 @@ pub fn set_put_away(flag: FlagWords, is_away: Bool) {
   @earlier_plan = compared
 }
 
-// If another tab has just mailed this box, that record stands.
-pub fn mail(stop: Id, parcel: Parcel) { change_facts(book => _ = book.mail(stop, parcel)) }
+// If another tab has just mailed this stop's box, that one stands.
+pub fn mail(stop: Id, parcel: Parcel) { change_sealed(book => _ = book.mail(stop, parcel)) }
 
-// Returns false if the box's record is no longer the one that the hiker saw.
+// Returns false if the mailed box is no longer the one that the hiker saw.
 pub fn take_back(stop: Id, seen: Parcel) -> Bool {
-  can_read_saved() and change_facts(book => book.take_back(stop, seen))
+  can_read_saved() and change_sealed(book => book.take_back(stop, seen))
 }
 
 // If another tab has just recorded this place, that record stands.
-pub fn record(place: Int, taken: Record) { change_facts(book => _ = book.record(place, taken)) }
+pub fn record(place: Int, taken: Record) { change_sealed(book => _ = book.record(place, taken)) }
 
 // Returns false if the record is no longer the one that the hiker saw.
 pub fn erase_record(place: Int, seen: Record) -> Bool {
-  can_read_saved() and change_facts(book => book.erase_record(place, seen))
+  can_read_saved() and change_sealed(book => book.erase_record(place, seen))
 }
 
 // If another tab has just recorded a top-up here, that record stands.
 pub fn record_top_up(place: Int, days: RecordedDays) {
-  change_facts(book => _ = book.record_top_up(place, days))
+  change_sealed(book => _ = book.record_top_up(place, days))
 }
 
 // Returns false if the top-up is no longer the one that the hiker saw.
 pub fn erase_top_up(place: Int, seen: RecordedDays) -> Bool {
-  can_read_saved() and change_facts(book => book.erase_top_up(place, seen))
+  can_read_saved() and change_sealed(book => book.erase_top_up(place, seen))
 }
 
 // Returns false, and changes nothing, if the book is no longer the one that the hiker saw.
@@ -168,11 +168,11 @@ fn return_to(version: Trip) {
 
 fn save_trip(change: pure fn(edit Trip)) { change_book(book => book.replan(change)) }
 
-// Saves or erases a mailed box or a record. That can't be undone, but may change the unsent boxes.
-fn change_facts<R: Owned>(change: pure fn(edit Book) -> R) -> R {
+// Saves or erases sealed food. That can't be undone, but may change the unsent boxes.
+fn change_sealed<R: Owned>(change: pure fn(edit Book) -> R) -> R {
   before = copy @plan
   outcome = change_book(change)
-  @earlier_plan = :before_fact(before)
+  @earlier_plan = :before_sealing(before)
   @is_changing_pace = false
   outcome
 }

@@ -1,5 +1,8 @@
-// All that's saved: the trip, which can be replanned at will, and the mailed boxes and the
-// records of what the hiker took, which can't.
+// All that's saved: the trip, which can be replanned at will, and the sealed food, which can't.
+//
+// Food is *sealed* once it no longer follows the plan, and there are three kinds. A *mailed box* is
+// one that the helper has sent. A *record* is what the hiker took from home, or bought as a stop's
+// resupply. A *recorded top-up* is what they bought on top of that.
 import json { Json }
 import ./contents { Record, RecordedDays }
 import ./post { Parcel }
@@ -114,7 +117,7 @@ pub fn Book.mail(edit self, stop: Id, parcel: Parcel) -> Bool {
 }
 
 // Makes a box unsent again, when it was marked as mailed by mistake.
-// Returns false, and changes nothing, unless its record is still the one that the hiker saw.
+// Returns false, and changes nothing, unless the box is still the one that the hiker saw.
 pub fn Book.take_back(edit self, stop: Id, seen: Parcel) -> Bool {
   claim result == ((old @parcels).get(stop) == seen)
   claim if result { not @parcels.has(stop) } else { identical(self, old self) }

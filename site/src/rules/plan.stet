@@ -9,7 +9,7 @@ import ./post {
 }
 import ./rations {
   Ration, Source, allot, are_in_sequence, count_boxes_once, days_from, feed_once, is_drawn_on,
-  is_from_last_shop, is_in_hand, is_in_turn, is_settled, own_days,
+  is_from_last_shop, is_in_hand, is_in_turn, is_sealed, own_days,
 }
 import ./spares {
   are_allotted, carry_on, feed_what_they_hold, is_carried, is_pack_empty, is_piece_of,
@@ -102,7 +102,7 @@ pub type Plan {
   claim every visit in @itinerary.visits { is_drawn_on(visit, @allotted, @book) }
   claim are_allotted(@allotted, @itinerary, @book)
   claim every whole in @allotted {
-    if is_settled(whole.source) { @rations.has(whole) }
+    if is_sealed(whole.source) { @rations.has(whole) }
   }
   claim every piece in @rations { @allotted.any(whole => is_piece_of(piece, whole)) }
 
@@ -236,7 +236,7 @@ fn all_boxes(
 ) -> List<FoodBox> {
   proved require are_allotted(allotted, itinerary, book)
   proved require every piece in rations { allotted.any(whole => is_piece_of(piece, whole)) }
-  proved require every ration in rations { is_settled(ration.source) or not ration.is_spare }
+  proved require every ration in rations { is_sealed(ration.source) or not ration.is_spare }
   proved require count_boxes_once(rations)
   claim every id, _ in book.parcels { result.any(box => box.id == id) }
   claim every box in result { is_as_mailed(box, book.parcels) }

@@ -27,8 +27,8 @@ pub fn Ration.feeds(self, day: Int) -> Bool { @from <= day < @until }
 // It's a place's box or purchase, feeding the days that follow that place.
 pub fn Ration.is_own(self) -> Bool { @source != :top_up and not @is_spare }
 
-// How much there is of this food no longer follows the plan.
-pub spec fn is_settled(source: Source) -> Bool {
+// This food is in the book, so how much there is of it no longer follows the plan.
+pub spec fn is_sealed(source: Source) -> Bool {
   source is :mailed_box | :recorded | :recorded_top_up
 }
 
@@ -69,7 +69,7 @@ pub fn own_days(rations: [Ration], place: Int) -> Int {
 
 // Returns how many days of a mailed box or a record the hiker picks up on a visit.
 pub fn days_held(source: Source, visit: Visit, book: Book) -> Int {
-  claim if is_settled(source) { result == days_picked_up(source, visit, book) }
+  claim if is_sealed(source) { result == days_picked_up(source, visit, book) }
 
   if source == :recorded_top_up { return book.topped_up_at(visit.id) }
   (own, days) = own_food(visit, book, 0)
@@ -86,10 +86,10 @@ pub spec fn is_in_hand(ration: Ration, book: Book) -> Bool {
     :mailed_box => parcel is some(box)
       and can_collect(ration.pickup, box.mailed_on, ration.from - 1)
       and ration.until - ration.from <= box.contents.days
-    :unsent_box => not is_sealed(ration.pickup, book)
+    :unsent_box => not has_sealed_resupply(ration.pickup, book)
       and ration.pickup.stop.supply == :mail
       and waits_for_opening(ration)
-    :purchase => not is_sealed(ration.pickup, book)
+    :purchase => not has_sealed_resupply(ration.pickup, book)
       and ration.pickup.stop.supply == :buy
       and waits_for_opening(ration)
     :recorded => parcel is none
@@ -147,14 +147,14 @@ pub spec fn are_in_order(rations: [Ration]) -> Bool {
   }
 }
 
-// The food here no longer follows the plan.
-spec fn is_sealed(visit: Visit, book: Book) -> Bool {
+// This place's own food is a mailed box or a record. A recorded top-up is never a resupply.
+spec fn has_sealed_resupply(visit: Visit, book: Book) -> Bool {
   book.parcels.has(visit.id) or book.records.has(visit.id)
 }
 
 // The hiker expects food here. A mailed box or a record counts, whatever the stop is now set to.
 pub spec fn is_resupply(visit: Visit, book: Book) -> Bool {
-  is_sealed(visit, book) or visit.stop.supply != :nothing
+  has_sealed_resupply(visit, book) or visit.stop.supply != :nothing
 }
 
 // The days that a stop's mailed box can feed, which is none if it can't be collected, or else
@@ -177,7 +177,7 @@ pub spec fn is_in_turn(ration: Ration, visits: [Visit], book: Book) -> Bool {
 spec fn takes_its_turn(ration: Ration, visit: Visit, book: Book) -> Bool {
   first_day = resupply_day(visit, book) + 1
   if ration.source == :top_up {
-    is_sealed(visit, book) and ration.from >= first_day + days_sealed(visit, book)
+    has_sealed_resupply(visit, book) and ration.from >= first_day + days_sealed(visit, book)
   } else {
     ration.pickup == visit and ration.from == first_day
   }
@@ -204,7 +204,7 @@ pub spec fn count_boxes_once(rations: [Ration]) -> Bool {
 
 // The hiker eats from this stop's own box or purchase, unless it's sealed and can feed no day.
 pub spec fn is_drawn_on(visit: Visit, rations: [Ration], book: Book) -> Bool {
-  has_food = if is_sealed(visit, book) {
+  has_food = if has_sealed_resupply(visit, book) {
     days_sealed(visit, book) > 0
   } else {
     visit.stop.supply != :nothing

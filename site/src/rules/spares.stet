@@ -4,7 +4,7 @@ import ./itinerary { Itinerary, Visit }
 import ./post { can_call, can_collect, never_opens }
 import ./rations {
   Ration, Source, are_in_order, are_in_sequence, count_boxes_once, days_eaten, days_from, days_held,
-  days_picked_up, feed_once, is_in_hand, is_in_turn, is_settled, purchase_day, resupply_day,
+  days_picked_up, feed_once, is_in_hand, is_in_turn, is_sealed, purchase_day, resupply_day,
 }
 
 part proofs/spares
@@ -41,7 +41,7 @@ spec fn is_in_pack(source: Source, pickup: Visit, day: Int, visits: [Visit], boo
 
 // Spare food only feeds days on which it's in the pack.
 pub spec fn is_carried(ration: Ration, visits: [Visit], book: Book) -> Bool {
-  is_settled(ration.source)
+  is_sealed(ration.source)
     and ration.from < ration.until
     and every day in ration.from..ration.until {
       is_in_pack(ration.source, ration.pickup, day, visits, book)
@@ -51,7 +51,7 @@ pub spec fn is_carried(ration: Ration, visits: [Visit], book: Book) -> Bool {
 // With its spare days, no mailed box or record feeds more days than it holds.
 pub spec fn feed_what_they_hold(rations: [Ration], book: Book) -> Bool {
   every ration in rations {
-    if is_settled(ration.source) {
+    if is_sealed(ration.source) {
       days_eaten(rations, ration.source, ration.pickup.id)
         <= days_picked_up(ration.source, ration.pickup, book)
     }
@@ -77,10 +77,10 @@ spec fn is_started_by(rations: [Ration], source: Source, place: Int, day: Int) -
   }
 }
 
-// Carrying on splits a ration into pieces. It leaves settled food's own days alone, and spare food
+// Carrying on splits a ration into pieces. It leaves sealed food's own days alone, and spare food
 // only takes the last days of a box or a purchase.
 pub spec fn is_piece_of(piece: Ration, whole: Ration) -> Bool {
-  if is_settled(whole.source) { return piece == whole }
+  if is_sealed(whole.source) { return piece == whole }
   piece.after == whole.after
     and whole.from <= piece.from < piece.until <= whole.until
     and (piece.is_spare
@@ -117,7 +117,7 @@ pub fn carry_on(allotted: [Ration], itinerary: Itinerary, book: Book) -> List<Ra
   claim are_in_sequence(result, itinerary.starts, itinerary.finishes + 1)
   claim every piece in result { allotted.any(whole => is_piece_of(piece, whole)) }
   claim every whole in allotted {
-    if is_settled(whole.source) { result.has(whole) }
+    if is_sealed(whole.source) { result.has(whole) }
   }
 
   claim every ration in result {
@@ -222,7 +222,7 @@ fn replace_top_ups(allotted: [Ration], spares: [Spare], edit left: List<Int>) ->
   }
 
   claim every whole in allotted {
-    if is_settled(whole.source) { result.has(whole) }
+    if is_sealed(whole.source) { result.has(whole) }
   }
 
   claim every piece in result {
@@ -253,7 +253,7 @@ fn replace_top_ups(allotted: [Ration], spares: [Spare], edit left: List<Int>) ->
 fn cut_boxes(uncut: [Ration], spares: [Spare], edit left: List<Int>) -> List<Ration> {
   proved require are_distinct(spares) and left.size == spares.size and left.all(days => days >= 0)
   proved require are_in_order(uncut)
-    and uncut.all(ration => is_settled(ration.source) or not ration.is_spare)
+    and uncut.all(ration => is_sealed(ration.source) or not ration.is_spare)
   claim keeps_count(spares, uncut, old left, result, left)
   claim feed_alike(result, uncut) and are_in_order(result)
   claim every piece in result {
@@ -261,7 +261,7 @@ fn cut_boxes(uncut: [Ration], spares: [Spare], edit left: List<Int>) -> List<Rat
   }
 
   claim every whole in uncut {
-    if is_settled(whole.source) { result.has(whole) }
+    if is_sealed(whole.source) { result.has(whole) }
   }
 
   var rations = List<Ration>()
@@ -319,9 +319,7 @@ fn share_out(
   in_hand_by: Int,
 ) -> List<Ration> {
   proved require are_distinct(spares) and left.size == spares.size and left.all(days => days >= 0)
-  proved require ration.from < ration.until
-    and not ration.is_spare
-    and not is_settled(ration.source)
+  proved require ration.from < ration.until and not ration.is_spare and not is_sealed(ration.source)
   claim keeps_count(spares, [], old left, result, left)
   claim feed_once(result, ration.from, ration.until) and are_in_order(result)
   claim every piece in result { is_share_of(piece, ration, spares, old left) }

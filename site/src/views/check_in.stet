@@ -1,4 +1,4 @@
-// Records the day on which the hiker really reached a stop, so that the plan goes on from there.
+// Saves the day on which the hiker really reached a stop, so that the plan goes on from there.
 import calls
 import time
 import ../rules/days { date_of, day_of }

@@ -23,7 +23,7 @@ spec fn are_complete(spares: [Spare], visits: [Visit], book: Book) -> Bool {
 }
 
 spec fn are_distinct(spares: [Spare]) -> Bool {
-  spares.all(spare => is_settled(spare.source)) and every later in 0..spares.size {
+  spares.all(spare => is_sealed(spare.source)) and every later in 0..spares.size {
     every earlier in 0..later {
       spares[earlier].source != spares[later].source
         or spares[earlier].pickup.id != spares[later].pickup.id
@@ -93,7 +93,7 @@ proof fn own_days_are_held(
   itinerary: Itinerary,
   book: Book,
 ) {
-  require count_boxes_once(allotted) and is_settled(source) and itinerary.visits.has(visit)
+  require count_boxes_once(allotted) and is_sealed(source) and itinerary.visits.has(visit)
   require every ration in allotted {
     not ration.is_spare and itinerary.visits.has(ration.pickup) and is_in_hand(ration, book)
   }
@@ -120,7 +120,7 @@ proof fn pack_is_empty(
   require are_allotted(allotted, itinerary, book) and are_complete(spares, itinerary.visits, book)
   require left.size == spares.size and has_no_spare(top_up, rations, spares, left)
   require every ration in rations {
-    ration.is_spare or not is_settled(ration.source) or allotted.has(ration)
+    ration.is_spare or not is_sealed(ration.source) or allotted.has(ration)
   }
 
   require every at, spare in spares {
