@@ -12,11 +12,9 @@ import ./views/pantry
 import ./views/trail
 
 // No screen unseals a mailed box, or erases a record, unless the hiker has said yes to a question.
-claim before state.take_back(_, _) { dialog.confirm returned true }
+claim before state.erase(_, _) { dialog.confirm returned true }
 claim before Book.take_back(_, _, _) { dialog.confirm returned true }
-claim before state.erase_record(_, _) { dialog.confirm returned true }
 claim before Book.erase_record(_, _, _) { dialog.confirm returned true }
-claim before state.erase_top_up(_, _) { dialog.confirm returned true }
 claim before Book.erase_top_up(_, _, _) { dialog.confirm returned true }
 
 // Nor does any replace the book without a yes. The untouched sample has a way of its own.
@@ -31,12 +29,10 @@ claim before Storage.set(_, _, _) {
 claim never uses Storage.set except [
   state.replace_book,
   state.replace_untouched_sample,
-  state.take_back,
   state.mail,
   state.record,
-  state.erase_record,
   state.record_top_up,
-  state.erase_top_up,
+  state.erase,
   state.new_id,
   state.save_trip,
 ]

@@ -5,7 +5,7 @@ import storage
 import extra/undo
 import ./changes { Change, changes, changes_to_mail }
 import ./put_away { sift }
-import ./rules/book { Book, replace_if_unchanged }
+import ./rules/book { Book, Sealed, replace_if_unchanged }
 import ./rules/contents { Record, RecordedDays }
 import ./rules/days { Day, day_of }
 import ./rules/plan { Plan }
@@ -107,27 +107,21 @@ pub fn set_put_away(flag: FlagWords, is_away: Bool) {
 // If another tab has just mailed this stop's box, that one stands.
 pub fn mail(stop: Id, parcel: Parcel) { change_sealed(book => _ = book.mail(stop, parcel)) }
 
-// Returns false if the mailed box is no longer the one that the hiker saw.
-pub fn take_back(stop: Id, seen: Parcel) -> Bool {
-  can_read_saved() and change_sealed(book => book.take_back(stop, seen))
-}
-
 // If another tab has just recorded this place, that record stands.
 pub fn record(place: Int, taken: Record) { change_sealed(book => _ = book.record(place, taken)) }
-
-// Returns false if the record is no longer the one that the hiker saw.
-pub fn erase_record(place: Int, seen: Record) -> Bool {
-  can_read_saved() and change_sealed(book => book.erase_record(place, seen))
-}
 
 // If another tab has just recorded a top-up here, that record stands.
 pub fn record_top_up(place: Int, days: RecordedDays) {
   change_sealed(book => _ = book.record_top_up(place, days))
 }
 
-// Returns false if the top-up is no longer the one that the hiker saw.
-pub fn erase_top_up(place: Int, seen: RecordedDays) -> Bool {
-  can_read_saved() and change_sealed(book => book.erase_top_up(place, seen))
+// Returns false, and changes nothing, if this food is no longer as the hiker saw it.
+pub fn erase(place: Int, seen: Sealed) -> Bool {
+  can_read_saved() and change_sealed(book => match seen {
+    :mailed_box(parcel) => book.take_back(place, parcel)
+    :record(taken) => book.erase_record(place, taken)
+    :top_up(days) => book.erase_top_up(place, days)
+  })
 }
 
 // Returns false, and changes nothing, if the book is no longer the one that the hiker saw.

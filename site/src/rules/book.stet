@@ -34,6 +34,9 @@ pub type Book {
 
 pub Book is Json
 
+// One piece of sealed food, as the book has it at some place.
+pub type Sealed = mailed_box(Parcel) | record(Record) | top_up(RecordedDays)
+
 pub fn Book.new(trip: Trip) -> Book { Book { trip, next_id: id_after(trip) } }
 
 // Returns none if the text isn't a backup.

@@ -2,8 +2,6 @@
 import calls
 import icons { Icon }
 import time
-import widgets/dialog
-import widgets/toasts
 import ../notices { why }
 import ../rules/contents { RecordedDays }
 import ../rules/days { date_of, day_of }
@@ -11,13 +9,14 @@ import ../rules/flags { why_missed }
 import ../rules/plan { FoodBox }
 import ../state
 import ../words
+import ./erasing
 import ./forms { Field, FormButtons, FormDialog }
 
 pub view MailButton(box: FoodBox) {
-  match box.status {
-    :carried | :recorded => {}
-    :unsent(_) => <MarkAsMailed box={box}/>
-    :mailed(_) => <button class="ghost" on.click={ask_to_take_back(box.id)}>
+  if box.status is :unsent(_) {
+    <MarkAsMailed box={box}/>
+  } else if state.plan.book.parcels.get(box.id) is some(parcel) {
+    <button class="ghost" on.click={erasing.ask_to_erase(box.id, :mailed_box(parcel))}>
       "It wasn't mailed"
     </button>
   }
@@ -68,19 +67,4 @@ view MailForm(box: FoodBox, on.close) {
       <FormButtons accept="It's mailed" on.cancel={on.close()}/>
     </form>
   </FormDialog>
-}
-
-action ask_to_take_back(stop: Int) {
-  skip if running
-
-  parcel = copy state.plan.book.parcels[stop]
-  is_sure = await dialog.confirm(
-    "Was the box to {parcel.to.name} never mailed?",
-    detail: "The record of what went in it will be erased, and it will follow the plan again.",
-    accept: "Make it unsent",
-    is_destructive: true,
-  )
-  if is_sure and not state.take_back(stop, parcel) {
-    toasts.show("That box has changed in another tab, so nothing was erased.")
-  }
 }

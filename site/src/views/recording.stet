@@ -1,20 +1,19 @@
 // Records what the hiker took from home or bought in a town, or erases that.
 import icons { Icon }
-import widgets/dialog
-import widgets/toasts
 import ../rules/contents { RecordedDays }
 import ../rules/gear { unmailed }
 import ../rules/rations { days_from }
 import ../rules/trip { Id, trailhead_id }
 import ../state
+import ./erasing
 import ./forms { Field, FormButtons, FormDialog }
 
 pub view RecordButton(place: Int) {
-  if state.plan.book.records.has(place) {
+  if state.plan.book.records.get(place) is some(record) {
     <button
       class="ghost small"
       aria-label="Erase record at {state.plan.place_name(place)}"
-      on.click={ask_to_erase(place)}
+      on.click={erasing.ask_to_erase(place, :record(record))}
     >
       <Icon name={icons.eraser}/>"Erase record"
     </button>
@@ -82,27 +81,12 @@ view RecordForm(place: Int, on.close) {
   </FormDialog>
 }
 
-action ask_to_erase(place: Int) {
-  skip if running
-
-  record = copy state.plan.book.records[place]
-  is_sure = await dialog.confirm(
-    "Erase the record of what you took at {state.plan.place_name(place)}?",
-    detail: "The food there will follow the plan again, and Undo won't bring the record back.",
-    accept: "Erase it",
-    is_destructive: true,
-  )
-  if is_sure and not state.erase_record(place, record) {
-    toasts.show("That record has changed in another tab, so nothing was erased.")
-  }
-}
-
 pub view TopUpButton(place: Int) {
-  if state.plan.book.top_ups.has(place) {
+  if state.plan.book.top_ups.get(place) is some(days) {
     <button
       class="ghost small"
       aria-label="Erase top-up at {state.plan.place_name(place)}"
-      on.click={ask_to_erase_top_up(place)}
+      on.click={erasing.ask_to_erase(place, :top_up(days))}
     >
       <Icon name={icons.eraser}/>"Erase top-up"
     </button>
@@ -142,19 +126,4 @@ view TopUpForm(place: Int, on.close) {
       <FormButtons accept="Save record" on.cancel={on.close()}/>
     </form>
   </FormDialog>
-}
-
-action ask_to_erase_top_up(place: Int) {
-  skip if running
-
-  days = state.plan.book.top_ups[place]
-  is_sure = await dialog.confirm(
-    "Erase the record of your top-up at {state.plan.place_name(place)}?",
-    detail: "The plan will no longer count on that food, and Undo won't bring the record back.",
-    accept: "Erase it",
-    is_destructive: true,
-  )
-  if is_sure and not state.erase_top_up(place, days) {
-    toasts.show("That record has changed in another tab, so nothing was erased.")
-  }
 }
