@@ -64,6 +64,15 @@ test "a top-up that's no longer short cuts the next box, and outlasts Undo and a
   expect saved_book(phone) == topped_up(long_book(), [(alder, 3)])
 }
 
+test "a top-up's form asks only for its days, even at the start or beside a mailed box" {
+  hat = Gear { name: "Hat", ounces: 2, needed_by: 10 }
+  tab = open_book(replanned(long_book(), trip => trip.gear[21] = hat))
+  place = each("Trailhead", "Alder")
+  tab.click("Record a top-up at {place}")
+  expect tab.is_visible("My top-up at {place}")
+  expect tab.count(css("form input")) == 1 and tab.count(css("form .alert")) == 0
+}
+
 test "a top-up's days have to be whole, and from 0 to 999" {
   tab = open_book(slow_book())
   (days, refusal) = each(

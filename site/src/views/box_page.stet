@@ -24,7 +24,7 @@ view BoxPage(id: Int) at "/boxes/{id}" in Layout {
       <div class="row screen-only">
         <button class="ghost" on.click={Window.print()}><Icon name={icons.printer}/>"Print"</button>
         <MailButton box={box}/>
-        if box.status is :carried | :recorded { <RecordButton place={box.id}/> }
+        if box.status is :carried | :recorded { <RecordButton kind={:resupply} place={box.id}/> }
       </div>
     </header>
     <StopNotices stop={id}/>

@@ -1,5 +1,6 @@
-// Records what the hiker took from home or bought in a town, or erases that.
+// Records what the hiker took from home or bought in a town, or a top-up, or erases either.
 import icons { Icon }
+import ../rules/book { Sealed }
 import ../rules/contents { RecordedDays }
 import ../rules/gear { unmailed }
 import ../rules/rations { days_from }
@@ -8,38 +9,59 @@ import ../state
 import ./erasing
 import ./forms { Field, FormButtons, FormDialog }
 
-pub view RecordButton(place: Int) {
-  if state.plan.book.records.get(place) is some(record) {
+pub table Kind | add_label: Str       | erase_label: Str | heading: Str {
+  resupply     | "Record what I took" | "Erase record"   | "What I took"
+  top_up       | "Record a top-up"    | "Erase top-up"   | "My top-up"
+}
+
+pub view RecordButton(kind: Kind, place: Int) {
+  if recorded_at(kind, place) is some(food) {
     <button
       class="ghost small"
-      aria-label="Erase record at {state.plan.place_name(place)}"
-      on.click={erasing.ask_to_erase(place, :record(record))}
+      aria-label="{kind.erase_label} at {state.plan.place_name(place)}"
+      on.click={erasing.ask_to_erase(place, food)}
     >
-      <Icon name={icons.eraser}/>"Erase record"
+      <Icon name={icons.eraser}/>{kind.erase_label}
     </button>
-  } else if place == trailhead_id or state.trip.stops.get(place)?.supply == :buy {
-    <RecordWhatITook place={place}/>
+  } else if can_record(kind, place) {
+    <AddRecord kind={kind} place={place}/>
   }
 }
 
-view RecordWhatITook(place: Int) {
+fn recorded_at(kind: Kind, place: Int) -> Sealed? {
+  match kind {
+    :resupply => Sealed.record(try state.plan.book.records.get(place))
+    :top_up => Sealed.top_up(try state.plan.book.top_ups.get(place))
+  }
+}
+
+fn can_record(kind: Kind, place: Int) -> Bool {
+  stop = state.trip.stops.get(place) else return place == trailhead_id
+  match kind {
+    :resupply => stop.supply == :buy
+    :top_up => stop.sells_food()
+  }
+}
+
+view AddRecord(kind: Kind, place: Int) {
   var is_open = false
 
   <button
     class="ghost small"
-    aria-label="Record what I took at {state.plan.place_name(place)}"
+    aria-label="{kind.add_label} at {state.plan.place_name(place)}"
     on.click={@is_open = true}
   >
-    <Icon name={icons.notebook_pen}/>"Record what I took"
+    <Icon name={if kind == :top_up { icons.shopping_basket } else { icons.notebook_pen }}/>
+    {kind.add_label}
   </button>
-  if @is_open { <RecordForm place={place} on.close={@is_open = false}/> }
+  if @is_open {
+    <RecordForm kind={kind} place={place} on.close={@is_open = false}/>
+  }
 }
 
-view RecordForm(place: Int, on.close) {
-  live choices = if place == trailhead_id { unmailed(state.plan.book) } else { [] }
-  live packed = state.plan.box_for(place)?.contents.gear else []
+view RecordForm(kind: Kind, place: Int, on.close) {
   live is_mailed = state.plan.book.parcels.has(place)
-  live planned_days = if @is_mailed {
+  live planned_days = if kind == :top_up or @is_mailed {
     days_from(state.plan.rations, :top_up, place)
   } else {
     state.plan.own_ration(place)?.days() else 0
@@ -47,83 +69,57 @@ view RecordForm(place: Int, on.close) {
 
   fn save(days: RecordedDays, gear: List<Id>) {
     on.close()
-    state.record(place, state.plan.record_of(place, days, gear))
+    match kind {
+      :resupply => state.record(place, state.plan.record_of(place, days, gear))
+      :top_up => state.record_top_up(place, days)
+    }
   }
 
-  <FormDialog title="What I took at {state.plan.place_name(place)}" on.close={on.close()}>
+  <FormDialog title="{kind.heading} at {state.plan.place_name(place)}" on.close={on.close()}>
     // allow(unchecked-edit): it only adds a record, and never replaces one.
     <form on.submit={save(form)}>
-      <p>"The plan will count on no more than this. Replanning won't change it."</p>
-      if @is_mailed {
-        <p class="alert">
-          "This stop's box is in the mail, and stays its resupply. While it does, this record counts as a top-up."
-        </p>
-      }
+      <Explanation kind={kind} is_mailed={@is_mailed}/>
       <Field label="Days of food" name="days" inputmode="numeric" value={@planned_days} autofocus/>
-      if not @choices.is_empty() {
-        <fieldset>
-          <legend>"Gear that I took"</legend>
-          for (id, item) in @choices key id {
-            <label>
-              <input
-                type="checkbox"
-                name="gear"
-                value="{id}"
-                checked={@packed.any(line => line.id == id)}
-              />
-              {item.name}
-            </label>
-          }
-        </fieldset>
-      }
+      if kind == :resupply and place == trailhead_id { <GearTaken/> }
       <FormButtons accept="Save record" on.cancel={on.close()}/>
     </form>
   </FormDialog>
 }
 
-pub view TopUpButton(place: Int) {
-  if state.plan.book.top_ups.get(place) is some(days) {
-    <button
-      class="ghost small"
-      aria-label="Erase top-up at {state.plan.place_name(place)}"
-      on.click={erasing.ask_to_erase(place, :top_up(days))}
-    >
-      <Icon name={icons.eraser}/>"Erase top-up"
-    </button>
-  } else if place == trailhead_id or state.trip.stops.get(place)?.sells_food() == true {
-    <RecordTopUp place={place}/>
-  }
-}
-
-view RecordTopUp(place: Int) {
-  var is_open = false
-
-  <button
-    class="ghost small"
-    aria-label="Record a top-up at {state.plan.place_name(place)}"
-    on.click={@is_open = true}
-  >
-    <Icon name={icons.shopping_basket}/>"Record a top-up"
-  </button>
-  if @is_open { <TopUpForm place={place} on.close={@is_open = false}/> }
-}
-
-view TopUpForm(place: Int, on.close) {
-  live planned_days = days_from(state.plan.rations, :top_up, place)
-
-  fn save(days: RecordedDays) {
-    on.close()
-    state.record_top_up(place, days)
-  }
-
-  <FormDialog title="My top-up at {state.plan.place_name(place)}" on.close={on.close()}>
-    // allow(unchecked-edit): it only adds a record, and never replaces one.
-    <form on.submit={save(form)}>
-      <p>
-        "This is food on top of any box or purchase here. It feeds the days that fall short, and the rest comes off your next box or purchase."
+view Explanation(kind: Kind, is_mailed: Bool) {
+  if kind == :top_up {
+    <p>
+      "This is food on top of any box or purchase here. It feeds the days that fall short, and the rest comes off your next box or purchase."
+    </p>
+  } else {
+    <p>"The plan will count on no more than this. Replanning won't change it."</p>
+    if is_mailed {
+      <p class="alert">
+        "This stop's box is in the mail, and stays its resupply. While it does, this record counts as a top-up."
       </p>
-      <Field label="Days of food" name="days" inputmode="numeric" value={@planned_days} autofocus/>
-      <FormButtons accept="Save record" on.cancel={on.close()}/>
-    </form>
-  </FormDialog>
+    }
+  }
+}
+
+// What the plan has in the box from home is ticked to begin with.
+view GearTaken() {
+  live choices = unmailed(state.plan.book)
+  live packed = state.plan.box_for(trailhead_id)?.contents.gear else []
+
+  if not @choices.is_empty() {
+    <fieldset>
+      <legend>"Gear that I took"</legend>
+      for (id, item) in @choices key id {
+        <label>
+          <input
+            type="checkbox"
+            name="gear"
+            value="{id}"
+            checked={@packed.any(line => line.id == id)}
+          />
+          {item.name}
+        </label>
+      }
+    </fieldset>
+  }
 }

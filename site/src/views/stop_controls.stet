@@ -4,7 +4,7 @@ import ../rules/itinerary { Visit }
 import ../rules/trip { Id, Stop, max_rest_days }
 import ../state
 import ./check_in { CheckInForm }
-import ./recording { RecordButton, TopUpButton }
+import ./recording { RecordButton }
 import ./stepper { Stepper }
 import ./stop_form { StopForm }
 
@@ -23,8 +23,8 @@ pub view StopControls(id: Id, stop: Stop, visit: Visit?) {
       </Stepper>
     }
     <span class="row controls end">
-      <RecordButton place={id}/>
-      <TopUpButton place={id}/>
+      <RecordButton kind={:resupply} place={id}/>
+      <RecordButton kind={:top_up} place={id}/>
       if visit is some(planned) { <CheckInButton visit={planned}/> }
       if stop.is_skipped or stop.checked_in is none { <SkipButton id={id} stop={stop}/> }
       <button class="ghost small" aria-label="Edit {stop.name}" on.click={@is_editing = true}>

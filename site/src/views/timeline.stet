@@ -10,7 +10,7 @@ import ../state
 import ../words
 import ./attention { StopNotices }
 import ./box_parts { BoxIcon, days_fed, kind_of, status_of }
-import ./recording { RecordButton, TopUpButton }
+import ./recording { RecordButton }
 import ./stop_controls { LeaveSpareFood, StopControls }
 
 pub view Timeline() {
@@ -22,8 +22,8 @@ pub view Timeline() {
         <Supplies stop={trailhead_id}/>
         <div class="row screen-only">
           <span class="end">
-            <RecordButton place={trailhead_id}/>
-            <TopUpButton place={trailhead_id}/>
+            <RecordButton kind={:resupply} place={trailhead_id}/>
+            <RecordButton kind={:top_up} place={trailhead_id}/>
           </span>
         </div>
       </div>
