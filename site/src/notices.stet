@@ -1,6 +1,6 @@
 // Puts each flag into words, with a way to mend it where there's a simple one.
 import ./rules/days { weekday }
-import ./rules/flags { Flag, Miss, flags, is_collected, is_founded }
+import ./rules/flags { Delay, Flag, Miss, flags, is_collected, is_founded }
 import ./rules/itinerary { Visit }
 import ./rules/plan { Plan }
 import ./rules/post { days_to_wait, delivery_day, last_held_day, never_opens, open_day }
@@ -199,21 +199,7 @@ pub fn explain(plan: Plan, flag: Flag, today: Int) -> Notice {
       "The box has {a_day.with_commas()} a day, and you need {plan.book.trip.menu.calories.with_commas()}.",
     )
     :no_address => warning(stop, "No address", "Add one to this stop before its box is mailed.")
-    :overdue(since) => warning(
-      stop,
-      "Mailing is overdue",
-      "It was due on {words.date(since)}, but can still get there first.",
-    )
-    :overdue_with_wait(since, collected_on, more_days) => warning(
-      stop,
-      "Mailing is overdue",
-      "It was due on {words.date(since)}. If it goes by the next post, you'd collect it on {words.date(collected_on)}, so your earlier food has to last {more_days.with_noun("more day", "more days")}.",
-    )
-    :overdue_for_later_post(since, mail_on, collected_on, more_days) => warning(
-      stop,
-      "Mailing is overdue",
-      "It was due on {words.date(since)}. The next post wouldn't work, so mail it on {words.date(mail_on)}. You'd collect it on {words.date(collected_on)}, so your earlier food has to last {more_days.with_noun("more day", "more days")}.",
-    )
+    :overdue(due, delay) => warning(stop, "Mailing is overdue", overdue_detail(due, delay))
     :too_late_to_mail => problem(
       stop,
       "Too late to mail",
@@ -265,6 +251,18 @@ fn not_recorded(plan: Plan, stop: Int, days: Int) -> Notice {
     "Not recorded yet",
     "The plan counts on what you took from here: {taken.join(", ")}.",
   )
+}
+
+fn overdue_detail(due: Int, delay: Delay?) -> Text {
+  wait = delay else return "It was due on {words.date(due)}, but can still get there first."
+  opening: Text = if wait.later_post is some(day) {
+    "The next post wouldn't work, so mail it on {words.date(day)}. You'd"
+  } else {
+    "If it goes by the next post, you'd"
+  }
+
+  longer = wait.more_days.with_noun("more day", "more days")
+  "It was due on {words.date(due)}. {opening} collect it on {words.date(wait.collected_on)}, so your earlier food has to last {longer}."
 }
 
 fn missed(plan: Plan, stop: Int, miss: Miss, today: Int) -> Notice {

@@ -14,6 +14,10 @@ import ./trip { Id }
 // Why the hiker won't get a box that's been mailed.
 pub type Miss = off_route | past_hold | not_there_yet | never_open
 
+// The hiker would have to wait for an overdue box, so their earlier food has to last `more_days`.
+// `later_post` is the day to mail it, if the next post wouldn't work.
+pub data Delay { collected_on: Int, more_days: Int, later_post: Int? = none }
+
 pub type Issue =
   | closed
   | missed(Miss)
@@ -24,9 +28,7 @@ pub type Issue =
   | check_in_too_early
   | low_calories(a_day: Int)
   | no_address
-  | overdue(since: Int)
-  | overdue_with_wait(since: Int, collected_on: Int, more_days: Int)
-  | overdue_for_later_post(since: Int, mail_on: Int, collected_on: Int, more_days: Int)
+  | overdue(due: Int, delay: Delay?)
   | too_late_to_mail
   | gear_late(gear: Id)
 
@@ -432,18 +434,15 @@ proof fn too_light_is_seen(plan: Plan, box: FoodBox) {
 
 // The earlier food is already planned to last until the stop opens, so a wait counts from then.
 fn lateness(visit: Visit, mail_on: Int, today: Int) -> Issue {
-  claim result is :overdue(_)
-    | :overdue_with_wait(_, _, _)
-    | :overdue_for_later_post(_, _, _, _)
-    | :too_late_to_mail
+  claim result is :overdue(_, _) | :too_late_to_mail
   claim if result == :too_late_to_mail { not can_still_send(visit, today) }
 
   planned = open_day(visit) else visit.arrives
-  if delivery_day(visit.stop, next_post(today)) <= planned { return :overdue(mail_on) }
+  if delivery_day(visit.stop, next_post(today)) <= planned { return :overdue(mail_on, none) }
   sent = first_working_post(visit, today) else return :too_late_to_mail
   day = collection_day(visit, sent) else panic("a box that goes by that post is collected")
-  if sent == next_post(today) { return :overdue_with_wait(mail_on, day, day - planned) }
-  :overdue_for_later_post(mail_on, sent, day, day - planned)
+  later_post: Int? = if sent == next_post(today) { none } else { sent }
+  :overdue(mail_on, Delay { collected_on: day, more_days: day - planned, later_post })
 }
 
 // No mail goes on a Sunday.

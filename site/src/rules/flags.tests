@@ -75,8 +75,8 @@ test "a box is flagged if it's even one calorie a day short" {
 test "an unsent box is overdue, and then too late" {
   book = Book(small_trip())
   expect found(book, today: monday - 7).is_empty()
-  expect found(book, today: monday - 6) == [(alder, :overdue(monday - 7))]
-  expect found(book, today: monday - 3)[0] == (alder, :overdue(monday - 7))
+  expect found(book, today: monday - 6) == [(alder, :overdue(monday - 7, none))]
+  expect found(book, today: monday - 3)[0] == (alder, :overdue(monday - 7, none))
   expect found(book, today: monday - 2)[0] == (alder, :too_late_to_mail)
 
   // Sunday would be just in time for Birch, if mail went then.
@@ -91,12 +91,14 @@ test "the wait for an overdue box counts from the day that its stop opens, to an
   })
 
   due = monday - 2
-  expect found(book, today: monday + 2).has((birch, :overdue(due)))
-  expect found(book, today: monday + 3).has((birch, :overdue_with_wait(due, monday + 8, 1)))
+  on_tuesday = Delay { collected_on: monday + 8, more_days: 1 }
+  a_week_late = Delay { collected_on: monday + 14, more_days: 7 }
+  expect found(book, today: monday + 2).has((birch, :overdue(due, none)))
+  expect found(book, today: monday + 3).has((birch, :overdue(due, on_tuesday)))
 
   // Sunday's mail goes on Monday, and so comes when Birch is closed for the weekend.
-  expect found(book, today: monday + 6).has((birch, :overdue_with_wait(due, monday + 14, 7)))
-  expect found(book, today: monday + 9).has((birch, :overdue_with_wait(due, monday + 14, 7)))
+  expect found(book, today: monday + 6).has((birch, :overdue(due, a_week_late)))
+  expect found(book, today: monday + 9).has((birch, :overdue(due, a_week_late)))
   expect found(book, today: monday + 10).has((birch, :too_late_to_mail))
 }
 
@@ -132,9 +134,13 @@ test "an overdue box's flag goes by the first post that works, found a day at a 
     }
 
     expected: List<Issue> = match posts.first_where(post => post.1 is not none) {
-      some((_, some(day))) if day == opens => [:overdue(due)]
-      some((sent, some(day))) if sent == posts[0].0 => [:overdue_with_wait(due, day, day - opens)]
-      some((sent, some(day))) => [:overdue_for_later_post(due, sent, day, day - opens)]
+      some((_, some(day))) if day == opens => [:overdue(due, none)]
+      some((sent, some(day))) if sent == posts[0].0 => [
+        :overdue(due, Delay { collected_on: day, more_days: day - opens }),
+      ]
+      some((sent, some(day))) => [
+        :overdue(due, Delay { collected_on: day, more_days: day - opens, later_post: sent }),
+      ]
       else => [:too_late_to_mail, :gear_late(21)]
     }
 
