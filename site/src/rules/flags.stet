@@ -78,11 +78,14 @@ pub fn flags(plan: Plan, today: Int) -> List<Flag> {
   }
 
   claim every flag in result { is_founded(plan, flag) }
-  claim every flag in result { is_true_today(plan, flag, today) }
+  claim every flag in result { not is_wrongly_too_late(plan, flag, today) }
 
   arrivals = plan.itinerary.visits.flat_map(visit => arrival_flags(plan, visit))
   prove every visit in plan.itinerary.visits { has_arrival_flags(plan, visit, arrivals) }
-  prove every flag in arrivals { is_founded(plan, flag) and is_true_today(plan, flag, today) }
+  prove every flag in arrivals {
+    is_founded(plan, flag) and not is_wrongly_too_late(plan, flag, today)
+  }
+
   spec on_arrival = arrivals
   found = arrivals
     + off_route_flags(plan)
@@ -91,7 +94,7 @@ pub fn flags(plan: Plan, today: Int) -> List<Flag> {
     + packing_flags(plan, today)
     + carry_flags(plan, today)
 
-  prove every flag in found { is_true_today(plan, flag, today) }
+  prove every flag in found { not is_wrongly_too_late(plan, flag, today) }
 
   // Each part's flags are all still there, which keeps the search for the rest short.
   prove every flag in on_arrival { found.has(flag) }
@@ -143,9 +146,9 @@ pub spec fn is_founded(plan: Plan, flag: Flag) -> Bool {
   }
 }
 
-// It's never called too late to mail a box that the hiker could still collect.
-spec fn is_true_today(plan: Plan, flag: Flag, today: Int) -> Bool {
-  flag.issue != :too_late_to_mail or misses_every_post(plan, flag.stop, today)
+// It says that it's too late to mail a box which the hiker could still collect.
+spec fn is_wrongly_too_late(plan: Plan, flag: Flag, today: Int) -> Bool {
+  flag.issue == :too_late_to_mail and not misses_every_post(plan, flag.stop, today)
 }
 
 pub spec fn is_collected(visit: Visit, parcel: Parcel) -> Bool {
@@ -341,7 +344,7 @@ fn purchase_flags(plan: Plan) -> List<Flag> {
 
   var found = List<Flag>()
   for visit in plan.itinerary.visits {
-    days_short = plan.top_ups_after(visit.id).sum(top_up => top_up.days())
+    days_short = plan.days_short(visit.id)
     if days_short > 0 and plan.box_for(visit.id) is none {
       found.push(Flag { stop: visit.id, issue: :runs_short(days_short) })
     }
@@ -366,7 +369,10 @@ fn carry_flags(plan: Plan, today: Int) -> List<Flag> {
 }
 
 fn packing_flags(plan: Plan, today: Int) -> List<Flag> {
-  claim every flag in result { is_founded(plan, flag) and is_true_today(plan, flag, today) }
+  claim every flag in result {
+    is_founded(plan, flag) and not is_wrongly_too_late(plan, flag, today)
+  }
+
   claim every box in plan.boxes { has_food_flags(plan, box, result) }
   claim every id, item in plan.book.trip.gear {
     plan.boxes.any(box => brings(box, id, item, today))
@@ -380,7 +386,9 @@ fn packing_flags(plan: Plan, today: Int) -> List<Flag> {
 fn box_flags(plan: Plan, box: FoodBox, today: Int) -> List<Flag> {
   proved require plan.boxes.has(box)
   claim has_food_flags(plan, box, result)
-  claim every flag in result { is_founded(plan, flag) and is_true_today(plan, flag, today) }
+  claim every flag in result {
+    is_founded(plan, flag) and not is_wrongly_too_late(plan, flag, today)
+  }
 
   box_issues(plan, box, today).map(issue => Flag { stop: box.id, issue })
 }
@@ -396,7 +404,7 @@ fn box_issues(plan: Plan, box: FoodBox, today: Int) -> List<Issue> {
   if box.is_missed() { return [] }
 
   var issues = List<Issue>()
-  days_short = plan.top_ups_after(box.id).sum(top_up => top_up.days())
+  days_short = plan.days_short(box.id)
   prove (days_short > 0) == runs_short(plan, box)
   if days_short > 0 { issues.push(:runs_short(days_short)) }
   calories = plan.daily_calories(box)

@@ -420,6 +420,11 @@ pub fn Plan.top_ups_after(self, stop: Int) -> List<Ration> {
   @rations.filter(ration => ration.after == stop and ration.source == :top_up)
 }
 
+// Returns how many days a place's mailed box or record falls short by.
+pub fn Plan.days_short(self, place: Int) -> Int {
+  @top_ups_after(place).sum(top_up => top_up.days())
+}
+
 // Returns how many of those days are bought at one shop.
 pub fn Plan.top_up_days(self, after: Int, shop: Int) -> Int {
   claim never panics
