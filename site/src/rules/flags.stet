@@ -1,4 +1,4 @@
-// Finds what's wrong with a plan.
+// Finds what's wrong with a plan. The terms in its claims are defined in specs/flags.stet.
 import ./days { weekday }
 import ./gear { carrier, holds }
 import ./itinerary { Visit }
@@ -10,6 +10,8 @@ import ./post {
 }
 import ./rations { Ration, days_eaten, is_taken_on_trust, own_days }
 import ./trip { Id }
+
+part specs/flags, proofs/flags
 
 // Why the hiker won't get a box that's been mailed.
 pub type Miss = off_route | past_hold | not_there_yet | never_open
@@ -80,180 +82,24 @@ pub fn flags(plan: Plan, today: Int) -> List<Flag> {
   claim every flag in result { is_founded(plan, flag) }
   claim every flag in result { not is_wrongly_too_late(plan, flag, today) }
 
-  arrivals = plan.itinerary.visits.flat_map(visit => arrival_flags(plan, visit))
-  prove every visit in plan.itinerary.visits { has_arrival_flags(plan, visit, arrivals) }
-  prove every flag in arrivals {
-    is_founded(plan, flag) and not is_wrongly_too_late(plan, flag, today)
-  }
-
-  spec on_arrival = arrivals
-  found = arrivals
+  found = arrival_flags(plan)
     + off_route_flags(plan)
     + record_flags(plan, today)
     + purchase_flags(plan)
     + packing_flags(plan, today)
     + carry_flags(plan, today)
-
-  prove every flag in found { not is_wrongly_too_late(plan, flag, today) }
-
-  // Each part's flags are all still there, which keeps the search for the rest short.
-  prove every flag in on_arrival { found.has(flag) }
-  prove every flag in off_route_flags(plan) { found.has(flag) }
-  prove every flag in purchase_flags(plan) { found.has(flag) }
-  prove every flag in packing_flags(plan, today) { found.has(flag) }
-  prove every visit in plan.itinerary.visits { has_arrival_flags(plan, visit, found) }
-  prove every visit in plan.itinerary.visits { has_purchase_flag(plan, visit.id, found) }
-  prove every box in plan.boxes { has_food_flags(plan, box, found) }
-  prove every ration in plan.rations {
-    if ration.source == :top_up { explains_top_up(found, ration.after) }
-  } by {
-    top_up_is_flagged(plan, ration, found)
-  }
-
+  proof parts_add_up(plan, today, found)
   found
 }
 
-spec fn explains_top_up(found: [Flag], stop: Int) -> Bool {
-  found.any(flag => flag.stop == stop and flag.issue is :missed(_) | :runs_short(_))
+fn arrival_flags(plan: Plan) -> List<Flag> {
+  claim every visit in plan.itinerary.visits { has_arrival_flags(plan, visit, result) }
+  claim every flag in result { is_founded(plan, flag) and flag.issue != :too_late_to_mail }
+
+  plan.itinerary.visits.flat_map(visit => visit_flags(plan, visit))
 }
 
-// A top-up follows a mailed box that's missed, or else a box or a purchase that runs short.
-proof fn top_up_is_flagged(plan: Plan, top_up: Ration, found: [Flag]) {
-  require plan.rations.has(top_up) and top_up.source == :top_up
-  require every visit in plan.itinerary.visits { has_arrival_flags(plan, visit, found) }
-  require every box in plan.boxes { has_food_flags(plan, box, found) }
-  require every visit in plan.itinerary.visits { has_purchase_flag(plan, visit.id, found) }
-  claim explains_top_up(found, top_up.after)
-
-  if plan.boxes.first_where(box => box.id == top_up.after) is some(box) {
-    prove box.visit is some(visit) and has_arrival_flags(plan, visit, found)
-    prove is_got(box) == runs_short(plan, box)
-  }
-}
-
-// What a flag speaks of is in the plan, and the alarms for a closed day and a missed box are true.
-pub spec fn is_founded(plan: Plan, flag: Flag) -> Bool {
-  visits = plan.itinerary.visits
-  is_on_plan = visits.any(visit => visit.id == flag.stop) or plan.book.parcels.has(flag.stop)
-  is_on_plan and match flag.issue {
-    :closed => visits.any(
-      visit => visit.id == flag.stop and visit.stop.closed_on.has(weekday(visit.arrives))
-    )
-    :missed(_) => plan.book.parcels.get(flag.stop) is some(parcel)
-      and not visits.any(visit => visit.id == flag.stop and is_collected(visit, parcel))
-    :gear_late(id) => plan.book.trip.gear.has(id)
-    else => true
-  }
-}
-
-// It says that it's too late to mail a box which the hiker could still collect.
-spec fn is_wrongly_too_late(plan: Plan, flag: Flag, today: Int) -> Bool {
-  flag.issue == :too_late_to_mail and not misses_every_post(plan, flag.stop, today)
-}
-
-pub spec fn is_collected(visit: Visit, parcel: Parcel) -> Bool {
-  collection_day(visit, parcel.mailed_on) is some(day) and can_collect(visit, parcel.mailed_on, day)
-}
-
-spec fn has_arrival_flags(plan: Plan, visit: Visit, found: [Flag]) -> Bool {
-  stop = visit.stop
-  if stop.closed_on.has(weekday(visit.arrives))
-      and not found.has(Flag { stop: visit.id, issue: :closed }) {
-    return false
-  }
-
-  parcel = plan.book.parcels.get(visit.id) else return true
-  if visit.arrives > parcel.mailed_on + stop.transit_days + stop.hold_days {
-    found.has(Flag { stop: visit.id, issue: :missed(:past_hold) })
-  } else {
-    is_collected(visit, parcel)
-      or found.any(flag => flag.stop == visit.id and flag.issue is :missed(_))
-  }
-}
-
-spec fn has_food_flags(plan: Plan, box: FoodBox, found: [Flag]) -> Bool {
-  (not is_too_light(plan, box)
-      or found.any(flag => flag.stop == box.id and flag.issue is :low_calories(_)))
-    and (not runs_short(plan, box)
-      or found.any(flag => flag.stop == box.id and flag.issue is :runs_short(_)))
-}
-
-spec fn has_purchase_flag(plan: Plan, stop: Int, found: [Flag]) -> Bool {
-  plan.boxes.any(box => box.id == stop)
-    or not plan.rations.any(ration => ration.source == :top_up and ration.after == stop)
-    or explains_top_up(found, stop)
-}
-
-spec fn asks_for_record(plan: Plan, ration: Ration, today: Int, found: [Flag]) -> Bool {
-  not (is_taken_on_trust(ration) and plan.itinerary.is_behind(ration.pickup, today))
-    or found.any(flag => flag.stop == ration.pickup.id and flag.issue is :not_recorded(_))
-}
-
-// The box from home counts even if it only has gear.
-spec fn asks_for_home_record(plan: Plan, box: FoodBox, today: Int, found: [Flag]) -> Bool {
-  not (box.status == :carried
-      and box.visit is some(visit)
-      and plan.itinerary.is_behind(visit, today))
-    or found.any(flag => flag.stop == box.id and flag.issue is :not_recorded(_))
-}
-
-spec fn warns_of_load(plan: Plan, visit: Visit, today: Int, found: [Flag]) -> Bool {
-  days = plan.days_carried_from(visit)
-  days <= plan.book.trip.max_carry_days
-    or plan.itinerary.is_behind(visit, today)
-    or found.has(Flag { stop: visit.id, issue: :heavy_carry(days) })
-}
-
-// The box has less in it than the menu asks for, on all the days that it feeds.
-spec fn is_too_light(plan: Plan, box: FoodBox) -> Bool {
-  opaque
-  calories = box.contents.food.sum(line => line.servings * line.calories)
-  calories < plan.book.trip.menu.calories * days_eaten_from(plan, box)
-}
-
-spec fn days_eaten_from(plan: Plan, box: FoodBox) -> Int {
-  plan.rations.sum(
-    ration => if ration.source is :unsent_box | :mailed_box | :recorded
-        and ration.pickup.id == box.id {
-      ration.until - ration.from
-    } else {
-      0
-    }
-  )
-}
-
-// The hiker gets the box, but has to buy more.
-spec fn runs_short(plan: Plan, box: FoodBox) -> Bool {
-  opaque
-  is_got(box) and plan.rations.any(ration => ration.source == :top_up and ration.after == box.id)
-}
-
-// The hiker goes to the box's stop, and can collect it there if it's been mailed.
-spec fn is_got(box: FoodBox) -> Bool {
-  visit = box.visit else return false
-  :mailed(on) = box.status else return true
-  any day: Int { can_collect(visit, on, day) }
-}
-
-spec fn brings(box: FoodBox, id: Id, item: Gear, today: Int) -> Bool {
-  is_got(box)
-    and holds(box.contents, id)
-    and box.visit is some(visit)
-    and visit.stop.mile <= item.needed_by
-    and (box.status is not :unsent(_) or can_still_send(visit, today))
-}
-
-// There's still a day on which the helper can mail a box that the hiker will collect.
-spec fn can_still_send(visit: Visit, today: Int) -> Bool {
-  any sent: Int { sent >= today and can_send_on(visit, sent) }
-}
-
-spec fn misses_every_post(plan: Plan, stop: Int, today: Int) -> Bool {
-  opaque
-  every visit in plan.itinerary.visits { visit.id != stop or not can_still_send(visit, today) }
-}
-
-fn arrival_flags(plan: Plan, visit: Visit) -> List<Flag> {
+fn visit_flags(plan: Plan, visit: Visit) -> List<Flag> {
   proved require plan.itinerary.visits.has(visit)
   claim has_arrival_flags(plan, visit, result)
 
@@ -422,22 +268,6 @@ fn box_issues(plan: Plan, box: FoodBox, today: Int) -> List<Issue> {
   }
 
   issues
-}
-
-// A place has one kind of box, so the days that it feeds are all of that kind.
-proof fn too_light_is_seen(plan: Plan, box: FoodBox) {
-  require plan.boxes.has(box)
-  claim if is_too_light(plan, box) {
-    plan.days_fed_by(box) > 0 and plan.daily_calories(box) < plan.book.trip.menu.calories
-  }
-
-  prove every ration in plan.rations {
-    if ration.pickup.id == box.id {
-      (ration.source is :unsent_box | :mailed_box | :recorded) == (ration.source == box.source())
-    }
-  }
-
-  prove days_eaten_from(plan, box) == days_eaten(plan.rations, box.source(), box.id)
 }
 
 // The earlier food is already planned to last until the stop opens, so a wait counts from then.
