@@ -3,6 +3,7 @@
 import ./rules/contents { Contents }
 import ./rules/plan { Plan }
 import ./rules/post { Destination }
+import ./rules/rations { own_ration }
 import ./rules/trip { trailhead_id }
 import ./words
 
@@ -172,8 +173,8 @@ fn box_changes(before: Plan, after: Plan, stop: Int) -> List<Text> {
 
 // A replan can't change a record, but it can leave out its stop.
 fn record_changes(before: Plan, after: Plan, stop: Int) -> List<Text> {
-  was_eaten = before.own_ration(stop)?.source == :recorded
-  is_eaten = after.own_ration(stop)?.source == :recorded
+  was_eaten = own_ration(before.rations, stop)?.source == :recorded
+  is_eaten = own_ration(after.rations, stop)?.source == :recorded
   if was_eaten == is_eaten { return [] }
   if is_eaten { ["recorded purchase counts again"] } else { ["recorded purchase feeds no day"] }
 }

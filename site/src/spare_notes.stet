@@ -1,11 +1,11 @@
 // Says what becomes of spare days: which a place passes on, and what they take off its own food.
 import ./rules/plan { Plan }
-import ./rules/rations { Ration, days_held, own_days }
+import ./rules/rations { Ration, days_held, own_days, own_ration }
 import ./words
 
 // Returns a sentence about a place's box or purchase, if it's been cut or has days to spare.
 pub fn resupply_note(plan: Plan, place: Int) -> Text? {
-  own = try plan.allotted.first_where(ration => ration.after == place and ration.is_own())
+  own = try own_ration(plan.allotted, place)
   is_bought = own.source is :purchase | :recorded and not own.pickup.is_trailhead()
   what = if is_bought { "purchase" } else { "box" }
   if own.source is :mailed_box | :recorded {

@@ -6,7 +6,7 @@ import ./pantry { Gear }
 import ./plan { FoodBox, Plan }
 import ./post {
   Parcel, can_collect, can_send_on, collection_day, delivery_day, destination_of,
-  first_working_post, last_held_day, open_day,
+  first_working_post, last_held_day, open_day, pickup_day,
 }
 import ./rations { Ration, days_eaten, is_taken_on_trust, own_days }
 import ./trip { Id }
@@ -275,7 +275,7 @@ fn lateness(visit: Visit, mail_on: Int, today: Int) -> Issue {
   claim result is :overdue(_, _) | :too_late_to_mail
   claim if result == :too_late_to_mail { not can_still_send(visit, today) }
 
-  planned = open_day(visit) else visit.arrives
+  planned = pickup_day(visit)
   if delivery_day(visit.stop, next_post(today)) <= planned { return :overdue(mail_on, none) }
   sent = first_working_post(visit, today) else return :too_late_to_mail
   day = collection_day(visit, sent) else panic("a box that goes by that post is collected")

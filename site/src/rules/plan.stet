@@ -402,11 +402,6 @@ pub fn Plan.mailing_order(self) -> List<FoodBox> {
 // Returns how many days a box feeds, with the spare ones that it passes on.
 pub fn Plan.days_fed_by(self, box: FoodBox) -> Int { days_from(@rations, box.source(), box.id) }
 
-// Returns the ration that a place's box or purchase has for its own days.
-pub fn Plan.own_ration(self, place: Int) -> Ration? {
-  @rations.first_where(ration => ration.after == place and ration.is_own())
-}
-
 // Returns the rations that are eaten from the spare days of one kind of food from a place.
 pub fn Plan.passed_on(self, source: Source, place: Int) -> List<Ration> {
   @rations.filter(

@@ -57,6 +57,10 @@ pub fn open_day(visit: Visit) -> Int? {
   first_open_day(visit.stop, visit.arrives, visit.last_day())
 }
 
+// Returns the day on which the plan has the hiker buy food, or collect a box that's mailed on time.
+// If the stop never opens, that's their arrival, and it's flagged.
+pub fn pickup_day(visit: Visit) -> Int { open_day(visit) else visit.arrives }
+
 // Returns the first day on which the hiker can collect a box, or none if they'll miss it.
 pub fn collection_day(visit: Visit, mailed_on: Int) -> Int? {
   claim if result is some(day) { can_collect(visit, mailed_on, day) }
@@ -104,7 +108,7 @@ pub fn mailing_day(visit: Visit, margin: MarginDays) -> Int {
 
   stop = visit.stop
   wait = min(margin, stop.hold_days)
-  day = (open_day(visit) else visit.arrives) - wait - stop.transit_days
+  day = pickup_day(visit) - wait - stop.transit_days
   if weekday(day) != :sunday { return day }
   if wait < stop.hold_days { day - 1 } else { day + 1 }
 }

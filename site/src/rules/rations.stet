@@ -2,7 +2,7 @@
 import ./book { Book }
 import ./days { weekday }
 import ./itinerary { Itinerary, Visit }
-import ./post { can_call, can_collect, collection_day, never_opens, open_day }
+import ./post { can_call, can_collect, collection_day, never_opens, open_day, pickup_day }
 
 // What's recorded is the box from home or a purchase. A top-up is a purchase for the days that a
 // mailed box or a record was meant to feed, but won't. A recorded top-up has no days of its own.
@@ -62,17 +62,20 @@ pub fn days_from(rations: [Ration], source: Source, place: Int) -> Int {
   })
 }
 
-// Returns how many days a place's box or purchase feeds, not counting any that it passes on.
-pub fn own_days(rations: [Ration], place: Int) -> Int {
-  rations.first_where(ration => ration.after == place and ration.is_own())?.days() else 0
+// Returns the ration that a place's box or purchase has for its own days.
+pub fn own_ration(rations: [Ration], place: Int) -> read Ration? {
+  rations.first_where(ration => ration.after == place and ration.is_own())
 }
+
+// Returns how many days a place's box or purchase feeds, not counting any that it passes on.
+pub fn own_days(rations: [Ration], place: Int) -> Int { own_ration(rations, place)?.days() else 0 }
 
 // Returns how many days of a mailed box or a record the hiker picks up on a visit.
 pub fn days_held(source: Source, visit: Visit, book: Book) -> Int {
   claim if is_sealed(source) { result == days_picked_up(source, visit, book) }
 
   if source == :recorded_top_up { return book.topped_up_at(visit.id) }
-  (own, days) = own_food(visit, book, 0)
+  (own, days) = sealed_resupply(visit, book) else return 0
   if own == source { days } else { 0 }
 }
 
@@ -271,10 +274,8 @@ pub fn resupply_day(visit: Visit, book: Book) -> Int {
     return day
   }
 
-  purchase_day(visit)
+  pickup_day(visit)
 }
-
-pub fn purchase_day(visit: Visit) -> Int { open_day(visit) else visit.arrives }
 
 // Returns the rations for the days from one resupply to the next.
 fn stretch(itinerary: Itinerary, visit: Visit, book: Book, until: Int) -> List<Ration> {
@@ -300,22 +301,25 @@ fn stretch(itinerary: Itinerary, visit: Visit, book: Book, until: Int) -> List<R
   claim is_drawn_on(visit, result, book)
 
   from = resupply_day(visit, book) + 1
-  (source, days) = own_food(visit, book, until - from)
+
+  // Food that isn't sealed is planned for just the days that are needed.
+  planned = if visit.stop.supply == :buy { Source.purchase } else { Source.unsent_box }
+  (source, days) = sealed_resupply(visit, book) else (planned, until - from)
   runs_out = min(until, from + days)
   own = Ration { source, pickup: visit, after: visit.id, from, until: runs_out }
   bought = top_ups(itinerary, visit.id, runs_out, until)
   if runs_out == from { bought } else { [own] + bought }
 }
 
-// Returns what the hiker gets at a resupply, and how many days it can feed.
-fn own_food(visit: Visit, book: Book, days_needed: Int) -> (Source, Int) {
+// Returns a place's mailed box or record, if it has one, and how many days that can feed.
+fn sealed_resupply(visit: Visit, book: Book) -> (Source, Int)? {
   if book.parcels.get(visit.id) is some(parcel) {
     is_missed = collection_day(visit, parcel.mailed_on) is none
     return (:mailed_box, if is_missed { 0 } else { parcel.contents.days })
   }
 
-  if book.records.get(visit.id) is some(record) { return (:recorded, record.days) }
-  (if visit.stop.supply == :buy { :purchase } else { :unsent_box }, days_needed)
+  record = try book.records.get(visit.id)
+  (:recorded, record.days)
 }
 
 // Shares out the days that sealed food doesn't feed. Going back from the finish, each shop sells

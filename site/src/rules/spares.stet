@@ -1,10 +1,10 @@
 // Carries spare days on, from the food that has them to the days that need them.
 import ./book { Book }
 import ./itinerary { Itinerary, Visit }
-import ./post { can_call, can_collect, never_opens }
+import ./post { can_call, can_collect, never_opens, pickup_day }
 import ./rations {
   Ration, Source, are_in_order, are_in_sequence, count_boxes_once, days_eaten, days_from, days_held,
-  days_picked_up, feed_once, is_in_hand, is_in_turn, is_sealed, purchase_day, resupply_day,
+  days_picked_up, feed_once, is_in_hand, is_in_turn, is_sealed, resupply_day,
 }
 
 part proofs/spares
@@ -205,7 +205,7 @@ fn top_up_spare(allotted: [Ration], itinerary: Itinerary, book: Book, visit: Vis
   Spare {
     source: :recorded_top_up,
     pickup: visit,
-    from: purchase_day(visit) + 1,
+    from: pickup_day(visit) + 1,
     until: itinerary.finishes + 1,
     days: book.topped_up_at(visit.id),
   }

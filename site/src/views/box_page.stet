@@ -2,6 +2,7 @@
 import icons { Icon }
 import ../rules/plan { FoodBox }
 import ../rules/post { delivery_day, last_held_day }
+import ../rules/rations { own_ration }
 import ../spare_notes { resupply_note }
 import ../state
 import ../words
@@ -48,7 +49,7 @@ view BoxPage(id: Int) at "/boxes/{id}" in Layout {
 
 fn feeds(box: FoodBox) -> Text {
   packed = "{words.days(box.contents.days)} of food"
-  ration = state.plan.own_ration(box.id) else return packed
+  ration = own_ration(state.plan.rations, box.id) else return packed
   "{packed}, for {days_fed(ration, box.contents.days)}"
 }
 

@@ -3,7 +3,7 @@ import icons { Icon }
 import ../rules/book { Sealed }
 import ../rules/contents { RecordedDays }
 import ../rules/gear { unmailed }
-import ../rules/rations { days_from }
+import ../rules/rations { days_from, own_days }
 import ../rules/trip { Id, trailhead_id }
 import ../state
 import ./erasing
@@ -64,7 +64,7 @@ view RecordForm(kind: Kind, place: Int, on.close) {
   live planned_days = if kind == :top_up or @is_mailed {
     days_from(state.plan.rations, :top_up, place)
   } else {
-    state.plan.own_ration(place)?.days() else 0
+    own_days(state.plan.rations, place)
   }
 
   fn save(days: RecordedDays, gear: List<Id>) {

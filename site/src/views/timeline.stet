@@ -3,7 +3,7 @@ import icons { Icon }
 import ../rules/days { Weekday, weekday }
 import ../rules/itinerary { Visit }
 import ../rules/plan { FoodBox }
-import ../rules/rations { Ration, days_from }
+import ../rules/rations { Ration, days_from, own_ration }
 import ../rules/trip { Id, Stop, trailhead_id }
 import ../spare_notes { resupply_note, top_up_note }
 import ../state
@@ -143,7 +143,7 @@ view RecordedPurchaseLine(stop: Int, days: Int) {
     <span class="what">
       <b>"Bought {words.days(days)} of food"</b>
       <small>
-        if state.plan.own_ration(stop) is some(ration) and ration.source == :recorded {
+        if own_ration(state.plan.rations, stop) is some(ration) and ration.source == :recorded {
           "For {days_fed(ration, days)}"
         } else if state.plan.book.parcels.has(stop) {
           "Counts as a top-up" if not is_top_up_eaten(stop, days) { ", and feeds no day" }
