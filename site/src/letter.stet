@@ -1,6 +1,7 @@
 // The mailing list as plain text, for a helper who doesn't have the book.
 import ./notices { Notice }
-import ./rules/plan { FoodBox, Plan }
+import ./rules/food_box { FoodBox }
+import ./rules/plan { Plan }
 import ./words
 
 pub fn letter(plan: Plan, notices: [Notice], today: Int) -> Text {

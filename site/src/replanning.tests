@@ -11,9 +11,10 @@ import ./rules/examples {
   alder, birch, cedar, mail, monday, recorded, replanned, small_trip, topped_up,
 }
 import ./rules/flags { Flag }
+import ./rules/food_box { FoodBox }
 import ./rules/itinerary { Itinerary, Visit, check_in }
 import ./rules/pantry { Gear }
-import ./rules/plan { FoodBox, Plan }
+import ./rules/plan { Plan }
 import ./rules/rations { Ration }
 import ./rules/stock { stock }
 import ./rules/trip { Pace, RestDays, Supply, Tenths }

@@ -1,9 +1,10 @@
 // Finds what's wrong with a plan. The terms in its claims are defined in specs/flags.stet.
 import ./days { weekday }
+import ./food_box { FoodBox }
 import ./gear { carrier, holds }
 import ./itinerary { Visit }
 import ./pantry { Gear }
-import ./plan { FoodBox, Plan }
+import ./plan { Plan }
 import ./post {
   Parcel, can_collect, can_send_on, collection_day, delivery_day, destination_of,
   first_working_post, last_held_day, open_day, pickup_day,

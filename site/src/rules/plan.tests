@@ -1,6 +1,7 @@
 import ./examples { alder, birch, cedar, chili, mail, monday, recorded, replanned, small_trip }
 import ./pantry { Gear }
-import ./trip { Trip }
+import ./post { Destination }
+import ./trip { Miles, Trip }
 
 // Returns each box's stop and days, and when it's to be mailed, in days after the start.
 fn shown(book: Book) -> List<Text> {

@@ -1,6 +1,6 @@
 // One box: its packing list, its calories, its label and its dates. It prints as a packing slip.
 import icons { Icon }
-import ../rules/plan { FoodBox }
+import ../rules/food_box { FoodBox }
 import ../rules/post { delivery_day, last_held_day }
 import ../rules/rations { own_ration }
 import ../spare_notes { resupply_note }

@@ -1,6 +1,6 @@
 // How a box is shown on every screen.
 import icons { Icon }
-import ../rules/plan { FoodBox }
+import ../rules/food_box { FoodBox }
 import ../rules/rations { Ration }
 import ../words
 

@@ -1,5 +1,5 @@
 // The helper's screen: what to mail and when, and what has gone.
-import ../rules/plan { FoodBox }
+import ../rules/food_box { FoodBox }
 import ../state
 import ../words
 import ./box_parts { BoxIcon, MailingLabel, kind_of, status_of }

@@ -6,7 +6,7 @@ import ../notices { why }
 import ../rules/contents { RecordedDays }
 import ../rules/days { date_of, day_of }
 import ../rules/flags { why_missed }
-import ../rules/plan { FoodBox }
+import ../rules/food_box { FoodBox }
 import ../state
 import ../words
 import ./erasing

@@ -1,8 +1,8 @@
 // What goes in a box, meal by meal. The servings can be changed until it's sealed.
 import icons { Icon }
 import ../rules/contents { FoodLine, change_servings }
+import ../rules/food_box { FoodBox }
 import ../rules/pantry { Meal }
-import ../rules/plan { FoodBox }
 import ../state
 import ../words
 import ./stepper { Stepper }

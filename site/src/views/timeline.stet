@@ -1,8 +1,8 @@
 // The stops in order, each with its date and the food that's picked up there.
 import icons { Icon }
 import ../rules/days { Weekday, weekday }
+import ../rules/food_box { FoodBox }
 import ../rules/itinerary { Visit }
-import ../rules/plan { FoodBox }
 import ../rules/rations { Ration, days_from, own_ration }
 import ../rules/trip { Id, Stop, trailhead_id }
 import ../spare_notes { resupply_note, top_up_note }
