@@ -16,6 +16,7 @@ import ./rules/itinerary { Itinerary, Visit, check_in }
 import ./rules/pantry { Gear }
 import ./rules/plan { Plan }
 import ./rules/rations { Ration }
+import ./rules/sealing { parcel_of }
 import ./rules/stock { stock }
 import ./rules/trip { Pace, RestDays, Supply, Tenths }
 import ./words
@@ -49,7 +50,7 @@ fn after(book: Book, step: Step) -> Book {
     var mailed = copy book
     plan = Plan(book)
     if plan.box_for(id) is some(box) {
-      _ = mailed.mail(id, plan.parcel_of(box, days else box.contents.days, monday + day))
+      _ = mailed.mail(id, parcel_of(plan, box, days else box.contents.days, monday + day))
     }
 
     return mailed

@@ -4,6 +4,7 @@ import ./contents { pack }
 import ./pantry { Food, Menu }
 import ./plan { Plan }
 import ./post { Parcel, destination_of }
+import ./sealing { parcel_of, record_of }
 import ./trip { Id, Stop, Trip, trailhead_id }
 
 // March 1, 2027.
@@ -90,14 +91,14 @@ pub fn mail(edit book: Book, stop: Id) {
   plan = Plan(book)
   box = plan.box_for(stop) else panic("this stop has no box")
   :unsent(day) = box.status else panic("this box isn't waiting to be mailed")
-  _ = book.mail(stop, plan.parcel_of(box, box.contents.days, day))
+  _ = book.mail(stop, parcel_of(plan, box, box.contents.days, day))
 }
 
 // Returns the book with a record of so many days at each of these places.
 pub fn recorded(book: Book, records: [(Int, Int)], gear: List<Id> = []) -> Book {
   var after = copy book
   for (place, days) in records {
-    _ = after.record(place, Plan(book).record_of(place, days, gear))
+    _ = after.record(place, record_of(Plan(book), place, days, gear))
   }
 
   after

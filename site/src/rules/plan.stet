@@ -4,12 +4,9 @@ import ./boxes {
   all_boxes, has_its_box, has_its_food, has_its_gear, have_own_stops, is_as_mailed, is_as_recorded,
   is_needed, is_ready_to_mail, keeps_its_gear, knows_its_visit,
 }
-import ./contents { Contents, Record, RecordedDays, pack, pack_food }
-import ./days { Day }
 import ./food_box { FoodBox }
-import ./gear { holds, is_mailed, unmailed }
+import ./gear { holds }
 import ./itinerary { Itinerary, Visit }
-import ./post { Parcel }
 import ./rations {
   Ration, Source, allot, are_in_sequence, count_boxes_once, days_from, feed_once, is_drawn_on,
   is_from_last_shop, is_in_hand, is_in_turn, is_sealed,
@@ -18,6 +15,8 @@ import ./spares {
   are_allotted, carry_on, feed_what_they_hold, is_carried, is_pack_empty, is_piece_of,
 }
 import ./trip { Id, trailhead_id }
+
+part feeding
 
 // `allotted` is what the rations would be if no spare day were carried on. The boxes are in the
 // order of the trail.
@@ -143,115 +142,4 @@ pub fn Plan.mailing_order(self) -> List<FoodBox> {
   }
 
   @boxes.filter(box => box.mail_on() is not none).sorted_by(box => box.mail_on() else 0)
-}
-
-// Returns how many days a box feeds, with the spare ones that it passes on.
-pub fn Plan.days_fed_by(self, box: FoodBox) -> Int { days_from(@rations, box.source(), box.id) }
-
-// Returns the rations that are eaten from the spare days of one kind of food from a place.
-pub fn Plan.passed_on(self, source: Source, place: Int) -> List<Ration> {
-  @rations.filter(
-    ration => ration.is_spare and ration.source == source and ration.pickup.id == place
-  )
-}
-
-// Returns what has to be bought in place of this stop's mailed box or record, or on top of it.
-// They're in the order that they're eaten.
-pub fn Plan.top_ups_after(self, stop: Int) -> List<Ration> {
-  @rations.filter(ration => ration.after == stop and ration.source == :top_up)
-}
-
-// Returns how many days a place's mailed box or record falls short by.
-pub fn Plan.days_short(self, place: Int) -> Int {
-  @top_ups_after(place).sum(top_up => top_up.days())
-}
-
-// Returns how many of those days are bought at one shop.
-pub fn Plan.top_up_days(self, after: Int, shop: Int) -> Int {
-  claim never panics
-  claim result
-    == @rations.sum(
-      ration => if ration.source == :top_up and ration.after == after and ration.pickup.id == shop {
-        ration.until - ration.from
-      } else {
-        0
-      }
-    )
-
-  var days = 0
-  for at, ration in @rations {
-    // The days so far all come before this ration, so their sum can't overflow.
-    invariant 0 <= days <= if at == 0 { 0 } else { @rations[at - 1].until }
-
-    if ration.source == :top_up and ration.after == after and ration.pickup.id == shop {
-      days += ration.days()
-    }
-  }
-
-  days
-}
-
-pub fn Plan.purchases_at(self, stop: Int) -> List<Ration> {
-  @rations.filter(ration => ration.pickup.id == stop and ration.source is :purchase | :top_up)
-}
-
-pub fn Plan.days_to_buy(self, stop: Int) -> Int { @purchases_at(stop).sum(ration => ration.days()) }
-
-// Returns how many days after a stay are fed by food from that place or an earlier one.
-pub fn Plan.days_carried_from(self, visit: Visit) -> Int {
-  @rations.sum(ration => if ration.pickup.arrives <= visit.arrives {
-    max(0, ration.until - max(ration.from, visit.last_day() + 1))
-  } else {
-    0
-  })
-}
-
-pub fn Plan.ration_on(self, day: Int) -> Ration? {
-  claim (result is not none) == (@itinerary.starts <= day <= @itinerary.finishes)
-  claim if result is some(ration) { @rations.has(ration) and ration.from <= day < ration.until }
-
-  proof count_range(@rations, ration => ration.feeds(day))
-  @rations.first_where(ration => ration.feeds(day))
-}
-
-// A box's calories are spread over all the days that it feeds now, or else over those it was packed
-// for.
-pub fn Plan.daily_calories(self, box: FoodBox) -> Int {
-  days_fed = @days_fed_by(box)
-  box.contents.calories() / max(1, if days_fed > 0 { days_fed } else { box.contents.days })
-}
-
-// Returns what goes in the book if this box was mailed with so many days of food. The plan may have
-// changed since it was packed, so those needn't be the days that it has now.
-pub fn Plan.parcel_of(self, box: FoodBox, days: RecordedDays, mailed_on: Day) -> Parcel {
-  claim result.to == box.to and result.mailed_on == mailed_on
-  claim result.contents.days == days and result.contents.gear == box.contents.gear
-  claim result.contents.food
-    == pack_food(@book.trip, box.id, days).filter(line => line.servings != 0)
-
-  // With the plan's own figure, it's sealed just as it stands.
-  claim if @boxes.has(box) and not box.is_sealed() and days == box.contents.days {
-    result.contents.food == box.contents.food.filter(line => line.servings != 0)
-  }
-
-  went = Contents { ..box.contents, days, food: pack_food(@book.trip, box.id, days) }
-  Parcel { to: box.to, mailed_on, contents: without_empty_lines(went) }
-}
-
-fn without_empty_lines(contents: Contents) -> Contents {
-  Contents { ..contents, food: contents.food.filter(line => line.servings > 0) }
-}
-
-// Returns what goes in the book if the hiker took this many days of food from a place. Gear is only
-// taken from home, and can't be any that's been mailed.
-pub fn Plan.record_of(self, place: Int, days: RecordedDays, gear: [Id]) -> Record {
-  claim result.days == days
-  claim every line in result.gear { gear.has(line.id) and not is_mailed(@book, line.id) }
-  claim every id, _ in @book.trip.gear {
-    if place == trailhead_id and gear.has(id) and not is_mailed(@book, id) { holds(result, id) }
-  }
-
-  if place != trailhead_id { return Contents { days, food: [], gear: [] } }
-  taken = unmailed(@book).filter(((id, _)) => gear.has(id))
-  without_empty_lines(pack(@book.trip, place, days, taken))
 }

@@ -3,6 +3,7 @@ import ./book { Book }
 import ./days { Day, weekday }
 import ./pantry { Food, Gear, Menu }
 import ./plan { Plan }
+import ./sealing { parcel_of }
 import ./trip { Id, Stop, Trip, trailhead_id }
 
 pub const sample_name = "Cinder Crest Trail"
@@ -105,7 +106,7 @@ pub fn sample_book(today: Day) -> Book {
   plan = Plan(book)
   for box in plan.boxes {
     if box.status is :unsent(day) and day < today {
-      _ = book.mail(box.id, plan.parcel_of(box, box.contents.days, day))
+      _ = book.mail(box.id, parcel_of(plan, box, box.contents.days, day))
     }
 
     if box.status == :carried { _ = book.record(trailhead_id, copy box.contents) }

@@ -7,6 +7,7 @@ import ../rules/contents { RecordedDays }
 import ../rules/days { date_of, day_of }
 import ../rules/flags { why_missed }
 import ../rules/food_box { FoodBox }
+import ../rules/sealing { parcel_of }
 import ../state
 import ../words
 import ./erasing
@@ -39,7 +40,7 @@ view MailForm(box: FoodBox, on.close) {
     day = day_of(date) else fail calls.invalid("Enter a date from 2000 to 2099.")
     if day > state.today { fail calls.invalid("That day hasn't come yet.") }
     on.close()
-    state.mail(box.id, state.plan.parcel_of(box, days, day))
+    state.mail(box.id, parcel_of(state.plan, box, days, day))
   }
 
   <FormDialog title="Mail the box to {box.to.name}" on.close={on.close()}>

@@ -4,6 +4,7 @@ import ../rules/book { Sealed }
 import ../rules/contents { RecordedDays }
 import ../rules/gear { unmailed }
 import ../rules/rations { days_from, own_days }
+import ../rules/sealing { record_of }
 import ../rules/trip { Id, trailhead_id }
 import ../state
 import ./erasing
@@ -70,7 +71,7 @@ view RecordForm(kind: Kind, place: Int, on.close) {
   fn save(days: RecordedDays, gear: List<Id>) {
     on.close()
     match kind {
-      :resupply => state.record(place, state.plan.record_of(place, days, gear))
+      :resupply => state.record(place, record_of(state.plan, place, days, gear))
       :top_up => state.record_top_up(place, days)
     }
   }
