@@ -31,22 +31,7 @@ pub fn changes(before: Plan, after: Plan, today: Int) -> List<Change> {
     if is_stale(before, after, stop) { result.any(change => change.stop == stop) }
   }
 
-  var found = List<Change>()
-  stops = places(before, after)
-  for stop in stops {
-    invariant every done in stops {
-      if not _rest.has(done) and is_stale(before, after, done) {
-        found.any(change => change.stop == done)
-      }
-    }
-
-    parts = box_changes(before, after, stop)
-      + record_changes(before, after, stop)
-      + top_up_changes(before, after, stop)
-      + purchase_changes(before.days_to_buy(stop), after.days_to_buy(stop))
-    if not parts.is_empty() { found.push(change_at(stop, parts, before, after, today)) }
-  }
-
+  var found = changed_places(before, after, today, :all_food)
   (was, now) = (before.itinerary.finishes, after.itinerary.finishes)
   if was != now {
     found.push(Change { stop: none, place: "Finish", parts: [moved(was, now)] })
@@ -64,6 +49,20 @@ pub fn changes_to_mail(before: Plan, after: Plan, today: Int) -> List<Change> {
 
   claim every change in result { change.stop is some(stop) and is_stale(before, after, stop) }
 
+  changed_places(before, after, today, :boxes_to_mail)
+}
+
+type Scope = all_food | boxes_to_mail
+
+fn changed_places(before: Plan, after: Plan, today: Int, scope: Scope) -> List<Change> {
+  claim every stop: Int {
+    if is_stale(before, after, stop) { result.any(change => change.stop == stop) }
+  }
+
+  claim every change in result {
+    scope == :all_food or (change.stop is some(stop) and is_stale(before, after, stop))
+  }
+
   var found = List<Change>()
   stops = places(before, after)
   for stop in stops {
@@ -73,17 +72,27 @@ pub fn changes_to_mail(before: Plan, after: Plan, today: Int) -> List<Change> {
       }
     }
 
-    is_mailed = before.book.parcels.has(stop) or after.book.parcels.has(stop)
-    if stop == trailhead_id or is_mailed { continue }
-    parts = box_changes(before, after, stop)
+    parts = parts_at(before, after, stop, scope)
     if not parts.is_empty() { found.push(change_at(stop, parts, before, after, today)) }
   }
 
   found
 }
 
+fn parts_at(before: Plan, after: Plan, stop: Int, scope: Scope) -> List<Text> {
+  if scope == :boxes_to_mail {
+    is_mailed = before.book.parcels.has(stop) or after.book.parcels.has(stop)
+    return if stop == trailhead_id or is_mailed { [] } else { box_changes(before, after, stop) }
+  }
+
+  box_changes(before, after, stop)
+    + record_changes(before, after, stop)
+    + top_up_changes(before, after, stop)
+    + purchase_changes(before.days_to_buy(stop), after.days_to_buy(stop))
+}
+
 fn change_at(stop: Int, take parts: List<Text>, before: Plan, after: Plan, today: Int) -> Change {
-  if is_behind(after, stop, today) { parts.push("but you've already left") }
+  if has_left(after, stop, today) { parts.push("but you've already left") }
   is_known = after.book.trip.stops.has(stop) or after.box_for(stop) is not none
   place = if is_known { after.place_name(stop) } else { before.place_name(stop) }
   Change { stop, place, parts }
@@ -91,7 +100,7 @@ fn change_at(stop: Int, take parts: List<Text>, before: Plan, after: Plan, today
 
 // The plan can ask for more food at a place that the hiker can't go back to, which they should
 // know.
-fn is_behind(plan: Plan, stop: Int, today: Int) -> Bool {
+fn has_left(plan: Plan, stop: Int, today: Int) -> Bool {
   visit = plan.itinerary.visit_to(stop) else return false
   plan.itinerary.has_left(visit, today)
 }
