@@ -59,11 +59,22 @@ pub fn backup_text() -> Text {
 // Makes one change to the trip, which can be undone.
 pub fn replan(change: pure fn(edit Trip)) {
   before = copy @plan
+  if save_step(change) { compare_with(:before_replan(before)) }
+}
+
+// Saves a change to the trip as one step of Undo. Returns false if it changed nothing.
+fn save_step(change: pure fn(edit Trip)) -> Bool {
+  before = copy @trip
   save_trip(change)
-  if @trip == before.book.trip { return }
-  @history.record(before.book.trip)
-  @earlier_plan = :before_replan(before)
-  @is_changing_pace = false
+  if @trip == before { return false }
+  @history.record(before)
+  true
+}
+
+// What changed starts afresh, so a further change of pace is a new one.
+fn compare_with(take earlier: Earlier?) {
+  @earlier_plan = earlier
+  end_pace_change()
 }
 
 pub fn new_id() -> Id { change_book(book => book.new_id()) }
@@ -99,9 +110,7 @@ pub fn set_leaves_spare_food(id: Id, is_left: Bool) {
 
 // It's a step to undo, but no replan, so What changed stays as it was.
 pub fn set_put_away(flag: FlagWords, is_away: Bool) {
-  compared = copy @earlier_plan
-  replan(trip => trip.set_put_away(flag, is_away))
-  @earlier_plan = compared
+  if save_step(trip => trip.set_put_away(flag, is_away)) { end_pace_change() }
 }
 
 // If another tab has just mailed this stop's box, that one stands.
@@ -155,9 +164,8 @@ pub fn go_forward() {
 }
 
 fn return_to(version: Trip) {
-  @earlier_plan = :before_replan(@plan)
+  compare_with(:before_replan(@plan))
   save_trip(trip => trip = copy version)
-  @is_changing_pace = false
 }
 
 fn save_trip(change: pure fn(edit Trip)) { change_book(book => book.replan(change)) }
@@ -166,8 +174,7 @@ fn save_trip(change: pure fn(edit Trip)) { change_book(book => book.replan(chang
 fn change_sealed<R: Owned>(change: pure fn(edit Book) -> R) -> R {
   before = copy @plan
   outcome = change_book(change)
-  @earlier_plan = :before_sealing(before)
-  @is_changing_pace = false
+  compare_with(:before_sealing(before))
   outcome
 }
 
@@ -184,10 +191,7 @@ fn forget_history() {
   dismiss_changes()
 }
 
-pub fn dismiss_changes() {
-  @earlier_plan = none
-  @is_changing_pace = false
-}
+pub fn dismiss_changes() { compare_with(none) }
 
 fn local_day() -> Day {
   date = locale.local_date(Clock.now()) else panic("the device's clock has no date")
