@@ -25,25 +25,22 @@ claim before Storage.set(_, _, _) {
   state.can_read_saved() returned true or dialog.confirm returned true
 }
 
-// Nothing else writes to the saved book, so there's no way around those.
-claim never uses Storage.set except [
-  state.replace_book,
-  state.replace_untouched_sample,
-  state.mail,
-  state.record,
-  state.record_top_up,
-  state.erase,
-  state.new_id,
-  state.save_trip,
-]
-
-// Every save of a mailed box or a record goes through the one function that fills What changed.
+// Nothing else writes to the saved book. So every save of sealed food fills What changed.
 claim never uses Storage.set except [
   state.change_sealed,
   state.replace_book,
   state.replace_untouched_sample,
   state.new_id,
   state.save_trip,
+]
+
+// change_sealed saves any change that it's given, even one that drops a mailed box unasked. Only
+// these call it, so there's no way around the questions above.
+claim never uses state.change_sealed except [
+  state.mail,
+  state.record,
+  state.record_top_up,
+  state.erase,
 ]
 
 view NotFound(error: CallError) at else in Layout {
