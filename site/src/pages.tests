@@ -73,6 +73,27 @@ pub fn open_backup(tab: BrowserTab, text: Str) {
   tab.type("Open a backup", "backup.json")
 }
 
+pub fn record(tab: BrowserTab, place: Str, days: Str) {
+  save_days(tab, "Record what I took at {place}", days)
+}
+
+pub fn record_top_up(tab: BrowserTab, place: Str, days: Str) {
+  save_days(tab, "Record a top-up at {place}", days)
+}
+
+// `button` opens the form for a record or a top-up.
+pub fn save_days(tab: BrowserTab, button: Str, days: Str) {
+  tab.click(button)
+  tab.type("Days of food", days)
+  tab.click("Save record")
+}
+
+// `button` asks to erase a record or a top-up, and the answer is yes.
+pub fn erase(tab: BrowserTab, button: Str) {
+  tab.click(button)
+  tab.click("Erase it")
+}
+
 pub fn heavy_carry(days: Int, most: Int) -> Text {
   "Heavy carry. You'd leave with {days} days of food, and the most that you can carry is {most}."
 }

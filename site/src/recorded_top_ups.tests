@@ -1,7 +1,8 @@
 // Top-ups that the hiker did buy. Today is Monday, March 1, 2027.
 import test_tabs { BrowserTab, css, open_tab }
 import ./pages {
-  changed, flags_at, listed, on_calendar, open_backup, open_book, saved_book, supplies,
+  changed, erase, flags_at, listed, on_calendar, open_backup, open_book, record_top_up, saved_book,
+  supplies,
 }
 import ./rules/book { Book }
 import ./rules/examples {
@@ -11,17 +12,6 @@ import ./rules/pantry { Gear }
 import ./rules/trip { trailhead_id }
 
 with test_tabs
-
-fn record(tab: BrowserTab, place: Str, days: Str) {
-  tab.click("Record a top-up at {place}")
-  tab.type("Days of food", days)
-  tab.click("Save record")
-}
-
-fn erase(tab: BrowserTab, place: Str) {
-  tab.click("Erase top-up at {place}")
-  tab.click("Erase it")
-}
 
 fn slow_book() -> Book { replanned(long_book(), trip => trip.pace = 12) }
 
@@ -34,22 +24,22 @@ test "a top-up is offered as planned, and feeds the days that are short in date 
   tab.click("Record a top-up at Alder")
   expect tab.value("Days of food") == "3"
   tab.click("Cancel")
-  record(tab, "Alder", "2")
+  record_top_up(tab, "Alder", "2")
   expect listed(tab) == [start_is_short, birch_is_short]
   expect tab.texts(css("#stop-1 .supply b"))
     == ["6 days of food", "Bought a top-up of 2 days", "Buy 1 day of food"]
 
-  erase(tab, "Alder")
-  record(tab, "Alder", "3")
+  erase(tab, "Erase top-up at Alder")
+  record_top_up(tab, "Alder", "3")
   expect listed(tab) == [start_is_short] and supplies(tab).last() == "8 days of food"
-  record(tab, "Trailhead", "1")
+  record_top_up(tab, "Trailhead", "1")
   expect listed(tab).is_empty()
 }
 
 test "a top-up that's no longer short cuts the next box, and outlasts Undo and a backup" {
   tab = open_book(long_book())
   tab.type("Pace", "12")
-  record(tab, "Alder", "3")
+  record_top_up(tab, "Alder", "3")
   tab.click("Undo")
   expect tab.value("Pace") == "15" and supplies(tab).last() == "3 days of food"
   expect on_calendar(tab, ["03-17", "03-18", "03-20"])
@@ -80,19 +70,19 @@ test "a top-up's days have to be whole, and from 0 to 999" {
     ("1000", "Enter from 0 to 999 days."),
     ("2.5", "Enter a whole number."),
   )
-  record(tab, "Alder", days)
+  record_top_up(tab, "Alder", days)
   expect tab.is_visible(refusal) and saved_book(tab).top_ups.is_empty()
 }
 
 test "only a stop that sells food offers a top-up, but a record can always be erased" {
   tab = open_book(replanned(long_book(), trip => trip.stops[cedar].supply = :buy))
   expect not tab.is_visible("Record a top-up at Birch")
-  record(tab, "Cedar", "999")
+  record_top_up(tab, "Cedar", "999")
   expect not tab.is_visible("Record a top-up at Cedar")
   tab.click("Edit Cedar")
   tab.type("Resupply", "nothing")
   tab.click("Save stop")
-  erase(tab, "Cedar")
+  erase(tab, "Erase top-up at Cedar")
   expect not tab.is_visible("Record a top-up at Cedar")
 }
 
@@ -102,11 +92,11 @@ test "a missed box is still flagged once its top-up is recorded, with nothing to
   tab = open_book(book)
   missed = "Mailed box will be missed. The holding limit ends on Thu, Mar 4."
   expect flags_at(tab, cedar) == ["{missed} Buy 6 days of food at Alder."]
-  record(tab, "Alder", "6")
+  record_top_up(tab, "Alder", "6")
   expect flags_at(tab, cedar) == [missed]
     and tab.texts(css("#stop-2 .supply b")) == ["4 days of food"]
-  erase(tab, "Alder")
-  record(tab, "Alder", "8")
+  erase(tab, "Erase top-up at Alder")
+  record_top_up(tab, "Alder", "8")
   expect tab.texts(css("#stop-2 .supply b")) == ["2 days of food"]
 }
 
@@ -166,7 +156,7 @@ test "a top-up is only erased after a yes, and the rest of the book stays" {
   tab.click("Erase top-up at Alder")
   tab.click("Cancel")
   expect saved_book(tab).top_ups[alder] == 3
-  erase(tab, "Alder")
+  erase(tab, "Erase top-up at Alder")
   expect saved_book(tab) == others
 }
 
@@ -174,12 +164,12 @@ test "two tabs can neither record over each other's top-up, nor erase one that t
   first = open_book(slow_book())
   second = open_tab("/")
   second.click("Record a top-up at Alder")
-  record(first, "Alder", "1")
+  record_top_up(first, "Alder", "1")
   expect not second.is_visible("Save record")
 
   first.click("Erase top-up at Alder")
-  erase(second, "Alder")
-  record(second, "Alder", "8")
+  erase(second, "Erase top-up at Alder")
+  record_top_up(second, "Alder", "8")
   first.click("Erase it")
   expect saved_book(first).top_ups[alder] == 8
   expect first.is_visible("That record has changed in another tab, so nothing was erased.")

@@ -1,7 +1,8 @@
 // What the hiker took from home, or bought in a town. Today is Monday, March 1, 2027.
 import test_tabs { BrowserTab, css, open_tab }
 import ./pages {
-  changed, flags_at, listed, mailings, on_calendar, open_backup, open_book, saved_book, supplies,
+  changed, erase, flags_at, listed, mailings, on_calendar, open_backup, open_book, record,
+  saved_book, supplies,
 }
 import ./rules/book { Book }
 import ./rules/examples { alder, birch, cedar, mail, monday, recorded, replanned, town_trip }
@@ -14,7 +15,7 @@ const axe = 21
 const behind = "That's behind you now, so check that you have it."
 
 // The hiker reached Alder on February 25 and Birch on the 27th, and gets to Cedar on March 6.
-fn a_week_in() -> Book { Book(Trip { ..town_trip(), starts: monday - 6 }) }
+fn past_birch() -> Book { Book(Trip { ..town_trip(), starts: monday - 6 }) }
 
 fn axe_for_cedar() -> Book {
   replanned(Book(town_trip()), trip => {
@@ -41,7 +42,7 @@ test "there's no such warning on the first day" {
 }
 
 test "a town's purchase has the warning once I've left" {
-  tab = open_book(a_week_in())
+  tab = open_book(past_birch())
   expect flags_at(tab, trailhead_id) == not_recorded("3 days of food")
   expect flags_at(tab, alder) == not_recorded("2 days of food")
   expect flags_at(tab, birch) == not_recorded("7 days of food")
@@ -54,14 +55,8 @@ test "the warning names gear that has moved into the box from home" {
   expect flags_at(tab, trailhead_id) == not_recorded("3 days of food, Ice axe")
 }
 
-fn record(tab: BrowserTab, place: Str, days: Str) {
-  tab.click("Record what I took at {place}")
-  tab.type("Days of food", days)
-  tab.click("Save record")
-}
-
 fn all_three_recorded() -> Book {
-  recorded(a_week_in(), [(trailhead_id, 3), (alder, 2), (birch, 7)])
+  recorded(past_birch(), [(trailhead_id, 3), (alder, 2), (birch, 7)])
 }
 
 fn record_on_card(tab: BrowserTab, stop: Int) -> List<Text> {
@@ -104,7 +99,7 @@ test "the box from home can be recorded on its own page, for more days than the 
 }
 
 test "records are offered as planned, and outlast a replan, Undo and a backup" {
-  tab = open_book(a_week_in())
+  tab = open_book(past_birch())
   for place in ["Trailhead", "Alder", "Birch"] {
     tab.click("Record what I took at {place}")
     tab.click("Save record")
@@ -160,7 +155,7 @@ test "a recorded purchase feeds nothing while its stop is skipped, and is never 
 }
 
 test "the days have to be whole, and from 0 to 999" {
-  tab = open_book(a_week_in())
+  tab = open_book(past_birch())
   (days, refusal) = each(
     ("-1", "Enter from 0 to 999 days."),
     ("1000", "Enter from 0 to 999 days."),
@@ -173,7 +168,7 @@ test "the days have to be whole, and from 0 to 999" {
 }
 
 test "a record may be of no days, and its spare days are carried on" {
-  tab = open_book(a_week_in())
+  tab = open_book(past_birch())
   record(tab, "Alder", "0")
   expect flags_at(tab, alder) == ["Purchase is 2 days short. Buy 2 days of food at Alder. {behind}"]
   record(tab, "Birch", "9")
@@ -242,7 +237,7 @@ test "a purchase that's recorded beside a mailed box says that it counts as a to
 }
 
 test "when two tabs record one place, the first stands and the second's form goes" {
-  first = open_book(a_week_in())
+  first = open_book(past_birch())
   second = open_tab("/")
   second.click("Record what I took at Alder")
   record(first, "Alder", "1")
@@ -262,7 +257,7 @@ test "gear that another tab mails while the form is open isn't recorded as well"
 }
 
 test "a record is only erased after a yes, and the rest of the book stays" {
-  var others = replanned(a_week_in(), trip => trip.stops[cedar].supply = :mail)
+  var others = replanned(past_birch(), trip => trip.stops[cedar].supply = :mail)
   mail(edit others, cedar)
   others = recorded(others, [(alder, 0)])
   tab = open_book(others)
@@ -270,16 +265,14 @@ test "a record is only erased after a yes, and the rest of the book stays" {
   tab.click("Erase record at Birch")
   tab.click("Cancel")
   expect record_on_card(tab, birch)[0] == "Bought 9 days of food"
-  tab.click("Erase record at Birch")
-  tab.click("Erase it")
+  erase(tab, "Erase record at Birch")
   expect flags_at(tab, birch) == not_recorded("7 days of food")
   expect saved_book(tab) == others
 }
 
 test "the box from home follows the plan again once its record is erased on its page" {
   tab = open_book(recorded(axe_for_cedar(), [(trailhead_id, 1)], gear: [axe]), "/boxes/0")
-  tab.click("Erase record at Trailhead")
-  tab.click("Erase it")
+  erase(tab, "Erase record at Trailhead")
   expect tab.is_visible("Carried from home · 3 days of food, for Feb 28 to Mar 2")
   expect not tab.is_visible("Ice axe")
 }
@@ -329,7 +322,7 @@ test "a deleted stop's record has no flag, and comes back with the stop" {
 
 test "a card with every button fits a phone" {
   set_time_limit(120s)
-  tab = open_book(a_week_in())
+  tab = open_book(past_birch())
   tab.resize(360, 740)
   expect not tab.overflows_horizontally(css("html"))
 }

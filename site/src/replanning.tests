@@ -299,20 +299,20 @@ test "whatever is replanned and put away, just those flags go, and the plan is n
     if press is some(count) and not all.is_empty() {
       pressed = all[count % all.size]
       book.replan(trip => trip.set_put_away(pressed.words(), is_away))
-      accepted.retain(text => text != in_full(pressed))
-      if is_away and not is_always_flagged(pressed) { accepted.push(in_full(pressed)) }
+      accepted.retain(text => text != place_and_words(pressed))
+      if is_away and not is_always_flagged(pressed) { accepted.push(place_and_words(pressed)) }
     }
 
     plan = Plan(book)
     sifted = sift(plan, monday + today)
-    expect sifted.shown == all.filter(notice => not accepted.has(in_full(notice)))
-    expect sifted.away == all.filter(notice => accepted.has(in_full(notice)))
+    expect sifted.shown == all.filter(notice => not accepted.has(place_and_words(notice)))
+    expect sifted.away == all.filter(notice => accepted.has(place_and_words(notice)))
     expect outcome(plan) == outcome(Plan(untouched))
     expect changes(Plan(untouched), plan, monday + today).is_empty()
   }
 }
 
-fn in_full(notice: Notice) -> Text { "{notice.stop} / {notice.title} / {notice.detail}" }
+fn place_and_words(notice: Notice) -> Text { "{notice.stop} / {notice.title} / {notice.detail}" }
 
 fn is_always_flagged(notice: Notice) -> Bool {
   notice.title.starts_with("Closed on") or notice.detail.starts_with("The holding limit ends")

@@ -200,11 +200,11 @@ test "the troubled books have every kind of notice" {
     "The next post wouldn't work",
     "Too late to mail",
   ] {
-    expect notices.any(notice => in_full(notice).contains(words))
+    expect notices.any(notice => as_on_card(notice).contains(words))
   }
 }
 
-fn in_full(notice: Notice) -> Text { "{notice.title}. {notice.detail}" }
+fn as_on_card(notice: Notice) -> Text { "{notice.title}. {notice.detail}" }
 
 // No claim says what a view draws, so this takes over where those on notices_for stop.
 test "each notice is listed, and is on its stop's card and its box's page" {
@@ -218,13 +218,13 @@ test "each notice is listed, and is on its stop's card and its box's page" {
   expect tab.count(css(".all-clear")) == 0
   for stop in 0..=3 {
     expect tab.texts(css("#stop-{stop} .notice p"))
-      == notices.filter(notice => notice.stop == stop).map(in_full)
+      == notices.filter(notice => notice.stop == stop).map(as_on_card)
   }
 
   for box in plan.boxes {
     tab.click(css("#stop-{box.id} a.supply"))
     expect tab.texts(css(".notice p"))
-      == notices.filter(notice => notice.stop == box.id).map(in_full)
+      == notices.filter(notice => notice.stop == box.id).map(as_on_card)
     tab.back()
   }
 }

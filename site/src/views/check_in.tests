@@ -5,7 +5,7 @@ import ../rules/examples { long_book, replanned }
 with test_tabs
 
 // The hike began on February 22, so the plan has Alder on the 24th and Birch on the 26th.
-fn a_week_in() -> BrowserTab {
+fn open_a_week_in() -> BrowserTab {
   open_book(replanned(small_book(), trip => trip.starts -= 21))
 }
 
@@ -16,7 +16,7 @@ fn check_in_at(tab: BrowserTab, stop: Str, date: Str) {
 }
 
 test "after a check-in, the pace only moves what's ahead" {
-  tab = a_week_in()
+  tab = open_a_week_in()
   check_in_at(tab, "Birch", "2027-03-01")
   tab.type("Pace", "20")
   expect arrivals(tab)[1..] == ["Wed Feb 24", "Mon Mar 1", "Wed Mar 3", "Thu Mar 4"]
@@ -24,7 +24,7 @@ test "after a check-in, the pace only moves what's ahead" {
 }
 
 test "a check-in can be cleared" {
-  tab = a_week_in()
+  tab = open_a_week_in()
   check_in_at(tab, "Alder", "2027-02-25")
   expect arrivals(tab)[1] == "Thu Feb 25"
   tab.click("Checked in at Alder")
@@ -46,7 +46,7 @@ test "a check-in can't be before the start, and clearing one leaves those that i
 }
 
 test "a check-in can't be in the future, or before the stop before" {
-  tab = a_week_in()
+  tab = open_a_week_in()
   check_in_at(tab, "Birch", "2027-03-02")
   expect tab.is_visible("That day hasn't come yet.")
   tab.type("I got here on", "2027-02-24")

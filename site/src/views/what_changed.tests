@@ -1,5 +1,8 @@
 import test_tabs { BrowserTab, css }
-import ../pages { changed, listed, open_book, saved_book, small_book, stale_places, supplies }
+import ../pages {
+  changed, erase, listed, open_book, record_top_up, save_days, saved_book, small_book, stale_places,
+  supplies,
+}
 import ../rules/examples { alder, birch, cedar, long_book, recorded, replanned, topped_up }
 import ../rules/pantry { Gear }
 import ../rules/plan { Plan }
@@ -92,17 +95,6 @@ fn take_back(tab: BrowserTab, stop: Int) {
   tab.click("Trail")
 }
 
-fn record(tab: BrowserTab, button: Str, days: Int) {
-  tab.click(button)
-  tab.type("Days of food", "{days}")
-  tab.click("Save record")
-}
-
-fn erase(tab: BrowserTab, button: Str) {
-  tab.click(button)
-  tab.click("Erase it")
-}
-
 test "mailing a box, and taking that back, list just the other boxes that change" {
   tab = open_book(long_book(mailed: [(alder, 6)]))
   mail(tab, birch, 6)
@@ -115,7 +107,7 @@ test "mailing a box, and taking that back, list just the other boxes that change
 
 test "a top-up that drops a box says so, as does erasing it, and neither can be undone" {
   tab = open_book(long_book())
-  record(tab, "Record a top-up at Alder", 6)
+  record_top_up(tab, "Alder", "6")
   expect changed(tab) == ["Cedar no box needed"] and tab.is_disabled("Undo")
   erase(tab, "Erase top-up at Alder")
   expect changed(tab) == ["Cedar new box for 6 days"] and tab.is_disabled("Undo")
@@ -143,7 +135,7 @@ test "a record lists the boxes to be mailed, and not the box from home or what's
   expect changed(tab) == ["Birch 4 → 3 days", "Cedar different gear"]
   erase(tab, "Erase record at Trailhead")
   expect changed(tab) == ["Birch 3 → 4 days", "Cedar different gear"]
-  record(tab, "Record a top-up at Trailhead", 1)
+  record_top_up(tab, "Trailhead", "1")
   expect changed(tab).is_empty() and supplies(tab)[0] == "2 days of food"
 }
 
@@ -191,7 +183,7 @@ fn perform(tab: BrowserTab, plan: Plan, kind: Kind, place: Place, days: Days) ->
 
   name = plan.place_name(place)
   if tab.is_visible("{to_add} {name}") {
-    record(tab, "{to_add} {name}", days)
+    save_days(tab, "{to_add} {name}", "{days}")
   } else if tab.is_visible("{to_erase} {name}") {
     erase(tab, "{to_erase} {name}")
   } else {
