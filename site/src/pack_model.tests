@@ -1,14 +1,12 @@
 // Follows the food in the pack a day at a time, as README.md tells it, and compares that with the
 // plan.
 import ./rules/book { Book }
-import ./rules/contents { pack }
 import ./rules/days { Weekday }
-import ./rules/examples { monday, recorded, small_trip, topped_up }
+import ./rules/examples { axe, monday, parcel_for, recorded, small_trip, topped_up }
 import ./rules/flags { flags }
 import ./rules/itinerary { Itinerary, Visit }
-import ./rules/pantry { Gear }
 import ./rules/plan { Plan }
-import ./rules/post { Parcel, collection_day, destination_of, open_day }
+import ./rules/post { collection_day, open_day }
 import ./rules/rations { Source }
 import ./rules/trip { Id, Stop, Supply, Tenths, Trip, trailhead_id }
 import ./spare_notes { resupply_note, top_up_note }
@@ -48,7 +46,7 @@ fn book_of(from_home: Days?, top_up: Days?, towns: [Town]) -> Book {
     }
 
     if town.needs_gear {
-      trip.gear[21 + at] = Gear { name: "Axe", ounces: 9, needed_by: Tenths.units(mile * 10) }
+      trip.gear[21 + at] = axe(needed_by: Tenths.units(mile * 10), ounces: 9)
     }
   }
 
@@ -67,8 +65,7 @@ fn book_of(from_home: Days?, top_up: Days?, towns: [Town]) -> Book {
       :too_early => 60
     }
 
-    contents = pack(trip, visit.id, days, [])
-    _ = book.mail(visit.id, Parcel { to: destination_of(trip, visit.stop), mailed_on, contents })
+    _ = book.mail(visit.id, parcel_for(trip, visit.id, days, mailed_on))
   }
 
   book

@@ -6,7 +6,7 @@ import ./pages {
   set_most_days, small_book,
 }
 import ./rules/book { Book }
-import ./rules/examples { alder, birch, cedar, long_book, monday, replanned }
+import ./rules/examples { alder, axe, axe_id, birch, cedar, long_book, monday, replanned }
 import ./rules/pantry { Gear }
 import ./rules/trip { trailhead_id }
 
@@ -102,11 +102,7 @@ test "a shortfall at the start can be put away, and its top-up stays on the cale
 }
 
 test "a pin is plain once its problem is put away" {
-  tab = open_book(replanned(heavy_book(), trip => trip.gear[21] = Gear {
-    name: "Ice axe",
-    ounces: 12,
-    needed_by: 100,
-  }))
+  tab = open_book(replanned(heavy_book(), trip => trip.gear[axe_id] = axe(needed_by: 100)))
 
   expect tab.texts(css(".pin.problem span")) == ["Alder"]
   tab.click("Got it: Ice axe won't reach you in time at Alder")

@@ -5,13 +5,14 @@ import ./pages {
   saved_book, supplies,
 }
 import ./rules/book { Book }
-import ./rules/examples { alder, birch, cedar, mail, monday, recorded, replanned, town_trip }
+import ./rules/examples {
+  alder, axe, axe_id, birch, cedar, mail, monday, recorded, replanned, town_trip,
+}
 import ./rules/pantry { Gear }
 import ./rules/trip { Trip, trailhead_id }
 
 with test_tabs
 
-const axe = 21
 const behind = "That's behind you now, so check that you have it."
 
 // The hiker reached Alder on February 25 and Birch on the 27th, and gets to Cedar on March 6.
@@ -20,7 +21,7 @@ fn past_birch() -> Book { Book(Trip { ..town_trip(), starts: monday - 6 }) }
 fn axe_for_cedar() -> Book {
   replanned(Book(town_trip()), trip => {
     trip.stops[cedar].supply = :mail
-    trip.gear[axe] = Gear { name: "Ice axe", ounces: 12, needed_by: 200 }
+    trip.gear[axe_id] = axe(needed_by: 200)
   })
 }
 
@@ -271,7 +272,7 @@ test "a record is only erased after a yes, and the rest of the book stays" {
 }
 
 test "the box from home follows the plan again once its record is erased on its page" {
-  tab = open_book(recorded(axe_for_cedar(), [(trailhead_id, 1)], gear: [axe]), "/boxes/0")
+  tab = open_book(recorded(axe_for_cedar(), [(trailhead_id, 1)], gear: [axe_id]), "/boxes/0")
   erase(tab, "Erase record at Trailhead")
   expect tab.is_visible("Carried from home · 3 days of food, for Feb 28 to Mar 2")
   expect not tab.is_visible("Ice axe")

@@ -8,12 +8,11 @@ import ./put_away { sift }
 import ./rules/book { Book, read_backup }
 import ./rules/days { Day, Weekday, weekday }
 import ./rules/examples {
-  alder, birch, cedar, mail, monday, recorded, replanned, small_trip, topped_up,
+  alder, axe, birch, cedar, mail, monday, recorded, replanned, small_trip, topped_up,
 }
 import ./rules/flags { Flag }
 import ./rules/food_box { FoodBox }
 import ./rules/itinerary { Itinerary, Visit, check_in }
-import ./rules/pantry { Gear }
 import ./rules/plan { Plan }
 import ./rules/rations { Ration }
 import ./rules/sealing { parcel_of }
@@ -79,11 +78,7 @@ fn after(book: Book, step: Step) -> Book {
     :check_in(id, day) => check_in(edit trip, id, monday + day)
     :delete(id) => _ = trip.stops.swap_remove(id)
     :finish_at(tens) => trip.length = Tenths.units(tens * 100)
-    :need_gear(tens) => trip.gear[20 + tens] = Gear {
-      name: "Axe",
-      ounces: 9,
-      needed_by: Tenths.units(tens * 100),
-    }
+    :need_gear(tens) => trip.gear[20 + tens] = axe(needed_by: Tenths.units(tens * 100), ounces: 9)
     :mail(_, _, _) | :record(_, _, _) | :erase_record(_) | :top_up(_, _) => {}
   })
 }

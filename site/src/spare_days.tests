@@ -2,8 +2,9 @@
 import test_tabs { BrowserTab, css, open_tab }
 import ./pages { changed, flags_at, listed, mailings, on_calendar, open_book, supplies }
 import ./rules/book { Book }
-import ./rules/examples { alder, birch, cedar, long_book, recorded, replanned, topped_up }
-import ./rules/pantry { Gear }
+import ./rules/examples {
+  alder, axe, axe_id, birch, cedar, long_book, recorded, replanned, topped_up,
+}
 import ./rules/trip { Pace, Stop }
 
 with test_tabs
@@ -85,8 +86,7 @@ test "a box that's left with no days is dropped" {
 }
 
 test "a box with gear still goes, with no days" {
-  axe = Gear { name: "Ice axe", ounces: 12, needed_by: 250 }
-  tab = open_book(replanned(at_pace(25), trip => trip.gear[21] = axe))
+  tab = open_book(replanned(at_pace(25), trip => trip.gear[axe_id] = axe(needed_by: 250)))
   expect supplies(tab).last() == "0 days of food" and mailings(tab).last() == "Mail Mon, Mar 1"
   expect tab.texts(css("#stop-3 .supply small")) == ["12 oz · Ice axe"] and listed(tab).is_empty()
   message = message_for_home(tab)

@@ -2,9 +2,7 @@
 import test_tabs { BrowserTab, css, open_tab }
 import ./pages { changed, flags_at, on_calendar, open_book }
 import ./rules/book { Book }
-import ./rules/contents { pack }
-import ./rules/examples { alder, birch, cedar, monday, replanned, small_trip }
-import ./rules/post { Parcel, destination_of }
+import ./rules/examples { alder, birch, cedar, monday, parcel_for, replanned, small_trip }
 import ./rules/trip { Id, Stop, Trip, trailhead_id }
 
 with test_tabs
@@ -22,8 +20,7 @@ fn open_hike(change: fn(edit Trip)) -> BrowserTab {
 
   var book = Book(trip)
   for (id, days, mailed_on) in [(alder, 8, monday - 12), (cedar, 4, monday - 4)] {
-    to = destination_of(trip, trip.stops[id])
-    _ = book.mail(id, Parcel { to, mailed_on, contents: pack(trip, id, days, []) })
+    _ = book.mail(id, parcel_for(trip, id, days, mailed_on))
   }
 
   open_book(replanned(book, change))

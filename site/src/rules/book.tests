@@ -1,16 +1,8 @@
-import ./contents { Contents, GearLine, pack }
-import ./examples { birch, monday, small_trip }
-import ./post { destination_of }
+import ./contents { Contents, GearLine }
+import ./examples { birch, monday, parcel_for, small_trip }
 import ./trip { FlagWords, trailhead_id }
 
-fn parcel(days: u8) -> Parcel {
-  trip = small_trip()
-  Parcel {
-    to: destination_of(trip, trip.stops[birch]),
-    mailed_on: monday,
-    contents: pack(trip, birch, days, []),
-  }
-}
+fn parcel(days: u8) -> Parcel { parcel_for(small_trip(), birch, days, monday) }
 
 test "a box can't be mailed twice, unless it's taken back" {
   var book = Book(small_trip())
@@ -49,9 +41,9 @@ test "nothing new takes an id that's only left in a top-up" {
 
 test "nothing new takes an id that's only left in a record" {
   var book = Book(small_trip())
-  axe = GearLine { id: 17, name: "Axe", ounces: 12 }
+  hat = GearLine { id: 17, name: "Hat", ounces: 2 }
   expect book.record(16, bought(4))
-  expect book.record(trailhead_id, Contents { days: 3, food: [], gear: [axe] })
+  expect book.record(trailhead_id, Contents { days: 3, food: [], gear: [hat] })
   expect book.new_id() == 18
 }
 

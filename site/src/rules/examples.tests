@@ -1,11 +1,13 @@
-// A small hike that the tests share, whose dates are easy to work out by hand.
+// What the tests share: three hikes whose dates are easy to work out by hand, which are small_trip,
+// town_trip and long_book, and the ways to mail, record and replan them.
 import ./book { Book }
 import ./contents { pack }
-import ./pantry { Food, Menu }
+import ./pantry { Food, Gear, Menu, Ounces }
 import ./plan { Plan }
 import ./post { Parcel, destination_of }
+import ./rations { Ration }
 import ./sealing { parcel_of, record_of }
-import ./trip { Id, Stop, Trip, trailhead_id }
+import ./trip { Id, Miles, Stop, Trip, trailhead_id }
 
 // March 1, 2027.
 pub const monday = 20_878
@@ -29,6 +31,12 @@ fn small_pantry() -> Map<Id, Food> {
   pantry[ramen] = Food { name: "Ramen", meal: :dinner, calories: 700, ounces: 5 }
   pantry[bar] = Food { name: "Bar", meal: :snack, calories: 250, ounces: 2 }
   pantry
+}
+
+pub const axe_id = 21
+
+pub fn axe(needed_by: Miles, ounces: Ounces = 12) -> Gear {
+  Gear { name: "Ice axe", ounces, needed_by }
 }
 
 // At 10 miles a day from Monday, the hiker reaches Alder on Wednesday (+2), Birch on Friday (+4)
@@ -78,12 +86,17 @@ pub fn long_book(mailed: List<(Id, Int)> = [(alder, 6), (birch, 4)]) -> Book {
   trip = Trip { ..small_trip(), length: 300, pace: 15, stops }
 
   var book = recorded(Book(trip), [(trailhead_id, 4)])
-  for (id, days) in mailed {
-    to = destination_of(trip, stops[id])
-    _ = book.mail(id, Parcel { to, mailed_on: monday - 9, contents: pack(trip, id, days, []) })
-  }
-
+  for (id, days) in mailed { _ = book.mail(id, parcel_for(trip, id, days, monday - 9)) }
   book
+}
+
+// Returns a box of so many days, with no gear, whatever the plan has for its stop.
+pub fn parcel_for(trip: Trip, stop: Id, days: Int, mailed_on: Int) -> Parcel {
+  Parcel {
+    to: destination_of(trip, trip.stops[stop]),
+    mailed_on,
+    contents: pack(trip, stop, days, []),
+  }
 }
 
 // Mails a stop's box as it stands, on the date that the plan gives.
@@ -116,4 +129,11 @@ pub fn replanned(book: Book, change: fn(edit Trip)) -> Book {
   change(edit trip)
   after.replan(replaced => replaced = copy trip)
   after
+}
+
+// The days are counted from 1 for the hike's first, and both ends are included.
+pub fn spans(rations: [Ration], trip: Trip) -> List<Text> {
+  rations.map(
+    ration => "{ration.from - trip.starts + 1}-{ration.until - trip.starts} {ration.source.name} {ration.pickup.stop.name}"
+  )
 }

@@ -1,9 +1,8 @@
 import ./book { Book }
 import ./days { Weekday }
 import ./examples {
-  alder, bar, birch, cedar, mail, monday, recorded, replanned, small_trip, town_trip,
+  alder, axe, axe_id, bar, birch, cedar, mail, monday, recorded, replanned, small_trip, town_trip,
 }
-import ./pantry { Gear }
 import ./trip { RestDays, Trip, trailhead_id }
 
 const long_before = monday - 30
@@ -115,7 +114,7 @@ test "an overdue box's flag goes by the first post that works, found a day at a 
     edit stop = trip.stops[alder]
     stop.closed_on = Weekday.all.filter(day => closed_on.has(day))
     (stop.rest_days, stop.hold_days, stop.transit_days) = (rest_days, hold_days, transit_days)
-    trip.gear[21] = Gear { name: "Axe", ounces: 12, needed_by: 30 }
+    trip.gear[axe_id] = axe(needed_by: 30)
   }))
 
   var open_days = List<Int>()
@@ -141,7 +140,7 @@ test "an overdue box's flag goes by the first post that works, found a day at a 
       some((sent, some(day))) => [
         :overdue(due, Delay { collected_on: day, more_days: day - opens, later_post: sent }),
       ]
-      else => [:too_late_to_mail, :gear_late(21)]
+      else => [:too_late_to_mail, :gear_late(axe_id)]
     }
 
     at_alder = flags(plan, today).filter(flag => flag.stop == alder).map(flag => flag.issue)
@@ -157,15 +156,15 @@ test "a missing address and an impossible check-in are flagged" {
 }
 
 test "gear is flagged if its box is missed, comes too late, or went without it" {
-  axe = Gear { name: "Axe", ounces: 12, needed_by: 50 }
-  var book = replanned(Book(small_trip()), trip => trip.gear[21] = axe)
+  var book = replanned(Book(small_trip()), trip => trip.gear[axe_id] = axe(needed_by: 50))
   mail(edit book, birch)
   expect found(book).is_empty()
-  expect found(replanned(book, trip => trip.gear[21].needed_by = 49)) == [(birch, :gear_late(21))]
+  expect found(replanned(book, trip => trip.gear[axe_id].needed_by = 49))
+    == [(birch, :gear_late(axe_id))]
   expect found(replanned(book, trip => trip.stops[birch].is_skipped = true))
-    .has((birch, :gear_late(21)))
-  expect after_mailing(alder, trip => trip.gear[21] = Gear { ..axe, needed_by: 40 })
-    == [(alder, :gear_late(21))]
+    .has((birch, :gear_late(axe_id)))
+  expect after_mailing(alder, trip => trip.gear[axe_id] = axe(needed_by: 40))
+    == [(alder, :gear_late(axe_id))]
 }
 
 test "a record is flagged for the days that it's short, and an empty one for nothing else" {
@@ -182,10 +181,9 @@ test "the recorded box from home still has its calories checked" {
 }
 
 test "gear that was left at home is flagged, unless another box brings it" {
-  axe = Gear { name: "Axe", ounces: 12, needed_by: 20 }
-  book = replanned(Book(small_trip()), trip => trip.gear[21] = axe)
-  expect found(recorded(book, [(trailhead_id, 3)], gear: [21])).is_empty()
+  book = replanned(Book(small_trip()), trip => trip.gear[axe_id] = axe(needed_by: 20))
+  expect found(recorded(book, [(trailhead_id, 3)], gear: [axe_id])).is_empty()
   without = recorded(book, [(trailhead_id, 3)])
-  expect found(without) == [(trailhead_id, :gear_late(21))]
-  expect found(replanned(without, trip => trip.gear[21].needed_by = 30)).is_empty()
+  expect found(without) == [(trailhead_id, :gear_late(axe_id))]
+  expect found(replanned(without, trip => trip.gear[axe_id].needed_by = 30)).is_empty()
 }

@@ -1,5 +1,6 @@
-import ./examples { alder, birch, cedar, chili, mail, monday, recorded, replanned, small_trip }
-import ./pantry { Gear }
+import ./examples {
+  alder, axe, axe_id, birch, cedar, chili, mail, monday, recorded, replanned, small_trip,
+}
 import ./post { Destination }
 import ./trip { Miles, Trip }
 
@@ -60,7 +61,7 @@ fn boxes_with_gear(book: Book) -> List<Text> {
 }
 
 fn book_with_axe(needed_by: Miles) -> Book {
-  replanned(Book(small_trip()), trip => trip.gear[21] = Gear { name: "Axe", ounces: 12, needed_by })
+  replanned(Book(small_trip()), trip => trip.gear[axe_id] = axe(needed_by))
 }
 
 test "gear goes in the last unsent box before it's needed" {
@@ -73,17 +74,17 @@ test "gear goes in the last unsent box before it's needed" {
 test "gear that's been mailed isn't packed again" {
   var book = book_with_axe(50)
   mail(edit book, birch)
-  expect boxes_with_gear(replanned(book, trip => trip.gear[21].needed_by = 95)) == ["Birch"]
+  expect boxes_with_gear(replanned(book, trip => trip.gear[axe_id].needed_by = 95)) == ["Birch"]
 }
 
 test "gear has no box once those before its mile have gone without it" {
   var book = book_with_axe(95)
   mail(edit book, alder)
-  expect boxes_with_gear(replanned(book, trip => trip.gear[21].needed_by = 40)).is_empty()
+  expect boxes_with_gear(replanned(book, trip => trip.gear[axe_id].needed_by = 40)).is_empty()
 }
 
 test "gear that was taken from home is in no other box" {
-  expect boxes_with_gear(recorded(book_with_axe(50), [(trailhead_id, 3)], gear: [21]))
+  expect boxes_with_gear(recorded(book_with_axe(50), [(trailhead_id, 3)], gear: [axe_id]))
     == ["Trailhead"]
 }
 

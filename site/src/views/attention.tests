@@ -2,8 +2,9 @@ import test_tabs { BrowserTab, css }
 import ../pages { arrivals, flags_at, listed, mailings, open_book, small_book, supplies }
 import ../notices { Notice, notices_for }
 import ../rules/book { Book }
-import ../rules/examples { alder, birch, cedar, long_book, monday, recorded, replanned, town_trip }
-import ../rules/pantry { Gear }
+import ../rules/examples {
+  alder, axe, axe_id, birch, cedar, long_book, monday, recorded, replanned, town_trip,
+}
 import ../rules/plan { Plan }
 import ../rules/trip { RestDays, trailhead_id }
 
@@ -125,7 +126,7 @@ fn overdue_at_alder(rest_days: RestDays) -> Book {
     edit stop = trip.stops[alder]
     (stop.mile, stop.rest_days, stop.closed_on) = (75, rest_days, [:tuesday, :wednesday])
     (stop.hold_days, stop.transit_days) = (1, 1)
-    trip.gear[21] = Gear { name: "Ice axe", ounces: 12, needed_by: 100 }
+    trip.gear[axe_id] = axe(needed_by: 100)
   })
 
   recorded(book, [(trailhead_id, 5)])
@@ -164,7 +165,7 @@ fn troubled_books() -> List<Book> {
       (trip.hiker, trip.menu.calories) = ("Joanna", 9_000)
       trip.stops[alder].rest_days = 1
       trip.stops[birch].rest_days = 2
-      trip.gear[21] = Gear { name: "Axe", ounces: 12, needed_by: 40 }
+      trip.gear[axe_id] = axe(needed_by: 40)
     }),
     replanned(small_book(), trip => {
       (trip.starts, trip.max_carry_days) = (monday, 1)
@@ -190,7 +191,7 @@ test "the troubled books have every kind of notice" {
     "Mailed box is 3 days short",
     "Mailed to a different label",
     "Short of calories",
-    "Axe won't reach you in time",
+    "Ice axe won't reach you in time",
     "Not recorded yet",
     "Heavy carry",
     "No address",

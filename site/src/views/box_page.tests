@@ -1,19 +1,17 @@
 import test_tabs { BrowserTab, css }
 import ../pages { open_book, small_book }
-import ../rules/examples { birch, cedar, replanned }
-import ../rules/pantry { Gear }
+import ../rules/examples { axe, axe_id, birch, cedar, replanned }
 
 with test_tabs
 
 fn counts(tab: BrowserTab) -> List<Text> { tab.texts(css(".count")) }
 
 test "a box shows its food, gear, calories and dates" {
-  book =
-    replanned(small_book(), trip => trip.gear[21] = Gear { name: "Axe", ounces: 21, needed_by: 60 })
+  book = replanned(small_book(), trip => trip.gear[axe_id] = axe(needed_by: 60, ounces: 21))
   tab = open_book(book)
   tab.click(css("#stop-2 a.supply"))
   expect tab.is_visible("Mail Wed, Mar 10 · 4 days of food, for Mar 20 to Mar 23")
-  expect tab.texts(css(".name")) == ["Oats", "Wrap", "Chili", "Ramen", "Bar", "Axe"]
+  expect tab.texts(css(".name")) == ["Oats", "Wrap", "Chili", "Ramen", "Bar", "Ice axe"]
   expect counts(tab) == ["4", "4", "2", "2", "8"]
   expect tab.texts(css(".packing li small"))
     == ["2,000 cal", "2,400 cal", "1,800 cal", "1,400 cal", "2,000 cal", "1.3 lb"]

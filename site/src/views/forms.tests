@@ -1,14 +1,13 @@
 import test_tabs { BrowserTab, css, open_tab }
 import ../pages { open_book, saved_book, small_book }
-import ../rules/examples { replanned }
-import ../rules/pantry { Gear }
+import ../rules/examples { axe, axe_id, replanned }
 
 with test_tabs
 
 table Deleted | screen: Str | item: Str {
   stop        | "Trail"     | "Alder"
   food        | "Pantry"    | "Oats"
-  gear        | "Gear"      | "Axe"
+  gear        | "Gear"      | "Ice axe"
 }
 
 type Step = skip | skip_and_put_back | undo | redo | mail_in_another_tab
@@ -41,8 +40,7 @@ test "whatever comes in between, a toast undoes just its deletion, or says that 
   steps: Steps,
 ) {
   set_time_limit(300s)
-  axe = Gear { name: "Axe", ounces: 12, needed_by: 60 }
-  book = replanned(small_book(), trip => trip.gear[21] = axe)
+  book = replanned(small_book(), trip => trip.gear[axe_id] = axe(needed_by: 60))
   tab = open_book(book)
   tab.click(deleted.screen)
   tab.click("Edit {deleted.item}")

@@ -1,8 +1,7 @@
 import test_tabs
 import ../pages { open_book, small_book }
 import ../rules/book { Book }
-import ../rules/examples { alder, birch, cedar, replanned }
-import ../rules/pantry { Gear }
+import ../rules/examples { alder, axe, axe_id, birch, cedar, replanned }
 
 with test_tabs
 
@@ -15,7 +14,7 @@ fn copied_letter(book: Book) -> Text? {
 
 test "the message has each unsent box's date, label, contents and flags" {
   book = replanned(small_book(mailed: [birch]), trip => {
-    trip.gear[21] = Gear { name: "Axe", ounces: 10, needed_by: 95 }
+    trip.gear[axe_id] = axe(needed_by: 95, ounces: 10)
     trip.stops[cedar].closed_on = [:tuesday]
     trip.stops[alder].address = "1 Alder St\nAlder"
   })
@@ -29,9 +28,9 @@ test "the message has each unsent box's date, label, contents and flags" {
 
     Sat, Mar 13: mail to Cedar (2 days, 3 lb)
     Label: Jo / 3 Cedar St / Hold for hiker, due Mar 23
-    Pack: 2 × Oats, 2 × Wrap, 1 × Chili, 1 × Ramen, 4 × Bar, Axe
+    Pack: 2 × Oats, 2 × Wrap, 1 × Chili, 1 × Ramen, 4 × Bar, Ice axe
     Ask me first: Closed on Tuesday, when you arrive
-    Ask me first: Axe won't reach you in time
+    Ask me first: Ice axe won't reach you in time
     """
 }
 

@@ -1,7 +1,6 @@
 import test_tabs { BrowserTab, css, open_tab }
 import ../pages { flags_at, listed, mailings, open_book, saved_book, small_book, supplies }
-import ../rules/examples { alder, birch, cedar, long_book, replanned }
-import ../rules/pantry { Gear }
+import ../rules/examples { alder, axe, axe_id, birch, cedar, long_book, replanned }
 
 with test_tabs
 
@@ -167,14 +166,16 @@ test "the days that went are a whole number from 0 to 999" {
 }
 
 test "a box of other days keeps its changed servings, its gear and its label" {
-  axe = Gear { name: "Axe", ounces: 12, needed_by: 220 }
-  tab = open_book(replanned(long_book(), trip => trip.gear[21] = axe), "/boxes/3")
+  tab = open_book(
+    replanned(long_book(), trip => trip.gear[axe_id] = axe(needed_by: 220)),
+    "/boxes/3",
+  )
   tab.click("Add a serving of Bar")
   for _ in 0..3 { tab.click("Remove a serving of Wrap") }
   tab.click("Mark as mailed")
   tab.type("Days of food", "2")
   tab.click("It's mailed")
-  expect tab.texts(css(".packing .name")) == ["Oats", "Chili", "Ramen", "Bar", "Axe"]
+  expect tab.texts(css(".packing .name")) == ["Oats", "Chili", "Ramen", "Bar", "Ice axe"]
   expect tab.texts(css(".count")) == ["× 2", "× 1", "× 1", "× 5"]
   expect tab.texts(css(".mailing-label")) == ["Cedar General Delivery"]
 }

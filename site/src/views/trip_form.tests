@@ -1,7 +1,6 @@
 import test_tabs { BrowserTab, css, open_tab }
 import ../pages { arrivals, mailings, open_book, saved_book, small_book, supplies }
-import ../rules/examples { cedar, long_book, replanned }
-import ../rules/pantry { Gear }
+import ../rules/examples { axe, axe_id, cedar, long_book, replanned }
 
 with test_tabs
 
@@ -52,8 +51,7 @@ test "the sample gives way to a new hike without a question, and lends its pantr
 }
 
 test "a new hike keeps the pantry's foods, but not the servings bought or the gear" {
-  axe = Gear { name: "Ice axe", ounces: 12, needed_by: 60 }
-  tab = open_book(replanned(long_book(), trip => trip.gear[21] = axe))
+  tab = open_book(replanned(long_book(), trip => trip.gear[axe_id] = axe(needed_by: 60)))
   tab.click("Book")
   tab.click("Start a new hike")
   tab.type("Trail", "Long Path")

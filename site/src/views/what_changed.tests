@@ -3,8 +3,9 @@ import ../pages {
   changed, erase, listed, open_book, record_top_up, save_days, saved_book, small_book, stale_places,
   supplies,
 }
-import ../rules/examples { alder, birch, cedar, long_book, recorded, replanned, topped_up }
-import ../rules/pantry { Gear }
+import ../rules/examples {
+  alder, axe, axe_id, birch, cedar, long_book, recorded, replanned, topped_up,
+}
 import ../rules/plan { Plan }
 
 with test_tabs
@@ -121,16 +122,15 @@ test "mailing a box as it stands can change an earlier one" {
 }
 
 test "a record lists the boxes to be mailed, and not the box from home or what's to be bought" {
-  axe = Gear { name: "Axe", ounces: 12, needed_by: 100 }
   tab = open_book(replanned(small_book(), trip => {
     trip.stops[alder].supply = :buy
-    trip.gear[21] = axe
+    trip.gear[axe_id] = axe(needed_by: 100)
   }))
 
   // The 3 spare days feed both of Alder's, and one of Birch's.
   tab.click("Record what I took at Trailhead")
   tab.type("Days of food", "6")
-  tab.click("Axe")
+  tab.click("Ice axe")
   tab.click("Save record")
   expect changed(tab) == ["Birch 4 → 3 days", "Cedar different gear"]
   erase(tab, "Erase record at Trailhead")
@@ -201,7 +201,7 @@ test "any mailing or record lists just the other boxes that the message for home
   tab = open_book(replanned(small_book(mailed: [birch]), trip => {
     if is_alder_bought { trip.stops[alder].supply = :buy }
     trip.stops[cedar].has_shop = true
-    trip.gear[21] = Gear { name: "Axe", ounces: 12, needed_by: 60 }
+    trip.gear[axe_id] = axe(needed_by: 60)
   }))
 
   for (kind, place, days) in steps {
