@@ -73,6 +73,7 @@ fn unsent_boxes(
 
   var boxes = List<FoodBox>()
   for at, ration in allotted {
+    // Each box so far is for an earlier ration, so no stop gets a second.
     invariant have_own_stops(boxes)
     invariant every box in boxes {
       any earlier in 0..at {

@@ -266,6 +266,7 @@ fn cut_boxes(uncut: [Ration], spares: [Spare], edit left: List<Int>) -> List<Rat
 
   var rations = List<Ration>()
   for at, ration in uncut {
+    // `left` has gone down by just the days that the cuts so far have taken.
     invariant keeps_count(spares, uncut[..at], old left, rations, left)
     invariant every piece in rations {
       every later in at..uncut.size { piece.until <= uncut[later].from }

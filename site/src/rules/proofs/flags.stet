@@ -41,13 +41,8 @@ proof fn parts_add_up(plan: Plan, today: Int, found: [Flag]) {
     if ration.source == :top_up { explains_top_up(found, ration.after) }
   }
 
-  // Each part's flags are all still there, which keeps the search for the rest short.
+  // Saying this first keeps the search for the rest short.
   prove every flag in arrival_flags(plan) { found.has(flag) }
-  prove every flag in purchase_flags(plan) { found.has(flag) }
-  prove every flag in packing_flags(plan, today) { found.has(flag) }
-  prove every visit in plan.itinerary.visits { has_arrival_flags(plan, visit, found) }
-  prove every visit in plan.itinerary.visits { has_purchase_flag(plan, visit.id, found) }
-  prove every box in plan.boxes { has_food_flags(plan, box, found) }
   prove every ration in plan.rations {
     if ration.source == :top_up { explains_top_up(found, ration.after) }
   } by {
